@@ -1,0 +1,13 @@
+expect percent(whole) == "100%"
+expect percent(2_500_000) == "0.25%"
+expect percent(1_205_000_000) == "120.5%"
+expect percent(smallest) == "0.0000001%"
+
+test "a range is rounded outward" {
+  third = whole / 3
+  expect Span { low: third, high: 2 * third }.describe() == "33.3% – 66.7%"
+  expect Span { low: 19_999_999, high: 20_000_001 }.describe() == "1.99% – 2.01%"
+  expect Span { low: smallest, high: one_percent }.describe() == "trace – 1%"
+}
+
+test "a single amount isn't rounded" { expect exactly(123_450_000).describe() == "12.345%" }

@@ -1,0 +1,43 @@
+// What it means for a formula to fit a label. Everything that's proved about the ranges is proved
+// against this definition, which is never run by the page.
+//
+// A formula has an amount for each ingredient, in the label's order. `claims` has what's
+// advertised for each, which is `any_amount` for most. `line` is how many ingredients are above
+// the one percent line.
+import ./amount { Span, one_percent, whole }
+
+pub spec fn fits(formula: [Int], claims: [Span], line: Int) -> Bool {
+  formula.sum() == whole and follows_label(formula, claims, line)
+}
+
+// All that the label asks for, apart from the total.
+pub spec fn follows_label(amounts: [Int], claims: [Span], line: Int) -> Bool {
+  amounts.size == claims.size
+    and 0 <= line <= claims.size
+    and (every at in 0..claims.size { claims[at].low <= amounts[at] <= claims[at].high })
+    and (every at in 0..line { amounts[at] >= one_percent })
+    and (every at in line..claims.size { amounts[at] <= one_percent })
+    and descends(amounts, line)
+}
+
+// The first `count` amounts are in descending order, though they may tie.
+pub spec fn descends(amounts: [Int], count: Int) -> Bool {
+  every later in 0..count {
+    every earlier in 0..later { amounts[earlier] >= amounts[later] }
+  }
+}
+
+// Nothing below the line is taken to be in order. Any two ingredients there can trade amounts,
+// if what's advertised for them allows it.
+pub proof fn any_order_below_the_line(formula: [Int], claims: [Span], line: Int, a: Int, b: Int) {
+  require fits(formula, claims, line), line <= a < b < claims.size
+  require claims[a].has(formula[b]), claims[b].has(formula[a])
+  claim fits(formula.with_item_at(a, formula[b]).with_item_at(b, formula[a]), claims, line)
+}
+
+pub proof fn smaller_total(smaller: [Int], larger: [Int]) {
+  require smaller.size == larger.size, every at in 0..smaller.size { smaller[at] <= larger[at] }
+  claim smaller.sum() <= larger.sum()
+
+  if smaller.size > 0 { smaller_total(smaller[1..], larger[1..]) }
+}

@@ -1,0 +1,209 @@
+// The room that a label leaves for its ingredients, once the one percent line has a place.
+//
+// The order, the line and the claims give each ingredient a floor and a ceiling. The total then
+// narrows them: an ingredient can only rise as far as the floors leave room for it and for those
+// ahead of it, and can only sink as far as the ceilings can make up the difference.
+import ./amount { Amount, Span, one_percent, whole }
+import ./formula { descends, fits, follows_label, smaller_total }
+
+pub type Room {
+  pub readonly claims: List<Span>,
+  pub readonly line: Size,
+  floors: List<Int>,
+  ceilings: List<Int>,
+}
+  claim follows_label(@floors, @claims, @line) and follows_label(@ceilings, @claims, @line)
+  claim every at in 0..@claims.size { @floors[at] <= @ceilings[at] }
+  claim @floors.sum() <= whole <= @ceilings.sum()
+  claim every formula: List<Int> {
+    if fits(formula, @claims, @line) {
+      every at in 0..@claims.size { @floors[at] <= formula[at] <= @ceilings[at] }
+    }
+  }
+
+// The least of each ingredient, whatever the total. Above the line, that's at least one percent,
+// and at least what's claimed for any later ingredient there.
+pub fn floors(claims: [Span], line: Size) -> List<Int> {
+  require line <= claims.size
+  claim result.size == claims.size and descends(result, line)
+  claim every at in line..claims.size { result[at] == claims[at].low }
+  claim every at in 0..line { result[at] >= max(claims[at].low, one_percent) }
+  claim every at in 0..line {
+    result[at] == one_percent or any later in at..line { result[at] == claims[later].low }
+  }
+
+  var amounts = claims.map(span => Int(span.low)), floor = one_percent
+  for at in reverse 0..line {
+    invariant floor == one_percent or any later in at..line { floor == claims[later].low }
+    invariant every done in at..line {
+      amounts[done] <= floor and every later in done..line { amounts[done] >= amounts[later] }
+    }
+
+    invariant every done in at..line {
+      amounts[done] == one_percent or any later in done..line { amounts[done] == claims[later].low }
+    }
+
+    floor = max(floor, claims[at].low)
+    amounts[at] = floor
+  }
+
+  amounts
+}
+
+// The most of each ingredient, whatever the total.
+pub fn ceilings(claims: [Span], line: Size) -> List<Int> {
+  require line <= claims.size
+  claim result.size == claims.size and descends(result, line)
+  claim every at in line..claims.size { result[at] == min(claims[at].high, one_percent) }
+  claim every at in 0..line { result[at] <= claims[at].high }
+  claim every at in 0..line {
+    any earlier in 0..=at { result[at] == claims[earlier].high }
+  }
+
+  var amounts = claims.map(span => min(span.high, one_percent)), ceiling = whole
+  for at in 0..line {
+    ceiling = min(ceiling, claims[at].high)
+    amounts[at] = ceiling
+  }
+
+  amounts
+}
+
+// Returns none if no formula fits.
+pub fn Room.of(claims: [Span], line: Size) -> Room? {
+  require line <= claims.size
+  claim if result is some(room) { room.claims == claims and room.line == line }
+  claim if result is none {
+    every formula: List<Int> { not fits(formula, claims, line) }
+  }
+
+  (lows, highs) = (floors(claims, line), ceilings(claims, line))
+  for at in 0..claims.size {
+    if lows[at] > highs[at] { return none }
+  }
+
+  prove every formula: List<Int> {
+    if fits(formula, claims, line) { lows.sum() <= whole <= highs.sum() }
+  } by {
+    if fits(formula, claims, line) {
+      smaller_total(lows, formula)
+      smaller_total(formula, highs)
+    }
+  }
+
+  if lows.sum() > whole or highs.sum() < whole { return none }
+  Room { claims, line, floors: lows, ceilings: highs }
+}
+
+// Whether the label says that `first` weighs at least as much as `second`.
+fn Room.outweighs(self, first: Int, second: Int) -> Bool {
+  first == second or first < second < @line
+}
+
+// The floors, if one ingredient has this amount.
+fn Room.floors_with(self, at: Size, amount: Int) -> List<Int> {
+  List.filled_by(@claims.size, other => {
+    if @outweighs(other, at) { max(@floors[other], amount) } else { @floors[other] }
+  })
+}
+
+fn Room.ceilings_with(self, at: Size, amount: Int) -> List<Int> {
+  List.filled_by(@claims.size, other => {
+    if @outweighs(at, other) { min(@ceilings[other], amount) } else { @ceilings[other] }
+  })
+}
+
+fn Room.most(self, at: Size) -> Amount {
+  require at < @claims.size
+  claim @floors[at] <= result <= @ceilings[at] and @floors_with(at, result).sum() <= whole
+  claim result == @ceilings[at] or @floors_with(at, result + 1).sum() > whole
+
+  var possible = @floors[at], too_much = @ceilings[at] + 1
+  prove @floors_with(at, possible) == @floors
+  while too_much - possible > 1 {
+    invariant @floors[at] <= possible < too_much <= @ceilings[at] + 1
+    invariant @floors_with(at, possible).sum() <= whole
+    invariant too_much > @ceilings[at] or @floors_with(at, too_much).sum() > whole
+
+    middle = (possible + too_much) / 2
+    if @floors_with(at, middle).sum() <= whole { possible = middle } else { too_much = middle }
+  }
+
+  possible
+}
+
+fn Room.least(self, at: Size) -> Amount {
+  require at < @claims.size
+  claim @floors[at] <= result <= @ceilings[at] and @ceilings_with(at, result).sum() >= whole
+  claim result == @floors[at] or @ceilings_with(at, result - 1).sum() < whole
+
+  var possible = @ceilings[at], too_little = @floors[at] - 1
+  prove @ceilings_with(at, possible) == @ceilings
+  while possible - too_little > 1 {
+    invariant @floors[at] - 1 <= too_little < possible <= @ceilings[at]
+    invariant @ceilings_with(at, possible).sum() >= whole
+    invariant too_little < @floors[at] or @ceilings_with(at, too_little).sum() < whole
+
+    middle = (possible + too_little) / 2
+    if @ceilings_with(at, middle).sum() >= whole { possible = middle } else { too_little = middle }
+  }
+
+  possible
+}
+
+// The least and the most that there can be of one ingredient.
+pub fn Room.range(self, at: Size) -> Span {
+  require at < @claims.size
+  claim result.low == @least(at) and result.high == @most(at)
+  claim every formula: List<Int> {
+    if fits(formula, @claims, @line) { result.has(formula[at]) }
+  }
+
+  (low, high) = (@least(at), @most(at))
+  prove every formula: List<Int> {
+    if fits(formula, @claims, @line) { low <= formula[at] <= high }
+  } by {
+    if fits(formula, @claims, @line) {
+      if formula[at] > high { smaller_total(@floors_with(at, high + 1), formula) }
+      if formula[at] < low { smaller_total(formula, @ceilings_with(at, low - 1)) }
+    }
+  }
+
+  Span { low, high }
+}
+
+// A formula that has just this amount of one ingredient.
+pub fn Room.formula_with(self, at: Size, amount: Int) -> List<Int> {
+  require at < @claims.size, @range(at).has(amount)
+  claim fits(result, @claims, @line) and result[at] == amount
+
+  (lows, highs) = (@floors_with(at, amount), @ceilings_with(at, amount))
+  proof smaller_total(lows, @floors_with(at, @most(at)))
+  proof smaller_total(@ceilings_with(at, @least(at)), highs)
+  top_up(lows, highs, @line)
+}
+
+// Raises the amounts from `lows` toward `highs` until they make a whole product. What's spare goes
+// to the earliest ingredients that can take it, as it goes to the water in a real product.
+fn top_up(lows: [Int], highs: [Int], line: Size) -> List<Int> {
+  proved require line <= lows.size == highs.size and lows.sum() <= whole <= highs.sum()
+  proved require every at in 0..lows.size { lows[at] <= highs[at] }
+  proved require descends(lows, line) and descends(highs, line)
+  claim result.size == lows.size and result.sum() == whole and descends(result, line)
+  claim every at in 0..lows.size { lows[at] <= result[at] <= highs[at] }
+
+  var amounts = List<Int>(), spare = whole - lows.sum()
+  for next in 0..lows.size {
+    invariant amounts.size == next and spare >= 0
+    invariant amounts.sum() + lows[next..].sum() + spare == whole
+    invariant spare == 0 or amounts == highs[..next]
+    invariant every at in 0..next { lows[at] <= amounts[at] <= highs[at] }
+    invariant descends(amounts, min(next, line))
+
+    added = min(spare, highs[next] - lows[next])
+    amounts.push(lows[next] + added)
+    spare -= added
+  }
+
+  amounts
+}
