@@ -151,6 +151,12 @@ fn Room.least(self, at: Size) -> Amount {
   possible
 }
 
+pub spec fn Room.is_within(self, at: Int, span: Span) -> Bool {
+  every formula: List<Int> {
+    if fits(formula, @claims, @line) { span.has(formula[at]) }
+  }
+}
+
 // The least and the most that there can be of one ingredient.
 pub fn Room.range(self, at: Size) -> Span {
   require at < @claims.size
@@ -186,7 +192,8 @@ pub fn Room.formula_with(self, at: Size, amount: Int) -> List<Int> {
 // Raises the amounts from `lows` toward `highs` until they make a whole product. What's spare goes
 // to the earliest ingredients that can take it, as it goes to the water in a real product.
 fn top_up(lows: [Int], highs: [Int], line: Size) -> List<Int> {
-  proved require line <= lows.size == highs.size and lows.sum() <= whole <= highs.sum()
+  proved require lows.size == highs.size and line <= lows.size
+  proved require lows.sum() <= whole <= highs.sum()
   proved require every at in 0..lows.size { lows[at] <= highs[at] }
   proved require descends(lows, line) and descends(highs, line)
   claim result.size == lows.size and result.sum() == whole and descends(result, line)

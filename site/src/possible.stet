@@ -1,0 +1,93 @@
+// All the formulas that a label allows. Until the marker is placed, the one percent line could be
+// anywhere, so a range has to cover each place where it could fall.
+import ./amount { Span }
+import ./formula { fits }
+import ./room { Room }
+
+// `marker` is how many ingredients the person has put above the line, if she has placed it.
+spec fn is_possible(formula: [Int], claims: [Span], marker: Size?) -> Bool {
+  any line in 0..=claims.size {
+    (marker is none or marker == line) and fits(formula, claims, line)
+  }
+}
+
+// It has a room for each place where the line can fall.
+pub type Possible { pub readonly claims: List<Span>, marker: Size?, rooms: List<Room> }
+  claim @rooms.size > 0
+  claim every room in @rooms {
+    room.claims == @claims and (@marker is none or @marker == room.line)
+  }
+  claim every formula: List<Int> {
+    if is_possible(formula, @claims, @marker) {
+      any room in @rooms { fits(formula, @claims, room.line) }
+    }
+  }
+
+// Returns none only if no formula fits. Otherwise `range` shows that one does.
+pub fn Possible.of(claims: [Span], marker: Size?) -> Possible? {
+  claim if result is some(found) { found.claims == claims and found.marker == marker }
+  claim if result is none {
+    every formula: List<Int> { not is_possible(formula, claims, marker) }
+  }
+
+  var rooms = List<Room>()
+  for line in 0..claims.size + 1 {
+    invariant every tried in 0..line {
+      if marker is none or marker == tried {
+        Room.of(claims, tried) is none or any room in rooms { room.line == tried }
+      }
+    }
+
+    if marker is not none and marker != line { continue }
+    if Room.of(claims, line) is some(room) { rooms.push(room) }
+  }
+
+  if rooms.is_empty() { return none }
+  Possible { claims, marker, rooms }
+}
+
+// The places where the line can fall, from the highest to the lowest.
+pub fn Possible.lines(self) -> List<Size> { @rooms.map(room => room.line) }
+
+// The least and the most that there can be of one ingredient.
+pub fn Possible.range(self, at: Size) -> Span {
+  require at < @claims.size
+
+  // It leaves out no amount that's possible.
+  claim every formula: List<Int> {
+    if is_possible(formula, @claims, @marker) { result.has(formula[at]) }
+  }
+
+  // It's no wider than it has to be, since a possible formula reaches each of its ends.
+  claim @example(at, result.low) is not none and @example(at, result.high) is not none
+
+  var widest = @rooms[0].range(at)
+  for done, room in @rooms {
+    invariant every earlier in @rooms[..done] { earlier.is_within(at, widest) }
+    invariant any other in @rooms { other.range(at).has(widest.low) }
+    invariant any other in @rooms { other.range(at).has(widest.high) }
+
+    range = room.range(at)
+    widest = Span { low: min(widest.low, range.low), high: max(widest.high, range.high) }
+  }
+
+  widest
+}
+
+pub fn Possible.ranges(self) -> List<Span> {
+  claim result.size == @claims.size and every at in 0..result.size { result[at] == @range(at) }
+
+  List.filled_by(@claims.size, at => @range(at))
+}
+
+// One possible formula that has just this amount of one ingredient.
+pub fn Possible.example(self, at: Size, amount: Int) -> List<Int>? {
+  require at < @claims.size
+  claim (result is not none) == any room in @rooms { room.range(at).has(amount) }
+  claim if result is some(formula) {
+    is_possible(formula, @claims, @marker) and formula[at] == amount
+  }
+
+  room = try @rooms.first_where(room => room.range(at).has(amount))
+  room.formula_with(at, amount)
+}
