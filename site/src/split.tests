@@ -1,0 +1,80 @@
+// These all have a comma, or else begin or end in something that looks like a locant.
+const awkward_names: List<Text> = [
+  "Aqua",
+  "1,2-Hexanediol",
+  "1, 2-Hexanediol",
+  "1,2 Hexanediol",
+  "2-Bromo-2-Nitropropane-1,3-Diol",
+  "2-Methyl-1, 3-Propanediol",
+  "Toluene-2,5-Diamine Sulfate",
+  "Propane-1,2,3-Triol",
+  "Propane-3,1-Diyl Ester",
+  "N,N-Bis(2-Hydroxyethyl)-p-Phenylenediamine",
+  "Sodium N,N'-Ethylenebisglycinate",
+  "N,2,3-Trimethyl-2-Isopropylbutanamide",
+  "5,7,3',4'-Tetrahydroxyflavone",
+  "D,L-Panthenol",
+  "α,α-Trehalose",
+  "1R,2S-Menthol",
+  "Parfum (Limonene, Linalool (Natural, Pure), Citral)",
+  "[+/- CI 77491, CI 77492]",
+  "Niacinamide 2,5%",
+  "Centella Extract 1,000 ppm",
+  "PEG-40",
+  "Polysorbate 20",
+  "Polyquaternium-7",
+  "CI 77891",
+  "Vitamin E",
+  "L-Ascorbic Acid",
+  "p-Phenylenediamine",
+  "4-Terpineol",
+  "น้ำมันอาร์แกน",
+]
+
+test "any two names come apart, and neither is split" {
+  for first in awkward_names {
+    for second in awkward_names {
+      for separator in [", ", ",", " , ", ",\n", "; ", " • ", "，", "\n"] {
+        expect ingredients("{first}{separator}{second}") == [first, second]
+      }
+    }
+  }
+}
+
+test "a whole list comes back as it was written" (picks: List<u8>, is_tight: Bool) {
+  names = picks.map(pick => awkward_names[Int(pick) % awkward_names.size])
+  expect ingredients(names.join(if is_tight { "," } else { ", " })) == names
+}
+
+test "a number at the end of a name isn't joined to the next name" {
+  expect ingredients("Benzophenone-3, 4-Methylbenzylidene Camphor").size == 2
+  expect ingredients("Blue 1, 1,2-Hexanediol") == ["Blue 1", "1,2-Hexanediol"]
+}
+
+test "headings, wrapped lines, stars and footnotes are tidied away" {
+  label = "Silk Mask\nINGREDIENTS: Aqua, Cetearyl\r\nAlcohol, PEG-\n40,, Argan Oil*. *Organic, fair"
+  expect ingredients(label) == ["Aqua", "Cetearyl Alcohol", "PEG-40", "Argan Oil"]
+  expect ingredients("ส่วนประกอบ: น้ำ, กลีเซอรีน") == ["น้ำ", "กลีเซอรีน"]
+  expect ingredients("Ingredients\n- Aqua\n- Glycerin\n") == ["Aqua", "Glycerin"]
+}
+
+test "what looks like a heading in the middle of a list drops nothing" {
+  expect ingredients("Blend (ingredients: A, B), Mica") == ["Blend (ingredients: A, B)", "Mica"]
+  expect ingredients("Aqua; Other ingredients: Mica") == ["Aqua", "Other ingredients: Mica"]
+}
+
+test "a list may use full stops" {
+  expect ingredients("AQUA. MINERAL\nOIL. ZINC 0.5%.") == ["AQUA", "MINERAL OIL", "ZINC 0.5%"]
+}
+
+test "a bracket that's left open keeps the rest together, and a stray closer is harmless" {
+  expect ingredients("Aqua, Parfum (Citral, Mica") == ["Aqua", "Parfum (Citral, Mica"]
+  expect has_open_bracket("Parfum (Citral") and not has_open_bracket("Parfum (Citral))")
+  expect ingredients("Aqua), Parfum (A, B), Mica") == ["Aqua)", "Parfum (A, B)", "Mica"]
+}
+
+test "any text can be split" (text: Text) {
+  expect ingredients(text).all(name => not name.is_empty())
+}
+
+expect ingredients(" , ,\n").is_empty()
