@@ -1,0 +1,57 @@
+import ./amount { Amount, exactly, percent }
+
+test "a figure can be written in several ways" {
+  for typed in ["2.5", "2.5%", " 2,5 % ", "02.50", "๒.๕", "25000ppm", "25,000 PPM"] {
+    expect read(typed) == exactly(25_000_000)
+  }
+
+  expect read(".5") == exactly(5_000_000)
+  expect read("0,125 ppm") == exactly(125)
+  expect read("10 ppb") == exactly(10)
+}
+
+test "a claim may give only one end, or both" {
+  two = 2 * one_percent
+  for typed in [">=2", "≥ 2%", "at least 2", "2+", "2%+"] {
+    expect read(typed) == Span { low: two, high: whole }
+  }
+
+  expect read("up to 2%") == Span { low: smallest, high: two }
+  expect read(">2") == Span { low: two + 1, high: whole }
+  expect read("<2") == Span { low: smallest, high: two - 1 }
+  expect read("1% – 2%") == Span { low: one_percent, high: two }
+}
+
+test "what can't be an amount is refused" {
+  for typed in ["", ".", "lots", "-5", "5-", "5-2", "1.2.3", "1e2", "1%-2ppm", "0.00000001"] {
+    expect read(typed) fails Problem.unreadable
+  }
+
+  for typed in ["0", "0.0%", "<0"] { expect read(typed) fails Problem.zero }
+  for typed in ["100.1", ">100", "5-120", "99999999999"] {
+    expect read(typed) fails Problem.over_whole
+  }
+}
+
+test "an amount that the page writes can be typed back" (amount: Amount) {
+  expect read(percent(amount)) == exactly(amount)
+}
+
+test "no text makes the reader panic" (text: Text) {
+  _ = take_printed(text)
+  _ = read(text) catch _ { return }
+}
+
+test "an amount that's printed on the label is taken off the name" {
+  expect take_printed("Niacinamide (5%)") == ("Niacinamide", "5%")
+  expect take_printed("Aqua (Water)(1,000 ppm)") == ("Aqua (Water)", "1,000 ppm")
+  expect take_printed("Polysorbate 20 1%") == ("Polysorbate 20", "1%")
+  expect take_printed("Polysorbate 20 1 %") == ("Polysorbate 20", "1 %")
+  expect take_printed("Retinol < 1%") == ("Retinol", "<1%")
+}
+
+test "other numbers stay in the name" {
+  for name in ["Polysorbate 20", "Argan Oil (100% organic)", "Red (7)", "5%", "(5%)"] {
+    expect take_printed(name) == (name, "")
+  }
+}
