@@ -1,0 +1,36 @@
+// How two spellings of a name are compared.
+import unicode
+
+// Case, spaces and punctuation don't count, so "PEG 40" and "peg-40" have the same key.
+pub fn key(name: Str) -> Text {
+  var kept = ""
+  for character in unicode.name_key(name).chars {
+    if unicode.is_word_char(character) { kept.push_char(character) }
+  }
+
+  kept
+}
+
+fn without_brackets(name: Str) -> Text {
+  var kept = "", depth = 0
+  for character in name.chars {
+    match character {
+      '(' | '[' => depth += 1
+      ')' | ']' => depth = max(depth - 1, 0)
+      else => if depth == 0 { kept.push_char(character) }
+    }
+  }
+
+  kept
+}
+
+// The ways to read a name on a label, from the most literal. Each is a list of keys, and an entry
+// has to have all the keys of one. So "Aqua/Water" is water, but "Dimethicone/Vinyl Dimethicone
+// Crosspolymer" isn't dimethicone. Brackets are only ever dropped, since "Moon Complex (Water)"
+// isn't water either.
+pub fn readings(written: Str) -> List<List<Text>> {
+  claim result.size > 0 and result[0] == [key(written)]
+
+  bare = without_brackets(written).replace("\\", "/")
+  [[key(written)], [key(bare)], bare.split('/').list().map(part => key(part))]
+}
