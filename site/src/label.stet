@@ -1,0 +1,86 @@
+// Turns a pasted list into its ingredients, each with its glossary entry if it has one.
+import unicode
+import ./advertised
+import ./glossary { Entry, Glossary }
+import ./names
+import ./split
+
+// Real labels stop well short of this. A longer list is most likely a paste of something else, and
+// would make the page slow.
+pub const max_ingredients = 150
+
+// The id comes from the name, so it survives edits elsewhere in the list. `printed` is an amount
+// that the label itself gives.
+pub data Ingredient { key id: Text, name: Text, printed: Text, entry: Entry? }
+
+// How many pieces, from the first, make up one name. It's more than one for a name such as
+// "Alcohol, Denat.", whose comma only the glossary knows about.
+fn pieces_in_name(pieces: [Text], glossary: Glossary) -> Size {
+  for count in reverse 2..=min(4, pieces.size) {
+    (name, _) = advertised.take_printed(pieces[..count].join(", "))
+    if glossary.spells(name) { return count }
+  }
+
+  1
+}
+
+// Returns none if the list is too long.
+pub fn read(text: Str, glossary: Glossary) -> List<Ingredient>? {
+  pieces = split.ingredients(text)
+  var ingredients = List<Ingredient>(), seen = Map<Text, Int>(), next = 0
+  while next < pieces.size {
+    if ingredients.size == max_ingredients { return none }
+    count = pieces_in_name(pieces[next..], glossary)
+    (name, printed) = advertised.take_printed(pieces[next..next + count].join(", "))
+    next += count
+
+    key = names.key(name)
+    edit times = seen.get_or_insert(key, 0)
+    times += 1
+    ingredients.push(Ingredient {
+      id: "{key}-{times}",
+      name,
+      printed,
+      entry: glossary.identify(name),
+    })
+  }
+
+  ingredients
+}
+
+// The first ingredient that's rarely used above one percent. It's only ever offered as a hint.
+pub fn first_clue(ingredients: [Ingredient]) -> Size? {
+  ingredients.find_where(ingredient => ingredient.entry?.is_usually_low else false)
+}
+
+// The ingredient that the product is most likely sold on.
+pub fn headliner(ingredients: [Ingredient]) -> Size {
+  ingredients.find_where(ingredient => ingredient.entry?.job.family == :featured) else 0
+}
+
+// Reasons that a list may not mean what the ranges take it to mean.
+pub fn cautions(text: Str, ingredients: [Ingredient]) -> List<Text> {
+  lower = unicode.lower(text).words().list().join(" ")
+  var found = List<Text>()
+  if split.has_open_bracket(text) {
+    found.push("A bracket is never closed, so everything after it counts as one ingredient.")
+  }
+
+  if ["may contain", "+/-", "±"].any(words => lower.contains(words)) {
+    found.push(
+      "Colors under “may contain” follow no order. Delete that part, or the ranges may be wrong."
+    )
+  }
+
+  if lower.contains("inactive ingredient") {
+    found.push(
+      "Active ingredients that are listed apart follow no order, so the ranges may be wrong."
+    )
+  }
+
+  if ingredients.first_where(ingredient => ingredient.id.ends_with("-2")) is some(repeated) {
+    found.push("{repeated.name} is listed more than once, and each counts as its own ingredient.")
+  }
+
+  found
+}
