@@ -67,6 +67,7 @@ pub fn Possible.range(self, at: Size) -> Span {
     invariant any other in @rooms { other.range(at).has(widest.low) }
     invariant any other in @rooms { other.range(at).has(widest.high) }
 
+    if room.stays_within(at, widest) { continue }
     range = room.range(at)
     widest = Span { low: min(widest.low, range.low), high: max(widest.high, range.high) }
   }

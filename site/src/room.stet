@@ -157,6 +157,33 @@ pub spec fn Room.is_within(self, at: Int, span: Span) -> Bool {
   }
 }
 
+// No formula has an amount beyond the span, unless the total has room for the first one beyond it.
+proof fn Room.leaving_needs_room(self, at: Size, span: Span) {
+  require at < @claims.size
+  claim every formula: List<Int> {
+    if fits(formula, @claims, @line) {
+      (formula[at] <= span.high or @floors_with(at, span.high + 1).sum() <= whole)
+        and (formula[at] >= span.low or @ceilings_with(at, span.low - 1).sum() >= whole)
+    }
+  } by {
+    if fits(formula, @claims, @line) {
+      if formula[at] > span.high { smaller_total(@floors_with(at, span.high + 1), formula) }
+      if formula[at] < span.low { smaller_total(formula, @ceilings_with(at, span.low - 1)) }
+    }
+  }
+}
+
+// Whether one ingredient's range lies inside this span, which is far quicker than finding it.
+pub fn Room.stays_within(self, at: Size, span: Span) -> Bool {
+  require at < @claims.size
+  claim if result { @is_within(at, span) }
+
+  proof @leaving_needs_room(at, span)
+  can_rise = span.high < @ceilings[at] and @floors_with(at, span.high + 1).sum() <= whole
+  can_sink = span.low > @floors[at] and @ceilings_with(at, span.low - 1).sum() >= whole
+  not can_rise and not can_sink
+}
+
 // The least and the most that there can be of one ingredient.
 pub fn Room.range(self, at: Size) -> Span {
   require at < @claims.size
@@ -166,15 +193,7 @@ pub fn Room.range(self, at: Size) -> Span {
   }
 
   (low, high) = (@least(at), @most(at))
-  prove every formula: List<Int> {
-    if fits(formula, @claims, @line) { low <= formula[at] <= high }
-  } by {
-    if fits(formula, @claims, @line) {
-      if formula[at] > high { smaller_total(@floors_with(at, high + 1), formula) }
-      if formula[at] < low { smaller_total(formula, @ceilings_with(at, low - 1)) }
-    }
-  }
-
+  proof @leaving_needs_room(at, Span { low, high })
   Span { low, high }
 }
 
