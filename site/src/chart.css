@@ -1,0 +1,45 @@
+.chart { padding: 0; container-type: inline-size; }
+.heading {
+  display: flex;
+  flex-wrap: wrap;
+  align-items: baseline;
+  justify-content: space-between;
+  gap: 0.25rem 1rem;
+  padding: 1rem 1.25rem 0.5rem;
+}
+h2 small { color: var(--muted-foreground); font: inherit; }
+
+.legend { display: flex; flex-wrap: wrap; gap: 0 1rem; color: var(--muted-foreground); font-size: 0.8rem; }
+.legend span::before {
+  content: "";
+  display: inline-block;
+  width: 1.1rem;
+  height: 0.55rem;
+  margin-right: 0.35rem;
+  border-radius: 0.2rem;
+}
+.legend .possible::before { background: var(--foreground); opacity: 0.7; }
+.legend .by-order::before { background: var(--ghost); }
+
+.axis {
+  position: sticky;
+  top: 0;
+  z-index: 3;
+  padding-block: 0.4rem;
+  border-bottom: 1px solid var(--border);
+  background: var(--card);
+  color: var(--muted-foreground);
+  font-size: 0.72rem;
+}
+.about { grid-area: about; padding-right: 0.75rem; text-align: right; }
+.figures { grid-area: figures; text-align: right; }
+.ticks { grid-area: track; position: relative; height: 1.1rem; }
+.ticks span { position: absolute; translate: -50%; }
+.ticks span:first-child { translate: -80%; }
+
+ol { margin: 0; padding: 0; list-style: none; }
+
+@container (width < 40rem) {
+  .about, .figures { display: none; }
+  .axis { row-gap: 0; }
+}

@@ -1,0 +1,42 @@
+// The ingredients in the label's order, each with its job and its range.
+import ./amount { percent }
+import ./chart_row { ChartRow }
+import ./desk
+import ./scale
+
+pub view Chart() {
+  live unknown_count = desk.ingredients.count(ingredient => ingredient.entry is none)
+
+  <section class="panel chart">
+    <div class="heading">
+      <h2>
+        {desk.ingredients.size.with_noun("ingredient", "ingredients")}
+        if @unknown_count > 0 { <small>", {@unknown_count} unknown"</small> }
+      </h2>
+      <Legend/>
+    </div>
+    <Axis/>
+    <ol id="rows" aria-label="Ingredients">
+      for at, ingredient in desk.ingredients { <ChartRow at={at} ingredient={ingredient}/> }
+    </ol>
+  </section>
+}
+
+view Legend() {
+  <p class="legend">
+    <span class="possible">"Possible range"</span>
+    <span class="by-order">"By order alone"</span>
+  </p>
+}
+
+view Axis() {
+  <div class="axis chart-columns" aria-hidden="true">
+    <span class="about">"Small amounts are magnified →"</span>
+    <div class="ticks">
+      for tick in scale.ticks {
+        <span style.left="{scale.position(tick)}%">{percent(tick)}</span>
+      }
+    </div>
+    <span class="figures">"Least – most"</span>
+  </div>
+}

@@ -1,0 +1,32 @@
+.ingredient { padding-block: 0.45rem; border-bottom: 1px solid var(--border); }
+.rank { grid-area: rank; align-self: start; padding-top: 0.15rem; color: var(--muted-foreground); font-size: 0.8rem; }
+.about { grid-area: about; overflow-wrap: anywhere; }
+.name { font-weight: 600; }
+.note { grid-area: note; color: var(--muted-foreground); font-size: 0.8rem; line-height: 1.35; overflow-wrap: anywhere; }
+.note b { font-weight: 600; }
+.figures { grid-area: figures; font-size: 0.875rem; font-variant-numeric: tabular-nums; font-weight: 600; text-align: right; }
+
+.track { grid-area: track; position: relative; align-self: stretch; min-height: 1.5rem; }
+.gridline { position: absolute; inset-block: -0.45rem; border-left: 1px solid var(--border); opacity: 0.7; }
+.gridline.one { border-left: 1px dashed var(--marker); opacity: 0.6; }
+
+/* A bar overhangs its ends a little, so that a single amount can still be seen. */
+.by-order, .possible {
+  position: absolute;
+  top: calc(50% - 0.45rem);
+  left: calc(var(--from) - 2px);
+  width: calc(var(--to) - var(--from) + 4px);
+  height: 0.9rem;
+  border-radius: 3px;
+}
+.by-order { background: var(--ghost); }
+.possible { background: var(--family); }
+
+@media (prefers-reduced-motion: no-preference) {
+  .possible { transition: left 250ms ease-out, width 250ms ease-out; }
+}
+
+@container (width < 40rem) {
+  .gridline { inset-block: 0; }
+  .figures { align-self: start; }
+}

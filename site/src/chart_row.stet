@@ -1,0 +1,51 @@
+import ./amount { Span, one_percent }
+import ./desk
+import ./job_badge { JobBadge }
+import ./label { Ingredient }
+import ./names
+import ./scale
+
+pub view ChartRow(at: Size, ingredient: Ingredient) {
+  live range = desk.ranges.get(at)
+
+  <li class="ingredient chart-columns" data-family={ingredient.entry?.job.family}>
+    <span class="rank">"{at + 1}"</span>
+    <div class="about">
+      <span class="name">{ingredient.name}</span>
+      " "
+      <JobBadge entry={ingredient.entry}/>
+    </div>
+    <Note ingredient={ingredient}/>
+    <Track range={@range} by_order={desk.order_ranges.get(at)}/>
+    <span class="figures">{@range?.describe() else "?"}</span>
+  </li>
+}
+
+view Note(ingredient: Ingredient) {
+  <p class="note">
+    if ingredient.entry is some(entry) {
+      if not names.key(ingredient.name).contains(names.key(entry.name)) { <b>"{entry.name}. "</b> }
+      {entry.note}
+    } else {
+      "Not in the glossary, so no job is given."
+    }
+  </p>
+}
+
+view Track(range: Span?, by_order: Span?) {
+  <div class="track" aria-hidden="true">
+    for tick in scale.ticks {
+      <i class="gridline" class.one={tick == one_percent} style.left="{scale.position(tick)}%"></i>
+    }
+    if by_order is some(span) { <Bar class="by-order" span={span}/> }
+    if range is some(span) { <Bar class="possible" span={span}/> }
+  </div>
+}
+
+view Bar(span: Span, ...div) {
+  <div
+    style.--from="{scale.position(span.low)}%"
+    style.--to="{scale.position(span.high)}%"
+    ...
+  ></div>
+}

@@ -1,0 +1,48 @@
+// The product that's being decoded. Each tab has its own, so two can be compared side by side.
+import storage
+import widgets/toasts
+import ./amount { Span, any_amount }
+import ./label
+import ./possible { Possible }
+import ./samples { Sample }
+import ./saved_glossary
+import ./worksheet { Worksheet }
+
+live store = storage.slot("worksheet", Worksheet { text: Sample.conditioner.text() }, area: :tab)
+
+pub live sheet = @store.value
+pub live text = @sheet.text
+
+live reading = label.read(@text, saved_glossary.current)
+pub live is_too_long = @reading is none
+pub live ingredients = @reading else []
+pub live cautions = label.cautions(@text, @ingredients)
+
+pub live claims = @ingredients.map(ingredient => @sheet.claim_for(ingredient))
+pub live line = @sheet.line(@ingredients)
+pub live possibilities = Possible.of(@claims, @line)
+
+// This is empty while the claims can't all be true.
+pub live ranges: List<Span> = @possibilities?.ranges() else []
+
+// What the order says by itself, to show how much the marker and the claims add.
+live count = @ingredients.size
+
+pub live order_ranges: List<Span> =
+  Possible.of(List.filled(@count, any_amount), none)?.ranges() else []
+
+pub fn edit_text(edited: Str) {
+  if worksheet.is_other_product(@text, edited) { return start_over(edited) }
+  @store.change(sheet => sheet.text = edited)
+}
+
+pub action start_over(new_text: Text) {
+  overlap if running
+
+  previous = copy @sheet
+  @store.set(Worksheet { text: new_text })
+  if not previous.has_work() { return }
+  if await toasts.show_with_button("The last list's marker and claims were cleared.", "Undo") {
+    @store.set(previous)
+  }
+}

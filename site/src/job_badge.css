@@ -1,0 +1,10 @@
+.job {
+  padding: 0.05rem 0.5rem;
+  border-radius: 1rem;
+  background: color-mix(in oklab, var(--family) 18%, transparent);
+  color: color-mix(in oklab, var(--family) 45%, var(--foreground));
+  font-size: 0.75rem;
+  font-weight: 600;
+  white-space: nowrap;
+}
+.job:not([data-family]) { background: none; outline: 1px dashed var(--input); outline-offset: -1px; }

@@ -1,0 +1,45 @@
+import icons { Icon }
+import ./desk
+import ./label
+import ./samples { Sample }
+
+pub view PasteBox() {
+  <section class="panel paste-box">
+    <div class="heading">
+      <h2><label for="list">"Ingredient list"</label></h2>
+      <button class="ghost small" disabled={desk.text.is_empty()} on.click={clear()}>
+        <Icon name={icons.eraser}/>"Clear"
+      </button>
+    </div>
+    <textarea
+      id="list"
+      placeholder="Paste a list here, such as: Aqua, Cetearyl Alcohol, Glycerin, …"
+      spellcheck="false"
+      value={desk.text}
+      on.input={desk.edit_text(value)}
+    ></textarea>
+    <div class="samples">
+      <span class="muted">"Paste your own, or try"</span>
+      for sample in Sample.all {
+        <button
+          class="small"
+          aria-pressed={desk.text == sample.text()}
+          on.click={desk.start_over(sample.text())}
+        >
+          {sample.title}
+        </button>
+      }
+    </div>
+    if desk.is_too_long {
+      <p class="alert danger" role="alert">
+        "That's more than {label.max_ingredients} ingredients. Paste just one product's list."
+      </p>
+    }
+    for caution in desk.cautions { <p class="alert warning">{caution}</p> }
+  </section>
+}
+
+fn clear() {
+  desk.start_over("")
+  Window.focus("list")
+}
