@@ -35,7 +35,7 @@ body { background: var(--paper); }
 .masthead h1 svg { color: #d18d0c; }
 
 .panel { padding: 1rem 1.25rem; border: 1px solid var(--border); border-radius: 0.9rem; background: var(--card); }
-.panel h2 { font-size: 1.25rem; }
+.panel h2 { margin: 0; font-family: var(--font-heading); font-size: 1.3rem; }
 
 .decoder { display: grid; grid-template-columns: minmax(0, 1fr); gap: 1rem; align-items: start; }
 

@@ -1,5 +1,6 @@
 import icons { Icon }
 import widgets/toasts
+import widgets/tooltips
 import ./chart { Chart }
 import ./desk
 import ./paste_box { PasteBox }
@@ -14,6 +15,7 @@ view Page() {
     </header>
     <main><Decoder/></main>
     <toasts.ToastList/>
+    <tooltips.Tooltips/>
   </div>
 }
 

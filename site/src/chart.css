@@ -9,7 +9,7 @@
 }
 h2 small { color: var(--muted-foreground); font: inherit; }
 
-.legend { display: flex; flex-wrap: wrap; gap: 0 1rem; color: var(--muted-foreground); font-size: 0.8rem; }
+.legend { display: flex; margin: 0; flex-wrap: wrap; gap: 0 1rem; color: var(--muted-foreground); font-size: 0.8rem; }
 .legend span::before {
   content: "";
   display: inline-block;
@@ -37,7 +37,9 @@ h2 small { color: var(--muted-foreground); font: inherit; }
 .ticks span { position: absolute; translate: -50%; }
 .ticks span:first-child { translate: -80%; }
 
-ol { margin: 0; padding: 0; list-style: none; }
+/* The marker goes between the rows by its `order`. The page mustn't scroll to follow a row that it displaces. */
+.rows { display: flex; flex-direction: column; overflow-anchor: none; }
+ol { display: contents; list-style: none; }
 
 @container (width < 40rem) {
   .about, .figures { display: none; }

@@ -2,6 +2,7 @@
 import ./amount { percent }
 import ./chart_row { ChartRow }
 import ./desk
+import ./marker { Marker }
 import ./scale
 
 pub view Chart() {
@@ -16,9 +17,12 @@ pub view Chart() {
       <Legend/>
     </div>
     <Axis/>
-    <ol id="rows" aria-label="Ingredients">
-      for at, ingredient in desk.ingredients { <ChartRow at={at} ingredient={ingredient}/> }
-    </ol>
+    <div class="rows">
+      <Marker/>
+      <ol aria-label="Ingredients">
+        for at, ingredient in desk.ingredients { <ChartRow at={at} ingredient={ingredient}/> }
+      </ol>
+    </div>
   </section>
 }
 

@@ -1,8 +1,9 @@
-.ingredient { padding-block: 0.45rem; border-bottom: 1px solid var(--border); }
+.ingredient { margin: 0; padding-block: 0.45rem; border-bottom: 1px solid var(--border); }
 .rank { grid-area: rank; align-self: start; padding-top: 0.15rem; color: var(--muted-foreground); font-size: 0.8rem; }
 .about { grid-area: about; overflow-wrap: anywhere; }
 .name { font-weight: 600; }
-.note { grid-area: note; color: var(--muted-foreground); font-size: 0.8rem; line-height: 1.35; overflow-wrap: anywhere; }
+.note { grid-area: note; margin: 0; color: var(--muted-foreground); font-size: 0.8rem; line-height: 1.35; overflow-wrap: anywhere; }
+.clue { color: var(--marker); white-space: nowrap; }
 .note b { font-weight: 600; }
 .figures { grid-area: figures; font-size: 0.875rem; font-variant-numeric: tabular-nums; font-weight: 600; text-align: right; }
 

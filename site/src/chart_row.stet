@@ -8,8 +8,16 @@ import ./scale
 pub view ChartRow(at: Size, ingredient: Ingredient) {
   live range = desk.ranges.get(at)
 
-  <li class="ingredient chart-columns" data-family={ingredient.entry?.job.family}>
-    <span class="rank">"{at + 1}"</span>
+  <li
+    id="row-{at}"
+    class="ingredient chart-columns"
+    data-family={ingredient.entry?.job.family}
+    style.order={2 * at + 1}
+  >
+    // Below the line, a number would suggest an order.
+    <span class="rank">
+      if desk.line is some(line) and at >= line { "•" } else { "{at + 1}" }
+    </span>
     <div class="about">
       <span class="name">{ingredient.name}</span>
       " "
@@ -26,6 +34,7 @@ view Note(ingredient: Ingredient) {
     if ingredient.entry is some(entry) {
       if not names.key(ingredient.name).contains(names.key(entry.name)) { <b>"{entry.name}. "</b> }
       {entry.note}
+      if entry.is_usually_low { " " <span class="clue">"Rarely over 1%."</span> }
     } else {
       "Not in the glossary, so no job is given."
     }

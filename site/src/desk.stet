@@ -19,7 +19,16 @@ pub live ingredients = @reading else []
 pub live cautions = label.cautions(@text, @ingredients)
 
 pub live claims = @ingredients.map(ingredient => @sheet.claim_for(ingredient))
-pub live line = @sheet.line(@ingredients)
+
+// Where the marker is being held. It isn't saved until it's dropped, so a drag can be called off.
+var held_line: Size? = none
+
+pub live line: Size? = match @held_line {
+  none => @sheet.line(@ingredients)
+  some(0) => none
+  some(held) => min(held, @ingredients.size)
+}
+
 pub live possibilities = Possible.of(@claims, @line)
 
 // This is empty while the claims can't all be true.
@@ -30,6 +39,14 @@ live count = @ingredients.size
 
 pub live order_ranges: List<Span> =
   Possible.of(List.filled(@count, any_amount), none)?.ranges() else []
+
+pub fn preview_line(held: Size?) { @held_line = held }
+
+pub fn place_marker(line: Size) {
+  listed = copy @ingredients
+  @held_line = none
+  @store.change(sheet => sheet.place_marker(listed, line))
+}
 
 pub fn edit_text(edited: Str) {
   if worksheet.is_other_product(@text, edited) { return start_over(edited) }

@@ -12,6 +12,12 @@ pub fn open_with(list: Str) -> BrowserTab {
   tab
 }
 
+pub fn move_line_down(tab: BrowserTab, rows: Int) {
+  for _ in 0..rows { tab.press_in("1% line", "down") }
+}
+
+pub fn line_in(tab: BrowserTab) -> Text { tab.attribute("1% line", "aria-valuetext") else "" }
+
 pub fn names_in(tab: BrowserTab) -> List<Text> { tab.texts(css(".ingredient .name")) }
 
 pub fn jobs_in(tab: BrowserTab) -> List<Text> { tab.texts(css(".ingredient .job")) }

@@ -1,0 +1,100 @@
+import test_tabs { BrowserTab, css, open_blank_tab, open_tab, wait }
+import ./page_helpers { line_in, move_line_down, open_with, paste_list, ranges_in }
+
+with test_tabs
+
+const list = "Aqua, Cetyl Alcohol, Phenoxyethanol, Argan Oil"
+const by_order: List<Text> = ["25% – 100%", "trace – 50%", "trace – 33.4%", "trace – 25%"]
+
+// The last two take up to 2% between them, and the first two share the rest.
+const after_two: List<Text> = ["49% – 99%", "1% – 50%", "trace – 1%", "trace – 1%"]
+
+fn hold_over_row(tab: BrowserTab, row: Int) {
+  tab.point_at("1% line", 40.0, 20.0)
+  tab.pointer_down()
+  tab.point_at(css("#row-{row}"), 40.0, 45.0)
+}
+
+test "the ranges follow a drag, and the marker stays where it's dropped" {
+  tab = open_with(list)
+  tab.resize(1280, 900)
+  hold_over_row(tab, 1)
+  expect ranges_in(tab) == after_two
+  tab.pointer_up()
+  tab.reload()
+  expect line_in(tab) == "After Cetyl Alcohol" and ranges_in(tab) == after_two
+  expect tab.texts(css(".rank")) == ["1", "2", "•", "•"]
+
+  marker = tab.bounding_box("1% line")
+  expect tab.bounding_box(css("#row-1")).y < marker.y < tab.bounding_box(css("#row-2")).y
+}
+
+test "Escape calls a drag off" {
+  tab = open_with(list)
+  tab.resize(1280, 900)
+  hold_over_row(tab, 1)
+  tab.press("escape")
+  tab.pointer_up()
+  expect line_in(tab) == "Not placed" and ranges_in(tab) == by_order
+}
+
+test "a finger can drag the marker, and a touch that's interrupted leaves it where it was" {
+  tab = open_blank_tab()
+  tab.add_touch_screen()
+  tab.resize(390, 1000)
+  tab.visit("/")
+  paste_list(tab, list)
+  tab.finger_down("1% line", 40.0, 20.0)
+  tab.finger_move(css("#row-0"), 40.0, 70.0)
+  tab.finger_up()
+  expect line_in(tab) == "After Aqua"
+
+  tab.finger_down("1% line", 40.0, 20.0)
+  tab.finger_move(css("#row-2"), 40.0, 70.0)
+  expect line_in(tab) == "After Phenoxyethanol"
+  tab.cancel_touch()
+  expect line_in(tab) == "After Aqua"
+}
+
+test "holding the marker at the window's edge scrolls down a long list" {
+  tab = open_tab("/")
+  tab.resize(1280, 600)
+  tab.point_at("1% line", 40.0, 20.0)
+  tab.pointer_down()
+  tab.point_at("1% line", 40.0, 590.0 - tab.bounding_box("1% line").y)
+  wait(4s)
+  tab.pointer_up()
+  expect line_in(tab) == "After Linalool"
+}
+
+test "the keys move the marker, and stop at both ends" {
+  tab = open_with(list)
+  move_line_down(tab, 2)
+  expect ranges_in(tab) == after_two
+  move_line_down(tab, 3)
+  expect line_in(tab) == "After Argan Oil"
+  tab.press("home")
+  tab.press("up")
+  expect line_in(tab) == "Not placed" and ranges_in(tab) == by_order
+}
+
+test "the suggestion is above the first ingredient that's rarely over 1%, and can be removed" {
+  tab = open_with(list)
+  tab.click("Suggest")
+  expect ranges_in(tab) == after_two and tab.is_focused("1% line")
+  tab.click("Remove the 1% line")
+  expect ranges_in(tab) == by_order
+  paste_list(tab, "Aqua, Mystery")
+  expect not tab.is_visible("Suggest")
+}
+
+test "a correction keeps the marker, and another product clears it until Undo" {
+  tab = open_with(list)
+  move_line_down(tab, 2)
+  paste_list(tab, "Aqua, Talc, Cetyl Alcohol, Phenoxyethanol, Argan Oil")
+  expect line_in(tab) == "After Cetyl Alcohol"
+  paste_list(tab, "Water, Cetyl Alcohol, Salt")
+  expect line_in(tab) == "Not placed"
+  tab.click("Undo")
+  expect line_in(tab) == "After Cetyl Alcohol" and ranges_in(tab).size == 5
+}
