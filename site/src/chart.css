@@ -33,6 +33,7 @@ h2 small { color: var(--muted-foreground); font: inherit; }
 }
 .about { grid-area: about; padding-right: 0.75rem; text-align: right; }
 .figures { grid-area: figures; text-align: right; }
+.claim { grid-area: claim; text-align: center; }
 .ticks { grid-area: track; position: relative; height: 1.1rem; }
 .ticks span { position: absolute; translate: -50%; }
 .ticks span:first-child { translate: -80%; }

@@ -1,6 +1,7 @@
 // The ingredients in the label's order, each with its job and its range.
 import ./amount { percent }
 import ./chart_row { ChartRow }
+import ./conflict_flag { ConflictFlag }
 import ./desk
 import ./marker { Marker }
 import ./scale
@@ -23,6 +24,7 @@ pub view Chart() {
         for at, ingredient in desk.ingredients { <ChartRow at={at} ingredient={ingredient}/> }
       </ol>
     </div>
+    if desk.clash is some(found) { <ConflictFlag found={found}/> }
   </section>
 }
 
@@ -42,5 +44,6 @@ view Axis() {
       }
     </div>
     <span class="figures">"Least – most"</span>
+    <span class="claim">"Advertised"</span>
   </div>
 }

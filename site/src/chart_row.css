@@ -6,6 +6,10 @@
 .clue { color: var(--marker); white-space: nowrap; }
 .note b { font-weight: 600; }
 .figures { grid-area: figures; font-size: 0.875rem; font-variant-numeric: tabular-nums; font-weight: 600; text-align: right; }
+.claim { grid-area: claim; width: 100%; min-height: 2rem; height: 2rem; padding-inline: 0.3rem; text-align: center; scroll-margin-block: 3rem 8rem; }
+.claim:placeholder-shown:not(:focus, :hover) { border-color: var(--border); }
+.note.problem { color: var(--destructive); }
+.ingredient.suspect { background: var(--destructive-soft); }
 
 .track { grid-area: track; position: relative; align-self: stretch; min-height: 1.5rem; }
 .gridline { position: absolute; inset-block: -0.45rem; border-left: 1px solid var(--border); opacity: 0.7; }

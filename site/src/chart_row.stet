@@ -7,11 +7,13 @@ import ./scale
 
 pub view ChartRow(at: Size, ingredient: Ingredient) {
   live range = desk.ranges.get(at)
+  live problem = desk.sheet.problem_with(ingredient)
 
   <li
     id="row-{at}"
     class="ingredient chart-columns"
     data-family={ingredient.entry?.job.family}
+    class.suspect={desk.suspects.has(at)}
     style.order={2 * at + 1}
   >
     // Below the line, a number would suggest an order.
@@ -23,22 +25,32 @@ pub view ChartRow(at: Size, ingredient: Ingredient) {
       " "
       <JobBadge entry={ingredient.entry}/>
     </div>
-    <Note ingredient={ingredient}/>
+    <p id="note-{at}" class="note" class.problem={@problem is not none}>
+      if @problem is some(found) { {found.message} } else { <Note ingredient={ingredient}/> }
+    </p>
     <Track range={@range} by_order={desk.order_ranges.get(at)}/>
     <span class="figures">{@range?.describe() else "?"}</span>
+    <input
+      class="claim"
+      aria-label="Advertised amount of {ingredient.name}"
+      aria-invalid={@problem is not none or desk.suspects.has(at)}
+      aria-describedby="note-{at}"
+      placeholder="%"
+      autocomplete="off"
+      value={desk.sheet.claim_text(ingredient)}
+      on.input={desk.set_claim(ingredient, value)}
+    />
   </li>
 }
 
 view Note(ingredient: Ingredient) {
-  <p class="note">
-    if ingredient.entry is some(entry) {
-      if not names.key(ingredient.name).contains(names.key(entry.name)) { <b>"{entry.name}. "</b> }
-      {entry.note}
-      if entry.is_usually_low { " " <span class="clue">"Rarely over 1%."</span> }
-    } else {
-      "Not in the glossary, so no job is given."
-    }
-  </p>
+  if ingredient.entry is some(entry) {
+    if not names.key(ingredient.name).contains(names.key(entry.name)) { <b>"{entry.name}. "</b> }
+    {entry.note}
+    if entry.is_usually_low { " " <span class="clue">"Rarely over 1%."</span> }
+  } else {
+    "Not in the glossary, so no job is given."
+  }
 }
 
 view Track(range: Span?, by_order: Span?) {

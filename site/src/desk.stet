@@ -2,7 +2,8 @@
 import storage
 import widgets/toasts
 import ./amount { Span, any_amount }
-import ./label
+import ./conflict
+import ./label { Ingredient }
 import ./possible { Possible }
 import ./samples { Sample }
 import ./saved_glossary
@@ -34,6 +35,13 @@ pub live possibilities = Possible.of(@claims, @line)
 // This is empty while the claims can't all be true.
 pub live ranges: List<Span> = @possibilities?.ranges() else []
 
+pub live clash = if @count == 0 { none } else { conflict.find(@claims, @line) }
+pub live suspects: List<Size> = @clash?.suspects(@claims) else []
+
+// Where the marker could go to end a conflict, if it's the marker that's at fault.
+live fitting_lines: List<Size> = Possible.of(@claims, none)?.lines() else []
+pub live nearest_fitting_line = @fitting_lines.min_by(fitting => (fitting - (@line else 0)).abs())
+
 // What the order says by itself, to show how much the marker and the claims add.
 live count = @ingredients.size
 
@@ -46,6 +54,10 @@ pub fn place_marker(line: Size) {
   listed = copy @ingredients
   @held_line = none
   @store.change(sheet => sheet.place_marker(listed, line))
+}
+
+pub fn set_claim(ingredient: Ingredient, typed: Str) {
+  @store.change(sheet => sheet.typed_claims[ingredient.id] = typed)
 }
 
 pub fn edit_text(edited: Str) {

@@ -16,6 +16,10 @@ pub fn move_line_down(tab: BrowserTab, rows: Int) {
   for _ in 0..rows { tab.press_in("1% line", "down") }
 }
 
+pub fn advertise(tab: BrowserTab, name: Str, typed: Str) {
+  tab.type("Advertised amount of {name}", typed)
+}
+
 pub fn line_in(tab: BrowserTab) -> Text { tab.attribute("1% line", "aria-valuetext") else "" }
 
 pub fn names_in(tab: BrowserTab) -> List<Text> { tab.texts(css(".ingredient .name")) }

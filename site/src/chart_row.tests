@@ -1,0 +1,46 @@
+import test_tabs { css }
+import ./page_helpers { advertise, move_line_down, open_with, paste_list, ranges_in }
+
+with test_tabs
+
+test "an advertised amount tightens the ranges on both sides of it" {
+  tab = open_with("Aqua, Wax, Oil, Scent")
+  advertise(tab, "Oil", "10")
+  expect ranges_in(tab) == ["40% – 80%", "10% – 45%", "10%", "trace – 10%"]
+  advertise(tab, "Aqua", "at least 70")
+  expect ranges_in(tab) == ["70% – 80%", "10% – 20%", "10%", "trace – 10%"]
+}
+
+test "below the line, a later ingredient may outweigh an earlier one" {
+  tab = open_with("Aqua, Oil, Scent, Dye")
+  move_line_down(tab, 1)
+  advertise(tab, "Oil", "0.1")
+  expect ranges_in(tab) == ["97.9% – 99.9%", "0.1%", "trace – 1%", "trace – 1%"]
+  advertise(tab, "Dye", "0.9")
+  expect ranges_in(tab) == ["98% – 99%", "0.1%", "trace – 1%", "0.9%"]
+}
+
+test "a claim that can't be read says so, and isn't counted" {
+  tab = open_with("Aqua, Oil")
+  advertise(tab, "Oil", "5 drops")
+  expect tab.has_text(css(".problem"), "Not counted. Write a figure")
+  expect ranges_in(tab) == ["50% – 100%", "trace – 50%"]
+  advertise(tab, "Oil", "120")
+  expect tab.has_text(css(".problem"), "more than 100%")
+}
+
+test "a printed amount fills its field, and can be blanked" {
+  tab = open_with("Aqua, Niacinamide (10%)")
+  expect tab.value("Advertised amount of Niacinamide") == "10%" and ranges_in(tab) == ["90%", "10%"]
+  advertise(tab, "Niacinamide", "")
+  expect ranges_in(tab) == ["50% – 100%", "trace – 50%"]
+}
+
+test "a claim follows its ingredient through a correction, but not into another product" {
+  tab = open_with("Aqua, Cetyl Alcohol, Glycerin")
+  advertise(tab, "Glycerin", "5")
+  paste_list(tab, "Aqua, Talc, Cetyl Alcohol, Glycerin")
+  expect ranges_in(tab)[3] == "5%"
+  paste_list(tab, "Water, Glycerin, Salt")
+  expect tab.value("Advertised amount of Glycerin") == ""
+}
