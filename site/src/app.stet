@@ -2,8 +2,9 @@ import icons { Icon }
 import widgets/toasts
 import widgets/tooltips
 import ./chart { Chart }
-import ./desk
+import ./chosen
 import ./paste_box { PasteBox }
+import ./spotlight { Spotlight }
 
 view Page() {
   <div class="page">
@@ -22,12 +23,13 @@ view Page() {
 view Decoder() {
   <div class="decoder">
     <PasteBox/>
-    if desk.ingredients.is_empty() {
+    if chosen.ingredient is some(ingredient) {
+      <Chart/>
+      <Spotlight ingredient={ingredient}/>
+    } else {
       <p class="empty">
         "Paste a list above, and each ingredient's job and range will appear here."
       </p>
-    } else {
-      <Chart/>
     }
   </div>
 }

@@ -1,10 +1,12 @@
 // The ingredients in the label's order, each with its job and its range.
 import ./amount { percent }
 import ./chart_row { ChartRow }
+import ./chosen
 import ./conflict_flag { ConflictFlag }
 import ./desk
 import ./marker { Marker }
 import ./scale
+import ./spotlight { Peek }
 
 pub view Chart() {
   live unknown_count = desk.ingredients.count(ingredient => ingredient.entry is none)
@@ -24,7 +26,11 @@ pub view Chart() {
         for at, ingredient in desk.ingredients { <ChartRow at={at} ingredient={ingredient}/> }
       </ol>
     </div>
-    if desk.clash is some(found) { <ConflictFlag found={found}/> }
+    if desk.clash is some(found) {
+      <ConflictFlag found={found}/>
+    } else if chosen.ingredient is some(ingredient) and chosen.range is some(range) {
+      <Peek ingredient={ingredient} range={range}/>
+    }
   </section>
 }
 

@@ -1,7 +1,7 @@
 .ingredient { margin: 0; padding-block: 0.45rem; border-bottom: 1px solid var(--border); }
 .rank { grid-area: rank; align-self: start; padding-top: 0.15rem; color: var(--muted-foreground); font-size: 0.8rem; }
 .about { grid-area: about; overflow-wrap: anywhere; }
-.name { font-weight: 600; }
+.name { display: inline; width: auto; min-height: 0; padding: 0; background: none; font: inherit; font-weight: 600; text-align: left; white-space: normal; }
 .note { grid-area: note; margin: 0; color: var(--muted-foreground); font-size: 0.8rem; line-height: 1.35; overflow-wrap: anywhere; }
 .clue { color: var(--marker); white-space: nowrap; }
 .note b { font-weight: 600; }
@@ -9,6 +9,9 @@
 .claim { grid-area: claim; width: 100%; min-height: 2rem; height: 2rem; padding-inline: 0.3rem; text-align: center; scroll-margin-block: 3rem 8rem; }
 .claim:placeholder-shown:not(:focus, :hover) { border-color: var(--border); }
 .note.problem { color: var(--destructive); }
+.ingredient { cursor: pointer; }
+.ingredient:hover { background: var(--muted); }
+.ingredient.chosen { background: color-mix(in oklab, var(--family) 11%, var(--card)); box-shadow: inset 4px 0 var(--family); }
 .ingredient.suspect { background: var(--destructive-soft); }
 
 .track { grid-area: track; position: relative; align-self: stretch; min-height: 1.5rem; }

@@ -1,4 +1,5 @@
 import ./amount { Span, one_percent }
+import ./chosen
 import ./desk
 import ./job_badge { JobBadge }
 import ./label { Ingredient }
@@ -13,15 +14,18 @@ pub view ChartRow(at: Size, ingredient: Ingredient) {
     id="row-{at}"
     class="ingredient chart-columns"
     data-family={ingredient.entry?.job.family}
+    class.chosen={chosen.at == at}
     class.suspect={desk.suspects.has(at)}
     style.order={2 * at + 1}
+    on.click={chosen.choose(ingredient)}
   >
     // Below the line, a number would suggest an order.
     <span class="rank">
       if desk.line is some(line) and at >= line { "•" } else { "{at + 1}" }
     </span>
     <div class="about">
-      <span class="name">{ingredient.name}</span>
+      // Its click goes to the row, all of which can be clicked.
+      <button class="name plain" aria-pressed={chosen.at == at}>{ingredient.name}</button>
       " "
       <JobBadge entry={ingredient.entry}/>
     </div>

@@ -60,6 +60,8 @@ pub fn set_claim(ingredient: Ingredient, typed: Str) {
   @store.change(sheet => sheet.typed_claims[ingredient.id] = typed)
 }
 
+pub fn set_chosen(ingredient: Ingredient) { @store.change(sheet => sheet.chosen = ingredient.id) }
+
 pub fn edit_text(edited: Str) {
   if worksheet.is_other_product(@text, edited) { return start_over(edited) }
   @store.change(sheet => sheet.text = edited)

@@ -13,6 +13,8 @@ pub const max_ingredients = 150
 // that the label itself gives.
 pub data Ingredient { key id: Text, name: Text, printed: Text, entry: Entry? }
 
+pub fn Ingredient.short_name(self) -> Text { @entry?.name else @name }
+
 // How many pieces, from the first, make up one name. It's more than one for a name such as
 // "Alcohol, Denat.", whose comma only the glossary knows about.
 fn pieces_in_name(pieces: [Text], glossary: Glossary) -> Size {

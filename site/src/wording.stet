@@ -1,7 +1,8 @@
 // The sentences that explain what the numbers mean.
-import ./amount { percent }
+import ./amount { Span, percent }
 import ./conflict { Conflict }
 import ./label { Ingredient }
+import ./limit { Limit }
 
 pub fn conflict_title(found: Conflict) -> Str {
   match found {
@@ -34,4 +35,30 @@ fn over_text(total: Int) -> Text {
 fn under_text(total: Int) -> Text {
   shown = total.ceil_div(hundredth) * hundredth
   if shown == amount.whole { "just under 100%" } else { percent(shown) }
+}
+
+pub fn limit_reason(found: Limit, ingredients: [Ingredient]) -> Text {
+  match found {
+    :own_claim => "That's what's advertised, and the rest of the label allows it."
+    :below_line => "It's below your 1% line. Down there, its place in the list says nothing more."
+    :earlier_claim(at) =>
+      "It comes after {ingredients[at].name}, so it can't outweigh what's advertised for that."
+    :no_room_above_line => "There's no room for it to be over 1%, given the rest of the label."
+    :those_ahead(1) =>
+      "The first ingredient has to weigh at least as much, and everything has to fit in 100%."
+    :those_ahead(count) => "Each of the {count} ingredients before it has to weigh at least as much, and they all have to fit in 100%."
+    :what_is_left => "That's all that's left when everything else is at its least."
+  }
+}
+
+pub fn least(range: Span) -> Text {
+  if range.low == amount.smallest { "a trace" } else { range.low_text() }
+}
+
+// The most that a pack could hold, rounded up to a milligram, or to a tenth of a gram past one.
+pub fn weight(range: Span, pack_grams: Int) -> Text {
+  milligrams = (range.high * pack_grams).ceil_div(amount.whole / 1000)
+  tenths = milligrams.ceil_div(100)
+  if milligrams < 1000 { return "at most {milligrams} mg" }
+  if tenths % 10 == 0 { "at most {tenths / 10} g" } else { "at most {tenths / 10}.{tenths % 10} g" }
 }

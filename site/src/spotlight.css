@@ -1,0 +1,34 @@
+.spotlight { display: grid; gap: 0.6rem; }
+p { margin: 0; }
+.eyebrow { color: var(--muted-foreground); font-size: 0.75rem; font-weight: 600; letter-spacing: 0.06em; text-transform: uppercase; }
+.title { display: flex; flex-wrap: wrap; align-items: center; gap: 0.1rem 0.6rem; margin-top: -0.4rem; }
+.spotlight .title h2 { font-size: 1.6rem; overflow-wrap: anywhere; }
+
+.most { color: var(--primary-text); font: 700 3.4rem/1 var(--font-heading); font-variant-numeric: lining-nums; overflow-wrap: anywhere; }
+.most small { color: inherit; font-size: 1.3rem; font-weight: 400; }
+.least { color: var(--primary-text); font: 1.15rem var(--font-heading); }
+.reason { font-size: 0.9rem; overflow-wrap: anywhere; }
+
+.pack { display: flex; align-items: center; gap: 0.35rem; font-size: 0.9rem; }
+.pack > :first-child { flex: none; }
+.pack input { flex: none; width: 3.6rem; min-height: 1.9rem; height: 1.9rem; padding-inline: 0.3rem; text-align: center; }
+
+footer { display: grid; justify-items: start; gap: 0.15rem; color: var(--muted-foreground); font-size: 0.8rem; }
+
+.peek {
+  position: sticky;
+  bottom: 0.5rem;
+  z-index: 4;
+  display: flex;
+  width: calc(100% - 1rem);
+  margin: 0.5rem;
+  background: var(--primary);
+  color: var(--primary-foreground);
+  box-shadow: 0 0.25rem 1rem #0003;
+}
+.peek-name { flex: 1; min-width: 0; overflow: hidden; text-align: left; text-overflow: ellipsis; white-space: nowrap; }
+
+@media (width >= 64rem) {
+  .spotlight { position: sticky; top: 1rem; grid-area: 1 / 2 / span 2; max-height: calc(100dvh - 2rem); overflow-y: auto; }
+  .peek { display: none; }
+}

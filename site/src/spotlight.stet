@@ -1,0 +1,71 @@
+// The answer for one ingredient: how much there could be, why no more, and what that looks like.
+import icons { Icon }
+import ./amount { Span }
+import ./chosen
+import ./desk
+import ./job_badge { JobBadge }
+import ./label { Ingredient }
+import ./marker
+import ./wording
+
+pub view Spotlight(ingredient: Ingredient) {
+  <aside id="spotlight" class="panel spotlight" aria-label="The chosen ingredient">
+    <p class="eyebrow">"How much could there be?"</p>
+    <div class="title">
+      <h2>{ingredient.short_name()}</h2>
+      <JobBadge entry={ingredient.entry}/>
+    </div>
+    if chosen.range is some(range) {
+      <Answer range={range}/>
+      <PackWeight range={range}/>
+    } else {
+      <p class="reason">"There's no answer until the flagged claims are put right."</p>
+    }
+    <footer>
+      if chosen.at > 0 and desk.line != chosen.at {
+        <button class="link" on.click={marker.jump_to(chosen.at)}>
+          "Put the 1% line just above it"
+        </button>
+      }
+      <span>"Pick any name in the list to ask about it."</span>
+    </footer>
+  </aside>
+}
+
+view Answer(range: Span) {
+  <div class="answer" role="status">
+    if range.low == range.high {
+      <p class="most"><small>"exactly "</small>{amount.percent(range.low)}</p>
+    } else {
+      <p class="most"><small>"at most "</small>{range.high_text()}</p>
+      <p class="least">"and at least {wording.least(range)}"</p>
+    }
+  </div>
+  if chosen.limited_by is some(limit) {
+    <p class="reason">{wording.limit_reason(limit, desk.ingredients)}</p>
+  }
+}
+
+type Grams = Int where 1 <= it <= 100_000, "Enter a whole number of grams, from 1 to 100,000."
+
+var pack: Grams? = 250
+
+view PackWeight(range: Span) {
+  <p class="pack">
+    <span>"In a"</span>
+    <input aria-label="Pack size in grams" inputmode="numeric" value={edit @pack}/>
+    <span class="weight">
+      "g pack"
+      if @pack is some(grams) { ", that's " <b>{wording.weight(range, grams)}</b> }
+    </span>
+  </p>
+}
+
+// On a narrow screen the spotlight is below the chart, so this keeps its answer in view.
+pub view Peek(ingredient: Ingredient, range: Span) {
+  <button class="peek" on.click={Window.scroll_into_view("spotlight")}>
+    <span class="peek-name">{ingredient.short_name()}</span>
+    <b>{range.describe()}</b>
+    <Icon name={icons.arrow_down}/>
+  </button>
+}
