@@ -55,3 +55,10 @@ pub fn Span.high_text(self) -> Text { percent(@rounded().high) }
 pub fn Span.describe(self) -> Text {
   if @low == @high { percent(@low) } else { "{@low_text()} – {@high_text()}" }
 }
+
+// An amount in an example, which can be rounded to the nearest figure since it limits nothing.
+pub fn approximately(amount: Int) -> Text {
+  if amount < 1_000 { return "a trace" }
+  step = shown_step(min(amount, whole))
+  percent((amount + step / 2) / step * step)
+}

@@ -11,3 +11,5 @@ test "a range is rounded outward" {
 }
 
 test "a single amount isn't rounded" { expect exactly(123_450_000).describe() == "12.345%" }
+
+expect [124_999_999, 333_333_333, 5].map(approximately) == ["12.5%", "33.3%", "a trace"]

@@ -20,6 +20,7 @@ h2 small { color: var(--muted-foreground); font: inherit; }
 }
 .legend .possible::before { background: var(--foreground); opacity: 0.7; }
 .legend .by-order::before { background: var(--ghost); }
+.legend .in-bottle::before { width: 0.55rem; border: 1.5px solid var(--foreground); border-radius: 50%; }
 
 .axis {
   position: sticky;
@@ -45,4 +46,5 @@ ol { display: contents; list-style: none; }
 @container (width < 40rem) {
   .about, .figures { display: none; }
   .axis { row-gap: 0; }
+  .claim { padding-left: 0.6rem; font-size: 0.65rem; }
 }

@@ -38,6 +38,7 @@ view Legend() {
   <p class="legend">
     <span class="possible">"Possible range"</span>
     <span class="by-order">"By order alone"</span>
+    <span class="in-bottle">"In the example bottle"</span>
   </p>
 }
 

@@ -29,9 +29,19 @@
 }
 .by-order { background: var(--ghost); }
 .possible { background: var(--family); }
+.dot {
+  position: absolute;
+  top: 50%;
+  width: 0.55rem;
+  height: 0.55rem;
+  border: 1.5px solid var(--foreground);
+  border-radius: 50%;
+  background: var(--card);
+  translate: -50% -50%;
+}
 
 @media (prefers-reduced-motion: no-preference) {
-  .possible { transition: left 250ms ease-out, width 250ms ease-out; }
+  .possible, .dot { transition: left 250ms ease-out, width 250ms ease-out; }
 }
 
 @container (width < 40rem) {

@@ -32,7 +32,7 @@ pub view ChartRow(at: Size, ingredient: Ingredient) {
     <p id="note-{at}" class="note" class.problem={@problem is not none}>
       if @problem is some(found) { {found.message} } else { <Note ingredient={ingredient}/> }
     </p>
-    <Track range={@range} by_order={desk.order_ranges.get(at)}/>
+    <Track range={@range} by_order={desk.order_ranges.get(at)} example={chosen.formula.get(at)}/>
     <span class="figures">{@range?.describe() else "?"}</span>
     <input
       class="claim"
@@ -57,13 +57,16 @@ view Note(ingredient: Ingredient) {
   }
 }
 
-view Track(range: Span?, by_order: Span?) {
+view Track(range: Span?, by_order: Span?, example: Int?) {
   <div class="track" aria-hidden="true">
     for tick in scale.ticks {
       <i class="gridline" class.one={tick == one_percent} style.left="{scale.position(tick)}%"></i>
     }
     if by_order is some(span) { <Bar class="by-order" span={span}/> }
     if range is some(span) { <Bar class="possible" span={span}/> }
+    if example is some(share) {
+      <div class="dot" style.left="{scale.position(share)}%"></div>
+    }
   </div>
 }
 

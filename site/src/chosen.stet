@@ -12,4 +12,19 @@ pub live ingredient: Ingredient? = desk.ingredients.get(@at)
 pub live range: Span? = desk.ranges.get(@at)
 pub live limited_by: Limit? = @range.map(span => limit.find(desk.claims, desk.line, @at, span.high))
 
-pub fn choose(picked: Ingredient) { desk.set_chosen(picked) }
+// The slider goes in steps from the bottom of the range to its top, where it starts.
+pub const last_step = 100
+pub var step = last_step
+
+pub live tried_amount: Int =
+  @range.map(span => span.low + (span.high - span.low) * @step / last_step) else 0
+
+// A formula with that amount, or nothing while the claims conflict.
+pub live formula: List<Int> = desk.possibilities?.example(@at, @tried_amount) else []
+
+pub fn try_step(wanted: Int) { @step = wanted }
+
+pub fn choose(picked: Ingredient) {
+  if picked != @ingredient { @step = last_step }
+  desk.set_chosen(picked)
+}

@@ -2,6 +2,7 @@
 import unicode
 import ./advertised
 import ./glossary { Entry, Glossary }
+import ./jobs { Family }
 import ./names
 import ./split
 
@@ -58,6 +59,17 @@ pub fn first_clue(ingredients: [Ingredient]) -> Size? {
 // The ingredient that the product is most likely sold on.
 pub fn headliner(ingredients: [Ingredient]) -> Size {
   ingredients.find_where(ingredient => ingredient.entry?.job.family == :featured) else 0
+}
+
+// How much of a formula each family of jobs makes up, from the largest. Unknown names have no
+// family.
+pub fn totals_by_family(ingredients: [Ingredient], formula: [Int]) -> List<(Family?, Int)> {
+  var totals = Map<Family?, Int>()
+  for at, amount in formula {
+    totals.get_or_insert(ingredients[at].entry?.job.family, 0) += amount
+  }
+
+  totals.map((family, total) => (family, total)).sorted_by(((_, total)) => -total)
 }
 
 // Reasons that a list may not mean what the ranges take it to mean.

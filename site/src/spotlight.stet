@@ -1,6 +1,7 @@
 // The answer for one ingredient: how much there could be, why no more, and what that looks like.
 import icons { Icon }
 import ./amount { Span }
+import ./bottle { Bottle }
 import ./chosen
 import ./desk
 import ./job_badge { JobBadge }
@@ -18,6 +19,7 @@ pub view Spotlight(ingredient: Ingredient) {
     if chosen.range is some(range) {
       <Answer range={range}/>
       <PackWeight range={range}/>
+      <Bottle range={range}/>
     } else {
       <p class="reason">"There's no answer until the flagged claims are put right."</p>
     }

@@ -85,7 +85,7 @@ Acrylates copolymer | film_former | | | Leaves a flexible, water-resistant film.
 Talc | powder | | | Gives slip and soaks up oil.
 Silica | powder | | | Soaks up oil for a matte finish.
 Kaolin | powder | | | A clay that soaks up oil.
-Phenoxyethanol | preservative | low | 2-Phenoxyethanol | Stops germs. The legal limit is 1%.
+Phenoxyethanol | preservative | low | 2-Phenoxyethanol | Stops germs, and is capped by law.
 Methylparaben | preservative | low | | Stops mold and bacteria.
 Propylparaben | preservative | low | | Stops mold and yeast.
 Sodium benzoate | preservative | low | | Stops mold and yeast in an acidic formula.
