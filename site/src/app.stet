@@ -1,20 +1,49 @@
 import icons { Icon }
+import widgets/dialog
+import widgets/tabs
 import widgets/toasts
 import widgets/tooltips
 import ./chart { Chart }
 import ./chosen
+import ./entry_dialog { EntryDialog }
+import ./glossary_table { GlossaryTable }
 import ./paste_box { PasteBox }
 import ./spotlight { Spotlight }
 
+table Section | title: Str {
+  decoder     | "Decoder"
+  glossary    | "Glossary"
+}
+
 view Page() {
+  var section = Section.decoder
+
   <div class="page">
     <header class="masthead">
       <hgroup>
         <h1><Icon name={icons.pipette}/>"Ingredient List Decoder"</h1>
         <p>"What's each ingredient for, and how much of it could really be in there?"</p>
       </hgroup>
+      <tabs.Tabs
+        id="sections"
+        aria-label="Sections"
+        items={Section.all}
+        selected={@section}
+        on.select={@section = value}
+      >
+        view label(tab) { {tab.title} }
+      </tabs.Tabs>
     </header>
-    <main><Decoder/></main>
+    <main>
+      <tabs.Panel id="sections">
+        match @section {
+          :decoder => <Decoder/>
+          :glossary => <GlossaryTable/>
+        }
+      </tabs.Panel>
+    </main>
+    <EntryDialog/>
+    <dialog.ConfirmDialog/>
     <toasts.ToastList/>
     <tooltips.Tooltips/>
   </div>

@@ -4,6 +4,7 @@
 .name { display: inline; width: auto; min-height: 0; padding: 0; background: none; font: inherit; font-weight: 600; text-align: left; white-space: normal; }
 .note { grid-area: note; margin: 0; color: var(--muted-foreground); font-size: 0.8rem; line-height: 1.35; overflow-wrap: anywhere; }
 .clue { color: var(--marker); white-space: nowrap; }
+.note button { font-size: inherit; }
 .note b { font-weight: 600; }
 .figures { grid-area: figures; font-size: 0.875rem; font-variant-numeric: tabular-nums; font-weight: 600; text-align: right; }
 .claim { grid-area: claim; width: 100%; min-height: 2rem; height: 2rem; padding-inline: 0.3rem; text-align: center; scroll-margin-block: 3rem 8rem; }

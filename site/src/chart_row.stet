@@ -1,6 +1,7 @@
 import ./amount { Span, one_percent }
 import ./chosen
 import ./desk
+import ./entry_dialog
 import ./job_badge { JobBadge }
 import ./label { Ingredient }
 import ./names
@@ -53,7 +54,14 @@ view Note(ingredient: Ingredient) {
     {entry.note}
     if entry.is_usually_low { " " <span class="clue">"Rarely over 1%."</span> }
   } else {
-    "Not in the glossary, so no job is given."
+    "Not in the glossary, so no job is given. "
+    <button
+      class="link"
+      aria-label="Add it to the glossary: {ingredient.name}"
+      on.click={entry_dialog.add(ingredient.name)}
+    >
+      "Add it"
+    </button>
   }
 }
 
