@@ -4,6 +4,7 @@ import widgets/dialog
 import ./glossary { Entry }
 import ./jobs { Job }
 import ./saved_glossary
+import ./synonym_picker { SynonymPicker }
 
 type Subject = new_entry(name: Text) | existing(Entry)
 
@@ -22,6 +23,7 @@ pub view EntryDialog() {
       match subject {
         :new_entry(name) => {
           <h2 id="entry-title">"Add to the glossary"</h2>
+          if not name.is_empty() { <SynonymPicker name={name} on.added={close()}/> }
           <EntryForm first_name={name} original={none}/>
         }
         :existing(entry) => {
@@ -66,7 +68,7 @@ view EntryForm(first_name: Str, original: Entry?) {
   }
 
   <form on.submit={submit()}>
-    <label>"Name" <input value={edit @name}/></label>
+    <label>"Name" <input autofocus value={edit @name}/></label>
     <label>
       "Job"
       <select value={edit @job}>

@@ -49,6 +49,26 @@ pub fn Glossary.identify(self, written: Str) -> Entry? {
   none
 }
 
+// The entry that's a slip or two away from this name. It's only for a person to consider, since
+// ethylparaben is no misspelling of methylparaben.
+pub fn Glossary.lookalike(self, written: Str) -> Entry? {
+  typed = names.key(written)
+  slips = min(2, typed.size / 5)
+  for key, at in @positions {
+    if (key.size - typed.size).abs() <= slips and names.distance(key, typed) <= slips {
+      return @entries[at]
+    }
+  }
+
+  none
+}
+
+// The entries that have this text in any of their names.
+pub fn Glossary.search(self, typed: Str) -> List<Entry> {
+  wanted = names.key(typed)
+  @entries.filter(entry => entry.keys().any(key => key.contains(wanted)))
+}
+
 // Whether this is one of an entry's names, comma for comma.
 pub fn Glossary.spells(self, written: Str) -> Bool {
   at = @positions.get(names.key(written)) else return false

@@ -34,3 +34,21 @@ pub fn readings(written: Str) -> List<List<Text>> {
   bare = without_brackets(written).replace("\\", "/")
   [[key(written)], [key(bare)], bare.split('/').list().map(part => key(part))]
 }
+
+// How many bytes have to be added, dropped or changed to turn one key into another.
+pub fn distance(from: [u8], to: [u8]) -> Int {
+  var previous = List.filled_by(to.size + 1, count => count)
+  for row, wanted in from {
+    var current: List<Int> = [row + 1]
+    for column, byte in to {
+      changed = previous[column] + if byte == wanted { 0 } else { 1 }
+      current.push(min(changed, min(previous[column + 1], current[column]) + 1))
+    }
+
+    previous = current
+  }
+
+  previous[to.size]
+}
+
+expect distance("kitten", "sitting") == 3 and distance("", "oil") == 3
