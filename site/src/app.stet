@@ -7,7 +7,9 @@ import ./chart { Chart }
 import ./chosen
 import ./entry_dialog { EntryDialog }
 import ./glossary_table { GlossaryTable }
+import ./job_badge { ThaiSwitch }
 import ./paste_box { PasteBox }
+import ./primer { Primer }
 import ./spotlight { Spotlight }
 
 table Section | title: Str {
@@ -24,6 +26,7 @@ view Page() {
         <h1><Icon name={icons.pipette}/>"Ingredient List Decoder"</h1>
         <p>"What's each ingredient for, and how much of it could really be in there?"</p>
       </hgroup>
+      <ThaiSwitch/>
       <tabs.Tabs
         id="sections"
         aria-label="Sections"
@@ -61,4 +64,5 @@ view Decoder() {
       </p>
     }
   </div>
+  <Primer/>
 }

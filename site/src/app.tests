@@ -59,3 +59,10 @@ test "the longest list is decoded" {
   ranges = ranges_in(open_with("Talc, ".repeat(150)))
   expect ranges.size == 150 and ranges[49] == "trace – 2%" and ranges[149] == "trace – 1%"
 }
+
+test "jobs can be shown in Thai, which is remembered" {
+  tab = open_with("น้ำ, น้ำมันอาร์แกน, Mystery")
+  tab.click("Jobs in Thai")
+  tab.reload()
+  expect jobs_in(tab) == ["ตัวทำละลาย", "น้ำมันจากพืช", "ไม่ทราบ"]
+}

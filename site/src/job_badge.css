@@ -8,3 +8,4 @@
   white-space: nowrap;
 }
 .job:not([data-family]) { background: none; outline: 1px dashed var(--input); outline-offset: -1px; }
+label { margin: 0 0 0.4rem auto; color: var(--muted-foreground); font-size: 0.875rem; font-weight: 400; }
