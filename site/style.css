@@ -39,8 +39,8 @@ body { background: var(--paper); }
 
 .decoder { display: grid; grid-template-columns: minmax(0, 1fr); gap: 1rem; align-items: start; }
 
-@media (width >= 64rem) {
-  .decoder:has(aside) { grid-template-columns: minmax(0, 1fr) clamp(18rem, 26vw, 21rem); grid-template-rows: auto 1fr; }
+@media (width >= 62rem) {
+  .decoder:has(aside) { grid-template-columns: minmax(0, 1fr) clamp(20rem, 26vw, 21rem); grid-template-rows: auto 1fr; }
 }
 
 /* The chart's axis and its rows share these columns. */

@@ -14,10 +14,10 @@ fn open_example() -> BrowserTab {
 
 test "the bottle starts with the most, and the slider tries less" {
   tab = open_example()
-  expect families_in(tab) == ["Oils and actives 34%", "Base 33%", "Unknown 33%"]
+  expect families_in(tab) == ["Oils and actives 34%", "Solvents 33%", "Unknown 33%"]
   tab.type("Amount to try", "25")
   expect tab.texts(css(".trying")) == ["Try it with 9%"]
-  expect families_in(tab) == ["Base 81%", "Oils and actives 10%", "Unknown 9%"]
+  expect families_in(tab) == ["Solvents 81%", "Oils and actives 10%", "Unknown 9%"]
 
   tab.click("Aqua")
   expect tab.texts(css(".trying")) == ["Try it with 97%"]

@@ -1,4 +1,4 @@
-.chart { padding: 0; container-type: inline-size; }
+.chart { padding: 0 0 0.6rem; container-type: inline-size; }
 .heading {
   display: flex;
   flex-wrap: wrap;

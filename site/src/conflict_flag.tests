@@ -14,7 +14,7 @@ test "claims that overfill the product are flagged, and no range is drawn until 
   advertise(tab, "Oil", "40")
   expect flag_in(tab) == [
     "This can't add up to 100%",
-    "With every ingredient at the least that the label allows, the total is still 120%.",
+    "A claim over 1% is also a minimum for each ingredient before it. With everything at its least, the total is still 120%.",
   ]
   expect suspects_in(tab) == ["Oil"] and ranges_in(tab) == ["?", "?", "?", "?"]
   expect tab.count(css(".track .possible")) == 0 and not tab.is_visible("Move the line to fit")

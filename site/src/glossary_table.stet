@@ -71,20 +71,22 @@ pub view GlossaryTable() {
 }
 
 view Actions(entry: Entry) {
-  <button
-    class="ghost icon small"
-    aria-label="Edit {entry.name}"
-    on.click={entry_dialog.change(entry)}
-  >
-    <Icon name={icons.pencil}/>
-  </button>
-  <button
-    class="ghost icon small"
-    aria-label="Remove {entry.name}"
-    on.click={saved_glossary.remove(entry)}
-  >
-    <Icon name={icons.trash_2}/>
-  </button>
+  <div class="actions">
+    <button
+      class="ghost icon small"
+      aria-label="Edit {entry.name}"
+      on.click={entry_dialog.change(entry)}
+    >
+      <Icon name={icons.pencil}/>
+    </button>
+    <button
+      class="ghost icon small"
+      aria-label="Remove {entry.name}"
+      on.click={saved_glossary.remove(entry)}
+    >
+      <Icon name={icons.trash_2}/>
+    </button>
+  </div>
 }
 
 fn reset() {

@@ -90,3 +90,11 @@ test "two tabs that edit at the same time keep both entries, and Reset asks firs
   first.click("Reset the glossary")
   expect jobs_in(second) == ["Unknown", "Unknown"] and first.is_disabled("Reset")
 }
+
+test "the glossary fits a phone, with its buttons apart" {
+  tab = open_tab("/")
+  tab.resize(360, 740)
+  look_up(tab, "talc")
+  expect not tab.bounding_box("Edit Talc").overlaps(tab.bounding_box("Remove Talc"))
+  expect not tab.overflows_horizontally(css("html"))
+}

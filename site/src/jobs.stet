@@ -2,7 +2,7 @@
 import json { Json }
 
 pub table Family | label: Str {
-  base           | "Base"
+  base           | "Solvents"
   featured       | "Oils and actives"
   care           | "Care"
   cleansing      | "Cleansing"

@@ -7,7 +7,7 @@ p { margin: 0; }
 .most { color: var(--primary-text); font: 700 3.4rem/1 var(--font-heading); font-variant-numeric: lining-nums; overflow-wrap: anywhere; }
 .most small { color: inherit; font-size: 1.3rem; font-weight: 400; }
 .least { color: var(--primary-text); font: 1.15rem var(--font-heading); }
-.reason { font-size: 0.9rem; overflow-wrap: anywhere; }
+.reason, .by-order { font-size: 0.9rem; overflow-wrap: anywhere; }
 
 .pack { display: flex; align-items: center; gap: 0.35rem; font-size: 0.9rem; }
 .pack > :first-child { flex: none; }
@@ -28,7 +28,7 @@ footer { display: grid; justify-items: start; gap: 0.15rem; color: var(--muted-f
 }
 .peek-name { flex: 1; min-width: 0; overflow: hidden; text-align: left; text-overflow: ellipsis; white-space: nowrap; }
 
-@media (width >= 64rem) {
+@media (width >= 62rem) {
   .spotlight { position: sticky; top: 1rem; grid-area: 1 / 2 / span 2; max-height: calc(100dvh - 2rem); overflow-y: auto; }
   .peek { display: none; }
 }

@@ -22,6 +22,9 @@ pub view Spotlight(ingredient: Ingredient) {
       <Bottle range={range}/>
     } else {
       <p class="reason">"There's no answer until the flagged claims are put right."</p>
+      if desk.order_ranges.get(chosen.at) is some(by_order) {
+        <p class="by-order">"Going by the order alone, it's " <b>{by_order.describe()}</b> "."</p>
+      }
     }
     <footer>
       if chosen.at > 0 and desk.line != chosen.at {

@@ -54,6 +54,7 @@ test "the reason is whichever limit is reached first" {
 test "there's no answer while the claims conflict" {
   tab = open_with("Aqua, Argan Oil (60%)")
   expect answer_in(tab) == ["Argan oil"] and reason_in(tab).starts_with("There's no answer")
+  expect tab.texts(css(".spotlight .by-order b")) == ["trace – 50%"]
 }
 
 test "on a phone the answer stays in view over the chart" {

@@ -14,8 +14,9 @@ pub fn conflict_title(found: Conflict) -> Str {
 
 pub fn conflict_detail(found: Conflict, ingredients: [Ingredient]) -> Text {
   match found {
-    :over_total(least) => "With every ingredient at the least that the label allows, the total is still {over_text(least)}."
-    :under_total(most) => "With every ingredient at the most that the label allows, the total is only {under_text(most)}."
+    :over_total(least) => "A claim over 1% is also a minimum for each ingredient before it. With everything at its least, the total is still {over_text(least)}."
+    :under_total(most) =>
+      "With everything at the most that the label allows, the total is only {under_text(most)}."
     :out_of_order(earlier, later) => "{ingredients[later].name} comes after {ingredients[earlier].name}, so there can't be more of it unless both are 1% or less."
     :too_big_for_below(at) =>
       "{ingredients[at].name} is advertised at over 1%, but it's below the line."
