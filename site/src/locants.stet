@@ -16,15 +16,19 @@ const letter_locants: List<Text> = [
 // A letter has no number.
 data Locant { number: Int?, is_primed: Bool }
 
-// Reads a word such as "2", "4'", "8a", "1R" or "N".
+// Reads a word such as "2", "4'", "8a", "2H", "1R" or "N".
 fn read_locant(word: Str) -> Locant? {
   (bare, primes) = word.cut('\'')
   is_primed = primes is not none
+  if not (primes else "").bytes.all(byte => byte == '\'') { return none }
   if letter_locants.has(bare.lower_ascii()) { return Locant { number: none, is_primed } }
 
   digit_count = bare.bytes.skip(0, digits)
   suffix = bare[digit_count..].lower_ascii()
-  if digit_count > 2 or not (suffix is "" | "a" | "b" or letter_locants.has(suffix)) { return none }
+  if digit_count > 2 or not (suffix is "" | "a" | "b" | "h" or letter_locants.has(suffix)) {
+    return none
+  }
+
   Locant { number: try bare[..digit_count].to_int(), is_primed }
 }
 
@@ -55,9 +59,11 @@ fn read_run(text: Str) -> Run? {
   }
 }
 
+const doubled: List<Text> = ["diol", "dione", "diamine", "diene", "diyl"]
+
 // A name with several locants usually counts them too, as "diol" does in "Propane-1,3-Diol".
 table says_count(stem: Str, count: Int) -> Bool {
-  _ | 2 => stem.contains("di") or stem.starts_with("bis")
+  _ | 2 => stem.starts_with("di") or stem.starts_with("bis") or doubled.any(end => stem.contains(end))
   _ | 3 => stem.contains("tri")
   _ | 4 => stem.contains("tetra")
   _ | _ => false
@@ -70,6 +76,8 @@ fn is_inside_figure(word: Str, after: Str) -> Bool {
   unit = first_word(after[after.bytes.skip(0, figure_marks)..]).lower_ascii()
   ["%", "ppm", "ppb"].any(name => unit.starts_with(name))
 }
+
+fn is_bond_shape(word: Str) -> Bool { word.lower_ascii() is "cis" | "trans" }
 
 // Takes the text on each side of a comma.
 pub fn is_inside_name(before: Str, after: Str) -> Bool {
@@ -84,6 +92,12 @@ pub fn is_inside_name(before: Str, after: Str) -> Bool {
   run = read_run(after) else return false
   if starts_name { return true }
   if last_word(head).lower_ascii() == "vitamin" { return false }
+
+  // Each double bond has its own prefix, as in "trans-2,cis-6-Nonadienal".
+  if is_bond_shape(last_word(head.strip_suffix("-") else ""))
+      and is_bond_shape(first_word(after.trim())) {
+    return true
+  }
 
   // Locants are written in order, with letters first.
   is_ascending = match (left.number, run.first.number) {

@@ -16,6 +16,8 @@ const awkward_names: List<Text> = [
   "D,L-Panthenol",
   "α,α-Trehalose",
   "1R,2S-Menthol",
+  "2H,3H-Decafluoropentane",
+  "trans-2,cis-6-Nonadienal",
   "Parfum (Limonene, Linalool (Natural, Pure), Citral)",
   "[+/- CI 77491, CI 77492]",
   "Niacinamide 2,5%",
@@ -48,6 +50,8 @@ test "a whole list comes back as it was written" (picks: List<u8>, is_tight: Boo
 
 test "a number at the end of a name isn't joined to the next name" {
   expect ingredients("Benzophenone-3, 4-Methylbenzylidene Camphor").size == 2
+  expect ingredients("Trideceth-2, 3-Aminopyridine").size == 2
+  expect ingredients("Huile d'Argan,4-Terpineol").size == 2
   expect ingredients("Blue 1, 1,2-Hexanediol") == ["Blue 1", "1,2-Hexanediol"]
 }
 
