@@ -66,3 +66,8 @@ test "jobs can be shown in Thai, which is remembered" {
   tab.reload()
   expect jobs_in(tab) == ["ตัวทำละลาย", "น้ำมันจากพืช", "ไม่ทราบ"]
 }
+
+test "random use never breaks the page" {
+  set_time_limit(120s)
+  open_tab("/").run_random_steps(60)
+}

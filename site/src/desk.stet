@@ -2,7 +2,7 @@
 import storage
 import widgets/toasts
 import ./amount { Span, any_amount }
-import ./conflict
+import ./conflict { Conflict }
 import ./label { Ingredient }
 import ./possible { Possible }
 import ./samples { Sample }
@@ -17,6 +17,7 @@ pub live text = @sheet.text
 live reading = label.read(@text, saved_glossary.current)
 pub live is_too_long = @reading is none
 pub live ingredients = @reading else []
+live count = @ingredients.size
 pub live cautions = label.cautions(@text, @ingredients)
 
 pub live claims = @ingredients.map(ingredient => @sheet.claim_for(ingredient))
@@ -35,7 +36,12 @@ pub live possibilities = Possible.of(@claims, @line)
 // This is empty while the claims can't all be true.
 pub live ranges: List<Span> = @possibilities?.ranges() else []
 
-pub live clash = if @count == 0 { none } else { conflict.find(@claims, @line) }
+pub live clash: Conflict? = if @count == 0 or @possibilities is not none {
+  none
+} else {
+  conflict.find(@claims, @line) else panic("claims that don't fit always have a reason")
+}
+
 pub live suspects: List<Size> = @clash?.suspects(@claims) else []
 
 // Where the marker could go to end a conflict, if it's the marker that's at fault.
@@ -43,8 +49,6 @@ live fitting_lines: List<Size> = Possible.of(@claims, none)?.lines() else []
 pub live nearest_fitting_line = @fitting_lines.min_by(fitting => (fitting - (@line else 0)).abs())
 
 // What the order says by itself, to show how much the marker and the claims add.
-live count = @ingredients.size
-
 pub live order_ranges: List<Span> =
   Possible.of(List.filled(@count, any_amount), none)?.ranges() else []
 

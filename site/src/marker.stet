@@ -26,6 +26,9 @@ pub view Marker() {
     desk.preview_line(none)
   }
 
+  // A drag gets no last event if the chart goes away in the middle of it.
+  task forget_lost_drag { desk.preview_line(none) }
+
   task scroll_at_edges {
     run while @drag.is_lifted
 

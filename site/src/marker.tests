@@ -98,3 +98,14 @@ test "a correction keeps the marker, and another product clears it until Undo" {
   tab.click("Undo")
   expect line_in(tab) == "After Cetyl Alcohol" and ranges_in(tab).size == 5
 }
+
+test "a drag is forgotten if the chart goes away during it" {
+  tab = open_with(list)
+  tab.resize(1280, 900)
+  hold_over_row(tab, 1)
+  tab.press_in("Decoder", "right")
+  expect not tab.is_visible("1% line")
+  tab.pointer_up()
+  tab.click("Decoder")
+  expect line_in(tab) == "Not placed"
+}
