@@ -32,12 +32,6 @@ pub fn Possible.of(claims: [Span], marker: Size?) -> Possible? {
 
   var rooms = List<Room>()
   for line in 0..claims.size + 1 {
-    invariant every tried in 0..line {
-      if marker is none or marker == tried {
-        Room.of(claims, tried) is none or any room in rooms { room.line == tried }
-      }
-    }
-
     if marker is not none and marker != line { continue }
     if Room.of(claims, line) is some(room) { rooms.push(room) }
   }
@@ -64,6 +58,8 @@ pub fn Possible.range(self, at: Size) -> Span {
   var widest = @rooms[0].range(at)
   for done, room in @rooms {
     invariant every earlier in @rooms[..done] { earlier.is_within(at, widest) }
+
+    // Each end comes from some room.
     invariant any other in @rooms { other.range(at).has(widest.low) }
     invariant any other in @rooms { other.range(at).has(widest.high) }
 

@@ -39,10 +39,6 @@ pub fn floors(claims: [Span], line: Size) -> List<Int> {
       amounts[done] <= floor and every later in done..line { amounts[done] >= amounts[later] }
     }
 
-    invariant every done in at..line {
-      amounts[done] == one_percent or any later in done..line { amounts[done] == claims[later].low }
-    }
-
     floor = max(floor, claims[at].low)
     amounts[at] = floor
   }
@@ -113,6 +109,7 @@ fn Room.ceilings_with(self, at: Size, amount: Int) -> List<Int> {
   })
 }
 
+// Finds the most by halving, since more of an ingredient never needs less room.
 fn Room.most(self, at: Size) -> Amount {
   require at < @claims.size
   claim @floors[at] <= result <= @ceilings[at] and @floors_with(at, result).sum() <= whole
@@ -122,6 +119,8 @@ fn Room.most(self, at: Size) -> Amount {
   prove @floors_with(at, possible) == @floors
   while too_much - possible > 1 {
     invariant @floors[at] <= possible < too_much <= @ceilings[at] + 1
+
+    // The total has room for `possible`, and none for `too_much`.
     invariant @floors_with(at, possible).sum() <= whole
     invariant too_much > @ceilings[at] or @floors_with(at, too_much).sum() > whole
 
@@ -141,6 +140,8 @@ fn Room.least(self, at: Size) -> Amount {
   prove @ceilings_with(at, possible) == @ceilings
   while possible - too_little > 1 {
     invariant @floors[at] - 1 <= too_little < possible <= @ceilings[at]
+
+    // The total can be reached with `possible`, and not with `too_little`.
     invariant @ceilings_with(at, possible).sum() >= whole
     invariant too_little < @floors[at] or @ceilings_with(at, too_little).sum() < whole
 

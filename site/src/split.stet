@@ -80,8 +80,6 @@ fn cuts(text: Str, separator: Separator) -> List<Size> {
       text.bytes[start..at].count(is_opener) - text.bytes[start..at].count(is_closer) <= depth
     }
 
-    invariant every cut in found { cut < text.size and not is_in_brackets(text, cut) }
-
     if depth == 0 and separates(text, at, separator) { found.push(at) }
     depth = depth_after(depth, byte)
   }
