@@ -50,7 +50,7 @@ The proofs are about calls that return. They don't cover the views or their hand
   unknown until someone confirms it.
 - **"Rarely over 1%"** is a hint for placing the line, and never narrows a range.
 - **Pasting another product** clears the marker and the claims, with Undo. That's any single edit
-  that replaces more than half of the text.
+  whose changes span more than half of the text.
 - **"May contain" colors and separately listed actives** follow no order. The page warns of them,
   but doesn't model them.
 - A list can have up to 150 ingredients.

@@ -33,6 +33,9 @@ test "the layers are to scale, and the chart's dots show the same formula" {
   expect layers.map(layer => (layer.height * 100.0 / glass.height).round()) == [81.0, 9.0, 9.0, 1.0]
   expect tab.bounding_box(css(".layer.chosen")) == layers[2]
 
+  pointer = tab.bounding_box(css(".pointer"))
+  expect (pointer.y + pointer.height / 2.0 - layers[2].y - layers[2].height / 2.0).abs() < 1.0
+
   // The scale goes by square roots.
   track = tab.bounding_box(css("#row-0 .track"))
   dots = tab.bounding_boxes(css(".dot")).map(dot => dot.x + dot.width / 2.0 - track.x)

@@ -1,4 +1,4 @@
-import test_tabs { css }
+import test_tabs { css, wait }
 import ./page_helpers { advertise, move_line_down, open_with, paste_list, ranges_in }
 
 with test_tabs
@@ -43,4 +43,15 @@ test "a claim follows its ingredient through a correction, but not into another 
   expect ranges_in(tab)[3] == "5%"
   paste_list(tab, "Water, Glycerin, Salt")
   expect tab.value("Advertised amount of Glycerin") == ""
+}
+
+test "the pale bar keeps what the order alone allows, behind the tightened one" {
+  tab = open_with("Aqua, Wax, Oil, Scent")
+  move_line_down(tab, 2)
+  wait(1s)
+
+  // A quarter is halfway along the scale, and one percent a tenth of the way. Bars overhang by 4.
+  track = tab.bounding_box(css("#row-3 .track")).width
+  expect (tab.bounding_box(css("#row-3 .by-order")).width - 4.0 - track / 2.0).abs() < 1.0
+  expect (tab.bounding_box(css("#row-3 .possible")).width - 4.0 - track / 10.0).abs() < 1.0
 }

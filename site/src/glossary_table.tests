@@ -1,5 +1,5 @@
 import test_tabs { BrowserTab, css, open_tab, role }
-import ./page_helpers { jobs_in, names_in, open_with, paste_list }
+import ./page_helpers { jobs_in, line_in, names_in, open_with, paste_list }
 
 with test_tabs
 
@@ -97,4 +97,16 @@ test "the glossary fits a phone, with its buttons apart" {
   look_up(tab, "talc")
   expect not tab.bounding_box("Edit Talc").overlaps(tab.bounding_box("Remove Talc"))
   expect not tab.overflows_horizontally(css("html"))
+}
+
+test "an entry that's marked as rarely over 1% becomes a clue, and keeps its other fields" {
+  tab = open_with("Aqua, Glycerol, Talc")
+  look_up(tab, "glycerol")
+  tab.click("Edit Glycerin")
+  tab.click("It's rarely used above 1%")
+  tab.click("Save")
+  tab.click("Decoder")
+  expect tab.texts(css(".note"))[1] == "Glycerin. Draws water into skin and hair. Rarely over 1%."
+  tab.click("Suggest")
+  expect line_in(tab) == "After Aqua"
 }
