@@ -10,7 +10,7 @@
   --family: light-dark(#8d877c, #948e83);
 }
 
-body { background: var(--paper); }
+html, body { background: var(--paper); }
 
 /* Whatever stands for an ingredient takes the color of its job's family. */
 [data-family="base"] { --family: #4f9fd4; }
@@ -53,7 +53,7 @@ body { background: var(--paper); }
   padding-inline: 1.25rem;
 }
 
-@container (width < 40rem) {
+@container (width < 44rem) {
   .chart-columns {
     grid-template-areas: "rank about figures figures" "rank note note note" ". track track claim";
     grid-template-columns: 1.1rem minmax(0, 1fr) 1.5rem 4.25rem;

@@ -43,7 +43,7 @@ h2 small { color: var(--muted-foreground); font: inherit; }
 .rows { display: flex; flex-direction: column; overflow-anchor: none; }
 ol { display: contents; list-style: none; }
 
-@container (width < 40rem) {
+@container (width < 44rem) {
   .about, .figures { display: none; }
   .axis { row-gap: 0; }
   .claim { padding-left: 0.6rem; font-size: 0.65rem; }

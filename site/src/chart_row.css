@@ -45,7 +45,7 @@
   .possible, .dot { transition: left 250ms ease-out, width 250ms ease-out; }
 }
 
-@container (width < 40rem) {
+@container (width < 44rem) {
   .gridline { inset-block: 0; }
   .figures { align-self: start; }
 }

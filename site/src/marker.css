@@ -45,7 +45,7 @@
 .hint { display: flex; flex-wrap: wrap; gap: 0 1.25rem; font-size: 0.85rem; line-height: 1.2; }
 button { color: inherit; }
 
-@container (width < 40rem) {
+@container (width < 44rem) {
   .marker { padding-right: 0.15rem; }
   [role="slider"] { gap: 0.5rem; padding-left: 0.5rem; }
   .hint { font-size: 0.72rem; }
