@@ -7,6 +7,7 @@ import ./label { Ingredient }
 import ./possible { Possible }
 import ./samples { Sample }
 import ./saved_glossary
+import ./verdict { Verdict }
 import ./worksheet { Worksheet }
 
 live store = storage.slot("worksheet", Worksheet { text: Sample.conditioner.text() }, area: :tab)
@@ -31,16 +32,12 @@ pub live line: Size? = match @held_line {
   some(held) => min(held, @ingredients.size)
 }
 
-pub live possibilities = Possible.of(@claims, @line)
+live verdict = Verdict.of(@claims, @line)
+pub live possibilities = @verdict.possible
 
 // This is empty while the claims can't all be true.
-pub live ranges: List<Span> = @possibilities?.ranges() else []
-
-pub live clash: Conflict? = if @count == 0 or @possibilities is not none {
-  none
-} else {
-  conflict.find(@claims, @line) else panic("claims that don't fit always have a reason")
-}
+pub live ranges: List<Span> = @verdict.ranges
+pub live clash: Conflict? = @verdict.conflict
 
 pub live suspects: List<Size> = @clash?.suspects(@claims) else []
 

@@ -1,10 +1,14 @@
 // What it means for a formula to fit a label. Everything that's proved about the ranges is proved
-// against this definition, which is never run by the page.
+// against this definition, which the page never runs.
 //
 // A formula has an amount for each ingredient, in the label's order. `claims` has what's
 // advertised for each, which is `any_amount` for most. `line` is how many ingredients are above
 // the one percent line.
 import ./amount { Span, one_percent, whole }
+
+// Real labels stop well short of this. A longer list is most likely a paste of something else, and
+// would make the page slow.
+pub const max_ingredients = 150
 
 pub spec fn fits(formula: [Int], claims: [Span], line: Int) -> Bool {
   formula.sum() == whole and follows_label(formula, claims, line)
@@ -25,6 +29,27 @@ pub spec fn descends(amounts: [Int], count: Int) -> Bool {
   every later in 0..count {
     every earlier in 0..later { amounts[earlier] >= amounts[later] }
   }
+}
+
+// `marker` is how many ingredients the person has put above the line, if she has placed it.
+pub spec fn is_possible(formula: [Int], claims: [Span], marker: Size?) -> Bool {
+  any line in 0..=claims.size {
+    (marker is none or marker == line) and fits(formula, claims, line)
+  }
+}
+
+// The span has every amount that this ingredient could have, and a formula reaches each end.
+pub spec fn is_range(span: Span, at: Int, claims: [Span], marker: Size?) -> Bool {
+  0 <= at < claims.size
+    and (every formula: List<Int> {
+      if is_possible(formula, claims, marker) { span.has(formula[at]) }
+    })
+    and (any formula: List<Int> {
+      is_possible(formula, claims, marker) and formula[at] == span.low
+    })
+    and (any formula: List<Int> {
+      is_possible(formula, claims, marker) and formula[at] == span.high
+    })
 }
 
 // Nothing below the line is taken to be in order. Any two ingredients there can trade amounts,

@@ -1,14 +1,11 @@
 // Turns a pasted list into its ingredients, each with its glossary entry if it has one.
 import unicode
 import ./advertised
+import ./formula { max_ingredients }
 import ./glossary { Entry, Glossary }
 import ./jobs { Family }
 import ./names
 import ./split
-
-// Real labels stop well short of this. A longer list is most likely a paste of something else, and
-// would make the page slow.
-pub const max_ingredients = 150
 
 // The id comes from the name, so it survives edits elsewhere in the list. `printed` is an amount
 // that the label itself gives.

@@ -1,6 +1,6 @@
 import icons { Icon }
 import ./desk
-import ./label
+import ./formula
 import ./samples { Sample }
 
 pub view PasteBox() {
@@ -32,7 +32,7 @@ pub view PasteBox() {
     </div>
     if desk.is_too_long {
       <p class="alert danger" role="alert">
-        "That's more than {label.max_ingredients} ingredients. Paste just one product's list."
+        "That's more than {formula.max_ingredients} ingredients. Paste just one product's list."
       </p>
     }
     for caution in desk.cautions { <p class="alert warning">{caution}</p> }

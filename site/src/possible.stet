@@ -1,18 +1,11 @@
 // All the formulas that a label allows. Until the marker is placed, the one percent line could be
 // anywhere, so a range has to cover each place where it could fall.
 import ./amount { Span }
-import ./formula { fits }
-import ./room { Room }
-
-// `marker` is how many ingredients the person has put above the line, if she has placed it.
-spec fn is_possible(formula: [Int], claims: [Span], marker: Size?) -> Bool {
-  any line in 0..=claims.size {
-    (marker is none or marker == line) and fits(formula, claims, line)
-  }
-}
+import ./formula { fits, is_possible, is_range, max_ingredients }
+import ./room { Room, has_room }
 
 // It has a room for each place where the line can fall.
-pub type Possible { pub readonly claims: List<Span>, marker: Size?, rooms: List<Room> }
+pub type Possible { pub readonly claims: List<Span>, pub readonly marker: Size?, rooms: List<Room> }
   claim @rooms.size > 0
   claim every room in @rooms {
     room.claims == @claims and (@marker is none or @marker == room.line)
@@ -25,6 +18,11 @@ pub type Possible { pub readonly claims: List<Span>, marker: Size?, rooms: List<
 
 // Returns none only if no formula fits. Otherwise `range` shows that one does.
 pub fn Possible.of(claims: [Span], marker: Size?) -> Possible? {
+  require claims.size <= max_ingredients
+  claim (result is not none) == any line in 0..=claims.size {
+    (marker is none or marker == line) and has_room(claims, line)
+  }
+
   claim if result is some(found) { found.claims == claims and found.marker == marker }
   claim if result is none {
     every formula: List<Int> { not is_possible(formula, claims, marker) }
@@ -54,6 +52,9 @@ pub fn Possible.range(self, at: Size) -> Span {
 
   // It's no wider than it has to be, since a possible formula reaches each of its ends.
   claim @example(at, result.low) is not none and @example(at, result.high) is not none
+  claim is_range(result, at, @claims, @marker)
+  claim never panics
+  claim terminates
 
   var widest = @rooms[0].range(at)
   for done, room in @rooms {
@@ -68,11 +69,18 @@ pub fn Possible.range(self, at: Size) -> Span {
     widest = Span { low: min(widest.low, range.low), high: max(widest.high, range.high) }
   }
 
+  prove @example(at, widest.low) is some(lowest)
+    and is_possible(lowest, @claims, @marker)
+    and lowest[at] == widest.low
+  prove @example(at, widest.high) is some(highest)
+    and is_possible(highest, @claims, @marker)
+    and highest[at] == widest.high
   widest
 }
 
 pub fn Possible.ranges(self) -> List<Span> {
   claim result.size == @claims.size and every at in 0..result.size { result[at] == @range(at) }
+  claim every at, span in result { is_range(span, at, @claims, @marker) }
 
   List.filled_by(@claims.size, at => @range(at))
 }
@@ -85,6 +93,12 @@ pub fn Possible.example(self, at: Size, amount: Int) -> List<Int>? {
     is_possible(formula, @claims, @marker) and formula[at] == amount
   }
 
-  room = try @rooms.first_where(room => room.range(at).has(amount))
-  room.formula_with(at, amount)
+  claim never panics
+  claim terminates
+
+  for room in @rooms {
+    if room.range(at).has(amount) { return room.formula_with(at, amount) }
+  }
+
+  none
 }

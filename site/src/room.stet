@@ -4,7 +4,7 @@
 // narrows them: an ingredient can only rise as far as the floors leave room for it and for those
 // ahead of it, and can only sink as far as the ceilings can make up the difference.
 import ./amount { Amount, Span, one_percent, whole }
-import ./formula { descends, fits, follows_label, smaller_total }
+import ./formula { descends, fits, follows_label, max_ingredients, smaller_total }
 
 pub type Room {
   pub readonly claims: List<Span>,
@@ -12,6 +12,7 @@ pub type Room {
   floors: List<Int>,
   ceilings: List<Int>,
 }
+  claim @claims.size <= max_ingredients
   claim follows_label(@floors, @claims, @line) and follows_label(@ceilings, @claims, @line)
   claim every at in 0..@claims.size { @floors[at] <= @ceilings[at] }
   claim @floors.sum() <= whole <= @ceilings.sum()
@@ -20,6 +21,22 @@ pub type Room {
       every at in 0..@claims.size { @floors[at] <= formula[at] <= @ceilings[at] }
     }
   }
+
+// A sum that's known not to overflow.
+pub fn total(amounts: [Int]) -> Int {
+  proved require amounts.size <= max_ingredients and every share in amounts { 0 <= share <= whole }
+  claim result == amounts.sum()
+  claim never panics
+
+  var so_far = 0
+  for at, share in amounts {
+    invariant 0 <= so_far <= at * whole and so_far == amounts[..at].sum()
+
+    so_far += share
+  }
+
+  so_far
+}
 
 // The least of each ingredient, whatever the total. Above the line, that's at least one percent,
 // and at least what's claimed for any later ingredient there.
@@ -65,9 +82,17 @@ pub fn ceilings(claims: [Span], line: Size) -> List<Int> {
   amounts
 }
 
+pub spec fn has_room(claims: [Span], line: Size) -> Bool {
+  if line > claims.size { return false }
+  (lows, highs) = (floors(claims, line), ceilings(claims, line))
+  lows.sum() <= whole <= highs.sum() and every at in 0..claims.size { lows[at] <= highs[at] }
+}
+
 // Returns none if no formula fits.
 pub fn Room.of(claims: [Span], line: Size) -> Room? {
-  require line <= claims.size
+  require line <= claims.size <= max_ingredients
+  claim never panics
+  claim (result is not none) == has_room(claims, line)
   claim if result is some(room) { room.claims == claims and room.line == line }
   claim if result is none {
     every formula: List<Int> { not fits(formula, claims, line) }
@@ -87,7 +112,7 @@ pub fn Room.of(claims: [Span], line: Size) -> Room? {
     }
   }
 
-  if lows.sum() > whole or highs.sum() < whole { return none }
+  if total(lows) > whole or total(highs) < whole { return none }
   Room { claims, line, floors: lows, ceilings: highs }
 }
 
@@ -114,6 +139,8 @@ fn Room.most(self, at: Size) -> Amount {
   require at < @claims.size
   claim @floors[at] <= result <= @ceilings[at] and @floors_with(at, result).sum() <= whole
   claim result == @ceilings[at] or @floors_with(at, result + 1).sum() > whole
+  claim never panics
+  claim terminates
 
   var possible = @floors[at], too_much = @ceilings[at] + 1
   prove @floors_with(at, possible) == @floors
@@ -125,7 +152,7 @@ fn Room.most(self, at: Size) -> Amount {
     invariant too_much > @ceilings[at] or @floors_with(at, too_much).sum() > whole
 
     middle = (possible + too_much) / 2
-    if @floors_with(at, middle).sum() <= whole { possible = middle } else { too_much = middle }
+    if total(@floors_with(at, middle)) <= whole { possible = middle } else { too_much = middle }
   }
 
   possible
@@ -135,6 +162,8 @@ fn Room.least(self, at: Size) -> Amount {
   require at < @claims.size
   claim @floors[at] <= result <= @ceilings[at] and @ceilings_with(at, result).sum() >= whole
   claim result == @floors[at] or @ceilings_with(at, result - 1).sum() < whole
+  claim never panics
+  claim terminates
 
   var possible = @ceilings[at], too_little = @floors[at] - 1
   prove @ceilings_with(at, possible) == @ceilings
@@ -146,7 +175,7 @@ fn Room.least(self, at: Size) -> Amount {
     invariant too_little < @floors[at] or @ceilings_with(at, too_little).sum() < whole
 
     middle = (possible + too_little) / 2
-    if @ceilings_with(at, middle).sum() >= whole { possible = middle } else { too_little = middle }
+    if total(@ceilings_with(at, middle)) >= whole { possible = middle } else { too_little = middle }
   }
 
   possible
@@ -180,8 +209,8 @@ pub fn Room.stays_within(self, at: Size, span: Span) -> Bool {
   claim if result { @is_within(at, span) }
 
   proof @leaving_needs_room(at, span)
-  can_rise = span.high < @ceilings[at] and @floors_with(at, span.high + 1).sum() <= whole
-  can_sink = span.low > @floors[at] and @ceilings_with(at, span.low - 1).sum() >= whole
+  can_rise = span.high < @ceilings[at] and total(@floors_with(at, span.high + 1)) <= whole
+  can_sink = span.low > @floors[at] and total(@ceilings_with(at, span.low - 1)) >= whole
   not can_rise and not can_sink
 }
 
@@ -193,7 +222,18 @@ pub fn Room.range(self, at: Size) -> Span {
     if fits(formula, @claims, @line) { result.has(formula[at]) }
   }
 
+  claim never panics
+  claim terminates
+
   (low, high) = (@least(at), @most(at))
+
+  // The ends can't cross, since that would leave the total both over and under the whole.
+  prove low <= high by {
+    if low > high {
+      smaller_total(@floors_with(at, high + 1).with_item_at(at, high), @ceilings_with(at, low - 1))
+    }
+  }
+
   proof @leaving_needs_room(at, Span { low, high })
   Span { low, high }
 }
@@ -202,6 +242,8 @@ pub fn Room.range(self, at: Size) -> Span {
 pub fn Room.formula_with(self, at: Size, amount: Int) -> List<Int> {
   require at < @claims.size, @range(at).has(amount)
   claim fits(result, @claims, @line) and result[at] == amount
+  claim never panics
+  claim terminates
 
   (lows, highs) = (@floors_with(at, amount), @ceilings_with(at, amount))
   proof smaller_total(lows, @floors_with(at, @most(at)))
@@ -212,14 +254,14 @@ pub fn Room.formula_with(self, at: Size, amount: Int) -> List<Int> {
 // Raises the amounts from `lows` toward `highs` until they make a whole product. What's spare goes
 // to the earliest ingredients that can take it, as it goes to the water in a real product.
 fn top_up(lows: [Int], highs: [Int], line: Size) -> List<Int> {
-  proved require lows.size == highs.size and line <= lows.size
+  proved require lows.size == highs.size and line <= lows.size <= max_ingredients
   proved require lows.sum() <= whole <= highs.sum()
-  proved require every at in 0..lows.size { lows[at] <= highs[at] }
+  proved require every at in 0..lows.size { 0 <= lows[at] <= highs[at] <= whole }
   proved require descends(lows, line) and descends(highs, line)
   claim result.size == lows.size and result.sum() == whole and descends(result, line)
   claim every at in 0..lows.size { lows[at] <= result[at] <= highs[at] }
 
-  var amounts = List<Int>(), spare = whole - lows.sum()
+  var amounts = List<Int>(), spare = whole - total(lows)
   for next in 0..lows.size {
     invariant amounts.size == next and spare >= 0
     invariant amounts.sum() + lows[next..].sum() + spare == whole
