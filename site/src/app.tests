@@ -46,6 +46,20 @@ test "an empty list, a huge one and an open bracket each get a sentence" {
   expect tab.has_text(css(".alert"), "A bracket is never closed")
 }
 
+test "a starred name is listed, and whatever is left out is quoted" {
+  tab = open_with("AQUA. GLYCERIN. *ARGAN OIL. PARFUM. LINALOOL.")
+  expect names_in(tab) == ["AQUA", "GLYCERIN", "ARGAN OIL", "PARFUM", "LINALOOL"]
+  expect ranges_in(tab)[4] == "trace – 20%" and tab.count(css(".alert")) == 0
+
+  paste_list(tab, "Ingredients / ส่วนประกอบ: Aqua, Mica")
+  expect names_in(tab) == ["Aqua", "Mica"] and tab.count(css(".alert")) == 0
+
+  paste_list(tab, "Talc\nActive ingredient: Zinc Oxide, Mica*. *Argan Oil")
+  expect names_in(tab) == ["Zinc Oxide", "Mica"]
+  expect tab.texts(css(".alert")).map(alert => Text(alert.cut_text(" looks like").0))
+    == ["“Talc Active ingredient”", "“Argan Oil”"]
+}
+
 test "the only unknown name in the samples is the one that's meant to be" {
   tab = open_tab("/")
   expect jobs_in(tab).count(job => job == "Unknown") == 1

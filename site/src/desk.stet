@@ -17,7 +17,8 @@ pub live text = @sheet.text
 
 live reading = label.read(@text, saved_glossary.current)
 pub live is_too_long = @reading is none
-pub live ingredients = @reading else []
+pub live ingredients = @reading?.ingredients else []
+pub live left_out = @reading?.left_out() else []
 live count = @ingredients.size
 pub live cautions = label.cautions(@text, @ingredients)
 

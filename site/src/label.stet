@@ -24,9 +24,13 @@ fn pieces_in_name(pieces: [Text], glossary: Glossary) -> Size {
   1
 }
 
+// The heading and the footnote are the parts of the text that aren't counted as ingredients.
+pub data Label { heading: Text = "", ingredients: List<Ingredient> = [], footnote: Text = "" }
+
 // Returns none if the list is too long.
-pub fn read(text: Str, glossary: Glossary) -> List<Ingredient>? {
-  pieces = split.ingredients(text)
+pub fn read(text: Str, glossary: Glossary) -> Label? {
+  parts = split.take_apart(text)
+  pieces = parts.names
   var ingredients = List<Ingredient>(), seen = Map<Text, Int>(), next = 0
   while next < pieces.size {
     if ingredients.size == max_ingredients { return none }
@@ -45,7 +49,18 @@ pub fn read(text: Str, glossary: Glossary) -> List<Ingredient>? {
     })
   }
 
-  ingredients
+  Label { heading: parts.heading, ingredients, footnote: parts.footnote }
+}
+
+// What the page warns that it hasn't counted, in case there's an ingredient in it.
+pub fn Label.left_out(self) -> List<Text> {
+  claim @heading.is_empty() or split.is_bare_heading(@heading) or result.has(@heading)
+  claim @footnote.is_empty() or result.has(@footnote)
+
+  var found = List<Text>()
+  if not @heading.is_empty() and not split.is_bare_heading(@heading) { found.push(@heading) }
+  if not @footnote.is_empty() { found.push(@footnote) }
+  found
 }
 
 // The first ingredient that's rarely used above one percent. It's only ever offered as a hint.

@@ -1,7 +1,7 @@
 import ./starter_glossary
 
 fn listed(text: Str) -> List<Ingredient> {
-  read(text, Glossary(starter_glossary.entries)) else panic("the list is short")
+  read(text, Glossary(starter_glossary.entries))?.ingredients else panic("the list is short")
 }
 
 test "a comma that the glossary has in a name doesn't split it" {

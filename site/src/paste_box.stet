@@ -35,6 +35,12 @@ pub view PasteBox() {
         "That's more than {formula.max_ingredients} ingredients. Paste just one product's list."
       </p>
     }
+    for words in desk.left_out {
+      <p class="alert warning">
+        "“{words}” looks like a heading or a footnote, so it isn't counted. "
+        "If it has an ingredient, move that into the list."
+      </p>
+    }
     for caution in desk.cautions { <p class="alert warning">{caution}</p> }
   </section>
 }

@@ -98,31 +98,64 @@ fn best_cuts(text: Str) -> List<Size> {
   if sentences.size > lines.size { sentences } else { lines }
 }
 
+fn has_commas(text: Str) -> Bool { not cuts(text, :comma).is_empty() }
+
 const headings: List<Text> = [
   "ingredient", "ingrédient", "inci", "composition", "ส่วนประกอบ", "ส่วนผสม", "전성분", "成分",
 ]
 
-// Drops a heading such as "Ingredients:", along with any product name before it.
-fn without_heading(text: Str) -> Str {
-  (before, after) = text.cut(':')
-  opening = unicode.lower(before)
-  is_mid_list = has_open_bracket(before) or cuts(before, :comma).size > 0 or before.lines().size > 2
-  is_heading = headings.any(heading => opening.contains(heading))
-  if is_heading and not is_mid_list and after is some(list) { return list }
-
-  (first_line, rest) = text.cut('\n')
-  line = unicode.lower(first_line.trim())
-  if headings.has(line.strip_suffix("s") else line) { rest else "" } else { text }
+fn lower_words(text: Str) -> List<Text> {
+  lower = unicode.lower(text)
+  words = unicode.split_where(lower, character => not unicode.is_word_char(character))
+  words.filter(word => not word.is_empty()).map(word => Text(word))
 }
 
-// Drops a closing note such as "*From organic farming".
-fn without_footnote(text: Str) -> Str {
-  for start in [". *", ".\n*", "\n\n*"] {
-    (list, note) = text.cut_text(start)
-    if note is not none and not has_open_bracket(list) { return list }
-  }
+// Whether this says "Ingredients", in one language or several, and nothing else.
+pub fn is_bare_heading(text: Str) -> Bool {
+  words = lower_words(text)
+  not words.is_empty() and words.all(word => headings.has(word.strip_suffix("s") else word))
+}
 
-  text
+// Thai and Chinese have no spaces, so a heading may be part of a word. But "inci" is also part of
+// "Zinci Oxidum".
+fn mentions_heading(text: Str) -> Bool {
+  lower_words(text).any(word => {
+    headings.any(heading => word == heading or (heading != "inci" and word.contains(heading)))
+  })
+}
+
+// Whether a colon between these two comes after the list has begun.
+fn is_mid_list(before: Str, after: Str) -> Bool {
+  has_open_bracket(before)
+    or has_commas(before)
+    or before.lines().size > 2
+    or (cuts(before, :full_stop).size > 1 and not has_commas(after))
+}
+
+// Returns a heading such as "Ingredients", with any product name before it, and then the rest.
+fn cut_heading(text: Str) -> (Str, Str) {
+  (before, after) = text.cut(':')
+  is_heading = mentions_heading(before.trim().lines().last() else "")
+  if is_heading and after is some(list) and not is_mid_list(before, list) { return (before, list) }
+
+  (first_line, below) = text.cut('\n')
+  if is_bare_heading(first_line) { (first_line, below else "") } else { ("", text) }
+}
+
+// Whether a star that starts a sentence begins a note. Some labels put one in front of each organic
+// ingredient instead, and it's safer to list a note than to lose an ingredient.
+fn is_footnote(list: Str, note: Str) -> Bool {
+  if has_open_bracket(list) { return false }
+  has_star_after_name = list.words().list().any(word => word.has('*') and not word.starts_with("*"))
+  has_star_after_name or (has_commas(list) and (list.has('*') or not has_commas(note)))
+}
+
+// Returns the list, and then a closing note such as "*From organic farming".
+fn cut_footnote(text: Str) -> (Str, Str) {
+  before_stars = [". *", ".\n*", "\n\n*"].map(start => text.cut_text(start).0.size)
+  at = before_stars.min() else text.size
+  if at == text.size or not is_footnote(text[..at], text[at + 1..]) { return (text, "") }
+  (text[..at], text[at + 1..])
 }
 
 // Joins up a wrapped name, and trims the stars and stops that labels put around one.
@@ -131,10 +164,14 @@ fn tidy(piece: Str) -> Text {
   unicode.trim_where(joined, character => character is ' ' | '*' | '.' | '†' | '°' | '-' | ',')
 }
 
-// The ingredients' names, in the label's order.
-pub fn ingredients(pasted: Str) -> List<Text> {
+// The names are in the label's order. What's taken for a heading or a footnote is kept, so that the
+// page can say what it has left out.
+pub data Parts { heading: Text, names: List<Text>, footnote: Text }
+
+pub fn take_apart(pasted: Str) -> Parts {
   plain = in_plain_form(unicode.trim(pasted))
-  text = without_footnote(without_heading(plain))
+  (heading, rest) = cut_heading(plain)
+  (text, footnote) = cut_footnote(rest)
   var names = List<Text>(), start = 0
   for end in best_cuts(text) + [text.size] {
     name = tidy(text[start..end])
@@ -142,5 +179,5 @@ pub fn ingredients(pasted: Str) -> List<Text> {
     start = end + 1
   }
 
-  names
+  Parts { heading: tidy(heading), names, footnote: tidy(footnote) }
 }

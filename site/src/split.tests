@@ -1,3 +1,5 @@
+fn ingredients(pasted: Str) -> List<Text> { take_apart(pasted).names }
+
 // These all have a comma, or else begin or end in something that looks like a locant.
 const awkward_names: List<Text> = [
   "Aqua",
@@ -66,6 +68,41 @@ test "what looks like a heading in the middle of a list drops nothing" {
   expect ingredients("Blend (ingredients: A, B), Mica") == ["Blend (ingredients: A, B)", "Mica"]
   expect ingredients("Aqua; Other ingredients: Mica") == ["Aqua", "Other ingredients: Mica"]
 }
+
+test "a star in front of a name doesn't start a footnote" {
+  names: List<Text> = ["AQUA", "GLYCERIN", "ARGAN OIL", "PARFUM", "LINALOOL"]
+  expect ingredients("AQUA. GLYCERIN. *ARGAN OIL. PARFUM. LINALOOL.") == names
+  expect ingredients("AQUA. *GLYCERIN. *ARGAN OIL. PARFUM.\n*LINALOOL.") == names
+  expect ingredients("AQUA\n\nGLYCERIN\n\n*ARGAN OIL\n\nPARFUM\n\nLINALOOL") == names
+  expect ingredients("* AQUA\n\n* GLYCERIN\n\n* ARGAN OIL\n\n* PARFUM\n\n* LINALOOL") == names
+  expect ingredients("Aqua, Alcohol Denat. *Argan Oil, Parfum").last() == "Parfum"
+}
+
+test "a footnote is set aside whole, whichever way the list is written" {
+  lists = ["Aqua, Oil*. ", "Aqua, *Oil.\n", "Aqua. Oil*. ", "Aqua\nOil*\n\n"]
+  for list in lists {
+    expect take_apart("{list}*Organic, fair. **Wild")
+      == Parts { heading: "", names: ["Aqua", "Oil"], footnote: "Organic, fair. **Wild" }
+  }
+
+  expect take_apart("Aqua, Oil. *Organic").footnote == "Organic"
+}
+
+test "an ingredient with a colon isn't taken for a heading" {
+  expect ingredients("Zinci Oxidum: 5%, Mica") == ["Zinci Oxidum: 5%", "Mica"]
+  expect ingredients("Ingredients\nAqua: 90%\nMica") == ["Aqua: 90%", "Mica"]
+  expect ingredients("AQUA. TALC. OTHER INGREDIENTS: MICA. SILICA")
+    == ["AQUA", "TALC", "OTHER INGREDIENTS: MICA", "SILICA"]
+}
+
+test "a heading may be in any language, and follow the product's name" {
+  for heading in ["INCI", "全成分", "ส่วนประกอบสำคัญ", "Ingredientes", "Mask. 50 g. Ingredients"] {
+    expect take_apart("{heading}: Aqua, Mica")
+      == Parts { heading, names: ["Aqua", "Mica"], footnote: "" }
+  }
+}
+
+expect ingredients("ส่วนประกอบ\nIngredients: Aqua, Mica") == ["Aqua", "Mica"]
 
 test "a list may use full stops" {
   expect ingredients("AQUA. MINERAL\nOIL. ZINC 0.5%.") == ["AQUA", "MINERAL OIL", "ZINC 0.5%"]

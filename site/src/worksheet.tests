@@ -1,7 +1,9 @@
 import ./amount { exactly, one_percent }
 import ./glossary { Glossary }
 
-fn listed(text: Str) -> List<Ingredient> { label.read(text, Glossary([])) else panic("it's short") }
+fn listed(text: Str) -> List<Ingredient> {
+  label.read(text, Glossary([]))?.ingredients else panic("it's short")
+}
 
 test "the marker stays between its neighbors as the list is corrected" {
   var sheet = Worksheet {}
