@@ -3,7 +3,7 @@ import storage
 import widgets/toasts
 import ./amount { Span, any_amount }
 import ./conflict { Conflict }
-import ./label { Ingredient }
+import ./label { Ingredient, Label }
 import ./possible { Possible }
 import ./samples { Sample }
 import ./saved_glossary
@@ -17,10 +17,11 @@ pub live text = @sheet.text
 
 live reading = label.read(@text, saved_glossary.current)
 pub live is_too_long = @reading is none
-pub live ingredients = @reading?.ingredients else []
-pub live left_out = @reading?.left_out() else []
+live current = @reading else Label {}
+pub live ingredients = @current.ingredients
+pub live left_out = @current.left_out()
 live count = @ingredients.size
-pub live cautions = label.cautions(@text, @ingredients)
+pub live cautions = @current.cautions(@text)
 
 pub live claims = @ingredients.map(ingredient => @sheet.claim_for(ingredient))
 

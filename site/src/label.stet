@@ -25,7 +25,12 @@ fn pieces_in_name(pieces: [Text], glossary: Glossary) -> Size {
 }
 
 // The heading and the footnote are the parts of the text that aren't counted as ingredients.
-pub data Label { heading: Text = "", ingredients: List<Ingredient> = [], footnote: Text = "" }
+pub data Label {
+  heading: Text = "",
+  ingredients: List<Ingredient> = [],
+  footnote: Text = "",
+  has_mixed_separators: Bool = false,
+}
 
 // Returns none if the list is too long.
 pub fn read(text: Str, glossary: Glossary) -> Label? {
@@ -49,7 +54,12 @@ pub fn read(text: Str, glossary: Glossary) -> Label? {
     })
   }
 
-  Label { heading: parts.heading, ingredients, footnote: parts.footnote }
+  Label {
+    heading: parts.heading,
+    ingredients,
+    footnote: parts.footnote,
+    has_mixed_separators: parts.is_mixed,
+  }
 }
 
 // What the page warns that it hasn't counted, in case there's an ingredient in it.
@@ -85,7 +95,7 @@ pub fn totals_by_family(ingredients: [Ingredient], formula: [Int]) -> List<(Fami
 }
 
 // Reasons that a list may not mean what the ranges take it to mean.
-pub fn cautions(text: Str, ingredients: [Ingredient]) -> List<Text> {
+pub fn Label.cautions(self, text: Str) -> List<Text> {
   lower = unicode.lower(text).words().list().join(" ")
   var found = List<Text>()
   if split.has_open_bracket(text) {
@@ -104,7 +114,14 @@ pub fn cautions(text: Str, ingredients: [Ingredient]) -> List<Text> {
     )
   }
 
-  if ingredients.first_where(ingredient => ingredient.id.ends_with("-2")) is some(repeated) {
+  if @has_mixed_separators {
+    found.push("This list has both commas and other breaks. Check that each row is one ingredient.")
+  } else if @ingredients.first_where(row => row.entry is none and split.runs_on(row.name))
+      is some(long) {
+    found.push("“{long.name}” counts as one ingredient. If it's more, put commas between them.")
+  }
+
+  if @ingredients.first_where(ingredient => ingredient.id.ends_with("-2")) is some(repeated) {
     found.push("{repeated.name} is listed more than once, and each counts as its own ingredient.")
   }
 

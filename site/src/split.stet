@@ -87,15 +87,49 @@ fn cuts(text: Str, separator: Separator) -> List<Size> {
   found
 }
 
-// In a list that has commas, a line break is only where the label wrapped. Some lists have none,
-// and use a line or a sentence for each ingredient.
-fn best_cuts(text: Str) -> List<Size> {
-  claim every at in result { at < text.size and not is_in_brackets(text, at) }
+// Joins up a wrapped name, and trims the stars and stops that labels put around one.
+fn tidy(piece: Str) -> Text {
+  joined = piece.replace("-\n", "-").words().list().join(" ")
+  unicode.trim_where(joined, character => character is ' ' | '*' | '.' | '†' | '°' | '-' | ',')
+}
 
-  commas = cuts(text, :comma)
-  if not commas.is_empty() { return commas }
-  (lines, sentences) = (cuts(text, :line_break), cuts(text, :full_stop))
-  if sentences.size > lines.size { sentences } else { lines }
+fn names_between(text: Str, separator: Separator) -> List<Text> {
+  var names = List<Text>(), start = 0
+  for end in cuts(text, separator) + [text.size] {
+    name = tidy(text[start..end])
+    if not name.is_empty() { names.push(name) }
+    start = end + 1
+  }
+
+  names
+}
+
+// In a list that has commas, a line break is only where the label wrapped. Other lists use a line
+// or a sentence for each ingredient, and have only the odd comma, as in "Alcohol, Denat.".
+fn best_separator(text: Str) -> Separator {
+  commas = names_between(text, :comma).size - 1
+  lines = names_between(text, :line_break).size - 1
+  stops = names_between(text, :full_stop).size - 1
+  if max(lines, stops) <= 2 * commas {
+    :comma
+  } else if stops > lines {
+    :full_stop
+  } else {
+    :line_break
+  }
+}
+
+// Whether the separators that were passed over may well have stood between ingredients.
+fn has_mixed_separators(text: Str, used: Separator) -> Bool {
+  if used != :comma { return names_between(text, :comma).size > 1 }
+  names_between(text, :line_break).size > names_between(text, :comma).size
+}
+
+// Whether a sentence ends inside this name, as it does where a comma was scanned as a full stop.
+pub fn runs_on(name: Str) -> Bool {
+  names_between(name, :full_stop)
+      .count(part => part.size > 3 and unicode.is_letter(part.char_list()[0]))
+    > 1
 }
 
 fn has_commas(text: Str) -> Bool { not cuts(text, :comma).is_empty() }
@@ -158,26 +192,19 @@ fn cut_footnote(text: Str) -> (Str, Str) {
   (text[..at], text[at + 1..])
 }
 
-// Joins up a wrapped name, and trims the stars and stops that labels put around one.
-fn tidy(piece: Str) -> Text {
-  joined = piece.replace("-\n", "-").words().list().join(" ")
-  unicode.trim_where(joined, character => character is ' ' | '*' | '.' | '†' | '°' | '-' | ',')
-}
-
 // The names are in the label's order. What's taken for a heading or a footnote is kept, so that the
 // page can say what it has left out.
-pub data Parts { heading: Text, names: List<Text>, footnote: Text }
+pub data Parts { heading: Text, names: List<Text>, footnote: Text, is_mixed: Bool = false }
 
 pub fn take_apart(pasted: Str) -> Parts {
   plain = in_plain_form(unicode.trim(pasted))
   (heading, rest) = cut_heading(plain)
   (text, footnote) = cut_footnote(rest)
-  var names = List<Text>(), start = 0
-  for end in best_cuts(text) + [text.size] {
-    name = tidy(text[start..end])
-    if not name.is_empty() { names.push(name) }
-    start = end + 1
+  separator = best_separator(text)
+  Parts {
+    heading: tidy(heading),
+    names: names_between(text, separator),
+    footnote: tidy(footnote),
+    is_mixed: has_mixed_separators(text, separator),
   }
-
-  Parts { heading: tidy(heading), names, footnote: tidy(footnote) }
 }

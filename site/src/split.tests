@@ -108,6 +108,14 @@ test "a list may use full stops" {
   expect ingredients("AQUA. MINERAL\nOIL. ZINC 0.5%.") == ["AQUA", "MINERAL OIL", "ZINC 0.5%"]
 }
 
+test "one comma doesn't join up a list of lines or sentences" {
+  for text in ["Aqua\nTalc\nAlcohol, Denat.\nMica", "Aqua. Talc. Alcohol, Denat. Mica."] {
+    expect ingredients(text) == ["Aqua", "Talc", "Alcohol, Denat", "Mica"]
+  }
+
+  expect ingredients("Cocos\nNucifera\nOil, Mica") == ["Cocos Nucifera Oil", "Mica"]
+}
+
 test "a bracket that's left open keeps the rest together, and a stray closer is harmless" {
   expect ingredients("Aqua, Parfum (Citral, Mica") == ["Aqua", "Parfum (Citral, Mica"]
   expect has_open_bracket("Parfum (Citral") and not has_open_bracket("Parfum (Citral))")
