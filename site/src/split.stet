@@ -1,5 +1,6 @@
 // Takes a pasted ingredient list apart.
 import unicode
+import ./brackets { ascends, is_outside }
 import ./locants
 
 // Characters that labels use in place of plain ASCII.
@@ -9,8 +10,10 @@ table plain_form(character: Char) -> Str? {
   '：'                             => ":"
   '（'                             => "("
   '）'                             => ")"
-  '［' or '【'                     => "["
-  '］' or '】'                     => "]"
+  '［' or '【' or '〔'             => "["
+  '］' or '】' or '〕'             => "]"
+  '\u{ff5b}'                       => "\{"
+  '\u{ff5d}'                       => "}"
   '’' or '′'                       => "'"
   '‐' or '‑' or '–'                => "-"
   '％'                             => "%"
@@ -28,33 +31,7 @@ fn in_plain_form(text: Str) -> Text {
   plain
 }
 
-fn is_opener(byte: u8) -> Bool { byte is '(' | '[' | '{' }
-
-fn is_closer(byte: u8) -> Bool { byte is ')' | ']' | '}' }
-
-// Some stretch of the text that ends here opens more brackets than it closes.
-spec fn is_in_brackets(text: [u8], at: Int) -> Bool {
-  any start in 0..at {
-    text[start..at].count(is_opener) > text[start..at].count(is_closer)
-  }
-}
-
-// A closing bracket that was never opened is ignored.
-fn depth_after(depth: Size, byte: u8) -> Size {
-  if is_opener(byte) {
-    depth + 1
-  } else if is_closer(byte) and depth > 0 {
-    depth - 1
-  } else {
-    depth
-  }
-}
-
-pub fn has_open_bracket(text: Str) -> Bool {
-  var depth: Size = 0
-  for byte in in_plain_form(text).bytes { depth = depth_after(depth, byte) }
-  depth > 0
-}
+pub fn has_open_bracket(text: Str) -> Bool { brackets.is_left_open(in_plain_form(text)) }
 
 type Separator = comma | line_break | full_stop
 
@@ -69,19 +46,22 @@ fn separates(text: Str, at: Size, separator: Separator) -> Bool {
   }
 }
 
-// The positions of the separators.
+// The positions of the separators, which are all those that are outside brackets.
 fn cuts(text: Str, separator: Separator) -> List<Size> {
-  claim every at in result { at < text.size and not is_in_brackets(text, at) }
+  claim every at in result { at < text.size and is_outside(text, at) }
   claim every at in result { separates(text, at, separator) }
+  claim every at in 0..text.size {
+    if is_outside(text, at) and separates(text, at, separator) { result.has(at) }
+  }
 
-  var found = List<Size>(), depth: Size = 0
-  for at, byte in text.bytes {
-    invariant every start in 0..=at {
-      text.bytes[start..at].count(is_opener) - text.bytes[start..at].count(is_closer) <= depth
-    }
+  claim ascends(result)
 
-    if depth == 0 and separates(text, at, separator) { found.push(at) }
-    depth = depth_after(depth, byte)
+  places = brackets.outside(text)
+  var found = List<Size>()
+  for next, at in places {
+    invariant ascends(found) and every cut in found { next == places.size or cut < places[next] }
+
+    if at < text.size and separates(text, at, separator) { found.push(at) }
   }
 
   found

@@ -122,6 +122,14 @@ test "a bracket that's left open keeps the rest together, and a stray closer is 
   expect ingredients("Aqua), Parfum (A, B), Mica") == ["Aqua)", "Parfum (A, B)", "Mica"]
 }
 
+test "a bracket is only closed by its own kind, in any width" {
+  expect ingredients("Parfum (A], B), Mica") == ["Parfum (A], B)", "Mica"]
+  expect ingredients("Parfum [A), B], Mica") == ["Parfum [A), B]", "Mica"]
+  expect ingredients("Parfum〔A，B〕，Mica") == ["Parfum[A, B]", "Mica"]
+  expect ingredients("Parfum\u{ff5b}A，B\u{ff5d}，Mica") == ["Parfum\{A, B}", "Mica"]
+  expect has_open_bracket("Parfum (Citral], Mica")
+}
+
 test "any text can be split" (text: Text) {
   expect ingredients(text).all(name => not name.is_empty())
 }

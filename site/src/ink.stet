@@ -1,0 +1,56 @@
+// What it means for none of a pasted list to be lost. The page never runs this.
+//
+// A text's ink is its characters, in order, apart from the spaces and the punctuation that a label
+// puts between and around its names. So it has every letter, digit and bracket, in any script.
+
+pub spec fn ink(text: [u8]) -> [Int] {
+  claim every code in result { 0 <= code < 0x11_0000 } by { codes_are_small(text) }
+
+  utf8_chars(text).filter(is_ink)
+}
+
+pub spec fn is_ink(code: Int) -> Bool { not is_blank(code) and not is_punctuation(code) }
+
+spec fn is_blank(code: Int) -> Bool {
+  code is 9..=13 | 0x20 | 0x85 | 0xa0 | 0xad | 0x1680 | 0x2000..=0x200b | 0x2028 | 0x2029 | 0x202f
+    | 0x205f | 0x3000 | 0xfeff
+}
+
+spec fn is_punctuation(code: Int) -> Bool {
+  code is ',' | ';' | ':' | '.' | '|' | '-' | '*' | '†' | '°' | '•' | '·' | '●' | '，' | '、' | '；'
+    | '：' | '‐' | '‑' | '–'
+}
+
+// Some stretch at the end opens more brackets of one kind than it closes.
+pub spec fn leaves_open(marks: [Int]) -> Bool {
+  opens_more(marks, '(', ')') or opens_more(marks, '[', ']') or opens_more(marks, '{', '}')
+}
+
+pub spec fn opens_more(marks: [Int], opener: Int, closer: Int) -> Bool {
+  any start in 0..marks.size {
+    marks[start..].count_of(opener) > marks[start..].count_of(closer)
+  }
+}
+
+proof fn codes_are_small(text: [u8]) {
+  claim every code in utf8_chars(text) { 0 <= code < 0x11_0000 }
+
+  if text.size > 0 and utf8_whole(text, 0) { codes_are_small(text[utf8_width(text[0])..]) }
+}
+
+pub proof fn ink_of_both(first: [u8], second: [u8]) {
+  require is_utf8(first)
+  claim ink(first + second) == ink(first) + ink(second)
+
+  utf8_chars_join(first, second)
+}
+
+// Taking one more character from the front of what's left.
+pub proof fn ink_of_next(text: Str, at: Int, next: Int) {
+  require 0 <= at < text.size, text.is_boundary(at), next == at + utf8_width(text[at])
+  claim text.is_boundary(next)
+  claim ink(text.bytes[..next]) == ink(text.bytes[..at]) + [utf8_point(text, at)].filter(is_ink)
+
+  utf8_chars_cut(text, at)
+  ink_of_both(text.bytes[..at], text.bytes[at..next])
+}
