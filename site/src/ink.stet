@@ -21,6 +21,23 @@ spec fn is_punctuation(code: Int) -> Bool {
     | '：' | '‐' | '‑' | '–'
 }
 
+// The same, with wide brackets and curly marks read as the ASCII that they stand for.
+pub spec fn narrow_ink(text: [u8]) -> [Int] { ink(text).map(narrowed) }
+
+pub spec fn narrowed(code: Int) -> Int {
+  match code {
+    '（' => '('
+    '）' => ')'
+    '［' | '【' | '〔' => '['
+    '］' | '】' | '〕' => ']'
+    '\u{ff5b}' => '{'
+    '\u{ff5d}' => '}'
+    '’' | '′' => '\''
+    '％' => '%'
+    else => code
+  }
+}
+
 // Some stretch at the end opens more brackets of one kind than it closes.
 pub spec fn leaves_open(marks: [Int]) -> Bool {
   opens_more(marks, '(', ')') or opens_more(marks, '[', ']') or opens_more(marks, '{', '}')
@@ -53,4 +70,55 @@ pub proof fn ink_of_next(text: Str, at: Int, next: Int) {
 
   utf8_chars_cut(text, at)
   ink_of_both(text.bytes[..at], text.bytes[at..next])
+}
+
+// An ASCII byte that isn't ink can be cut at.
+pub proof fn ink_around(text: [u8], at: Int) {
+  require is_utf8(text), 0 <= at < text.size, text[at] < 128, not is_ink(text[at])
+  claim is_utf8(text[..at]) and is_utf8(text[at + 1..])
+  claim ink(text) == ink(text[..at]) + ink(text[at + 1..])
+
+  utf8_chars_around(text, at, is_ink)
+}
+
+pub proof fn ink_of_words(text: [u8]) {
+  require is_utf8(text)
+  decreases text.size
+  claim text.word_list().flat_map(word => ink(word)) == ink(text)
+
+  if text.size == 0 { return }
+  if text.word_start(0) > 0 {
+    ink_around(text, 0)
+    ink_of_words(text[1..])
+    prove text[1..].word_start(0) == text.word_start(0) - 1
+    start = text.word_start(0)
+    if start < text.size {
+      end = text.word_end(start + 1)
+      prove text[1..].word_end(start) == end - 1
+      prove text[1..][start - 1..end - 1] == text[start..end]
+        and text[1..][end - 1..] == text[end..]
+    }
+
+    prove text[1..].word_list() == text.word_list()
+  } else {
+    end = text.word_end(1)
+    utf8_chars_cut(text, end)
+    ink_of_words(text[end..])
+  }
+}
+
+pub proof fn ink_of_joined(parts: [[u8]], separator: Str) {
+  require ink(separator) == [], every part in parts { is_utf8(part) }
+  decreases parts.size
+  claim is_utf8(parts.join(separator))
+  claim ink(parts.join(separator)) == parts.flat_map(part => ink(part))
+
+  if parts.size <= 1 { return }
+  (most, last) = (parts[..parts.size - 1], parts[parts.size - 1])
+  ink_of_joined(most, separator)
+  utf8_join(most.join(separator), separator)
+  utf8_join(most.join(separator) + separator, last)
+  ink_of_both(most.join(separator), separator)
+  ink_of_both(most.join(separator) + separator, last)
+  prove parts == most + [last]
 }

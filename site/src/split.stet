@@ -2,34 +2,7 @@
 import unicode
 import ./brackets { ascends, is_outside }
 import ./locants
-
-// Characters that labels use in place of plain ASCII.
-table plain_form(character: Char) -> Str? {
-  '，' or '、'                     => ", "
-  '；' or '•' or '·' or '●' or '|' => "; "
-  '：'                             => ":"
-  '（'                             => "("
-  '）'                             => ")"
-  '［' or '【' or '〔'             => "["
-  '］' or '】' or '〕'             => "]"
-  '\u{ff5b}'                       => "\{"
-  '\u{ff5d}'                       => "}"
-  '’' or '′'                       => "'"
-  '‐' or '‑' or '–'                => "-"
-  '％'                             => "%"
-  '\u{200b}' or '\u{ad}' or '\r'   => ""
-  '\t' or '\u{a0}' or '\u{3000}'   => " "
-  else                             => none
-}
-
-fn in_plain_form(text: Str) -> Text {
-  var plain = ""
-  for character in text.chars {
-    if plain_form(character) is some(form) { plain.add(form) } else { plain.push_char(character) }
-  }
-
-  plain
-}
+import ./plain { in_plain_form, tidy }
 
 pub fn has_open_bracket(text: Str) -> Bool { brackets.is_left_open(in_plain_form(text)) }
 
@@ -65,12 +38,6 @@ fn cuts(text: Str, separator: Separator) -> List<Size> {
   }
 
   found
-}
-
-// Joins up a wrapped name, and trims the stars and stops that labels put around one.
-fn tidy(piece: Str) -> Text {
-  joined = piece.replace("-\n", "-").words().list().join(" ")
-  unicode.trim_where(joined, character => character is ' ' | '*' | '.' | '†' | '°' | '-' | ',')
 }
 
 fn names_between(text: Str, separator: Separator) -> List<Text> {
@@ -177,8 +144,8 @@ fn cut_footnote(text: Str) -> (Str, Str) {
 pub data Parts { heading: Text, names: List<Text>, footnote: Text, is_mixed: Bool = false }
 
 pub fn take_apart(pasted: Str) -> Parts {
-  plain = in_plain_form(unicode.trim(pasted))
-  (heading, rest) = cut_heading(plain)
+  whole = in_plain_form(pasted)
+  (heading, rest) = cut_heading(whole.trim())
   (text, footnote) = cut_footnote(rest)
   separator = best_separator(text)
   Parts {
