@@ -49,6 +49,22 @@ pub spec fn opens_more(marks: [Int], opener: Int, closer: Int) -> Bool {
   }
 }
 
+pub spec fn ink_of_all(names: [Text]) -> [Int] { names.flat_map(name => ink(name)) }
+
+// No name starts inside a bracket that those before it have opened.
+pub spec fn starts_outside_brackets(names: [Text]) -> Bool {
+  every at in 0..names.size { not leaves_open(ink_of_all(names[..at])) }
+}
+
+// The heading, the names and the footnote have all of the pasted text's ink, once and in order, and
+// none of them starts inside a bracket.
+pub spec fn makes_up(pasted: Str, heading: Str, names: [Text], footnote: Str) -> Bool {
+  ink(heading) + ink_of_all(names) + ink(footnote) == narrow_ink(pasted)
+    and not leaves_open(ink(heading))
+    and starts_outside_brackets(names)
+    and (ink(footnote) == [] or not leaves_open(ink_of_all(names)))
+}
+
 proof fn codes_are_small(text: [u8]) {
   claim every code in utf8_chars(text) { 0 <= code < 0x11_0000 }
 

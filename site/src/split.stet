@@ -1,15 +1,19 @@
 // Takes a pasted ingredient list apart.
 import unicode
-import ./brackets { ascends, is_outside }
+import ./brackets { ascends, is_left_open, is_outside }
+import ./ink {
+  ink, ink_around, ink_of_all, ink_of_both, is_ink, leaves_open, makes_up, starts_outside_brackets,
+}
 import ./locants
 import ./plain { in_plain_form, tidy }
 
-pub fn has_open_bracket(text: Str) -> Bool { brackets.is_left_open(in_plain_form(text)) }
+pub fn has_open_bracket(text: Str) -> Bool { is_left_open(in_plain_form(text)) }
 
 type Separator = comma | line_break | full_stop
 
 fn separates(text: Str, at: Size, separator: Separator) -> Bool {
   require at < text.size
+  claim if result { text[at] is ',' | ';' | '\n' | '.' }
 
   match (separator, text[at]) {
     (:comma, ',') => not locants.is_inside_name(text[..at], text[at + 1..])
@@ -41,14 +45,44 @@ fn cuts(text: Str, separator: Separator) -> List<Size> {
 }
 
 fn names_between(text: Str, separator: Separator) -> List<Text> {
-  var names = List<Text>(), start = 0
-  for end in cuts(text, separator) + [text.size] {
-    name = tidy(text[start..end])
-    if not name.is_empty() { names.push(name) }
+  claim ink_of_all(result) == ink(text) and starts_outside_brackets(result)
+
+  ends = cuts(text, separator)
+  var names = List<Text>(), start: Size = 0
+  for next, end in ends {
+    invariant start == if next == 0 { 0 } else { ends[next - 1] + 1 }
+    invariant start <= text.size and is_utf8(text.bytes[..start])
+    invariant ink_of_all(names) == ink(text.bytes[..start])
+    invariant starts_outside_brackets(names) and not leaves_open(ink_of_all(names))
+
+    add_name(edit names, text[start..end])
+    proof ink_up_to_cut(text, start, end)
     start = end + 1
   }
 
+  add_name(edit names, text[start..])
+  proof ink_of_both(text.bytes[..start], text.bytes[start..])
   names
+}
+
+fn add_name(edit names: List<Text>, piece: Str) {
+  proved require starts_outside_brackets(names) and not leaves_open(ink_of_all(names))
+  claim ink_of_all(names) == ink_of_all(old names) + ink(piece) and starts_outside_brackets(names)
+
+  name = tidy(piece)
+  if not name.is_empty() { names.push(name) }
+}
+
+proof fn ink_up_to_cut(text: Str, start: Int, end: Int) {
+  require 0 <= start <= end < text.size,
+    is_utf8(text.bytes[..start]),
+    text[end] is ',' | ';' | '\n' | '.'
+  claim ink(text.bytes[..end]) == ink(text.bytes[..start]) + ink(text.bytes[start..end])
+  claim ink(text.bytes[..end + 1]) == ink(text.bytes[..end]) and is_utf8(text.bytes[..end + 1])
+
+  ink_of_both(text.bytes[..start], text.bytes[start..end])
+  ink_around(text, end)
+  ink_of_both(text.bytes[..end], [text[end]])
 }
 
 // In a list that has commas, a line break is only where the label wrapped. Other lists use a line
@@ -107,7 +141,9 @@ fn mentions_heading(text: Str) -> Bool {
 
 // Whether a colon between these two comes after the list has begun.
 fn is_mid_list(before: Str, after: Str) -> Bool {
-  has_open_bracket(before)
+  claim result or not leaves_open(ink(before))
+
+  is_left_open(before)
     or has_commas(before)
     or before.lines().size > 2
     or (cuts(before, :full_stop).size > 1 and not has_commas(after))
@@ -115,28 +151,44 @@ fn is_mid_list(before: Str, after: Str) -> Bool {
 
 // Returns a heading such as "Ingredients", with any product name before it, and then the rest.
 fn cut_heading(text: Str) -> (Str, Str) {
+  claim ink(result.0) + ink(result.1) == ink(text) and not leaves_open(ink(result.0))
+
   (before, after) = text.cut(':')
   is_heading = mentions_heading(before.trim().lines().last() else "")
-  if is_heading and after is some(list) and not is_mid_list(before, list) { return (before, list) }
+  if is_heading and after is some(list) and not is_mid_list(before, list) {
+    proof ink_around(text, before.size)
+    return (before, list)
+  }
 
   (first_line, below) = text.cut('\n')
-  if is_bare_heading(first_line) { (first_line, below else "") } else { ("", text) }
+  if not is_bare_heading(first_line) or is_left_open(first_line) { return ("", text) }
+  prove ink(first_line) + ink(below else "") == ink(text) by {
+    if below is not none { ink_around(text, first_line.size) }
+  }
+
+  (first_line, below else "")
 }
 
 // Whether a star that starts a sentence begins a note. Some labels put one in front of each organic
 // ingredient instead, and it's safer to list a note than to lose an ingredient.
 fn is_footnote(list: Str, note: Str) -> Bool {
-  if has_open_bracket(list) { return false }
+  claim if result { not leaves_open(ink(list)) }
+
+  if is_left_open(list) { return false }
   has_star_after_name = list.words().list().any(word => word.has('*') and not word.starts_with("*"))
   has_star_after_name or (has_commas(list) and (list.has('*') or not has_commas(note)))
 }
 
 // Returns the list, and then a closing note such as "*From organic farming".
 fn cut_footnote(text: Str) -> (Str, Str) {
+  claim ink(result.0) + ink(result.1) == ink(text)
+  claim result.1.is_empty() or not leaves_open(ink(result.0))
+
   before_stars = [". *", ".\n*", "\n\n*"].map(start => text.cut_text(start).0.size)
   at = before_stars.min() else text.size
-  if at == text.size or not is_footnote(text[..at], text[at + 1..]) { return (text, "") }
-  (text[..at], text[at + 1..])
+  if at == text.size or not is_footnote(text[..at], text[at..]) { return (text, "") }
+  proof ink_of_both(text.bytes[..at], text.bytes[at..])
+  (text[..at], text[at..])
 }
 
 // The names are in the label's order. What's taken for a heading or a footnote is kept, so that the
@@ -144,7 +196,10 @@ fn cut_footnote(text: Str) -> (Str, Str) {
 pub data Parts { heading: Text, names: List<Text>, footnote: Text, is_mixed: Bool = false }
 
 pub fn take_apart(pasted: Str) -> Parts {
+  claim makes_up(pasted, result.heading, result.names, result.footnote)
+
   whole = in_plain_form(pasted)
+  proof utf8_chars_trimmed(whole, is_ink)
   (heading, rest) = cut_heading(whole.trim())
   (text, footnote) = cut_footnote(rest)
   separator = best_separator(text)

@@ -104,6 +104,8 @@ test "a heading may be in any language, and follow the product's name" {
 
 expect ingredients("ส่วนประกอบ\nIngredients: Aqua, Mica") == ["Aqua", "Mica"]
 
+expect ingredients("(Ingredients\nAqua, Mica), Talc") == ["(Ingredients Aqua, Mica)", "Talc"]
+
 test "a list may use full stops" {
   expect ingredients("AQUA. MINERAL\nOIL. ZINC 0.5%.") == ["AQUA", "MINERAL OIL", "ZINC 0.5%"]
 }
