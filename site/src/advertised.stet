@@ -1,6 +1,7 @@
 // Reads an advertised amount, such as "5%", "at least 2", "<0.5", "2-5%" or "1,000 ppm".
 import unicode
 import ./amount { Span, one_percent, smallest, whole }
+import ./ink { comes_apart, ink, ink_of_both, ink_of_joined, ink_of_words, is_ink }
 
 pub table Problem | message: Str {
   unreadable      | "Not counted. Write a figure such as 5, 0.5%, >2, <1, 2-5 or 300 ppm."
@@ -91,17 +92,23 @@ fn is_printed_amount(text: Str) -> Bool {
 // Some labels print an amount after a name, as in "Niacinamide (5%)" or "Retinol 300 ppm". This
 // returns the name and the amount, which is blank if there's none.
 pub fn take_printed(written: Str) -> (Text, Text) {
+  claim comes_apart(written, result.0, result.1)
+
   if written.strip_suffix(")") is some(opened) {
     (name, figure) = opened.cut_last('(')
     if figure is some(text) and is_printed_amount(text) and not name.is_blank() {
+      proof ink_of_bracketed(written, name, text)
       return (name.trim(), text.trim())
     }
   }
 
   // The unit may be a word by itself. A longer run could take the 20 from "Polysorbate 20 1%".
   words = written.words().list()
+  proof ink_of_words(written)
   for count in 1..min(3, words.size) {
     figure = words[words.size - count..].join(" ")
+    proof ink_of_joined(words[words.size - count..], " ")
+    prove words == words[..words.size - count] + words[words.size - count..]
     if is_printed_amount(figure) { return with_sign(words[..words.size - count], figure) }
   }
 
@@ -110,10 +117,28 @@ pub fn take_printed(written: Str) -> (Text, Text) {
 
 // Moves a sign that stands apart, as in "Retinol < 1%", from the name to the amount.
 fn with_sign(words: [Str], figure: Str) -> (Text, Text) {
+  claim ink(result.0) + ink(result.1) == words.flat_map(word => ink(word)) + ink(figure)
+
   last = words[words.size - 1]
+  proof ink_of_joined(words, " ")
+  proof ink_of_joined(words[..words.size - 1], " ")
+  proof ink_of_both(last, figure)
+  prove words == words[..words.size - 1] + [last]
   if words.size > 1 and last is "<" | ">" | "≤" | "≥" | "<=" | ">=" {
     return (words[..words.size - 1].join(" "), "{last}{figure}")
   }
 
   (words.join(" "), figure)
+}
+
+proof fn ink_of_bracketed(written: Str, name: Str, figure: Str) {
+  require written == "{name}({figure})"
+  claim ink(written) == ink(name.trim()) + [Int('(')] + ink(figure.trim()) + [Int(')')]
+
+  utf8_chars_trimmed(name, is_ink)
+  utf8_chars_trimmed(figure, is_ink)
+  ink_of_both(figure, ")")
+  ink_of_both("(", "{figure})")
+  ink_of_both(name, "({figure})")
+  prove ink("(") == [Int('(')] and ink(")") == [Int(')')]
 }

@@ -65,6 +65,13 @@ pub spec fn makes_up(pasted: Str, heading: Str, names: [Text], footnote: Str) ->
     and (ink(footnote) == [] or not leaves_open(ink_of_all(names)))
 }
 
+// A name and its printed amount have all the ink of what was written, apart from any parentheses
+// around the amount.
+pub spec fn comes_apart(written: Str, name: Str, printed: Str) -> Bool {
+  ink(written) == ink(name) + ink(printed)
+    or ink(written) == ink(name) + [Int('(')] + ink(printed) + [Int(')')]
+}
+
 proof fn codes_are_small(text: [u8]) {
   claim every code in utf8_chars(text) { 0 <= code < 0x11_0000 }
 
@@ -137,4 +144,10 @@ pub proof fn ink_of_joined(parts: [[u8]], separator: Str) {
   ink_of_both(most.join(separator), separator)
   ink_of_both(most.join(separator) + separator, last)
   prove parts == most + [last]
+}
+
+pub proof fn one_more_name(names: [Text], name: Text) {
+  require starts_outside_brackets(names), not leaves_open(ink_of_all(names))
+  claim starts_outside_brackets(names + [name])
+  claim ink_of_all(names + [name]) == ink_of_all(names) + ink(name)
 }

@@ -3,19 +3,33 @@ import unicode
 import ./advertised
 import ./formula { max_ingredients }
 import ./glossary { Entry, Glossary }
+import ./ink {
+  comes_apart, ink, ink_of_all, ink_of_joined, makes_up, one_more_name, starts_outside_brackets,
+}
 import ./jobs { Family }
 import ./names
 import ./split
 
-// The id comes from the name, so it survives edits elsewhere in the list. `printed` is an amount
-// that the label itself gives.
-pub data Ingredient { key id: Text, name: Text, printed: Text, entry: Entry? }
+// The id comes from the name, so it survives edits elsewhere in the list. `written` is what the
+// label has for it, which is its name and any amount that's printed with that.
+pub type Ingredient {
+  pub readonly key id: Text,
+  pub readonly written: Text,
+  pub readonly name: Text,
+  pub readonly printed: Text,
+  pub readonly entry: Entry?,
+}
+  claim comes_apart(@written, @name, @printed)
 
 pub fn Ingredient.short_name(self) -> Text { @entry?.name else @name }
 
 // How many pieces, from the first, make up one name. It's more than one for a name such as
 // "Alcohol, Denat.", whose comma only the glossary knows about.
 fn pieces_in_name(pieces: [Text], glossary: Glossary) -> Size {
+  require pieces.size > 0
+  claim 1 <= result <= pieces.size
+  claim result == 1 or glossary.spells(advertised.take_printed(pieces[..result].join(", ")).0)
+
   for count in reverse 2..=min(4, pieces.size) {
     (name, _) = advertised.take_printed(pieces[..count].join(", "))
     if glossary.spells(name) { return count }
@@ -32,15 +46,35 @@ pub data Label {
   has_mixed_separators: Bool = false,
 }
 
+spec fn as_written(ingredients: [Ingredient]) -> [Text] {
+  ingredients.map(ingredient => ingredient.written)
+}
+
 // Returns none if the list is too long.
 pub fn read(text: Str, glossary: Glossary) -> Label? {
+  claim if result is none { split.take_apart(text).names.size > max_ingredients }
+
+  // Nothing that was pasted is lost, repeated or moved, and no row ends inside a bracket.
+  claim if result is some(label) {
+    makes_up(text, label.heading, as_written(label.ingredients), label.footnote)
+  }
+
   parts = split.take_apart(text)
   pieces = parts.names
   var ingredients = List<Ingredient>(), seen = Map<Text, Int>(), next = 0
   while next < pieces.size {
+    invariant ingredients.size <= next <= pieces.size
+    invariant ink_of_all(as_written(ingredients)) == ink_of_all(pieces[..next])
+    invariant starts_outside_brackets(as_written(ingredients))
+
     if ingredients.size == max_ingredients { return none }
     count = pieces_in_name(pieces[next..], glossary)
-    (name, printed) = advertised.take_printed(pieces[next..next + count].join(", "))
+    written = pieces[next..next + count].join(", ")
+    (name, printed) = advertised.take_printed(written)
+    proof ink_of_joined(pieces[next..next + count], ", ")
+    prove pieces[..next + count] == pieces[..next] + pieces[next..next + count]
+    proof one_more_name(as_written(ingredients), written)
+    spec listed = as_written(ingredients) + [written]
     next += count
 
     key = names.key(name)
@@ -48,10 +82,13 @@ pub fn read(text: Str, glossary: Glossary) -> Label? {
     times += 1
     ingredients.push(Ingredient {
       id: "{key}-{times}",
+      written,
       name,
       printed,
       entry: glossary.identify(name),
     })
+
+    prove as_written(ingredients) == listed
   }
 
   Label {

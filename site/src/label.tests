@@ -54,3 +54,61 @@ test "a list can have 150 ingredients, and no more" {
   expect listed("a, ".repeat(150)).size == 150
   expect read("a, ".repeat(151), Glossary([])) is none
 }
+
+// Which separator a list uses, and where its heading and footnote end, is guessed. The proofs hold
+// for any guess, so this checks that the guesses are right.
+table Layout | separator: Str {
+  commas     | ", "
+  wrapped    | ",\n"
+  semicolons | "; "
+  bullets    | " • "
+  lines      | "\n"
+  paragraphs | "\n\n"
+  sentences  | ". "
+}
+
+table Name       | text: Str {
+  plain          | "Aqua"
+  two_words      | "Argan Oil"
+  thai           | "น้ำมันอาร์แกน"
+  locants        | "1,2-Hexanediol"
+  numbered       | "Polysorbate 20"
+  bracketed      | "Parfum (Citral, Rose. *Iris [A; B])"
+  like_a_heading | "Zinci Oxidum: Fine"
+}
+
+table Printed | text: Str | amount: Str {
+  nothing     | ""        | ""
+  bracketed   | " (2,5%)" | "2,5%"
+  spaced      | " 0.5 %"  | "0.5 %"
+  signed      | " < 1%"   | "<1%"
+}
+
+type Stars = nowhere | in_front | behind
+data Item { name: Name, printed: Printed, is_starred: Bool }
+type Items = List<Item> where 1 <= it.size <= 12
+
+test "a list is read back row for row, however it's laid out" (
+  items: Items,
+  layout: Layout,
+  stars: Stars,
+  has_heading: Bool,
+) {
+  var pasted = Text(if has_heading { "Ingredients: " } else { "" })
+  pasted += items
+    .map(item => {
+      text = "{item.name.text}{item.printed.text}"
+      match (stars, item.is_starred) {
+        (:in_front, true) => "*{text}"
+        (:behind, true) => "{text}*"
+        else => text
+      }
+    })
+    .join(layout.separator)
+
+  has_footnote = stars == :behind and items.any(item => item.is_starred)
+  label = label_of(pasted + if has_footnote { ". *Organic, fair trade" } else { "." })
+  expect label.ingredients.map(row => (row.name, row.printed))
+    == items.map(item => (Text(item.name.text), Text(item.printed.amount)))
+  expect label.left_out() == if has_footnote { ["Organic, fair trade"] } else { [] }
+}

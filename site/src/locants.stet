@@ -4,7 +4,8 @@
 // is attached to a molecule, as in "1,2-Hexanediol" or "N,N-Dimethyl". The hard cases are names
 // that end in a number, as in "Benzophenone-3, 4-Methylbenzylidene Camphor".
 
-const word_ends = ascii_set(" \n-,;:/()[]\{}")
+const word_ends = ascii_set(" \n-,;:/*()[]\{}")
+const padding = ascii_set(" \n*")
 const digits = ascii_set("0123456789")
 const figure_marks = ascii_set("0123456789,. ")
 
@@ -35,7 +36,8 @@ fn read_locant(word: Str) -> Locant? {
 fn first_word(text: Str) -> Str { text[..text.bytes.find_in_or_end(word_ends)] }
 
 fn last_word(text: Str) -> Str {
-  text[(text.bytes.find_last_where(byte => word_ends.has(byte)) else -1) + 1..]
+  word = text[(text.bytes.find_last_where(byte => word_ends.has(byte)) else -1) + 1..]
+  word.trim_prefix("†").trim_prefix("°")
 }
 
 // What follows a comma, if it looks like "3,4-Triol": the first locant, how many there are, and the
@@ -86,7 +88,7 @@ pub fn is_inside_name(before: Str, after: Str) -> Bool {
   left = read_locant(word) else return false
 
   // A locant is never a whole ingredient, so one that starts a name always has more to come.
-  head = before[..before.size - word.size].trim()
+  head = before[..before.size - word.size].trim_suffix("†").trim_suffix("°").trim_chars(padding)
   starts_name = (head.bytes.last() else ',') is ',' | ';' | ':'
   if starts_name and after.trim().bytes.skip(0, digits) > 0 { return true }
   run = read_run(after) else return false

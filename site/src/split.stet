@@ -169,12 +169,13 @@ fn cut_heading(text: Str) -> (Str, Str) {
   (first_line, below else "")
 }
 
+fn starts_a_note(text: Str) -> Bool {
+  [". *", ".\n*", "\n\n*"].any(start => text.starts_with(start))
+}
+
 // Whether a star that starts a sentence begins a note. Some labels put one in front of each organic
 // ingredient instead, and it's safer to list a note than to lose an ingredient.
 fn is_footnote(list: Str, note: Str) -> Bool {
-  claim if result { not leaves_open(ink(list)) }
-
-  if is_left_open(list) { return false }
   has_star_after_name = list.words().list().any(word => word.has('*') and not word.starts_with("*"))
   has_star_after_name or (has_commas(list) and (list.has('*') or not has_commas(note)))
 }
@@ -184,9 +185,9 @@ fn cut_footnote(text: Str) -> (Str, Str) {
   claim ink(result.0) + ink(result.1) == ink(text)
   claim result.1.is_empty() or not leaves_open(ink(result.0))
 
-  before_stars = [". *", ".\n*", "\n\n*"].map(start => text.cut_text(start).0.size)
-  at = before_stars.min() else text.size
-  if at == text.size or not is_footnote(text[..at], text[at..]) { return (text, "") }
+  at = brackets.outside(text).first_where(place => starts_a_note(text[place..]))
+    else return (text, "")
+  if not is_footnote(text[..at], text[at..]) { return (text, "") }
   proof ink_of_both(text.bytes[..at], text.bytes[at..])
   (text[..at], text[at..])
 }

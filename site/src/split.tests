@@ -50,6 +50,14 @@ test "a whole list comes back as it was written" (picks: List<u8>, is_tight: Boo
   expect ingredients(names.join(if is_tight { "," } else { ", " })) == names
 }
 
+test "a mark in front of a name doesn't hide its locants" {
+  for name in awkward_names {
+    for mark in ["*", "**", "†", "°"] {
+      expect ingredients("Aqua, {mark}{name}, Mica") == ["Aqua", name, "Mica"]
+    }
+  }
+}
+
 test "a number at the end of a name isn't joined to the next name" {
   expect ingredients("Benzophenone-3, 4-Methylbenzylidene Camphor").size == 2
   expect ingredients("Trideceth-2, 3-Aminopyridine").size == 2
@@ -86,6 +94,7 @@ test "a footnote is set aside whole, whichever way the list is written" {
   }
 
   expect take_apart("Aqua, Oil. *Organic").footnote == "Organic"
+  expect take_apart("Dew (A. *B), Oil*. *Organic, fair").names == ["Dew (A. *B)", "Oil"]
 }
 
 test "an ingredient with a colon isn't taken for a heading" {
