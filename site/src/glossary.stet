@@ -2,7 +2,8 @@
 import json { Json }
 import unicode
 import ./jobs { Job }
-import ./names
+import ./names { is_key_of }
+import ./spelling { is_one_of, listed, spelling, stands_for }
 
 pub data Entry {
   name: Text,
@@ -17,17 +18,49 @@ pub Entry is Json
 
 pub fn Entry.all_names(self) -> List<Text> { [@name] + @synonyms }
 
-pub fn Entry.keys(self) -> List<Text> { @all_names().map(name => names.key(name)) }
+pub fn Entry.keys(self) -> List<Text> {
+  claim result.size == listed(self).size
+  claim every at, key in result { key.char_list() == spelling(listed(self)[at]) }
+
+  @all_names().map(name => names.key(name))
+}
 
 pub type Glossary { pub readonly entries: List<Entry>, positions: Map<Text, Size> }
-  claim every key, at in @positions { at < @entries.size and @entries[at].keys().has(key) }
+  claim every key, at in @positions { at < @entries.size and is_key_of(key, @entries[at]) }
+  claim every entry in @entries { has_keys_for(@positions, entry) }
+
+spec fn has_keys_for(positions: Map<Text, Size>, entry: Entry) -> Bool {
+  every name in listed(entry) {
+    spelling(name) == [] or any key, _ in positions { key.char_list() == spelling(name) }
+  }
+}
 
 pub fn Glossary.new(entries: [Entry]) -> Glossary {
   claim result.entries == entries
 
   var positions = Map<Text, Size>()
   for at, entry in entries {
-    for key in entry.keys() { positions[key] = at }
+    invariant every key, found in positions { found < at and is_key_of(key, entries[found]) }
+
+    invariant every earlier in entries[..at] { has_keys_for(positions, earlier) }
+
+    keys = entry.keys()
+    spec before = positions
+    for next, key in keys {
+      invariant every other, found in positions { found <= at and is_key_of(other, entries[found]) }
+
+      invariant every other, _ in before { positions.has(other) }
+      invariant every done in keys[..next] { done.is_empty() or positions.has(done) }
+
+      prove key.is_empty() or is_key_of(key, entry)
+      if not key.is_empty() { positions[key] = at }
+    }
+
+    prove every index in 0..keys.size {
+      spelling(listed(entry)[index]) == []
+        or (positions.has(keys[index])
+          and keys[index].char_list() == spelling(listed(entry)[index]))
+    }
   }
 
   Glossary { entries, positions }
@@ -35,15 +68,32 @@ pub fn Glossary.new(entries: [Entry]) -> Glossary {
 
 // The entry that a name on a label stands for. A name that's merely like an entry's is unknown.
 pub fn Glossary.identify(self, written: Str) -> Entry? {
-  claim if result is some(entry) {
-    @entries.has(entry) and any keys in names.readings(written) {
-      keys.size > 0 and every key in keys { entry.keys().has(key) }
-    }
+  claim if result is some(entry) { @entries.has(entry) and stands_for(written, entry) }
+
+  // A name that's in the glossary is found, and isn't mistaken for some other reading of it.
+  claim if any entry in @entries { is_one_of(written, entry) } {
+    result is some(found) and is_one_of(written, found)
   }
 
-  for keys in names.readings(written) {
+  readings = names.readings(written)
+  spec is_listed = any entry in @entries { is_one_of(written, entry) }
+  prove every key, _ in @positions {
+    if key.char_list() == spelling(written) { key == readings[0][0] }
+  } by {
+    utf8_back(key, readings[0][0])
+  }
+
+  prove if is_listed { @positions.has(readings[0][0]) }
+
+  for tried, keys in readings {
+    invariant tried == 0 or not is_listed
+
     at = @positions.get(keys.first() else continue) else continue
-    if keys.all(key => @positions.get(key) == at) { return @entries[at] }
+    if keys.all(key => @positions.get(key) == at) {
+      prove every key in keys { is_key_of(key, @entries[at]) }
+      prove stands_for(written, @entries[at])
+      return @entries[at]
+    }
   }
 
   none

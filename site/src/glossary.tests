@@ -30,6 +30,33 @@ test "a name that's only like a known one is unknown" {
   for written in lookalikes { expect identified(written) == "unknown" }
 }
 
+test "no known name with a word or a character more, or one fewer, gets its entry" {
+  starter = Glossary(starter_glossary.entries)
+  for entry in starter.entries {
+    for name in entry.all_names() {
+      characters = name.trim_suffix(".").char_list()
+      shorter = characters[..characters.size - 1].map(character => "{character}").join("")
+      for near in [
+        "{name} Free",
+        "Moon {name}",
+        "{name}0",
+        "{name}/Moon",
+        "Moon ({name})",
+        shorter,
+      ] {
+        // "Glycerine" less a letter is a name in its own right.
+        if entry.all_names().has(near) { continue }
+        expect starter.identify(near) != entry
+      }
+    }
+  }
+}
+
+test "a name with no letters matches nothing, even in a glossary that was edited by hand" {
+  edited = Glossary([Entry { name: "Dew", job: :active, synonyms: ["-"] }])
+  expect edited.identify("???") is none and edited.identify("(Moon Dust)") is none
+}
+
 test "each name in the starter glossary stands for its own entry" {
   starter = Glossary(starter_glossary.entries)
   for entry in starter.entries {

@@ -1,27 +1,52 @@
 // How two spellings of a name are compared.
 import unicode
+import ./glossary { Entry }
+import ./spelling { depth, listed, spelling, stands_for, unbracketed }
 
 // Case, spaces and punctuation don't count, so "PEG 40" and "peg-40" have the same key.
 pub fn key(name: Str) -> Text {
-  var kept = ""
-  for character in unicode.name_key(name).chars {
-    if unicode.is_word_char(character) { kept.push_char(character) }
+  claim result.char_list() == spelling(name)
+
+  text_of(unicode.name_key(name).char_list().filter(character => unicode.is_word_char(character)))
+}
+
+fn text_of(characters: [Char]) -> Text {
+  claim result.char_list() == characters
+
+  var text = ""
+  for at, character in characters {
+    invariant utf8_chars(text) == characters[..at].map(each => Int(u32(each)))
+
+    proof utf8_push(text, Int(character))
+    text.push_char(character)
   }
 
-  kept
+  text
 }
 
 fn without_brackets(name: Str) -> Text {
-  var kept = "", depth = 0
-  for character in name.chars {
+  claim result.char_list() == unbracketed(name.char_list())
+
+  characters = name.char_list()
+  var kept = List<Char>(), open = 0
+  for at, character in characters {
+    invariant kept == unbracketed(characters[..at]) and open == depth(characters[..at])
+
     match character {
-      '(' | '[' => depth += 1
-      ')' | ']' => depth = max(depth - 1, 0)
-      else => if depth == 0 { kept.push_char(character) }
+      '(' | '[' => open += 1
+      ')' | ']' => open = max(open - 1, 0)
+      else => if open == 0 {
+        kept.push(if character == '\\' { '/' } else { character })
+      }
     }
   }
 
-  kept
+  text_of(kept)
+}
+
+// The key is that of one of this entry's names.
+pub spec fn is_key_of(found: Text, entry: Entry) -> Bool {
+  found.char_list() != [] and any name in listed(entry) { spelling(name) == found.char_list() }
 }
 
 // The ways to read a name on a label, from the most literal. Each is a list of keys, and an entry
@@ -30,8 +55,13 @@ fn without_brackets(name: Str) -> Text {
 // isn't water either.
 pub fn readings(written: Str) -> List<List<Text>> {
   claim result.size > 0 and result[0] == [key(written)]
+  claim every keys in result {
+    every entry: Entry {
+      if every found in keys { is_key_of(found, entry) } { stands_for(written, entry) }
+    }
+  }
 
-  bare = without_brackets(written).replace("\\", "/")
+  bare = without_brackets(written)
   [[key(written)], [key(bare)], bare.split('/').list().map(part => key(part))]
 }
 
