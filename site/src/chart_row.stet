@@ -3,7 +3,7 @@ import ./chosen
 import ./desk
 import ./entry_dialog
 import ./job_badge { JobBadge }
-import ./label { Ingredient }
+import ./ingredient { Ingredient }
 import ./names
 import ./scale
 

@@ -1,7 +1,8 @@
 // The ingredient that's being asked about.
 import ./amount { Span }
 import ./desk
-import ./label { Ingredient }
+import ./ingredient { Ingredient }
+import ./label
 import ./limit { Limit }
 import ./worksheet
 

@@ -3,7 +3,8 @@ import storage
 import widgets/toasts
 import ./amount { Span, any_amount }
 import ./conflict { Conflict }
-import ./label { Ingredient, Label }
+import ./ingredient { Ingredient }
+import ./label { Label }
 import ./possible { Possible }
 import ./samples { Sample }
 import ./saved_glossary
@@ -17,7 +18,7 @@ pub live text = @sheet.text
 
 live reading = label.read(@text, saved_glossary.current)
 pub live is_too_long = @reading is none
-live current = @reading else Label {}
+live current = @reading else Label.blank()
 pub live ingredients = @current.ingredients
 pub live left_out = @current.left_out()
 live count = @ingredients.size

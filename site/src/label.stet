@@ -2,33 +2,20 @@
 import unicode
 import ./advertised
 import ./formula { max_ingredients }
-import ./glossary { Entry, Glossary }
-import ./ink {
-  comes_apart, ink, ink_of_all, ink_of_joined, makes_up, one_more_name, starts_outside_brackets,
-}
+import ./glossary { Glossary }
+import ./ingredient { Ingredient, counts_mentions, mentions_differ }
+import ./ink { ink, ink_of_all, ink_of_joined, makes_up, one_more_name, starts_outside_brackets }
 import ./jobs { Family }
-import ./names
 import ./split
-
-// The id comes from the name, so it survives edits elsewhere in the list. `written` is what the
-// label has for it, which is its name and any amount that's printed with that.
-pub type Ingredient {
-  pub readonly key id: Text,
-  pub readonly written: Text,
-  pub readonly name: Text,
-  pub readonly printed: Text,
-  pub readonly entry: Entry?,
-}
-  claim comes_apart(@written, @name, @printed)
-
-pub fn Ingredient.short_name(self) -> Text { @entry?.name else @name }
 
 // How many pieces, from the first, make up one name. It's more than one for a name such as
 // "Alcohol, Denat.", whose comma only the glossary knows about.
 fn pieces_in_name(pieces: [Text], glossary: Glossary) -> Size {
   require pieces.size > 0
   claim 1 <= result <= pieces.size
-  claim result == 1 or glossary.spells(advertised.take_printed(pieces[..result].join(", ")).0)
+  claim if result > 1 and advertised.take_printed(pieces[..result].join(", ")) returns (name, _) {
+    if glossary.spells(name) returns is_spelled { is_spelled }
+  }
 
   for count in reverse 2..=min(4, pieces.size) {
     (name, _) = advertised.take_printed(pieces[..count].join(", "))
@@ -39,12 +26,16 @@ fn pieces_in_name(pieces: [Text], glossary: Glossary) -> Size {
 }
 
 // The heading and the footnote are the parts of the text that aren't counted as ingredients.
-pub data Label {
-  heading: Text = "",
-  ingredients: List<Ingredient> = [],
-  footnote: Text = "",
+pub type Label {
+  pub readonly heading: Text = "",
+  pub readonly ingredients: List<Ingredient> = [],
+  pub readonly footnote: Text = "",
   has_mixed_separators: Bool = false,
 }
+  claim @ingredients.size <= max_ingredients
+  claim counts_mentions(@ingredients) and @ingredients.all_distinct(ingredient => ingredient.id)
+
+pub fn Label.blank() -> Label { Label {} }
 
 spec fn as_written(ingredients: [Ingredient]) -> [Text] {
   ingredients.map(ingredient => ingredient.written)
@@ -59,38 +50,34 @@ pub fn read(text: Str, glossary: Glossary) -> Label? {
     makes_up(text, label.heading, as_written(label.ingredients), label.footnote)
   }
 
+  claim if result is some(label) {
+    every ingredient in label.ingredients { ingredient.follows(glossary) }
+  }
+
   parts = split.take_apart(text)
   pieces = parts.names
-  var ingredients = List<Ingredient>(), seen = Map<Text, Int>(), next = 0
+  var ingredients = List<Ingredient>(), next = 0
   while next < pieces.size {
-    invariant ingredients.size <= next <= pieces.size
+    invariant ingredients.size <= next <= pieces.size and ingredients.size <= max_ingredients
+    invariant counts_mentions(ingredients)
+      and every ingredient in ingredients { ingredient.follows(glossary) }
     invariant ink_of_all(as_written(ingredients)) == ink_of_all(pieces[..next])
     invariant starts_outside_brackets(as_written(ingredients))
 
     if ingredients.size == max_ingredients { return none }
     count = pieces_in_name(pieces[next..], glossary)
     written = pieces[next..next + count].join(", ")
-    (name, printed) = advertised.take_printed(written)
     proof ink_of_joined(pieces[next..next + count], ", ")
     prove pieces[..next + count] == pieces[..next] + pieces[next..next + count]
     proof one_more_name(as_written(ingredients), written)
     spec listed = as_written(ingredients) + [written]
     next += count
 
-    key = names.key(name)
-    edit times = seen.get_or_insert(key, 0)
-    times += 1
-    ingredients.push(Ingredient {
-      id: "{key}-{times}",
-      written,
-      name,
-      printed,
-      entry: glossary.identify(name),
-    })
-
+    ingredients.push(Ingredient.read(written, ingredients, glossary))
     prove as_written(ingredients) == listed
   }
 
+  proof mentions_differ(ingredients)
   Label {
     heading: parts.heading,
     ingredients,
@@ -158,7 +145,7 @@ pub fn Label.cautions(self, text: Str) -> List<Text> {
     found.push("“{long.name}” counts as one ingredient. If it's more, put commas between them.")
   }
 
-  if @ingredients.first_where(ingredient => ingredient.id.ends_with("-2")) is some(repeated) {
+  if @ingredients.first_where(ingredient => ingredient.mention > 1) is some(repeated) {
     found.push("{repeated.name} is listed more than once, and each counts as its own ingredient.")
   }
 

@@ -5,7 +5,7 @@ import ./bottle { Bottle }
 import ./chosen
 import ./desk
 import ./job_badge { JobBadge }
-import ./label { Ingredient }
+import ./ingredient { Ingredient }
 import ./marker
 import ./wording
 

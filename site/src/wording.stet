@@ -1,7 +1,7 @@
 // The sentences that explain what the numbers mean.
 import ./amount { Span, percent }
 import ./conflict { Conflict }
-import ./label { Ingredient }
+import ./ingredient { Ingredient }
 import ./limit { Limit }
 
 pub fn conflict_title(found: Conflict) -> Str {

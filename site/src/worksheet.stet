@@ -4,7 +4,7 @@ import json { Json }
 import unicode
 import ./advertised
 import ./amount { Span, any_amount }
-import ./label { Ingredient }
+import ./ingredient { Ingredient }
 
 // The ingredients on each side of the marker. One is enough to find it if the other is retyped.
 pub data Marker { above: Text, below: Text? }

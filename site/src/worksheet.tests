@@ -1,5 +1,6 @@
 import ./amount { exactly, one_percent }
 import ./glossary { Glossary }
+import ./label
 
 fn listed(text: Str) -> List<Ingredient> {
   label.read(text, Glossary([]))?.ingredients else panic("it's short")
