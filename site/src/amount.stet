@@ -16,7 +16,11 @@ pub const any_amount = Span { low: smallest, high: whole }
 
 pub fn exactly(amount: Amount) -> Span { Span { low: amount, high: amount } }
 
-pub fn Span.has(self, amount: Int) -> Bool { @low <= amount <= @high }
+pub fn Span.has(self, amount: Int) -> Bool {
+  claim result == not (amount < @low or amount > @high)
+
+  @low <= amount <= @high
+}
 
 // Small amounts need more decimals to say anything.
 table shown_step(amount: Amount) -> Int {

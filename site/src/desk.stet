@@ -30,7 +30,7 @@ pub live claims = @ingredients.map(ingredient => @sheet.claim_for(ingredient))
 var held_line: Size? = none
 
 pub live line: Size? = match @held_line {
-  none => @sheet.line(@ingredients)
+  none => @sheet.line(@current)
   some(0) => none
   some(held) => min(held, @ingredients.size)
 }
@@ -55,13 +55,13 @@ pub live order_ranges: List<Span> =
 pub fn preview_line(held: Size?) { @held_line = held }
 
 pub fn place_marker(line: Size) {
-  listed = copy @ingredients
+  listed = copy @current
   @held_line = none
   @store.change(sheet => sheet.place_marker(listed, line))
 }
 
 pub fn set_claim(ingredient: Ingredient, typed: Str) {
-  @store.change(sheet => sheet.typed_claims[ingredient.id] = typed)
+  @store.change(sheet => sheet.set_claim(ingredient, typed))
 }
 
 pub fn set_chosen(ingredient: Ingredient) { @store.change(sheet => sheet.chosen = ingredient.id) }

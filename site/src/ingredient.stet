@@ -24,7 +24,7 @@ pub fn Ingredient.short_name(self) -> Text { @entry?.name else @name }
 
 // Whether a row of one list is the same ingredient as a row of another, such as an edit of it.
 pub spec fn Ingredient.is_same_as(self, other: Ingredient) -> Bool {
-  spelling(@name) == spelling(other.name) and @mention == other.mention
+  @name_key == other.name_key and @mention == other.mention
 }
 
 // A row has a job only if the glossary gives its name one, and it has one if the name is listed.
@@ -60,6 +60,8 @@ pub spec fn counts_mentions(ingredients: [Ingredient]) -> Bool {
 
 pub proof fn ids_go_by_name(one: Ingredient, other: Ingredient) {
   claim (one.id == other.id) == one.is_same_as(other)
+  claim one.is_same_as(other)
+    == (spelling(one.name) == spelling(other.name) and one.mention == other.mention)
 
   utf8_back(one.name_key, other.name_key)
   distinct_ints_print_differently(one.mention, other.mention)

@@ -4,7 +4,8 @@ import json { Json }
 import unicode
 import ./advertised
 import ./amount { Span, any_amount }
-import ./ingredient { Ingredient }
+import ./ingredient { Ingredient, ids_go_by_name }
+import ./label { Label }
 
 // The ingredients on each side of the marker. One is enough to find it if the other is retyped.
 pub data Marker { above: Text, below: Text? }
@@ -20,11 +21,33 @@ pub Worksheet is Json
 
 // What's in an ingredient's field. Anything typed there, even a blank, overrules the label.
 pub fn Worksheet.claim_text(self, ingredient: Ingredient) -> Text {
+  claim if @typed_claims.get(ingredient.id) is some(typed) {
+    result == typed
+  } else {
+    result == ingredient.printed
+  }
+
   @typed_claims.get(ingredient.id) else ingredient.printed
+}
+
+// The claim goes to this ingredient and no other, in this list and in any edit of it.
+pub fn Worksheet.set_claim(edit self, target: Ingredient, typed: Str) {
+  claim every row: Ingredient {
+    @claim_text(row) == if row.is_same_as(target) { typed } else { (old self).claim_text(row) }
+  } by {
+    ids_go_by_name(row, target)
+  }
+
+  claim identical(self, Worksheet { ..old self, typed_claims: @typed_claims })
+
+  @typed_claims[target.id] = typed
 }
 
 // A claim that's blank, or can't be read, rules nothing out.
 pub fn Worksheet.claim_for(self, ingredient: Ingredient) -> Span {
+  claim if advertised.read(@claim_text(ingredient)) returns span { result == span }
+  claim if advertised.read(@claim_text(ingredient)) fails _ { result == any_amount }
+
   advertised.read(@claim_text(ingredient)) catch _ { any_amount }
 }
 
@@ -36,27 +59,85 @@ pub fn Worksheet.problem_with(self, ingredient: Ingredient) -> advertised.Proble
 }
 
 pub fn position_of(ingredients: [Ingredient], id: Text?) -> Size? {
+  claim if result is some(at) {
+    at < ingredients.size and ingredients[at].id == id
+  } else {
+    every row in ingredients { row.id != id }
+  }
+
   ingredients.find_where(ingredient => ingredient.id == id)
 }
 
 // How many ingredients are above the marker, if it's placed.
-pub fn Worksheet.line(self, ingredients: [Ingredient]) -> Size? {
-  claim if result is some(line) { 1 <= line <= ingredients.size }
+pub fn Worksheet.line(self, label: Label) -> Size? {
+  claim if result is some(line) { 1 <= line <= label.ingredients.size }
+  claim if @marker is none { result is none }
 
   marker = try @marker
-  if position_of(ingredients, marker.above) is some(at) { return at + 1 }
-  line = try position_of(ingredients, marker.below)
+  if position_of(label.ingredients, marker.above) is some(at) { return at + 1 }
+  line = try position_of(label.ingredients, marker.below)
   if line == 0 { none } else { line }
 }
 
+// Where a marker that was dropped between two ingredients belongs, once the list has been edited.
+// It's just under the upper one. If that has gone it's just over the lower one, and if that has
+// gone too, or is now the first, it isn't placed.
+spec fn stays_between(
+  line: Size?,
+  upper: Ingredient,
+  lower: Ingredient?,
+  edited: [Ingredient],
+) -> Bool {
+  if any row in edited { row.is_same_as(upper) } {
+    line is some(under) and 1 <= under <= edited.size and edited[under - 1].is_same_as(upper)
+  } else if lower is some(next) and any at in 1..edited.size { edited[at].is_same_as(next) } {
+    line is some(over) and over < edited.size and edited[over].is_same_as(next)
+  } else {
+    line is none
+  }
+}
+
 // Putting the marker above the whole list takes it away.
-pub fn Worksheet.place_marker(edit self, ingredients: [Ingredient], line: Size) {
-  require line <= ingredients.size
+pub fn Worksheet.place_marker(edit self, label: Label, line: Size) {
+  require line <= label.ingredients.size
+  claim @line(label) == if line == 0 { none } else { some(line) }
+  claim every edited: Label {
+    line == 0
+      or stays_between(
+        @line(edited),
+        label.ingredients[line - 1],
+        label.ingredients.get(line),
+        edited.ingredients,
+      )
+  } by {
+    if line > 0 {
+      @finds_its_place(label.ingredients[line - 1], label.ingredients.get(line), edited)
+    }
+  }
+
+  claim if line == 0 { @marker is none }
+  claim identical(self, Worksheet { ..old self, marker: @marker })
 
   @marker = if line == 0 {
     none
   } else {
-    Marker { above: ingredients[line - 1].id, below: ingredients.get(line)?.id }
+    Marker { above: label.ingredients[line - 1].id, below: label.ingredients.get(line)?.id }
+  }
+}
+
+proof fn Worksheet.finds_its_place(self, upper: Ingredient, lower: Ingredient?, edited: Label) {
+  require @marker == Marker { above: upper.id, below: lower?.id }
+  claim stays_between(@line(edited), upper, lower, edited.ingredients)
+
+  rows = edited.ingredients
+  prove every row in rows { (row.id == upper.id) == row.is_same_as(upper) } by {
+    ids_go_by_name(row, upper)
+  }
+
+  if lower is some(next) {
+    prove every row in rows { (row.id == next.id) == row.is_same_as(next) } by {
+      ids_go_by_name(row, next)
+    }
   }
 }
 

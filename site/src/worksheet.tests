@@ -1,10 +1,7 @@
 import ./amount { exactly, one_percent }
 import ./glossary { Glossary }
-import ./label
 
-fn listed(text: Str) -> List<Ingredient> {
-  label.read(text, Glossary([]))?.ingredients else panic("it's short")
-}
+fn listed(text: Str) -> Label { label.read(text, Glossary([])) else panic("it's short") }
 
 test "the marker stays between its neighbors as the list is corrected" {
   var sheet = Worksheet {}
@@ -17,13 +14,20 @@ test "the marker stays between its neighbors as the list is corrected" {
 }
 
 test "a typed claim overrules a printed one, even if it's blank" {
-  oil = listed("Oil (5%)")[0]
+  oil = listed("Oil (5%)").ingredients[0]
   var sheet = Worksheet {}
   expect sheet.claim_for(oil) == exactly(5 * one_percent)
-  sheet.typed_claims[oil.id] = ""
+  sheet.set_claim(oil, "")
   expect sheet.claim_for(oil) == any_amount and sheet.problem_with(oil) is none
-  sheet.typed_claims[oil.id] = "lots"
+  sheet.set_claim(oil, "lots")
   expect sheet.claim_for(oil) == any_amount and sheet.problem_with(oil) == some(:unreadable)
+}
+
+test "a claim stays with its ingredient, however that's retyped or moved" {
+  var sheet = Worksheet {}
+  sheet.set_claim(listed("Aqua, PEG-40, PEG-4, PEG-40").ingredients[1], "5")
+  edited = listed("PEG-4, peg 40 (2%), Aqua, PEG-40 (1%), PEG-40-1")
+  expect edited.ingredients.map(row => sheet.claim_text(row)) == ["", "5", "", "1%", ""]
 }
 
 test "a correction is the same product, and a replacement isn't" {
