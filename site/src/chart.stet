@@ -23,7 +23,7 @@ pub view Chart() {
     <div class="rows">
       <Marker/>
       <ol aria-label="Ingredients">
-        for at, ingredient in desk.ingredients { <ChartRow at={at} ingredient={ingredient}/> }
+        for at, row in desk.rows { <ChartRow at={at} row={row}/> }
       </ol>
     </div>
     if desk.clash is some(found) {

@@ -1,5 +1,6 @@
 import ./amount { Span, one_percent }
 import ./chosen
+import ./decoded { Row }
 import ./desk
 import ./entry_dialog
 import ./job_badge { JobBadge }
@@ -7,9 +8,8 @@ import ./ingredient { Ingredient }
 import ./names
 import ./scale
 
-pub view ChartRow(at: Size, ingredient: Ingredient) {
-  live range = desk.ranges.get(at)
-  live problem = desk.sheet.problem_with(ingredient)
+pub view ChartRow(at: Size, row: Row) {
+  ingredient = row.ingredient
 
   <li
     id="row-{at}"
@@ -22,7 +22,7 @@ pub view ChartRow(at: Size, ingredient: Ingredient) {
   >
     // Below the line, a number would suggest an order.
     <span class="rank">
-      if desk.line is some(line) and at >= line { "•" } else { "{at + 1}" }
+      if row.is_below_line { "•" } else { "{at + 1}" }
     </span>
     <div class="about">
       // Its click goes to the row, all of which can be clicked.
@@ -30,19 +30,19 @@ pub view ChartRow(at: Size, ingredient: Ingredient) {
       " "
       <JobBadge entry={ingredient.entry}/>
     </div>
-    <p id="note-{at}" class="note" class.problem={@problem is not none}>
-      if @problem is some(found) { {found.message} } else { <Note ingredient={ingredient}/> }
+    <p id="note-{at}" class="note" class.problem={row.problem is not none}>
+      if row.problem is some(found) { {found.message} } else { <Note ingredient={ingredient}/> }
     </p>
-    <Track range={@range} by_order={desk.order_ranges.get(at)} example={chosen.formula.get(at)}/>
-    <span class="figures">{@range?.describe() else "?"}</span>
+    <Track range={row.range} by_order={desk.order_ranges.get(at)} example={chosen.formula.get(at)}/>
+    <span class="figures">{row.range?.describe() else "?"}</span>
     <input
       class="claim"
       aria-label="Advertised amount of {ingredient.name}"
-      aria-invalid={@problem is not none or desk.suspects.has(at)}
+      aria-invalid={row.problem is not none or desk.suspects.has(at)}
       aria-describedby="note-{at}"
       placeholder="%"
       autocomplete="off"
-      value={desk.sheet.claim_text(ingredient)}
+      value={row.claim_text}
       on.input={desk.set_claim(ingredient, value)}
     />
   </li>

@@ -9,8 +9,9 @@ import ./worksheet
 pub live at: Size =
   worksheet.position_of(desk.ingredients, desk.sheet.chosen) else label.headliner(desk.ingredients)
 
-pub live ingredient: Ingredient? = desk.ingredients.get(@at)
-pub live range: Span? = desk.ranges.get(@at)
+live row = desk.rows.get(@at)
+pub live ingredient: Ingredient? = @row?.ingredient
+pub live range: Span? = @row?.range
 pub live limited_by: Limit? = @range.map(span => limit.find(desk.claims, desk.line, @at, span.high))
 
 // The slider goes in steps from the bottom of the range to its top, where it starts.

@@ -2,7 +2,7 @@
 import storage
 import widgets/toasts
 import ./amount { Span, any_amount }
-import ./conflict { Conflict }
+import ./decoded { Decoded, Question }
 import ./ingredient { Ingredient }
 import ./label { Label }
 import ./possible { Possible }
@@ -24,23 +24,21 @@ pub live left_out = @current.left_out()
 live count = @ingredients.size
 pub live cautions = @current.cautions(@text)
 
-pub live claims = @ingredients.map(ingredient => @sheet.claim_for(ingredient))
-
 // Where the marker is being held. It isn't saved until it's dropped, so a drag can be called off.
 var held_line: Size? = none
 
-pub live line: Size? = match @held_line {
-  none => @sheet.line(@current)
-  some(0) => none
-  some(held) => min(held, @ingredients.size)
-}
-
-live verdict = Verdict.of(@claims, @line)
+live question = Question.of(@current, @sheet, @held_line)
+live verdict = Verdict.of(@question.claims, @question.line)
 pub live possibilities = @verdict.possible
 
-// This is empty while the claims can't all be true.
-pub live ranges: List<Span> = @verdict.ranges
-pub live clash: Conflict? = @verdict.conflict
+live decoding = Decoded.of(@current, @sheet, @held_line, @verdict)
+pub live rows = @decoding.rows
+pub live claims = @decoding.claims
+pub live line = @decoding.line
+pub live clash = @decoding.conflict
+
+// The example formulas are for the rows that are shown, and no range is worked out twice.
+tested claim @verdict.claims == @claims and @verdict.marker == @line
 
 pub live suspects: List<Size> = @clash?.suspects(@claims) else []
 
@@ -49,8 +47,7 @@ live fitting_lines: List<Size> = Possible.of(@claims, none)?.lines() else []
 pub live nearest_fitting_line = @fitting_lines.min_by(fitting => (fitting - (@line else 0)).abs())
 
 // What the order says by itself, to show how much the marker and the claims add.
-pub live order_ranges: List<Span> =
-  Possible.of(List.filled(@count, any_amount), none)?.ranges() else []
+pub live order_ranges: List<Span> = Verdict.of(List.filled(@count, any_amount), none).ranges
 
 pub fn preview_line(held: Size?) { @held_line = held }
 

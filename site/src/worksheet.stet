@@ -52,6 +52,11 @@ pub fn Worksheet.claim_for(self, ingredient: Ingredient) -> Span {
 }
 
 pub fn Worksheet.problem_with(self, ingredient: Ingredient) -> advertised.Problem? {
+  // A claim that isn't counted is never passed over in silence.
+  claim (result is not none)
+    == (not unicode.trim(@claim_text(ingredient)).is_empty()
+      and advertised.read(@claim_text(ingredient)) fails _)
+
   text = @claim_text(ingredient)
   if unicode.trim(text).is_empty() { return none }
   _ = advertised.read(text) catch problem { return problem }

@@ -1,0 +1,157 @@
+// Puts the label, what's been entered and the ranges together, as the rows that the chart draws.
+import ./advertised { Problem }
+import ./amount { Span, one_percent, whole }
+import ./conflict { Conflict }
+import ./formula { any_order_below_the_line, is_possible, is_range, smaller_total }
+import ./ingredient { Ingredient }
+import ./label { Label }
+import ./verdict { Verdict }
+import ./worksheet { Worksheet }
+
+// All that the ranges depend on. Most edits leave it as it was, and so cost no arithmetic.
+pub data Question { claims: List<Span>, line: Size? }
+
+// `held` is where the marker is during a drag.
+pub fn Question.of(label: Label, sheet: Worksheet, held: Size?) -> Question {
+  claim result.claims.size == label.ingredients.size and (result.line else 0) <= result.claims.size
+  claim every at, listed in label.ingredients { result.claims[at] == sheet.claim_for(listed) }
+  claim is_marker_at(result.line, label, sheet, held)
+
+  line: Size? = match held {
+    none => sheet.line(label)
+    some(0) => none
+    some(place) => min(place, label.ingredients.size)
+  }
+
+  Question { claims: label.ingredients.map(listed => sheet.claim_for(listed)), line }
+}
+
+spec fn is_marker_at(line: Size?, label: Label, sheet: Worksheet, held: Size?) -> Bool {
+  place = held else return line == sheet.line(label)
+  if place == 0 { line is none } else { line == min(place, label.ingredients.size) }
+}
+
+pub data Row {
+  key id: Text,
+  ingredient: Ingredient,
+  claim_text: Text,
+  advertised: Span,
+  problem: Problem?,
+  is_below_line: Bool,
+  range: Span?,
+}
+
+pub type Decoded {
+  pub readonly rows: List<Row>,
+  pub readonly claims: List<Span>,
+  pub readonly line: Size?,
+  pub readonly conflict: Conflict?,
+}
+  claim @claims.size == @rows.size and every at, row in @rows { row.advertised == @claims[at] }
+  claim every at, row in @rows { row.is_below_line == (@line is some(line) and at >= line) }
+
+  // There's a flag exactly when no formula fits these rows, and what it says is true.
+  claim (@conflict is none) == any formula: List<Int> { is_possible(formula, @claims, @line) }
+  claim if @conflict is some(found) { found.is_true(@claims, @line) }
+
+  // Each row has its own range, or else there's a flag and none has one.
+  claim every at, row in @rows {
+    if row.range is some(span) {
+      @conflict is none and is_range(span, at, @claims, @line)
+    } else {
+      @conflict is not none
+    }
+  }
+
+// `known` saves working the ranges out again, and is only used if it answers the same question.
+pub fn Decoded.of(label: Label, sheet: Worksheet, held: Size?, known: Verdict) -> Decoded {
+  claim result.rows.size == label.ingredients.size and is_marker_at(result.line, label, sheet, held)
+  claim every at, row in result.rows { row.shows(label.ingredients[at], sheet) }
+
+  question = Question.of(label, sheet, held)
+  if known.claims == question.claims and known.marker == question.line {
+    Decoded.from(label, sheet, known)
+  } else {
+    Decoded.from(label, sheet, Verdict.of(question.claims, question.line))
+  }
+}
+
+// The row has this ingredient, and the claim that's counted for it is the one in its own field.
+spec fn Row.shows(self, listed: Ingredient, sheet: Worksheet) -> Bool {
+  @id == listed.id
+    and @ingredient == listed
+    and @claim_text == sheet.claim_text(listed)
+    and @advertised == sheet.claim_for(listed)
+    and @problem == sheet.problem_with(listed)
+}
+
+fn Decoded.from(label: Label, sheet: Worksheet, verdict: Verdict) -> Decoded {
+  proved require verdict.claims.size == label.ingredients.size
+  proved require every at, listed in label.ingredients {
+    verdict.claims[at] == sheet.claim_for(listed)
+  }
+
+  claim result.rows.size == label.ingredients.size and result.line == verdict.marker
+  claim every at, row in result.rows { row.shows(label.ingredients[at], sheet) }
+
+  var rows = List<Row>()
+  for at, listed in label.ingredients {
+    rows.push(Row {
+      id: listed.id,
+      ingredient: listed,
+      claim_text: sheet.claim_text(listed),
+      advertised: verdict.claims[at],
+      problem: sheet.problem_with(listed),
+      is_below_line: verdict.marker is some(line) and at >= line,
+      range: verdict.ranges.get(at),
+    })
+  }
+
+  Decoded { rows, claims: verdict.claims, line: verdict.marker, conflict: verdict.conflict }
+}
+
+// No row's range contradicts what's in its own field, or its side of the line.
+pub proof fn a_range_agrees_with_its_row(decoded: Decoded, at: Size) {
+  require at < decoded.rows.size
+
+  spec row = decoded.rows[at]
+  claim if row.range is some(span) {
+    row.advertised.low <= span.low and span.high <= row.advertised.high
+  }
+
+  claim if row.range is some(span) and decoded.line is not none {
+    if row.is_below_line { span.high <= one_percent } else { span.low >= one_percent }
+  }
+}
+
+// A place below the line says nothing, so two rows there with the same claim have the same range.
+pub proof fn order_below_the_line_is_ignored(decoded: Decoded, first: Size, second: Size) {
+  require first < second < decoded.rows.size and decoded.rows[first].is_below_line
+  require decoded.rows[first].advertised == decoded.rows[second].advertised
+  claim decoded.rows[first].range == decoded.rows[second].range
+
+  (claims, line) = (decoded.claims, decoded.line else 0)
+  if decoded.rows[first].range is some(one) and decoded.rows[second].range is some(other) {
+    prove every formula: List<Int> {
+      if is_possible(formula, claims, decoded.line) {
+        one.has(formula[second]) and other.has(formula[first])
+      }
+    } by {
+      any_order_below_the_line(formula, claims, line, first, second)
+      swapped = formula.with_item_at(first, formula[second]).with_item_at(second, formula[first])
+      prove is_possible(swapped, claims, decoded.line)
+    }
+  }
+}
+
+// Claims that come to more than the whole product are always flagged, wherever the marker is.
+pub proof fn too_much_is_flagged(decoded: Decoded) {
+  require decoded.claims.map(span => Int(span.low)).sum() > whole
+  claim decoded.conflict is not none
+
+  prove every formula: List<Int> { not is_possible(formula, decoded.claims, decoded.line) } by {
+    if is_possible(formula, decoded.claims, decoded.line) {
+      smaller_total(decoded.claims.map(span => Int(span.low)), formula)
+    }
+  }
+}
