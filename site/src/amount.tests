@@ -1,3 +1,5 @@
+import ./advertised
+
 expect percent(whole) == "100%"
 expect percent(2_500_000) == "0.25%"
 expect percent(1_205_000_000) == "120.5%"
@@ -13,3 +15,10 @@ test "a range is rounded outward" {
 test "a single amount isn't rounded" { expect exactly(123_450_000).describe() == "12.345%" }
 
 expect [124_999_999, 333_333_333, 5].map(approximately) == ["12.5%", "33.3%", "a trace"]
+
+test "the figures that are written never rule out an amount in the range" (a: Amount, b: Amount) {
+  span = Span { low: min(a, b), high: max(a, b) }
+  written = advertised.read(span.describe().replace("trace", "0"))
+  expect written.has(span.low) and written.has(span.high)
+  expect written.high - written.low < span.high - span.low + one_percent / 5
+}

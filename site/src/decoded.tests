@@ -1,0 +1,147 @@
+import test_tabs { BrowserTab, css }
+import ./amount { any_amount, exactly }
+import ./glossary
+import ./page_helpers { advertise, jobs_in, line_in, names_in, open_with, paste_list, ranges_in }
+
+// The proofs stop at the rows. These tests go on through the handlers and the views.
+
+table Name | text: Str                 | job: Str {
+  water    | "Aqua"                    | "Solvent"
+  oil      | "Argan Oil"               | "Plant oil"
+  diol     | "1,2-Hexanediol"          | "Solvent"
+  blend    | "Moon Dust (Pearl, Gold)" | "Unknown"
+  glycerin | "กลีเซอรีน"                 | "Humectant"
+  talc     | "Talc"                    | "Powder"
+}
+
+table Typed  | text: Str | span: Span {
+  blank      | ""        | any_amount
+  unreadable | "lots"    | any_amount
+  small      | "0.2"     | exactly(one_percent / 5)
+  modest     | "1-5%"    | Span { low: one_percent, high: 5 * one_percent }
+  large      | ">= 30"   | Span { low: 30 * one_percent, high: whole }
+}
+
+type Place = Int where 0 <= it <= 5
+
+type Step =
+  | move(Name, Place)
+  | remove(Place)
+  | claim_of(Place, Typed)
+  | mark(Place)
+  | choose(Place)
+  | reload
+
+type Steps = List<Step> where it.size <= 10
+
+// What a person has done, by name.
+data Model {
+  names: List<Name> = [:water, :glycerin, :oil, :blend],
+  typed: Map<Name, Typed> = Map(),
+  upper: Name? = none,
+  lower: Name? = none,
+}
+
+// The heading is most of the text, so no edit is taken for another product.
+fn Model.text(self) -> Text {
+  "{"Silk Mask ".repeat(12)}Ingredients: {@names.map(name => name.text).join(", ")}"
+}
+
+fn Model.line(self) -> Size? {
+  if @names.find_where(name => name == @upper) is some(at) { return at + 1 }
+  at = try @names.find_where(name => name == @lower)
+  if at > 0 { at } else { none }
+}
+
+fn Model.carry_out(edit self, step: Step, tab: BrowserTab) {
+  match step {
+    :move(name, place) => {
+      @names.retain(other => other != name)
+      @names.insert(min(place, @names.size), name)
+      paste_list(tab, @text())
+    }
+    :remove(place) => if @names.size > 1 {
+      @names.remove(place % @names.size)
+      paste_list(tab, @text())
+    }
+    :claim_of(place, typed) => {
+      name = @names[place % @names.size]
+      @typed[name] = typed
+      advertise(tab, name.text, typed.text)
+    }
+    :mark(place) => {
+      line = min(place, @names.size)
+      @upper = @names[..line].last()
+      @lower = if line > 0 { @names.get(line) } else { none }
+      tab.press_in("1% line", "home")
+      page_helpers.move_line_down(tab, line)
+    }
+    :choose(place) => tab.click(css("#row-{place % @names.size} .name"))
+    :reload => tab.reload()
+  }
+}
+
+fn Model.expect_on(self, tab: BrowserTab) {
+  typed = @names.map(name => @typed.get(name) else Typed.blank)
+  line = @line()
+  expect names_in(tab) == @names.map(name => Text(name.text))
+  expect jobs_in(tab) == @names.map(name => Text(name.job))
+  expect @names.map(name => tab.value("Advertised amount of {name.text}"))
+    == typed.map(each => Text(each.text))
+  expect tab.count(css(".problem")) == typed.count(each => each == :unreadable)
+  expect line_in(tab)
+    == if line is some(under) { "After {@names[under - 1].text}" } else { "Not placed" }
+  expect tab.texts(css(".rank"))
+    == List.filled_by(@names.size, at => if at < (line else @names.size) {
+      "{at + 1}"
+    } else {
+      "•"
+    })
+
+  ranges = Verdict.of(typed.map(each => each.span), line).ranges
+  expect ranges_in(tab) == List.filled_by(@names.size, at => ranges.get(at)?.describe() else "?")
+  expect tab.count(css(".flag")) == if ranges.is_empty() { 1 } else { 0 }
+  expect tab.count(css(".layer")) == ranges.size
+  if not ranges.is_empty() {
+    at = @names.find_where(name => tab.texts(css(".chosen .name")) == [Text(name.text)])
+      else panic("a row is chosen")
+    expect tab.texts(css(".answer .most"))[0].ends_with(" {ranges[at].high_text()}")
+  }
+}
+
+fn expect_to_follow(steps: [Step]) {
+  var model = Model {}
+  tab = open_with(model.text())
+  for step in steps {
+    model.carry_out(step, tab)
+    model.expect_on(tab)
+  }
+}
+
+test "each row keeps its own claim, side and range, whatever is done" (steps: Steps)
+    with test_tabs {
+  set_time_limit(120s)
+  expect_to_follow(steps)
+}
+
+test "a claim and the marker outlast their rows being moved, removed and put back" with test_tabs {
+  expect_to_follow([
+    :claim_of(2, :modest),
+    :claim_of(3, :small),
+    :mark(3),
+    :move(:talc, 1),
+    :choose(3),
+    :move(:oil, 2),
+    :remove(2),
+    :reload,
+    :move(:blend, 0),
+    :move(:oil, 5),
+  ])
+}
+
+test "ranges that were worked out for other claims aren't used" {
+  listed = label.read("Aqua, Oil (5%)", glossary.Glossary([])) else panic("it's short")
+  stale = Verdict.of([any_amount, any_amount], none)
+  rows = Decoded.of(listed, Worksheet {}, none, stale).rows
+  expect rows.map(row => row.range?.describe() else "?") == ["95%", "5%"]
+}
