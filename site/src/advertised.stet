@@ -115,20 +115,29 @@ pub fn take_printed(written: Str) -> (Text, Text) {
   (written, "")
 }
 
-// Moves a sign that stands apart, as in "Retinol < 1%", from the name to the amount.
+// Moves a sign that stands apart, as in "Retinol < 1%" or "Retinol up to 1%", to the amount.
 fn with_sign(words: [Str], figure: Str) -> (Text, Text) {
   claim ink(result.0) + ink(result.1) == words.flat_map(word => ink(word)) + ink(figure)
 
-  last = words[words.size - 1]
-  proof ink_of_joined(words, " ")
-  proof ink_of_joined(words[..words.size - 1], " ")
-  proof ink_of_both(last, figure)
-  prove words == words[..words.size - 1] + [last]
-  if words.size > 1 and last is "<" | ">" | "≤" | "≥" | "<=" | ">=" {
-    return (words[..words.size - 1].join(" "), "{last}{figure}")
+  for count in 1..min(3, words.size) {
+    (name, sign) = (words[..words.size - count], words[words.size - count..])
+    if not is_sign(sign.join("")) { continue }
+    gap = if sign[0] is "<" | ">" | "≤" | "≥" | "<=" | ">=" { "" } else { " " }
+    proof ink_of_joined(name, " ")
+    proof ink_of_joined(sign, " ")
+    proof ink_of_both(sign.join(" "), gap + figure)
+    proof ink_of_both(gap, figure)
+    prove words == name + sign and ink(gap) == []
+    return (name.join(" "), "{sign.join(" ")}{gap}{figure}")
   }
 
+  proof ink_of_joined(words, " ")
   (words.join(" "), figure)
+}
+
+fn is_sign(text: Str) -> Bool {
+  lower = text.lower_ascii()
+  lower is "<" | ">" or at_least_signs.has(lower) or at_most_signs.has(lower)
 }
 
 proof fn ink_of_bracketed(written: Str, name: Str, figure: Str) {

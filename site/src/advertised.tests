@@ -50,6 +50,12 @@ test "an amount that's printed on the label is taken off the name" {
   expect take_printed("Retinol < 1%") == ("Retinol", "<1%")
 }
 
+test "a printed limit isn't taken for an exact amount" {
+  expect take_printed("Retinol up to 1%") == ("Retinol", "up to 1%")
+  expect take_printed("Argan Oil MIN 300 ppm") == ("Argan Oil", "MIN 300 ppm")
+  expect take_printed("Vitamin 5%") == ("Vitamin", "5%")
+}
+
 test "other numbers stay in the name" {
   for name in ["Polysorbate 20", "Argan Oil (100% organic)", "Red (7)", "5%", "(5%)"] {
     expect take_printed(name) == (name, "")
