@@ -125,8 +125,6 @@ fn with_sign(words: [Str], figure: Str) -> (Text, Text) {
     gap = if sign[0] is "<" | ">" | "≤" | "≥" | "<=" | ">=" { "" } else { " " }
     proof ink_of_joined(name, " ")
     proof ink_of_joined(sign, " ")
-    proof ink_of_both(sign.join(" "), gap + figure)
-    proof ink_of_both(gap, figure)
     prove words == name + sign and ink(gap) == []
     return (name.join(" "), "{sign.join(" ")}{gap}{figure}")
   }
@@ -146,7 +144,6 @@ proof fn ink_of_bracketed(written: Str, name: Str, figure: Str) {
 
   utf8_chars_trimmed(name, is_ink)
   utf8_chars_trimmed(figure, is_ink)
-  ink_of_both(figure, ")")
   ink_of_both("(", "{figure})")
   ink_of_both(name, "({figure})")
   prove ink("(") == [Int('(')] and ink(")") == [Int(')')]

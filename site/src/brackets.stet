@@ -49,13 +49,12 @@ pub fn outside(text: Str) -> List<Size> {
     spec done = text.size - rest.size
 
     invariant 0 <= done <= text.size and text.is_boundary(done) and rest.bytes == text.bytes[done..]
-    invariant depths.describes(ink(text.bytes[..done]))
-    invariant every at in found { at < done and is_outside(text, at) }
     invariant every at in 0..done {
       if is_outside(text, at) { found.has(at) }
     }
 
-    invariant ascends(found)
+    // The depths are those of the text that's been read.
+    invariant depths.describes(ink(text.bytes[..done]))
 
     proof depths.tells_if_open(ink(text.bytes[..done]))
     if depths == Depths {} { found.push(text.size - rest.size) }
@@ -96,11 +95,7 @@ proof fn depth_follows(depth: Int, marks: [Int], next: Int, opener: Int, closer:
   prove every start in 0..=marks.size {
     excess((marks + [next])[start..], opener, closer)
       == excess(marks[start..], opener, closer) + excess([next], opener, closer)
-  } by {
-    prove (marks + [next])[start..] == marks[start..] + [next]
   }
-
-  prove excess((marks + [next])[marks.size + 1..], opener, closer) == 0
 }
 
 proof fn Depths.follows(self, text: [u8], next: Char) {
@@ -116,8 +111,4 @@ proof fn Depths.follows(self, text: [u8], next: Char) {
 proof fn Depths.tells_if_open(self, marks: [Int]) {
   require @describes(marks)
   claim leaves_open(marks) == (self != Depths {})
-
-  prove opens_more(marks, '(', ')') == (@round > 0)
-  prove opens_more(marks, '[', ']') == (@square > 0)
-  prove opens_more(marks, '{', '}') == (@curly > 0)
 }

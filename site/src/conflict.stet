@@ -81,13 +81,6 @@ fn conflict_at(claims: [Span], line: Size) -> Conflict? {
   }
 
   (least, most) = (total(floors(claims, line)), total(ceilings(claims, line)))
-  prove every amounts: List<Int> {
-    if follows_label(amounts, claims, line) { least <= amounts.sum() <= most }
-  } by {
-    above_floors(amounts, claims, line, line)
-    below_ceilings(amounts, claims, line, line)
-  }
-
   if least > whole { return :over_total(least) }
   if most < whole { return :under_total(most) }
   none
@@ -112,7 +105,6 @@ fn conflict_anywhere(claims: [Span]) -> Conflict? {
       }
     }
   } by {
-    prove highest <= line <= lowest
     above_floors(amounts, claims, line, highest)
     below_ceilings(amounts, claims, line, lowest)
   }
@@ -150,15 +142,11 @@ pub fn Conflict.suspects(self, claims: [Span]) -> List<Size> {
 proof fn above_floors(amounts: [Int], claims: [Span], line: Size, higher: Size) {
   require follows_label(amounts, claims, line), higher <= line
   claim floors(claims, higher).sum() <= amounts.sum()
-
-  smaller_total(floors(claims, higher), amounts)
 }
 
 proof fn below_ceilings(amounts: [Int], claims: [Span], line: Size, lower: Size) {
   require follows_label(amounts, claims, line), line <= lower, suits(claims, lower)
   claim amounts.sum() <= ceilings(claims, lower).sum()
-
-  smaller_total(amounts, ceilings(claims, lower))
 }
 
 // Moving the line down a row skips no total, since that row can be at just one percent on either
@@ -170,9 +158,7 @@ proof fn some_line_has_room(claims: [Span], highest: Size, lowest: Size) {
   decreases lowest - highest
   claim any line in 0..=claims.size { has_room(claims, line) }
 
-  if ceilings(claims, highest).sum() >= whole {
-    prove has_room(claims, highest)
-  } else {
+  if ceilings(claims, highest).sum() < whole {
     smaller_total(floors(claims, highest + 1), ceilings(claims, highest))
     some_line_has_room(claims, highest + 1, lowest)
   }

@@ -138,8 +138,6 @@ pub proof fn order_below_the_line_is_ignored(decoded: Decoded, first: Size, seco
       }
     } by {
       any_order_below_the_line(formula, claims, line, first, second)
-      swapped = formula.with_item_at(first, formula[second]).with_item_at(second, formula[first])
-      prove is_possible(swapped, claims, decoded.line)
     }
   }
 }

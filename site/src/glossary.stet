@@ -40,10 +40,6 @@ pub fn Glossary.new(entries: [Entry]) -> Glossary {
 
   var positions = Map<Text, Size>()
   for at, entry in entries {
-    invariant every key, found in positions { found < at and is_key_of(key, entries[found]) }
-
-    invariant every earlier in entries[..at] { has_keys_for(positions, earlier) }
-
     keys = entry.keys()
     spec before = positions
     for next, key in keys {
@@ -83,15 +79,12 @@ pub fn Glossary.identify(self, written: Str) -> Entry? {
     utf8_back(key, readings[0][0])
   }
 
-  prove if is_listed { @positions.has(readings[0][0]) }
-
   for tried, keys in readings {
     invariant tried == 0 or not is_listed
 
     at = @positions.get(keys.first() else continue) else continue
     if keys.all(key => @positions.get(key) == at) {
       prove every key in keys { is_key_of(key, @entries[at]) }
-      prove stands_for(written, @entries[at])
       return @entries[at]
     }
   }

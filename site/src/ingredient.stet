@@ -64,23 +64,6 @@ pub proof fn ids_go_by_name(one: Ingredient, other: Ingredient) {
     == (spelling(one.name) == spelling(other.name) and one.mention == other.mention)
 
   utf8_back(one.name_key, other.name_key)
-  distinct_ints_print_differently(one.mention, other.mention)
-  same_halves(
-    one.name_key,
-    signed_decimal(one.mention),
-    other.name_key,
-    signed_decimal(other.mention),
-  )
-}
-
-proof fn same_halves(key: [u8], digits: [u8], other_key: [u8], other_digits: [u8]) {
-  require not digits.has('-'), not other_digits.has('-')
-  claim if key + "-" + digits == other_key + "-" + other_digits {
-    key == other_key and digits == other_digits
-  }
-
-  prove (key + "-" + digits)[key.size] == '-'
-    and (other_key + "-" + other_digits)[other_key.size] == '-'
 }
 
 pub proof fn mentions_differ(ingredients: [Ingredient]) {
@@ -88,8 +71,6 @@ pub proof fn mentions_differ(ingredients: [Ingredient]) {
   claim every later in 0..ingredients.size {
     every earlier in 0..later { ingredients[earlier].id != ingredients[later].id }
   } by {
-    ids_go_by_name(ingredients[earlier], ingredients[later])
-    utf8_back(ingredients[earlier].name_key, ingredients[later].name_key)
     prove ingredients[..later]
       == ingredients[..earlier] + [ingredients[earlier]] + ingredients[earlier + 1..later]
   }

@@ -81,8 +81,6 @@ proof fn codes_are_small(text: [u8]) {
 pub proof fn ink_of_both(first: [u8], second: [u8]) {
   require is_utf8(first)
   claim ink(first + second) == ink(first) + ink(second)
-
-  utf8_chars_join(first, second)
 }
 
 // Taking one more character from the front of what's left.
@@ -118,11 +116,7 @@ pub proof fn ink_of_words(text: [u8]) {
     if start < text.size {
       end = text.word_end(start + 1)
       prove text[1..].word_end(start) == end - 1
-      prove text[1..][start - 1..end - 1] == text[start..end]
-        and text[1..][end - 1..] == text[end..]
     }
-
-    prove text[1..].word_list() == text.word_list()
   } else {
     end = text.word_end(1)
     utf8_chars_cut(text, end)
@@ -139,11 +133,7 @@ pub proof fn ink_of_joined(parts: [[u8]], separator: Str) {
   if parts.size <= 1 { return }
   (most, last) = (parts[..parts.size - 1], parts[parts.size - 1])
   ink_of_joined(most, separator)
-  utf8_join(most.join(separator), separator)
-  utf8_join(most.join(separator) + separator, last)
   ink_of_both(most.join(separator), separator)
-  ink_of_both(most.join(separator) + separator, last)
-  prove parts == most + [last]
 }
 
 pub proof fn one_more_name(names: [Text], name: Text) {

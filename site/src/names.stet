@@ -14,9 +14,7 @@ fn text_of(characters: [Char]) -> Text {
   claim result.char_list() == characters
 
   var text = ""
-  for at, character in characters {
-    invariant utf8_chars(text) == characters[..at].map(each => Int(u32(each)))
-
+  for character in characters {
     proof utf8_push(text, Int(character))
     text.push_char(character)
   }

@@ -58,15 +58,8 @@ fn without_a_mark(name: Str) -> Str? {
 
   for mark in marks {
     prove ink(mark) == []
-    if name.strip_prefix(mark) is some(rest) {
-      proof ink_of_both(mark, rest)
-      return rest
-    }
-
-    if name.strip_suffix(mark) is some(rest) {
-      proof ink_of_both(rest, mark)
-      return rest
-    }
+    if name.strip_prefix(mark) is some(rest) { return rest }
+    if name.strip_suffix(mark) is some(rest) { return rest }
   }
 
   none
@@ -84,11 +77,7 @@ pub fn tidy(piece: Str) -> Text {
   proof ink_of_joined(words, " ")
 
   var name: Str = joined
-  while without_a_mark(name) is some(shorter) {
-    invariant ink(name) == ink(piece)
-
-    name = shorter
-  }
+  while without_a_mark(name) is some(shorter) { name = shorter }
 
   name
 }

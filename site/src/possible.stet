@@ -69,12 +69,6 @@ pub fn Possible.range(self, at: Size) -> Span {
     widest = Span { low: min(widest.low, range.low), high: max(widest.high, range.high) }
   }
 
-  prove @example(at, widest.low) is some(lowest)
-    and is_possible(lowest, @claims, @marker)
-    and lowest[at] == widest.low
-  prove @example(at, widest.high) is some(highest)
-    and is_possible(highest, @claims, @marker)
-    and highest[at] == widest.high
   widest
 }
 

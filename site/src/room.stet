@@ -29,11 +29,7 @@ pub fn total(amounts: [Int]) -> Int {
   claim never panics
 
   var so_far = 0
-  for at, share in amounts {
-    invariant 0 <= so_far <= at * whole and so_far == amounts[..at].sum()
-
-    so_far += share
-  }
+  for share in amounts { so_far += share }
 
   so_far
 }

@@ -35,9 +35,7 @@ fn cuts(text: Str, separator: Separator) -> List<Size> {
 
   places = brackets.outside(text)
   var found = List<Size>()
-  for next, at in places {
-    invariant ascends(found) and every cut in found { next == places.size or cut < places[next] }
-
+  for at in places {
     if at < text.size and separates(text, at, separator) { found.push(at) }
   }
 
@@ -49,9 +47,8 @@ fn names_between(text: Str, separator: Separator) -> List<Text> {
 
   ends = cuts(text, separator)
   var names = List<Text>(), start: Size = 0
-  for next, end in ends {
-    invariant start == if next == 0 { 0 } else { ends[next - 1] + 1 }
-    invariant start <= text.size and is_utf8(text.bytes[..start])
+  for end in ends {
+    // The names have all that's been read, and leave no bracket open.
     invariant ink_of_all(names) == ink(text.bytes[..start])
     invariant starts_outside_brackets(names) and not leaves_open(ink_of_all(names))
 

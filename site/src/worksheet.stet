@@ -34,8 +34,6 @@ pub fn Worksheet.claim_text(self, ingredient: Ingredient) -> Text {
 pub fn Worksheet.set_claim(edit self, target: Ingredient, typed: Str) {
   claim every row: Ingredient {
     @claim_text(row) == if row.is_same_as(target) { typed } else { (old self).claim_text(row) }
-  } by {
-    ids_go_by_name(row, target)
   }
 
   claim identical(self, Worksheet { ..old self, typed_claims: @typed_claims })
@@ -135,14 +133,10 @@ proof fn Worksheet.finds_its_place(self, upper: Ingredient, lower: Ingredient?, 
   claim stays_between(@line(edited), upper, lower, edited.ingredients)
 
   rows = edited.ingredients
-  prove every row in rows { (row.id == upper.id) == row.is_same_as(upper) } by {
-    ids_go_by_name(row, upper)
-  }
+  prove every row in rows { (row.id == upper.id) == row.is_same_as(upper) }
 
   if lower is some(next) {
-    prove every row in rows { (row.id == next.id) == row.is_same_as(next) } by {
-      ids_go_by_name(row, next)
-    }
+    prove every row in rows { (row.id == next.id) == row.is_same_as(next) }
   }
 }
 
