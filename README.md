@@ -30,14 +30,23 @@ has at least one, which the page calls a trace.
 
 | Rule | Proved | Only tested |
 |-|-|-|
-| The ranges are right | No formula that fits is outside a range, and some formula that fits reaches each end. Rounding for display only widens a range, by under 0.1 of a point at each end. The example formula fits. | Writing the figures, the grams, the reason for a limit, and drawing the bars and the bottle |
-| Ingredients below the line are never assumed to be in order | Any two there can swap amounts, if their own claims allow it, and the formula still fits. So the ranges cover both orders. | Dragging the marker, and keeping it in place as the list is edited |
-| Claims that can't fit 100% are flagged | A label gets no ranges exactly when no formula fits it. | Reading a typed or printed amount, showing the flag, and the reason that it gives |
-| Commas inside parentheses never split an ingredient | No place that's picked for a cut is inside `()`, `[]` or `{}`, however they nest. | That all the other separators are found, and the tidying before and after |
-| Nor do commas inside chemical names | Only that no cut is made where the check for a name objects | That check itself, on every pair of 31 awkward names with eight separators |
-| Unknown names get no invented purpose | A name only gets an entry that's in the glossary and lists that name. Saving an entry never gives it a name that another has. | How spellings are compared, that known names are found, and that the page says "Unknown" for the rest |
+| Every pasted ingredient reaches the page, once and in order | The heading, the rows' names and amounts, and the footnote together have every letter, digit and bracket that was pasted, once and in order. Only spaces, separating punctuation and the parentheses around an amount can go ([ink.stet](site/src/ink.stet)). A footnote, and any heading that isn't judged to say just "Ingredients", is handed to the page as left out. A list is refused only if it has over 150 parts. | Guessing the separator, the heading and the footnote, and so that two ingredients don't share a row. Judging a heading, and showing the warnings. That a decimal point or a hyphen inside a name or an amount is kept. |
+| Commas inside parentheses never split an ingredient | No row starts inside `()`, `[]` or `{}`, however they nest or mismatch, and nor does the footnote. | The warning about a bracket that's never closed |
+| Nor do commas inside chemical names | Only that the places picked for cuts are the separators outside brackets that the check for a name doesn't object to | That check itself, on every pair of 31 awkward names with eight separators, and on generated lists in seven layouts |
+| Unknown names get no invented purpose | A row only gets an entry of the glossary that lists its name, letter for letter and digit for digit: as it stands, or without its brackets, or for every part between slashes ([spelling.stet](site/src/spelling.stet)). A name that's listed as it stands is found. Saving an entry never gives it a name that another has. | What Stet's Unicode library counts as a letter or as the same case. That names with brackets or slashes are found, and that the page says "Unknown" for the rest. |
+| The ranges are right | No formula that fits is outside a range, and some formula that fits reaches each end. Working them out always ends, with no panic. Rounding for display only widens a range, by under 0.1 of a point at each end. The example formula fits. | Writing the figures, the grams and the reason for a limit. That there's an example for each amount between the ends. Drawing the bars and the bottle. |
+| Each row has its own claim and range | There's a row for each ingredient. The claim that's counted for it is the reading of what's in its own field, and its range is the one for its place, given all the rows' claims and the marker. A claim that can't be read isn't counted, and gets a message. | Reading a typed or printed amount. That the handlers and views pass these on, which is compared with a model over generated edits. The pale bars. |
+| Claims and the marker survive an edit | A typed claim goes to the ingredient with that name and to no other, in any edit of the list. The marker is where it's dropped. After any edit it's just under the same ingredient, or if that has gone, just over the one that was below it. If that has gone too, or is now first, it isn't placed. | Dragging the marker, and telling an edit from another product |
+| Ingredients below the line are never assumed to be in order | Any two there can swap amounts, if their own claims allow it, and the formula still fits. Two rows there with the same claim have the same range. | That they're drawn with no rank |
+| Claims that can't fit 100% are flagged | There's a flag, and no ranges, exactly when no formula fits. So there's one whenever the claims add up to over 100%. It always has a reason, which is true of the label. | Wording and showing the flag, which rows it marks, and "Move the line to fit" |
 
-The proofs are about calls that return. They don't cover the views or their handlers.
+The proofs stop at the rows of [decoded.stet](site/src/decoded.stet), and don't cover the views or
+their handlers. That the bottle's formula is for the claims and the line on show is checked after
+each event in the tests.
+
+Only the arithmetic of the ranges and the flag is proved never to panic, given at most 150 claims
+and a marker among them, which is checked on every call. The other proofs are about calls that
+return, and take it that those which their claims make, as to the Unicode library, return too.
 
 ## Choices that the brief left open
 
@@ -45,12 +54,20 @@ The proofs are about calls that return. They don't cover the views or their hand
   or `N,N-Dimethyl`. Where it could be either, as in `Benzophenone-3,4-Methylbenzylidene Camphor`
   with no space, the name is kept whole. For any other comma, as in `Glycerin, Vegetable`, add that
   spelling to the glossary.
+- **The separator** is the comma or semicolon, unless line breaks or full stops are over twice as
+  common. The page warns of a list that mixes them, and of an unknown name with a sentence break.
+- **A star that starts a sentence** begins a footnote if an earlier name ends in a star. In a list
+  with commas it also does if there's any earlier star, or no comma after it. Otherwise it marks an
+  ingredient, since listing a note does less harm than losing an ingredient. The page quotes a
+  footnote, or a product's name, that it hasn't counted.
 - **Spellings** are compared without case, spaces or punctuation, and words in brackets may be
   ignored. `Aqua/Water` is known only because both halves are the same entry. A near miss stays
   unknown until someone confirms it.
 - **"Rarely over 1%"** is a hint for placing the line, and never narrows a range.
 - **Pasting another product** clears the marker and the claims, with Undo. That's any single edit
   whose changes span more than half of the text.
+- **A name that's listed twice** is told apart by its turn. So if the first "Mica" is deleted, the
+  second takes over its claim. The page warns of repeated names.
 - **"May contain" colors and separately listed actives** follow no order. The page warns of them,
   but doesn't model them.
 - A list can have up to 150 ingredients.
@@ -61,11 +78,14 @@ the sample labels are made up. The starting glossary is
 
 ## The code
 
-Everything is in site/src.
+Everything is in site/src, apart from a few saved searches for proofs in proofs/.
 
-- **The arithmetic:** amount, formula, room (one place for the line), possible (every place),
-  conflict and limit.
-- **Reading a label:** split, locants, advertised, names, glossary, label and worksheet.
+- **What the proofs go by:** formula, ink and spelling.
+- **The arithmetic:** amount, room (one place for the line), possible (every place), conflict,
+  verdict and limit.
+- **Reading a label:** plain, brackets, split, locants, advertised, names, glossary, ingredient and
+  label.
+- **The rows:** worksheet (what's been entered) and decoded.
 - **The state:** desk, chosen and saved_glossary.
 - **The views** start at app.stet, and have their styles beside them.
 
