@@ -14,6 +14,11 @@ test "a comma that the glossary has in a name doesn't split it" {
   expect found[1].printed == "5%"
 }
 
+test "nor does it if the name is followed by brackets" {
+  expect listed("Aqua, Alcohol, Denat. (SD 40), Talc").map(it => it.short_name())
+    == ["Water", "Ethanol", "Talc"]
+}
+
 test "two names that would spell a third are left apart" { expect listed("Mineral, Oil").size == 2 }
 
 test "a repeated name gets its own id, and a caution" {

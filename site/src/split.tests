@@ -58,6 +58,30 @@ test "a mark in front of a name doesn't hide its locants" {
   }
 }
 
+test "a comma doesn't split a name whose locants are unusual, or a printed limit" {
+  names = [
+    "Beta-1,3/1,6-Glucan",
+    "Isoindole-1,3(2H)-Dione",
+    "Propanediol-1,3",
+    "N2,N6-Diacetyl Lysine",
+    "β,ε-Carotene",
+    "๑,๒-เฮกเซนไดออล",
+    "Retinol <0,5%",
+    "Urea 7,5-10%",
+  ]
+
+  for name in names {
+    expect ingredients("Aqua, {name}, Mica") == ["Aqua", name, "Mica"]
+  }
+
+  expect ingredients("水、１，２－ヘキサンジオール、グリセリン").size == 3
+}
+
+test "in a list with semicolons, a comma is part of a name" {
+  expect ingredients("Aqua; Castor Oil, Hydrogenated; Mica; Talc")
+    == ["Aqua", "Castor Oil, Hydrogenated", "Mica", "Talc"]
+}
+
 test "a number at the end of a name isn't joined to the next name" {
   expect ingredients("Benzophenone-3, 4-Methylbenzylidene Camphor").size == 2
   expect ingredients("Trideceth-2, 3-Aminopyridine").size == 2
