@@ -1,3 +1,4 @@
+import ./glossary { Entry }
 import ./starter_glossary
 
 fn label_of(text: Str) -> Label {
@@ -17,6 +18,16 @@ test "a comma that the glossary has in a name doesn't split it" {
 test "nor does it if the name is followed by brackets" {
   expect listed("Aqua, Alcohol, Denat. (SD 40), Talc").map(it => it.short_name())
     == ["Water", "Ethanol", "Talc"]
+}
+
+test "a name with a comma is found in any form that one without a comma is" {
+  glossary = Glossary([Entry { name: "Wax, White", job: :other, synonyms: ["White Wax"] }])
+  for form in ["@", "@*", "@ 5%", "@ (5%)", "@ (Bee)", "@ [A, B] (5%)", "(Bee) @"] {
+    for name in ["White Wax", "Wax, White"] {
+      label = read("Aqua, {form.replace("@", name)}, Talc", glossary) else panic("it's short")
+      expect label.ingredients.map(row => row.entry?.name else "") == ["", "Wax, White", ""]
+    }
+  }
 }
 
 test "two names that would spell a third are left apart" { expect listed("Mineral, Oil").size == 2 }

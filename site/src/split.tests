@@ -143,6 +143,15 @@ test "a list may use full stops" {
   expect ingredients("AQUA. MINERAL\nOIL. ZINC 0.5%.") == ["AQUA", "MINERAL OIL", "ZINC 0.5%"]
 }
 
+test "a list that's separated by anything else keeps the odd comma in its name" (place: u8) {
+  var names: List<Text> = ["Aqua", "Talc", "Mica"]
+  names.insert(Int(place) % 4, "Castor Oil, Hydrogenated")
+  for separator in ["; ", " • ", " | ", "；", "\n", ". "] {
+    expect take_apart(names.join(separator))
+      == Parts { heading: "", names, footnote: "", is_mixed: true }
+  }
+}
+
 test "one comma doesn't join up a list of lines or sentences" {
   for text in ["Aqua\nTalc\nAlcohol, Denat.\nMica", "Aqua. Talc. Alcohol, Denat. Mica."] {
     expect ingredients(text) == ["Aqua", "Talc", "Alcohol, Denat", "Mica"]
