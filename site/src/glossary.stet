@@ -112,8 +112,12 @@ pub fn Glossary.search(self, typed: Str) -> List<Entry> {
   @entries.filter(entry => entry.keys().any(key => key.contains(wanted)))
 }
 
-// Whether this is one of an entry's names, comma for comma.
+// Whether this is one of an entry's names, comma for comma, as it stands or without its brackets.
 pub fn Glossary.spells(self, written: Str) -> Bool {
+  @spells_exactly(written) or @spells_exactly(names.without_brackets(written))
+}
+
+fn Glossary.spells_exactly(self, written: Str) -> Bool {
   at = @positions.get(names.key(written)) else return false
   parts = comma_parts(written)
   @entries[at].all_names().any(name => comma_parts(name) == parts)

@@ -3,16 +3,26 @@
 // Chemists put commas between locants, which are the numbers and letters that say where something
 // is attached to a molecule, as in "1,2-Hexanediol" or "N,N-Dimethyl". The hard cases are names
 // that end in a number, as in "Benzophenone-3, 4-Methylbenzylidene Camphor".
+import unicode
 
 const word_ends = ascii_set(" \n-,;:/*()[]\{}")
 const padding = ascii_set(" \n*")
 const digits = ascii_set("0123456789")
-const figure_marks = ascii_set("0123456789,. ")
+const figure_marks = ascii_set("0123456789,.- ")
 
 const letter_locants: List<Text> = [
-  "n", "o", "s", "p", "m", "d", "l", "r", "e", "z", "α", "β", "γ", "δ", "ω",
-  "alpha", "beta", "gamma", "omega", "cis", "trans",
+  "n", "o", "s", "p", "m", "d", "l", "r", "e", "z",
+  "alpha", "beta", "gamma", "delta", "epsilon", "omega", "cis", "trans",
 ]
+
+fn is_greek(word: Str) -> Bool { word.char_list() is ['α'..='ω'] }
+
+// An atom may say where it is, as in "N6" or "Nε".
+fn is_letter_locant(word: Str) -> Bool {
+  if letter_locants.has(word) or is_greek(word) { return true }
+  if word.bytes.first() is not some('n' | 'o' | 's') { return false }
+  is_greek(word[1..]) or word[1..].parse_digits(10) is some(1..=99)
+}
 
 // A letter has no number.
 data Locant { number: Int?, is_primed: Bool }
@@ -22,11 +32,11 @@ fn read_locant(word: Str) -> Locant? {
   (bare, primes) = word.cut('\'')
   is_primed = primes is not none
   if not (primes else "").bytes.all(byte => byte == '\'') { return none }
-  if letter_locants.has(bare.lower_ascii()) { return Locant { number: none, is_primed } }
+  if is_letter_locant(bare.lower_ascii()) { return Locant { number: none, is_primed } }
 
   digit_count = bare.bytes.skip(0, digits)
   suffix = bare[digit_count..].lower_ascii()
-  if digit_count > 2 or not (suffix is "" | "a" | "b" | "h" or letter_locants.has(suffix)) {
+  if digit_count > 2 or not (suffix is "" | "a" | "b" | "h" or is_letter_locant(suffix)) {
     return none
   }
 
@@ -41,7 +51,7 @@ fn last_word(text: Str) -> Str {
 }
 
 // What follows a comma, if it looks like "3,4-Triol": the first locant, how many there are, and the
-// word that they belong to.
+// word that they belong to. Numbers may have no such word, as in "Propanediol-1,3" or "1,3(2H)".
 data Run { first: Locant, count: Int, stem: Text }
 
 fn read_run(text: Str) -> Run? {
@@ -49,16 +59,18 @@ fn read_run(text: Str) -> Run? {
   first = try read_locant(first_word(rest))
   loop {
     word = first_word(rest)
-    if read_locant(word) is none or word.size == rest.size { return none }
+    if read_locant(word) is none { break }
     count += 1
-    mark = rest[word.size]
+    mark = rest.bytes.get(word.size) else break
     rest = rest[word.size + 1..].trim()
     if mark is '-' | ' ' {
       return Run { first, count, stem: first_word(rest).lower_ascii() }
     }
 
-    if mark != ',' { return none }
+    if mark != ',' { break }
   }
+
+  if first.number is none { none } else { Run { first, count, stem: "" } }
 }
 
 const doubled: List<Text> = ["diol", "dione", "diamine", "diene", "diyl"]
@@ -71,20 +83,47 @@ table says_count(stem: Str, count: Int) -> Bool {
   _ | _ => false
 }
 
-// A comma in a printed amount, as in "2,5%" or "1,000 ppm".
-fn is_inside_figure(word: Str, after: Str) -> Bool {
-  if word.bytes.skip(0, digits) != word.size or word.is_empty() { return false }
-  if after.bytes.skip(0, digits) == 0 { return false }
-  unit = first_word(after[after.bytes.skip(0, figure_marks)..]).lower_ascii()
+// A comma in a printed amount, as in "<0,5%", "7,5-10%" or "1,000 ppm".
+fn is_inside_figure(before: Str, after: Str) -> Bool {
+  if not digits.has(before.bytes.last() else ' ') or after.bytes.skip(0, digits) == 0 {
+    return false
+  }
+
+  rest = after.lower_ascii().replace(" to ", "-")
+  unit = rest[rest.bytes.skip(0, figure_marks)..]
   ["%", "ppm", "ppb"].any(name => unit.starts_with(name))
 }
 
 fn is_bond_shape(word: Str) -> Bool { word.lower_ascii() is "cis" | "trans" }
 
+// Thai and wide digits, and typeset dashes, mean the same as the ASCII ones.
+fn with_ascii_figures(text: [u8]) -> Text {
+  var plain = ""
+  for character in text.utf8_lossy().chars {
+    if unicode.digit_value(character) is some(digit) {
+      plain.add("{digit}")
+    } else {
+      plain.push_char(if character is '−' | '－' | '—' { '-' } else { character })
+    }
+  }
+
+  plain
+}
+
+// How many bytes are read on each side of a comma, so that a long paste isn't copied for each one.
+const reach = 200
+
 // Takes the text on each side of a comma.
 pub fn is_inside_name(before: Str, after: Str) -> Bool {
+  joins(
+    with_ascii_figures(before.bytes[max(before.size - reach, 0)..]),
+    with_ascii_figures(after.first_bytes(reach)),
+  )
+}
+
+fn joins(before: Str, after: Str) -> Bool {
+  if is_inside_figure(before, after) { return true }
   word = last_word(before)
-  if is_inside_figure(word, after) { return true }
   left = read_locant(word) else return false
 
   // A locant is never a whole ingredient, so one that starts a name always has more to come.

@@ -22,7 +22,7 @@ fn text_of(characters: [Char]) -> Text {
   text
 }
 
-fn without_brackets(name: Str) -> Text {
+pub fn without_brackets(name: Str) -> Text {
   claim result.char_list() == unbracketed(name.char_list())
 
   characters = name.char_list()

@@ -9,7 +9,8 @@ import ./plain { in_plain_form, tidy }
 
 pub fn has_open_bracket(text: Str) -> Bool { is_left_open(in_plain_form(text)) }
 
-type Separator = comma | line_break | full_stop
+// A list with commas may have some semicolons too.
+type Separator = comma | semicolon | line_break | full_stop
 
 fn separates(text: Str, at: Size, separator: Separator) -> Bool {
   require at < text.size
@@ -17,7 +18,7 @@ fn separates(text: Str, at: Size, separator: Separator) -> Bool {
 
   match (separator, text[at]) {
     (:comma, ',') => not locants.is_inside_name(text[..at], text[at + 1..])
-    (:comma, ';') | (:line_break, '\n') => true
+    (:comma | :semicolon, ';') | (:line_break, '\n') => true
     (:full_stop, '.') => text.bytes.get(at + 1) is some(' ' | '\n')
     else => false
   }
@@ -82,14 +83,16 @@ proof fn ink_up_to_cut(text: Str, start: Int, end: Int) {
   ink_of_both(text.bytes[..end], [text[end]])
 }
 
-// In a list that has commas, a line break is only where the label wrapped. Other lists use a line
-// or a sentence for each ingredient, and have only the odd comma, as in "Alcohol, Denat.".
+// In a list that has commas, a line break is only where the label wrapped. Other lists use a line,
+// a sentence or a semicolon for each ingredient, and have only the odd comma, as in "Alcohol,
+// Denat.".
 fn best_separator(text: Str) -> Separator {
   commas = names_between(text, :comma).size - 1
+  semicolons = names_between(text, :semicolon).size - 1
   lines = names_between(text, :line_break).size - 1
   stops = names_between(text, :full_stop).size - 1
   if max(lines, stops) <= 2 * commas {
-    :comma
+    if semicolons > 2 * (commas - semicolons) { :semicolon } else { :comma }
   } else if stops > lines {
     :full_stop
   } else {
@@ -99,8 +102,9 @@ fn best_separator(text: Str) -> Separator {
 
 // Whether the separators that were passed over may well have stood between ingredients.
 fn has_mixed_separators(text: Str, used: Separator) -> Bool {
-  if used != :comma { return names_between(text, :comma).size > 1 }
-  names_between(text, :line_break).size > names_between(text, :comma).size
+  by_commas = names_between(text, :comma).size
+  if used is :line_break | :full_stop { return by_commas > 1 }
+  max(by_commas, names_between(text, :line_break).size) > names_between(text, used).size
 }
 
 // Whether a sentence ends inside this name, as it does where a comma was scanned as a full stop.
