@@ -22,6 +22,11 @@ test "a claim may give only one end, or both" {
   expect read("1% – 2%") == Span { low: one_percent, high: two }
 }
 
+test "a stop or a space in a claim doesn't change it tenfold" {
+  expect read("max. 5") == read("<=5") and read("max .5") == read("<=0.5")
+  for typed in ["0 5", "1 5%", "1.2,5 ppm"] { expect read(typed) fails Problem.unreadable }
+}
+
 test "what can't be an amount is refused" {
   for typed in ["", ".", "lots", "-5", "5-", "5-2", "1.2.3", "1e2", "1%-2ppm", "0.00000001"] {
     expect read(typed) fails Problem.unreadable

@@ -32,6 +32,16 @@ test "a name with a comma is found in any form that one without a comma is" {
 
 test "two names that would spell a third are left apart" { expect listed("Mineral, Oil").size == 2 }
 
+test "a printed range or limit isn't taken for an exact amount" {
+  rows = listed("Aloe Vera 2 - 5%, Argan Oil less than 1%, Retinol max. 1%, Blue 1 - 5%")
+  expect rows.map(row => (row.name[..], row.printed[..])) == [
+    ("Aloe Vera", "2 - 5%"),
+    ("Argan Oil", "less than 1%"),
+    ("Retinol", "max. 1%"),
+    ("Blue 1", "5%"),
+  ]
+}
+
 test "a repeated name gets its own id, and a caution" {
   text = "Aqua, Mica, MICA"
   expect listed(text).map(it => it.id) == ["aqua-1", "mica-1", "mica-2"]
