@@ -1,3 +1,4 @@
+import ./amount { Span, one_percent, smallest, whole }
 import ./glossary { Entry }
 import ./starter_glossary
 
@@ -137,4 +138,58 @@ test "a list is read back row for row, however it's laid out" (
   expect label.ingredients.map(row => (row.name, row.printed))
     == items.map(item => (Text(item.name.text), Text(item.printed.amount)))
   expect label.left_out() == if has_footnote { ["Organic, fair trade"] } else { [] }
+}
+
+// A figure is in tenths of a percent.
+type Tenths = Int where 1 <= it <= 400
+
+// Each way of wording a claim about one or two figures, with what it means.
+fn wordings(lower: Tenths, gap: Tenths) -> List<(Text, Span)> {
+  (low, high) = (lower * one_percent / 10, (lower + gap) * one_percent / 10)
+  (from, to) = (amount.percent(low), amount.percent(high))
+  var found: List<(Text, Span)> = [(from, Span { low, high: low })]
+  for sign in ["≥", ">=", "at least", "min", "Min.", "minimum", "not less than", "อย่างน้อย"] {
+    found.push(("{sign} {from}", Span { low, high: whole }))
+  }
+
+  for sign in ["≤", "<=", "up to", "max", "MAX.", "maximum", "no more than", "ไม่เกิน"] {
+    found.push(("{sign} {from}", Span { low: smallest, high: low }))
+  }
+
+  for sign in [">", "more than", "over", "มากกว่า"] {
+    found.push(("{sign} {from}", Span { low: low + 1, high: whole }))
+  }
+
+  for sign in ["<", "less than", "under", "น้อยกว่า"] {
+    found.push(("{sign} {from}", Span { low: smallest, high: low - 1 }))
+  }
+
+  for link in ["-", " - ", " – ", " to "] {
+    found.push(("{from}{link}{to}", Span { low, high }))
+    found.push(("{from.trim_suffix("%")}{link}{to}", Span { low, high }))
+  }
+
+  found
+}
+
+test "an amount means what it says, and leaves its name whole" (lower: Tenths, gap: Tenths) {
+  glossary = Glossary([Entry { name: "Blue 1", job: :colorant }])
+  for (words, span) in wordings(lower, gap) {
+    for name in ["Moon Dust", "Blue 1", "PEG-8"] {
+      for written in ["{name} {words}", "{name} - {words}", "{name} ({words})"] {
+        row = Ingredient.read(written, [], glossary)
+        expect row.name == name and advertised.read(row.printed) == span
+      }
+    }
+  }
+}
+
+test "two figures with a space between them are never run together" (first: Tenths, last: Tenths) {
+  expect advertised.read("{first} {last}%") fails advertised.Problem.unreadable
+  for unit in ["%", " ppm"] {
+    for gap in [" ", ", "] {
+      row = Ingredient.read("Moon {first}{gap}{last}{unit}", [], Glossary([]))
+      expect row.name == "Moon {first}" and row.printed == "{last}{unit}"
+    }
+  }
 }
