@@ -1,7 +1,9 @@
 // Reads an advertised amount, such as "5%", "at least 2", "<0.5", "2-5%" or "1,000 ppm".
 import unicode
 import ./amount { Span, one_percent, smallest, whole }
+import ./glossary { Glossary }
 import ./ink { comes_apart, ink, ink_of_both, ink_of_joined, ink_of_words, is_ink }
+import ./plain { tidy }
 
 pub table Problem | message: Str {
   unreadable      | "Not counted. Write a figure such as 5, 0.5%, >2, <1, 2-5 or 300 ppm."
@@ -15,34 +17,52 @@ table Unit | symbol: Str | size: Int {
   ppb      | "ppb"       | 1
 }
 
-const at_least_signs: List<Text> = [">=", "≥", "atleast", "min"]
-const at_most_signs: List<Text> = ["<=", "≤", "atmost", "upto", "max"]
+// These have no spaces. One that starts with another comes first.
+const at_least_signs: List<Text> = [
+  ">=", "≥", "atleast", "minimum", "min", "notlessthan", "nolessthan", "อย่างน้อย", "ไม่น้อยกว่า",
+]
 
-// Leaves lower case with no spaces, and turns Thai and other digits into ASCII.
+const at_most_signs: List<Text> = [
+  "<=", "≤", "atmost", "upto", "maximum", "max", "notmorethan", "nomorethan", "ไม่เกิน",
+]
+
+const over_signs: List<Text> = [">", "morethan", "over", "above", "มากกว่า"]
+const under_signs: List<Text> = ["<", "lessthan", "under", "below", "น้อยกว่า"]
+
+// Leaves lower case, and turns Thai and other digits into ASCII. A space is only kept between two
+// digits. The stop in "max. 5" goes, since it isn't a decimal point.
 fn simplified(typed: Str) -> Text {
-  var plain = ""
-  for character in unicode.lower(typed).chars {
+  var simple = "", ends_in_digit = false, is_after_space = false
+  for character in unicode.lower(typed).replace("max.", "max").replace("min.", "min").chars {
     if unicode.digit_value(character) is some(digit) {
-      plain.add("{digit}")
+      if ends_in_digit and is_after_space { simple.push(' ') }
+      simple.add("{digit}")
+      ends_in_digit = true
     } else if not character.is_space() {
-      plain.push_char(if character == '–' { '-' } else { character })
+      simple.push_char(if character == '–' { '-' } else { character })
+      ends_in_digit = false
     }
+
+    is_after_space = character.is_space()
   }
 
-  plain
+  simple
 }
 
-// A comma groups thousands in "1,000 ppm", and is a decimal mark in "2,5%".
+// A comma or a space groups thousands in "1,000 ppm", and a comma is a decimal mark in "2,5%".
 fn with_point(figure: Str, unit: Unit) -> Text {
-  groups = figure.cut('.').0.split(',').list()
-  is_grouped = unit != :percent and groups[0] != "0" and groups[1..].all(group => group.size == 3)
-  figure.replace(",", if is_grouped { "" } else { "." })
+  units = figure.cut('.').0
+  groups = units.replace(" ", ",").split(',').list().map(group => Text(group))
+  is_grouped = unit != :percent
+    and groups[0].to_int() is some(1..=999)
+    and groups[1..].all(group => group.size == 3)
+  if is_grouped { groups.join("") + figure[units.size..] } else { figure.replace(",", ".") }
 }
 
 // A figure as a number of billionths, which may be zero.
 fn read_figure(figure: Str, unit: Unit) -> Int fails Problem {
-  plain = with_point(figure.strip_suffix(unit.symbol) else figure, unit)
-  (units, decimals) = plain.cut('.')
+  pointed = with_point(figure.strip_suffix(unit.symbol) else figure, unit)
+  (units, decimals) = pointed.cut('.')
   digits = "{units}{decimals else ""}"
   if digits.is_empty() or not digits.bytes.all(byte => byte.is_digit()) { fail Problem.unreadable }
   if digits.size > 11 { fail Problem.unreadable }
@@ -75,10 +95,14 @@ pub fn read(typed: Str) -> Span fails Problem {
 
   if after_sign(text, at_most_signs) is some(rest) { return between(0, read_figure(rest, unit)) }
   if text.strip_suffix("+") is some(rest) { return between(read_figure(rest, unit), whole) }
-  if text.strip_prefix(">") is some(rest) { return between(read_figure(rest, unit) + 1, whole) }
-  if text.strip_prefix("<") is some(rest) { return between(0, read_figure(rest, unit) - 1) }
+  if after_sign(text, over_signs) is some(rest) {
+    return between(read_figure(rest, unit) + 1, whole)
+  }
 
-  (from, to) = text.cut('-')
+  if after_sign(text, under_signs) is some(rest) { return between(0, read_figure(rest, unit) - 1) }
+
+  range = text.replace("to", "-")
+  (from, to) = range.cut('-')
   between(read_figure(from, unit), read_figure(to else from, unit))
 }
 
@@ -91,7 +115,7 @@ fn is_printed_amount(text: Str) -> Bool {
 
 // Some labels print an amount after a name, as in "Niacinamide (5%)" or "Retinol 300 ppm". This
 // returns the name and the amount, which is blank if there's none.
-pub fn take_printed(written: Str) -> (Text, Text) {
+pub fn take_printed(written: Str, glossary: Glossary) -> (Text, Text) {
   claim comes_apart(written, result.0, result.1)
 
   if written.strip_suffix(")") is some(opened) {
@@ -102,40 +126,36 @@ pub fn take_printed(written: Str) -> (Text, Text) {
     }
   }
 
-  // The unit may be a word by itself. A longer run could take the 20 from "Polysorbate 20 1%".
+  // The longest run of words that's an amount is taken, so that a sign or a range isn't cut short.
   words = written.words().list()
   proof ink_of_words(written)
-  for count in 1..min(3, words.size) {
-    figure = words[words.size - count..].join(" ")
-    proof ink_of_joined(words[words.size - count..], " ")
-    prove words == words[..words.size - count] + words[words.size - count..]
-    if is_printed_amount(figure) { return with_sign(words[..words.size - count], figure) }
+  for start in max(words.size - longest_amount, 1)..words.size {
+    (name, figure) = (words[..start].join(" "), words[start..].join(" "))
+    if not is_printed_amount(figure) or cuts_name_short(words, start, glossary) { continue }
+    proof ink_of_joined(words[..start], " ")
+    proof ink_of_joined(words[start..], " ")
+    prove words == words[..start] + words[start..]
+    return (tidy(name), figure)
   }
 
   (written, "")
 }
 
-// Moves a sign that stands apart, as in "Retinol < 1%" or "Retinol up to 1%", to the amount.
-fn with_sign(words: [Str], figure: Str) -> (Text, Text) {
-  claim ink(result.0) + ink(result.1) == words.flat_map(word => ink(word)) + ink(figure)
+// The most words in an amount, as in "1 000 ppm - 2 000 ppm".
+const longest_amount = 7
 
-  for count in 1..min(3, words.size) {
-    (name, sign) = (words[..words.size - count], words[words.size - count..])
-    if not is_sign(sign.join("")) { continue }
-    gap = if sign[0] is "<" | ">" | "≤" | "≥" | "<=" | ">=" { "" } else { " " }
-    proof ink_of_joined(name, " ")
-    proof ink_of_joined(sign, " ")
-    prove words == name + sign and ink(gap) == []
-    return (name.join(" "), "{sign.join(" ")}{gap}{figure}")
-  }
+const figure_marks = ascii_set("0123456789,.")
 
-  proof ink_of_joined(words, " ")
-  (words.join(" "), figure)
-}
+fn is_bare_figure(word: Str) -> Bool { simplified(word).bytes.all(byte => figure_marks.has(byte)) }
 
-fn is_sign(text: Str) -> Bool {
-  lower = text.lower_ascii()
-  lower is "<" | ">" or at_least_signs.has(lower) or at_most_signs.has(lower)
+// Whether the word at `start` is a number that ends the name. Only the glossary can tell "Blue 1 -
+// 5%" from "Aloe 2 - 5%". If it can't, a range is the safer reading, since that allows for 5% too.
+// But "Polysorbate 80 100 ppm" is likelier than a space between thousands.
+fn cuts_name_short(words: [Str], start: Size, glossary: Glossary) -> Bool {
+  if not is_bare_figure(words[start]) { return false }
+  if glossary.identify(words[..start + 1].join(" ")) is not none { return true }
+  is_before_figure = simplified(words.get(start + 1) else "").bytes.first() is some('0'..='9')
+  is_before_figure and glossary.identify(words[..start].join(" ")) is none
 }
 
 proof fn ink_of_bracketed(written: Str, name: Str, figure: Str) {

@@ -1,5 +1,7 @@
 import ./amount { Amount, exactly, percent }
 
+fn taken_apart(written: Str) -> (Text, Text) { take_printed(written, Glossary([])) }
+
 test "a figure can be written in several ways" {
   for typed in ["2.5", "2.5%", " 2,5 % ", "02.50", "๒.๕", "25000ppm", "25,000 PPM"] {
     expect read(typed) == exactly(25_000_000)
@@ -43,26 +45,26 @@ test "an amount that the page writes can be typed back" (amount: Amount) {
 }
 
 test "no text makes the reader panic" (text: Text) {
-  _ = take_printed(text)
+  _ = taken_apart(text)
   _ = read(text) catch _ { return }
 }
 
 test "an amount that's printed on the label is taken off the name" {
-  expect take_printed("Niacinamide (5%)") == ("Niacinamide", "5%")
-  expect take_printed("Aqua (Water)(1,000 ppm)") == ("Aqua (Water)", "1,000 ppm")
-  expect take_printed("Polysorbate 20 1%") == ("Polysorbate 20", "1%")
-  expect take_printed("Polysorbate 20 1 %") == ("Polysorbate 20", "1 %")
-  expect take_printed("Retinol < 1%") == ("Retinol", "<1%")
+  expect taken_apart("Niacinamide (5%)") == ("Niacinamide", "5%")
+  expect taken_apart("Aqua (Water)(1,000 ppm)") == ("Aqua (Water)", "1,000 ppm")
+  expect taken_apart("Polysorbate 20 1%") == ("Polysorbate 20", "1%")
+  expect taken_apart("Polysorbate 20 1 %") == ("Polysorbate 20", "1 %")
+  expect taken_apart("Retinol < 1%") == ("Retinol", "< 1%")
 }
 
 test "a printed limit isn't taken for an exact amount" {
-  expect take_printed("Retinol up to 1%") == ("Retinol", "up to 1%")
-  expect take_printed("Argan Oil MIN 300 ppm") == ("Argan Oil", "MIN 300 ppm")
-  expect take_printed("Vitamin 5%") == ("Vitamin", "5%")
+  expect taken_apart("Retinol up to 1%") == ("Retinol", "up to 1%")
+  expect taken_apart("Argan Oil MIN 300 ppm") == ("Argan Oil", "MIN 300 ppm")
+  expect taken_apart("Vitamin 5%") == ("Vitamin", "5%")
 }
 
 test "other numbers stay in the name" {
   for name in ["Polysorbate 20", "Argan Oil (100% organic)", "Red (7)", "5%", "(5%)"] {
-    expect take_printed(name) == (name, "")
+    expect taken_apart(name) == (name, "")
   }
 }

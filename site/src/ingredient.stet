@@ -41,7 +41,7 @@ pub fn Ingredient.read(written: Str, earlier: [Ingredient], glossary: Glossary) 
   claim result.written == written and result.follows(glossary)
   claim result.mention == mentions(earlier, result.name_key) + 1
 
-  (name, printed) = advertised.take_printed(written)
+  (name, printed) = advertised.take_printed(written, glossary)
   name_key = names.key(name)
   mention = earlier.count(other => other.name_key == name_key) + 1
   entry = glossary.identify(name)

@@ -43,6 +43,11 @@ test "a printed range or limit isn't taken for an exact amount" {
   ]
 }
 
+test "the glossary says whether a number is part of a name or of its amount" {
+  rows = listed("Centella Asiatica Extract 1 500 ppm, Polysorbate 20 500 ppm, Moon Dust 2 - 5%")
+  expect rows.map(row => row.printed) == ["1 500 ppm", "500 ppm", "2 - 5%"]
+}
+
 test "a repeated name gets its own id, and a caution" {
   text = "Aqua, Mica, MICA"
   expect listed(text).map(it => it.id) == ["aqua-1", "mica-1", "mica-2"]
@@ -108,7 +113,7 @@ table Printed | text: Str | amount: Str {
   nothing     | ""        | ""
   bracketed   | " (2,5%)" | "2,5%"
   spaced      | " 0.5 %"  | "0.5 %"
-  signed      | " < 1%"   | "<1%"
+  signed      | " < 1%"   | "< 1%"
 }
 
 type Stars = nowhere | in_front | behind
