@@ -121,6 +121,12 @@ test "a footnote is set aside whole, whichever way the list is written" {
   expect take_apart("Dew (A. *B), Oil*. *Organic, fair").names == ["Dew (A. *B)", "Oil"]
 }
 
+test "a closing note isn't listed as an ingredient, or joined to one" {
+  expect ingredients("AQUA. *ARGAN OIL. PARFUM. *Organic") == ["AQUA", "ARGAN OIL", "PARFUM"]
+  expect ingredients("Aqua, Argan Oil*\n*Cold pressed, in Morocco") == ["Aqua", "Argan Oil"]
+  expect ingredients("Aqua, Oil*, Parfum *from organic farming") == ["Aqua", "Oil", "Parfum"]
+}
+
 test "an ingredient with a colon isn't taken for a heading" {
   expect ingredients("Zinci Oxidum: 5%, Mica") == ["Zinci Oxidum: 5%", "Mica"]
   expect ingredients("Ingredients\nAqua: 90%\nMica") == ["Aqua: 90%", "Mica"]
