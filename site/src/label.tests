@@ -120,14 +120,16 @@ type Stars = nowhere | in_front | behind
 data Item { name: Name, printed: Printed, is_starred: Bool }
 type Items = List<Item> where 1 <= it.size <= 12
 
-test "a list is read back row for row, however it's laid out" (
-  items: Items,
-  layout: Layout,
-  stars: Stars,
-  has_heading: Bool,
-) {
-  var pasted = Text(if has_heading { "Ingredients: " } else { "" })
-  pasted += items
+table NoteBreak | text: Str {
+  stop          | ". "
+  stop_and_line | ".\n"
+  line          | "\n"
+  paragraph     | "\n\n"
+  space         | " "
+}
+
+fn written_out(items: [Item], layout: Layout, stars: Stars) -> Text {
+  items
     .map(item => {
       text = "{item.name.text}{item.printed.text}"
       match (stars, item.is_starred) {
@@ -137,12 +139,37 @@ test "a list is read back row for row, however it's laid out" (
       }
     })
     .join(layout.separator)
+}
 
-  has_footnote = stars == :behind and items.any(item => item.is_starred)
-  label = label_of(pasted + if has_footnote { ". *Organic, fair trade" } else { "." })
+fn expect_to_read(pasted: Str, items: [Item], left_out: [Text]) {
+  label = label_of(pasted)
   expect label.ingredients.map(row => (row.name, row.printed))
     == items.map(item => (Text(item.name.text), Text(item.printed.amount)))
-  expect label.left_out() == if has_footnote { ["Organic, fair trade"] } else { [] }
+  expect label.left_out() == left_out
+}
+
+test "a list is read back row for row, however it's laid out" (
+  items: Items,
+  layout: Layout,
+  stars: Stars,
+  has_heading: Bool,
+) {
+  list = "{if has_heading { "Ingredients: " } else { "" }}{written_out(items, layout, stars)}"
+  expect_to_read("{list}.", items, [])
+
+  // A note that only says what the stars usually mean is known wherever it is.
+  for gap in NoteBreak.all {
+    for note in ["Organic, fair trade", "Ingredients from organic farming", "ออร์แกนิก"] {
+      expect_to_read("{list}{gap.text}*{note}", items, [note])
+    }
+  }
+
+  // Any other needs a star after a name, and a line or a sentence of its own.
+  if stars == :behind and items.any(item => item.is_starred) {
+    for gap in NoteBreak.all.filter(gap => gap != :space) {
+      expect_to_read("{list}{gap.text}*Cold pressed, in Fez", items, ["Cold pressed, in Fez"])
+    }
+  }
 }
 
 // A figure is in tenths of a percent.
