@@ -127,6 +127,14 @@ test "a closing note isn't listed as an ingredient, or joined to one" {
   expect ingredients("Aqua, Oil*, Parfum *from organic farming") == ["Aqua", "Oil", "Parfum"]
 }
 
+test "a star that starts a line may be a bullet, or be on a name" {
+  for list in ["* Aqua\n* Oil*\n* Mica", "* Aqua*\n* Oil\n* Mica", "Aqua*,\n*Oil, Mica"] {
+    expect ingredients(list) == ["Aqua", "Oil", "Mica"]
+  }
+
+  expect ingredients("AQUA. *ORGANIC ARGAN OIL.") == ["AQUA", "ORGANIC ARGAN OIL"]
+}
+
 test "an ingredient with a colon isn't taken for a heading" {
   expect ingredients("Zinci Oxidum: 5%, Mica") == ["Zinci Oxidum: 5%", "Mica"]
   expect ingredients("Ingredients\nAqua: 90%\nMica") == ["Aqua: 90%", "Mica"]
