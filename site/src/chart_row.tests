@@ -45,6 +45,13 @@ test "a claim follows its ingredient through a correction, but not into another 
   expect tab.value("Advertised amount of Glycerin") == ""
 }
 
+test "deleting the first of two rows with one name doesn't give the second its claim" {
+  tab = open_with("Aqua, Glycerin, Cetyl Alcohol, Argan Oil, Glycerin")
+  tab.type(css("#row-1 input"), "10")
+  paste_list(tab, "Aqua, Cetyl Alcohol, Argan Oil, Glycerin")
+  expect tab.value("Advertised amount of Glycerin") == "" and ranges_in(tab)[2] == "trace – 33.4%"
+}
+
 test "the pale bar keeps what the order alone allows, behind the tightened one" {
   tab = open_with("Aqua, Wax, Oil, Scent")
   move_line_down(tab, 2)
