@@ -139,6 +139,34 @@ test "a claim and the marker outlast their rows being moved, removed and put bac
   ])
 }
 
+// Each row's field has the place where that row started.
+fn expect_rows(tab: BrowserTab, places: [Int]) {
+  for at, place in places { expect tab.value(css("#row-{at} input")) == "<{90 - place}" }
+}
+
+test "rows with one name keep what's theirs when any row is cut and put back" with test_tabs {
+  names: List<Name> = [:talc, :water, :oil, :talc, :water, :blend, :talc]
+  places = List.filled_by(names.size, at => at)
+  tab = open_with(Model { names }.text())
+  for at in places { tab.type(css("#row-{at} input"), "<{90 - at}") }
+  for marked in [0, 3, 4] {
+    tab.press_in("1% line", "home")
+    page_helpers.move_line_down(tab, marked + 1)
+    tab.click(css("#row-{marked} .name"))
+    for cut in places {
+      left = places.filter(at => at != cut)
+      paste_list(tab, Model { names: left.map(at => names[at]) }.text())
+      expect_rows(tab, left)
+      expect tab.attribute("1% line", "aria-valuenow") == "{left.count(at => at <= marked)}"
+      if left.find(marked) is some(at) { expect tab.count(css("#row-{at}.chosen")) == 1 }
+
+      paste_list(tab, Model { names }.text())
+      expect_rows(tab, places)
+      expect tab.attribute("1% line", "aria-valuenow") == "{marked + 1}"
+    }
+  }
+}
+
 test "ranges that were worked out for other claims aren't used" {
   listed = label.read("Aqua, Oil (5%)", glossary.Glossary([])) else panic("it's short")
   stale = Verdict.of([any_amount, any_amount], none)
