@@ -65,7 +65,12 @@ pub fn set_chosen(ingredient: Ingredient) { @store.change(sheet => sheet.chosen 
 
 pub fn edit_text(edited: Str) {
   if worksheet.is_other_product(@text, edited) { return start_over(edited) }
-  @store.change(sheet => sheet.text = edited)
+  before = copy @current
+  after = label.read(edited, saved_glossary.current) else Label.blank()
+  @store.change(sheet => {
+    sheet.text = edited
+    sheet.follow_edit(before, after)
+  })
 }
 
 pub action start_over(new_text: Text) {

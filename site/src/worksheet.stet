@@ -140,6 +140,57 @@ proof fn Worksheet.finds_its_place(self, upper: Ingredient, lower: Ingredient?, 
   }
 }
 
+spec fn has_no_repeats(label: Label) -> Bool {
+  every row in label.ingredients { row.mention == 1 }
+}
+
+// The rows after an edit whose ids it changes, as it does if it deletes the first of two micas.
+// Each has its old id and then its new one.
+fn renumbered_rows(before: [Ingredient], after: [Ingredient]) -> List<(Text, Text)> {
+  claim if (every row in before { row.mention == 1 })
+      and (every row in after { row.mention == 1 }) {
+    result.is_empty()
+  }
+
+  shorter = min(before.size, after.size)
+  var start = 0, moves = List<(Text, Text)>()
+  while start < shorter and before[start].written == after[start].written { start += 1 }
+  for back in 1..=shorter - start {
+    (was, now) = (before[before.size - back], after[after.size - back])
+    if was.written != now.written { break }
+    if was.mention != now.mention { moves.push((was.id, now.id)) }
+  }
+
+  moves
+}
+
+// A row that has gone may have had an id that another now takes. It gets the one that's left over,
+// so putting it back brings back what was entered for it.
+fn id_after(id: Text, moves: [(Text, Text)]) -> Text {
+  if moves.first_where(move => move.0 == id) is some(move) { return move.1 }
+
+  var spare = id
+  while moves.first_where(move => move.1 == spare) is some(move) { spare = move.0 }
+
+  spare
+}
+
+// Keeps what's been entered with its own row, where a name is listed more than once.
+pub fn Worksheet.follow_edit(edit self, before: Label, after: Label) {
+  claim if has_no_repeats(before) and has_no_repeats(after) { identical(self, old self) }
+  claim @text == old @text
+
+  moves = renumbered_rows(before.ingredients, after.ingredients)
+  if moves.is_empty() { return }
+  @typed_claims =
+    Map.of(@typed_claims.map((id, typed) => (id_after(id, moves), typed)), pair => pair)
+  @chosen = @chosen.map(id => id_after(id, moves))
+  if edit @marker is some(marker) {
+    marker.above = id_after(marker.above, moves)
+    marker.below = marker.below.map(id => id_after(id, moves))
+  }
+}
+
 pub fn Worksheet.has_work(self) -> Bool {
   @marker is not none or @typed_claims.any((_, typed) => not typed.is_blank())
 }
