@@ -36,6 +36,15 @@ test "the list survives a reload, and another tab has its own" {
   expect names_in(open_tab("/")).size == 13
 }
 
+test "a list that was typed in can be had back after a click on a sample" {
+  tab = open_tab("/")
+  tab.click("Clear")
+  tab.type("Ingredient list", "Aqua, Rice Oil, Talc")
+  tab.click("10% serum")
+  tab.click("Undo")
+  expect names_in(tab) == ["Aqua", "Rice Oil", "Talc"]
+}
+
 test "an empty list, a huge one and an open bracket each get a sentence" {
   tab = open_tab("/")
   tab.click("Clear")
