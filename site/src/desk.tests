@@ -1,0 +1,60 @@
+import test_tabs { BrowserTab, open_tab, wait }
+import ./page_helpers { advertise, line_in, move_line_down, paste_list }
+
+with test_tabs
+
+type Work = own_list | claim_on_sample | blanked_claim | marker_on_sample
+type Replacing = clear | same_sample | other_sample | paste
+
+fn enter(tab: BrowserTab, work: Work) {
+  tab.click("10% serum")
+  match work {
+    :own_list => paste_list(tab, "Aqua, Niacinamide, Rice Oil")
+    :claim_on_sample => advertise(tab, "Niacinamide", "4")
+    :blanked_claim => advertise(tab, "Niacinamide", "")
+    :marker_on_sample => move_line_down(tab, 2)
+  }
+}
+
+fn entered_in(tab: BrowserTab) -> (Text, Text, Text) {
+  (tab.value("Ingredient list"), tab.value("Advertised amount of Niacinamide"), line_in(tab))
+}
+
+test "whatever replaces a person's work can be undone" {
+  for work in Work.all {
+    for replacing in Replacing.all {
+      tab = open_tab("/")
+      enter(tab, work)
+      before = entered_in(tab)
+      match replacing {
+        :clear => tab.click("Clear")
+        :same_sample => tab.click("10% serum")
+        :other_sample => tab.click("Argan conditioner")
+        :paste => paste_list(tab, "Talc, Mica")
+      }
+
+      tab.click("Undo")
+      expect entered_in(tab) == before
+      tab.close()
+    }
+  }
+}
+
+test "so can Undo, if there's been more work since" {
+  tab = open_tab("/")
+  enter(tab, :claim_on_sample)
+  paste_list(tab, "Water, Niacinamide")
+  advertise(tab, "Niacinamide", "7")
+  tab.click("Undo")
+  wait(1s)
+  tab.click("Undo")
+  expect entered_in(tab) == ("Water, Niacinamide", "7", "Not placed")
+}
+
+test "there's nothing to undo in going from one sample to another" {
+  tab = open_tab("/")
+  tab.click("10% serum")
+  tab.click("Clear")
+  tab.click("Argan conditioner")
+  expect not tab.is_visible("Undo")
+}
