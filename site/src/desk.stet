@@ -73,13 +73,18 @@ pub fn edit_text(edited: Str) {
   })
 }
 
-pub action start_over(new_text: Text) {
+pub fn start_over(new_text: Str) { replace_sheet(Worksheet { text: new_text }) }
+
+// Undo replaces the sheet too, so it can be undone in its turn.
+action replace_sheet(replacement: Worksheet) {
   overlap if running
 
-  previous = copy @sheet
-  @store.set(Worksheet { text: new_text })
-  if not previous.has_work() { return }
-  if await toasts.show_with_button("The last list's marker and claims were cleared.", "Undo") {
-    @store.set(previous)
+  var next = replacement
+  loop {
+    previous = copy @sheet
+    @store.set(next)
+    if not previous.has_work() { return }
+    if not await toasts.show_with_button("Your last list was cleared.", "Undo") { return }
+    next = previous
   }
 }

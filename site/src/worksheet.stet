@@ -6,6 +6,7 @@ import ./advertised
 import ./amount { Span, any_amount }
 import ./ingredient { Ingredient, ids_go_by_name }
 import ./label { Label }
+import ./samples { Sample }
 
 // The ingredients on each side of the marker. One is enough to find it if the other is retyped.
 pub data Marker { above: Text, below: Text? }
@@ -191,8 +192,10 @@ pub fn Worksheet.follow_edit(edit self, before: Label, after: Label) {
   }
 }
 
+// Whether it has anything that a click on a sample wouldn't bring back.
 pub fn Worksheet.has_work(self) -> Bool {
-  @marker is not none or @typed_claims.any((_, typed) => not typed.is_blank())
+  is_own_list = not @text.is_blank() and not Sample.all.any(sample => sample.text() == @text)
+  is_own_list or @marker is not none or @typed_claims.size > 0
 }
 
 // Whether one edit turns the text into another product's list, whose glycerin mustn't inherit the
