@@ -43,6 +43,18 @@ test "an entry is found by a synonym, and a new synonym may have a comma" {
   expect names_in(tab) == ["Aqua", "Glycerin, Vegetable"] and jobs_in(tab)[1] == "Humectant"
 }
 
+test "editing an entry doesn't split a synonym that has a semicolon" {
+  tab = open_with("Aqua, Liquid Gold (Argan; Moringa), Moringa")
+  tab.click("Add it to the glossary: Liquid Gold (Argan; Moringa)")
+  tab.type("Existing entry", "argania")
+  tab.click(role(:option, "Argan oil"))
+  look_up(tab, "argan")
+  tab.click("Edit Argan oil")
+  tab.click("Save")
+  tab.click("Decoder")
+  expect jobs_in(tab) == ["Solvent", "Plant oil", "Unknown"]
+}
+
 test "a name that's taken or blank is refused, and the form is kept" {
   tab = open_tab("/")
   add_entry(tab, "AQUA", "Active")
