@@ -37,7 +37,7 @@ pub view EntryDialog() {
 
 view EntryForm(first_name: Str, original: Entry?) {
   var name = Text(first_name)
-  var synonyms = original?.synonyms.join("; ") else ""
+  var synonyms = glossary.write_synonyms(original?.synonyms else [])
   var note = original?.note else ""
   var is_usually_low = original?.is_usually_low else false
   var problem: Text? = none

@@ -157,6 +157,8 @@ pub fn save(edit entries: List<Entry>, entry: Entry, replaced: Str? = none) {
   entries = others + [entry]
 }
 
+pub fn write_synonyms(synonyms: [Text]) -> Text { synonyms.join("; ") }
+
 // Reads a list of synonyms. Commas can't separate them, since a name may have one.
 pub fn read_synonyms(text: Str) -> List<Text> {
   parts = text.replace("\n", ";").split(';').list().map(part => Text(unicode.trim(part)))

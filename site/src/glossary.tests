@@ -75,3 +75,18 @@ test "a name can't be given two meanings" {
 }
 
 expect read_synonyms(" 1,2-Diol; B \n\nC;") == ["1,2-Diol", "B", "C"]
+
+table Piece | text: Str {
+  word      | "Oil"
+  space     | " "
+  comma     | ","
+  semicolon | ";"
+  opener    | "("
+  closer    | ")"
+}
+
+test "synonyms are read back as the same names, whatever their punctuation" (tails: [List<Piece>]) {
+  synonyms = tails.map(tail => "Dew{tail.map(piece => piece.text).join("")}")
+  expect read_synonyms(write_synonyms(synonyms)).map(name => names.key(name))
+    == synonyms.map(name => names.key(name))
+}

@@ -17,7 +17,7 @@ fn row_for(entry: Entry) -> Row {
     name: entry.name,
     job: entry.job.label,
     note: entry.note + clue,
-    synonyms: entry.synonyms.join("; "),
+    synonyms: glossary.write_synonyms(entry.synonyms),
   }
 }
 
