@@ -157,7 +157,11 @@ pub fn save(edit entries: List<Entry>, entry: Entry, replaced: Str? = none) {
   entries = others + [entry]
 }
 
-pub fn write_synonyms(synonyms: [Text]) -> Text { synonyms.join("; ") }
+// A name from a label may have a semicolon of its own. With a comma there, it's still the same
+// name.
+pub fn write_synonyms(synonyms: [Text]) -> Text {
+  synonyms.map(name => name.replace(";", ",")).join("; ")
+}
 
 // Reads a list of synonyms. Commas can't separate them, since a name may have one.
 pub fn read_synonyms(text: Str) -> List<Text> {
