@@ -103,6 +103,19 @@ test "two tabs that edit at the same time keep both entries, and Reset asks firs
   expect jobs_in(second) == ["Unknown", "Unknown"] and first.is_disabled("Reset")
 }
 
+test "a form that was left open doesn't erase what another tab added to its entry" {
+  (first, second) = (open_tab("/"), open_with("Aqua, Glycerinn"))
+  look_up(first, "glycerol")
+  first.click("Edit Glycerin")
+  second.click("Add it to the glossary: Glycerinn")
+  second.click("It's a misspelling of Glycerin")
+  first.type("What it does", "Holds water.")
+  first.click("Save")
+  expect jobs_in(second) == ["Solvent", "Humectant"]
+  expect first.has_text(css("dialog .alert"), "has been changed in another tab")
+  expect first.value("What it does") == "Holds water."
+}
+
 test "the glossary fits a phone, with its buttons apart" {
   tab = open_tab("/")
   tab.resize(360, 740)
