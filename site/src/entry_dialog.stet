@@ -59,7 +59,7 @@ view EntryForm(first_name: Str, original: Entry?) {
       is_usually_low: @is_usually_low,
     }
 
-    saved_glossary.save(entry, original?.name) catch refusal {
+    saved_glossary.save(entry, original) catch refusal {
       @problem = refusal.message()
       return
     }

@@ -134,9 +134,9 @@ pub fn Refusal.message(self) -> Text {
   }
 }
 
-// Adds an entry, in place of the one that has the name `replaced` if that's given. It's refused if
+// Adds an entry, in place of `replaced` if that's given. It's refused if
 // any of its names would then have two meanings.
-pub fn save(edit entries: List<Entry>, entry: Entry, replaced: Str? = none) {
+pub fn save(edit entries: List<Entry>, entry: Entry, replaced: Entry? = none) {
   claim if fails { entries == old entries } else { entries.last() == entry }
   claim if succeeds {
     every other in entries[..entries.size - 1] {
@@ -144,9 +144,10 @@ pub fn save(edit entries: List<Entry>, entry: Entry, replaced: Str? = none) {
     }
   }
 
-  claim every other in old entries { other.name == replaced or entries.has(other) }
+  // Nothing is lost but the entry that the person saw, just as she saw it.
+  claim every other in old entries { other == replaced or entries.has(other) }
 
-  others = entries.filter(other => other.name != replaced)
+  others = entries.filter(other => other.name != replaced?.name)
   for at, key in entry.keys() {
     if key.is_empty() { fail Refusal.unnamed }
     if others.first_where(other => other.keys().has(key)) is some(owner) {

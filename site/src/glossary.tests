@@ -70,7 +70,7 @@ test "a name can't be given two meanings" {
   expect save(edit entries, rival) fails Refusal.name_taken("AQUA", "Water")
   expect save(edit entries, Entry { name: " - ", job: :other }) fails Refusal.unnamed
 
-  save(edit entries, rival, replaced: "Water")
+  save(edit entries, rival, replaced: copy entries[0])
   expect entries == [rival]
 }
 

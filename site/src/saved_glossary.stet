@@ -14,7 +14,7 @@ pub live current = Glossary(@store.value.entries)
 
 pub live is_edited = @store.value.entries != starter_glossary.entries
 
-pub fn save(entry: Entry, replaced: Text?) {
+pub fn save(entry: Entry, replaced: Entry?) {
   @store.change(saved => glossary.save(edit saved.entries, entry, replaced: replaced))
 }
 

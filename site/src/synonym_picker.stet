@@ -10,7 +10,7 @@ pub view SynonymPicker(name: Str, on.added) {
 
   fn add_to(entry: Entry) {
     extended = Entry { ..entry, synonyms: entry.synonyms + [Text(name)] }
-    saved_glossary.save(extended, entry.name) catch refusal {
+    saved_glossary.save(extended, copy entry) catch refusal {
       toasts.show(refusal.message(), kind: :error)
       return
     }
