@@ -125,17 +125,18 @@ fn Glossary.spells_exactly(self, written: Str) -> Bool {
 
 fn comma_parts(name: Str) -> List<Text> { name.split(',').list().map(part => names.key(part)) }
 
-pub type Refusal = unnamed | name_taken(name: Text, owner: Text)
+pub type Refusal = unnamed | name_taken(name: Text, owner: Text) | changed_since
 
 pub fn Refusal.message(self) -> Text {
   match self {
     :unnamed => "Each name needs at least one letter or digit."
     :name_taken(name, owner) => "“{name}” is already a name for {owner}."
+    :changed_since => "This entry has been changed in another tab. Cancel, and open it again."
   }
 }
 
-// Adds an entry, in place of `replaced` if that's given. It's refused if
-// any of its names would then have two meanings.
+// Adds an entry, in place of `replaced` if that's given. It's refused if any of its names would
+// then have two meanings, or if `replaced` has been edited since.
 pub fn save(edit entries: List<Entry>, entry: Entry, replaced: Entry? = none) {
   claim if fails { entries == old entries } else { entries.last() == entry }
   claim if succeeds {
@@ -147,7 +148,16 @@ pub fn save(edit entries: List<Entry>, entry: Entry, replaced: Entry? = none) {
   // Nothing is lost but the entry that the person saw, just as she saw it.
   claim every other in old entries { other == replaced or entries.has(other) }
 
-  others = entries.filter(other => other.name != replaced?.name)
+  // An entry whose names are all free is accepted, so long as the one it replaces is unchanged.
+  claim if (every key in entry.keys() { not key.is_empty() }) and every other in old entries {
+    other == replaced
+      or (other.name != replaced?.name and every key in entry.keys() { not other.keys().has(key) })
+  } {
+    succeeds
+  }
+
+  others = entries.filter(other => other != replaced)
+  if others.any(other => other.name == replaced?.name) { fail Refusal.changed_since }
   for at, key in entry.keys() {
     if key.is_empty() { fail Refusal.unnamed }
     if others.first_where(other => other.keys().has(key)) is some(owner) {
