@@ -76,6 +76,18 @@ test "a row that may be several ingredients gets a caution" {
   }
 }
 
+test "a list that's miscounted, or has its actives apart, isn't passed in silence" {
+  texts = [
+    "น้ำ กลีเซอรีน น้ำมันอาร์แกน",
+    "1. Aqua\n2. Glycerin\n3. Argan Oil",
+    "Aqua, Niacinamide, 5%, Argan Oil",
+    "Active ingredient: Zinc Oxide 20%, Other ingredients: Aqua, Glycerin",
+  ]
+
+  for text in texts { expect cautions_for(text).size == 1 }
+  for text in ["Argan Oil", "Moon Dust, CI 77491"] { expect cautions_for(text).is_empty() }
+}
+
 test "the clue and the headliner come only from the glossary" {
   found = listed("Aqua, Dragon Oil, Argan Oil, Phenoxyethanol, BHT")
   expect first_clue(found) == 3 and headliner(found) == 2
