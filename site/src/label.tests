@@ -184,6 +184,21 @@ test "a list is read back row for row, however it's laid out" (
   }
 }
 
+test "a list in a layout that isn't known has the right count, or a caution" (items: Items) {
+  names = items.map(item => Text(item.name.text))
+  var texts = [" ", "\t", " / ", " - ", " + "].map(separator => names.join(separator))
+  for layout in Layout.all {
+    for mark in [". ", ") ", " "] {
+      numbered = List.filled_by(names.size, at => "{at + 1}{mark}{names[at]}")
+      texts.push(numbered.join(layout.separator))
+    }
+  }
+
+  for text in texts {
+    expect listed(text).size == names.size or not cautions_for(text).is_empty()
+  }
+}
+
 // A figure is in tenths of a percent.
 type Tenths = Int where 1 <= it <= 400
 
