@@ -133,7 +133,8 @@ pub fn Label.cautions(self, text: Str) -> List<Text> {
     )
   }
 
-  if lower.contains("inactive ingredient") {
+  has_others = lower.contains("active ingredient") and lower.contains("other ingredient")
+  if has_others or lower.contains("inactive ingredient") {
     found.push(
       "Active ingredients that are listed apart follow no order, so the ranges may be wrong."
     )
@@ -144,6 +145,13 @@ pub fn Label.cautions(self, text: Str) -> List<Text> {
   } else if @ingredients.first_where(row => row.entry is none and split.runs_on(row.name))
       is some(long) {
     found.push("“{long.name}” counts as one ingredient. If it's more, put commas between them.")
+  } else if @ingredients is [only] and only.entry is none and only.name.has(' ') {
+    found.push("This all counts as one ingredient. If it's more, put commas between them.")
+  }
+
+  if @ingredients.first_where(row => not row.name.char_list().any(unicode.is_letter))
+      is some(figure) {
+    found.push("“{figure.name}” counts as an ingredient. If it isn't one, the ranges are wrong.")
   }
 
   if @ingredients.first_where(ingredient => ingredient.mention > 1) is some(repeated) {

@@ -48,6 +48,10 @@ test "the glossary says whether a number is part of a name or of its amount" {
   expect rows.map(row => row.printed) == ["1 500 ppm", "500 ppm", "2 - 5%"]
 }
 
+test "an amount that a comma has cut off goes to the known name before it" {
+  expect listed("Aqua, Niacinamide, 5%, Talc").map(row => row.printed) == ["", "5%", ""]
+}
+
 test "a repeated name gets its own id, and a caution" {
   text = "Aqua, Mica, MICA"
   expect listed(text).map(it => it.id) == ["aqua-1", "mica-1", "mica-2"]
@@ -80,7 +84,7 @@ test "a list that's miscounted, or has its actives apart, isn't passed in silenc
   texts = [
     "น้ำ กลีเซอรีน น้ำมันอาร์แกน",
     "1. Aqua\n2. Glycerin\n3. Argan Oil",
-    "Aqua, Niacinamide, 5%, Argan Oil",
+    "Aqua, Moon Dust, 5%, Argan Oil",
     "Active ingredient: Zinc Oxide 20%, Other ingredients: Aqua, Glycerin",
   ]
 
@@ -187,6 +191,13 @@ test "a list is read back row for row, however it's laid out" (
 test "a list in a layout that isn't known has the right count, or a caution" (items: Items) {
   names = items.map(item => Text(item.name.text))
   var texts = [" ", "\t", " / ", " - ", " + "].map(separator => names.join(separator))
+
+  // Names for one thing with slashes between them are one ingredient, as in "Aqua / Water".
+  is_all_argan = items.all(item => item.name is :two_words | :thai)
+  if is_all_argan or names.all(name => name == names[0]) {
+    texts.retain(text => text != names.join(" / "))
+  }
+
   for layout in Layout.all {
     for mark in [". ", ") ", " "] {
       numbered = List.filled_by(names.size, at => "{at + 1}{mark}{names[at]}")
