@@ -21,6 +21,19 @@ closed. It's written in Stet, whose pages are experimental, and has only been tr
     stet prove          # proves the claims
     stet release        # writes the site to site/dist
 
+## Questions for the owner
+
+1. **Should words in brackets always be ignored?** They are, so `Glycerin (Vegetable)` and `Titanium
+   Dioxide (nano)` are known. But `Alcohol (Benzyl)` is then shown as ethanol, a solvent, which is
+   an invented purpose. The other way is to leave such names unknown until someone confirms them.
+2. **Should a claim follow a name that's corrected?** It goes by the name, so mending `Argan Oill`
+   empties its field, and removes the marker if that has no other neighbor. If it went by the row,
+   typing another ingredient over the name would give that one the claim.
+3. **Which way should a doubtful comma go?** `Beta-1, 3-Glucan` is split, since it looks just like
+   `Benzophenone-3, 4-Methylbenzylidene Camphor`. `Tripeptide-1,1,2-Hexanediol` and
+   `Propanediol-1,3, 4-Terpineol` are each kept as one. They show as unknown, with no other warning.
+   The page could ask about each such comma instead.
+
 ## The rules
 
 A formula *fits* a label if it adds up to 100%, meets every advertised amount, is in descending
@@ -32,11 +45,11 @@ has at least one, which the page calls a trace.
 |-|-|-|
 | Every pasted ingredient reaches the page, once and in order | The heading, the rows' names and amounts, and the footnote together have every letter, digit and bracket that was pasted, once and in order. Only spaces, separating punctuation and the parentheses around an amount can go ([ink.stet](site/src/ink.stet)). A footnote, and any heading that isn't judged to say just "Ingredients", is handed to the page as left out. A list is refused only if it has over 150 parts. | Guessing the separator, the heading and the footnote, and so that two ingredients don't share a row. Judging a heading, and showing the warnings. That a decimal point or a hyphen inside a name or an amount is kept. |
 | Commas inside parentheses never split an ingredient | No row starts inside `()`, `[]` or `{}`, however they nest or mismatch, and nor does the footnote. | The warning about a bracket that's never closed |
-| Nor do commas inside chemical names | Only that the places picked for cuts are the separators outside brackets that the check for a name doesn't object to | That check itself, on every pair of 31 awkward names with eight separators, and on generated lists in seven layouts |
-| Unknown names get no invented purpose | A row only gets an entry of the glossary that lists its name, letter for letter and digit for digit: as it stands, or without its brackets, or for every part between slashes ([spelling.stet](site/src/spelling.stet)). A name that's listed as it stands is found. Saving an entry never gives it a name that another has. | What Stet's Unicode library counts as a letter or as the same case. That names with brackets or slashes are found, and that the page says "Unknown" for the rest. |
+| Nor do commas inside chemical names | Only that the places picked for cuts are the separators outside brackets that the check for a name doesn't object to | That check itself, on every pair of 31 awkward names with eight separators, on names and amounts that are built from their parts, and on generated lists in seven layouts |
+| Unknown names get no invented purpose | A row only gets an entry of the glossary that lists its name, letter for letter and digit for digit: as it stands, or without its brackets, or for every part between slashes ([spelling.stet](site/src/spelling.stet)). A name that's listed as it stands is found. Saving an entry never gives it a name that another has, and loses no entry but the one that was opened, as it was then. | What Stet's Unicode library counts as a letter or as the same case. That the form gives back the synonyms that it was opened with. That names with brackets or slashes are found, and that the page says "Unknown" for the rest. |
 | The ranges are right | No formula that fits is outside a range, and some formula that fits reaches each end. Working them out always ends, with no panic. Rounding for display only widens a range, by under 0.1 of a point at each end. The example formula fits. | Writing the figures, the grams and the reason for a limit. That there's an example for each amount between the ends. Drawing the bars and the bottle. |
 | Each row has its own claim and range | There's a row for each ingredient. The claim that's counted for it is the reading of what's in its own field, and its range is the one for its place, given all the rows' claims and the marker. A claim that can't be read isn't counted, and gets a message. | Reading a typed or printed amount. That the handlers and views pass these on, which is compared with a model over generated edits. The pale bars. |
-| Claims and the marker survive an edit | A typed claim goes to the ingredient with that name and to no other, in any edit of the list. The marker is where it's dropped. After any edit it's just under the same ingredient, or if that has gone, just over the one that was below it. If that has gone too, or is now first, it isn't placed. | Dragging the marker, and telling an edit from another product |
+| Claims and the marker survive an edit | So long as no name is listed twice: A typed claim goes to the ingredient with that name and to no other, in any edit of the list. The marker is where it's dropped. After any edit it's just under the same ingredient, or if that has gone, just over the one that was below it. If that has gone too, or is now first, it isn't placed. | Lists that repeat a name. Dragging the marker, telling an edit from another product, and Undo. |
 | Ingredients below the line are never assumed to be in order | Any two there can swap amounts, if their own claims allow it, and the formula still fits. Two rows there with the same claim have the same range. | That they're drawn with no rank |
 | Claims that can't fit 100% are flagged | There's a flag, and no ranges, exactly when no formula fits. So there's one whenever the claims add up to over 100%. It always has a reason, which is true of the label. | Wording and showing the flag, which rows it marks, and "Move the line to fit" |
 
@@ -54,22 +67,32 @@ return, and take it that those which their claims make, as to the Unicode librar
   or `N,N-Dimethyl`. Where it could be either, as in `Benzophenone-3,4-Methylbenzylidene Camphor`
   with no space, the name is kept whole. For any other comma, as in `Glycerin, Vegetable`, add that
   spelling to the glossary.
-- **The separator** is the comma or semicolon, unless line breaks or full stops are over twice as
-  common. The page warns of a list that mixes them, and of an unknown name with a sentence break.
-- **A star that starts a sentence** begins a footnote if an earlier name ends in a star. In a list
-  with commas it also does if there's any earlier star, or no comma after it. Otherwise it marks an
-  ingredient, since listing a note does less harm than losing an ingredient. The page quotes a
-  footnote, or a product's name, that it hasn't counted.
+- **The separator** is the comma or semicolon, unless semicolons, line breaks or full stops are over
+  twice as common as commas. The page warns of a list that mixes them, of an unknown name with a
+  sentence break, of a row with no letters, and of a list that's one unknown row. Spaces don't
+  separate, and a numbered list has to have its numbers taken off.
+- **A star that starts a sentence or a line** begins a footnote if an earlier name ends in a star.
+  In a list with commas, one that starts a sentence also does if there's any earlier star, or no
+  comma after it. So does any star that's followed only by words such as "certified organic".
+  Otherwise it marks an ingredient, since listing a note does less harm than losing an ingredient.
+  The page quotes a footnote, or a product's name, that it hasn't counted.
+- **A printed amount** is the longest run of words after a name that can be read as one, such as
+  `less than 1%` or `2 - 5%`. A number stays in the name if the glossary has it there, as in
+  `Blue 1 - 5%`. A word that the page doesn't know, as in `Retinol moins de 1%`, stays in the name,
+  which is then unknown, and the figure is taken as exact.
 - **Spellings** are compared without case, spaces or punctuation, and words in brackets may be
   ignored. `Aqua/Water` is known only because both halves are the same entry. A near miss stays
   unknown until someone confirms it.
 - **"Rarely over 1%"** is a hint for placing the line, and never narrows a range.
 - **Pasting another product** clears the marker and the claims, with Undo. That's any single edit
-  whose changes span more than half of the text.
-- **A name that's listed twice** is told apart by its turn. So if the first "Mica" is deleted, the
-  second takes over its claim. The page warns of repeated names.
+  whose changes span more than half of the text. Clear, the samples and Undo itself also offer Undo,
+  for ten seconds, unless all that they replace is an untouched sample.
+- **A name that's listed twice** keeps a claim for each row, through edits before, between or after
+  them. Two that are side by side and written alike, or that one edit spans, go by their turn. The
+  page warns of repeated names.
 - **"May contain" colors and separately listed actives** follow no order. The page warns of them,
   but doesn't model them.
+- **An entry that another tab has changed** can't be saved from a form that was opened before that.
 - A list can have up to 150 ingredients.
 
 The glossary's notes and the Thai wording haven't been checked by a chemist or a native speaker, and
