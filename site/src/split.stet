@@ -36,7 +36,11 @@ fn cuts(text: Str, separator: Separator) -> List<Size> {
 
   places = brackets.outside(text)
   var found = List<Size>()
-  for at in places {
+  for done, at in places {
+    invariant every place in places[..done] {
+      if place < text.size and separates(text, place, separator) { found.has(place) }
+    }
+
     if at < text.size and separates(text, at, separator) { found.push(at) }
   }
 
