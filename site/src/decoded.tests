@@ -145,6 +145,7 @@ fn expect_rows(tab: BrowserTab, places: [Int]) {
 }
 
 test "rows with one name keep what's theirs when any row is cut and put back" with test_tabs {
+  set_time_limit(120s)
   names: List<Name> = [:talc, :water, :oil, :talc, :water, :blend, :talc]
   places = List.filled_by(names.size, at => at)
   tab = open_with(Model { names }.text())

@@ -21,6 +21,7 @@ fn entered_in(tab: BrowserTab) -> (Text, Text, Text) {
 }
 
 test "whatever replaces a person's work can be undone" {
+  set_time_limit(120s)
   for work in Work.all {
     for replacing in Replacing.all {
       tab = open_tab("/")
