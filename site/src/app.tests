@@ -18,6 +18,24 @@ test "a pasted list is taken apart, with a job and a range for each ingredient" 
   expect notes[3] == "Argan oil. Softens hair and adds shine."
 }
 
+test "a name in two halves doesn't get the job of one half" {
+  tab = open_with(
+    "Aqua, Alcohol (Benzyl), Urea (Imidazolidinyl), (Phenyl) Dimethicone, Water (Rose)"
+  )
+  expect jobs_in(tab) == ["Solvent", "Unknown", "Unknown", "Unknown", "Unknown"]
+  expect ranges_in(tab)[1] == "trace – 50%"
+}
+
+test "brackets that only repeat a name, or say how it's made, leave it known" {
+  tab = open_with(
+    "Aqua (Water)/Eau, Glycerin (Vegetable), Cocos Nucifera (Coconut) Oil, "
+      + "Argania Spinosa Kernel Oil (Argan), Titanium Dioxide (nano), "
+      + "Iron Oxides (CI 77491, CI 77492), Alcohol, Denat. (SD 40)"
+  )
+  expect jobs_in(tab)
+    == ["Solvent", "Humectant", "Plant oil", "Plant oil", "Colorant", "Colorant", "Unknown"]
+}
+
 test "a bar is drawn from the least to the most, in line with the axis" {
   tab = open_with("Aqua, Glycerin, Mica, Talc")
   bar = tab.bounding_box(css(".ingredient:nth-child(1) .possible"))
