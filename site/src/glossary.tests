@@ -52,6 +52,72 @@ test "no known name with a word or a character more, or one fewer, gets its entr
   }
 }
 
+test "no known name gets another entry's job when its first or last words are in brackets" {
+  starter = Glossary(starter_glossary.entries)
+  for entry in starter.entries {
+    for name in entry.all_names() {
+      words = name.words().list()
+      for cut in 1..words.size {
+        (head, tail) = (words[..cut].join(" "), words[cut..].join(" "))
+        for halves in ["{tail} ({head})", "({head}) {tail}", "{head} [{tail}]", "[{tail}] {head}"] {
+          expect (starter.identify(halves) else entry) == entry
+        }
+      }
+    }
+  }
+}
+
+// Words that might be in brackets with argan oil, and whether it's still argan oil without them.
+table Aside    | text: Str            | is_harmless: Bool {
+  own          | "argan"              | true
+  of_a_synonym | "KERNEL"             | true
+  thai         | "น้ำมันอาร์แกน"         | true
+  dotted       | "O.I.L."             | true
+  figure       | "100%"               | true
+  hyphenated   | "Cold-Pressed"       | true
+  grade        | "Certified Organic*" | true
+  source       | "natural,vegetable"  | true
+  finish       | "Pure Virgin Nano"   | true
+  strange      | "Leaf"               | false
+  of_another   | "Coconut"            | false
+  half_a_word  | "Arg"                | false
+  longer       | "Inorganic"          | false
+  half_strange | "Non-Nano"           | false
+  with_a_digit | "Oil2"               | false
+  strange_thai | "ใบ"                 | false
+}
+
+// The @ is where the words go.
+table Position    | form: Str                                | is_an_end: Bool {
+  last            | "Argan Oil (@)"                          | true
+  first           | "(@) Argan Oil"                          | true
+  square          | "Argan Oil[@]"                           | true
+  nested          | "Argan Oil (Pure [@])"                   | true
+  never_closed    | "Argan Oil (@"                           | true
+  last_but_one    | "Argan Oil (@) - (Pure)"                 | true
+  second          | "(Pure) (@) Argan Oil"                   | true
+  before_a_slash  | "Argan Oil (@) / Argania Spinosa Oil"    | true
+  after_a_slash   | "Argan Oil\\(@) Argania Spinosa Oil"     | true
+  inside          | "Argania Spinosa (@) Kernel Oil"         | false
+  inside_a_part   | "Argan Oil/Argania (@) Spinosa Oil"      | false
+  inside_and_last | "Argania (@) (Leaf) Spinosa Oil (Argan)" | false
+}
+
+test "a name can lose any words inside it, but only harmless ones at an end" {
+  starter = Glossary(starter_glossary.entries)
+  for position in Position.all {
+    for first in Aside.all {
+      for second in Aside.all {
+        is_known = not position.is_an_end or (first.is_harmless and second.is_harmless)
+        for gap in [" ", ", ", "/", ")("] {
+          written = position.form.replace("@", "{first.text}{gap}{second.text}")
+          expect starter.identify(written)?.name == if is_known { some("Argan oil") } else { none }
+        }
+      }
+    }
+  }
+}
+
 test "a name with no letters matches nothing, even in a glossary that was edited by hand" {
   edited = Glossary([Entry { name: "Dew", job: :active, synonyms: ["-"] }])
   expect edited.identify("???") is none and edited.identify("(Moon Dust)") is none

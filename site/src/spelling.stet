@@ -14,9 +14,15 @@ pub spec fn is_one_of(name: Str, entry: Entry) -> Bool {
   spelling(name) != [] and any other in listed(entry) { spelling(other) == spelling(name) }
 }
 
-// It's one of the entry's names as it stands, or with its brackets dropped, or else every part of
-// it between slashes is.
+// It's one of the entry's names as it stands, or else once it has lost brackets that it can spare.
 pub spec fn stands_for(written: Str, entry: Entry) -> Bool {
+  is_one_of(written, entry)
+    or (matches_loosely(written, entry) and has_harmless_ends(folded(written), entry))
+}
+
+// It's one of the entry's names as it stands, or with all its brackets dropped, or else every part
+// of it between slashes is. That's only enough for the page to ask.
+pub spec fn matches_loosely(written: Str, entry: Entry) -> Bool {
   is_one_of(written, entry) or any bare: Text {
     bare.char_list() == unbracketed(written.char_list())
       and (is_one_of(bare, entry) or every part in bare.split('/') { is_one_of(part, entry) })
@@ -40,6 +46,64 @@ pub spec fn depth(characters: [Char]) -> Int {
     '(' | '[' => before + 1
     ')' | ']' => max(before - 1, 0)
     else => before
+  }
+}
+
+// All of a name's characters, in one case.
+pub spec fn folded(name: Str) -> [Char] { unicode.name_key(name).char_list() }
+
+// Each letter that's in brackets is inside the name, or else in a word that's harmless.
+pub spec fn has_harmless_ends(characters: [Char], entry: Entry) -> Bool {
+  every at in 0..characters.size {
+    if is_lost_at_an_end(characters, at) {
+      any word: List<Char> { is_word_at(word, characters, at) and is_harmless(word, entry) }
+    }
+  }
+}
+
+pub spec fn is_lost_at_an_end(characters: [Char], at: Int) -> Bool {
+  0 <= at < characters.size
+    and unicode.is_letter(characters[at])
+    and depth(characters[..at]) > 0
+    and not is_inside(characters, at)
+}
+
+// Some of the name is kept on each side, with no slash that's kept in between.
+pub spec fn is_inside(characters: [Char], at: Int) -> Bool {
+  any before in 0..at {
+    any after in at + 1..characters.size {
+      is_kept(characters, before) and is_kept(characters, after) and is_one_part(characters, before, after)
+    }
+  }
+}
+
+pub spec fn is_kept(characters: [Char], at: Int) -> Bool {
+  0 <= at < characters.size and unicode.is_word_char(characters[at]) and depth(characters[..at]) == 0
+}
+
+pub spec fn is_one_part(characters: [Char], from: Int, to: Int) -> Bool {
+  0 <= from and to <= characters.size and every at in from..to {
+    characters[at] is not '/' | '\\' or depth(characters[..at]) > 0
+  }
+}
+
+pub spec fn is_harmless(word: [Char], entry: Entry) -> Bool {
+  qualities = ["organic", "certified", "natural", "vegetable", "pure", "virgin", "cold", "pressed", "nano"]
+  (any quality in qualities { quality.char_list() == word }) or any name in listed(entry) {
+    any at in 0..folded(name).size { is_word_at(word, folded(name), at) }
+  }
+}
+
+// The word is the letters and digits of a stretch around this place, which starts and ends where a
+// word does. It may have punctuation in it, as "C.I." does, but no space.
+pub spec fn is_word_at(word: [Char], characters: [Char], at: Int) -> Bool {
+  0 <= at < characters.size and any from in 0..=at {
+    any to in at + 1..=characters.size {
+      (from == 0 or not unicode.is_word_char(characters[from - 1]))
+        and (to == characters.size or not unicode.is_word_char(characters[to]))
+        and (every inner in from..to { not characters[inner].is_space() })
+        and word == characters[from..to].filter(character => unicode.is_word_char(character))
+    }
   }
 }
 
