@@ -21,19 +21,6 @@ closed. It's written in Stet, whose pages are experimental, and has only been tr
     stet prove          # proves the claims
     stet release        # writes the site to site/dist
 
-## Questions for the owner
-
-1. **Should words in brackets always be ignored?** They are, so `Glycerin (Vegetable)` and `Titanium
-   Dioxide (nano)` are known. But `Alcohol (Benzyl)` is then shown as ethanol, a solvent, which is
-   an invented purpose. The other way is to leave such names unknown until someone confirms them.
-2. **Should a claim follow a name that's corrected?** It goes by the name, so mending `Argan Oill`
-   empties its field, and removes the marker if that has no other neighbor. If it went by the row,
-   typing another ingredient over the name would give that one the claim.
-3. **Which way should a doubtful comma go?** `Beta-1, 3-Glucan` is split, since it looks just like
-   `Benzophenone-3, 4-Methylbenzylidene Camphor`. `Tripeptide-1,1,2-Hexanediol` and
-   `Propanediol-1,3, 4-Terpineol` are each kept as one. They show as unknown, with no other warning.
-   The page could ask about each such comma instead.
-
 ## The rules
 
 A formula *fits* a label if it adds up to 100%, meets every advertised amount, is in descending
@@ -46,7 +33,7 @@ has at least one, which the page calls a trace.
 | Every pasted ingredient reaches the page, once and in order | The heading, the rows' names and amounts, and the footnote together have every letter, digit and bracket that was pasted, once and in order. Only spaces, separating punctuation and the parentheses around an amount can go ([ink.stet](site/src/ink.stet)). A footnote, and any heading that isn't judged to say just "Ingredients", is handed to the page as left out. A list is refused only if it has over 150 parts. | Guessing the separator, the heading and the footnote, and so that two ingredients don't share a row. Judging a heading, and showing the warnings. That a decimal point or a hyphen inside a name or an amount is kept. |
 | Commas inside parentheses never split an ingredient | No row starts inside `()`, `[]` or `{}`, however they nest or mismatch, and nor does the footnote. | The warning about a bracket that's never closed |
 | Nor do commas inside chemical names | Only that the places picked for cuts are the separators outside brackets that the check for a name doesn't object to | That check itself, on every pair of 31 awkward names with eight separators, on names and amounts that are built from their parts, and on generated lists in seven layouts |
-| Unknown names get no invented purpose | A row only gets an entry of the glossary that lists its name, letter for letter and digit for digit: as it stands, or without its brackets, or for every part between slashes ([spelling.stet](site/src/spelling.stet)). A name that's listed as it stands is found. Saving an entry never gives it a name that another has, and loses no entry but the one that was opened, as it was then. | What Stet's Unicode library counts as a letter or as the same case. That the form gives back the synonyms that it was opened with. That names with brackets or slashes are found, and that the page says "Unknown" for the rest. |
+| Unknown names get no invented purpose | A row only gets an entry of the glossary that lists its name, letter for letter and digit for digit: as it stands, or without its brackets, or for every part between slashes. Brackets at an end of the name, or of such a part, are only dropped if each word in them that has a letter is one of that entry's own or one of the nine below ([spelling.stet](site/src/spelling.stet)). A name that's listed as it stands is found. Saving an entry never gives it a name that another has, and loses no entry but the one that was opened, as it was then. | What Stet's Unicode library counts as a letter or as the same case. That the form gives back the synonyms that it was opened with. That names with brackets or slashes are found, and that the page says "Unknown" for the rest. |
 | The ranges are right | No formula that fits is outside a range, and some formula that fits reaches each end. Working them out always ends, with no panic. Rounding for display only widens a range, by under 0.1 of a point at each end. The example formula fits. | Writing the figures, the grams and the reason for a limit. That there's an example for each amount between the ends. Drawing the bars and the bottle. |
 | Each row has its own claim and range | There's a row for each ingredient. The claim that's counted for it is the reading of what's in its own field, and its range is the one for its place, given all the rows' claims and the marker. A claim that can't be read isn't counted, and gets a message. | Reading a typed or printed amount. That the handlers and views pass these on, which is compared with a model over generated edits. The pale bars. |
 | Claims and the marker survive an edit | So long as no name is listed twice: A typed claim goes to the ingredient with that name and to no other, in any edit of the list. The marker is where it's dropped. After any edit it's just under the same ingredient, or if that has gone, just over the one that was below it. If that has gone too, or is now first, it isn't placed. | Lists that repeat a name. Dragging the marker, telling an edit from another product, and Undo. |
@@ -64,9 +51,10 @@ return, and take it that those which their claims make, as to the Unicode librar
 ## Choices that the brief left open
 
 - **A comma in a name** is recognized by the numbers and letters around it, as in `1,2-Hexanediol`
-  or `N,N-Dimethyl`. Where it could be either, as in `Benzophenone-3,4-Methylbenzylidene Camphor`
-  with no space, the name is kept whole. For any other comma, as in `Glycerin, Vegetable`, add that
-  spelling to the glossary.
+  or `N,N-Dimethyl`. Where it could be either, the page guesses and doesn't ask. `Beta-1, 3-Glucan`
+  is split, while `Benzophenone-3,4-Methylbenzylidene Camphor` and `Tripeptide-1,1,2-Hexanediol`
+  are each kept as one. A wrong guess only shows as unknown. For any other comma, as in `Glycerin,
+  Vegetable`, add that spelling to the glossary.
 - **The separator** is the comma or semicolon, unless semicolons, line breaks or full stops are over
   twice as common as commas. The page warns of a list that mixes them, of an unknown name with a
   sentence break, of a row with no letters, and of a list that's one unknown row. Spaces don't
@@ -80,9 +68,19 @@ return, and take it that those which their claims make, as to the Unicode librar
   `less than 1%` or `2 - 5%`. A number stays in the name if the glossary has it there, as in
   `Blue 1 - 5%`. A word that the page doesn't know, as in `Retinol moins de 1%`, stays in the name,
   which is then unknown, and the figure is taken as exact.
-- **Spellings** are compared without case, spaces or punctuation, and words in brackets may be
-  ignored. `Aqua/Water` is known only because both halves are the same entry. A near miss stays
-  unknown until someone confirms it.
+- **Spellings** are compared without case, spaces or punctuation. `Aqua/Water` is known only because
+  both halves are the same entry. A near miss stays unknown until someone confirms it.
+- **Brackets in a name** matter only if the glossary doesn't list the name as it stands.
+  - Inside it, as in `Cocos Nucifera (Coconut) Oil`, they're ignored, whatever they say.
+  - At its start or end, or those of a part between slashes, they're ignored only if each word in
+    them is a word of one of that entry's own names, has no letters, or is one of these: organic,
+    certified, natural, vegetable, pure, virgin, cold, pressed, nano. Case and punctuation don't
+    count, so `(Cold-Pressed)` and `(C.I. 77891)` pass. Spaces do, so `(CI77891)` doesn't.
+  - Otherwise the name is unknown, as `Alcohol (Benzyl)` is.
+  - No rule can always tell what brackets mean. This one leaves the harmless `Alcohol, Denat. (SD
+    40)` unknown, and takes `Propanediol (1,2-)`, which is propylene glycol, for propanediol.
+- **A claim goes by its name,** so correcting `Argan Oill` empties its field, and removes the marker
+  if that has no other neighbor.
 - **"Rarely over 1%"** is a hint for placing the line, and never narrows a range.
 - **Pasting another product** clears the marker and the claims, with Undo. That's any single edit
   whose changes span more than half of the text. Clear, the samples and Undo itself also offer Undo,
@@ -106,8 +104,8 @@ Everything is in site/src, apart from a few saved searches for proofs in proofs/
 - **What the proofs go by:** formula, ink and spelling.
 - **The arithmetic:** amount, room (one place for the line), possible (every place), conflict,
   verdict and limit.
-- **Reading a label:** plain, brackets, split, locants, advertised, names, glossary, ingredient and
-  label.
+- **Reading a label:** plain, brackets, split, locants, advertised, names, end_brackets, glossary,
+  ingredient and label.
 - **The rows:** worksheet (what's been entered) and decoded.
 - **The state:** desk, chosen and saved_glossary.
 - **The views** start at app.stet, and have their styles beside them.

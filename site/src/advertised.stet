@@ -153,9 +153,9 @@ fn is_bare_figure(word: Str) -> Bool { simplified(word).bytes.all(byte => figure
 // But "Polysorbate 80 100 ppm" is likelier than a space between thousands.
 fn cuts_name_short(words: [Str], start: Size, glossary: Glossary) -> Bool {
   if not is_bare_figure(words[start]) { return false }
-  if glossary.identify(words[..start + 1].join(" ")) is not none { return true }
+  if glossary.match_loosely(words[..start + 1].join(" ")) is not none { return true }
   is_before_figure = simplified(words.get(start + 1) else "").bytes.first() is some('0'..='9')
-  is_before_figure and glossary.identify(words[..start].join(" ")) is none
+  is_before_figure and glossary.match_loosely(words[..start].join(" ")) is none
 }
 
 proof fn ink_of_bracketed(written: Str, name: Str, figure: Str) {

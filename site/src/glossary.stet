@@ -1,9 +1,10 @@
 // The glossary, which is the only source of an ingredient's job.
 import json { Json }
 import unicode
+import ./end_brackets
 import ./jobs { Job }
 import ./names { is_key_of }
-import ./spelling { is_one_of, listed, spelling, stands_for }
+import ./spelling { is_one_of, listed, matches_loosely, spelling, stands_for }
 
 pub data Entry {
   name: Text,
@@ -67,6 +68,18 @@ pub fn Glossary.identify(self, written: Str) -> Entry? {
   claim if result is some(entry) { @entries.has(entry) and stands_for(written, entry) }
 
   // A name that's in the glossary is found, and isn't mistaken for some other reading of it.
+  claim if any entry in @entries { is_one_of(written, entry) } {
+    result is some(found) and is_one_of(written, found)
+  }
+
+  entry = try @match_loosely(written)
+  is_listed = entry.keys().has(names.key(written))
+  if is_listed or end_brackets.can_be_ignored(written, entry) { entry } else { none }
+}
+
+// The entry that a name would stand for if no brackets mattered. It never gives a row its job.
+pub fn Glossary.match_loosely(self, written: Str) -> Entry? {
+  claim if result is some(entry) { @entries.has(entry) and matches_loosely(written, entry) }
   claim if any entry in @entries { is_one_of(written, entry) } {
     result is some(found) and is_one_of(written, found)
   }

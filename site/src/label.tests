@@ -18,15 +18,19 @@ test "a comma that the glossary has in a name doesn't split it" {
 
 test "nor does it if the name is followed by brackets" {
   expect listed("Aqua, Alcohol, Denat. (SD 40), Talc").map(it => it.short_name())
-    == ["Water", "Ethanol", "Talc"]
+    == ["Water", "Alcohol, Denat. (SD 40)", "Talc"]
 }
 
-test "a name with a comma is found in any form that one without a comma is" {
+test "a name with a comma is kept whole, and found in any form that one without a comma is" {
   glossary = Glossary([Entry { name: "Wax, White", job: :other, synonyms: ["White Wax"] }])
-  for form in ["@", "@*", "@ 5%", "@ (5%)", "@ (Bee)", "@ [A, B] (5%)", "(Bee) @"] {
-    for name in ["White Wax", "Wax, White"] {
-      label = read("Aqua, {form.replace("@", name)}, Talc", glossary) else panic("it's short")
-      expect label.ingredients.map(row => row.entry?.name else "") == ["", "Wax, White", ""]
+  known = ["@", "@*", "@ 5%", "@ (5%)", "@ (Pure)", "@ [1, 2] (5%)", "(Pure) @"]
+  unknown = ["@ (Bee)", "@ [A, B] (5%)", "(Bee) @", "@ (Bee) 1 500 ppm"]
+  for (forms, found) in [(known[..], "Wax, White"), (unknown[..], "")] {
+    for form in forms {
+      for name in ["White Wax", "Wax, White"] {
+        label = read("Aqua, {form.replace("@", name)}, Talc", glossary) else panic("it's short")
+        expect label.ingredients.map(row => row.entry?.name else "") == ["", found, ""]
+      }
     }
   }
 }
@@ -46,6 +50,10 @@ test "a printed range or limit isn't taken for an exact amount" {
 test "the glossary says whether a number is part of a name or of its amount" {
   rows = listed("Centella Asiatica Extract 1 500 ppm, Polysorbate 20 500 ppm, Moon Dust 2 - 5%")
   expect rows.map(row => row.printed) == ["1 500 ppm", "500 ppm", "2 - 5%"]
+
+  // It does so even where brackets leave the name unknown.
+  expect listed("(Acid) Blue 1 - 5%, Talc (Fez) 1 500 ppm").map(row => row.printed)
+    == ["5%", "1 500 ppm"]
 }
 
 test "an amount that a comma has cut off goes to the known name before it" {
@@ -60,10 +68,18 @@ test "a repeated name gets its own id, and a caution" {
 }
 
 test "lists that aren't in plain descending order get a caution" {
-  for text in ["Talc [+/- Mica]", "Talc, May\nContain: Mica", "Talc (", "Inactive ingredients: A"] {
+  for text in [
+    "Aqua, Talc [+/- Mica]",
+    "Talc, May\nContain: Mica",
+    "Talc (",
+    "Inactive ingredients: A",
+  ] {
     expect cautions_for(text).size == 1
   }
 
+  // By itself this is a list of one unknown row, which has a caution of its own.
+  expect cautions_for("Talc [+/- Mica]")
+    == cautions_for("Aqua, Talc [+/- Mica]") + cautions_for("Moon Dust")
   expect cautions_for("Talc, Mica").is_empty()
 }
 

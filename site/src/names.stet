@@ -1,7 +1,7 @@
 // How two spellings of a name are compared.
 import unicode
 import ./glossary { Entry }
-import ./spelling { depth, listed, spelling, stands_for, unbracketed }
+import ./spelling { depth, listed, matches_loosely, spelling, unbracketed }
 
 // Case, spaces and punctuation don't count, so "PEG 40" and "peg-40" have the same key.
 pub fn key(name: Str) -> Text {
@@ -55,7 +55,7 @@ pub fn readings(written: Str) -> List<List<Text>> {
   claim result.size > 0 and result[0] == [key(written)]
   claim every keys in result {
     every entry: Entry {
-      if every found in keys { is_key_of(found, entry) } { stands_for(written, entry) }
+      if every found in keys { is_key_of(found, entry) } { matches_loosely(written, entry) }
     }
   }
 

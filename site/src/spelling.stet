@@ -55,9 +55,13 @@ pub spec fn folded(name: Str) -> [Char] { unicode.name_key(name).char_list() }
 // Each letter that's in brackets is inside the name, or else in a word that's harmless.
 pub spec fn has_harmless_ends(characters: [Char], entry: Entry) -> Bool {
   every at in 0..characters.size {
-    if is_lost_at_an_end(characters, at) {
-      any word: List<Char> { is_word_at(word, characters, at) and is_harmless(word, entry) }
-    }
+    if is_lost_at_an_end(characters, at) { is_in_harmless_word(characters, at, entry) }
+  }
+}
+
+pub spec fn is_in_harmless_word(characters: [Char], at: Int, entry: Entry) -> Bool {
+  any word: List<Char> {
+    is_word_at(word, characters, at) and is_harmless(word, entry)
   }
 }
 
@@ -72,13 +76,17 @@ pub spec fn is_lost_at_an_end(characters: [Char], at: Int) -> Bool {
 pub spec fn is_inside(characters: [Char], at: Int) -> Bool {
   any before in 0..at {
     any after in at + 1..characters.size {
-      is_kept(characters, before) and is_kept(characters, after) and is_one_part(characters, before, after)
+      is_kept(characters, before)
+        and is_kept(characters, after)
+        and is_one_part(characters, before, after)
     }
   }
 }
 
 pub spec fn is_kept(characters: [Char], at: Int) -> Bool {
-  0 <= at < characters.size and unicode.is_word_char(characters[at]) and depth(characters[..at]) == 0
+  0 <= at < characters.size
+    and unicode.is_word_char(characters[at])
+    and depth(characters[..at]) == 0
 }
 
 pub spec fn is_one_part(characters: [Char], from: Int, to: Int) -> Bool {
@@ -88,23 +96,30 @@ pub spec fn is_one_part(characters: [Char], from: Int, to: Int) -> Bool {
 }
 
 pub spec fn is_harmless(word: [Char], entry: Entry) -> Bool {
-  qualities = ["organic", "certified", "natural", "vegetable", "pure", "virgin", "cold", "pressed", "nano"]
+  qualities = [
+    "organic", "certified", "natural", "vegetable", "pure", "virgin", "cold", "pressed", "nano",
+  ]
   (any quality in qualities { quality.char_list() == word }) or any name in listed(entry) {
     any at in 0..folded(name).size { is_word_at(word, folded(name), at) }
   }
 }
 
-// The word is the letters and digits of a stretch around this place, which starts and ends where a
-// word does. It may have punctuation in it, as "C.I." does, but no space.
 pub spec fn is_word_at(word: [Char], characters: [Char], at: Int) -> Bool {
   0 <= at < characters.size and any from in 0..=at {
-    any to in at + 1..=characters.size {
-      (from == 0 or not unicode.is_word_char(characters[from - 1]))
-        and (to == characters.size or not unicode.is_word_char(characters[to]))
-        and (every inner in from..to { not characters[inner].is_space() })
-        and word == characters[from..to].filter(character => unicode.is_word_char(character))
-    }
+    any to in at + 1..=characters.size { is_word(word, characters, from, to) }
   }
+}
+
+// The word is the letters and digits of this stretch, which has none just outside it. It may have
+// punctuation in it, as "C.I." does, but no space.
+pub spec fn is_word(word: [Char], characters: [Char], from: Int, to: Int) -> Bool {
+  0 <= from < to <= characters.size
+    and (from == 0 or not unicode.is_word_char(characters[from - 1]))
+    and (to == characters.size or not unicode.is_word_char(characters[to]))
+    and (every inner in characters[from..to] {
+      unicode.is_word_char(inner) or not inner.is_space()
+    })
+    and word == characters[from..to].filter(character => unicode.is_word_char(character))
 }
 
 // A name with no brackets or slashes has just one reading. So it can't get a job by starting like a
