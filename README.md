@@ -76,7 +76,8 @@ return, and take it that those which their claims make, as to the Unicode librar
     them is a word of one of that entry's own names, has no letters, or is one of these: organic,
     certified, natural, vegetable, pure, virgin, cold, pressed, nano. Case and punctuation don't
     count, so `(Cold-Pressed)` and `(C.I. 77891)` pass. Spaces do, so `(CI77891)` doesn't.
-  - Otherwise the name is unknown, as `Alcohol (Benzyl)` is.
+  - Otherwise the name is unknown, as `Alcohol (Benzyl)` is. "Add it" then asks whether it's the
+    entry that it would be without its brackets, and one click makes it one of that entry's names.
   - No rule can always tell what brackets mean. This one leaves the harmless `Alcohol, Denat. (SD
     40)` unknown, and takes `Propanediol (1,2-)`, which is propylene glycol, for propanediol.
 - **A claim goes by its name,** so correcting `Argan Oill` empties its field, and removes the marker

@@ -7,6 +7,7 @@ import ./saved_glossary
 pub view SynonymPicker(name: Str, on.added) {
   var query = ""
   live matches = saved_glossary.current.search(@query).sorted_by(entry => entry.name.lower_ascii())
+  live unbracketed = saved_glossary.current.match_loosely(name)
 
   fn add_to(entry: Entry) {
     extended = Entry { ..entry, synonyms: entry.synonyms + [Text(name)] }
@@ -32,7 +33,13 @@ pub view SynonymPicker(name: Str, on.added) {
     >
       view row(entry) { {entry.name} }
     </combobox.Combobox>
-    if saved_glossary.current.lookalike(name) is some(entry) {
+    if @unbracketed is some(entry) {
+      <p>
+        "Without its brackets it would be {entry.name}, but they may change it. Is it the same?"
+      </p>
+      <button class="link" on.click={add_to(entry)}>"It's the same as {entry.name}"</button>
+    }
+    if saved_glossary.current.lookalike(name) is some(entry) and entry != @unbracketed {
       <button class="link" on.click={add_to(entry)}>"It's a misspelling of {entry.name}"</button>
     }
   </div>
