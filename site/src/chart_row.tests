@@ -1,5 +1,5 @@
 import test_tabs { css, wait }
-import ./page_helpers { advertise, move_line_down, open_with, paste_list, ranges_in }
+import ./page_helpers { advertise, jobs_in, move_line_down, open_with, paste_list, ranges_in }
 
 with test_tabs
 
@@ -34,6 +34,23 @@ test "a printed amount fills its field, and can be blanked" {
   expect tab.value("Advertised amount of Niacinamide") == "10%" and ranges_in(tab) == ["90%", "10%"]
   advertise(tab, "Niacinamide", "")
   expect ranges_in(tab) == ["50% – 100%", "trace – 50%"]
+}
+
+test "a limit is counted the right way round, printed or typed" {
+  limits: List<(Text, List<Text>)> = [
+    ("not over 5%", ["90% – 100%", "trace – 5%", "trace – 5%"]),
+    ("not under 5%", ["33.3% – 95%", "5% – 50%", "trace – 33.4%"]),
+    ("ไม่ต่ำกว่า 5%", ["33.3% – 95%", "5% – 50%", "trace – 33.4%"]),
+    ("ต่ำกว่า 1%", ["98% – 100%", "trace – 1%", "trace – 1%"]),
+  ]
+
+  for (limit, ranges) in limits {
+    printed = open_with("Aqua, Argan Oil {limit}, Parfum")
+    expect ranges_in(printed) == ranges and jobs_in(printed)[1] == "Plant oil"
+    typed = open_with("Aqua, Argan Oil, Parfum")
+    advertise(typed, "Argan Oil", limit)
+    expect ranges_in(typed) == ranges
+  }
 }
 
 test "a claim follows its ingredient through a correction, but not into another product" {
