@@ -242,12 +242,20 @@ fn wordings(lower: Tenths, gap: Tenths) -> List<(Text, Span)> {
     found.push(("{sign} {from}", Span { low: smallest, high: low }))
   }
 
-  for sign in [">", "more than", "over", "มากกว่า"] {
+  // A denial allows just what the limit rules out.
+  denials = ["not ", "No ", "ไม่", "ไม่ "]
+  for sign in [">", "more than", "over", "above", "มากกว่า"] {
     found.push(("{sign} {from}", Span { low: low + 1, high: whole }))
+    for denial in denials {
+      found.push(("{denial}{sign} {from}", Span { low: smallest, high: low }))
+    }
   }
 
-  for sign in ["<", "less than", "under", "น้อยกว่า"] {
+  for sign in ["<", "less than", "under", "below", "น้อยกว่า", "ต่ำกว่า"] {
     found.push(("{sign} {from}", Span { low: smallest, high: low - 1 }))
+    for denial in denials {
+      found.push(("{denial}{sign} {from}", Span { low, high: whole }))
+    }
   }
 
   for link in ["-", " - ", " – ", " to "] {
@@ -261,6 +269,7 @@ fn wordings(lower: Tenths, gap: Tenths) -> List<(Text, Span)> {
 test "an amount means what it says, and leaves its name whole" (lower: Tenths, gap: Tenths) {
   glossary = Glossary([Entry { name: "Blue 1", job: :colorant }])
   for (words, span) in wordings(lower, gap) {
+    expect advertised.read(words) == span
     for name in ["Moon Dust", "Blue 1", "PEG-8"] {
       for written in ["{name} {words}", "{name} - {words}", "{name} ({words})"] {
         row = Ingredient.read(written, [], glossary)
