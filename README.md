@@ -68,6 +68,9 @@ return, and take it that those which their claims make, as to the Unicode librar
   `less than 1%` or `2 - 5%`. A number stays in the name if the glossary has it there, as in
   `Blue 1 - 5%`. A word that the page doesn't know, as in `Retinol moins de 1%`, stays in the name,
   which is then unknown, and the figure is taken as exact.
+- **A limit can be denied,** typed or printed. "Not", "no" or "ไม่" before a word or sign for over
+  (over, above, more than, มากกว่า) or under (under, below, less than, น้อยกว่า, ต่ำกว่า) gives the
+  opposite limit, with the figure itself allowed. So `not over 5%` is 5% at most.
 - **Spellings** are compared without case, spaces or punctuation. `Aqua/Water` is known only because
   both halves are the same entry. A near miss stays unknown until someone confirms it.
 - **Brackets in a name** matter only if the glossary doesn't list the name as it stands.

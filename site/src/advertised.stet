@@ -18,16 +18,11 @@ table Unit | symbol: Str | size: Int {
 }
 
 // These have no spaces. One that starts with another comes first.
-const at_least_signs: List<Text> = [
-  ">=", "≥", "atleast", "minimum", "min", "notlessthan", "nolessthan", "อย่างน้อย", "ไม่น้อยกว่า",
-]
-
-const at_most_signs: List<Text> = [
-  "<=", "≤", "atmost", "upto", "maximum", "max", "notmorethan", "nomorethan", "ไม่เกิน",
-]
-
+const at_least_signs: List<Text> = [">=", "≥", "atleast", "minimum", "min", "อย่างน้อย"]
+const at_most_signs: List<Text> = ["<=", "≤", "atmost", "upto", "maximum", "max", "ไม่เกิน"]
 const over_signs: List<Text> = [">", "morethan", "over", "above", "มากกว่า"]
-const under_signs: List<Text> = ["<", "lessthan", "under", "below", "น้อยกว่า"]
+const under_signs: List<Text> = ["<", "lessthan", "under", "below", "น้อยกว่า", "ต่ำกว่า"]
+const denials: List<Text> = ["not", "no", "ไม่"]
 
 // Leaves lower case, and turns Thai and other digits into ASCII. A space is only kept between two
 // digits. The stop in "max. 5" goes, since it isn't a decimal point.
@@ -89,11 +84,17 @@ fn after_sign(text: Str, signs: [Text]) -> Str? {
 pub fn read(typed: Str) -> Span fails Problem {
   text = simplified(typed)
   unit = Unit.all.first_where(unit => text.contains(unit.symbol)) else Unit.percent
-  if after_sign(text, at_least_signs) is some(rest) {
+
+  // "Not under" is at least, and "not over" is at most.
+  denied = after_sign(text, denials) else ""
+  if (after_sign(text, at_least_signs) else after_sign(denied, under_signs)) is some(rest) {
     return between(read_figure(rest, unit), whole)
   }
 
-  if after_sign(text, at_most_signs) is some(rest) { return between(0, read_figure(rest, unit)) }
+  if (after_sign(text, at_most_signs) else after_sign(denied, over_signs)) is some(rest) {
+    return between(0, read_figure(rest, unit))
+  }
+
   if text.strip_suffix("+") is some(rest) { return between(read_figure(rest, unit), whole) }
   if after_sign(text, over_signs) is some(rest) {
     return between(read_figure(rest, unit) + 1, whole)

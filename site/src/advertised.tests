@@ -29,6 +29,12 @@ test "a stop or a space in a claim doesn't change it tenfold" {
   for typed in ["0 5", "1 5%", "1.2,5 ppm"] { expect read(typed) fails Problem.unreadable }
 }
 
+test "a denial of anything but over or under is refused" {
+  for typed in ["not 5", "no 2-5", "not at least 5", "not >= 5", "not not over 5", "not 5+"] {
+    expect read(typed) fails Problem.unreadable
+  }
+}
+
 test "what can't be an amount is refused" {
   for typed in ["", ".", "lots", "-5", "5-", "5-2", "1.2.3", "1e2", "1%-2ppm", "0.00000001"] {
     expect read(typed) fails Problem.unreadable
