@@ -53,6 +53,26 @@ test "a limit is counted the right way round, printed or typed" {
   }
 }
 
+test "an amount after an unknown name is counted, with a note until she types" {
+  tab = open_with("Aqua, Argan Oil moins de 1%, Parfum")
+  expect jobs_in(tab)[1] == "Unknown" and ranges_in(tab)[1] == "1%"
+  expect tab.has_text(css("#note-1"), "Check this amount against the label")
+  advertise(tab, "Argan Oil moins de", "<1")
+  expect ranges_in(tab)[1] == "trace – 1%" and tab.count(css(".doubt")) == 0
+
+  for list in ["Aqua, Moon Complex (5%), Parfum", "Aqua, Argan Oil 5%, Parfum"] {
+    expect open_with(list).count(css(".doubt")) == 0
+  }
+}
+
+test "the note on an amount goes once its name is known" {
+  tab = open_with("Aqua, Glycerinn 5%")
+  expect tab.count(css(".doubt")) == 1
+  tab.click("Add it to the glossary: Glycerinn")
+  tab.click("It's a misspelling of Glycerin")
+  expect tab.count(css(".doubt")) == 0 and ranges_in(tab)[1] == "5%"
+}
+
 test "a claim follows its ingredient through a correction, but not into another product" {
   tab = open_with("Aqua, Cetyl Alcohol, Glycerin")
   advertise(tab, "Glycerin", "5")
