@@ -65,6 +65,34 @@ test "an amount after an unknown name is counted, with a note until she types" {
   }
 }
 
+// The @ is where the name goes.
+table Printing | form: Str          | is_bare: Bool {
+  nothing      | "@"                | false
+  plain        | "@ 1%"             | true
+  limit        | "@ - under 1 %"    | true
+  range        | "@* 100 - 200 ppm" | true
+  too_much     | "@ 120%"           | true
+  bracketed    | "@ (1%)"           | false
+  tight        | "@(max 1%)"        | false
+}
+
+test "a row asks for a check just when words that aren't known may belong to its amount" {
+  printing = each(Printing.all)
+  known = ["Argan Oil", "Glycerin (Vegetable)", "น้ำหอม"]
+  unknown = ["Talc moins de", "Mica not", "Urea (max)", "เกลือไม่เกิน", "Moon Dust"]
+  names = known[..] + unknown
+  tab = open_with(names.map(name => printing.form.replace("@", name)).join(", "))
+  for at, name in names {
+    note = css("#row-{at} .doubt")
+    expect tab.count(note) == if printing.is_bare and unknown.has(name) { 1 } else { 0 }
+
+    // Whatever she types settles it, even a blank or what was there.
+    field = css("#row-{at} input")
+    tab.type(field, if at % 2 == 0 { "" } else { tab.value(field) })
+    expect tab.count(note) == 0
+  }
+}
+
 test "the note on an amount goes once its name is known" {
   tab = open_with("Aqua, Glycerinn 5%")
   expect tab.count(css(".doubt")) == 1
