@@ -66,8 +66,11 @@ return, and take it that those which their claims make, as to the Unicode librar
   The page quotes a footnote, or a product's name, that it hasn't counted.
 - **A printed amount** is the longest run of words after a name that can be read as one, such as
   `less than 1%` or `2 - 5%`. A number stays in the name if the glossary has it there, as in
-  `Blue 1 - 5%`. A word that the page doesn't know, as in `Retinol moins de 1%`, stays in the name,
-  which is then unknown, and the figure is taken as exact.
+  `Blue 1 - 5%`. An amount in front of a name isn't read.
+- **A word that the page doesn't know,** as in `Retinol moins de 1%`, stays in the name, which is
+  then unknown, and the figure is counted without it. So whenever an amount without brackets follows
+  an unknown name, its row asks the reader to check it against the label. That note goes once the
+  name is known or she types in the field.
 - **A limit can be denied,** typed or printed. "Not", "no" or "ไม่" before a word or sign for over
   (over, above, more than, มากกว่า) or under (under, below, less than, น้อยกว่า, ต่ำกว่า) gives the
   opposite limit, with the figure itself allowed. So `not over 5%` is 5% at most.

@@ -9,6 +9,7 @@
 .figures { grid-area: figures; font-size: 0.875rem; font-variant-numeric: tabular-nums; font-weight: 600; text-align: right; }
 .claim { grid-area: claim; width: 100%; min-height: 2rem; height: 2rem; padding-inline: 0.3rem; text-align: center; scroll-margin-block: 3rem 8rem; }
 .claim:placeholder-shown:not(:focus, :hover) { border-color: var(--border); }
+.doubt { display: block; color: var(--foreground); font-weight: 600; }
 .note.problem { color: var(--destructive); }
 .ingredient { cursor: pointer; }
 .ingredient:hover { background: var(--muted); }

@@ -32,6 +32,12 @@ pub view ChartRow(at: Size, row: Row) {
     </div>
     <p id="note-{at}" class="note" class.problem={row.problem is not none}>
       if row.problem is some(found) { {found.message} } else { <Note ingredient={ingredient}/> }
+      if row.needs_check {
+        " "
+        <span class="doubt">
+          "Check this amount against the label, since the words before it may change its meaning."
+        </span>
+      }
     </p>
     <Track range={row.range} by_order={desk.order_ranges.get(at)} example={chosen.formula.get(at)}/>
     <span class="figures">{row.range?.describe() else "?"}</span>

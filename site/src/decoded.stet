@@ -37,6 +37,7 @@ pub data Row {
   claim_text: Text,
   advertised: Span,
   problem: Problem?,
+  needs_check: Bool,
   is_below_line: Bool,
   range: Span?,
 }
@@ -83,6 +84,7 @@ spec fn Row.shows(self, listed: Ingredient, sheet: Worksheet) -> Bool {
     and @claim_text == sheet.claim_text(listed)
     and @advertised == sheet.claim_for(listed)
     and @problem == sheet.problem_with(listed)
+    and @needs_check == sheet.needs_check(listed)
 }
 
 fn Decoded.from(label: Label, sheet: Worksheet, verdict: Verdict) -> Decoded {
@@ -102,6 +104,7 @@ fn Decoded.from(label: Label, sheet: Worksheet, verdict: Verdict) -> Decoded {
       claim_text: sheet.claim_text(listed),
       advertised: verdict.claims[at],
       problem: sheet.problem_with(listed),
+      needs_check: sheet.needs_check(listed),
       is_below_line: verdict.marker is some(line) and at >= line,
       range: verdict.ranges.get(at),
     })

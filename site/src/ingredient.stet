@@ -22,6 +22,11 @@ pub type Ingredient {
 
 pub fn Ingredient.short_name(self) -> Text { @entry?.name else @name }
 
+// Whether an amount is printed after the name, with no brackets to show where it starts.
+pub fn Ingredient.has_bare_amount(self) -> Bool {
+  not @printed.is_empty() and @written.ends_with(@printed)
+}
+
 // Whether a row of one list is the same ingredient as a row of another, such as an edit of it.
 pub spec fn Ingredient.is_same_as(self, other: Ingredient) -> Bool {
   @name_key == other.name_key and @mention == other.mention

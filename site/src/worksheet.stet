@@ -62,6 +62,11 @@ pub fn Worksheet.problem_with(self, ingredient: Ingredient) -> advertised.Proble
   none
 }
 
+// An unknown name may end in words that belong to its amount, as "Argan Oil moins de 1%" does.
+pub fn Worksheet.needs_check(self, ingredient: Ingredient) -> Bool {
+  ingredient.entry is none and ingredient.has_bare_amount() and not @typed_claims.has(ingredient.id)
+}
+
 pub fn position_of(ingredients: [Ingredient], id: Text?) -> Size? {
   claim if result is some(at) {
     at < ingredients.size and ingredients[at].id == id
