@@ -101,6 +101,27 @@ test "the note on an amount goes once its name is known" {
   expect tab.count(css(".doubt")) == 0 and ranges_in(tab)[1] == "5%"
 }
 
+test "a share by weight is counted as any percentage is" {
+  tab = open_with("Aqua, Niacinamide 2% w/w, Salicylic Acid (0.5 %w/w), Retinol 0.1%(W/W), Parfum")
+  expect jobs_in(tab) == ["Solvent", "Active", "Active", "Active", "Fragrance"]
+  expect ranges_in(tab) == ["96.4% – 97.4%", "2%", "0.5%", "0.1%", "trace – 1%"]
+}
+
+test "too large a share by weight is flagged, printed or typed" {
+  expect open_with("Aqua, Glycerin 60% w/w, Parfum").count(css(".flag")) == 1
+  tab = open_with("Aqua, Glycerin, Parfum")
+  advertise(tab, "Glycerin", "60% w/w")
+  expect tab.count(css(".flag")) == 1
+}
+
+test "a share by volume isn't counted, and its row says why" {
+  tab = open_with("Aqua, Niacinamide 2% w/v, Parfum")
+  expect jobs_in(tab)[1] == "Active" and ranges_in(tab)[1] == "trace – 50%"
+  expect tab.has_text(css("#note-1"), "Not counted. It isn't by weight")
+  expect tab.has_text(css("#note-1"), "Evens skin tone")
+  expect open_with("Aqua, Dew 2% v/v").is_visible("Add it to the glossary: Dew")
+}
+
 test "a claim follows its ingredient through a correction, but not into another product" {
   tab = open_with("Aqua, Cetyl Alcohol, Glycerin")
   advertise(tab, "Glycerin", "5")
