@@ -279,6 +279,55 @@ test "an amount means what it says, and leaves its name whole" (lower: Tenths, g
   }
 }
 
+table Basis | text: Str | is_by_weight: Bool {
+  weight    | "w/w"     | true
+  capitals  | "W/W"     | true
+  spaced    | "w / w"   | true
+  mixed     | "W/v"     | false
+  volume    | "v / v"   | false
+}
+
+// The @ is where the basis goes.
+table Dress | form: Str {
+  spaced    | " @"
+  tight     | "@"
+  round     | "(@)"
+  roomy     | " ( @ )"
+  square    | " [@]"
+}
+
+fn expect_to_count(field: Str, span: Span, basis: Basis) {
+  if basis.is_by_weight {
+    expect advertised.read(field) == span
+  } else {
+    _ = advertised.read(field) catch problem {
+      expect problem.message.contains("by weight")
+      return
+    }
+
+    panic("{field} was counted")
+  }
+}
+
+test "w/w changes nothing, and an amount by volume only comes off its name" {
+  (basis, dress) = (each(Basis.all), each(Dress.all))
+  mark = dress.form.replace("@", basis.text)
+  glossary = Glossary([Entry { name: "Blue 1", job: :colorant }])
+  for (words, span) in wordings(5, 20) {
+    for marked in ["{words}{mark}", words.replace("%", " %{mark}")] {
+      expect_to_count(marked, span, basis)
+      endings = [" {marked}", " ({marked})", "({marked})", " ({words}){mark}", "({words}){mark}"]
+      for name in ["Moon Dust (Pearl)", "Blue 1"] {
+        for at, ending in endings {
+          row = Ingredient.read("{name}{ending}", [], glossary)
+          expect row.name == name and row.has_bare_amount() == (at == 0)
+          expect_to_count(row.printed, span, basis)
+        }
+      }
+    }
+  }
+}
+
 test "two figures with a space between them are never run together" (first: Tenths, last: Tenths) {
   expect advertised.read("{first} {last}%") fails advertised.Problem.unreadable
   for unit in ["%", " ppm"] {
