@@ -74,6 +74,9 @@ return, and take it that those which their claims make, as to the Unicode librar
 - **A limit can be denied,** typed or printed. "Not", "no" or "ไม่" before a word or sign for over
   (over, above, more than, มากกว่า) or under (under, below, less than, น้อยกว่า, ต่ำกว่า) gives the
   opposite limit, with the figure itself allowed. So `not over 5%` is 5% at most.
+- **Amounts are by weight.** So `w/w` after one changes nothing, typed or printed, in either case and
+  with or without spaces or brackets. `w/v` and `v/v` come off the name with their figure too, but
+  the row says that the amount isn't counted, since it isn't by weight.
 - **Spellings** are compared without case, spaces or punctuation. `Aqua/Water` is known only because
   both halves are the same entry. A near miss stays unknown until someone confirms it.
 - **Brackets in a name** matter only if the glossary doesn't list the name as it stands.

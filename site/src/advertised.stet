@@ -9,6 +9,7 @@ pub table Problem | message: Str {
   unreadable      | "Not counted. Write a figure such as 5, 0.5%, >2, <1, 2-5 or 300 ppm."
   zero            | "Not counted. It's on the label, so there has to be more than none."
   over_whole      | "Not counted. Nothing can be more than 100% of the product."
+  by_volume       | "Not counted. It isn't by weight, since w/v and v/v go by the product's volume."
 }
 
 table Unit | symbol: Str | size: Int {
@@ -80,9 +81,41 @@ fn after_sign(text: Str, signs: [Text]) -> Str? {
   text.strip_prefix(try signs.first_where(sign => text.starts_with(sign)))
 }
 
-// A figure with no unit is a percentage.
+// What a figure is a share of.
+table Basis        | mark: Str {
+  weight           | "w/w"
+  weight_in_volume | "w/v"
+  volume           | "v/v"
+}
+
+// Drops the basis after each figure, and then any parentheses around it all, as in "(2%)w/w".
+fn without_basis(simple: Str) -> Text {
+  var text = Text(simple)
+  for basis in Basis.all {
+    if not text.contains(basis.mark) { continue }
+    for form in ["({basis.mark})", "[{basis.mark}]", "\{{basis.mark}}", basis.mark] {
+      text = text.trim_suffix(form)
+      for unit in Unit.all { text = text.replace("{unit.symbol}{form}", unit.symbol) }
+    }
+  }
+
+  in_parentheses(text) else text
+}
+
+fn in_parentheses(text: Str) -> Str? { (try text.strip_prefix("(")).strip_suffix(")") }
+
+// A figure with no unit is a percentage, and one with no basis is by weight.
 pub fn read(typed: Str) -> Span fails Problem {
   text = simplified(typed)
+  span = read_span(without_basis(text))
+  if Basis.all.any(basis => basis != :weight and text.contains(basis.mark)) {
+    fail Problem.by_volume
+  }
+
+  span
+}
+
+fn read_span(text: Str) -> Span fails Problem {
   unit = Unit.all.first_where(unit => text.contains(unit.symbol)) else Unit.percent
 
   // "Not under" is at least, and "not over" is at most.
@@ -107,9 +140,10 @@ pub fn read(typed: Str) -> Span fails Problem {
   between(read_figure(from, unit), read_figure(to else from, unit))
 }
 
-// A figure over 100% is still a figure, which the page then flags.
+// A figure that's over 100% or by volume is still a figure, which gets a message.
 fn is_printed_amount(text: Str) -> Bool {
-  if not Unit.all.any(unit => simplified(text).ends_with(unit.symbol)) { return false }
+  figures = without_basis(simplified(text))
+  if not Unit.all.any(unit => figures.ends_with(unit.symbol)) { return false }
   _ = read(text) catch problem { return problem != :unreadable }
   true
 }
@@ -119,13 +153,7 @@ fn is_printed_amount(text: Str) -> Bool {
 pub fn take_printed(written: Str, glossary: Glossary) -> (Text, Text) {
   claim comes_apart(written, result.0, result.1)
 
-  if written.strip_suffix(")") is some(opened) {
-    (name, figure) = opened.cut_last('(')
-    if figure is some(text) and is_printed_amount(text) and not name.is_blank() {
-      proof ink_of_bracketed(written, name, text)
-      return (name.trim(), text.trim())
-    }
-  }
+  if take_bracketed(written) is some(parts) { return parts }
 
   // The longest run of words that's an amount is taken, so that a sign or a range isn't cut short.
   words = written.words().list()
@@ -142,8 +170,33 @@ pub fn take_printed(written: Str, glossary: Glossary) -> (Text, Text) {
   (written, "")
 }
 
-// The most words in an amount, as in "1 000 ppm - 2 000 ppm".
-const longest_amount = 7
+// The most words in an amount, as in "1 000 ppm ( w / w ) - 2 000 ppm ( w / w )".
+const longest_amount = 17
+
+// The most parentheses that an amount opens, as in "(1% (w/w) - 2% (w/w))".
+const most_openers = 3
+
+// An amount in parentheses loses them, unless its basis comes after them.
+fn take_bracketed(written: Str) -> (Text, Text)? {
+  claim if result is some((name, printed)) { comes_apart(written, name, printed) }
+
+  var at = written.size
+  for _ in 0..most_openers {
+    at = try written.bytes[..at].find_last('(')
+    (name, rest) = (written[..at], written[at..])
+    if name.is_blank() { return none }
+    if in_parentheses(rest) is some(figure) and is_printed_amount(figure) {
+      proof ink_of_bracketed(written, name, figure)
+      return (name.trim(), figure.trim())
+    }
+
+    proof ink_of_both(name, rest)
+    proof utf8_chars_trimmed(name, is_ink)
+    if is_printed_amount(rest) { return (name.trim(), rest) }
+  }
+
+  none
+}
 
 const figure_marks = ascii_set("0123456789,.")
 

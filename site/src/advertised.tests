@@ -29,6 +29,15 @@ test "a stop or a space in a claim doesn't change it tenfold" {
   for typed in ["0 5", "1 5%", "1.2,5 ppm"] { expect read(typed) fails Problem.unreadable }
 }
 
+test "a basis only follows a figure, and never joins two" {
+  for typed in ["2 w/w", "20000 ppm w/w", "2% \{w/w}"] { expect read(typed) == read("2") }
+  for typed in ["w/w", "w/v", "w/w 5%", "1 w/w 5", "1% w/w 5%", "5% (w/w", "5% w/", "lots w/v"] {
+    expect read(typed) fails Problem.unreadable
+  }
+
+  expect read("1% w/v - 2% w/w") fails Problem.by_volume
+}
+
 test "a denial of anything but over or under is refused" {
   for typed in ["not 5", "no 2-5", "not at least 5", "not >= 5", "not not over 5", "not 5+"] {
     expect read(typed) fails Problem.unreadable
@@ -70,7 +79,16 @@ test "a printed limit isn't taken for an exact amount" {
 }
 
 test "other numbers stay in the name" {
-  for name in ["Polysorbate 20", "Argan Oil (100% organic)", "Red (7)", "5%", "(5%)"] {
+  for name in [
+    "Polysorbate 20",
+    "Argan Oil (100% organic)",
+    "Red (7)",
+    "5%",
+    "(5%)",
+    "(5%) w/w",
+    "Red 7 w/w",
+    "Dew (Aloe 5% (w/w))",
+  ] {
     expect taken_apart(name) == (name, "")
   }
 }

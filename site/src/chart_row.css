@@ -10,7 +10,7 @@
 .claim { grid-area: claim; width: 100%; min-height: 2rem; height: 2rem; padding-inline: 0.3rem; text-align: center; scroll-margin-block: 3rem 8rem; }
 .claim:placeholder-shown:not(:focus, :hover) { border-color: var(--border); }
 .doubt { display: block; color: var(--foreground); font-weight: 600; }
-.note.problem { color: var(--destructive); }
+.note .problem { display: block; color: var(--destructive); }
 .ingredient { cursor: pointer; }
 .ingredient:hover { background: var(--muted); }
 .ingredient.chosen { background: color-mix(in oklab, var(--family) 11%, var(--card)); box-shadow: inset 4px 0 var(--family); }

@@ -30,8 +30,10 @@ pub view ChartRow(at: Size, row: Row) {
       " "
       <JobBadge entry={ingredient.entry}/>
     </div>
-    <p id="note-{at}" class="note" class.problem={row.problem is not none}>
-      if row.problem is some(found) { {found.message} } else { <Note ingredient={ingredient}/> }
+    <p id="note-{at}" class="note">
+      // An amount by volume is no slip that she'll correct, so its message doesn't hide the note.
+      if row.problem is none | some(:by_volume) { <Note ingredient={ingredient}/> }
+      if row.problem is some(found) { " " <span class="problem">{found.message}</span> }
       if row.needs_check {
         " "
         <span class="doubt">

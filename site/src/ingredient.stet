@@ -24,7 +24,7 @@ pub fn Ingredient.short_name(self) -> Text { @entry?.name else @name }
 
 // Whether an amount is printed after the name, with no brackets to show where it starts.
 pub fn Ingredient.has_bare_amount(self) -> Bool {
-  not @printed.is_empty() and @written.ends_with(@printed)
+  not @printed.is_empty() and @written.ends_with(@printed) and not @printed.starts_with("(")
 }
 
 // Whether a row of one list is the same ingredient as a row of another, such as an edit of it.

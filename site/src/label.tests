@@ -300,12 +300,7 @@ fn expect_to_count(field: Str, span: Span, basis: Basis) {
   if basis.is_by_weight {
     expect advertised.read(field) == span
   } else {
-    _ = advertised.read(field) catch problem {
-      expect problem.message.contains("by weight")
-      return
-    }
-
-    panic("{field} was counted")
+    expect advertised.read(field) fails advertised.Problem.by_volume
   }
 }
 
