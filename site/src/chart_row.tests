@@ -42,6 +42,8 @@ test "a limit is counted the right way round, printed or typed" {
     ("not under 5%", ["33.3% – 95%", "5% – 50%", "trace – 33.4%"]),
     ("ไม่ต่ำกว่า 5%", ["33.3% – 95%", "5% – 50%", "trace – 33.4%"]),
     ("ต่ำกว่า 1%", ["98% – 100%", "trace – 1%", "trace – 1%"]),
+    ("ไม่\u{200b}ต่ำกว่า 5％（w/w）", ["33.3% – 95%", "5% – 50%", "trace – 33.4%"]),
+    ("5%+", ["33.3% – 95%", "5% – 50%", "trace – 33.4%"]),
   ]
 
   for (limit, ranges) in limits {
