@@ -234,6 +234,7 @@ fn wordings(lower: Tenths, gap: Tenths) -> List<(Text, Span)> {
   (low, high) = (lower * one_percent / 10, (lower + gap) * one_percent / 10)
   (from, to) = (amount.percent(low), amount.percent(high))
   var found: List<(Text, Span)> = [(from, Span { low, high: low })]
+  found.push(("{from}+", Span { low, high: whole }))
   for sign in ["≥", ">=", "at least", "min", "Min.", "minimum", "not less than", "อย่างน้อย"] {
     found.push(("{sign} {from}", Span { low, high: whole }))
   }
@@ -318,6 +319,28 @@ test "w/w changes nothing, and an amount by volume only comes off its name" {
           expect row.name == name and row.has_bare_amount() == (at == 0)
           expect_to_count(row.printed, span, basis)
         }
+      }
+    }
+  }
+}
+
+test "an amount means the same in a field as in a list, however it's typeset" {
+  (plain, typeset) = each(
+    (" ", " "),
+    (" ", "\u{a0}"),
+    (" ", " \u{200b}"),
+    ("%", "％"),
+    ("-", "‐"),
+    ("(", "（"),
+    ("5", "๕"),
+  )
+
+  for (words, span) in wordings(5, 20) {
+    for text in [words, "{words} (w/w)"].map(text => text.replace(plain, typeset)) {
+      expect advertised.read(text) == span
+      for list in ["Aqua, Talc {text}, Mica", "Aqua, Talc ({text}), Mica"] {
+        row = listed(list)[1]
+        expect row.name == "Talc" and advertised.read(row.printed) == span
       }
     }
   }
