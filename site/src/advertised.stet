@@ -3,7 +3,7 @@ import unicode
 import ./amount { Span, one_percent, smallest, whole }
 import ./glossary { Glossary }
 import ./ink { comes_apart, ink, ink_of_both, ink_of_joined, ink_of_words, is_ink }
-import ./plain { tidy }
+import ./plain { in_plain_form, tidy }
 
 pub table Problem | message: Str {
   unreadable      | "Not counted. Write a figure such as 5, 0.5%, >2, <1, 2-5 or 300 ppm."
@@ -106,7 +106,7 @@ fn in_parentheses(text: Str) -> Str? { (try text.strip_prefix("(")).strip_suffix
 
 // A figure with no unit is a percentage, and one with no basis is by weight.
 pub fn read(typed: Str) -> Span fails Problem {
-  text = simplified(typed)
+  text = simplified(in_plain_form(typed))
   span = read_span(without_basis(text))
   if Basis.all.any(basis => basis != :weight and text.contains(basis.mark)) {
     fail Problem.by_volume
@@ -143,7 +143,7 @@ fn read_span(text: Str) -> Span fails Problem {
 // A figure that's over 100% or by volume is still a figure, which gets a message.
 fn is_printed_amount(text: Str) -> Bool {
   figures = without_basis(simplified(text))
-  if not Unit.all.any(unit => figures.ends_with(unit.symbol)) { return false }
+  if not Unit.all.any(unit => figures.trim_suffix("+").ends_with(unit.symbol)) { return false }
   _ = read(text) catch problem { return problem != :unreadable }
   true
 }
