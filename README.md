@@ -33,9 +33,9 @@ has at least one, which the page calls a trace.
 | Every pasted ingredient reaches the page, once and in order | The heading, the rows' names and amounts, and the footnote together have every letter, digit and bracket that was pasted, once and in order. Only spaces, separating punctuation and the parentheses around an amount can go ([ink.stet](site/src/ink.stet)). A footnote, and any heading that isn't judged to say just "Ingredients", is handed to the page as left out. A list is refused only if it has over 150 parts. | Guessing the separator, the heading and the footnote, and so that two ingredients don't share a row. Judging a heading, and showing the warnings. That a decimal point or a hyphen inside a name or an amount is kept. |
 | Commas inside parentheses never split an ingredient | No row starts inside `()`, `[]` or `{}`, however they nest or mismatch, and nor does the footnote. | The warning about a bracket that's never closed |
 | Nor do commas inside chemical names | Only that the places picked for cuts are the separators outside brackets that the check for a name doesn't object to | That check itself, on every pair of 31 awkward names with eight separators, on names and amounts that are built from their parts, and on generated lists in seven layouts |
-| Unknown names get no invented purpose | A row only gets an entry of the glossary that lists its name, letter for letter and digit for digit: as it stands, or without its brackets, or for every part between slashes. Brackets at an end of the name, or of such a part, are only dropped if each word in them that has a letter is one of that entry's own or one of the nine below ([spelling.stet](site/src/spelling.stet)). A name that's listed as it stands is found. Saving an entry never gives it a name that another has, and loses no entry but the one that was opened, as it was then. | What Stet's Unicode library counts as a letter or as the same case. That the form gives back the synonyms that it was opened with. That names with brackets or slashes are found, and that the page says "Unknown" for the rest. |
+| Unknown names get no invented purpose | A row only gets an entry of the glossary that lists its name, letter for letter and digit for digit: as it stands, or without its brackets, or for every part between slashes. Brackets at an end of the name, or of such a part, are only dropped if each word in them that has a letter is one of that entry's own or one of the nine below ([spelling.stet](site/src/spelling.stet)). A name that's listed as it stands is found. Saving an entry never gives it a name that another has, and loses no entry but the one that was opened, as it was then. | What Stet's Unicode library counts as a letter or as the same case. That the form gives back the synonyms that it was opened with. That names with slashes or harmless brackets are found, that the page says "Unknown" for the rest, and which entry it offers for them. |
 | The ranges are right | No formula that fits is outside a range, and some formula that fits reaches each end. Working them out always ends, with no panic. Rounding for display only widens a range, by under 0.1 of a point at each end. The example formula fits. | Writing the figures, the grams and the reason for a limit. That there's an example for each amount between the ends. Drawing the bars and the bottle. |
-| Each row has its own claim and range | There's a row for each ingredient. The claim that's counted for it is the reading of what's in its own field, and its range is the one for its place, given all the rows' claims and the marker. A claim that can't be read isn't counted, and gets a message. | Reading a typed or printed amount. That the handlers and views pass these on, which is compared with a model over generated edits. The pale bars. |
+| Each row has its own claim and range | There's a row for each ingredient. The claim that's counted for it is the reading of what's in its own field, and its range is the one for its place, given all the rows' claims and the marker. A claim that can't be read isn't counted, and gets a message. | Reading a typed or printed amount, with its "not" or its w/w, and that the two mean the same. Which rows ask for a check. That the handlers and views pass these on, which is compared with a model over generated edits. The pale bars. |
 | Claims and the marker survive an edit | So long as no name is listed twice: A typed claim goes to the ingredient with that name and to no other, in any edit of the list. The marker is where it's dropped. After any edit it's just under the same ingredient, or if that has gone, just over the one that was below it. If that has gone too, or is now first, it isn't placed. | Lists that repeat a name. Dragging the marker, telling an edit from another product, and Undo. |
 | Ingredients below the line are never assumed to be in order | Any two there can swap amounts, if their own claims allow it, and the formula still fits. Two rows there with the same claim have the same range. | That they're drawn with no rank |
 | Claims that can't fit 100% are flagged | There's a flag, and no ranges, exactly when no formula fits. So there's one whenever the claims add up to over 100%. It always has a reason, which is true of the label. | Wording and showing the flag, which rows it marks, and "Move the line to fit" |
@@ -66,11 +66,13 @@ return, and take it that those which their claims make, as to the Unicode librar
   The page quotes a footnote, or a product's name, that it hasn't counted.
 - **A printed amount** is the longest run of words after a name that can be read as one, such as
   `less than 1%` or `2 - 5%`. A number stays in the name if the glossary has it there, as in
-  `Blue 1 - 5%`. An amount in front of a name isn't read.
+  `Blue 1 - 5%`. It means what it would if it were typed. One that's in front of a name, in square
+  brackets, or followed by more of the name isn't read.
 - **A word that the page doesn't know,** as in `Retinol moins de 1%`, stays in the name, which is
   then unknown, and the figure is counted without it. So whenever an amount without brackets follows
   an unknown name, its row asks the reader to check it against the label. That note goes once the
-  name is known or she types in the field.
+  name is known or she types in the field. A sign that the page doesn't know, as in `Retinol ~ 1%`,
+  counts as punctuation in the name, so that figure is taken as exact with no note.
 - **A limit can be denied,** typed or printed. "Not", "no" or "ไม่" before a word or sign for over
   (over, above, more than, มากกว่า) or under (under, below, less than, น้อยกว่า, ต่ำกว่า) gives the
   opposite limit, with the figure itself allowed. So `not over 5%` is 5% at most.

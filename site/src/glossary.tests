@@ -12,6 +12,8 @@ test "a name is found however the label dresses it" {
   expect identified("Argania Spinosa (Argan) Kernel Oil") == "Argan oil"
   expect identified("Caprylic / Capric Triglyceride") == "Caprylic/capric triglyceride"
   expect identified("1, 2 hexanediol") == "1,2-Hexanediol"
+  expect identified("Titanium Dioxide (C.I. 77891)") == "Titanium dioxide"
+  expect identified("Panthenol (DL-Panthenol)") == "Panthenol"
 }
 
 test "a name that's only like a known one is unknown" {
