@@ -23,10 +23,11 @@ closed. It's written in Stet, whose pages are experimental, and has only been tr
 
 ## The rules
 
-A formula *fits* a label if it adds up to 100%, meets every advertised amount, is in descending
-order and at 1% or more above the line, and is at 1% or less below it. That's written down in
-[formula.stet](site/src/formula.stet). Amounts are whole parts per billion, and whatever is listed
-has at least one, which the page calls a trace.
+A label has up to three parts: actives, the main list, and colors that it "may contain". A formula
+*fits* it if all the parts add up to 100% and meet every advertised amount, and the main list is in
+descending order and at 1% or more above the line, and at 1% or less below it. That's written down
+in [formula.stet](site/src/formula.stet). Amounts are whole parts per billion. A color may have
+none, and whatever else is listed has at least one, which the page calls a trace.
 
 | Rule | Proved | Only tested |
 |-|-|-|
@@ -47,6 +48,29 @@ each event in the tests.
 Only the arithmetic of the ranges and the flag is proved never to panic, given at most 150 claims
 and a marker among them, which is checked on every call. The other proofs are about calls that
 return, and take it that those which their claims make, as to the Unicode library, return too.
+
+## Labels in parts
+
+The parts come in this order, and any may be empty. Each is split as a whole list is, with its own
+separator. Headings are in any case, with or without a colon.
+
+- **Actives** follow "Active ingredient(s)", ส่วนประกอบสำคัญ or สารสำคัญ, but only if "Inactive
+  ingredient(s)", "Other ingredient(s)" or ส่วนประกอบอื่น(ๆ) then starts the main list. Text before
+  them is quoted as not counted, unless it just says "Ingredients".
+- **Colors** follow "May contain", "Peut contenir", `+/-` or `±`, or a run of these. A sign is no
+  heading if a hyphen or a digit comes next, spaces and closing brackets aside, as in `(±)-Menthol`.
+- **Square brackets** that enclose the colors and end the list belong to the heading, if that's just
+  inside or just before them. No other brackets are ever split.
+- **Any other heading** starts nothing, and gets a warning. It may be unpaired, repeated, out of
+  order, in the footnote, or in brackets with names. The footnote is found before the parts are.
+- **The order and the line** apply to the main list alone. Only their own claims and the total limit
+  an active or a color. The line moves and is suggested only in the main list, and for the marker,
+  an ingredient that leaves the main list has gone. With no main list there's no line.
+- **A color may be absent.** An upper limit on it still allows 0%, and `0` says that this shade has
+  none. Other rows refuse `0`. The bottle leaves out what's absent.
+- **A name in two parts** has a row and a claim in each, and isn't a repeat.
+- **An alphabetical main list** of six or more names gets a warning if the label has actives. Its
+  ranges are still shown.
 
 ## Choices that the brief left open
 
@@ -100,10 +124,8 @@ return, and take it that those which their claims make, as to the Unicode librar
 - **A name that's listed twice** keeps a claim for each row, through edits before, between or after
   them. Two that are side by side and written alike, or that one edit spans, go by their turn. The
   page warns of repeated names.
-- **"May contain" colors and separately listed actives** follow no order. The page warns of them,
-  but doesn't model them.
 - **An entry that another tab has changed** can't be saved from a form that was opened before that.
-- A list can have up to 150 ingredients.
+- A list can have up to 150 ingredients, in all its parts together.
 
 The glossary's notes and the Thai wording haven't been checked by a chemist or a native speaker, and
 the sample labels are made up. The starting glossary is
