@@ -3,26 +3,30 @@ import ./possible { Possible }
 
 fn at_percent(count: Int) -> Span { exactly(count * one_percent) }
 
+fn found_in(claims: [Span], marker: Size?) -> Conflict? {
+  find(claims, MainList.of_all(claims.size), marker)
+}
+
 test "a later claim can't be over one percent and over an earlier claim" {
   claims = [any_amount, at_percent(2), any_amount, at_percent(3)]
-  expect find(claims, none) == some(:out_of_order(1, 3))
+  expect found_in(claims, none) == some(:out_of_order(1, 3))
   expect Conflict.out_of_order(1, 3).suspects(claims) == [1, 3]
 }
 
 test "small claims in any order are no conflict" {
-  expect find([any_amount, exactly(one_percent / 10), exactly(one_percent / 2)], 1) is none
+  expect found_in([any_amount, exactly(one_percent / 10), exactly(one_percent / 2)], 1) is none
 }
 
 test "a claim can be on the wrong side of the marker" {
-  expect find([any_amount, at_percent(2)], 1) == some(:too_big_for_below(1))
-  expect find([any_amount, exactly(one_percent / 2)], 2) == some(:too_small_for_above(1))
+  expect found_in([any_amount, at_percent(2)], 1) == some(:too_big_for_below(1))
+  expect found_in([any_amount, exactly(one_percent / 2)], 2) == some(:too_small_for_above(1))
 }
 
 test "a total counts the ingredients that have no claim" {
   third_is_large = [any_amount, any_amount, at_percent(40)]
-  expect find(third_is_large, none) == some(:over_total(120 * one_percent))
+  expect found_in(third_is_large, none) == some(:over_total(120 * one_percent))
   expect Conflict.over_total(0).suspects(third_is_large) == [2]
-  expect find([at_percent(30), any_amount, any_amount], none)
+  expect found_in([at_percent(30), any_amount, any_amount], none)
     == some(:under_total(90 * one_percent))
 }
 
@@ -48,5 +52,6 @@ test "there's a reason exactly when no formula fits" (
   })
 
   line = marker.map(place => Size(min(place, claims.size)))
-  expect (find(claims, line) is none) == (Possible.of(claims, line) is not none)
+  expect (found_in(claims, line) is none)
+    == (Possible.of(claims, MainList.of_all(claims.size), line) is not none)
 }

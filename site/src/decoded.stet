@@ -5,15 +5,17 @@ import ./conflict { Conflict }
 import ./formula { any_order_below_the_line, is_possible, is_range, smaller_total }
 import ./ingredient { Ingredient }
 import ./label { Label }
+import ./parts { MainList }
 import ./verdict { Verdict }
 import ./worksheet { Worksheet }
 
 // All that the ranges depend on. Most edits leave it as it was, and so cost no arithmetic.
-pub data Question { claims: List<Span>, line: Size? }
+pub data Question { claims: List<Span>, main: MainList, line: Size? }
 
 // `held` is where the marker is during a drag.
 pub fn Question.of(label: Label, sheet: Worksheet, held: Size?) -> Question {
-  claim result.claims.size == label.ingredients.size and (result.line else 0) <= result.claims.size
+  claim result.claims.size == label.ingredients.size and result.main == label.main()
+  claim (result.line else 0) <= result.main.size()
   claim every at, listed in label.ingredients { result.claims[at] == sheet.claim_for(listed) }
   claim is_marker_at(result.line, label, sheet, held)
 
@@ -23,7 +25,7 @@ pub fn Question.of(label: Label, sheet: Worksheet, held: Size?) -> Question {
     some(place) => min(place, label.ingredients.size)
   }
 
-  Question { claims: label.ingredients.map(listed => sheet.claim_for(listed)), line }
+  Question { claims: label.ingredients.map(listed => sheet.claim_for(listed)), main: label.main(), line }
 }
 
 spec fn is_marker_at(line: Size?, label: Label, sheet: Worksheet, held: Size?) -> Bool {
@@ -45,20 +47,21 @@ pub data Row {
 pub type Decoded {
   pub readonly rows: List<Row>,
   pub readonly claims: List<Span>,
+  pub readonly main: MainList,
   pub readonly line: Size?,
   pub readonly conflict: Conflict?,
 }
   claim @claims.size == @rows.size and every at, row in @rows { row.advertised == @claims[at] }
-  claim every at, row in @rows { row.is_below_line == (@line is some(line) and at >= line) }
+  claim every at, row in @rows { row.is_below_line == (@line is some(line) and @main.is_below(at, line)) }
 
   // There's a flag exactly when no formula fits these rows, and what it says is true.
-  claim (@conflict is none) == any formula: List<Int> { is_possible(formula, @claims, @line) }
-  claim if @conflict is some(found) { found.is_true(@claims, @line) }
+  claim (@conflict is none) == any formula: List<Int> { is_possible(formula, @claims, @main, @line) }
+  claim if @conflict is some(found) { found.is_true(@claims, @main, @line) }
 
   // Each row has its own range, or else there's a flag and none has one.
   claim every at, row in @rows {
     if row.range is some(span) {
-      @conflict is none and is_range(span, at, @claims, @line)
+      @conflict is none and is_range(span, at, @claims, @main, @line)
     } else {
       @conflict is not none
     }
@@ -67,13 +70,14 @@ pub type Decoded {
 // `known` saves working the ranges out again, and is only used if it answers the same question.
 pub fn Decoded.of(label: Label, sheet: Worksheet, held: Size?, known: Verdict) -> Decoded {
   claim result.rows.size == label.ingredients.size and is_marker_at(result.line, label, sheet, held)
+  claim result.main == label.main()
   claim every at, row in result.rows { row.shows(label.ingredients[at], sheet) }
 
   question = Question.of(label, sheet, held)
-  if known.claims == question.claims and known.marker == question.line {
+  if known.claims == question.claims and known.main == question.main and known.marker == question.line {
     Decoded.from(label, sheet, known)
   } else {
-    Decoded.from(label, sheet, Verdict.of(question.claims, question.line))
+    Decoded.from(label, sheet, Verdict.of(question.claims, question.main, question.line))
   }
 }
 
@@ -94,6 +98,7 @@ fn Decoded.from(label: Label, sheet: Worksheet, verdict: Verdict) -> Decoded {
   }
 
   claim result.rows.size == label.ingredients.size and result.line == verdict.marker
+  claim result.main == verdict.main
   claim every at, row in result.rows { row.shows(label.ingredients[at], sheet) }
 
   var rows = List<Row>()
@@ -105,12 +110,12 @@ fn Decoded.from(label: Label, sheet: Worksheet, verdict: Verdict) -> Decoded {
       advertised: verdict.claims[at],
       problem: sheet.problem_with(listed),
       needs_check: sheet.needs_check(listed),
-      is_below_line: verdict.marker is some(line) and at >= line,
+      is_below_line: verdict.marker is some(line) and verdict.main.is_below(at, line),
       range: verdict.ranges.get(at),
     })
   }
 
-  Decoded { rows, claims: verdict.claims, line: verdict.marker, conflict: verdict.conflict }
+  Decoded { rows, claims: verdict.claims, main: verdict.main, line: verdict.marker, conflict: verdict.conflict }
 }
 
 // No row's range contradicts what's in its own field, or its side of the line.
@@ -122,25 +127,26 @@ pub proof fn a_range_agrees_with_its_row(decoded: Decoded, at: Size) {
     row.advertised.low <= span.low and span.high <= row.advertised.high
   }
 
-  claim if row.range is some(span) and decoded.line is not none {
+  claim if row.range is some(span) and decoded.line is not none and decoded.main.has(at) {
     if row.is_below_line { span.high <= one_percent } else { span.low >= one_percent }
   }
 }
 
 // A place below the line says nothing, so two rows there with the same claim have the same range.
 pub proof fn order_below_the_line_is_ignored(decoded: Decoded, first: Size, second: Size) {
-  require first < second < decoded.rows.size and decoded.rows[first].is_below_line
+  require first < second < decoded.rows.size
+  require decoded.rows[first].is_below_line and decoded.rows[second].is_below_line
   require decoded.rows[first].advertised == decoded.rows[second].advertised
   claim decoded.rows[first].range == decoded.rows[second].range
 
   (claims, line) = (decoded.claims, decoded.line else 0)
   if decoded.rows[first].range is some(one) and decoded.rows[second].range is some(other) {
     prove every formula: List<Int> {
-      if is_possible(formula, claims, decoded.line) {
+      if is_possible(formula, claims, decoded.main, decoded.line) {
         one.has(formula[second]) and other.has(formula[first])
       }
     } by {
-      any_order_below_the_line(formula, claims, line, first, second)
+      any_order_below_the_line(formula, claims, decoded.main, line, first, second)
     }
   }
 }
@@ -150,8 +156,8 @@ pub proof fn too_much_is_flagged(decoded: Decoded) {
   require decoded.claims.map(span => Int(span.low)).sum() > whole
   claim decoded.conflict is not none
 
-  prove every formula: List<Int> { not is_possible(formula, decoded.claims, decoded.line) } by {
-    if is_possible(formula, decoded.claims, decoded.line) {
+  prove every formula: List<Int> { not is_possible(formula, decoded.claims, decoded.main, decoded.line) } by {
+    if is_possible(formula, decoded.claims, decoded.main, decoded.line) {
       smaller_total(decoded.claims.map(span => Int(span.low)), formula)
     }
   }

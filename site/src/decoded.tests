@@ -98,7 +98,7 @@ fn Model.expect_on(self, tab: BrowserTab) {
       "•"
     })
 
-  ranges = Verdict.of(typed.map(each => each.span), line).ranges
+  ranges = Verdict.of(typed.map(each => each.span), MainList.of_all(typed.size), line).ranges
   expect ranges_in(tab) == List.filled_by(@names.size, at => ranges.get(at)?.describe() else "?")
   expect tab.count(css(".flag")) == if ranges.is_empty() { 1 } else { 0 }
   expect tab.count(css(".layer")) == ranges.size
@@ -170,7 +170,7 @@ test "rows with one name keep what's theirs when any row is cut and put back" wi
 
 test "ranges that were worked out for other claims aren't used" {
   listed = label.read("Aqua, Oil (5%)", glossary.Glossary([])) else panic("it's short")
-  stale = Verdict.of([any_amount, any_amount], none)
+  stale = Verdict.of([any_amount, any_amount], MainList.of_all(2), none)
   rows = Decoded.of(listed, Worksheet {}, none, stale).rows
   expect rows.map(row => row.range?.describe() else "?") == ["95%", "5%"]
 }

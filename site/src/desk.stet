@@ -28,26 +28,27 @@ pub live cautions = @current.cautions(@text)
 var held_line: Size? = none
 
 live question = Question.of(@current, @sheet, @held_line)
-live verdict = Verdict.of(@question.claims, @question.line)
+live verdict = Verdict.of(@question.claims, @question.main, @question.line)
 pub live possibilities = @verdict.possible
 
 live decoding = Decoded.of(@current, @sheet, @held_line, @verdict)
 pub live rows = @decoding.rows
 pub live claims = @decoding.claims
+pub live main_list = @decoding.main
 pub live line = @decoding.line
 pub live clash = @decoding.conflict
 
 // The example formulas are for the rows that are shown, and no range is worked out twice.
-tested claim @verdict.claims == @claims and @verdict.marker == @line
+tested claim @verdict.claims == @claims and @verdict.main == @main_list and @verdict.marker == @line
 
 pub live suspects: List<Size> = @clash?.suspects(@claims) else []
 
 // Where the marker could go to end a conflict, if it's the marker that's at fault.
-live fitting_lines: List<Size> = Possible.of(@claims, none)?.lines() else []
+live fitting_lines: List<Size> = Possible.of(@claims, @main_list, none)?.lines() else []
 pub live nearest_fitting_line = @fitting_lines.min_by(fitting => (fitting - (@line else 0)).abs())
 
 // What the order says by itself, to show how much the marker and the claims add.
-pub live order_ranges: List<Span> = Verdict.of(List.filled(@count, any_amount), none).ranges
+pub live order_ranges: List<Span> = Verdict.of(List.filled(@count, any_amount), @main_list, none).ranges
 
 pub fn preview_line(held: Size?) { @held_line = held }
 

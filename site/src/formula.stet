@@ -2,62 +2,64 @@
 // against this definition, which the page never runs.
 //
 // A formula has an amount for each ingredient, in the label's order. `claims` has what's
-// advertised for each, which is `any_amount` for most. `line` is how many ingredients are above
-// the one percent line.
+// advertised for each, which is `any_amount` for most. `line` is how many of the main list's
+// ingredients are above the one percent line.
 import ./amount { Span, one_percent, whole }
+import ./parts { MainList }
 
 // Real labels stop well short of this. A longer list is most likely a paste of something else, and
 // would make the page slow.
 pub const max_ingredients = 150
 
-pub spec fn fits(formula: [Int], claims: [Span], line: Int) -> Bool {
-  formula.sum() == whole and follows_label(formula, claims, line)
+pub spec fn fits(formula: [Int], claims: [Span], main: MainList, line: Int) -> Bool {
+  formula.sum() == whole and follows_label(formula, claims, main, line)
 }
 
 // All that the label asks for, apart from the total.
-pub spec fn follows_label(amounts: [Int], claims: [Span], line: Int) -> Bool {
+pub spec fn follows_label(amounts: [Int], claims: [Span], main: MainList, line: Int) -> Bool {
   amounts.size == claims.size
-    and 0 <= line <= claims.size
+    and 0 <= line
+    and main.start + line <= main.end <= claims.size
     and (every at in 0..claims.size { claims[at].low <= amounts[at] <= claims[at].high })
-    and (every at in 0..line { amounts[at] >= one_percent })
-    and (every at in line..claims.size { amounts[at] <= one_percent })
-    and descends(amounts, line)
+    and (every at in main.start..main.start + line { amounts[at] >= one_percent })
+    and (every at in main.start + line..main.end { amounts[at] <= one_percent })
+    and descends(amounts, main.start, main.start + line)
 }
 
-// The first `count` amounts are in descending order, though they may tie.
-pub spec fn descends(amounts: [Int], count: Int) -> Bool {
-  every later in 0..count {
-    every earlier in 0..later { amounts[earlier] >= amounts[later] }
+// These amounts are in descending order, though they may tie.
+pub spec fn descends(amounts: [Int], start: Int, end: Int) -> Bool {
+  every later in start..end {
+    every earlier in start..later { amounts[earlier] >= amounts[later] }
   }
 }
 
 // `marker` is how many ingredients the person has put above the line, if she has placed it.
-pub spec fn is_possible(formula: [Int], claims: [Span], marker: Size?) -> Bool {
-  any line in 0..=claims.size {
-    (marker is none or marker == line) and fits(formula, claims, line)
+pub spec fn is_possible(formula: [Int], claims: [Span], main: MainList, marker: Size?) -> Bool {
+  any line in 0..=main.size() {
+    (marker is none or marker == line) and fits(formula, claims, main, line)
   }
 }
 
 // The span has every amount that this ingredient could have, and a formula reaches each end.
-pub spec fn is_range(span: Span, at: Int, claims: [Span], marker: Size?) -> Bool {
+pub spec fn is_range(span: Span, at: Int, claims: [Span], main: MainList, marker: Size?) -> Bool {
   0 <= at < claims.size
     and (every formula: List<Int> {
-      if is_possible(formula, claims, marker) { span.has(formula[at]) }
+      if is_possible(formula, claims, main, marker) { span.has(formula[at]) }
     })
     and (any formula: List<Int> {
-      is_possible(formula, claims, marker) and formula[at] == span.low
+      is_possible(formula, claims, main, marker) and formula[at] == span.low
     })
     and (any formula: List<Int> {
-      is_possible(formula, claims, marker) and formula[at] == span.high
+      is_possible(formula, claims, main, marker) and formula[at] == span.high
     })
 }
 
 // Nothing below the line is taken to be in order. Any two ingredients there can trade amounts,
 // if what's advertised for them allows it.
-pub proof fn any_order_below_the_line(formula: [Int], claims: [Span], line: Int, a: Int, b: Int) {
-  require fits(formula, claims, line), line <= a < b < claims.size
+pub proof fn any_order_below_the_line(formula: [Int], claims: [Span], main: MainList, line: Int, a: Int, b: Int) {
+  require fits(formula, claims, main, line), main.start + line <= a < b < main.end
   require claims[a].has(formula[b]), claims[b].has(formula[a])
-  claim fits(formula.with_item_at(a, formula[b]).with_item_at(b, formula[a]), claims, line)
+  claim fits(formula.with_item_at(a, formula[b]).with_item_at(b, formula[a]), claims, main, line)
 }
 
 pub proof fn smaller_total(smaller: [Int], larger: [Int]) {

@@ -6,6 +6,7 @@ import ./glossary { Glossary }
 import ./ingredient { Ingredient, counts_mentions, mentions_differ }
 import ./ink { ink, ink_of_all, ink_of_joined, makes_up, one_more_name, starts_outside_brackets }
 import ./jobs { Family }
+import ./parts { MainList }
 import ./split
 
 // How many pieces, from the first, make up one name. It's more than one for a name such as
@@ -37,6 +38,8 @@ pub type Label {
   claim counts_mentions(@ingredients) and @ingredients.all_distinct(ingredient => ingredient.id)
 
 pub fn Label.blank() -> Label { Label {} }
+
+pub fn Label.main(self) -> MainList { MainList.of_all(@ingredients.size) }
 
 spec fn as_written(ingredients: [Ingredient]) -> [Text] {
   ingredients.map(ingredient => ingredient.written)

@@ -2,40 +2,49 @@
 // anywhere, so a range has to cover each place where it could fall.
 import ./amount { Span }
 import ./formula { fits, is_possible, is_range, max_ingredients }
+import ./parts { MainList }
 import ./room { Room, has_room }
 
 // It has a room for each place where the line can fall.
-pub type Possible { pub readonly claims: List<Span>, pub readonly marker: Size?, rooms: List<Room> }
+pub type Possible {
+  pub readonly claims: List<Span>,
+  pub readonly main: MainList,
+  pub readonly marker: Size?,
+  rooms: List<Room>,
+}
   claim @rooms.size > 0
   claim every room in @rooms {
-    room.claims == @claims and (@marker is none or @marker == room.line)
+    room.claims == @claims and room.main == @main and (@marker is none or @marker == room.line)
   }
   claim every formula: List<Int> {
-    if is_possible(formula, @claims, @marker) {
-      any room in @rooms { fits(formula, @claims, room.line) }
+    if is_possible(formula, @claims, @main, @marker) {
+      any room in @rooms { fits(formula, @claims, @main, room.line) }
     }
   }
 
 // Returns none only if no formula fits. Otherwise `range` shows that one does.
-pub fn Possible.of(claims: [Span], marker: Size?) -> Possible? {
-  require claims.size <= max_ingredients
-  claim (result is not none) == any line in 0..=claims.size {
-    (marker is none or marker == line) and has_room(claims, line)
+pub fn Possible.of(claims: [Span], main: MainList, marker: Size?) -> Possible? {
+  require main.end <= claims.size <= max_ingredients
+  claim (result is not none) == any line in 0..=main.size() {
+    (marker is none or marker == line) and has_room(claims, main, line)
   }
 
-  claim if result is some(found) { found.claims == claims and found.marker == marker }
+  claim if result is some(found) {
+    found.claims == claims and found.main == main and found.marker == marker
+  }
+
   claim if result is none {
-    every formula: List<Int> { not is_possible(formula, claims, marker) }
+    every formula: List<Int> { not is_possible(formula, claims, main, marker) }
   }
 
   var rooms = List<Room>()
-  for line in 0..claims.size + 1 {
+  for line in 0..main.size() + 1 {
     if marker is not none and marker != line { continue }
-    if Room.of(claims, line) is some(room) { rooms.push(room) }
+    if Room.of(claims, main, line) is some(room) { rooms.push(room) }
   }
 
   if rooms.is_empty() { return none }
-  Possible { claims, marker, rooms }
+  Possible { claims, main, marker, rooms }
 }
 
 // The places where the line can fall, from the highest to the lowest.
@@ -47,12 +56,12 @@ pub fn Possible.range(self, at: Size) -> Span {
 
   // It leaves out no amount that's possible.
   claim every formula: List<Int> {
-    if is_possible(formula, @claims, @marker) { result.has(formula[at]) }
+    if is_possible(formula, @claims, @main, @marker) { result.has(formula[at]) }
   }
 
   // It's no wider than it has to be, since a possible formula reaches each of its ends.
   claim @example(at, result.low) is not none and @example(at, result.high) is not none
-  claim is_range(result, at, @claims, @marker)
+  claim is_range(result, at, @claims, @main, @marker)
   claim never panics
   claim terminates
 
@@ -74,7 +83,7 @@ pub fn Possible.range(self, at: Size) -> Span {
 
 pub fn Possible.ranges(self) -> List<Span> {
   claim result.size == @claims.size and every at in 0..result.size { result[at] == @range(at) }
-  claim every at, span in result { is_range(span, at, @claims, @marker) }
+  claim every at, span in result { is_range(span, at, @claims, @main, @marker) }
 
   List.filled_by(@claims.size, at => @range(at))
 }
@@ -84,7 +93,7 @@ pub fn Possible.example(self, at: Size, amount: Int) -> List<Int>? {
   require at < @claims.size
   claim (result is not none) == any room in @rooms { room.range(at).has(amount) }
   claim if result is some(formula) {
-    is_possible(formula, @claims, @marker) and formula[at] == amount
+    is_possible(formula, @claims, @main, @marker) and formula[at] == amount
   }
 
   claim never panics

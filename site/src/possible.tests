@@ -1,7 +1,7 @@
 import ./amount { any_amount, exactly, one_percent, whole }
 
 fn ranges(claims: [Span], marker: Size?) -> List<Span>? {
-  (try Possible.of(claims, marker)).ranges()
+  (try Possible.of(claims, MainList.of_all(claims.size), marker)).ranges()
 }
 
 fn described(claims: [Span], marker: Size?) -> List<Text> {
@@ -48,7 +48,7 @@ test "placing the marker never widens a range" (given: List<(Place, Claim)>, mar
 }
 
 test "a range has no gaps, with no marker" (given: List<(Place, Claim)>, tenths: Tenths) {
-  possible = Possible.of(seven_claims(given), none) else return
+  possible = Possible.of(seven_claims(given), MainList.of_all(7), none) else return
   for at, span in possible.ranges() {
     amount = span.low + (span.high - span.low) * tenths / 10
     expect possible.example(at, amount) is not none

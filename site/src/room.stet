@@ -2,22 +2,26 @@
 //
 // The order, the line and the claims give each ingredient a floor and a ceiling. The total then
 // narrows them: an ingredient can only rise as far as the floors leave room for it and for those
-// ahead of it, and can only sink as far as the ceilings can make up the difference.
+// ahead of it, and can only sink as far as the ceilings can make up the difference. An active
+// or a color has nothing ahead of it, and its own claim is its floor and its ceiling.
 import ./amount { Amount, Span, one_percent, whole }
 import ./formula { descends, fits, follows_label, max_ingredients, smaller_total }
+import ./parts { MainList }
 
 pub type Room {
   pub readonly claims: List<Span>,
+  pub readonly main: MainList,
   pub readonly line: Size,
   floors: List<Int>,
   ceilings: List<Int>,
 }
   claim @claims.size <= max_ingredients
-  claim follows_label(@floors, @claims, @line) and follows_label(@ceilings, @claims, @line)
+  claim follows_label(@floors, @claims, @main, @line)
+    and follows_label(@ceilings, @claims, @main, @line)
   claim every at in 0..@claims.size { @floors[at] <= @ceilings[at] }
   claim @floors.sum() <= whole <= @ceilings.sum()
   claim every formula: List<Int> {
-    if fits(formula, @claims, @line) {
+    if fits(formula, @claims, @main, @line) {
       every at in 0..@claims.size { @floors[at] <= formula[at] <= @ceilings[at] }
     }
   }
@@ -36,20 +40,22 @@ pub fn total(amounts: [Int]) -> Int {
 
 // The least of each ingredient, whatever the total. Above the line, that's at least one percent,
 // and at least what's claimed for any later ingredient there.
-pub fn floors(claims: [Span], line: Size) -> List<Int> {
-  require line <= claims.size
-  claim result.size == claims.size and descends(result, line)
-  claim every at in line..claims.size { result[at] == claims[at].low }
-  claim every at in 0..line { result[at] >= max(claims[at].low, one_percent) }
-  claim every at in 0..line {
-    result[at] == one_percent or any later in at..line { result[at] == claims[later].low }
+pub fn floors(claims: [Span], main: MainList, line: Size) -> List<Int> {
+  require main.start + line <= main.end <= claims.size
+
+  spec cut = main.start + line
+  claim result.size == claims.size and descends(result, main.start, cut)
+  claim every at in 0..claims.size { main.is_above(at, line) or result[at] == claims[at].low }
+  claim every at in main.start..cut { result[at] >= max(claims[at].low, one_percent) }
+  claim every at in main.start..cut {
+    result[at] == one_percent or any later in at..cut { result[at] == claims[later].low }
   }
 
   var amounts = claims.map(span => Int(span.low)), floor = one_percent
-  for at in reverse 0..line {
-    invariant floor == one_percent or any later in at..line { floor == claims[later].low }
-    invariant every done in at..line {
-      amounts[done] <= floor and every later in done..line { amounts[done] >= amounts[later] }
+  for at in reverse main.start..main.start + line {
+    invariant floor == one_percent or any later in at..cut { floor == claims[later].low }
+    invariant every done in at..cut {
+      amounts[done] <= floor and every later in done..cut { amounts[done] >= amounts[later] }
     }
 
     floor = max(floor, claims[at].low)
@@ -60,17 +66,24 @@ pub fn floors(claims: [Span], line: Size) -> List<Int> {
 }
 
 // The most of each ingredient, whatever the total.
-pub fn ceilings(claims: [Span], line: Size) -> List<Int> {
-  require line <= claims.size
-  claim result.size == claims.size and descends(result, line)
-  claim every at in line..claims.size { result[at] == min(claims[at].high, one_percent) }
-  claim every at in 0..line { result[at] <= claims[at].high }
-  claim every at in 0..line {
-    any earlier in 0..=at { result[at] == claims[earlier].high }
+pub fn ceilings(claims: [Span], main: MainList, line: Size) -> List<Int> {
+  require main.start + line <= main.end <= claims.size
+
+  spec cut = main.start + line
+  claim result.size == claims.size and descends(result, main.start, cut)
+  claim every at in 0..claims.size { main.has(at) or result[at] == claims[at].high }
+  claim every at in cut..main.end { result[at] == min(claims[at].high, one_percent) }
+  claim every at in main.start..cut { result[at] <= claims[at].high }
+  claim every at in main.start..cut {
+    any earlier in main.start..=at { result[at] == claims[earlier].high }
   }
 
-  var amounts = claims.map(span => min(span.high, one_percent)), ceiling = whole
-  for at in 0..line {
+  var amounts = List.filled_by(claims.size, at => {
+    min(claims[at].high, if main.has(at) { one_percent } else { whole })
+  })
+
+  var ceiling = whole
+  for at in main.start..main.start + line {
     ceiling = min(ceiling, claims[at].high)
     amounts[at] = ceiling
   }
@@ -78,43 +91,46 @@ pub fn ceilings(claims: [Span], line: Size) -> List<Int> {
   amounts
 }
 
-pub spec fn has_room(claims: [Span], line: Size) -> Bool {
-  if line > claims.size { return false }
-  (lows, highs) = (floors(claims, line), ceilings(claims, line))
+pub spec fn has_room(claims: [Span], main: MainList, line: Size) -> Bool {
+  if line > main.size() or main.end > claims.size { return false }
+  (lows, highs) = (floors(claims, main, line), ceilings(claims, main, line))
   lows.sum() <= whole <= highs.sum() and every at in 0..claims.size { lows[at] <= highs[at] }
 }
 
 // Returns none if no formula fits.
-pub fn Room.of(claims: [Span], line: Size) -> Room? {
-  require line <= claims.size <= max_ingredients
+pub fn Room.of(claims: [Span], main: MainList, line: Size) -> Room? {
+  require main.start + line <= main.end <= claims.size <= max_ingredients
   claim never panics
-  claim (result is not none) == has_room(claims, line)
-  claim if result is some(room) { room.claims == claims and room.line == line }
-  claim if result is none {
-    every formula: List<Int> { not fits(formula, claims, line) }
+  claim (result is not none) == has_room(claims, main, line)
+  claim if result is some(room) {
+    room.claims == claims and room.main == main and room.line == line
   }
 
-  (lows, highs) = (floors(claims, line), ceilings(claims, line))
+  claim if result is none {
+    every formula: List<Int> { not fits(formula, claims, main, line) }
+  }
+
+  (lows, highs) = (floors(claims, main, line), ceilings(claims, main, line))
   for at in 0..claims.size {
     if lows[at] > highs[at] { return none }
   }
 
   prove every formula: List<Int> {
-    if fits(formula, claims, line) { lows.sum() <= whole <= highs.sum() }
+    if fits(formula, claims, main, line) { lows.sum() <= whole <= highs.sum() }
   } by {
-    if fits(formula, claims, line) {
+    if fits(formula, claims, main, line) {
       smaller_total(lows, formula)
       smaller_total(formula, highs)
     }
   }
 
   if total(lows) > whole or total(highs) < whole { return none }
-  Room { claims, line, floors: lows, ceilings: highs }
+  Room { claims, main, line, floors: lows, ceilings: highs }
 }
 
 // Whether the label says that `first` weighs at least as much as `second`.
 fn Room.outweighs(self, first: Int, second: Int) -> Bool {
-  first == second or first < second < @line
+  first == second or @main.start <= first < second < @main.start + @line
 }
 
 // The floors, if one ingredient has this amount.
@@ -179,7 +195,7 @@ fn Room.least(self, at: Size) -> Amount {
 
 pub spec fn Room.is_within(self, at: Int, span: Span) -> Bool {
   every formula: List<Int> {
-    if fits(formula, @claims, @line) { span.has(formula[at]) }
+    if fits(formula, @claims, @main, @line) { span.has(formula[at]) }
   }
 }
 
@@ -187,12 +203,12 @@ pub spec fn Room.is_within(self, at: Int, span: Span) -> Bool {
 proof fn Room.leaving_needs_room(self, at: Size, span: Span) {
   require at < @claims.size
   claim every formula: List<Int> {
-    if fits(formula, @claims, @line) {
+    if fits(formula, @claims, @main, @line) {
       (formula[at] <= span.high or @floors_with(at, span.high + 1).sum() <= whole)
         and (formula[at] >= span.low or @ceilings_with(at, span.low - 1).sum() >= whole)
     }
   } by {
-    if fits(formula, @claims, @line) {
+    if fits(formula, @claims, @main, @line) {
       if formula[at] > span.high { smaller_total(@floors_with(at, span.high + 1), formula) }
       if formula[at] < span.low { smaller_total(formula, @ceilings_with(at, span.low - 1)) }
     }
@@ -215,7 +231,7 @@ pub fn Room.range(self, at: Size) -> Span {
   require at < @claims.size
   claim result.low == @least(at) and result.high == @most(at)
   claim every formula: List<Int> {
-    if fits(formula, @claims, @line) { result.has(formula[at]) }
+    if fits(formula, @claims, @main, @line) { result.has(formula[at]) }
   }
 
   claim never panics
@@ -237,24 +253,25 @@ pub fn Room.range(self, at: Size) -> Span {
 // A formula that has just this amount of one ingredient.
 pub fn Room.formula_with(self, at: Size, amount: Int) -> List<Int> {
   require at < @claims.size, @range(at).has(amount)
-  claim fits(result, @claims, @line) and result[at] == amount
+  claim fits(result, @claims, @main, @line) and result[at] == amount
   claim never panics
   claim terminates
 
   (lows, highs) = (@floors_with(at, amount), @ceilings_with(at, amount))
   proof smaller_total(lows, @floors_with(at, @most(at)))
   proof smaller_total(@ceilings_with(at, @least(at)), highs)
-  top_up(lows, highs, @line)
+  top_up(lows, highs, @main.start, @main.start + @line)
 }
 
 // Raises the amounts from `lows` toward `highs` until they make a whole product. What's spare goes
-// to the earliest ingredients that can take it, as it goes to the water in a real product.
-fn top_up(lows: [Int], highs: [Int], line: Size) -> List<Int> {
-  proved require lows.size == highs.size and line <= lows.size <= max_ingredients
+// to the earliest ingredients that can take it, as it goes to the water in a real product. Those
+// from `start` to `end` stay in order.
+fn top_up(lows: [Int], highs: [Int], start: Size, end: Size) -> List<Int> {
+  proved require lows.size == highs.size and start <= end <= lows.size <= max_ingredients
   proved require lows.sum() <= whole <= highs.sum()
   proved require every at in 0..lows.size { 0 <= lows[at] <= highs[at] <= whole }
-  proved require descends(lows, line) and descends(highs, line)
-  claim result.size == lows.size and result.sum() == whole and descends(result, line)
+  proved require descends(lows, start, end) and descends(highs, start, end)
+  claim result.size == lows.size and result.sum() == whole and descends(result, start, end)
   claim every at in 0..lows.size { lows[at] <= result[at] <= highs[at] }
 
   var amounts = List<Int>(), spare = whole - total(lows)
@@ -263,7 +280,7 @@ fn top_up(lows: [Int], highs: [Int], line: Size) -> List<Int> {
     invariant amounts.sum() + lows[next..].sum() + spare == whole
     invariant spare == 0 or amounts == highs[..next]
     invariant every at in 0..next { lows[at] <= amounts[at] <= highs[at] }
-    invariant descends(amounts, min(next, line))
+    invariant descends(amounts, start, min(next, end))
 
     added = min(spare, highs[next] - lows[next])
     amounts.push(lows[next] + added)

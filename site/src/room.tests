@@ -3,7 +3,7 @@ import ./amount { any_amount, exactly, percent }
 fn unclaimed(count: Int) -> List<Span> { List.filled(count, any_amount) }
 
 fn ranges(claims: [Span], line: Size) -> List<Text> {
-  room = Room.of(claims, line) else return []
+  room = Room.of(claims, MainList.of_all(claims.size), line) else return []
   List.filled_by(claims.size, at => room.range(at).describe())
 }
 
@@ -32,6 +32,6 @@ test "nothing fits a total that's too large or too small, or claims that are out
 }
 
 test "an example formula gives what's spare to the earliest ingredients" {
-  room = Room.of(unclaimed(4), 4) else panic("four ingredients fit")
+  room = Room.of(unclaimed(4), MainList.of_all(4), 4) else panic("four ingredients fit")
   expect room.formula_with(2, 10 * one_percent).map(percent) == ["79%", "10%", "10%", "1%"]
 }

@@ -1,0 +1,17 @@
+// A label has up to three parts: actives, the main list and colors. Only the main list is in order.
+
+// The main list's positions among all of a label's ingredients. Actives come before it, and colors
+// after it.
+pub data MainList { start: Size, end: Size } where start <= end
+
+// The main list of a label that has no other part.
+pub fn MainList.of_all(count: Size) -> MainList { MainList { start: 0, end: count } }
+
+pub fn MainList.size(self) -> Size { @end - @start }
+
+pub fn MainList.has(self, at: Int) -> Bool { @start <= at < @end }
+
+// A line is how many of the main list's ingredients are above it. The other parts are on no side.
+pub fn MainList.is_above(self, at: Int, line: Size) -> Bool { @start <= at < @start + line }
+
+pub fn MainList.is_below(self, at: Int, line: Size) -> Bool { @start + line <= at < @end }
