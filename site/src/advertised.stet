@@ -3,6 +3,7 @@ import unicode
 import ./amount { Span, one_percent, smallest, whole }
 import ./glossary { Glossary }
 import ./ink { comes_apart, ink, ink_of_both, ink_of_joined, ink_of_words, is_ink }
+import ./parts { Part }
 import ./plain { in_plain_form, tidy }
 
 pub table Problem | message: Str {
@@ -70,11 +71,11 @@ fn read_figure(figure: Str, unit: Unit) -> Int fails Problem {
   number * unit.size / scale
 }
 
-fn between(low: Int, high: Int) -> Span fails Problem {
+fn between(low: Int, high: Int, part: Part) -> Span fails Problem {
   if low > whole { fail Problem.over_whole }
-  if high < smallest { fail Problem.zero }
+  if high < smallest and part != :colors { fail Problem.zero }
   if low > high { fail Problem.unreadable }
-  Span { low: max(low, smallest), high }
+  Span { low: max(low, part.unclaimed.low), high }
 }
 
 fn after_sign(text: Str, signs: [Text]) -> Str? {
@@ -105,9 +106,11 @@ fn without_basis(simple: Str) -> Text {
 fn in_parentheses(text: Str) -> Str? { (try text.strip_prefix("(")).strip_suffix(")") }
 
 // A figure with no unit is a percentage, and one with no basis is by weight.
-pub fn read(typed: Str) -> Span fails Problem {
+pub fn read(typed: Str, part: Part = :main) -> Span fails Problem {
+  claim if succeeds and part != :colors { result.low >= smallest }
+
   text = simplified(in_plain_form(typed))
-  span = read_span(without_basis(text))
+  span = read_span(without_basis(text), part)
   if Basis.all.any(basis => basis != :weight and text.contains(basis.mark)) {
     fail Problem.by_volume
   }
@@ -115,29 +118,31 @@ pub fn read(typed: Str) -> Span fails Problem {
   span
 }
 
-fn read_span(text: Str) -> Span fails Problem {
+fn read_span(text: Str, part: Part) -> Span fails Problem {
   unit = Unit.all.first_where(unit => text.contains(unit.symbol)) else Unit.percent
 
   // "Not under" is at least, and "not over" is at most.
   denied = after_sign(text, denials) else ""
   if (after_sign(text, at_least_signs) else after_sign(denied, under_signs)) is some(rest) {
-    return between(read_figure(rest, unit), whole)
+    return between(read_figure(rest, unit), whole, part)
   }
 
   if (after_sign(text, at_most_signs) else after_sign(denied, over_signs)) is some(rest) {
-    return between(0, read_figure(rest, unit))
+    return between(0, read_figure(rest, unit), part)
   }
 
-  if text.strip_suffix("+") is some(rest) { return between(read_figure(rest, unit), whole) }
+  if text.strip_suffix("+") is some(rest) { return between(read_figure(rest, unit), whole, part) }
   if after_sign(text, over_signs) is some(rest) {
-    return between(read_figure(rest, unit) + 1, whole)
+    return between(read_figure(rest, unit) + 1, whole, part)
   }
 
-  if after_sign(text, under_signs) is some(rest) { return between(0, read_figure(rest, unit) - 1) }
+  if after_sign(text, under_signs) is some(rest) {
+    return between(0, read_figure(rest, unit) - 1, part)
+  }
 
   range = text.replace("to", "-")
   (from, to) = range.cut('-')
-  between(read_figure(from, unit), read_figure(to else from, unit))
+  between(read_figure(from, unit), read_figure(to else from, unit), part)
 }
 
 // A figure that's over 100% or by volume is still a figure, which gets a message.

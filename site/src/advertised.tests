@@ -55,8 +55,27 @@ test "what can't be an amount is refused" {
   }
 }
 
+test "a color may be absent, unless its claim says that there's some" {
+  two = 2 * one_percent
+  for typed in ["0", "0.0%", "0 ppm", "๐", "<=0"] {
+    expect read(typed, part: :colors) == exactly(0)
+    expect read(typed, part: :actives) fails Problem.zero
+  }
+
+  for typed in ["up to 2%", "not over 2", "0-2"] {
+    expect read(typed, part: :colors) == Span { low: 0, high: two }
+    expect read(typed, part: :actives) == Span { low: smallest, high: two }
+  }
+
+  expect read("<2", part: :colors) == Span { low: 0, high: two - 1 }
+  expect read(">0", part: :colors) == Span { low: smallest, high: whole }
+  expect read("2", part: :colors) == exactly(two)
+  for typed in ["<0", "2-0"] { expect read(typed, part: :colors) fails Problem.unreadable }
+}
+
 test "an amount that the page writes can be typed back" (amount: Amount) {
-  expect read(percent(amount)) == exactly(amount)
+  expect read(percent(amount), part: :colors) == exactly(amount)
+  if amount > 0 { expect read(percent(amount)) == exactly(amount) }
 }
 
 test "no text makes the reader panic" (text: Text) {

@@ -4,15 +4,16 @@
 pub const whole = 1_000_000_000
 pub const one_percent = 10_000_000
 
-// Whatever is on the label is in the product, so no amount is zero.
+// Whatever is on the label is in the product, apart from a color that it only may contain.
 pub const smallest = 1
 
-pub type Amount = Int where smallest <= it <= whole
+pub type Amount = Int where 0 <= it <= whole
 
 // The amounts from low to high, including both.
 pub data Span { low: Amount, high: Amount } where low <= high
 
 pub const any_amount = Span { low: smallest, high: whole }
+pub const any_or_none = Span { low: 0, high: whole }
 
 pub fn exactly(amount: Amount) -> Span { Span { low: amount, high: amount } }
 
@@ -24,7 +25,7 @@ pub fn Span.has(self, amount: Int) -> Bool {
 
 // Small amounts need more decimals to say anything.
 table shown_step(amount: Amount) -> Int {
-  1..=999                => 1
+  0..=999                => 1
   1_000..=99_999         => 100
   100_000..=999_999      => 10_000
   1_000_000..=99_999_999 => 100_000
@@ -62,7 +63,7 @@ pub fn Span.describe(self) -> Text {
 
 // An amount in an example, which can be rounded to the nearest figure since it limits nothing.
 pub fn approximately(amount: Int) -> Text {
-  if amount < 1_000 { return "a trace" }
+  if 0 < amount < 1_000 { return "a trace" }
   step = shown_step(min(amount, whole))
   percent((amount + step / 2) / step * step)
 }

@@ -16,9 +16,17 @@ test "a single amount isn't rounded" { expect exactly(123_450_000).describe() ==
 
 expect [124_999_999, 333_333_333, 5].map(approximately) == ["12.5%", "33.3%", "a trace"]
 
+test "none is written as 0%, and never as a trace" {
+  expect any_or_none.describe() == "0% – 100%"
+  expect exactly(0).describe() == "0%" and approximately(0) == "0%"
+}
+
 test "the figures that are written never rule out an amount in the range" (a: Amount, b: Amount) {
   span = Span { low: min(a, b), high: max(a, b) }
-  written = advertised.read(span.describe().replace("trace", "0"))
+  written = advertised.read(
+    span.describe().replace("trace", "0"),
+    part: if span.low == 0 { :colors } else { :main },
+  )
   expect written.has(span.low) and written.has(span.high)
   expect written.high - written.low < span.high - span.low + one_percent / 5
 }

@@ -12,7 +12,9 @@ pub live at: Size =
 live row = desk.rows.get(@at)
 pub live ingredient: Ingredient? = @row?.ingredient
 pub live range: Span? = @row?.range
-pub live limited_by: Limit? = @range.map(span => limit.find(desk.claims, desk.main_list, desk.line, @at, span.high))
+
+pub live limited_by: Limit? =
+  @range.map(span => limit.find(desk.claims, desk.main_list, desk.line, @at, span.high))
 
 // The slider goes in steps from the bottom of the range to its top, where it starts.
 pub const last_step = 100

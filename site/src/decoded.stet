@@ -25,7 +25,11 @@ pub fn Question.of(label: Label, sheet: Worksheet, held: Size?) -> Question {
     some(place) => min(place, label.ingredients.size)
   }
 
-  Question { claims: label.ingredients.map(listed => sheet.claim_for(listed)), main: label.main(), line }
+  Question {
+    claims: label.ingredients.map(listed => sheet.claim_for(listed)),
+    main: label.main(),
+    line,
+  }
 }
 
 spec fn is_marker_at(line: Size?, label: Label, sheet: Worksheet, held: Size?) -> Bool {
@@ -52,10 +56,13 @@ pub type Decoded {
   pub readonly conflict: Conflict?,
 }
   claim @claims.size == @rows.size and every at, row in @rows { row.advertised == @claims[at] }
-  claim every at, row in @rows { row.is_below_line == (@line is some(line) and @main.is_below(at, line)) }
+  claim every at, row in @rows {
+    row.is_below_line == (@line is some(line) and @main.is_below(at, line))
+  }
 
   // There's a flag exactly when no formula fits these rows, and what it says is true.
-  claim (@conflict is none) == any formula: List<Int> { is_possible(formula, @claims, @main, @line) }
+  claim (@conflict is none)
+    == any formula: List<Int> { is_possible(formula, @claims, @main, @line) }
   claim if @conflict is some(found) { found.is_true(@claims, @main, @line) }
 
   // Each row has its own range, or else there's a flag and none has one.
@@ -74,7 +81,9 @@ pub fn Decoded.of(label: Label, sheet: Worksheet, held: Size?, known: Verdict) -
   claim every at, row in result.rows { row.shows(label.ingredients[at], sheet) }
 
   question = Question.of(label, sheet, held)
-  if known.claims == question.claims and known.main == question.main and known.marker == question.line {
+  if known.claims == question.claims
+      and known.main == question.main
+      and known.marker == question.line {
     Decoded.from(label, sheet, known)
   } else {
     Decoded.from(label, sheet, Verdict.of(question.claims, question.main, question.line))
@@ -115,7 +124,13 @@ fn Decoded.from(label: Label, sheet: Worksheet, verdict: Verdict) -> Decoded {
     })
   }
 
-  Decoded { rows, claims: verdict.claims, main: verdict.main, line: verdict.marker, conflict: verdict.conflict }
+  Decoded {
+    rows,
+    claims: verdict.claims,
+    main: verdict.main,
+    line: verdict.marker,
+    conflict: verdict.conflict,
+  }
 }
 
 // No row's range contradicts what's in its own field, or its side of the line.
@@ -156,7 +171,9 @@ pub proof fn too_much_is_flagged(decoded: Decoded) {
   require decoded.claims.map(span => Int(span.low)).sum() > whole
   claim decoded.conflict is not none
 
-  prove every formula: List<Int> { not is_possible(formula, decoded.claims, decoded.main, decoded.line) } by {
+  prove every formula: List<Int> {
+    not is_possible(formula, decoded.claims, decoded.main, decoded.line)
+  } by {
     if is_possible(formula, decoded.claims, decoded.main, decoded.line) {
       smaller_total(decoded.claims.map(span => Int(span.low)), formula)
     }

@@ -48,7 +48,8 @@ live fitting_lines: List<Size> = Possible.of(@claims, @main_list, none)?.lines()
 pub live nearest_fitting_line = @fitting_lines.min_by(fitting => (fitting - (@line else 0)).abs())
 
 // What the order says by itself, to show how much the marker and the claims add.
-pub live order_ranges: List<Span> = Verdict.of(List.filled(@count, any_amount), @main_list, none).ranges
+pub live order_ranges: List<Span> =
+  Verdict.of(List.filled(@count, any_amount), @main_list, none).ranges
 
 pub fn preview_line(held: Size?) { @held_line = held }
 

@@ -56,7 +56,14 @@ pub spec fn is_range(span: Span, at: Int, claims: [Span], main: MainList, marker
 
 // Nothing below the line is taken to be in order. Any two ingredients there can trade amounts,
 // if what's advertised for them allows it.
-pub proof fn any_order_below_the_line(formula: [Int], claims: [Span], main: MainList, line: Int, a: Int, b: Int) {
+pub proof fn any_order_below_the_line(
+  formula: [Int],
+  claims: [Span],
+  main: MainList,
+  line: Int,
+  a: Int,
+  b: Int,
+) {
   require fits(formula, claims, main, line), main.start + line <= a < b < main.end
   require claims[a].has(formula[b]), claims[b].has(formula[a])
   claim fits(formula.with_item_at(a, formula[b]).with_item_at(b, formula[a]), claims, main, line)

@@ -1,4 +1,12 @@
 // A label has up to three parts: actives, the main list and colors. Only the main list is in order.
+import ./amount { Span, any_amount, any_or_none }
+
+// `unclaimed` is how much there can be of an ingredient, going only by its being listed there.
+pub table Part | title: Str           | unclaimed: Span {
+  actives      | "Active ingredients" | any_amount
+  main         | "Main list"          | any_amount
+  colors       | "May contain"        | any_or_none
+}
 
 // The main list's positions among all of a label's ingredients. Actives come before it, and colors
 // after it.

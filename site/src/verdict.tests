@@ -1,4 +1,4 @@
-import ./amount { Amount, any_amount, exactly, one_percent, whole }
+import ./amount { Amount, any_amount, any_or_none, exactly, one_percent, whole }
 
 fn verdict_on(claims: [Span], marker: Size?) -> Verdict {
   Verdict.of(claims, MainList.of_all(claims.size), marker)
@@ -48,4 +48,75 @@ test "a flag names a row of the main list by its place on the whole label" {
     == some(:too_big_for_below(2))
   expect Verdict.of(claims, MainList { start: 2, end: 2 }, none).conflict
     == some(:under_total(10 * one_percent))
+}
+
+test "a color may be absent, or make up whatever the main list leaves" {
+  listed = [exactly(50 * one_percent), exactly(10 * one_percent)]
+  main = MainList { start: 0, end: 2 }
+  expect Verdict.of(listed + [any_or_none], main, none).ranges[2] == exactly(40 * one_percent)
+  expect Verdict.of([exactly(whole), any_or_none], MainList { start: 0, end: 1 }, none).ranges
+    == [exactly(whole), exactly(0)]
+}
+
+// A slow model, from the rules as they're worded. Its amounts are whole steps of half a percent.
+const step = one_percent / 2
+
+table Claim | span: Span? {
+  unclaimed | none
+  small     | exactly(step)
+  modest    | Span { low: step, high: 8 * step }
+  half      | exactly(100 * step)
+  large     | Span { low: 60 * step, high: whole }
+}
+
+type Count = Int where 0 <= it <= 3
+
+fn plainly_fits(formula: [Int], claims: [Span], main: MainList, marker: Size?) -> Bool {
+  if formula.sum() != whole { return false }
+  for at, share in formula {
+    if share < claims[at].low or share > claims[at].high { return false }
+  }
+
+  listed = formula[main.start..main.end]
+  for line in 0..=listed.size {
+    (above, below) = (listed[..line], listed[line..])
+    if (marker else line) == line
+        and above.reversed() == above.sorted()
+        and above.all(share => share >= one_percent)
+        and below.all(share => share <= one_percent) {
+      return true
+    }
+  }
+
+  false
+}
+
+test "the ranges hold every formula that fits, and one reaches each end" (
+  given: (Claim, Claim, Claim),
+  cuts: (Count, Count),
+  place: Count?,
+) {
+  main = MainList { start: min(cuts.0, cuts.1), end: max(cuts.0, cuts.1) }
+  marker = place.map(line => Size(min(line, main.size())))
+  claims = List.filled_by(3, at => {
+    [given.0, given.1, given.2][at].span else if at < main.end { any_amount } else { any_or_none }
+  })
+
+  verdict = Verdict.of(claims, main, marker)
+  for first in 0..=200 {
+    for second in 0..=200 - first {
+      formula = [first * step, second * step, whole - (first + second) * step]
+      if not plainly_fits(formula, claims, main, marker) { continue }
+      expect verdict.conflict is none
+      for at, span in verdict.ranges { expect span.has(formula[at]) }
+    }
+  }
+
+  expect verdict.ranges.size == if verdict.conflict is none { 3 } else { 0 }
+  for at, span in verdict.ranges {
+    for end in [span.low, span.high] {
+      formula = verdict.possible?.example(at, end) else panic("an end is reached")
+      expect formula[at] == end and plainly_fits(formula, claims, main, marker)
+    }
+  }
 }
