@@ -1,0 +1,126 @@
+// Cuts a list at the headings that start its parts.
+import ./brackets { is_left_open, is_outside }
+import ./ink { ink, ink_of_both, leaves_open }
+import ./mentions { Mention, says_only }
+import ./parts { Part }
+import ./plain { tidy }
+
+const openers = ascii_set(" \n([\{")
+const closers = ascii_set(" \n:)]}")
+
+// The last of these places that's no later than `at`.
+fn place_up_to(places: [Size], at: Size) -> Size? {
+  claim if result is some(place) { places.has(place) }
+
+  places[..places.partition_point(place => place <= at)].last()
+}
+
+// Where the heading ends that starts with the first of these mentions. For the colors, it takes in
+// as many as follow on. It has to close its own brackets, which can't hold names too.
+fn heading_end(text: Str, run: [Mention], outside: [Size]) -> Size? {
+  claim if result is some(end) { outside.has(end) }
+
+  var found: Size? = none
+  for at, mention in run {
+    end = text.bytes.skip(mention.end, closers)
+    if place_up_to(outside, end) == end { found = end }
+    next = run.get(at + 1) else break
+    if next.part != :colors or text.bytes.skip(end, mentions.marks) != next.start { break }
+  }
+
+  found
+}
+
+data Cut { before: Str, heading: Str, after: Str }
+
+// Cuts at the first heading for this part.
+fn cut_at(text: Str, part: Part) -> Cut? {
+  claim if result is some(cut) {
+    ink(cut.before) + ink(cut.heading) + ink(cut.after) == ink(text)
+      and not leaves_open(ink(cut.before))
+      and is_heading(cut.heading, part)
+  }
+
+  found = mentions.find(text).filter(mention => mention.part == part and mention.stands_alone)
+  if found.is_empty() { return none }
+  outside = brackets.outside(text)
+  for at, mention in found {
+    start = place_up_to(outside, mention.start) else continue
+    if text.bytes.skip(start, openers) != mention.start { continue }
+    end = heading_end(text, found[at..], outside) else continue
+    if says_only(text[start..end], part) {
+      return Cut { before: text[..start], heading: text[start..end], after: text[end..] }
+    }
+  }
+
+  none
+}
+
+// A part's heading is never shown, so it mustn't hold an ingredient or leave a bracket open.
+pub spec fn is_heading(text: Str, part: Part) -> Bool {
+  says_only(text, part) and not leaves_open(ink(text))
+}
+
+// A list's text, up to the start of its main list, and then the rest.
+pub data Opening {
+  before: Str = "",
+  actives_heading: Str = "",
+  actives: Str = "",
+  main_heading: Str = "",
+  rest: Str,
+}
+
+// Returns none unless a heading for the actives is followed by one for the main list.
+pub fn cut_actives(text: Str) -> Opening? {
+  first = try cut_at(text, :actives)
+  second = try cut_at(first.after, :main)
+  Opening {
+    before: first.before,
+    actives_heading: first.heading,
+    actives: second.before,
+    main_heading: second.heading,
+    rest: second.after,
+  }
+}
+
+// If the text ends with square brackets, returns what's before them and what's inside them.
+fn cut_last_brackets(text: Str) -> (Str, Str)? {
+  claim if result is some((before, inside)) {
+    ink(before) + [Int('[')] + ink(inside) + [Int(']')] == ink(text)
+      and not leaves_open(ink(before))
+      and not leaves_open(ink(inside))
+  }
+
+  close = try text.bytes.find_last(']')
+  if tidy(text[close + 1..]) is not "" | ";" { return none }
+  open = try place_up_to(brackets.outside(text), close)
+  if text[open] != '[' or is_left_open(text[open + 1..close]) { return none }
+  (text[..open], text[open + 1..close])
+}
+
+// The main list's text and the colors'. If square brackets enclose the colors, `inner_heading` is
+// any of the heading that's inside those.
+pub data Closing { main: Str, heading: Str = "", inner_heading: Str? = none, colors: Str = "" }
+
+pub fn cut_colors(text: Str) -> Closing {
+  if cut_at(text, :colors) is some(outer) {
+    bare = Closing { main: outer.before, heading: outer.heading, colors: outer.after }
+    (gap, inside) = cut_last_brackets(outer.after) else return bare
+    if not tidy(gap).is_empty() { return bare }
+    (inner_heading, colors) = cut_leading_heading(inside) else ("", inside)
+    return Closing { ..bare, inner_heading, colors }
+  }
+
+  (main, inside) = cut_last_brackets(text) else return Closing { main: text }
+  (inner_heading, colors) = cut_leading_heading(inside) else return Closing { main: text }
+  Closing { main, inner_heading, colors }
+}
+
+fn cut_leading_heading(text: Str) -> (Str, Str)? {
+  cut = try cut_at(text, :colors)
+  if tidy(cut.before).is_empty() { (cut.heading, cut.after) } else { none }
+}
+
+pub fn ends_with_colors_heading(text: Str) -> Bool {
+  cut_at(text, :colors) is some(cut) and cut.after.is_empty()
+}
