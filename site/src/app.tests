@@ -83,8 +83,10 @@ test "a starred name is listed, and whatever is left out is quoted" {
 
   paste_list(tab, "Talc\nActive ingredient: Zinc Oxide, Mica*. *Argan Oil")
   expect names_in(tab) == ["Zinc Oxide", "Mica"]
-  expect tab.texts(css(".alert")).map(alert => Text(alert.cut_text(" looks like").0))
-    == ["“Talc Active ingredient”", "“Argan Oil”"]
+  [heading, footnote, unpaired] = tab.texts(css(".alert")) else panic("there are three warnings")
+  expect heading.starts_with("“Talc Active ingredient” looks like")
+  expect footnote.starts_with("“Argan Oil” looks like")
+  expect unpaired.starts_with("“Active ingredient” starts no part")
 }
 
 test "the only unknown name in the samples is the one that's meant to be" {

@@ -39,6 +39,17 @@ h2 small { color: var(--muted-foreground); font: inherit; }
 .ticks span { position: absolute; translate: -50%; }
 .ticks span:first-child { translate: -80%; }
 
+.part {
+  display: flex;
+  flex-wrap: wrap;
+  align-items: baseline;
+  gap: 0 0.75rem;
+  padding: 0.9rem 1.25rem 0.35rem;
+  border-bottom: 1px solid var(--border);
+}
+.part h3 { margin: 0; font-family: var(--font-heading); font-size: 1.05rem; }
+.part p { margin: 0; color: var(--muted-foreground); font-size: 0.8rem; }
+
 /* The marker goes between the rows by its `order`. The page mustn't scroll to follow a row that it displaces. */
 .rows { display: flex; flex-direction: column; overflow-anchor: none; }
 ol { display: contents; list-style: none; }
@@ -46,5 +57,6 @@ ol { display: contents; list-style: none; }
 @container (width < 44rem) {
   .about, .figures { display: none; }
   .axis { row-gap: 0; }
+  .part { padding-inline: 0.75rem; }
   .claim { padding-left: 0.6rem; font-size: 0.65rem; }
 }

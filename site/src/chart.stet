@@ -5,6 +5,7 @@ import ./chosen
 import ./conflict_flag { ConflictFlag }
 import ./desk
 import ./marker { Marker }
+import ./parts { Part }
 import ./scale
 import ./spotlight { Peek }
 
@@ -20,18 +21,32 @@ pub view Chart() {
       <Legend/>
     </div>
     <Axis/>
-    <div class="rows">
-      <Marker/>
-      <ol aria-label="Ingredients">
-        for at, row in desk.rows { <ChartRow at={at} row={row}/> }
-      </ol>
-    </div>
+    for part in Part.all {
+      if desk.ingredients.any(ingredient => ingredient.part == part) { <Rows part={part}/> }
+    }
     if desk.clash is some(found) {
       <ConflictFlag found={found}/>
     } else if chosen.ingredient is some(ingredient) and chosen.range is some(range) {
       <Peek ingredient={ingredient} range={range}/>
     }
   </section>
+}
+
+view Rows(part: Part) {
+  if desk.has_parts {
+    <div class="part">
+      <h3>{part.title}</h3>
+      <p>{part.rule}</p>
+    </div>
+  }
+  <div class="rows">
+    if part == :main { <Marker/> }
+    <ol aria-label={if desk.has_parts { part.title } else { "Ingredients" }}>
+      for at, row in desk.rows {
+        if row.ingredient.part == part { <ChartRow at={at} row={row}/> }
+      }
+    </ol>
+  </div>
 }
 
 view Legend() {

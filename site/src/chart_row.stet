@@ -10,6 +10,7 @@ import ./scale
 
 pub view ChartRow(at: Size, row: Row) {
   ingredient = row.ingredient
+  ahead = at - desk.main_list.start
 
   <li
     id="row-{at}"
@@ -17,12 +18,12 @@ pub view ChartRow(at: Size, row: Row) {
     data-family={ingredient.entry?.job.family}
     class.chosen={chosen.at == at}
     class.suspect={desk.suspects.has(at)}
-    style.order={2 * at + 1}
+    style.order={2 * ahead + 1}
     on.click={chosen.choose(ingredient)}
   >
-    // Below the line, a number would suggest an order.
+    // Below the line or outside the main list, a number would suggest an order.
     <span class="rank">
-      if row.is_below_line { "•" } else { "{at + 1}" }
+      if row.is_below_line or ingredient.part != :main { "•" } else { "{ahead + 1}" }
     </span>
     <div class="about">
       // Its click goes to the row, all of which can be clicked.

@@ -4,10 +4,9 @@ import ./desk
 import ./ingredient { Ingredient }
 import ./label
 import ./limit { Limit }
-import ./worksheet
 
-pub live at: Size =
-  worksheet.position_of(desk.ingredients, desk.sheet.chosen) else label.headliner(desk.ingredients)
+pub live at: Size = desk.ingredients.find_where(row => desk.sheet.key_for(row) == desk.sheet.chosen)
+  else label.headliner(desk.ingredients)
 
 live row = desk.rows.get(@at)
 pub live ingredient: Ingredient? = @row?.ingredient

@@ -5,7 +5,7 @@ import ./conflict { Conflict }
 import ./formula { any_order_below_the_line, is_possible, is_range, smaller_total }
 import ./ingredient { Ingredient }
 import ./label { Label }
-import ./parts { MainList }
+import ./parts { MainList, Part }
 import ./verdict { Verdict }
 import ./worksheet { Worksheet }
 
@@ -14,31 +14,35 @@ pub data Question { claims: List<Span>, main: MainList, line: Size? }
 
 // `held` is where the marker is during a drag.
 pub fn Question.of(label: Label, sheet: Worksheet, held: Size?) -> Question {
-  claim result.claims.size == label.ingredients.size and result.main == label.main()
+  claim result.claims.size == label.ingredients.size and result.main == label.main
   claim (result.line else 0) <= result.main.size()
   claim every at, listed in label.ingredients { result.claims[at] == sheet.claim_for(listed) }
   claim is_marker_at(result.line, label, sheet, held)
 
-  line: Size? = match held {
+  line: Size? = match held.map(place => min(place, label.main.size())) {
     none => sheet.line(label)
     some(0) => none
-    some(place) => min(place, label.ingredients.size)
+    some(place) => place
   }
 
   Question {
     claims: label.ingredients.map(listed => sheet.claim_for(listed)),
-    main: label.main(),
+    main: label.main,
     line,
   }
 }
 
 spec fn is_marker_at(line: Size?, label: Label, sheet: Worksheet, held: Size?) -> Bool {
   place = held else return line == sheet.line(label)
-  if place == 0 { line is none } else { line == min(place, label.ingredients.size) }
+  if place == 0 or label.main.size() == 0 {
+    line is none
+  } else {
+    line == min(place, label.main.size())
+  }
 }
 
 pub data Row {
-  key id: Text,
+  key id: (Part, Text),
   ingredient: Ingredient,
   claim_text: Text,
   advertised: Span,
@@ -77,7 +81,7 @@ pub type Decoded {
 // `known` saves working the ranges out again, and is only used if it answers the same question.
 pub fn Decoded.of(label: Label, sheet: Worksheet, held: Size?, known: Verdict) -> Decoded {
   claim result.rows.size == label.ingredients.size and is_marker_at(result.line, label, sheet, held)
-  claim result.main == label.main()
+  claim result.main == label.main
   claim every at, row in result.rows { row.shows(label.ingredients[at], sheet) }
 
   question = Question.of(label, sheet, held)
@@ -92,7 +96,7 @@ pub fn Decoded.of(label: Label, sheet: Worksheet, held: Size?, known: Verdict) -
 
 // The row has this ingredient, and the claim that's counted for it is the one in its own field.
 spec fn Row.shows(self, listed: Ingredient, sheet: Worksheet) -> Bool {
-  @id == listed.id
+  @id == (listed.part, listed.id)
     and @ingredient == listed
     and @claim_text == sheet.claim_text(listed)
     and @advertised == sheet.claim_for(listed)
@@ -113,7 +117,7 @@ fn Decoded.from(label: Label, sheet: Worksheet, verdict: Verdict) -> Decoded {
   var rows = List<Row>()
   for at, listed in label.ingredients {
     rows.push(Row {
-      id: listed.id,
+      id: (listed.part, listed.id),
       ingredient: listed,
       claim_text: sheet.claim_text(listed),
       advertised: verdict.claims[at],

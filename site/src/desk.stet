@@ -1,7 +1,7 @@
 // The product that's being decoded. Each tab has its own, so two can be compared side by side.
 import storage
 import widgets/toasts
-import ./amount { Span, any_amount }
+import ./amount { Span }
 import ./decoded { Decoded, Question }
 import ./ingredient { Ingredient }
 import ./label { Label }
@@ -21,7 +21,8 @@ pub live is_too_long = @reading is none
 live current = @reading else Label.blank()
 pub live ingredients = @current.ingredients
 pub live left_out = @current.left_out()
-live count = @ingredients.size
+pub live main_rows: List<Ingredient> = @current.main_rows()
+pub live has_parts = @current.has_parts()
 pub live cautions = @current.cautions(@text)
 
 // Where the marker is being held. It isn't saved until it's dropped, so a drag can be called off.
@@ -48,8 +49,8 @@ live fitting_lines: List<Size> = Possible.of(@claims, @main_list, none)?.lines()
 pub live nearest_fitting_line = @fitting_lines.min_by(fitting => (fitting - (@line else 0)).abs())
 
 // What the order says by itself, to show how much the marker and the claims add.
-pub live order_ranges: List<Span> =
-  Verdict.of(List.filled(@count, any_amount), @main_list, none).ranges
+live unclaimed = @ingredients.map(row => row.part.unclaimed)
+pub live order_ranges: List<Span> = Verdict.of(@unclaimed, @main_list, none).ranges
 
 pub fn preview_line(held: Size?) { @held_line = held }
 
@@ -63,7 +64,9 @@ pub fn set_claim(ingredient: Ingredient, typed: Str) {
   @store.change(sheet => sheet.set_claim(ingredient, typed))
 }
 
-pub fn set_chosen(ingredient: Ingredient) { @store.change(sheet => sheet.chosen = ingredient.id) }
+pub fn set_chosen(ingredient: Ingredient) {
+  @store.change(sheet => sheet.chosen = sheet.key_for(ingredient))
+}
 
 pub fn edit_text(edited: Str) {
   if worksheet.is_other_product(@text, edited) { return start_over(edited) }

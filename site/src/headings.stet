@@ -5,6 +5,26 @@ import ./mentions { Mention, says_only }
 import ./parts { Part }
 import ./plain { tidy }
 
+// The headings that start a label's parts, which are blank where it has none. If square brackets
+// enclose the colors, `inner` is as much of their heading as is inside those.
+pub data Headings { actives: Text = "", main: Text = "", colors: Text = "", inner: Text? = none }
+
+// A part's heading is never shown, so it mustn't hold an ingredient or leave a bracket open.
+pub spec fn is_heading(text: Str, part: Part) -> Bool {
+  says_only(text, part) and not leaves_open(ink(text))
+}
+
+pub spec fn Headings.start_actives(self) -> Bool {
+  is_heading(@actives, :actives) and is_heading(@main, :main)
+}
+
+pub spec fn Headings.start_colors(self) -> Bool {
+  inner = @inner else ""
+  (@colors != "" or inner != "")
+    and (@colors == "" or is_heading(@colors, :colors))
+    and (inner == "" or is_heading(inner, :colors))
+}
+
 const openers = ascii_set(" \n([\{")
 const closers = ascii_set(" \n:)]}")
 
@@ -56,11 +76,6 @@ fn cut_at(text: Str, part: Part) -> Cut? {
   none
 }
 
-// A part's heading is never shown, so it mustn't hold an ingredient or leave a bracket open.
-pub spec fn is_heading(text: Str, part: Part) -> Bool {
-  says_only(text, part) and not leaves_open(ink(text))
-}
-
 // A list's text, up to the start of its main list, and then the rest.
 pub data Opening {
   before: Str = "",
@@ -98,8 +113,7 @@ fn cut_last_brackets(text: Str) -> (Str, Str)? {
   (text[..open], text[open + 1..close])
 }
 
-// The main list's text and the colors'. If square brackets enclose the colors, `inner_heading` is
-// any of the heading that's inside those.
+// The main list's text and the colors'. The headings are as in `Headings`.
 pub data Closing { main: Str, heading: Str = "", inner_heading: Str? = none, colors: Str = "" }
 
 pub fn cut_colors(text: Str) -> Closing {

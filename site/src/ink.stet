@@ -2,6 +2,7 @@
 //
 // A text's ink is its characters, in order, apart from the spaces and the punctuation that a label
 // puts between and around its names. So it has every letter, digit and bracket, in any script.
+import ./headings { Headings }
 
 pub spec fn ink(text: [u8]) -> [Int] {
   claim every code in result { 0 <= code < 0x11_0000 } by { codes_are_small(text) }
@@ -56,13 +57,50 @@ pub spec fn starts_outside_brackets(names: [Text]) -> Bool {
   every at in 0..names.size { not leaves_open(ink_of_all(names[..at])) }
 }
 
-// The heading, the names and the footnote have all of the pasted text's ink, once and in order, and
-// none of them starts inside a bracket.
-pub spec fn makes_up(pasted: Str, heading: Str, names: [Text], footnote: Str) -> Bool {
-  ink(heading) + ink_of_all(names) + ink(footnote) == narrow_ink(pasted)
+// The list's heading, each part's heading and names, and the footnote have all of the pasted text's
+// ink, once and in order. None of them starts inside a bracket, but for those around the colors.
+pub spec fn makes_up(
+  pasted: Str,
+  heading: Str,
+  headings: Headings,
+  actives: [Text],
+  names: [Text],
+  colors: [Text],
+  footnote: Str,
+) -> Bool {
+  listed = ink(heading)
+    + ink_of_actives(headings, ink_of_all(actives))
+    + ink_of_all(names)
+    + ink_of_colors(headings, ink_of_all(colors))
+  listed + ink(footnote) == narrow_ink(pasted)
     and not leaves_open(ink(heading))
+    and actives_are_headed(headings, ink_of_all(actives))
+    and colors_are_headed(headings, ink_of_all(names), ink_of_all(colors))
+    and starts_outside_brackets(actives)
     and starts_outside_brackets(names)
-    and (ink(footnote) == [] or not leaves_open(ink_of_all(names)))
+    and starts_outside_brackets(colors)
+    and (ink(footnote) == [] or not leaves_open(listed))
+}
+
+pub spec fn ink_of_actives(headings: Headings, actives: [Int]) -> [Int] {
+  ink(headings.actives) + actives + ink(headings.main)
+}
+
+pub spec fn ink_of_colors(headings: Headings, colors: [Int]) -> [Int] {
+  inner = headings.inner else return ink(headings.colors) + colors
+  ink(headings.colors) + [Int('[')] + ink(inner) + colors + [Int(']')]
+}
+
+// There are only actives between their two headings, and only colors after theirs.
+pub spec fn actives_are_headed(headings: Headings, actives: [Int]) -> Bool {
+  (headings.start_actives() and not leaves_open(actives)) or ink_of_actives(headings, actives) == []
+}
+
+pub spec fn colors_are_headed(headings: Headings, names: [Int], colors: [Int]) -> Bool {
+  (headings.start_colors()
+      and not leaves_open(names)
+      and (headings.inner is none or not leaves_open(colors)))
+    or ink_of_colors(headings, colors) == []
 }
 
 // A name and its printed amount have all the ink of what was written, apart from any parentheses

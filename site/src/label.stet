@@ -3,10 +3,11 @@ import unicode
 import ./advertised
 import ./formula { max_ingredients }
 import ./glossary { Glossary }
-import ./ingredient { Ingredient, counts_mentions, mentions_differ }
+import ./headings { Headings }
+import ./ingredient { Ingredient, counts_mentions, have_own_ids, know_first_parts, mentions_differ }
 import ./ink { ink, ink_of_all, ink_of_joined, makes_up, one_more_name, starts_outside_brackets }
 import ./jobs { Family }
-import ./parts { MainList }
+import ./parts { MainList, Part }
 import ./split
 
 // How many pieces, from the first, make up one name. It's more than one for a name such as
@@ -27,19 +28,28 @@ fn pieces_in_name(pieces: [Text], glossary: Glossary) -> Size {
   1
 }
 
-// The heading and the footnote are the parts of the text that aren't counted as ingredients.
+// The heading and the footnote are text that isn't counted as ingredients, and nor are the parts'
+// own headings. The ingredients are those of every part.
 pub type Label {
   pub readonly heading: Text = "",
+  headings: Headings = Headings {},
   pub readonly ingredients: List<Ingredient> = [],
+  pub readonly main: MainList = MainList.of_all(0),
   pub readonly footnote: Text = "",
   has_mixed_separators: Bool = false,
+  strays: List<(Part, Text)> = [],
 }
-  claim @ingredients.size <= max_ingredients
-  claim counts_mentions(@ingredients) and @ingredients.all_distinct(ingredient => ingredient.id)
+  claim @main.end <= @ingredients.size <= max_ingredients
+  claim every at, row in @ingredients { row.part == @main.part_at(at) }
+  claim counts_mentions(@ingredients)
+    and have_own_ids(@ingredients)
+    and know_first_parts(@ingredients)
 
 pub fn Label.blank() -> Label { Label {} }
 
-pub fn Label.main(self) -> MainList { MainList.of_all(@ingredients.size) }
+pub fn Label.main_rows(self) -> [Ingredient] { @ingredients[@main.start..@main.end] }
+
+pub fn Label.has_parts(self) -> Bool { @main.size() < @ingredients.size }
 
 spec fn as_written(ingredients: [Ingredient]) -> [Text] {
   ingredients.map(ingredient => ingredient.written)
@@ -47,11 +57,22 @@ spec fn as_written(ingredients: [Ingredient]) -> [Text] {
 
 // Returns none if the list is too long.
 pub fn read(text: Str, glossary: Glossary) -> Label? {
-  claim if result is none { split.take_apart(text).names.size > max_ingredients }
+  claim if result is none and split.take_apart(text) returns found {
+    found.actives.size + found.names.size + found.colors.size > max_ingredients
+  }
 
-  // Nothing that was pasted is lost, repeated or moved, and no row ends inside a bracket.
+  // Nothing that was pasted is lost, repeated or moved to another part, and no row ends inside a
+  // bracket.
   claim if result is some(label) {
-    makes_up(text, label.heading, as_written(label.ingredients), label.footnote)
+    makes_up(
+      text,
+      label.heading,
+      label.headings,
+      as_written(label.ingredients[..label.main.start]),
+      as_written(label.ingredients[label.main.start..label.main.end]),
+      as_written(label.ingredients[label.main.end..]),
+      label.footnote,
+    )
   }
 
   claim if result is some(label) {
@@ -59,35 +80,71 @@ pub fn read(text: Str, glossary: Glossary) -> Label? {
   }
 
   parts = split.take_apart(text)
-  pieces = parts.names
-  var ingredients = List<Ingredient>(), next = 0
-  while next < pieces.size {
-    invariant ingredients.size <= next <= pieces.size and ingredients.size <= max_ingredients
-    invariant counts_mentions(ingredients)
-      and every ingredient in ingredients { ingredient.follows(glossary) }
-    invariant ink_of_all(as_written(ingredients)) == ink_of_all(pieces[..next])
-    invariant starts_outside_brackets(as_written(ingredients))
-
-    if ingredients.size == max_ingredients { return none }
-    count = pieces_in_name(pieces[next..], glossary)
-    written = pieces[next..next + count].join(", ")
-    proof ink_of_joined(pieces[next..next + count], ", ")
-    prove pieces[..next + count] == pieces[..next] + pieces[next..next + count]
-    proof one_more_name(as_written(ingredients), written)
-    spec listed = as_written(ingredients) + [written]
-    next += count
-
-    ingredients.push(Ingredient.read(written, ingredients, glossary))
-    prove as_written(ingredients) == listed
-  }
+  var ingredients = List<Ingredient>()
+  if not add_rows(edit ingredients, parts.actives, :actives, glossary) { return none }
+  start = ingredients.size
+  if not add_rows(edit ingredients, parts.names, :main, glossary) { return none }
+  end = ingredients.size
+  if not add_rows(edit ingredients, parts.colors, :colors, glossary) { return none }
 
   proof mentions_differ(ingredients)
   Label {
     heading: parts.heading,
+    headings: parts.headings,
     ingredients,
+    main: MainList { start, end },
     footnote: parts.footnote,
     has_mixed_separators: parts.is_mixed,
+    strays: parts.strays,
   }
+}
+
+// Reads one part's pieces. Returns false if they'd make the whole list too long.
+fn add_rows(
+  edit ingredients: List<Ingredient>,
+  pieces: [Text],
+  part: Part,
+  glossary: Glossary,
+) -> Bool {
+  proved require ingredients.size <= max_ingredients and starts_outside_brackets(pieces)
+  proved require counts_mentions(ingredients) and know_first_parts(ingredients)
+
+  spec start = old ingredients.size
+  claim result or start + pieces.size > max_ingredients
+  claim start <= ingredients.size <= min(start + pieces.size, max_ingredients)
+  claim ingredients[..start] == old ingredients
+  claim counts_mentions(ingredients) and know_first_parts(ingredients)
+  claim every row in ingredients[start..] { row.part == part and row.follows(glossary) }
+  claim if result {
+    ink_of_all(as_written(ingredients[start..])) == ink_of_all(pieces)
+  }
+
+  claim starts_outside_brackets(as_written(ingredients[start..]))
+
+  var next = 0
+  while next < pieces.size {
+    invariant 0 <= ingredients.size - start <= next <= pieces.size
+      and ingredients.size <= max_ingredients
+    invariant ingredients[..start] == old ingredients
+    invariant counts_mentions(ingredients) and know_first_parts(ingredients)
+    invariant every row in ingredients[start..] { row.part == part and row.follows(glossary) }
+    invariant ink_of_all(as_written(ingredients[start..])) == ink_of_all(pieces[..next])
+    invariant starts_outside_brackets(as_written(ingredients[start..]))
+
+    if ingredients.size == max_ingredients { return false }
+    count = pieces_in_name(pieces[next..], glossary)
+    written = pieces[next..next + count].join(", ")
+    proof ink_of_joined(pieces[next..next + count], ", ")
+    prove pieces[..next + count] == pieces[..next] + pieces[next..next + count]
+    proof one_more_name(as_written(ingredients[start..]), written)
+    spec listed = as_written(ingredients[start..]) + [written]
+    next += count
+
+    ingredients.push(Ingredient.read(written, ingredients, glossary, part: part))
+    prove as_written(ingredients[start..]) == listed
+  }
+
+  true
 }
 
 // What the page warns that it hasn't counted, in case there's an ingredient in it.
@@ -122,25 +179,25 @@ pub fn totals_by_family(ingredients: [Ingredient], formula: [Int]) -> List<(Fami
   totals.map((family, total) => (family, total)).sorted_by(((_, total)) => -total)
 }
 
+fn is_one_long_row(rows: [Ingredient]) -> Bool {
+  rows is [only] and only.entry is none and only.name.has(' ')
+}
+
 // Reasons that a list may not mean what the ranges take it to mean.
 pub fn Label.cautions(self, text: Str) -> List<Text> {
-  lower = unicode.lower(text).words().list().join(" ")
   var found = List<Text>()
   if split.has_open_bracket(text) {
     found.push("A bracket is never closed, so everything after it counts as one ingredient.")
   }
 
-  if ["may contain", "+/-", "±"].any(words => lower.contains(words)) {
-    found.push(
-      "Colors under “may contain” follow no order. Delete that part, or the ranges may be wrong."
-    )
-  }
+  for (part, words) in @strays {
+    rule = if part == :colors {
+      "Colors have to come last, under one heading, and can only be in square brackets."
+    } else {
+      "Actives have to come first, under one heading, and then the main list under “Inactive ingredients”."
+    }
 
-  has_others = lower.contains("active ingredient") and lower.contains("other ingredient")
-  if has_others or lower.contains("inactive ingredient") {
-    found.push(
-      "Active ingredients that are listed apart follow no order, so the ranges may be wrong."
-    )
+    found.push("“{words}” starts no part of the label here, so the ranges may be wrong. {rule}")
   }
 
   if @has_mixed_separators {
@@ -148,8 +205,10 @@ pub fn Label.cautions(self, text: Str) -> List<Text> {
   } else if @ingredients.first_where(row => row.entry is none and split.runs_on(row.name))
       is some(long) {
     found.push("“{long.name}” counts as one ingredient. If it's more, put commas between them.")
-  } else if @ingredients is [only] and only.entry is none and only.name.has(' ') {
+  } else if is_one_long_row(@ingredients) {
     found.push("This all counts as one ingredient. If it's more, put commas between them.")
+  } else if is_one_long_row(@main_rows()) {
+    found.push("The main list counts as one ingredient. If it's more, put commas between them.")
   }
 
   if @ingredients.first_where(row => not row.name.char_list().any(unicode.is_letter))

@@ -69,8 +69,8 @@ test "a repeated name gets its own id, and a caution" {
 
 test "lists that aren't in plain descending order get a caution" {
   for text in [
-    "Aqua, Talc [+/- Mica]",
-    "Talc, May\nContain: Mica",
+    "Aqua, Talc (+/- Mica)",
+    "Aqua, Talc (May\nContain: Mica)",
     "Talc (",
     "Inactive ingredients: A",
   ] {
@@ -78,8 +78,8 @@ test "lists that aren't in plain descending order get a caution" {
   }
 
   // By itself this is a list of one unknown row, which has a caution of its own.
-  expect cautions_for("Talc [+/- Mica]")
-    == cautions_for("Aqua, Talc [+/- Mica]") + cautions_for("Moon Dust")
+  expect cautions_for("Talc (+/- Mica)")
+    == cautions_for("Aqua, Talc (+/- Mica)") + cautions_for("Moon Dust")
   expect cautions_for("Talc, Mica").is_empty()
 }
 
@@ -96,12 +96,12 @@ test "a row that may be several ingredients gets a caution" {
   }
 }
 
-test "a list that's miscounted, or has its actives apart, isn't passed in silence" {
+test "a list that's miscounted, or has its actives out of place, isn't passed in silence" {
   texts = [
     "น้ำ กลีเซอรีน น้ำมันอาร์แกน",
     "1. Aqua\n2. Glycerin\n3. Argan Oil",
     "Aqua, Moon Dust, 5%, Argan Oil",
-    "Active ingredient: Zinc Oxide 20%, Other ingredients: Aqua, Glycerin",
+    "Aqua, Glycerin, Active ingredient: Zinc Oxide 20%",
   ]
 
   for text in texts { expect cautions_for(text).size == 1 }

@@ -49,7 +49,7 @@ pub view Marker() {
       aria-label="1% line"
       aria-orientation="vertical"
       aria-valuemin="0"
-      aria-valuemax={desk.ingredients.size}
+      aria-valuemax={desk.main_rows.size}
       aria-valuenow={@line}
       aria-valuetext={describe(@line)}
       on.mount={@handle = element}
@@ -77,10 +77,10 @@ view MarkerButton(is_placed: Bool) {
     <button class="ghost small" aria-label="Remove the 1% line" on.click={jump_to(0)}>
       "Remove"
     </button>
-  } else if label.first_clue(desk.ingredients) is some(at) and at > 0 {
+  } else if label.first_clue(desk.main_rows) is some(at) and at > 0 {
     <button
       class="ghost small"
-      data-tip="{desk.ingredients[at].name} is rarely used above 1%, so the line is probably no lower than that."
+      data-tip="{desk.main_rows[at].name} is rarely used above 1%, so the line is probably no lower than that."
       on.click={jump_to(at)}
     >
       <Icon name={icons.lightbulb}/>"Suggest"
@@ -89,18 +89,23 @@ view MarkerButton(is_placed: Bool) {
 }
 
 fn describe(line: Size) -> Text {
-  if line == 0 { "Not placed" } else { "After {desk.ingredients[line - 1].name}" }
+  if line == 0 { "Not placed" } else { "After {desk.main_rows[line - 1].name}" }
 }
 
-// How many rows have their middles above this height in the window.
+// How many rows of the main list have their middles above this height in the window.
 fn rows_above(y: F64) -> Size {
   var count = 0
-  while page.rect("#row-{count}") is some(row) and row.y + row.height / 2.0 < y { count += 1 }
+  while count < desk.main_list.size()
+      and page.rect("#row-{desk.main_list.start + count}") is some(row)
+      and row.y + row.height / 2.0 < y {
+    count += 1
+  }
+
   count
 }
 
 fn move_by_key(event: KeyEvent) {
-  (line, last) = (desk.line else 0, desk.ingredients.size)
+  (line, last) = (desk.line else 0, desk.main_rows.size)
   wanted = match event.key {
     "ArrowDown" | "ArrowRight" => min(line + 1, last)
     "ArrowUp" | "ArrowLeft" => max(line - 1, 0)

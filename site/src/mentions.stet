@@ -73,6 +73,19 @@ pub fn find(text: Str) -> List<Mention> {
   found
 }
 
+// The first mention of each part in these texts, as it's written.
+pub fn first_of_each(texts: [Str]) -> List<(Part, Text)> {
+  var firsts = Map<Part, Text>()
+  for text in texts {
+    for mention in find(text) {
+      words = text[mention.start..mention.end].words().list().join(" ")
+      if not firsts.has(mention.part) { firsts[mention.part] = words }
+    }
+  }
+
+  firsts.map((part, words) => (part, words))
+}
+
 // Whether this has the words of a part's heading, and no others. Only such a text is ever dropped
 // as one, whatever `find` says.
 pub fn says_only(text: Str, part: Part) -> Bool {

@@ -27,3 +27,14 @@ pub fn names_in(tab: BrowserTab) -> List<Text> { tab.texts(css(".ingredient .nam
 pub fn jobs_in(tab: BrowserTab) -> List<Text> { tab.texts(css(".ingredient .job")) }
 
 pub fn ranges_in(tab: BrowserTab) -> List<Text> { tab.texts(css(".ingredient .figures")) }
+
+pub fn ranks_in(tab: BrowserTab) -> List<Text> { tab.texts(css(".ingredient .rank")) }
+
+pub fn titles_in(tab: BrowserTab) -> List<Text> { tab.texts(css(".part h3")) }
+
+pub fn warnings_in(tab: BrowserTab) -> List<Text> { tab.texts(css(".alert")) }
+
+// For a name that's in two parts.
+pub fn advertise_at(tab: BrowserTab, row: Int, typed: Str) {
+  tab.type(css("#row-{row} input"), typed)
+}

@@ -1,10 +1,13 @@
 // Takes a pasted ingredient list apart.
 import unicode
 import ./brackets { ascends, is_left_open, is_outside }
+import ./headings { Headings, Opening, cut_actives, cut_colors, ends_with_colors_heading }
 import ./ink {
   ink, ink_around, ink_of_all, ink_of_both, is_ink, leaves_open, makes_up, starts_outside_brackets,
 }
 import ./locants
+import ./mentions
+import ./parts { Part }
 import ./plain { in_plain_form, tidy }
 
 pub fn has_open_bracket(text: Str) -> Bool { is_left_open(in_plain_form(text)) }
@@ -120,7 +123,7 @@ pub fn runs_on(name: Str) -> Bool {
 
 fn has_commas(text: Str) -> Bool { not cuts(text, :comma).is_empty() }
 
-const headings: List<Text> = [
+const list_headings: List<Text> = [
   "ingredient", "ingrédient", "inci", "composition", "ส่วนประกอบ", "ส่วนผสม", "전성분", "成分",
 ]
 
@@ -133,14 +136,14 @@ fn lower_words(text: Str) -> List<Text> {
 // Whether this says "Ingredients", in one language or several, and nothing else.
 pub fn is_bare_heading(text: Str) -> Bool {
   words = lower_words(text)
-  not words.is_empty() and words.all(word => headings.has(word.strip_suffix("s") else word))
+  not words.is_empty() and words.all(word => list_headings.has(word.strip_suffix("s") else word))
 }
 
 // Thai and Chinese have no spaces, so a heading may be part of a word. But "inci" is also part of
 // "Zinci Oxidum".
 fn mentions_heading(text: Str) -> Bool {
   lower_words(text).any(word => {
-    headings.any(heading => word == heading or (heading != "inci" and word.contains(heading)))
+    list_headings.any(heading => word == heading or (heading != "inci" and word.contains(heading)))
   })
 }
 
@@ -233,22 +236,72 @@ fn cut_footnote(text: Str) -> (Str, Str) {
   (text[..at], text[at..])
 }
 
-// The names are in the label's order. What's taken for a heading or a footnote is kept, so that the
-// page can say what it has left out.
-pub data Parts { heading: Text, names: List<Text>, footnote: Text, is_mixed: Bool = false }
+// One part's names, by its own separator, and whether it may have others too.
+fn read_part(text: Str) -> (List<Text>, Bool) {
+  claim ink_of_all(result.0) == ink(text) and starts_outside_brackets(result.0)
+
+  separator = best_separator(text)
+  (names_between(text, separator), has_mixed_separators(text, separator))
+}
+
+// Returns all but the footnote, cut where its main list starts, and then the footnote.
+fn cut_ends(whole: Str) -> (Opening, Str) {
+  (heading, rest) = cut_heading(whole)
+  (list, footnote) = cut_footnote(rest)
+  text = whole[..whole.size - footnote.size]
+  if cut_actives(text) is some(opening) { return (opening, footnote) }
+
+  // The first colon may be the colors', as in "Ingredients Talc. May contain: Mica".
+  if ends_with_colors_heading(heading) { return (Opening { rest: text }, footnote) }
+  (Opening { before: heading, rest: list }, footnote)
+}
+
+// The names are in the label's order, and `names` are the main list's. What's taken for a heading
+// or a footnote is kept, so that the page can say what it has left out. `strays` are the words of a
+// part's heading where they start nothing.
+pub data Parts {
+  heading: Text,
+  headings: Headings = Headings {},
+  actives: List<Text> = [],
+  names: List<Text>,
+  colors: List<Text> = [],
+  footnote: Text,
+  is_mixed: Bool = false,
+  strays: List<(Part, Text)> = [],
+}
 
 pub fn take_apart(pasted: Str) -> Parts {
-  claim makes_up(pasted, result.heading, result.names, result.footnote)
+  claim makes_up(
+    pasted, result.heading, result.headings, result.actives, result.names, result.colors,
+    result.footnote,
+  )
 
   whole = in_plain_form(pasted)
   proof utf8_chars_trimmed(whole, is_ink)
-  (heading, rest) = cut_heading(whole.trim())
-  (text, footnote) = cut_footnote(rest)
-  separator = best_separator(text)
+  (opening, footnote) = cut_ends(whole.trim())
+  closing = cut_colors(opening.rest)
+  (actives, are_actives_mixed) = read_part(opening.actives)
+  (names, are_names_mixed) = read_part(closing.main)
+  (colors, are_colors_mixed) = read_part(closing.colors)
   Parts {
-    heading: tidy(heading),
-    names: names_between(text, separator),
+    heading: tidy(opening.before),
+    headings: Headings {
+      actives: opening.actives_heading,
+      main: opening.main_heading,
+      colors: closing.heading,
+      inner: closing.inner_heading.map(inner => Text(inner)),
+    },
+    actives,
+    names,
+    colors,
     footnote: tidy(footnote),
-    is_mixed: has_mixed_separators(text, separator),
+    is_mixed: are_actives_mixed or are_names_mixed or are_colors_mixed,
+    strays: mentions.first_of_each([
+      opening.before,
+      opening.actives,
+      closing.main,
+      closing.colors,
+      footnote,
+    ]),
   }
 }

@@ -21,7 +21,8 @@ const awkward_names: List<Text> = [
   "2H,3H-Decafluoropentane",
   "trans-2,cis-6-Nonadienal",
   "Parfum (Limonene, Linalool (Natural, Pure), Citral)",
-  "[+/- CI 77491, CI 77492]",
+  "[CI 77491, CI 77492]",
+  "(+/- CI 77491, CI 77492)",
   "Niacinamide 2,5%",
   "Centella Extract 1,000 ppm",
   "PEG-40",
@@ -143,10 +144,14 @@ test "an ingredient with a colon isn't taken for a heading" {
 }
 
 test "a heading may be in any language, and follow the product's name" {
-  for heading in ["INCI", "全成分", "ส่วนประกอบสำคัญ", "Ingredientes", "Mask. 50 g. Ingredients"] {
+  for heading in ["INCI", "全成分", "Ingredientes", "Mask. 50 g. Ingredients"] {
     expect take_apart("{heading}: Aqua, Mica")
       == Parts { heading, names: ["Aqua", "Mica"], footnote: "" }
   }
+
+  heading = "ส่วนประกอบสำคัญ"
+  expect take_apart("{heading}: Aqua, Mica")
+    == Parts { heading, names: ["Aqua", "Mica"], footnote: "", strays: [(:actives, heading)] }
 }
 
 expect ingredients("ส่วนประกอบ\nIngredients: Aqua, Mica") == ["Aqua", "Mica"]

@@ -27,8 +27,9 @@ pub view Spotlight(ingredient: Ingredient) {
       }
     }
     <footer>
-      if chosen.at > 0 and desk.line != chosen.at {
-        <button class="link" on.click={marker.jump_to(chosen.at)}>
+      ahead = chosen.at - desk.main_list.start
+      if ingredient.part == :main and ahead > 0 and desk.line != ahead {
+        <button class="link" on.click={marker.jump_to(ahead)}>
           "Put the 1% line just above it"
         </button>
       }

@@ -3,7 +3,7 @@
 import json { Json }
 import unicode
 import ./advertised
-import ./amount { Span, any_amount }
+import ./amount { Span }
 import ./ingredient { Ingredient, ids_go_by_name }
 import ./label { Label }
 import ./samples { Sample }
@@ -20,54 +20,70 @@ pub data Worksheet {
 
 pub Worksheet is Json
 
+// What a row's claim is kept under. That goes by its name alone, unless another part has that too.
+pub fn Worksheet.key_for(self, row: Ingredient) -> Text {
+  if row.part == row.first_part { row.id } else { "{row.id} {row.part.name}" }
+}
+
 // What's in an ingredient's field. Anything typed there, even a blank, overrules the label.
 pub fn Worksheet.claim_text(self, ingredient: Ingredient) -> Text {
-  claim if @typed_claims.get(ingredient.id) is some(typed) {
+  claim if @typed_claims.get(@key_for(ingredient)) is some(typed) {
     result == typed
   } else {
     result == ingredient.printed
   }
 
-  @typed_claims.get(ingredient.id) else ingredient.printed
+  @typed_claims.get(@key_for(ingredient)) else ingredient.printed
 }
 
 // The claim goes to this ingredient and no other, in this list and in any edit of it.
 pub fn Worksheet.set_claim(edit self, target: Ingredient, typed: Str) {
   claim every row: Ingredient {
-    @claim_text(row) == if row.is_same_as(target) { typed } else { (old self).claim_text(row) }
+    @claim_text(row)
+      == if @key_for(row) == @key_for(target) { typed } else { (old self).claim_text(row) }
   }
 
   claim identical(self, Worksheet { ..old self, typed_claims: @typed_claims })
 
-  @typed_claims[target.id] = typed
+  key = @key_for(target)
+  @typed_claims[key] = typed
 }
 
 // A claim that's blank, or can't be read, rules nothing out.
 pub fn Worksheet.claim_for(self, ingredient: Ingredient) -> Span {
-  claim if advertised.read(@claim_text(ingredient)) returns span { result == span }
-  claim if advertised.read(@claim_text(ingredient)) fails _ { result == any_amount }
+  claim if advertised.read(@claim_text(ingredient), part: ingredient.part) returns span {
+    result == span
+  }
 
-  advertised.read(@claim_text(ingredient)) catch _ { any_amount }
+  claim if advertised.read(@claim_text(ingredient), part: ingredient.part) fails _ {
+    result == ingredient.part.unclaimed
+  }
+
+  advertised.read(@claim_text(ingredient), part: ingredient.part) catch _ {
+    ingredient.part.unclaimed
+  }
 }
 
 pub fn Worksheet.problem_with(self, ingredient: Ingredient) -> advertised.Problem? {
   // A claim that isn't counted is never passed over in silence.
   claim (result is not none)
     == (not unicode.trim(@claim_text(ingredient)).is_empty()
-      and advertised.read(@claim_text(ingredient)) fails _)
+      and advertised.read(@claim_text(ingredient), part: ingredient.part) fails _)
 
   text = @claim_text(ingredient)
   if unicode.trim(text).is_empty() { return none }
-  _ = advertised.read(text) catch problem { return problem }
+  _ = advertised.read(text, part: ingredient.part) catch problem { return problem }
   none
 }
 
 // An unknown name may end in words that belong to its amount, as "Argan Oil moins de 1%" does.
 pub fn Worksheet.needs_check(self, ingredient: Ingredient) -> Bool {
-  ingredient.entry is none and ingredient.has_bare_amount() and not @typed_claims.has(ingredient.id)
+  ingredient.entry is none
+    and ingredient.has_bare_amount()
+    and not @typed_claims.has(@key_for(ingredient))
 }
 
-pub fn position_of(ingredients: [Ingredient], id: Text?) -> Size? {
+fn position_of(ingredients: [Ingredient], id: Text?) -> Size? {
   claim if result is some(at) {
     at < ingredients.size and ingredients[at].id == id
   } else {
@@ -77,20 +93,20 @@ pub fn position_of(ingredients: [Ingredient], id: Text?) -> Size? {
   ingredients.find_where(ingredient => ingredient.id == id)
 }
 
-// How many ingredients are above the marker, if it's placed.
+// How many of the main list's ingredients are above the marker, if it's placed.
 pub fn Worksheet.line(self, label: Label) -> Size? {
-  claim if result is some(line) { 1 <= line <= label.ingredients.size }
+  claim if result is some(line) { 1 <= line <= label.main_rows().size }
   claim if @marker is none { result is none }
 
   marker = try @marker
-  if position_of(label.ingredients, marker.above) is some(at) { return at + 1 }
-  line = try position_of(label.ingredients, marker.below)
+  if position_of(label.main_rows(), marker.above) is some(at) { return at + 1 }
+  line = try position_of(label.main_rows(), marker.below)
   if line == 0 { none } else { line }
 }
 
 // Where a marker that was dropped between two ingredients belongs, once the list has been edited.
 // It's just under the upper one. If that has gone it's just over the lower one, and if that has
-// gone too, or is now the first, it isn't placed.
+// gone too, or is now the first, it isn't placed. One that has left the main list has gone.
 spec fn stays_between(
   line: Size?,
   upper: Ingredient,
@@ -106,21 +122,21 @@ spec fn stays_between(
   }
 }
 
-// Putting the marker above the whole list takes it away.
+// Putting the marker above the whole main list takes it away.
 pub fn Worksheet.place_marker(edit self, label: Label, line: Size) {
-  require line <= label.ingredients.size
+  require line <= label.main_rows().size
   claim @line(label) == if line == 0 { none } else { some(line) }
   claim every edited: Label {
     line == 0
       or stays_between(
         @line(edited),
-        label.ingredients[line - 1],
-        label.ingredients.get(line),
-        edited.ingredients,
+        label.main_rows()[line - 1],
+        label.main_rows().get(line),
+        edited.main_rows(),
       )
   } by {
     if line > 0 {
-      @finds_its_place(label.ingredients[line - 1], label.ingredients.get(line), edited)
+      @finds_its_place(label.main_rows()[line - 1], label.main_rows().get(line), edited)
     }
   }
 
@@ -130,15 +146,15 @@ pub fn Worksheet.place_marker(edit self, label: Label, line: Size) {
   @marker = if line == 0 {
     none
   } else {
-    Marker { above: label.ingredients[line - 1].id, below: label.ingredients.get(line)?.id }
+    Marker { above: label.main_rows()[line - 1].id, below: label.main_rows().get(line)?.id }
   }
 }
 
 proof fn Worksheet.finds_its_place(self, upper: Ingredient, lower: Ingredient?, edited: Label) {
   require @marker == Marker { above: upper.id, below: lower?.id }
-  claim stays_between(@line(edited), upper, lower, edited.ingredients)
+  claim stays_between(@line(edited), upper, lower, edited.main_rows())
 
-  rows = edited.ingredients
+  rows = edited.main_rows()
   prove every row in rows { (row.id == upper.id) == row.is_same_as(upper) }
 
   if lower is some(next) {

@@ -1,4 +1,4 @@
-import ./amount { exactly, one_percent }
+import ./amount { any_amount, exactly, one_percent }
 import ./glossary { Glossary }
 
 fn listed(text: Str) -> Label { label.read(text, Glossary([])) else panic("it's short") }

@@ -1,0 +1,68 @@
+import test_tabs { css }
+import ./page_helpers {
+  jobs_in, move_line_down, names_in, open_with, ranges_in, ranks_in, titles_in, warnings_in,
+}
+
+with test_tabs
+
+test "a sunscreen's actives are drawn apart, and its main list counts from 1" {
+  main = "Water, Glycerin, Argan Oil, Phenoxyethanol."
+  tab = open_with(
+    each(
+      "Active Ingredients: Avobenzone 3%, Zinc Oxide 10%, Octocrylene 5%. Inactive Ingredients: {main}",
+      "Active Ingredients\nAvobenzone 3%\nZinc Oxide 10%\nOctocrylene 5%\nInactive Ingredients\n{main}",
+      "ส่วนประกอบสำคัญ: Avobenzone 3%, Zinc Oxide 10%, Octocrylene 5%. ส่วนประกอบอื่นๆ: {main}",
+    )
+  )
+  expect titles_in(tab) == ["Active ingredients", "Main list"]
+  expect names_in(tab).join(", ") == "Avobenzone, Zinc Oxide, Octocrylene, {main.trim_suffix(".")}"
+  expect ranks_in(tab) == ["•", "•", "•", "1", "2", "3", "4"]
+  expect ranges_in(tab)
+    == ["3%", "10%", "5%", "20.5% – 82%", "trace – 41%", "trace – 27.4%", "trace – 20.5%"]
+  expect tab.count(css(".flag, .alert")) == 0
+
+  move_line_down(tab, 2)
+  expect ranges_in(tab) == ["3%", "10%", "5%", "40% – 81%", "1% – 41%", "trace – 1%", "trace – 1%"]
+}
+
+test "each color may be absent, and its heading gives it no job" {
+  tab = open_with(
+    "Talc, Mica, Argan Oil, Phenoxyethanol. May Contain/Peut Contenir (+/-): CI 77891, Mica, Moon Red."
+  )
+  expect titles_in(tab) == ["Main list", "May contain"] and warnings_in(tab).is_empty()
+  expect ranks_in(tab) == ["1", "2", "3", "4", "•", "•", "•"]
+  expect ranges_in(tab)[..4] == ["trace – 100%", "trace – 50%", "trace – 33.4%", "trace – 25%"]
+  expect ranges_in(tab)[4..] == ["0% – 100%", "0% – 100%", "0% – 100%"]
+  expect jobs_in(tab)[4..] == ["Colorant", "Colorant", "Unknown"]
+}
+
+test "square brackets around the colors belong to their heading" {
+  colors = "CI 77891, Iron Oxides (CI 77491, CI 77492)"
+  tab = open_with(
+    "Squalane, Argan Oil, Tocopherol{each(" [+/- {colors}]", ". May contain: [{colors}].")}"
+  )
+  expect jobs_in(tab) == ["Emollient", "Plant oil", "Antioxidant", "Colorant", "Colorant"]
+  expect ranks_in(tab) == ["1", "2", "3", "•", "•"] and warnings_in(tab).is_empty()
+}
+
+test "a heading in a name's brackets gets a warning, and a sign in a name doesn't" {
+  tab = open_with("Aqua, Parfum (may contain Limonene, Linalool)")
+  expect ranks_in(tab) == ["1", "2"] and titles_in(tab).is_empty()
+  expect tab.has_text(css(".alert"), "“may contain” starts no part")
+
+  other = open_with("Aqua, (±)-Menthol, Parfum")
+  expect ranks_in(other) == ["1", "2", "3"] and other.count(css(".part, .alert")) == 0
+}
+
+test "actives with no main list after them are the main list" {
+  tab = open_with("Active ingredients: Aqua, Glycerin, Parfum")
+  expect ranks_in(tab) == ["1", "2", "3"] and titles_in(tab).is_empty()
+  expect ranges_in(tab)[1] == "trace – 50%"
+  expect warnings_in(tab)[0].starts_with("“Active ingredients” looks like a heading")
+}
+
+test "with no main list there's no line" {
+  tab = open_with("May contain: CI 77891, Mica 30%")
+  expect titles_in(tab) == ["May contain"] and ranges_in(tab) == ["70%", "30%"]
+  expect tab.count(css(".marker")) == 0 and not tab.is_visible("Put the 1% line just above it")
+}
