@@ -1,5 +1,7 @@
 import test_tabs { css, wait }
-import ./page_helpers { advertise, jobs_in, move_line_down, open_with, paste_list, ranges_in }
+import ./page_helpers {
+  advertise, advertise_at, jobs_in, move_line_down, open_with, paste_list, ranges_in,
+}
 
 with test_tabs
 
@@ -149,4 +151,24 @@ test "the pale bar keeps what the order alone allows, behind the tightened one" 
   track = tab.bounding_box(css("#row-3 .track")).width
   expect (tab.bounding_box(css("#row-3 .by-order")).width - 4.0 - track / 2.0).abs() < 1.0
   expect (tab.bounding_box(css("#row-3 .possible")).width - 4.0 - track / 10.0).abs() < 1.0
+}
+
+test "a color's claim may be 0, and stays with it when its name leaves the main list" {
+  colors = "May Contain/Peut Contenir (+/-): CI 77891, Mica, Moon Red."
+  tab = open_with("Talc, Mica, Argan Oil, Phenoxyethanol. {colors}")
+  advertise(tab, "CI 77891", "<10")
+  advertise_at(tab, 5, "0")
+  advertise(tab, "Moon Red", "2-5")
+  expect ranges_in(tab)[4..] == ["0% – 10%", "0%", "2% – 5%"] and tab.count(css(".problem")) == 0
+  expect ranges_in(tab)[..2] == ["21.2% – 98%", "trace – 49%"]
+
+  tab.click(css("#row-5 .name"))
+  paste_list(tab, "Talc, Argan Oil, Phenoxyethanol. {colors}")
+  tab.reload()
+  expect tab.value("Advertised amount of Mica") == "0" and ranges_in(tab)[4] == "0%"
+  expect tab.count(css("#row-4.chosen")) == 1
+
+  advertise(tab, "Talc", "0")
+  expect tab.has_text(css("#row-0 .problem"), "there has to be more than none")
+  expect ranges_in(tab)[0] == "28.3% – 98%"
 }

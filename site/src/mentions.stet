@@ -15,7 +15,7 @@ table Wording   | words: Str            | part: Part {
   sign          | "±"                   | :colors
 }
 
-// One that runs into other letters, as "May contains" does, is only good for a warning.
+// One that runs on into other letters, as "May contains" does, is only good for a warning.
 pub data Mention { part: Part, start: Size, end: Size, stands_alone: Bool }
 
 const spaces = ascii_set(" \n")
@@ -55,10 +55,11 @@ fn Wording.mention_at(self, text: [u8], start: Size) -> Mention? {
   if @part != :colors { end = with_plural(text, end) }
   if self is :typed_sign | :sign and leads_on(text, end) { return none }
 
-  // "Bioactive ingredients" doesn't mention the actives at all.
-  runs_on = has_latin_letter(@words, 0)
-    and (has_latin_letter(text, start - 1) or has_latin_letter(text, end))
-  if runs_on and @part != :colors { return none }
+  // "Bioactive ingredients" doesn't mention the actives, but "TalcMay contain" has only lost a
+  // space.
+  is_latin = has_latin_letter(@words, 0)
+  if is_latin and @part != :colors and has_latin_letter(text, start - 1) { return none }
+  runs_on = is_latin and has_latin_letter(text, end)
   Mention { part: @part, start, end, stands_alone: not runs_on }
 }
 

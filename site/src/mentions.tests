@@ -40,7 +40,7 @@ test "a sign is no heading if a hyphen or a digit comes next" {
 
 test "a heading's words inside longer ones don't stand alone" {
   expect found_in("Bioactive Ingredient Blend, Mother ingredients").is_empty()
-  expect find("Talcmay contain, May contains, 5%May contain").map(it => it.stands_alone)
+  expect find("May contains, Other ingredientes, TalcMay contain").map(it => it.stands_alone)
     == [false, false, true]
 }
 

@@ -1,4 +1,5 @@
 // A label has up to three parts: actives, the main list and colors. Only the main list is in order.
+import json { Json }
 import ./amount { Span, any_amount, any_or_none }
 
 // `unclaimed` is how much there can be of an ingredient, going only by its being listed there.
@@ -7,6 +8,8 @@ pub table Part | title: Str           | unclaimed: Span | rule: Str {
   main         | "Main list"          | any_amount      | "In order, down to 1%"
   colors       | "May contain"        | any_or_none     | "In any order, and may be absent"
 }
+
+pub Part is Json
 
 // The main list's positions among all of a label's ingredients. Actives come before it, and colors
 // after it.

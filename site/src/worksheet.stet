@@ -6,6 +6,7 @@ import ./advertised
 import ./amount { Span }
 import ./ingredient { Ingredient, ids_go_by_name }
 import ./label { Label }
+import ./parts { Part }
 import ./samples { Sample }
 
 // The ingredients on each side of the marker. One is enough to find it if the other is retyped.
@@ -16,13 +17,18 @@ pub data Worksheet {
   typed_claims: Map<Text, Text> = Map(),
   marker: Marker? = none,
   chosen: Text? = none,
+  // For each name that has been in two parts, the one whose row goes by the name alone. It outlasts
+  // that row, so that the other doesn't inherit its claim.
+  homes: Map<Text, Part> = Map(),
 }
 
 pub Worksheet is Json
 
-// What a row's claim is kept under. That goes by its name alone, unless another part has that too.
+// What a row's claim is kept under. That's its id, which follows it from one part to another,
+// unless its name has a home in another part.
 pub fn Worksheet.key_for(self, row: Ingredient) -> Text {
-  if row.part == row.first_part { row.id } else { "{row.id} {row.part.name}" }
+  home = @homes.get(row.name_key) else row.first_part
+  if row.part == home { row.id } else { "{row.id} {row.part.name}" }
 }
 
 // What's in an ingredient's field. Anything typed there, even a blank, overrules the label.
@@ -162,25 +168,40 @@ proof fn Worksheet.finds_its_place(self, upper: Ingredient, lower: Ingredient?, 
   }
 }
 
+// No part lists a name twice.
 spec fn has_no_repeats(label: Label) -> Bool {
   every row in label.ingredients { row.mention == 1 }
 }
 
-// The rows after an edit whose ids it changes, as it does if it deletes the first of two micas.
-// Each has its old id and then its new one.
-fn renumbered_rows(before: [Ingredient], after: [Ingredient]) -> List<(Text, Text)> {
+spec fn is_in_two_parts(name_key: Text, rows: [Ingredient]) -> Bool {
+  any one in rows {
+    any other in rows {
+      one.name_key == name_key and other.name_key == name_key and one.part != other.part
+    }
+  }
+}
+
+// The rows whose ids an edit may change, as it does if it deletes the first of two micas in a part.
+// Each is given as it was, and then as it is.
+fn renumbered_rows(before: [Ingredient], after: [Ingredient]) -> List<(Ingredient, Ingredient)> {
   claim if (every row in before { row.mention == 1 })
       and (every row in after { row.mention == 1 }) {
     result.is_empty()
   }
 
+  repeats = before.filter(row => row.mention > 1) + after.filter(row => row.mention > 1)
   shorter = min(before.size, after.size)
-  var start = 0, moves = List<(Text, Text)>()
-  while start < shorter and before[start].written == after[start].written { start += 1 }
+  var start = 0, moves = List<(Ingredient, Ingredient)>()
+  while start < shorter
+      and before[start].written == after[start].written
+      and before[start].part == after[start].part {
+    start += 1
+  }
+
   for back in 1..=shorter - start {
     (was, now) = (before[before.size - back], after[after.size - back])
     if was.written != now.written { break }
-    if was.mention != now.mention { moves.push((was.id, now.id)) }
+    if repeats.any(row => row.name_key == was.name_key) { moves.push((was, now)) }
   }
 
   moves
@@ -197,19 +218,62 @@ fn id_after(id: Text, moves: [(Text, Text)]) -> Text {
   spare
 }
 
+// Gives a home to each name that's in two parts, on either side of an edit. That's where it was
+// first listed before the edit, so a row that's added ahead of it doesn't take its claim.
+fn Worksheet.settle_homes(edit self, before: [Ingredient], after: [Ingredient]) {
+  for row in before + after {
+    if row.part == row.first_part or @homes.has(row.name_key) { continue }
+    was = before.first_where(other => other.name_key == row.name_key) else row
+    @homes[row.name_key] = was.first_part
+  }
+}
+
 // Keeps what's been entered with its own row, where a name is listed more than once.
 pub fn Worksheet.follow_edit(edit self, before: Label, after: Label) {
-  claim if has_no_repeats(before) and has_no_repeats(after) { identical(self, old self) }
   claim @text == old @text
+  claim if has_no_repeats(before) and has_no_repeats(after) {
+    identical(self, Worksheet { ..old self, homes: @homes })
+  }
 
-  moves = renumbered_rows(before.ingredients, after.ingredients)
-  if moves.is_empty() { return }
+  // Only a name that's in two parts gets a home.
+  claim if every row in before.ingredients + after.ingredients {
+    not is_in_two_parts(row.name_key, before.ingredients)
+      and not is_in_two_parts(row.name_key, after.ingredients)
+  } {
+    identical(@homes, old @homes)
+  }
+
+  // A row that stays in its part keeps its key, and so its claim. If its name is in another part
+  // too, on either side of the edit, no row there gets that key.
+  claim every was in before.ingredients {
+    every now in after.ingredients {
+      if now.is_same_as(was) and now.part == was.part { @key_for(now) == (old self).key_for(was) }
+    }
+  }
+
+  claim every was in before.ingredients {
+    every now in after.ingredients {
+      if now.part != was.part
+          and (is_in_two_parts(was.name_key, before.ingredients)
+            or is_in_two_parts(was.name_key, after.ingredients)) {
+        @key_for(now) != (old self).key_for(was)
+      }
+    }
+  }
+
+  @settle_homes(before.ingredients, after.ingredients)
+  rows = renumbered_rows(before.ingredients, after.ingredients)
+  if rows.is_empty() { return }
+  moves = rows.map(((was, now)) => (@key_for(was), @key_for(now)))
   @typed_claims =
     Map.of(@typed_claims.map((id, typed) => (id_after(id, moves), typed)), pair => pair)
   @chosen = @chosen.map(id => id_after(id, moves))
   if edit @marker is some(marker) {
-    marker.above = id_after(marker.above, moves)
-    marker.below = marker.below.map(id => id_after(id, moves))
+    in_main = rows
+      .filter(((was, now)) => was.part == :main and now.part == :main)
+      .map(((was, now)) => (was.id, now.id))
+    marker.above = id_after(marker.above, in_main)
+    marker.below = marker.below.map(id => id_after(id, in_main))
   }
 }
 

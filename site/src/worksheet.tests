@@ -37,3 +37,90 @@ test "a correction is the same product, and a replacement isn't" {
   expect is_other_product(text, "Aqua, Soap, Salt, Argan Oil, Parfum")
   expect is_other_product(text, "")
 }
+
+// Edits the list a step at a time, and returns what's then in each row's field.
+fn fields_after(edit sheet: Worksheet, texts: [Text]) -> List<Text> {
+  for text in texts {
+    sheet.follow_edit(listed(sheet.text), listed(text))
+    sheet.text = text
+  }
+
+  listed(sheet.text).ingredients.map(row => sheet.claim_text(row))
+}
+
+// Each row's field has the place where that row starts.
+fn numbered(text: Str) -> Worksheet {
+  var sheet = Worksheet { text }
+  for at, row in listed(text).ingredients { sheet.set_claim(row, "{at}") }
+  sheet
+}
+
+test "a name that's listed once takes its claim to another part" {
+  var sheet = numbered("Zinc, Talc, Mica")
+  expect fields_after(edit sheet, ["Zinc, Talc, May contMica", "Zinc, Talc, May contain: Mica"])
+    == ["0", "1", "2"]
+  expect fields_after(edit sheet, ["Active ingredient: Zinc, Mica. Other ingredients: Talc"])
+    == ["0", "2", "1"]
+}
+
+test "a heading that comes between two rows with one name leaves each its claim" {
+  for parted in [
+    "Mica, Talc. May contain: Mica",
+    "Active ingredient: Mica. Other ingredients: Talc, Mica",
+  ] {
+    var sheet = numbered("Mica, Talc, Mica")
+    expect fields_after(edit sheet, [parted]) == ["0", "1", "2"]
+    expect fields_after(edit sheet, ["Mica, Talc, Mica"]) == ["0", "1", "2"]
+  }
+}
+
+test "a row that's typed in ahead of a color doesn't take its claim" {
+  var sheet = numbered("Talc, May contain: Mica")
+  typing = List.filled_by(6, count => "Talc, {"Mica, "[..count + 1]}May contain: Mica")
+  expect fields_after(edit sheet, typing) == ["0", "", "1"]
+}
+
+test "a name that's repeated in one part and is in another too keeps each row's claim" {
+  text = "Mica, Talc, Mica. May contain: Mica"
+  var sheet = numbered(text)
+  expect fields_after(edit sheet, ["Talc, Mica. May contain: Mica"]) == ["1", "2", "3"]
+  expect fields_after(edit sheet, [text, "Mica, Talc. May contain: Mica"]) == ["0", "1", "3"]
+  expect fields_after(edit sheet, [text]) == ["0", "1", "2", "3"]
+}
+
+// Whether each part lists mica.
+data Listing { actives: Bool, main: Bool, colors: Bool }
+type Listings = List<Listing> where it.size <= 8
+
+fn Listing.text(self) -> Text {
+  [a, b, c] =
+    [@actives, @main, @colors].map(has => if has { "Mica" } else { "" }) else panic("three")
+  "Active ingredients: {a}. Other ingredients: {b}. May contain: {c}"
+}
+
+test "a name's claims in its parts are never mixed up, however its rows come and go" (
+  edits: Listings,
+) {
+  var sheet = numbered(Listing { actives: true, main: true, colors: true }.text())
+  for listing in edits {
+    expect fields_after(edit sheet, [listing.text()])
+      == [0, 1, 2]
+        .filter(at => [listing.actives, listing.main, listing.colors][at])
+        .map(at => "{at}")
+  }
+}
+
+test "for the marker, an ingredient that leaves the main list has gone" {
+  var sheet = Worksheet {}
+  sheet.place_marker(listed("Aqua, Mica, Oil, Scent"), 2)
+  expect sheet.line(listed("Active ingredient: Mica. Other ingredients: Aqua, Mica, Oil")) == 2
+  expect sheet.line(listed("Active ingredient: Mica. Other ingredients: Aqua, Oil")) == 1
+  expect sheet.line(listed("Active ingredients: Aqua, Mica. Other ingredients: Oil")) is none
+  expect sheet.line(listed("Aqua, Scent. May contain: Mica, Oil")) is none
+}
+
+test "a sheet that was saved before labels had parts still opens" {
+  saved = `{"text":"Aqua, Oil","typed_claims":{"oil-1":"5"},"marker":{"above":"aqua-1"}}`
+  var sheet = json.decode<Worksheet>(saved)
+  expect fields_after(edit sheet, []) == ["", "5"] and sheet.line(listed(sheet.text)) == 1
+}
