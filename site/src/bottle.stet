@@ -43,6 +43,7 @@ view Layers() {
   <div class="bottle" aria-hidden="true">
     <div class="glass">
       for at, share in chosen.formula key at {
+        if share == 0 { continue }
         <div
           class="layer"
           class.chosen={at == chosen.at}
@@ -51,7 +52,9 @@ view Layers() {
         ></div>
       }
     </div>
-    <div class="pointer" style.bottom="{height(@beneath + chosen.tried_amount / 2)}%"></div>
+    if chosen.tried_amount > 0 {
+      <div class="pointer" style.bottom="{height(@beneath + chosen.tried_amount / 2)}%"></div>
+    }
   </div>
 }
 

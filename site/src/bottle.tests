@@ -41,3 +41,15 @@ test "the layers are to scale, and the chart's dots show the same formula" {
   dots = tab.bounding_boxes(css(".dot")).map(dot => dot.x + dot.width / 2.0 - track.x)
   expect dots.map(x => (x * 100.0 / track.width).round()) == [90.0, 30.0, 30.0, 10.0]
 }
+
+test "the bottle leaves out a color that's absent" {
+  tab = open_with("Aqua, Argan Oil 10%. May contain: Mica, Moon Red")
+  tab.click("Mica")
+  expect families_in(tab) == ["Scent and color 80%", "Solvents 10%", "Oils and actives 10%"]
+  expect tab.count(css(".layer")) == 3 and tab.count(css(".layer.chosen, .pointer")) == 2
+
+  tab.type("Amount to try", "0")
+  expect tab.texts(css(".trying")) == ["Try it with 0%"]
+  expect families_in(tab) == ["Solvents 90%", "Oils and actives 10%"]
+  expect tab.count(css(".layer")) == 2 and tab.count(css(".layer.chosen, .pointer")) == 0
+}

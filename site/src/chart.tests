@@ -1,4 +1,4 @@
-import test_tabs { css }
+import test_tabs { css, wait }
 import ./page_helpers {
   jobs_in, move_line_down, names_in, open_with, ranges_in, ranks_in, titles_in, warnings_in,
 }
@@ -65,4 +65,15 @@ test "with no main list there's no line" {
   tab = open_with("May contain: CI 77891, Mica 30%")
   expect titles_in(tab) == ["May contain"] and ranges_in(tab) == ["70%", "30%"]
   expect tab.count(css(".marker")) == 0 and not tab.is_visible("Put the 1% line just above it")
+}
+
+test "the pale bars know the parts, but not the claims or the line" {
+  tab = open_with("Active ingredient: Zinc 20%. Other ingredients: Aqua, Wax. May contain: Mica 5%")
+  move_line_down(tab, 1)
+  wait(1s)
+
+  // The scale goes by square roots, and bars overhang by 4.
+  track = tab.bounding_box(css("#row-0 .track")).width
+  bars = tab.bounding_boxes(css(".track .by-order"))
+  expect bars.map(bar => ((bar.width - 4.0) * 100.0 / track).round()) == [100.0, 100.0, 71.0, 100.0]
 }

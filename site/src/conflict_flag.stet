@@ -11,7 +11,7 @@ pub view ConflictFlag(found: Conflict) {
     <Icon name={icons.triangle_alert}/>
     <p>
       <strong>{wording.conflict_title(found)}</strong>
-      <span>{wording.conflict_detail(found, desk.ingredients)}</span>
+      <span>{wording.conflict_detail(found, desk.ingredients, desk.claims, desk.main_list)}</span>
     </p>
     if desk.nearest_fitting_line is some(line) {
       <button class="small" on.click={marker.jump_to(line)}>"Move the line to fit"</button>

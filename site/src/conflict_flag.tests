@@ -62,3 +62,31 @@ test "the sample that's too good to be true is flagged by its printed claim" {
   tab.click("Too good to be true")
   expect flag_in(tab)[1].ends_with("the total is still 120%.")
 }
+
+test "actives count toward the total, and their place isn't blamed" {
+  tab = open_with("Active ingredient: Zinc Oxide 60%. Other ingredients: Aqua, Glycerin 25%")
+  expect flag_in(tab)[1].starts_with("Within the main list, a claim over 1%")
+  expect flag_in(tab)[1].ends_with("the total is still 110%.")
+  advertise(tab, "Zinc Oxide", "50")
+  expect flag_in(tab).is_empty() and ranges_in(tab) == ["50%", "25%", "25%"]
+
+  other = open_with("Active ingredients: Urea 40%, Zinc 50%. Other ingredients: Aqua 20%, Wax")
+  expect flag_in(other)[1] == "With everything at its least, the total is still 110%."
+}
+
+test "a color can make up a total that would be short" {
+  expect flag_in(open_with("Aqua 50%, Glycerin 10%"))[1].ends_with("the total is only 60%.")
+  tab = open_with("Aqua 50%, Glycerin 10%. May contain: Mica")
+  expect flag_in(tab).is_empty() and ranges_in(tab) == ["50%", "10%", "40%"]
+}
+
+test "a line that doesn't fit is moved within the main list" {
+  tab = open_with(
+    "Active ingredient: Retinol 0.1%. Other ingredients: Aqua, Wax, Oil 5%, Scent +/- Mica 9%"
+  )
+  move_line_down(tab, 1)
+  expect flag_in(tab)[1] == "Oil is advertised at over 1%, but it's below the line."
+  expect suspects_in(tab) == ["Oil"]
+  tab.click("Move the line to fit")
+  expect line_in(tab) == "After Oil" and flag_in(tab).is_empty()
+}

@@ -169,10 +169,11 @@ pub fn headliner(ingredients: [Ingredient]) -> Size {
 }
 
 // How much of a formula each family of jobs makes up, from the largest. Unknown names have no
-// family.
+// family, and what's absent has no share.
 pub fn totals_by_family(ingredients: [Ingredient], formula: [Int]) -> List<(Family?, Int)> {
   var totals = Map<Family?, Int>()
   for at, amount in formula {
+    if amount == 0 { continue }
     totals.get_or_insert(ingredients[at].entry?.job.family, 0) += amount
   }
 

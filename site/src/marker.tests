@@ -109,3 +109,34 @@ test "a drag is forgotten if the chart goes away during it" {
   tab.click("Decoder")
   expect line_in(tab) == "Not placed"
 }
+
+const parted = "Active ingredient: Retinol 0.1%. Inactive ingredients: Aqua, Glycerin, "
+  + "Phenoxyethanol, Argan Oil. May contain: Mica"
+
+test "Suggest and the keys keep to the main list" {
+  tab = open_with(parted)
+  tab.click("Suggest")
+  expect line_in(tab) == "After Glycerin"
+  expect ranges_in(tab)
+    == ["0.1%", "1% – 98.9%", "1% – 50%", "trace – 1%", "trace – 1%", "0% – 97.9%"]
+  tab.press("end")
+  tab.press("down")
+  expect line_in(tab) == "After Argan Oil" and ranges_in(tab)[5] == "0% – 95.9%"
+
+  paste_list(tab, "Active ingredient: Retinol. Other ingredients: Aqua, Talc. May contain: Blue 1")
+  expect line_in(tab) == "Not placed" and not tab.is_visible("Suggest")
+}
+
+test "a drag stops at each end of the main list" {
+  tab = open_with(parted)
+  tab.resize(1280, 1200)
+  for (row, line) in [(2, "After Glycerin"), (0, "Not placed"), (5, "After Argan Oil")] {
+    hold_over_row(tab, row)
+    tab.pointer_up()
+    expect line_in(tab) == line
+  }
+
+  expect ranges_in(tab)[5] == "0% – 95.9%"
+  marker = tab.bounding_box("1% line")
+  expect tab.bounding_box(css("#row-4")).y < marker.y < tab.bounding_boxes(css(".part"))[2].y
+}

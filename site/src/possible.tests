@@ -1,4 +1,4 @@
-import ./amount { any_amount, exactly, one_percent, whole }
+import ./amount { any_amount, any_or_none, exactly, one_percent, whole }
 
 fn ranges(claims: [Span], marker: Size?) -> List<Span>? {
   (try Possible.of(claims, MainList.of_all(claims.size), marker)).ranges()
@@ -49,6 +49,15 @@ test "placing the marker never widens a range" (given: List<(Place, Claim)>, mar
 
 test "a range has no gaps, with no marker" (given: List<(Place, Claim)>, tenths: Tenths) {
   possible = Possible.of(seven_claims(given), MainList.of_all(7), none) else return
+  for at, span in possible.ranges() {
+    amount = span.low + (span.high - span.low) * tenths / 10
+    expect possible.example(at, amount) is not none
+  }
+}
+
+test "nor does one on a label in parts" (given: List<(Place, Claim)>, tenths: Tenths) {
+  claims = seven_claims(given) + [any_or_none]
+  possible = Possible.of(claims, MainList { start: 2, end: 6 }, none) else return
   for at, span in possible.ranges() {
     amount = span.low + (span.high - span.low) * tenths / 10
     expect possible.example(at, amount) is not none

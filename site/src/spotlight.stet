@@ -23,7 +23,8 @@ pub view Spotlight(ingredient: Ingredient) {
     } else {
       <p class="reason">"There's no answer until the flagged claims are put right."</p>
       if desk.order_ranges.get(chosen.at) is some(by_order) {
-        <p class="by-order">"Going by the order alone, it's " <b>{by_order.describe()}</b> "."</p>
+        basis = if ingredient.part == :main { "Going by the order alone" } else { "With no claims" }
+        <p class="by-order">"{basis}, it's " <b>{by_order.describe()}</b> "."</p>
       }
     }
     <footer>
@@ -48,7 +49,7 @@ view Answer(range: Span) {
     }
   </div>
   if chosen.limited_by is some(limit) {
-    <p class="reason">{wording.limit_reason(limit, desk.ingredients)}</p>
+    <p class="reason">{wording.limit_reason(limit, desk.ingredients, desk.has_parts)}</p>
   }
 }
 

@@ -64,3 +64,33 @@ test "on a phone the answer stays in view over the chart" {
   peek = tab.bounding_box(css(".peek"))
   expect peek.y + peek.height <= 740.0 and not tab.overflows_horizontally(css("html"))
 }
+
+test "an active or a color can be asked about, and its place is never the reason" {
+  tab = open_with(
+    "Active ingredients: Urea 4%, Zinc. Other ingredients: Aqua 60%, Wax, Oil. May contain: Mica"
+  )
+  for (name, least) in [("Zinc", "a trace"), ("Mica", "0%")] {
+    tab.click(name)
+    expect answer_in(tab) == [name, "at most 36%", "and at least {least}"]
+    expect reason_in(tab).starts_with("That's all that's left")
+    expect weight_in(tab) == "g pack, that's at most 90 g"
+    expect not tab.is_visible("Put the 1% line just above it")
+  }
+
+  advertise(tab, "Mica", "0")
+  expect answer_in(tab) == ["Mica", "exactly 0%"] and weight_in(tab).ends_with("at most 0 mg")
+  advertise(tab, "Mica", "50")
+  expect tab.texts(css(".spotlight .by-order")) == ["With no claims, it's 0% – 100%."]
+}
+
+test "only the main list's ingredients are counted ahead of one of them, or above the line" {
+  tab = open_with("Active ingredients: Urea 4%, Zinc. Other ingredients: Aqua, Wax, Oil")
+  tab.click("Aqua")
+  expect not tab.is_visible("Put the 1% line just above it")
+  tab.click("Wax")
+  expect reason_in(tab).starts_with("The first ingredient in the main list has")
+  tab.click("Oil")
+  expect reason_in(tab).starts_with("Each of the 2 ingredients before it in the main list")
+  tab.click("Put the 1% line just above it")
+  expect line_in(tab) == "After Wax" and not tab.is_visible("Put the 1% line just above it")
+}

@@ -3,6 +3,7 @@ import ./amount { Span, percent }
 import ./conflict { Conflict }
 import ./ingredient { Ingredient }
 import ./limit { Limit }
+import ./parts { MainList }
 
 pub fn conflict_title(found: Conflict) -> Str {
   match found {
@@ -12,9 +13,14 @@ pub fn conflict_title(found: Conflict) -> Str {
   }
 }
 
-pub fn conflict_detail(found: Conflict, ingredients: [Ingredient]) -> Text {
+pub fn conflict_detail(
+  found: Conflict,
+  ingredients: [Ingredient],
+  claims: [Span],
+  main: MainList,
+) -> Text {
   match found {
-    :over_total(least) => "A claim over 1% is also a minimum for each ingredient before it. With everything at its least, the total is still {over_text(least)}."
+    :over_total(least) => "{order_reminder(claims, main)}With everything at its least, the total is still {over_text(least)}."
     :under_total(most) =>
       "With everything at the most that the label allows, the total is only {under_text(most)}."
     :out_of_order(earlier, later) => "{ingredients[later].name} comes after {ingredients[earlier].name}, so there can't be more of it unless both are 1% or less."
@@ -22,6 +28,19 @@ pub fn conflict_detail(found: Conflict, ingredients: [Ingredient]) -> Text {
       "{ingredients[at].name} is advertised at over 1%, but it's below the line."
     :too_small_for_above(at) =>
       "{ingredients[at].name} is advertised at under 1%, but it's above the line."
+  }
+}
+
+// On a label in parts, the order is only brought up if it's adding to the total.
+fn order_reminder(claims: [Span], main: MainList) -> Str {
+  if main.size() == claims.size {
+    "A claim over 1% is also a minimum for each ingredient before it. "
+  } else if claims[min(main.start + 1, main.end)..main.end].any(
+    span => span.low > amount.one_percent
+  ) {
+    "Within the main list, a claim over 1% is also a minimum for each ingredient before it. "
+  } else {
+    ""
   }
 }
 
@@ -38,16 +57,16 @@ fn under_text(total: Int) -> Text {
   if shown == amount.whole { "just under 100%" } else { percent(shown) }
 }
 
-pub fn limit_reason(found: Limit, ingredients: [Ingredient]) -> Text {
+pub fn limit_reason(found: Limit, ingredients: [Ingredient], has_parts: Bool) -> Text {
+  place = if has_parts { " in the main list" } else { "" }
   match found {
     :own_claim => "That's what's advertised, and the rest of the label allows it."
     :below_line => "It's below your 1% line. Down there, its place in the list says nothing more."
     :earlier_claim(at) =>
       "It comes after {ingredients[at].name}, so it can't outweigh what's advertised for that."
     :no_room_above_line => "There's no room for it to be over 1%, given the rest of the label."
-    :those_ahead(1) =>
-      "The first ingredient has to weigh at least as much, and everything has to fit in 100%."
-    :those_ahead(count) => "Each of the {count} ingredients before it has to weigh at least as much, and they all have to fit in 100%."
+    :those_ahead(1) => "The first ingredient{place} has to weigh at least as much, and everything has to fit in 100%."
+    :those_ahead(count) => "Each of the {count} ingredients before it{place} has to weigh at least as much, and they all have to fit in 100%."
     :what_is_left => "That's all that's left when everything else is at its least."
   }
 }
