@@ -77,3 +77,11 @@ test "the pale bars know the parts, but not the claims or the line" {
   bars = tab.bounding_boxes(css(".track .by-order"))
   expect bars.map(bar => ((bar.width - 4.0) * 100.0 / track).round()) == [100.0, 100.0, 71.0, 100.0]
 }
+
+test "a sunscreen's alphabetical main list gets a warning, and still has its ranges" {
+  actives = "Active ingredient: Zinc Oxide 20%. Inactive ingredients:"
+  sorted = "Allantoin, Dimethicone, Glycerin, Phenoxyethanol, Silica"
+  tab = open_with("{actives} {sorted}, Water")
+  expect tab.has_text(css(".alert"), "alphabetical order") and ranges_in(tab)[1] == "13.3% – 80%"
+  expect warnings_in(open_with("{actives} Water, {sorted}")).is_empty()
+}

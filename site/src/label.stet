@@ -1,6 +1,7 @@
 // Turns a pasted list into its ingredients, each with its glossary entry if it has one.
 import unicode
 import ./advertised
+import ./alphabet
 import ./formula { max_ingredients }
 import ./glossary { Glossary }
 import ./headings { Headings }
@@ -184,6 +185,9 @@ fn is_one_long_row(rows: [Ingredient]) -> Bool {
   rows is [only] and only.entry is none and only.name.has(' ')
 }
 
+// A shorter list could well be alphabetical by chance.
+const fewest_alphabetical = 6
+
 // Reasons that a list may not mean what the ranges take it to mean.
 pub fn Label.cautions(self, text: Str) -> List<Text> {
   var found = List<Text>()
@@ -199,6 +203,14 @@ pub fn Label.cautions(self, text: Str) -> List<Text> {
     }
 
     found.push("“{words}” starts no part of the label here, so the ranges may be wrong. {rule}")
+  }
+
+  if @main.start > 0
+      and @main.size() >= fewest_alphabetical
+      and alphabet.is_in_order(@main_rows().map(row => row.name)) {
+    found.push(
+      "The main list is in alphabetical order, so its order may say nothing about amounts. The ranges assume that it does."
+    )
   }
 
   if @has_mixed_separators {

@@ -355,3 +355,17 @@ test "two figures with a space between them are never run together" (first: Tent
     }
   }
 }
+
+test "an alphabetical main list gets a caution only with actives, and six names or more" {
+  actives = "Active ingredients: Zinc Oxide, Avobenzone. Other ingredients:"
+  five = "Aqua, BHT, Mica, Silica, Talc"
+  expect cautions_for("{actives} {five}, Urea. May contain: Blue 1").size == 1
+  for text in [
+    "{actives} {five}. May contain: Yellow 5",
+    "{actives} {five}, Glycerin",
+    "{five}, Urea. May contain: Yellow 5",
+    "Active ingredients: Other ingredients: {five}, Urea",
+  ] {
+    expect cautions_for(text).is_empty()
+  }
+}
