@@ -1,5 +1,5 @@
 import test_tabs { css, open_tab }
-import ./page_helpers { jobs_in, names_in, open_with, paste_list, ranges_in }
+import ./page_helpers { jobs_in, names_in, open_with, paste_list, ranges_in, titles_in }
 
 with test_tabs
 
@@ -92,10 +92,26 @@ test "a starred name is listed, and whatever is left out is quoted" {
 test "the only unknown name in the samples is the one that's meant to be" {
   tab = open_tab("/")
   expect jobs_in(tab).count(job => job == "Unknown") == 1
-  for sample in ["Butterfly pea shampoo", "10% serum", "Too good to be true"] {
+  for sample in [
+    "Butterfly pea shampoo",
+    "10% serum",
+    "Sunscreen",
+    "Lipstick",
+    "Too good to be true",
+  ] {
     tab.click(sample)
     expect not jobs_in(tab).has("Unknown")
   }
+}
+
+test "the sunscreen and the lipstick come in parts, with no warning or flag" {
+  tab = open_tab("/")
+  tab.click("Sunscreen")
+  expect titles_in(tab) == ["Active ingredients", "Main list"] and names_in(tab).size == 12
+  expect tab.count(css(".alert, .flag")) == 0
+  tab.click("Lipstick")
+  expect titles_in(tab) == ["Main list", "May contain"] and names_in(tab).size == 12
+  expect tab.count(css(".alert, .flag")) == 0 and tab.is_visible("Some labels come in parts")
 }
 
 test "the longest list is decoded" {

@@ -18,6 +18,14 @@ pub view Primer() {
       </p>
     </div>
     <div>
+      <h2>"Some labels come in parts"</h2>
+      <p>
+        "Sunscreens list their active ingredients first, and make-up ends with colors that it “may "
+        "contain”, which a shade can leave out. Neither follows the order or the line, which are "
+        "only for the main list. All the parts together make 100%."
+      </p>
+    </div>
+    <div>
       <h2>"Possible isn't likely"</h2>
       <p>
         "The ranges show what the arithmetic allows, not what a chemist would make or the law "

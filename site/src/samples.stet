@@ -18,6 +18,18 @@ const serum_list = """
   Ethylhexylglycerin.
   """
 
+const sunscreen_list = """
+  Active Ingredients: Avobenzone 3%, Zinc Oxide 10%, Octocrylene 5%. Inactive Ingredients: Water,
+  C12-15 Alkyl Benzoate, Glycerin, Dimethicone, Glyceryl Stearate, Phenoxyethanol, Aloe Barbadensis
+  Leaf Juice, Xanthan Gum, Tocopherol.
+  """
+
+const lipstick_list = """
+  Ingredients: Caprylic/Capric Triglyceride, Petrolatum, Cetyl Esters, Silica, Mica, Argania Spinosa
+  (Argan) Kernel Oil, Tocopherol, Parfum. May Contain (+/-): CI 77891, Iron Oxides (CI 77491,
+  CI 77492), Mica, CI 19140.
+  """
+
 const mask_list = """
   Aqua, Cetearyl Alcohol, Glycerin, Cocos Nucifera (Coconut) Oil (30%), Cetrimonium Chloride,
   Oryza Sativa (Rice) Bran Oil, Parfum, Phenoxyethanol, Tocopherol.
@@ -27,6 +39,8 @@ pub table Sample | title: Str              | list: Str {
   conditioner    | "Argan conditioner"     | conditioner_list
   shampoo        | "Butterfly pea shampoo" | shampoo_list
   serum          | "10% serum"             | serum_list
+  sunscreen      | "Sunscreen"             | sunscreen_list
+  lipstick       | "Lipstick"              | lipstick_list
   mask           | "Too good to be true"   | mask_list
 }
 
