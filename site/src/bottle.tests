@@ -53,3 +53,8 @@ test "the bottle leaves out a color that's absent" {
   expect families_in(tab) == ["Solvents 90%", "Oils and actives 10%"]
   expect tab.count(css(".layer")) == 2 and tab.count(css(".layer.chosen, .pointer")) == 0
 }
+
+test "colors don't fill the bottle if the main list can" {
+  tab = open_with("Aqua, Argan Oil 0.5%. May contain: Mica")
+  expect families_in(tab) == ["Solvents 99.5%", "Oils and actives 0.5%"]
+}

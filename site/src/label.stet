@@ -197,7 +197,7 @@ pub fn Label.cautions(self, text: Str) -> List<Text> {
 
   for (part, words) in @strays {
     rule = if part == :colors {
-      "Colors have to come last, under one heading, and can only be in square brackets."
+      "Colors have to come last, under one heading that isn't in a name's brackets."
     } else {
       "Actives have to come first, under one heading, and then the main list under “Inactive ingredients”."
     }

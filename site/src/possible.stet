@@ -99,9 +99,13 @@ pub fn Possible.example(self, at: Size, amount: Int) -> List<Int>? {
   claim never panics
   claim terminates
 
+  // With the whole main list below the line, colors would fill the product. That's a last resort.
+  has_colors = @main.end < @claims.size
   for room in @rooms {
+    if has_colors and room.line == 0 { continue }
     if room.range(at).has(amount) { return room.formula_with(at, amount) }
   }
 
-  none
+  room = try @rooms.first_where(room => room.line == 0 and room.range(at).has(amount))
+  room.formula_with(at, amount)
 }
