@@ -85,3 +85,20 @@ test "a sunscreen's alphabetical main list gets a warning, and still has its ran
   expect tab.has_text(css(".alert"), "alphabetical order") and ranges_in(tab)[1] == "13.3% – 80%"
   expect warnings_in(open_with("{actives} Water, {sorted}")).is_empty()
 }
+
+test "reordering the actives or the colors changes no ingredient's range" {
+  var shown = List<List<(Text, Text)>>()
+  for (actives, colors) in [
+    ("Urea 2%, Zinc 10-20%, Retinol <0.1%", "Mica, Red 5%, Blue <1%"),
+    ("Retinol <0.1%, Zinc 10-20%, Urea 2%", "Blue <1%, Mica, Red 5%"),
+  ] {
+    tab = open_with(
+      "Active ingredients: {actives}. Other ingredients: Aqua, Wax 8%, Oil [+/- {colors}]"
+    )
+    move_line_down(tab, 2)
+    (names, ranges) = (names_in(tab), ranges_in(tab))
+    shown.push(List.filled_by(names.size, at => (names[at], ranges[at])).sorted())
+  }
+
+  expect shown[0] == shown[1] and shown[0].has(("Mica", "0% – 67%"))
+}

@@ -369,3 +369,146 @@ test "an alphabetical main list gets a caution only with actives, and six names 
     expect cautions_for(text).is_empty()
   }
 }
+
+fn rows_by_part(text: Str) -> List<Text> {
+  rows = listed(text)
+  Part.all.map(part => rows.filter(row => row.part == part).map(row => row.name).join("|"))
+}
+
+type Few = List<Item> where it.size <= 4
+data Written { items: Few, layout: Layout }
+
+table Pair | actives: Str          | main: Str {
+  colons   | "Active Ingredients:" | "INACTIVE INGREDIENTS :"
+  bare     | "active ingredient"   | "Other ingredient"
+  thai     | "สารสำคัญ"             | "ส่วนประกอบอื่น ๆ:"
+  wide     | "【ส่วนประกอบสำคัญ】"   | "ส่วนประกอบอื่น："
+}
+
+// The @ is where the colors go.
+table Ending | form: Str {
+  words      | "May contain: @"
+  run        | "Peut Contenir/May Contain (±) : @"
+  inside     | "[+/-: @]"
+  before     | "MAY CONTAIN [@]"
+}
+
+test "each ingredient is read once and in its own part, however each part is laid out" (
+  parts: (Written, Written, Written),
+  pair: Pair?,
+  ending: Ending?,
+  has_note: Bool,
+) {
+  [actives, main, colors] = [parts.0, parts.1, parts.2].map(
+    part => written_out(part.items, part.layout, :nowhere)
+  ) else panic("there are three")
+  var expected = List<(Part, Item)>()
+  if pair is not none {
+    expected.append(parts.0.items.map(item => (Part.actives, item)))
+  }
+
+  expected.append(parts.1.items.map(item => (Part.main, item)))
+  if ending is not none {
+    expected.append(parts.2.items.map(item => (Part.colors, item)))
+  }
+
+  for gap in [". ", ", ", "\n", " "] {
+    var text = if pair is some(heads) {
+      "Sun Milk{gap}{heads.actives} {actives}{gap}{heads.main} "
+    } else {
+      "Ingredients: "
+    }
+
+    text.add(main)
+    if ending is some(last) { text.add("{gap}{last.form.replace("@", colors)}") }
+    if has_note { text.add(". *Organic") }
+
+    label = label_of(text)
+    expect label.ingredients.map(row => (row.part, row.name, row.printed))
+      == expected.map(((part, item)) => (part, Text(item.name.text), Text(item.printed.amount)))
+    expect label.left_out().join("|")
+      == [if pair is none { "" } else { "Sun Milk" }, if has_note { "Organic" } else { "" }]
+        .filter(words => words != "")
+        .join("|")
+    expect label.strays.is_empty()
+  }
+}
+
+test "a heading that starts nothing gets a warning that quotes it" {
+  (text, rows, stray) = each(
+    ("A, B. Other ingredients: C", ["", "A|B. Other ingredients: C", ""], "Other ingredients"),
+    ("ส่วนประกอบสำคัญ: A, B +/- C", ["", "A|B", "C"], "ส่วนประกอบสำคัญ"),
+    ("A. May contain: B, Peut contenir C", ["", "A", "B|Peut contenir C"], "Peut contenir"),
+    (
+      "สารสำคัญ A, Active ingredient B ส่วนประกอบอื่น C",
+      ["A|Active ingredient B", "C", ""],
+      "Active ingredient",
+    ),
+    (
+      "สารสำคัญ A ส่วนประกอบอื่น B, Other ingredient C",
+      ["A", "B|Other ingredient C", ""],
+      "Other ingredient",
+    ),
+    ("สารสำคัญ A, ± B ส่วนประกอบอื่น C", ["A|± B", "C", ""], "±"),
+    ("May contain: A. สารสำคัญ B ส่วนประกอบอื่น C", ["B", "C", ""], "May contain"),
+    ("May contain nuts\nIngredients: A, B", ["", "A|B", ""], "May contain"),
+    ("A, B*. *Wild. May contain: C", ["", "A|B", ""], "May contain"),
+    ("A [+/- B, C], D", ["", "A [+/- B, C]|D", ""], "+/-"),
+    ("A, May contains: B", ["", "A|May contains: B", ""], "May contain"),
+  )
+
+  expect rows_by_part(text) == rows.map(names => Text(names))
+  warnings = cautions_for(text).filter(caution => caution.contains("starts no part"))
+  expect warnings.map(warning => Text(warning.cut_text(" starts").0)) == ["“{stray}”"]
+}
+
+test "the colors' colon isn't taken for the list's own" {
+  expect rows_by_part("Ingredients Talc. May contain: Mica") == ["", "Ingredients Talc", "Mica"]
+}
+
+test "a name with a comma isn't joined across two parts" {
+  expect rows_by_part("Talc, Alcohol, May contain Denat., Mica")
+    == ["", "Talc|Alcohol", "Denat|Mica"]
+}
+
+test "a name is only a repeat within one part" {
+  text = "Active ingredient: Mica. Other ingredients: Aqua, Mica. May contain: Mica"
+  expect cautions_for(text).is_empty() and cautions_for("{text}, Mica").size == 1
+}
+
+test "a main list that's one long row gets a caution, and one unknown color doesn't" {
+  expect cautions_for("สารสำคัญ Zinc Oxide ส่วนประกอบอื่น น้ำ กลีเซอรีน").size == 1
+  expect cautions_for("Talc, Mica. May contain: Moon Red").is_empty()
+}
+
+test "the limit of 150 counts all the parts" {
+  fifty = "a, ".repeat(50)
+  for extra in [["", "", ""], ["a", "", ""], ["", "a", ""], ["", "", "a"]] {
+    text = "Active ingredients: {fifty}{extra[0]} Other ingredients: {fifty}{extra[1]} ± {fifty}{extra[2]}"
+    expect (read(text, Glossary([])) is none) == extra.has("a")
+  }
+}
+
+table Scrap  | text: Str {
+  actives    | "Active ingredients"
+  main       | "ส่วนประกอบอื่นๆ"
+  colors     | "may contain"
+  sign       | "±"
+  heading    | "Ingredients"
+  name       | "Q"
+  colon      | ":"
+  comma      | ","
+  line       | "\n"
+  note       | "*. *"
+  opener     | "("
+  closer     | ")"
+  square     | "["
+  square_end | "]"
+}
+
+test "no jumble of headings and brackets loses a name" (scraps: List<Scrap>) {
+  text = scraps.map(scrap => scrap.text).join(" ")
+  label = read(text, Glossary([])) else return
+  shown = label.ingredients.map(row => row.name) + label.left_out()
+  expect shown.join("").count("Q") == text.count("Q")
+}
