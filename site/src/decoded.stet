@@ -1,8 +1,11 @@
 // Puts the label, what's been entered and the ranges together, as the rows that the chart draws.
 import ./advertised { Problem }
-import ./amount { Span, one_percent, whole }
+import ./amount { Span, one_percent, smallest, whole }
 import ./conflict { Conflict }
-import ./formula { any_order_below_the_line, is_possible, is_range, smaller_total }
+import ./formula {
+  any_order_below_the_line, any_order_outside_the_main_list, fits, is_possible, is_range,
+  smaller_total, swapped,
+}
 import ./ingredient { Ingredient }
 import ./label { Label }
 import ./parts { MainList, Part }
@@ -17,6 +20,10 @@ pub fn Question.of(label: Label, sheet: Worksheet, held: Size?) -> Question {
   claim result.claims.size == label.ingredients.size and result.main == label.main
   claim (result.line else 0) <= result.main.size()
   claim every at, listed in label.ingredients { result.claims[at] == sheet.claim_for(listed) }
+  claim every at, listed in label.ingredients {
+    listed.part == :colors or result.claims[at].low >= smallest
+  }
+
   claim is_marker_at(result.line, label, sheet, held)
 
   line: Size? = match held.map(place => min(place, label.main.size())) {
@@ -64,6 +71,13 @@ pub type Decoded {
     row.is_below_line == (@line is some(line) and @main.is_below(at, line))
   }
 
+  // Only the main list's rows are taken to be in order, and only a color may be absent.
+  claim @main.end <= @rows.size
+    and every at, row in @rows { row.ingredient.part == @main.part_at(at) }
+  claim every row in @rows {
+    row.ingredient.part == :colors or row.advertised.low >= smallest
+  }
+
   // There's a flag exactly when no formula fits these rows, and what it says is true.
   claim (@conflict is none)
     == any formula: List<Int> { is_possible(formula, @claims, @main, @line) }
@@ -105,9 +119,10 @@ spec fn Row.shows(self, listed: Ingredient, sheet: Worksheet) -> Bool {
 }
 
 fn Decoded.from(label: Label, sheet: Worksheet, verdict: Verdict) -> Decoded {
-  proved require verdict.claims.size == label.ingredients.size
+  proved require verdict.claims.size == label.ingredients.size and verdict.main == label.main
   proved require every at, listed in label.ingredients {
     verdict.claims[at] == sheet.claim_for(listed)
+      and (listed.part == :colors or verdict.claims[at].low >= smallest)
   }
 
   claim result.rows.size == label.ingredients.size and result.line == verdict.marker
@@ -116,6 +131,10 @@ fn Decoded.from(label: Label, sheet: Worksheet, verdict: Verdict) -> Decoded {
 
   var rows = List<Row>()
   for at, listed in label.ingredients {
+    invariant every row in rows {
+      row.ingredient.part == :colors or row.advertised.low >= smallest
+    }
+
     rows.push(Row {
       id: (listed.part, listed.id),
       ingredient: listed,
@@ -166,6 +185,42 @@ pub proof fn order_below_the_line_is_ignored(decoded: Decoded, first: Size, seco
       }
     } by {
       any_order_below_the_line(formula, claims, decoded.main, line, first, second)
+    }
+  }
+}
+
+// An active or a color is never limited by its place. If two of them trade places, every ingredient
+// has the range that it had. Any reordering is a series of such trades.
+pub proof fn order_of_actives_and_colors_is_ignored(
+  one: Decoded,
+  other: Decoded,
+  a: Size,
+  b: Size,
+) {
+  require a < b < one.rows.size
+    and one.rows[a].ingredient.part != :main
+    and one.rows[b].ingredient.part != :main
+  require other.main == one.main
+    and other.line == one.line
+    and other.claims == swapped(one.claims, a, b)
+  claim (other.conflict is none) == (one.conflict is none)
+  claim other.rows[a].range == one.rows[b].range and other.rows[b].range == one.rows[a].range
+  claim every at in 0..one.rows.size {
+    at == a or at == b or other.rows[at].range == one.rows[at].range
+  }
+
+  formulas_trade_too(one, other, a, b)
+  formulas_trade_too(other, one, a, b)
+}
+
+proof fn formulas_trade_too(one: Decoded, other: Decoded, a: Size, b: Size) {
+  require a < b < one.rows.size and not one.main.has(a) and not one.main.has(b)
+  require other.main == one.main
+    and other.line == one.line
+    and other.claims == swapped(one.claims, a, b)
+  claim every formula: List<Int> {
+    if is_possible(formula, one.claims, one.main, one.line) {
+      is_possible(swapped(formula, a, b), other.claims, other.main, other.line)
     }
   }
 }

@@ -69,6 +69,26 @@ pub proof fn any_order_below_the_line(
   claim fits(formula.with_item_at(a, formula[b]).with_item_at(b, formula[a]), claims, main, line)
 }
 
+pub spec fn swapped<T>(items: [T], a: Int, b: Int) -> [T] {
+  items.with_item_at(a, items[b]).with_item_at(b, items[a])
+}
+
+// Nor are actives and colors. Any two can trade places, each with its own claim and amount.
+pub proof fn any_order_outside_the_main_list(
+  formula: [Int],
+  claims: [Span],
+  main: MainList,
+  line: Int,
+  a: Int,
+  b: Int,
+) {
+  require fits(formula, claims, main, line),
+    0 <= a < b < claims.size,
+    not main.has(a),
+    not main.has(b)
+  claim fits(swapped(formula, a, b), swapped(claims, a, b), main, line)
+}
+
 pub proof fn smaller_total(smaller: [Int], larger: [Int]) {
   require smaller.size == larger.size, every at in 0..smaller.size { smaller[at] <= larger[at] }
   claim smaller.sum() <= larger.sum()

@@ -1,6 +1,6 @@
 // Cuts a list at the headings that start its parts.
 import ./brackets { is_left_open, is_outside }
-import ./ink { ink, ink_of_both, leaves_open }
+import ./ink { ends_closed, ink, ink_of_enclosed, ink_of_three, leaves_open }
 import ./mentions { Mention, says_only }
 import ./parts { Part }
 import ./plain { tidy }
@@ -11,17 +11,18 @@ pub data Headings { actives: Text = "", main: Text = "", colors: Text = "", inne
 
 // A part's heading is never shown, so it mustn't hold an ingredient or leave a bracket open.
 pub spec fn is_heading(text: Str, part: Part) -> Bool {
-  says_only(text, part) and not leaves_open(ink(text))
+  text != "" and says_only(text, part) and not leaves_open(ink(text))
 }
 
 pub spec fn Headings.start_actives(self) -> Bool {
   is_heading(@actives, :actives) and is_heading(@main, :main)
 }
 
-pub spec fn Headings.start_colors(self) -> Bool {
-  inner = @inner else ""
-  (@colors != "" or inner != "")
-    and (@colors == "" or is_heading(@colors, :colors))
+pub spec fn Headings.start_colors(self) -> Bool { heads_colors(@colors, @inner else "") }
+
+spec fn heads_colors(outer: Str, inner: Str) -> Bool {
+  (outer != "" or inner != "")
+    and (outer == "" or is_heading(outer, :colors))
     and (inner == "" or is_heading(inner, :colors))
 }
 
@@ -68,9 +69,10 @@ fn cut_at(text: Str, part: Part) -> Cut? {
     start = place_up_to(outside, mention.start) else continue
     if text.bytes.skip(start, openers) != mention.start { continue }
     end = heading_end(text, found[at..], outside) else continue
-    if says_only(text[start..end], part) {
-      return Cut { before: text[..start], heading: text[start..end], after: text[end..] }
-    }
+    cut = Cut { before: text[..start], heading: text[start..end], after: text[end..] }
+    proof ink_of_three(text, start, end)
+    proof ends_closed(ink(cut.before), ink(cut.heading))
+    if says_only(cut.heading, part) { return cut }
   }
 
   none
@@ -85,8 +87,26 @@ pub data Opening {
   rest: Str,
 }
 
+pub spec fn Opening.all_ink(self) -> [Int] {
+  ink(@before) + ink(@actives_heading) + ink(@actives) + ink(@main_heading) + ink(@rest)
+}
+
+// It's only cut outside brackets, and only has actives between their two headings.
+pub spec fn Opening.is_sound(self) -> Bool {
+  not leaves_open(ink(@before))
+    and if @actives_heading == "" and @main_heading == "" {
+      @actives == ""
+    } else {
+      is_heading(@actives_heading, :actives)
+        and is_heading(@main_heading, :main)
+        and not leaves_open(ink(@actives))
+    }
+}
+
 // Returns none unless a heading for the actives is followed by one for the main list.
 pub fn cut_actives(text: Str) -> Opening? {
+  claim if result is some(opening) { opening.is_sound() and opening.all_ink() == ink(text) }
+
   first = try cut_at(text, :actives)
   second = try cut_at(first.after, :main)
   Opening {
@@ -110,13 +130,33 @@ fn cut_last_brackets(text: Str) -> (Str, Str)? {
   if tidy(text[close + 1..]) is not "" | ";" { return none }
   open = try place_up_to(brackets.outside(text), close)
   if text[open] != '[' or is_left_open(text[open + 1..close]) { return none }
+  proof ink_of_enclosed(text, open, close)
   (text[..open], text[open + 1..close])
 }
 
 // The main list's text and the colors'. The headings are as in `Headings`.
 pub data Closing { main: Str, heading: Str = "", inner_heading: Str? = none, colors: Str = "" }
 
+// It has all of the text's ink, once and in order.
+pub spec fn Closing.is_cut_from(self, text: Str) -> Bool {
+  if @inner_heading is some(inner) {
+    ink(@main) + ink(@heading) + [Int('[')] + ink(inner) + ink(@colors) + [Int(']')] == ink(text)
+      and heads_colors(@heading, inner)
+      and not leaves_open(ink(@main))
+      and not leaves_open(ink(@colors))
+  } else {
+    ink(@main) + ink(@heading) + ink(@colors) == ink(text)
+      and if @heading == "" {
+        @colors == ""
+      } else {
+        heads_colors(@heading, "") and not leaves_open(ink(@main))
+      }
+  }
+}
+
 pub fn cut_colors(text: Str) -> Closing {
+  claim result.is_cut_from(text)
+
   if cut_at(text, :colors) is some(outer) {
     bare = Closing { main: outer.before, heading: outer.heading, colors: outer.after }
     (gap, inside) = cut_last_brackets(outer.after) else return bare
@@ -131,7 +171,14 @@ pub fn cut_colors(text: Str) -> Closing {
 }
 
 fn cut_leading_heading(text: Str) -> (Str, Str)? {
+  claim if result is some((heading, rest)) {
+    ink(heading) + ink(rest) == ink(text)
+      and is_heading(heading, :colors)
+      and (leaves_open(ink(text)) or not leaves_open(ink(rest)))
+  }
+
   cut = try cut_at(text, :colors)
+  proof ends_closed(ink(cut.before) + ink(cut.heading), ink(cut.after))
   if tidy(cut.before).is_empty() { (cut.heading, cut.after) } else { none }
 }
 

@@ -121,6 +121,55 @@ pub proof fn ink_of_both(first: [u8], second: [u8]) {
   claim ink(first + second) == ink(first) + ink(second)
 }
 
+pub proof fn ink_of_three(text: Str, start: Int, end: Int) {
+  require 0 <= start <= end <= text.size, text.is_boundary(start), text.is_boundary(end)
+  claim ink(text.bytes[..end]) == ink(text.bytes[..start]) + ink(text.bytes[start..end])
+  claim ink(text) == ink(text.bytes[..end]) + ink(text.bytes[end..])
+
+  ink_of_both(text.bytes[..start], text.bytes[start..end])
+  ink_of_both(text.bytes[..end], text.bytes[end..])
+}
+
+pub proof fn ink_of_enclosed(text: Str, open: Int, close: Int) {
+  require 0 <= open < close < text.size, text[open] == '[', text[close] == ']'
+  claim ink(text)
+    == ink(text.bytes[..open])
+      + [Int('[')]
+      + ink(text.bytes[open + 1..close])
+      + [Int(']')]
+      + ink(text.bytes[close + 1..])
+
+  ink_of_next(text, open, open + 1)
+  ink_of_next(text, close, close + 1)
+  ink_of_three(text, open + 1, close)
+  ink_of_three(text, close, close + 1)
+}
+
+// What comes after closed brackets leaves one open just if the whole does.
+pub proof fn ends_closed(first: [Int], second: [Int]) {
+  claim leaves_open(first + second) or not leaves_open(second)
+  claim leaves_open(first) or leaves_open(second) or not leaves_open(first + second)
+
+  opens_more_after(first, second, '(', ')')
+  opens_more_after(first, second, '[', ']')
+  opens_more_after(first, second, '{', '}')
+}
+
+proof fn opens_more_after(first: [Int], second: [Int], opener: Int, closer: Int) {
+  claim if opens_more(second, opener, closer) { opens_more(first + second, opener, closer) }
+  claim if opens_more(first + second, opener, closer) {
+    opens_more(first, opener, closer) or opens_more(second, opener, closer)
+  }
+
+  prove every start in 0..second.size { (first + second)[first.size + start..] == second[start..] }
+  prove every start in 0..first.size { (first + second)[start..] == first[start..] + second }
+  prove every start in first.size..first.size + second.size {
+    (first + second)[start..] == second[start - first.size..]
+  }
+
+  prove second[0..] == second
+}
+
 // Taking one more character from the front of what's left.
 pub proof fn ink_of_next(text: Str, at: Int, next: Int) {
   require 0 <= at < text.size, text.is_boundary(at), next == at + utf8_width(text[at])

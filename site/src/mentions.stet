@@ -90,6 +90,8 @@ pub fn first_of_each(texts: [Str]) -> List<(Part, Text)> {
 // Whether this has the words of a part's heading, and no others. Only such a text is ever dropped
 // as one, whatever `find` says.
 pub fn says_only(text: Str, part: Part) -> Bool {
+  claim if result { text != "" }
+
   written = text.lower_ascii().words().list().join("")
   var rest = copy written
   for wording in Wording.all {

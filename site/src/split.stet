@@ -3,7 +3,8 @@ import unicode
 import ./brackets { ascends, is_left_open, is_outside }
 import ./headings { Headings, Opening, cut_actives, cut_colors, ends_with_colors_heading }
 import ./ink {
-  ink, ink_around, ink_of_all, ink_of_both, is_ink, leaves_open, makes_up, starts_outside_brackets,
+  ends_closed, ink, ink_around, ink_of_all, ink_of_both, is_ink, leaves_open, makes_up,
+  starts_outside_brackets,
 }
 import ./locants
 import ./mentions
@@ -160,6 +161,7 @@ fn is_mid_list(before: Str, after: Str) -> Bool {
 // Returns a heading such as "Ingredients", with any product name before it, and then the rest.
 fn cut_heading(text: Str) -> (Str, Str) {
   claim ink(result.0) + ink(result.1) == ink(text) and not leaves_open(ink(result.0))
+  claim text.ends_with(result.1)
 
   (before, after) = text.cut(':')
   is_heading = mentions_heading(before.trim().lines().last() else "")
@@ -228,7 +230,7 @@ fn footnote_start(text: Str) -> Size? {
 
 // Returns the list, and then a closing note such as "*From organic farming".
 fn cut_footnote(text: Str) -> (Str, Str) {
-  claim ink(result.0) + ink(result.1) == ink(text)
+  claim ink(result.0) + ink(result.1) == ink(text) and text.ends_with(result.1)
   claim result.1.is_empty() or not leaves_open(ink(result.0))
 
   at = footnote_start(text) else return (text, "")
@@ -246,9 +248,17 @@ fn read_part(text: Str) -> (List<Text>, Bool) {
 
 // Returns all but the footnote, cut where its main list starts, and then the footnote.
 fn cut_ends(whole: Str) -> (Opening, Str) {
+  claim result.0.is_sound() and result.0.all_ink() + ink(result.1) == ink(whole)
+  claim result.1.is_empty() or not leaves_open(result.0.all_ink())
+
   (heading, rest) = cut_heading(whole)
   (list, footnote) = cut_footnote(rest)
   text = whole[..whole.size - footnote.size]
+  proof ink_of_both(text, footnote)
+  prove text.bytes + footnote.bytes == whole.bytes
+  prove ink(text) + ink(footnote) == ink(heading) + ink(list) + ink(footnote)
+  prove ink(text) == ink(heading) + ink(list)
+  proof ends_closed(ink(heading), ink(list))
   if cut_actives(text) is some(opening) { return (opening, footnote) }
 
   // The first colon may be the colors', as in "Ingredients Talc. May contain: Mica".

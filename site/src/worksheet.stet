@@ -3,8 +3,8 @@
 import json { Json }
 import unicode
 import ./advertised
-import ./amount { Span }
-import ./ingredient { Ingredient, ids_go_by_name }
+import ./amount { Span, smallest }
+import ./ingredient { Ingredient, ids_go_by_name, know_first_parts }
 import ./label { Label }
 import ./parts { Part }
 import ./samples { Sample }
@@ -27,8 +27,22 @@ pub Worksheet is Json
 // What a row's claim is kept under. That's its id, which follows it from one part to another,
 // unless its name has a home in another part.
 pub fn Worksheet.key_for(self, row: Ingredient) -> Text {
-  home = @homes.get(row.name_key) else row.first_part
-  if row.part == home { row.id } else { "{row.id} {row.part.name}" }
+  if row.part == @home_of(row) { row.id } else { "{row.id} {row.part.name}" }
+}
+
+fn Worksheet.home_of(self, row: Ingredient) -> Part { @homes.get(row.name_key) else row.first_part }
+
+// Two rows share a key only if they're the same ingredient, and are in one part or both at home.
+pub proof fn keys_go_by_name(sheet: Worksheet, one: Ingredient, other: Ingredient) {
+  claim (sheet.key_for(one) == sheet.key_for(other))
+    == (one.is_same_as(other)
+      and if one.part == sheet.home_of(one) {
+        other.part == sheet.home_of(other)
+      } else {
+        other.part != sheet.home_of(other) and other.part == one.part
+      })
+
+  ids_go_by_name(one, other)
 }
 
 // What's in an ingredient's field. Anything typed there, even a blank, overrules the label.
@@ -57,6 +71,7 @@ pub fn Worksheet.set_claim(edit self, target: Ingredient, typed: Str) {
 
 // A claim that's blank, or can't be read, rules nothing out.
 pub fn Worksheet.claim_for(self, ingredient: Ingredient) -> Span {
+  claim ingredient.part == :colors or result.low >= smallest
   claim if advertised.read(@claim_text(ingredient), part: ingredient.part) returns span {
     result == span
   }
@@ -221,7 +236,31 @@ fn id_after(id: Text, moves: [(Text, Text)]) -> Text {
 // Gives a home to each name that's in two parts, on either side of an edit. That's where it was
 // first listed before the edit, so a row that's added ahead of it doesn't take its claim.
 fn Worksheet.settle_homes(edit self, before: [Ingredient], after: [Ingredient]) {
-  for row in before + after {
+  proved require know_first_parts(before)
+  claim identical(self, Worksheet { ..old self, homes: @homes })
+  claim every row in before + after { row.part == row.first_part or @homes.has(row.name_key) }
+  claim every was in before { @home_of(was) == (old self).home_of(was) }
+  claim every name, _ in @homes {
+    (old @homes).has(name)
+      or any row in before + after { row.name_key == name and row.part != row.first_part }
+  }
+
+  claim every name, _ in old @homes { @homes.has(name) }
+
+  rows = before + after
+  for done, row in rows {
+    invariant every other in rows[..done] {
+      other.part == other.first_part or @homes.has(other.name_key)
+    }
+
+    invariant every was in before { @home_of(was) == (old self).home_of(was) }
+    invariant every name, _ in @homes {
+      (old @homes).has(name)
+        or any other in rows { other.name_key == name and other.part != other.first_part }
+    }
+
+    invariant every name, _ in old @homes { @homes.has(name) }
+
     if row.part == row.first_part or @homes.has(row.name_key) { continue }
     was = before.first_where(other => other.name_key == row.name_key) else row
     @homes[row.name_key] = was.first_part
@@ -230,40 +269,38 @@ fn Worksheet.settle_homes(edit self, before: [Ingredient], after: [Ingredient]) 
 
 // Keeps what's been entered with its own row, where a name is listed more than once.
 pub fn Worksheet.follow_edit(edit self, before: Label, after: Label) {
+  spec is_simple = has_no_repeats(before) and has_no_repeats(after)
   claim @text == old @text
-  claim if has_no_repeats(before) and has_no_repeats(after) {
-    identical(self, Worksheet { ..old self, homes: @homes })
-  }
+  claim if is_simple { identical(self, Worksheet { ..old self, homes: @homes }) }
 
-  // Only a name that's in two parts gets a home.
-  claim if every row in before.ingredients + after.ingredients {
-    not is_in_two_parts(row.name_key, before.ingredients)
-      and not is_in_two_parts(row.name_key, after.ingredients)
-  } {
-    identical(@homes, old @homes)
-  }
-
-  // A row that stays in its part keeps its key, and so its claim. If its name is in another part
-  // too, on either side of the edit, no row there gets that key.
+  // A row gets the claim of the one that had its name in its own part. It gets that of one in
+  // another part just if that name has never been in two parts at once.
   claim every was in before.ingredients {
     every now in after.ingredients {
-      if now.is_same_as(was) and now.part == was.part { @key_for(now) == (old self).key_for(was) }
-    }
-  }
-
-  claim every was in before.ingredients {
-    every now in after.ingredients {
-      if now.part != was.part
-          and (is_in_two_parts(was.name_key, before.ingredients)
-            or is_in_two_parts(was.name_key, after.ingredients)) {
-        @key_for(now) != (old self).key_for(was)
+      if is_simple {
+        (@key_for(now) == (old self).key_for(was))
+          == (now.is_same_as(was) and (now.part == was.part or not @homes.has(was.name_key)))
       }
     }
+  } by {
+    keys_go_by_name(self, now, was)
+  }
+
+  claim every row in before.ingredients + after.ingredients {
+    @homes.has(row.name_key)
+      == ((old @homes).has(row.name_key)
+        or is_in_two_parts(row.name_key, before.ingredients)
+        or is_in_two_parts(row.name_key, after.ingredients))
   }
 
   @settle_homes(before.ingredients, after.ingredients)
   rows = renumbered_rows(before.ingredients, after.ingredients)
-  if rows.is_empty() { return }
+  if not rows.is_empty() { @renumber(rows) }
+}
+
+fn Worksheet.renumber(edit self, rows: [(Ingredient, Ingredient)]) {
+  claim @text == old @text and identical(@homes, old @homes)
+
   moves = rows.map(((was, now)) => (@key_for(was), @key_for(now)))
   @typed_claims =
     Map.of(@typed_claims.map((id, typed) => (id_after(id, moves), typed)), pair => pair)
