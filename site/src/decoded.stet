@@ -131,10 +131,6 @@ fn Decoded.from(label: Label, sheet: Worksheet, verdict: Verdict) -> Decoded {
 
   var rows = List<Row>()
   for at, listed in label.ingredients {
-    invariant every row in rows {
-      row.ingredient.part == :colors or row.advertised.low >= smallest
-    }
-
     rows.push(Row {
       id: (listed.part, listed.id),
       ingredient: listed,

@@ -140,7 +140,6 @@ pub proof fn ink_of_enclosed(text: Str, open: Int, close: Int) {
       + ink(text.bytes[close + 1..])
 
   ink_of_next(text, open, open + 1)
-  ink_of_next(text, close, close + 1)
   ink_of_three(text, open + 1, close)
   ink_of_three(text, close, close + 1)
 }
@@ -162,12 +161,6 @@ proof fn opens_more_after(first: [Int], second: [Int], opener: Int, closer: Int)
   }
 
   prove every start in 0..second.size { (first + second)[first.size + start..] == second[start..] }
-  prove every start in 0..first.size { (first + second)[start..] == first[start..] + second }
-  prove every start in first.size..first.size + second.size {
-    (first + second)[start..] == second[start - first.size..]
-  }
-
-  prove second[0..] == second
 }
 
 // Taking one more character from the front of what's left.

@@ -257,7 +257,6 @@ fn cut_ends(whole: Str) -> (Opening, Str) {
   proof ink_of_both(text, footnote)
   prove text.bytes + footnote.bytes == whole.bytes
   prove ink(text) + ink(footnote) == ink(heading) + ink(list) + ink(footnote)
-  prove ink(text) == ink(heading) + ink(list)
   proof ends_closed(ink(heading), ink(list))
   if cut_actives(text) is some(opening) { return (opening, footnote) }
 

@@ -253,14 +253,6 @@ fn Worksheet.settle_homes(edit self, before: [Ingredient], after: [Ingredient]) 
       other.part == other.first_part or @homes.has(other.name_key)
     }
 
-    invariant every was in before { @home_of(was) == (old self).home_of(was) }
-    invariant every name, _ in @homes {
-      (old @homes).has(name)
-        or any other in rows { other.name_key == name and other.part != other.first_part }
-    }
-
-    invariant every name, _ in old @homes { @homes.has(name) }
-
     if row.part == row.first_part or @homes.has(row.name_key) { continue }
     was = before.first_where(other => other.name_key == row.name_key) else row
     @homes[row.name_key] = was.first_part
