@@ -29,6 +29,13 @@ spec fn heads_colors(outer: Str, inner: Str) -> Bool {
 const openers = ascii_set(" \n([\{")
 const closers = ascii_set(" \n:)]}")
 
+// Whether this is only what a label puts between its names. A bullet's plain form is a semicolon.
+fn is_gap(text: Str) -> Bool {
+  claim if result { ink(text) == [] }
+
+  tidy(text) is "" | ";"
+}
+
 // The last of these places that's no later than `at`.
 fn place_up_to(places: [Size], at: Size) -> Size? {
   claim if result is some(place) { places.has(place) }
@@ -110,7 +117,7 @@ pub fn cut_actives(text: Str) -> Opening? {
   first = try cut_at(text, :actives)
   second = try cut_at(first.after, :main)
   Opening {
-    before: first.before,
+    before: if is_gap(first.before) { "" } else { first.before },
     actives_heading: first.heading,
     actives: second.before,
     main_heading: second.heading,
@@ -127,7 +134,7 @@ fn cut_last_brackets(text: Str) -> (Str, Str)? {
   }
 
   close = try text.bytes.find_last(']')
-  if tidy(text[close + 1..]) is not "" | ";" { return none }
+  if not is_gap(text[close + 1..]) { return none }
   open = try place_up_to(brackets.outside(text), close)
   if text[open] != '[' or is_left_open(text[open + 1..close]) { return none }
   proof ink_of_enclosed(text, open, close)
@@ -160,7 +167,7 @@ pub fn cut_colors(text: Str) -> Closing {
   if cut_at(text, :colors) is some(outer) {
     bare = Closing { main: outer.before, heading: outer.heading, colors: outer.after }
     (gap, inside) = cut_last_brackets(outer.after) else return bare
-    if not tidy(gap).is_empty() { return bare }
+    if not is_gap(gap) { return bare }
     (inner_heading, colors) = cut_leading_heading(inside) else ("", inside)
     return Closing { ..bare, inner_heading, colors }
   }
@@ -179,7 +186,7 @@ fn cut_leading_heading(text: Str) -> (Str, Str)? {
 
   cut = try cut_at(text, :colors)
   proof ends_closed(ink(cut.before) + ink(cut.heading), ink(cut.after))
-  if tidy(cut.before).is_empty() { (cut.heading, cut.after) } else { none }
+  if is_gap(cut.before) { (cut.heading, cut.after) } else { none }
 }
 
 pub fn ends_with_colors_heading(text: Str) -> Bool {

@@ -512,3 +512,10 @@ test "no jumble of headings and brackets loses a name" (scraps: List<Scrap>) {
   shown = label.ingredients.map(row => row.name) + label.left_out()
   expect shown.join("").count("Q") == text.count("Q")
 }
+
+test "a bullet or a bare heading before the actives isn't quoted" {
+  for start in ["• ", "- ", "Ingredients:\n"] {
+    label = label_of("{start}Active ingredient: Zinc Oxide • Other ingredients: Aqua")
+    expect label.left_out().is_empty() and label.main == MainList { start: 1, end: 2 }
+  }
+}
