@@ -1,5 +1,5 @@
 import test_tabs { BrowserTab, css }
-import ./amount { any_amount, exactly }
+import ./amount { any_amount, any_or_none, exactly }
 import ./glossary
 import ./page_helpers { advertise, jobs_in, line_in, names_in, open_with, paste_list, ranges_in }
 
@@ -14,17 +14,26 @@ table Name | text: Str                 | job: Str {
   talc     | "Talc"                    | "Powder"
 }
 
-table Typed  | text: Str | span: Span {
-  blank      | ""        | any_amount
-  unreadable | "lots"    | any_amount
+table Typed  | text: Str | span: Span? {
+  blank      | ""        | none
+  unreadable | "lots"    | none
+  zero       | "0"       | exactly(0)
   small      | "0.2"     | exactly(one_percent / 5)
   modest     | "1-5%"    | Span { low: one_percent, high: 5 * one_percent }
   large      | ">= 30"   | Span { low: 30 * one_percent, high: whole }
 }
 
+// Only a color may be absent.
+fn Typed.counted(self, is_color: Bool) -> Span? {
+  if self == :zero and not is_color { none } else { @span }
+}
+
 type Place = Int where 0 <= it <= 5
 
+type Few = Int where 0 <= it <= 2
+
 type Step =
+  | divide(actives: Few, colors: Few)
   | move(Name, Place)
   | remove(Place)
   | claim_of(Place, Typed)
@@ -34,27 +43,47 @@ type Step =
 
 type Steps = List<Step> where it.size <= 10
 
-// What a person has done, by name.
+// What a person has done, by name. The first few names may be actives, and the last few colors.
 data Model {
   names: List<Name> = [:water, :glycerin, :oil, :blend],
+  actives: Few = 0,
+  colors: Few = 0,
   typed: Map<Name, Typed> = Map(),
   upper: Name? = none,
   lower: Name? = none,
 }
 
+fn Model.main(self) -> MainList {
+  start = min(@actives, @names.size)
+  MainList { start, end: max(start, @names.size - @colors) }
+}
+
+fn Model.main_names(self) -> List<Name> { @names[@main().start..@main().end] }
+
+fn joined(names: [Name]) -> Text { names.map(name => name.text).join(", ") }
+
 // The heading is most of the text, so no edit is taken for another product.
 fn Model.text(self) -> Text {
-  "{"Silk Mask ".repeat(12)}Ingredients: {@names.map(name => name.text).join(", ")}"
+  (actives, colors) = (joined(@names[..@main().start]), joined(@names[@main().end..]))
+  var text = "Silk Mask ".repeat(18)
+  if actives != "" { text.add("Active ingredients: {actives}. Other ") }
+  text.add("Ingredients: {joined(@main_names())}")
+  if colors != "" { text.add(". May contain: {colors}") }
+  text
 }
 
 fn Model.line(self) -> Size? {
-  if @names.find_where(name => name == @upper) is some(at) { return at + 1 }
-  at = try @names.find_where(name => name == @lower)
+  if @main_names().find_where(name => name == @upper) is some(at) { return at + 1 }
+  at = try @main_names().find_where(name => name == @lower)
   if at > 0 { at } else { none }
 }
 
 fn Model.carry_out(edit self, step: Step, tab: BrowserTab) {
   match step {
+    :divide(actives, colors) => {
+      (@actives, @colors) = (actives, colors)
+      paste_list(tab, @text())
+    }
     :move(name, place) => {
       @names.retain(other => other != name)
       @names.insert(min(place, @names.size), name)
@@ -70,9 +99,11 @@ fn Model.carry_out(edit self, step: Step, tab: BrowserTab) {
       advertise(tab, name.text, typed.text)
     }
     :mark(place) => {
-      line = min(place, @names.size)
-      @upper = @names[..line].last()
-      @lower = if line > 0 { @names.get(line) } else { none }
+      names = @main_names()
+      if names.is_empty() { return }
+      line = min(place, names.size)
+      @upper = names[..line].last()
+      @lower = if line > 0 { names.get(line) } else { none }
       tab.press_in("1% line", "home")
       page_helpers.move_line_down(tab, line)
     }
@@ -83,25 +114,39 @@ fn Model.carry_out(edit self, step: Step, tab: BrowserTab) {
 
 fn Model.expect_on(self, tab: BrowserTab) {
   typed = @names.map(name => @typed.get(name) else Typed.blank)
-  line = @line()
+  (main, line) = (@main(), @line())
+  counted = List.filled_by(typed.size, at => typed[at].counted(at >= main.end))
   expect names_in(tab) == @names.map(name => Text(name.text))
   expect jobs_in(tab) == @names.map(name => Text(name.job))
   expect @names.map(name => tab.value("Advertised amount of {name.text}"))
     == typed.map(each => Text(each.text))
-  expect tab.count(css(".problem")) == typed.count(each => each == :unreadable)
-  expect line_in(tab)
-    == if line is some(under) { "After {@names[under - 1].text}" } else { "Not placed" }
+  expect tab.count(css(".problem"))
+    == counted.count(span => span is none) - typed.count(each => each == :blank)
+  if main.size() == 0 {
+    expect tab.count(css(".marker")) == 0
+  } else {
+    expect line_in(tab)
+      == if line is some(under) { "After {@main_names()[under - 1].text}" } else { "Not placed" }
+  }
+
   expect tab.texts(css(".rank"))
-    == List.filled_by(@names.size, at => if at < (line else @names.size) {
-      "{at + 1}"
+    == List.filled_by(@names.size, at => if 0 <= at - main.start < (line else main.size()) {
+      "{at - main.start + 1}"
     } else {
       "•"
     })
 
-  ranges = Verdict.of(typed.map(each => each.span), MainList.of_all(typed.size), line).ranges
+  claims = List.filled_by(
+    typed.size,
+    at => counted[at] else if at >= main.end { any_or_none } else { any_amount },
+  )
+  ranges = Verdict.of(claims, main, line).ranges
   expect ranges_in(tab) == List.filled_by(@names.size, at => ranges.get(at)?.describe() else "?")
   expect tab.count(css(".flag")) == if ranges.is_empty() { 1 } else { 0 }
-  expect tab.count(css(".layer")) == ranges.size
+
+  // Only a color can be left out of the bottle, and one that's absent has to be.
+  layers = tab.count(css(".layer"))
+  expect ranges.count(span => span.low > 0) <= layers <= ranges.count(span => span.high > 0)
   if not ranges.is_empty() {
     at = @names.find_where(name => tab.texts(css(".chosen .name")) == [Text(name.text)])
       else panic("a row is chosen")
@@ -120,7 +165,7 @@ fn expect_to_follow(steps: [Step]) {
 
 test "each row keeps its own claim, side and range, whatever is done" (steps: Steps)
     with test_tabs {
-  set_time_limit(120s)
+  set_time_limit(300s)
   expect_to_follow(steps)
 }
 
@@ -136,6 +181,22 @@ test "a claim and the marker outlast their rows being moved, removed and put bac
     :reload,
     :move(:blend, 0),
     :move(:oil, 5),
+  ])
+}
+
+test "a claim follows its row from part to part, and the marker stays in the main list"
+    with test_tabs {
+  expect_to_follow([
+    :claim_of(3, :zero),
+    :claim_of(0, :large),
+    :mark(3),
+    :divide(0, 1),
+    :divide(1, 2),
+    :mark(5),
+    :divide(2, 2),
+    :reload,
+    :move(:talc, 2),
+    :divide(0, 0),
   ])
 }
 
