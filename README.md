@@ -4,8 +4,8 @@ A page that takes a cosmetic's ingredient list apart. It gives each ingredient's
 and the most of it that the label's order allows. It was made for beauty trainees who want to know
 how much argan oil a conditioner could really contain.
 
-1. Paste a list, or pick a sample. Click a name to see its answer, and a bottle with one formula
-   that fits.
+1. Paste a list, or pick a sample. A sunscreen's actives and make-up's "may contain" colors are
+   shown apart. Click a name to see its answer, and a bottle with one formula that fits.
 2. Drag the **1% line** to where you think it falls. The arrow keys move it too, and Escape calls a
    drag off. Until it's placed, the ranges allow for it to be anywhere.
 3. Type any advertised amounts, such as `5`, `>2`, `<0.5`, `2-5` or `300 ppm`. Those that are
@@ -31,13 +31,14 @@ none, and whatever else is listed has at least one, which the page calls a trace
 
 | Rule | Proved | Only tested |
 |-|-|-|
-| Every pasted ingredient reaches the page, once and in order | The heading, the rows' names and amounts, and the footnote together have every letter, digit and bracket that was pasted, once and in order. Only spaces, separating punctuation and the parentheses around an amount can go ([ink.stet](site/src/ink.stet)). A footnote, and any heading that isn't judged to say just "Ingredients", is handed to the page as left out. A list is refused only if it has over 150 parts. | Guessing the separator, the heading and the footnote, and so that two ingredients don't share a row. Judging a heading, and showing the warnings. That a decimal point or a hyphen inside a name or an amount is kept. |
-| Commas inside parentheses never split an ingredient | No row starts inside `()`, `[]` or `{}`, however they nest or mismatch, and nor does the footnote. | The warning about a bracket that's never closed |
+| Every pasted ingredient reaches the page once, in order and in its own part | The headings, the rows' names and amounts, and the footnote together have every letter, digit and bracket that was pasted, once and in order. Only spaces, separating punctuation and the parentheses around an amount can go ([ink.stet](site/src/ink.stet)). A row is an active only between the actives' heading and the main list's, and a color only after the colors'. That such a heading has only its own words is checked on every call. A footnote, and any other heading that isn't judged to say just "Ingredients", is handed to the page as left out. A list is refused only if it splits into over 150 pieces. | Guessing the separator, the heading and the footnote, and so that two ingredients don't share a row. Finding the parts' headings, and so that no active or color is left in the main list. Judging a heading, the warnings, and drawing each row under its title. That a decimal point or a hyphen inside a name or an amount is kept. |
+| Commas inside parentheses never split an ingredient | No row starts inside `()`, `[]` or `{}`, however they nest or mismatch, and nor does a part or the footnote. The one exception is square brackets that hold all the colors and end the list. | The warning about a bracket that's never closed |
 | Nor do commas inside chemical names | Only that the places picked for cuts are the separators outside brackets that the check for a name doesn't object to | That check itself, on every pair of 31 awkward names with eight separators, on names and amounts that are built from their parts, and on generated lists in seven layouts |
 | Unknown names get no invented purpose | A row only gets an entry of the glossary that lists its name, letter for letter and digit for digit: as it stands, or without its brackets, or for every part between slashes. Brackets at an end of the name, or of such a part, are only dropped if each word in them that has a letter is one of that entry's own or one of the nine below ([spelling.stet](site/src/spelling.stet)). A name that's listed as it stands is found. Saving an entry never gives it a name that another has, and loses no entry but the one that was opened, as it was then. | What Stet's Unicode library counts as a letter or as the same case. That the form gives back the synonyms that it was opened with. That names with slashes or harmless brackets are found, that the page says "Unknown" for the rest, and which entry it offers for them. |
 | The ranges are right | No formula that fits is outside a range, and some formula that fits reaches each end. Working them out always ends, with no panic. Rounding for display only widens a range, by under 0.1 of a point at each end. The example formula fits. | Writing the figures, the grams and the reason for a limit. That there's an example for each amount between the ends. Drawing the bars and the bottle. |
+| An active or a color is never limited by its place | If two of them trade places, each with its claim, every ingredient keeps its range, and a flag neither comes nor goes. Any reordering is a series of those. The rows whose place a flag or a limit blames are all in the main list. Only a color can be absent. | That a color with no claim, an upper limit or `0` may be absent, and is then left out of the bottle. That reordering the text just reorders the rows. The wording of reasons and flags, and that these rows have no rank. |
 | Each row has its own claim and range | There's a row for each ingredient. The claim that's counted for it is the reading of what's in its own field, and its range is the one for its place, given all the rows' claims and the marker. A claim that can't be read isn't counted, and gets a message. | Reading a typed or printed amount, with its "not" or its w/w, and that the two mean the same. Which rows ask for a check. That the handlers and views pass these on, which is compared with a model over generated edits. The pale bars. |
-| Claims and the marker survive an edit | So long as no name is listed twice: A typed claim goes to the ingredient with that name and to no other, in any edit of the list. The marker is where it's dropped. After any edit it's just under the same ingredient, or if that has gone, just over the one that was below it. If that has gone too, or is now first, it isn't placed. | Lists that repeat a name. Dragging the marker, telling an edit from another product, and Undo. |
+| Claims and the marker survive an edit | So long as no name is listed twice in one part: A typed claim goes to the ingredient with that name in its part, in any edit of the list, and never to another name. It follows the name to another part just if the name hasn't been in two parts at once. The marker is where it's dropped, within the main list. After any edit it's just under the same ingredient, or if that has gone from the main list, just over the one that was below it. If that has gone too, or is now first, it isn't placed. | Parts that repeat a name. That a claim comes back with a row that was deleted from one of two parts. Dragging the marker, Suggest, telling an edit from another product, and Undo. |
 | Ingredients below the line are never assumed to be in order | Any two there can swap amounts, if their own claims allow it, and the formula still fits. Two rows there with the same claim have the same range. | That they're drawn with no rank |
 | Claims that can't fit 100% are flagged | There's a flag, and no ranges, exactly when no formula fits. So there's one whenever the claims add up to over 100%. It always has a reason, which is true of the label. | Wording and showing the flag, which rows it marks, and "Move the line to fit" |
 
@@ -46,8 +47,9 @@ their handlers. That the bottle's formula is for the claims and the line on show
 each event in the tests.
 
 Only the arithmetic of the ranges and the flag is proved never to panic, given at most 150 claims
-and a marker among them, which is checked on every call. The other proofs are about calls that
-return, and take it that those which their claims make, as to the Unicode library, return too.
+and a marker within their main list, which is checked on every call. The other proofs are about
+calls that return, and take it that those which their claims make, as to the Unicode library, return
+too.
 
 ## Labels in parts
 
@@ -68,9 +70,28 @@ separator. Headings are in any case, with or without a colon.
   an ingredient that leaves the main list has gone. With no main list there's no line.
 - **A color may be absent.** An upper limit on it still allows 0%, and `0` says that this shade has
   none. Other rows refuse `0`. The bottle leaves out what's absent.
-- **A name in two parts** has a row and a claim in each, and isn't a repeat.
+- **A name in two parts** has a row and a claim in each, and isn't a repeat. From then on its claims
+  stay with their parts, even if a row is deleted. Any other name takes its claim along when an edit
+  moves it to another part.
 - **An alphabetical main list** of six or more names gets a warning if the label has actives. Its
-  ranges are still shown.
+  ranges are still shown. The order may go by letters or by words, with or without numbers, and Thai
+  names go as in a dictionary. One name out of place is enough to lose the warning.
+
+These are the limits of those rules.
+
+- Only the colors' headings can come in a run. In `Active ingredients / สารสำคัญ:` the second is a
+  repeat, which stays in the first name and gets a warning. Words that the page doesn't know, as in
+  `May contain/Puede contener:`, stay in the first name too, which is then unknown.
+- A heading counts wherever it is, even in a sentence or alone in brackets, so Aqua is a color in
+  `Tocopherol (±), Aqua`. One that runs on, as "May contains" does, only gets a warning.
+- Headings that start nothing get one warning for each part, which quotes the first of them.
+- A line break after a sign counts as a space, so `+/-` above a list with hyphens for bullets is no
+  heading.
+- Many Thai labels put ส่วนประกอบสำคัญ over their whole list. That's read as the main list, with a
+  warning that the heading is unpaired.
+- Nothing but the total limits a color with no claim, so it can be up to 100%, and the main list's
+  first ingredient can be a trace. The line can't be put above that first ingredient, but the ranges
+  allow for it to be there until it's placed.
 
 ## Choices that the brief left open
 
@@ -81,8 +102,8 @@ separator. Headings are in any case, with or without a colon.
   Vegetable`, add that spelling to the glossary.
 - **The separator** is the comma or semicolon, unless semicolons, line breaks or full stops are over
   twice as common as commas. The page warns of a list that mixes them, of an unknown name with a
-  sentence break, of a row with no letters, and of a list that's one unknown row. Spaces don't
-  separate, and a numbered list has to have its numbers taken off.
+  sentence break, of a row with no letters, and of a list or a main list that's one unknown row.
+  Spaces don't separate, and a numbered list has to have its numbers taken off.
 - **A star that starts a sentence or a line** begins a footnote if an earlier name ends in a star.
   In a list with commas, one that starts a sentence also does if there's any earlier star, or no
   comma after it. So does any star that's followed only by words such as "certified organic".
@@ -121,9 +142,9 @@ separator. Headings are in any case, with or without a colon.
 - **Pasting another product** clears the marker and the claims, with Undo. That's any single edit
   whose changes span more than half of the text. Clear, the samples and Undo itself also offer Undo,
   for ten seconds, unless all that they replace is an untouched sample.
-- **A name that's listed twice** keeps a claim for each row, through edits before, between or after
-  them. Two that are side by side and written alike, or that one edit spans, go by their turn. The
-  page warns of repeated names.
+- **A name that's listed twice** in one part keeps a claim for each row, through edits before,
+  between or after them. Two that are side by side and written alike, or that one edit spans, go by
+  their turn. The page warns of repeated names.
 - **An entry that another tab has changed** can't be saved from a form that was opened before that.
 - A list can have up to 150 ingredients, in all its parts together.
 
@@ -135,11 +156,11 @@ the sample labels are made up. The starting glossary is
 
 Everything is in site/src, apart from a few saved searches for proofs in proofs/.
 
-- **What the proofs go by:** formula, ink and spelling.
+- **What the proofs go by:** formula, parts, ink and spelling.
 - **The arithmetic:** amount, room (one place for the line), possible (every place), conflict,
   verdict and limit.
-- **Reading a label:** plain, brackets, split, locants, advertised, names, end_brackets, glossary,
-  ingredient and label.
+- **Reading a label:** plain, brackets, mentions, headings, split, locants, advertised, names,
+  end_brackets, glossary, ingredient, alphabet and label.
 - **The rows:** worksheet (what's been entered) and decoded.
 - **The state:** desk, chosen and saved_glossary.
 - **The views** start at app.stet, and have their styles beside them.
