@@ -5,7 +5,8 @@ and the most of it that the label's order allows. It was made for beauty trainee
 how much argan oil a conditioner could really contain.
 
 1. Paste a list, or pick a sample. A sunscreen's actives and make-up's "may contain" colors are
-   shown apart. Click a name to see its answer, and a bottle with one formula that fits.
+   shown apart. Click a name to see its answer, a bottle with one formula that fits, and what
+   there's at least as much of.
 2. Drag the **1% line** to where you think it falls. The arrow keys move it too, and Escape calls a
    drag off. Until it's placed, the ranges allow for it to be anywhere.
 3. Type any advertised amounts, such as `5`, `>2`, `<0.5`, `2-5` or `300 ppm`. Those that are
@@ -51,18 +52,37 @@ and a marker within their main list, which is checked on every call. The other p
 calls that return, and take it that those which their claims make, as to the Unicode library, return
 too.
 
+## What outweighs the picked ingredient
+
+Its answer has a list titled "There's at least as much of". That names each other row that weighs at
+least as much in every formula that fits, whether its place or its amount shows it. A tie counts.
+
+- **A place only counts above the line.** Until the line is placed it may be anywhere, so an earlier
+  row is left out if both could be below it. With no line and no claims, that often leaves just the
+  first ingredient.
+- **Each row counts on its own,** known or unknown, and is written as on its row, in the label's
+  order. So a name can come twice, or be the picked one's own. Every other row is named for a color
+  that's claimed to be `0`.
+- **Neither the list nor its title is shown** if there's nothing to name, or while there's a flag.
+- **A long list scrolls** in its own box, which comes after the answer and the bottle.
+- It's always for the ingredient, the text, the claims and the marker on show, even during a drag,
+  and it changes no range, flag or job.
+
 ## Labels in parts
 
 The parts come in this order, and any may be empty. Each is split as a whole list is, with its own
-separator. Headings are in any case, with or without a colon.
+separator. Headings are in any case, with or without a colon. Several for one part may come in a
+run, with only spaces and punctuation between them, as in `Active ingredients / สารสำคัญ:`.
 
 - **Actives** follow "Active ingredient(s)", ส่วนประกอบสำคัญ or สารสำคัญ, but only if "Inactive
   ingredient(s)", "Other ingredient(s)" or ส่วนประกอบอื่น(ๆ) then starts the main list. Text before
   them is quoted as not counted, unless it just says "Ingredients".
-- **Colors** follow "May contain", "Peut contenir", `+/-` or `±`, or a run of these. A sign is no
-  heading if a hyphen or a digit comes next, spaces and closing brackets aside, as in `(±)-Menthol`.
+- **Colors** follow "May contain", "Peut contenir", `+/-` or `±`. A sign is no heading if a hyphen
+  or a digit comes next, spaces and closing brackets aside, as in `(±)-Menthol`.
 - **Square brackets** that enclose the colors and end the list belong to the heading, if that's just
   inside or just before them. No other brackets are ever split.
+- **ส่วนประกอบสำคัญ over a whole list** is common on Thai labels. If it's unpaired and comes before
+  the first ingredient, it's quoted as not counted, and gets no second warning.
 - **Any other heading** starts nothing, and gets a warning. It may be unpaired, repeated, out of
   order, in the footnote, or in brackets with names. The footnote is found before the parts are.
 - **The order and the line** apply to the main list alone. Only their own claims and the total limit
@@ -79,16 +99,16 @@ separator. Headings are in any case, with or without a colon.
 
 These are the limits of those rules.
 
-- Only the colors' headings can come in a run. In `Active ingredients / สารสำคัญ:` the second is a
-  repeat, which stays in the first name and gets a warning. Words that the page doesn't know, as in
-  `May contain/Puede contener:`, stay in the first name too, which is then unknown.
+- Words that the page doesn't know, as in `May contain/Puede contener:`, end a run. They stay in the
+  first name, which is then unknown.
 - A heading counts wherever it is, even in a sentence or alone in brackets, so Aqua is a color in
   `Tocopherol (±), Aqua`. One that runs on, as "May contains" does, only gets a warning.
 - Headings that start nothing get one warning for each part, which quotes the first of them.
 - A line break after a sign counts as a space, so `+/-` above a list with hyphens for bullets is no
   heading.
-- Many Thai labels put ส่วนประกอบสำคัญ over their whole list. That's read as the main list, with a
-  warning that the heading is unpaired.
+- Only ส่วนประกอบสำคัญ is spared the warning, so an unpaired `ส่วนประกอบสำคัญ / Active ingredients:`
+  gets one for its English. After a product's name it needs a colon, as "Ingredients" does, or else
+  that name is taken for the first ingredient.
 - Nothing but the total limits a color with no claim, so it can be up to 100%, and the main list's
   first ingredient can be a trace. The line can't be put above that first ingredient, but the ranges
   allow for it to be there until it's placed.
