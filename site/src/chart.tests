@@ -102,3 +102,14 @@ test "reordering the actives or the colors changes no ingredient's range" {
 
   expect shown[0] == shown[1] and shown[0].has(("Mica", "0% – 67%"))
 }
+
+test "a sunscreen's headings may be in two languages" {
+  tab = open_with(
+    "Active ingredients / สารสำคัญ: Zinc Oxide 10%, Avobenzone 3%. "
+      + "Other ingredients / ส่วนประกอบอื่นๆ: Aqua, Glycerin"
+  )
+  expect titles_in(tab) == ["Active ingredients", "Main list"] and warnings_in(tab).is_empty()
+  expect names_in(tab) == ["Zinc Oxide", "Avobenzone", "Aqua", "Glycerin"]
+  expect ranks_in(tab) == ["•", "•", "1", "2"] and not jobs_in(tab).has("Unknown")
+  expect ranges_in(tab)[2] == "43.5% – 87%"
+}

@@ -43,8 +43,8 @@ fn place_up_to(places: [Size], at: Size) -> Size? {
   places[..places.partition_point(place => place <= at)].last()
 }
 
-// Where the heading ends that starts with the first of these mentions. For the colors, it takes in
-// as many as follow on. It has to close its own brackets, which can't hold names too.
+// Where the heading ends that starts with the first of these mentions of a part. It takes in as
+// many as follow on. It has to close its own brackets, which can't hold names too.
 fn heading_end(text: Str, run: [Mention], outside: [Size]) -> Size? {
   claim if result is some(end) { outside.has(end) }
 
@@ -53,7 +53,7 @@ fn heading_end(text: Str, run: [Mention], outside: [Size]) -> Size? {
     end = text.bytes.skip(mention.end, closers)
     if place_up_to(outside, end) == end { found = end }
     next = run.get(at + 1) else break
-    if next.part != :colors or text.bytes.skip(end, mentions.marks) != next.start { break }
+    if text.bytes.skip(end, mentions.marks) != next.start { break }
   }
 
   found

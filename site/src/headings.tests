@@ -72,3 +72,26 @@ test "the actives' heading only counts if the main list's comes after it" {
     expect cut_actives(text) is none
   }
 }
+
+test "the actives' heading may come in a run, and so may the main list's" {
+  form = each("@ / #: ", "#/@ ", "@ (#): ", "[@] [#] ", "@:\n#:\n", "@ - #; @ ", "@#: ")
+  for active in ["Active ingredient", "ACTIVE INGREDIENTS", "Active ingredient(s)"] {
+    for other in ["ส่วนประกอบอื่น", "ส่วนประกอบอื่นๆ", "ส่วนประกอบอื่น (ๆ)"] {
+      actives_heading = form.replace("@", active).replace("#", "ส่วนประกอบสำคัญ")
+      main_heading = form.replace("@", "Inactive ingredients").replace("#", other)
+      expect cut_actives("{actives_heading}A. {main_heading}B")
+        == Opening { actives_heading, actives: "A. ", main_heading, rest: "B" }
+    }
+  }
+}
+
+test "a run ends at a name, at another part's heading, or at brackets that hold a name" {
+  (text, actives, rest) = each(
+    ("สารสำคัญ / S / Active ingredients A ส่วนประกอบอื่น B", "/ S / Active ingredients A ", "B"),
+    ("สารสำคัญ: Other ingredients: May contain: B", "", "May contain: B"),
+    ("สารสำคัญ A ส่วนประกอบอื่น (Other ingredients: B)", "A ", "(Other ingredients: B)"),
+  )
+
+  opening = cut_actives(text) else panic("the headings are paired")
+  expect (opening.actives, opening.rest) == (actives, rest)
+}

@@ -378,11 +378,12 @@ fn rows_by_part(text: Str) -> List<Text> {
 type Few = List<Item> where it.size <= 4
 data Written { items: Few, layout: Layout }
 
-table Pair | actives: Str          | main: Str {
-  colons   | "Active Ingredients:" | "INACTIVE INGREDIENTS :"
-  bare     | "active ingredient"   | "Other ingredient"
-  thai     | "สารสำคัญ"             | "ส่วนประกอบอื่น ๆ:"
-  wide     | "【ส่วนประกอบสำคัญ】"   | "ส่วนประกอบอื่น："
+table Pair | actives: Str                    | main: Str {
+  colons   | "Active Ingredients:"           | "INACTIVE INGREDIENTS :"
+  bare     | "active ingredient"             | "Other ingredient"
+  thai     | "สารสำคัญ"                       | "ส่วนประกอบอื่น ๆ:"
+  wide     | "【ส่วนประกอบสำคัญ】"             | "ส่วนประกอบอื่น："
+  runs     | "Active ingredients (สารสำคัญ):" | "ส่วนประกอบอื่นๆ / Other ingredients"
 }
 
 // The @ is where the colors go.

@@ -87,6 +87,8 @@ pub fn first_of_each(texts: [Str]) -> List<(Part, Text)> {
   firsts.map((part, words) => (part, words))
 }
 
+const plurals: List<Text> = ["(s)", "s", "(ๆ)", "ๆ", ""]
+
 // Whether this has the words of a part's heading, and no others. Only such a text is ever dropped
 // as one, whatever `find` says.
 pub fn says_only(text: Str, part: Part) -> Bool {
@@ -95,8 +97,11 @@ pub fn says_only(text: Str, part: Part) -> Bool {
   written = text.lower_ascii().words().list().join("")
   var rest = copy written
   for wording in Wording.all {
-    if wording.part == part { rest = rest.replace(wording.words.replace(" ", ""), "") }
+    if wording.part != part { continue }
+    for plural in plurals {
+      rest = rest.replace(wording.words.replace(" ", "") + plural, "")
+    }
   }
 
-  rest != written and rest.trim_chars(marks) is "" | "s" | "ๆ"
+  rest != written and rest.trim_chars(marks).is_empty()
 }

@@ -44,4 +44,10 @@ test "a heading's words inside longer ones don't stand alone" {
     == [false, false, true]
 }
 
+test "each heading in a run may be a plural, but there's no letter between them" {
+  expect says_only("Other ingredients / ส่วนประกอบอื่น ๆ (Inactive ingredient(s)):", :main)
+  expect not says_only("Other ingredients / S / ส่วนประกอบอื่น", :main)
+  expect not says_only("Other ingredients / สารสำคัญ", :main)
+}
+
 expect not says_only(": ", :colors)
