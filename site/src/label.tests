@@ -463,6 +463,11 @@ test "a heading that starts nothing gets a warning that quotes it" {
   expect warnings.map(warning => Text(warning.cut_text(" starts").0)) == ["“{stray}”"]
 }
 
+test "a name that runs on from a Thai heading keeps its first letter" {
+  expect rows_by_part("Active ingredients/สารสำคัญSulfur ส่วนประกอบอื่นSilica, Talc")
+    == ["Sulfur", "Silica|Talc", ""]
+}
+
 test "the colors' colon isn't taken for the list's own" {
   expect rows_by_part("Ingredients Talc. May contain: Mica") == ["", "Ingredients Talc", "Mica"]
 }

@@ -37,7 +37,7 @@ fn end_of(words: Str, text: [u8], at: Size) -> Size? {
 }
 
 fn with_plural(text: [u8], end: Size) -> Size {
-  if text.get(end) is some('s' | 'S') { return end + 1 }
+  if text.get(end) is some('s' | 'S') and has_latin_letter(text, end - 1) { return end + 1 }
   end_of("(s)", text, end) else end_of("(ๆ)", text, end) else end_of("ๆ", text, end) else end
 }
 
