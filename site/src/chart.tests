@@ -58,7 +58,17 @@ test "actives with no main list after them are the main list" {
   tab = open_with("Active ingredients: Aqua, Glycerin, Parfum")
   expect ranks_in(tab) == ["1", "2", "3"] and titles_in(tab).is_empty()
   expect ranges_in(tab)[1] == "trace – 50%"
-  expect warnings_in(tab)[0].starts_with("“Active ingredients” looks like a heading")
+  [left_out, unpaired] = warnings_in(tab) else panic("there are two notices")
+  expect left_out.starts_with("“Active ingredients” looks like a heading")
+  expect unpaired.starts_with("“Active ingredients” starts no part")
+}
+
+test "ส่วนประกอบสำคัญ over a whole list is only quoted" {
+  tab = open_with("ส่วนประกอบสำคัญ: Aqua, Glycerin, Parfum")
+  expect ranks_in(tab) == ["1", "2", "3"] and titles_in(tab).is_empty()
+  expect ranges_in(tab)[1] == "trace – 50%"
+  [left_out] = warnings_in(tab) else panic("there's one notice")
+  expect left_out.starts_with("“ส่วนประกอบสำคัญ” looks like a heading")
 }
 
 test "with no main list there's no line" {

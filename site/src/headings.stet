@@ -1,7 +1,7 @@
 // Cuts a list at the headings that start its parts.
 import ./brackets { is_left_open, is_outside }
 import ./ink { ends_closed, ink, ink_of_enclosed, ink_of_three, leaves_open }
-import ./mentions { Mention, says_only }
+import ./mentions { Mention, key_ingredients, says_only }
 import ./parts { Part }
 import ./plain { tidy }
 
@@ -87,7 +87,7 @@ fn cut_at(text: Str, part: Part) -> Cut? {
 
 // A list's text, up to the start of its main list, and then the rest.
 pub data Opening {
-  before: Str = "",
+  before: Text = "",
   actives_heading: Str = "",
   actives: Str = "",
   main_heading: Str = "",
@@ -123,6 +123,20 @@ pub fn cut_actives(text: Str) -> Opening? {
     main_heading: second.heading,
     rest: second.after,
   }
+}
+
+// For a list with no actives. If ส่วนประกอบสำคัญ starts it, that's more of the list's own heading.
+pub fn Opening.unpaired(heading: Str, list: Str) -> Opening {
+  proved require not leaves_open(ink(heading))
+  claim result.is_sound() and result.all_ink() == ink(heading) + ink(list)
+
+  if list.contains(key_ingredients)
+      and cut_leading_heading(list, :actives) is some((more, rest))
+      and more.contains(key_ingredients) {
+    return Opening { before: "{heading} {more}", rest }
+  }
+
+  Opening { before: heading, rest: list }
 }
 
 // If the text ends with square brackets, returns what's before them and what's inside them.
@@ -168,23 +182,23 @@ pub fn cut_colors(text: Str) -> Closing {
     bare = Closing { main: outer.before, heading: outer.heading, colors: outer.after }
     (gap, inside) = cut_last_brackets(outer.after) else return bare
     if not is_gap(gap) { return bare }
-    (inner_heading, colors) = cut_leading_heading(inside) else ("", inside)
+    (inner_heading, colors) = cut_leading_heading(inside, :colors) else ("", inside)
     return Closing { ..bare, inner_heading, colors }
   }
 
   (main, inside) = cut_last_brackets(text) else return Closing { main: text }
-  (inner_heading, colors) = cut_leading_heading(inside) else return Closing { main: text }
+  (inner_heading, colors) = cut_leading_heading(inside, :colors) else return Closing { main: text }
   Closing { main, inner_heading, colors }
 }
 
-fn cut_leading_heading(text: Str) -> (Str, Str)? {
+fn cut_leading_heading(text: Str, part: Part) -> (Str, Str)? {
   claim if result is some((heading, rest)) {
     ink(heading) + ink(rest) == ink(text)
-      and is_heading(heading, :colors)
+      and is_heading(heading, part)
       and (leaves_open(ink(text)) or not leaves_open(ink(rest)))
   }
 
-  cut = try cut_at(text, :colors)
+  cut = try cut_at(text, part)
   proof ends_closed(ink(cut.before) + ink(cut.heading), ink(cut.after))
   if is_gap(cut.before) { (cut.heading, cut.after) } else { none }
 }

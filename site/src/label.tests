@@ -438,7 +438,13 @@ test "each ingredient is read once and in its own part, however each part is lai
 test "a heading that starts nothing gets a warning that quotes it" {
   (text, rows, stray) = each(
     ("A, B. Other ingredients: C", ["", "A|B. Other ingredients: C", ""], "Other ingredients"),
-    ("ส่วนประกอบสำคัญ: A, B +/- C", ["", "A|B", "C"], "ส่วนประกอบสำคัญ"),
+    ("Active ingredients: A, B +/- C", ["", "A|B", "C"], "Active ingredients"),
+    ("สารสำคัญ: A, B", ["", "สารสำคัญ: A|B", ""], "สารสำคัญ"),
+    ("ส่วนประกอบสำคัญ / Active ingredients: A, B", ["", "A|B", ""], "Active ingredients"),
+    ("A, ส่วนประกอบสำคัญ: B", ["", "A|ส่วนประกอบสำคัญ: B", ""], "ส่วนประกอบสำคัญ"),
+    ("ส่วนประกอบสำคัญ: A, ส่วนประกอบสำคัญ B", ["", "A|ส่วนประกอบสำคัญ B", ""], "ส่วนประกอบสำคัญ"),
+    ("ส่วนประกอบสำคัญ: A*, B. *ส่วนประกอบสำคัญ", ["", "A|B", ""], "ส่วนประกอบสำคัญ"),
+    ("(ส่วนประกอบสำคัญ A) สารสำคัญ B ส่วนประกอบอื่น C", ["B", "C", ""], "ส่วนประกอบสำคัญ"),
     ("A. May contain: B, Peut contenir C", ["", "A", "B|Peut contenir C"], "Peut contenir"),
     (
       "สารสำคัญ A, Active ingredient B ส่วนประกอบอื่น C",
@@ -461,6 +467,32 @@ test "a heading that starts nothing gets a warning that quotes it" {
   expect rows_by_part(text) == rows.map(names => Text(names))
   warnings = cautions_for(text).filter(caution => caution.contains("starts no part"))
   expect warnings.map(warning => Text(warning.cut_text(" starts").0)) == ["“{stray}”"]
+}
+
+test "ส่วนประกอบสำคัญ over a whole list is quoted as not counted, and gets no other warning" {
+  (start, quoted) = each(
+    ("@: ", "@"),
+    ("@ ", "@"),
+    ("@\n", "@"),
+    ("@", "@"),
+    ("【@】", "[@]"),
+    ("• @: ", "@:"),
+    ("Silk Mask\n@ : ", "Silk Mask @"),
+    ("@ / Ingredients: ", "@ / Ingredients"),
+    ("Ingredients: @: ", "Ingredients @:"),
+  )
+
+  heading = "ส่วนประกอบสำคัญ"
+  for (list, rows) in [
+    ("Silica, B", ["", "Silica|B", ""]),
+    ("A, B +/- C", ["", "A|B", "C"]),
+    ("A. May contain: C", ["", "A", "C"]),
+  ] {
+    text = start.replace("@", heading) + list
+    expect rows_by_part(text) == rows.map(names => Text(names))
+    expect label_of(text).left_out() == [quoted.replace("@", heading)]
+    expect cautions_for(text).is_empty()
+  }
 }
 
 test "a name that runs on from a Thai heading keeps its first letter" {
@@ -497,6 +529,7 @@ test "the limit of 150 counts all the parts" {
 
 table Scrap  | text: Str {
   actives    | "Active ingredients"
+  thai       | "ส่วนประกอบสำคัญ"
   main       | "ส่วนประกอบอื่นๆ"
   colors     | "may contain"
   sign       | "±"

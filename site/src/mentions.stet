@@ -2,9 +2,12 @@
 import unicode
 import ./parts { Part }
 
+// This heads the actives, but many Thai labels put it over their whole list instead.
+pub const key_ingredients = "ส่วนประกอบสำคัญ"
+
 table Wording   | words: Str            | part: Part {
   active        | "active ingredient"   | :actives
-  thai_active   | "ส่วนประกอบสำคัญ"       | :actives
+  thai_active   | key_ingredients       | :actives
   thai_short    | "สารสำคัญ"             | :actives
   inactive      | "inactive ingredient" | :main
   other         | "other ingredient"    | :main

@@ -261,8 +261,15 @@ fn cut_ends(whole: Str) -> (Opening, Str) {
   if cut_actives(text) is some(opening) { return (opening, footnote) }
 
   // The first colon may be the colors', as in "Ingredients Talc. May contain: Mica".
-  if ends_with_colors_heading(heading) { return (Opening { rest: text }, footnote) }
-  (Opening { before: heading, rest: list }, footnote)
+  if ends_with_colors_heading(heading) { return (Opening.unpaired("", text), footnote) }
+  (Opening.unpaired(heading, list), footnote)
+}
+
+// The pieces of what's before the list in which a part's heading would be a stray. Over a list with
+// no actives, ส่วนประกอบสำคัญ isn't one.
+fn doubtful_start(opening: Opening) -> List<Str> {
+  if opening.actives_heading != "" { return [opening.before] }
+  opening.before.split_text(mentions.key_ingredients)
 }
 
 // The names are in the label's order, and `names` are the main list's. What's taken for a heading
@@ -305,12 +312,8 @@ pub fn take_apart(pasted: Str) -> Parts {
     colors,
     footnote: tidy(footnote),
     is_mixed: are_actives_mixed or are_names_mixed or are_colors_mixed,
-    strays: mentions.first_of_each([
-      opening.before,
-      opening.actives,
-      closing.main,
-      closing.colors,
-      footnote,
-    ]),
+    strays: mentions.first_of_each(
+      doubtful_start(opening) + [opening.actives, closing.main, closing.colors, footnote]
+    ),
   }
 }

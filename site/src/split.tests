@@ -151,7 +151,7 @@ test "a heading may be in any language, and follow the product's name" {
 
   heading = "ส่วนประกอบสำคัญ"
   expect take_apart("{heading}: Aqua, Mica")
-    == Parts { heading, names: ["Aqua", "Mica"], footnote: "", strays: [(:actives, heading)] }
+    == Parts { heading, names: ["Aqua", "Mica"], footnote: "" }
 }
 
 expect ingredients("ส่วนประกอบ\nIngredients: Aqua, Mica") == ["Aqua", "Mica"]
