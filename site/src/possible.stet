@@ -1,7 +1,8 @@
 // All the formulas that a label allows. Until the marker is placed, the one percent line could be
 // anywhere, so a range has to cover each place where it could fall.
 import ./amount { Span }
-import ./formula { fits, is_possible, is_range, max_ingredients }
+import ./brackets { ascends }
+import ./formula { fits, is_never_less, is_possible, is_range, max_ingredients }
 import ./parts { MainList }
 import ./room { Room, has_room }
 
@@ -86,6 +87,24 @@ pub fn Possible.ranges(self) -> List<Span> {
   claim every at, span in result { is_range(span, at, @claims, @main, @marker) }
 
   List.filled_by(@claims.size, at => @range(at))
+}
+
+// The other ingredients that weigh at least as much as this one, in the label's order. That has to
+// hold wherever the line can fall, though it may be by their place in one room, and by their amount
+// in another.
+pub fn Possible.outweighing(self, at: Size) -> List<Size> {
+  require at < @claims.size
+  claim every other in result { other < @claims.size }
+  claim every other in 0..@claims.size {
+    result.has(other) == (other != at and is_never_less(other, at, @claims, @main, @marker))
+  }
+
+  claim ascends(result)
+
+  var found = List.filled_by(@claims.size, other => Size(other)).filter(other => other != at)
+  for room in @rooms { found = room.outweighing(at, found) }
+
+  found
 }
 
 // One possible formula that has just this amount of one ingredient.

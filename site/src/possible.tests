@@ -63,3 +63,60 @@ test "nor does one on a label in parts" (given: List<(Place, Claim)>, tenths: Te
     expect possible.example(at, amount) is not none
   }
 }
+
+fn outweighing(claims: [Span], marker: Size?, at: Size) -> List<Size> {
+  possible = Possible.of(claims, MainList.of_all(claims.size), marker) else panic("the claims fit")
+  possible.outweighing(at)
+}
+
+test "a place only shows more weight if it's sure to be above the line" {
+  claims = List.filled(5, any_amount)
+  expect outweighing(claims, 5, 3) == [0, 1, 2] and outweighing(claims, 2, 3) == [0, 1]
+  expect outweighing(claims, none, 3) == [0] and outweighing(claims, none, 0) == []
+}
+
+test "a later row is named if it can't be lighter" {
+  (tiny, one) = (exactly(one_percent / 5), exactly(one_percent))
+  expect outweighing([any_amount, tiny, any_amount, one, tiny], 1, 1) == [0, 3, 4]
+  expect outweighing([any_amount, exactly(whole / 2 - 1)], none, 0) == []
+  expect outweighing([any_amount, exactly(whole / 2)], none, 0) == [1]
+}
+
+test "a row may be named for its place with one line, and for its amount with another" {
+  // The second is either above the line, or else exactly 1% with the third below the line too.
+  at_least_one = Span { low: one_percent, high: whole }
+  expect outweighing([any_amount, at_least_one, any_amount], none, 2) == [0, 1]
+
+  just_under = Span { low: one_percent - 1, high: whole }
+  expect outweighing([any_amount, just_under, any_amount], none, 2) == [0]
+}
+
+// A slow model. One row can be lighter than another just if, for some line, the label still fits
+// once the other is claimed to be at its most, and this one to be less than that.
+fn can_be_lighter(other: Size, at: Size, claims: [Span], main: MainList, line: Size) -> Bool {
+  most = (Possible.of(claims, main, line) else return false).range(at).high
+  if most <= claims[other].low { return false }
+  var parted = claims.list()
+  parted[at] = exactly(most)
+  parted[other] = Span { low: claims[other].low, high: min(claims[other].high, most - 1) }
+  Possible.of(parted, main, line) is not none
+}
+
+test "a row is named just if no claim could make it lighter" (
+  given: List<(Place, Claim)>,
+  has_parts: Bool,
+  place: Place?,
+) {
+  claims = seven_claims(given) + if has_parts { [any_or_none] } else { [any_amount] }
+  main = if has_parts { MainList { start: 2, end: 6 } } else { MainList.of_all(8) }
+  marker = place.map(line => Size(min(line, main.size())))
+  possible = Possible.of(claims, main, marker) else return
+  for at in 0..8 {
+    named = possible.outweighing(at)
+    for other in 0..8 {
+      is_heavier = other != at
+        and not possible.lines().any(line => can_be_lighter(other, at, claims, main, line))
+      expect named.has(other) == is_heavier
+    }
+  }
+}

@@ -128,7 +128,7 @@ pub fn Room.of(claims: [Span], main: MainList, line: Size) -> Room? {
   Room { claims, main, line, floors: lows, ceilings: highs }
 }
 
-// Whether the label says that `first` weighs at least as much as `second`.
+// Whether the order says that `first` weighs at least as much as `second`.
 fn Room.outweighs(self, first: Int, second: Int) -> Bool {
   first == second or @main.start <= first < second < @main.start + @line
 }
@@ -248,6 +248,23 @@ pub fn Room.range(self, at: Size) -> Span {
 
   proof @leaving_needs_room(at, Span { low, high })
   Span { low, high }
+}
+
+pub spec fn Room.is_never_less(self, heavier: Int, at: Int) -> Bool {
+  every formula: List<Int> {
+    if fits(formula, @claims, @main, @line) { formula[heavier] >= formula[at] }
+  }
+}
+
+// Those of `others` that weigh at least as much as this ingredient in every formula. Unless the
+// order says so, an ingredient's least has to be no less than this one's most.
+pub fn Room.outweighing(self, at: Size, others: [Size]) -> List<Size> {
+  require at < @claims.size, every other in others { other < @claims.size }
+  claim result == others.filter(other => @is_never_less(other, at))
+
+  if others.all(other => @outweighs(other, at)) { return others }
+  as_much = Span { low: @most(at), high: whole }
+  others.filter(other => @outweighs(other, at) or @stays_within(other, as_much))
 }
 
 // A formula that has just this amount of one ingredient.

@@ -91,7 +91,7 @@ fn plainly_fits(formula: [Int], claims: [Span], main: MainList, marker: Size?) -
   false
 }
 
-test "the ranges hold every formula that fits, and one reaches each end" (
+test "the ranges and what outweighs a row hold for every formula, and one reaches each end" (
   given: (Claim, Claim, Claim),
   cuts: (Count, Count),
   place: Count?,
@@ -103,12 +103,15 @@ test "the ranges hold every formula that fits, and one reaches each end" (
   })
 
   verdict = Verdict.of(claims, main, marker)
+  heavier = List.filled_by(3, at => verdict.possible?.outweighing(at) else [])
   for first in 0..=200 {
     for second in 0..=200 - first {
       formula = [first * step, second * step, whole - (first + second) * step]
       if not plainly_fits(formula, claims, main, marker) { continue }
       expect verdict.conflict is none
-      for at, span in verdict.ranges { expect span.has(formula[at]) }
+      for at, span in verdict.ranges {
+        expect span.has(formula[at]) and heavier[at].all(other => formula[other] >= formula[at])
+      }
     }
   }
 
