@@ -15,6 +15,10 @@ pub live range: Span? = @row?.range
 pub live limited_by: Limit? =
   @range.map(span => limit.find(desk.claims, desk.main_list, desk.line, @at, span.high))
 
+// What there's at least as much of, which is nothing while the claims conflict.
+live heavier_rows: List<Size> = desk.possibilities?.outweighing(@at) else []
+pub live heavier_names: List<Text> = @heavier_rows.map(other => desk.ingredients[other].name)
+
 // The slider goes in steps from the bottom of the range to its top, where it starts.
 pub const last_step = 100
 pub var step = last_step

@@ -1,7 +1,9 @@
 import test_tabs { BrowserTab, css }
 import ./amount { any_amount, any_or_none, exactly }
 import ./glossary
-import ./page_helpers { advertise, jobs_in, line_in, names_in, open_with, paste_list, ranges_in }
+import ./page_helpers {
+  advertise, heavier_in, jobs_in, line_in, names_in, open_with, paste_list, ranges_in,
+}
 
 // The proofs stop at the rows. These tests go on through the handlers and the views.
 
@@ -112,6 +114,18 @@ fn Model.carry_out(edit self, step: Step, tab: BrowserTab) {
   }
 }
 
+// Wherever the line can be, the label has to show it by the row's place or by its amount.
+fn outweighs(other: Size, at: Size, claims: [Span], main: MainList, marker: Size?) -> Bool {
+  for line in 0..=main.size() {
+    ranges = Verdict.of(claims, main, line).ranges
+    if (marker else line) != line or ranges.is_empty() { continue }
+    by_place = other < at and main.is_above(other, line) and main.has(at)
+    if not by_place and ranges[other].low < ranges[at].high { return false }
+  }
+
+  true
+}
+
 fn Model.expect_on(self, tab: BrowserTab) {
   typed = @names.map(name => @typed.get(name) else Typed.blank)
   (main, line) = (@main(), @line())
@@ -147,10 +161,17 @@ fn Model.expect_on(self, tab: BrowserTab) {
   // Only a color can be left out of the bottle, and one that's absent has to be.
   layers = tab.count(css(".layer"))
   expect ranges.count(span => span.low > 0) <= layers <= ranges.count(span => span.high > 0)
-  if not ranges.is_empty() {
+  if ranges.is_empty() {
+    expect tab.count(css(".heavier")) == 0
+  } else {
     at = @names.find_where(name => tab.texts(css(".chosen .name")) == [Text(name.text)])
       else panic("a row is chosen")
     expect tab.texts(css(".answer .most"))[0].ends_with(" {ranges[at].high_text()}")
+    expect heavier_in(tab)
+      == List
+        .filled_by(@names.size, other => other)
+        .filter(other => other != at and outweighs(other, at, claims, main, line))
+        .map(other => Text(@names[other].text))
   }
 }
 

@@ -54,9 +54,15 @@ pub spec fn is_range(span: Span, at: Int, claims: [Span], main: MainList, marker
     })
 }
 
-// The label shows that one ingredient weighs at least as much as another, since no formula that fits
-// has less of it.
-pub spec fn is_never_less(heavier: Int, at: Int, claims: [Span], main: MainList, marker: Size?) -> Bool {
+// The label shows that one ingredient weighs at least as much as another, since no formula that
+// fits has less of it.
+pub spec fn is_never_less(
+  heavier: Int,
+  at: Int,
+  claims: [Span],
+  main: MainList,
+  marker: Size?,
+) -> Bool {
   every formula: List<Int> {
     if is_possible(formula, claims, main, marker) { formula[heavier] >= formula[at] }
   }

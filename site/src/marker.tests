@@ -1,5 +1,5 @@
 import test_tabs { BrowserTab, css, open_blank_tab, open_tab, wait }
-import ./page_helpers { line_in, move_line_down, open_with, paste_list, ranges_in }
+import ./page_helpers { heavier_in, line_in, move_line_down, open_with, paste_list, ranges_in }
 
 with test_tabs
 
@@ -36,6 +36,15 @@ test "Escape calls a drag off" {
   tab.press("escape")
   tab.pointer_up()
   expect line_in(tab) == "Not placed" and ranges_in(tab) == by_order
+}
+
+test "what outweighs the picked ingredient follows a drag, and goes back if that's called off" {
+  tab = open_with(list)
+  tab.resize(1280, 900)
+  hold_over_row(tab, 1)
+  expect heavier_in(tab) == ["Aqua", "Cetyl Alcohol"]
+  tab.press("escape")
+  expect heavier_in(tab) == ["Aqua"]
 }
 
 test "a finger can drag the marker, and a touch that's interrupted leaves it where it was" {

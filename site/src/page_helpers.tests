@@ -34,6 +34,8 @@ pub fn titles_in(tab: BrowserTab) -> List<Text> { tab.texts(css(".part h3")) }
 
 pub fn warnings_in(tab: BrowserTab) -> List<Text> { tab.texts(css(".alert")) }
 
+pub fn heavier_in(tab: BrowserTab) -> List<Text> { tab.texts(css(".heavier li")) }
+
 // For a name that's in two parts.
 pub fn advertise_at(tab: BrowserTab, row: Int, typed: Str) {
   tab.type(css("#row-{row} input"), typed)

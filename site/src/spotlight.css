@@ -13,6 +13,34 @@ p { margin: 0; }
 .pack > :first-child { flex: none; }
 .pack input { flex: none; width: 3.6rem; min-height: 1.9rem; height: 1.9rem; padding-inline: 0.3rem; text-align: center; }
 
+.heavier h3 { margin: 0 0 0.35rem; font-size: 0.9rem; }
+.heavier ul {
+  display: flex;
+  flex-wrap: wrap;
+  gap: 0.25rem;
+  max-height: 6rem;
+  margin: 0;
+  padding: 0;
+  overflow-y: auto;
+  list-style: none;
+
+  /* A phone has no scroll bar, so a shadow shows that there's more. The list's own end covers it. */
+  background:
+    linear-gradient(var(--card), var(--card)) bottom / 100% 1rem no-repeat local,
+    linear-gradient(transparent, #8886) bottom / 100% 0.9rem no-repeat;
+}
+
+/* A name may have commas or wrap, so each has its own outline. */
+.heavier li {
+  margin: 0;
+  padding: 0.1rem 0.5rem;
+  border: 1px solid color-mix(in oklab, var(--muted-foreground) 55%, transparent);
+  border-radius: 0.4rem;
+  font-size: 0.85rem;
+  line-height: 1.1rem;
+  overflow-wrap: anywhere;
+}
+
 footer { display: grid; justify-items: start; gap: 0.15rem; color: var(--muted-foreground); font-size: 0.8rem; }
 
 .peek {

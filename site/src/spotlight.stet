@@ -20,6 +20,7 @@ pub view Spotlight(ingredient: Ingredient) {
       <Answer range={range}/>
       <PackWeight range={range}/>
       <Bottle range={range}/>
+      if not chosen.heavier_names.is_empty() { <Heavier key={chosen.at}/> }
     } else {
       <p class="reason">"There's no answer until the flagged claims are put right."</p>
       if desk.order_ranges.get(chosen.at) is some(by_order) {
@@ -51,6 +52,16 @@ view Answer(range: Span) {
   if chosen.limited_by is some(limit) {
     <p class="reason">{wording.limit_reason(limit, desk.ingredients, desk.has_parts)}</p>
   }
+}
+
+// A long list scrolls, so it takes the focus for the keys to do that.
+view Heavier() {
+  <div class="heavier">
+    <h3 id="heavier-title">"There's at least as much of"</h3>
+    <ul aria-labelledby="heavier-title" tabindex="0">
+      for at, name in chosen.heavier_names key at { <li>{name}</li> }
+    </ul>
+  </div>
 }
 
 type Grams = Int where 1 <= it <= 100_000, "Enter a whole number of grams, from 1 to 100,000."

@@ -1,5 +1,7 @@
-import test_tabs { BrowserTab, css, open_tab }
-import ./page_helpers { advertise, line_in, move_line_down, open_with }
+import test_tabs { BrowserTab, css, open_tab, wait }
+import ./page_helpers {
+  advertise, advertise_at, heavier_in, line_in, move_line_down, open_with, paste_list,
+}
 
 with test_tabs
 
@@ -93,4 +95,94 @@ test "only the main list's ingredients are counted ahead of one of them, or abov
   expect reason_in(tab).starts_with("Each of the 2 ingredients before it in the main list")
   tab.click("Put the 1% line just above it")
   expect line_in(tab) == "After Wax" and not tab.is_visible("Put the 1% line just above it")
+}
+
+// Picks a row, and checks the names under the title, or that there's neither a list nor a title.
+fn expect_heavier(tab: BrowserTab, picked: Str, names: [Text]) {
+  tab.click(picked)
+  expect heavier_in(tab) == names
+  expect tab.is_visible("There's at least as much of") == not names.is_empty()
+  expect tab.count(css(".heavier ul")) == min(names.size, 1)
+}
+
+test "there's at least as much of each row ahead, above the line" {
+  tab = open_with("Aqua, Cetearyl Alcohol, Parfum, Argan Oil, Citric Acid")
+
+  // The line could be just under Aqua, and then the rest are in no order.
+  expect_heavier(tab, "Argan Oil", ["Aqua"])
+  move_line_down(tab, 4)
+  expect_heavier(tab, "Argan Oil", ["Aqua", "Cetearyl Alcohol", "Parfum"])
+  expect_heavier(tab, "Cetearyl Alcohol", ["Aqua"])
+  expect_heavier(tab, "Aqua", [])
+}
+
+test "a later row is named if it ties, but not if it only might" {
+  tab = open_with("Aqua, Glycerin 5%, Argan Oil 5%, Coconut Oil 5%, Parfum")
+  expect_heavier(tab, "Argan Oil", ["Aqua", "Glycerin", "Coconut Oil"])
+  advertise(tab, "Coconut Oil", "2-5")
+  expect_heavier(tab, "Argan Oil", ["Aqua", "Glycerin"])
+}
+
+test "an active is compared by its amount alone" {
+  tab = open_with(
+    "Active ingredient: Zinc Oxide 20%. Inactive ingredients: Water, Glycerin, Argan Oil 2%"
+  )
+  expect_heavier(tab, "Argan Oil", ["Zinc Oxide", "Water", "Glycerin"])
+  expect_heavier(tab, "Zinc Oxide", ["Water"])
+}
+
+test "names are as on their rows, known or not, and their commas don't divide them" {
+  tab = open_with("Aqua, 1,2-Hexanediol, Moon Complex (Water, Pearl), Argan Oil (3%)")
+  expect_heavier(tab, "Argan Oil", ["Aqua", "1,2-Hexanediol", "Moon Complex (Water, Pearl)"])
+}
+
+test "nothing is named while there's a flag" {
+  tab = open_with("Aqua, Glycerin, Argan Oil 40%")
+  expect tab.count(css(".flag")) == 1
+  expect_heavier(tab, "Argan Oil", [])
+  advertise(tab, "Argan Oil", "30")
+  expect_heavier(tab, "Argan Oil", ["Aqua", "Glycerin"])
+}
+
+test "each row with one name counts on its own, and a color only counts by its amount" {
+  tab = open_with("Talc, Mica, Talc, Argan Oil 2%. May contain: Mica, Red")
+  expect_heavier(tab, "Argan Oil", ["Talc", "Mica", "Talc"])
+  advertise_at(tab, 4, "2")
+  expect_heavier(tab, "Argan Oil", ["Talc", "Mica", "Talc", "Mica"])
+  tab.click(css("#row-4 .name"))
+  expect heavier_in(tab) == ["Talc", "Mica", "Talc", "Argan Oil"]
+
+  expect_heavier(tab, "Red", [])
+  advertise(tab, "Red", "0")
+  expect_heavier(tab, "Red", ["Talc", "Mica", "Talc", "Argan Oil", "Mica"])
+}
+
+test "the names follow an edit that leaves every range as it was, and one that shortens the list" {
+  tab = open_with("Aqua, Glycerin, Wax, Argan Oil 2%")
+  paste_list(tab, "Aqua, Glycerin, Talc, Argan Oil 2%")
+  expect heavier_in(tab) == ["Aqua", "Glycerin", "Talc"]
+  paste_list(tab, "Talc, Argan Oil 2%")
+  expect heavier_in(tab) == ["Talc"]
+}
+
+test "the longest list of names moves neither the answer nor the bottle, and can be read to its end" {
+  set_time_limit(120s)
+  (width, height) = each((1366, 768), (360, 640))
+  tab = open_with("Aqua, Argan Oil 0.1%, {"Talc 0.5%, ".repeat(147)}{"Long".repeat(30)} 0.5%")
+  tab.resize(width, height)
+  if width < 1000 { tab.click(css(".peek")) }
+  wait(2s)
+  expect heavier_in(tab).size == 149 and not tab.overflows_horizontally(css("html"))
+
+  [answer, bottle, list] = [".answer", ".bottle", ".heavier ul"].map(
+    it => tab.bounding_box(css(it))
+  ) else panic("there are three")
+  expect 0.0 <= answer.y and bottle.y + bottle.height <= min(F64(height), list.y)
+  expect list.height < bottle.height and not tab.overflows_horizontally(css(".heavier ul"))
+
+  tab.press_in(css(".heavier ul"), "end")
+  wait(2s)
+  (box, last) =
+    (tab.bounding_box(css(".heavier ul")), tab.bounding_box(css(".heavier li:last-child")))
+  expect (last.y + last.height - (box.y + box.height)).abs() < 1.0
 }
