@@ -133,7 +133,10 @@ pub fn Opening.unpaired(heading: Str, list: Str) -> Opening {
   if list.contains(key_ingredients)
       and cut_leading_heading(list, :actives) is some((more, rest))
       and more.contains(key_ingredients) {
-    return Opening { before: "{heading} {more}", rest }
+    before = "{heading} {more}"
+    prove ink(before) == ink(heading) + ink(more)
+    proof ends_closed(ink(heading), ink(more))
+    return Opening { before, rest }
   }
 
   Opening { before: heading, rest: list }

@@ -101,8 +101,21 @@ pub fn Possible.outweighing(self, at: Size) -> List<Size> {
 
   claim ascends(result)
 
-  var found = List.filled_by(@claims.size, other => Size(other)).filter(other => other != at)
-  for room in @rooms { found = room.outweighing(at, found) }
+  var found =
+    List.filled_by(@claims.size - 1, other => Size(if other < at { other } else { other + 1 }))
+  prove every other in 0..@claims.size {
+    other == at or found[if other < at { other } else { other - 1 }] == other
+  }
+
+  for done, room in @rooms {
+    invariant ascends(found) and every other in found { other < @claims.size }
+    invariant every other in 0..@claims.size {
+      found.has(other)
+        == (other != at and every earlier in @rooms[..done] { earlier.is_never_less(other, at) })
+    }
+
+    found = room.outweighing(at, found)
+  }
 
   found
 }
@@ -127,4 +140,32 @@ pub fn Possible.example(self, at: Size, amount: Int) -> List<Int>? {
 
   room = try @rooms.first_where(room => room.line == 0 and room.range(at).has(amount))
   room.formula_with(at, amount)
+}
+
+// A row is named if it's ahead of this one and above the line, or if its range is no lower.
+pub proof fn a_place_or_an_amount_is_enough(possible: Possible, other: Size, at: Size) {
+  require other < possible.claims.size, at < possible.claims.size, other != at
+
+  spec is_named = possible.outweighing(at).has(other)
+  claim if possible.marker is some(line) and possible.main.is_above(other, line) {
+    is_named or at < other or not possible.main.has(at)
+  }
+
+  claim is_named or possible.range(other).low < possible.range(at).high
+}
+
+// Nobody is told that there's as much of a row just because it comes earlier below the line.
+pub proof fn a_place_below_the_line_is_not_enough(
+  possible: Possible,
+  other: Size,
+  at: Size,
+  line: Size,
+) {
+  require possible.marker == line, other < at < possible.claims.size
+  require possible.main.is_below(other, line), possible.main.is_below(at, line)
+  claim if possible.outweighing(at).has(other) {
+    possible.range(other).low >= possible.range(at).high
+  }
+
+  if possible.outweighing(at).has(other) { possible.rooms[0].only_amount_counts_below(other, at) }
 }

@@ -5,6 +5,7 @@
 // ahead of it, and can only sink as far as the ceilings can make up the difference. An active
 // or a color has nothing ahead of it, and its own claim is its floor and its ceiling.
 import ./amount { Amount, Span, one_percent, whole }
+import ./brackets { ascends }
 import ./formula { descends, fits, follows_label, max_ingredients, smaller_total }
 import ./parts { MainList }
 
@@ -222,8 +223,11 @@ pub fn Room.stays_within(self, at: Size, span: Span) -> Bool {
 
   proof @leaving_needs_room(at, span)
   can_rise = span.high < @ceilings[at] and total(@floors_with(at, span.high + 1)) <= whole
-  can_sink = span.low > @floors[at] and total(@ceilings_with(at, span.low - 1)) >= whole
-  not can_rise and not can_sink
+  not can_rise and not @can_sink_below(at, span.low)
+}
+
+fn Room.can_sink_below(self, at: Size, amount: Amount) -> Bool {
+  amount > @floors[at] and total(@ceilings_with(at, amount - 1)) >= whole
 }
 
 // The least and the most that there can be of one ingredient.
@@ -260,11 +264,59 @@ pub spec fn Room.is_never_less(self, heavier: Int, at: Int) -> Bool {
 // order says so, an ingredient's least has to be no less than this one's most.
 pub fn Room.outweighing(self, at: Size, others: [Size]) -> List<Size> {
   require at < @claims.size, every other in others { other < @claims.size }
-  claim result == others.filter(other => @is_never_less(other, at))
+  claim every other: Size {
+    result.has(other) == (others.has(other) and @is_never_less(other, at))
+  }
+
+  claim if ascends(others) { ascends(result) }
 
   if others.all(other => @outweighs(other, at)) { return others }
-  as_much = Span { low: @most(at), high: whole }
-  others.filter(other => @outweighs(other, at) or @stays_within(other, as_much))
+  most = @most(at)
+  var found = List<Size>()
+  for done, other in others {
+    invariant every one: Size {
+      found.has(one) == (others[..done].has(one) and @is_never_less(one, at))
+    }
+
+    invariant if ascends(others) {
+      ascends(found) and every one in found { done == others.size or one < others[done] }
+    }
+
+    proof @only_place_or_amount_counts(other, at)
+    if @outweighs(other, at) or not @can_sink_below(other, most) { found.push(other) }
+  }
+
+  found
+}
+
+proof fn Room.only_place_or_amount_counts(self, other: Size, at: Size) {
+  require other < @claims.size, at < @claims.size
+  claim @is_never_less(other, at)
+    == (@outweighs(other, at) or not @can_sink_below(other, @most(at)))
+
+  most = @most(at)
+  if @outweighs(other, at) { return }
+  if @can_sink_below(other, most) {
+    // One formula has the one at its most and the other below that, at the same time.
+    lighter = top_up(
+      @floors_with(at, most),
+      @ceilings_with(other, most - 1),
+      @main.start,
+      @main.start + @line,
+    )
+    prove fits(lighter, @claims, @main, @line) and lighter[other] < lighter[at]
+  } else {
+    @leaving_needs_room(at, Span { low: 0, high: most })
+    @leaving_needs_room(other, Span { low: most, high: whole })
+  }
+}
+
+pub proof fn Room.only_amount_counts_below(self, other: Size, at: Size) {
+  require other < at < @claims.size, @main.is_below(at, @line), @is_never_less(other, at)
+  claim @is_within(other, Span { low: @range(at).high, high: whole })
+
+  @only_place_or_amount_counts(other, at)
+  @leaving_needs_room(other, Span { low: @most(at), high: whole })
 }
 
 // A formula that has just this amount of one ingredient.
