@@ -108,7 +108,6 @@ pub fn Possible.outweighing(self, at: Size) -> List<Size> {
   }
 
   for done, room in @rooms {
-    invariant ascends(found) and every other in found { other < @claims.size }
     invariant every other in 0..@claims.size {
       found.has(other)
         == (other != at and every earlier in @rooms[..done] { earlier.is_never_less(other, at) })

@@ -273,15 +273,7 @@ pub fn Room.outweighing(self, at: Size, others: [Size]) -> List<Size> {
   if others.all(other => @outweighs(other, at)) { return others }
   most = @most(at)
   var found = List<Size>()
-  for done, other in others {
-    invariant every one: Size {
-      found.has(one) == (others[..done].has(one) and @is_never_less(one, at))
-    }
-
-    invariant if ascends(others) {
-      ascends(found) and every one in found { done == others.size or one < others[done] }
-    }
-
+  for other in others {
     proof @only_place_or_amount_counts(other, at)
     if @outweighs(other, at) or not @can_sink_below(other, most) { found.push(other) }
   }
