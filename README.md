@@ -38,7 +38,7 @@ none, and whatever else is listed has at least one, which the page calls a trace
 | Unknown names get no invented purpose | A row only gets an entry of the glossary that lists its name, letter for letter and digit for digit: as it stands, or without its brackets, or for every part between slashes. Brackets at an end of the name, or of such a part, are only dropped if each word in them that has a letter is one of that entry's own or one of the nine below ([spelling.stet](site/src/spelling.stet)). A name that's listed as it stands is found. Saving an entry never gives it a name that another has, and loses no entry but the one that was opened, as it was then. | What Stet's Unicode library counts as a letter or as the same case. That the form gives back the synonyms that it was opened with. That names with slashes or harmless brackets are found, that the page says "Unknown" for the rest, and which entry it offers for them. |
 | The ranges are right | No formula that fits is outside a range, and some formula that fits reaches each end. Working them out always ends, with no panic. Rounding for display only widens a range, by under 0.1 of a point at each end. The example formula fits. | Writing the figures, the grams and the reason for a limit. That there's an example for each amount between the ends. Drawing the bars and the bottle. |
 | An active or a color is never limited by its place | If two of them trade places, each with its claim, every ingredient keeps its range, and a flag neither comes nor goes. Any reordering is a series of those. The rows whose place a flag or a limit blames are all in the main list. Only a color can be absent. | That a color with no claim, an upper limit or `0` may be absent, and is then left out of the bottle. That reordering the text just reorders the rows. The wording of reasons and flags, and that these rows have no rank. |
-| What outweighs the picked ingredient is named | Another row is chosen for the list just if no formula that fits has less of it than of the picked one. Each comes once, in the label's order. With the line placed, an earlier row of the main list that's above it is always chosen, and of two rows below it, the earlier is only chosen if its least is no less than the other's most. | That the page asks about the row that's picked, and draws the chosen rows' names, which is compared with a model over generated edits. That it follows a drag, is hidden when it's empty or there's a flag, and leaves the answer and the bottle in view. |
+| What outweighs the picked ingredient is named | Another row is chosen for the list just if no formula that fits has less of it than of the picked one. Each comes once, in the label's order. If both are in the main list and the line is placed, an earlier row above the line is always chosen, and an earlier one below it only if its least is no less than the picked one's most. | That the page asks about the row that's picked, and draws the chosen rows' names, which is compared with a model over generated edits. That it follows a drag, is hidden when it's empty or there's a flag, and leaves the answer and the bottle in view. |
 | Each row has its own claim and range | There's a row for each ingredient. The claim that's counted for it is the reading of what's in its own field, and its range is the one for its place, given all the rows' claims and the marker. A claim that can't be read isn't counted, and gets a message. | Reading a typed or printed amount, with its "not" or its w/w, and that the two mean the same. Which rows ask for a check. That the handlers and views pass these on, which is compared with a model over generated edits. The pale bars. |
 | Claims and the marker survive an edit | So long as no name is listed twice in one part: A typed claim goes to the ingredient with that name in its part, in any edit of the list, and never to another name. It follows the name to another part just if the name hasn't been in two parts at once. The marker is where it's dropped, within the main list. After any edit it's just under the same ingredient, or if that has gone from the main list, just over the one that was below it. If that has gone too, or is now first, it isn't placed. | Parts that repeat a name. That a claim comes back with a row that was deleted from one of two parts. Dragging the marker, Suggest, telling an edit from another product, and Undo. |
 | Ingredients below the line are never assumed to be in order | Any two there can swap amounts, if their own claims allow it, and the formula still fits. Two rows there with the same claim have the same range. | That they're drawn with no rank |
