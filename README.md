@@ -24,34 +24,39 @@ closed. It's written in Stet, whose pages are experimental, and has only been tr
 
 ## The rules
 
-A label has up to three parts: actives, the main list, and colors that it "may contain". A formula
-*fits* it if all the parts add up to 100% and meet every advertised amount, and the main list is in
-descending order and at 1% or more above the line, and at 1% or less below it. That's written down
-in [formula.stet](site/src/formula.stet). Amounts are whole parts per billion. A color may have
-none, and whatever else is listed has at least one, which the page calls a trace.
+A label has up to three parts: actives, the main list, and colors that it "may contain". A *claim*
+is an advertised amount. A formula *fits* a label if it adds up to 100% and meets every claim, and
+its main list is in descending order and at 1% or more above the line, and at 1% or less below it.
+That's written down in [formula.stet](site/src/formula.stet). Amounts are whole parts per billion. A
+color may have none, and whatever else is listed has at least one, which the page calls a trace.
 
-| Rule | Proved | Only tested |
+Three gaps apply to all the rules below.
+
+- **Reading a label is only tested.** That means telling headings and footnotes from ingredients,
+  and finding where each name ends and what its amount means. The ranges and the flag are proved for
+  the rows as they were read, so check those against the label. A product's name that's taken for an
+  ingredient changes the ranges, and may get no warning.
+- **What's on the screen is only tested.** The proofs stop at the rows of
+  [decoded.stet](site/src/decoded.stet). They don't cover wording, drawing, clicks or drags, or that
+  the bottle and the list of what outweighs an ingredient are for the one that's picked. Tests
+  compare the page with a model over generated edits.
+- **Only the arithmetic of the ranges and the flag is proved to finish without a crash,** for up to
+  150 ingredients and a line within the main list, which is checked on every call. The other proofs
+  say what holds if the code, and any library that it calls, finishes.
+
+| Rule | Proved | Also only tested |
 |-|-|-|
-| Every pasted ingredient reaches the page once, in order and in its own part | The headings, the rows' names and amounts, and the footnote together have every letter, digit and bracket that was pasted, once and in order. Only spaces, separating punctuation and the parentheses around an amount can go ([ink.stet](site/src/ink.stet)). A row is an active only between the actives' heading and the main list's, and a color only after the colors'. That such a heading has only its own words is checked on every call. A footnote, and any other heading that isn't judged to say just "Ingredients", is handed to the page as left out. A list is refused only if it splits into over 150 pieces. | Guessing the separator, the heading and the footnote, and so that two ingredients don't share a row. Finding the parts' headings, and so that no active or color is left in the main list. Judging a heading, the warnings, and drawing each row under its title. That a decimal point or a hyphen inside a name or an amount is kept. |
-| Commas inside parentheses never split an ingredient | No row starts inside `()`, `[]` or `{}`, however they nest or mismatch, and nor does a part or the footnote. The one exception is square brackets that hold all the colors and end the list. | The warning about a bracket that's never closed |
-| Nor do commas inside chemical names | Only that the places picked for cuts are the separators outside brackets that the check for a name doesn't object to | That check itself, on every pair of 31 awkward names with eight separators, on names and amounts that are built from their parts, and on generated lists in seven layouts |
-| Unknown names get no invented purpose | A row only gets an entry of the glossary that lists its name, letter for letter and digit for digit: as it stands, or without its brackets, or for every part between slashes. Brackets at an end of the name, or of such a part, are only dropped if each word in them that has a letter is one of that entry's own or one of the nine below ([spelling.stet](site/src/spelling.stet)). A name that's listed as it stands is found. Saving an entry never gives it a name that another has, and loses no entry but the one that was opened, as it was then. | What Stet's Unicode library counts as a letter or as the same case. That the form gives back the synonyms that it was opened with. That names with slashes or harmless brackets are found, that the page says "Unknown" for the rest, and which entry it offers for them. |
-| The ranges are right | No formula that fits is outside a range, and some formula that fits reaches each end. Working them out always ends, with no panic. Rounding for display only widens a range, by under 0.1 of a point at each end. The example formula fits. | Writing the figures, the grams and the reason for a limit. That there's an example for each amount between the ends. Drawing the bars and the bottle. |
-| An active or a color is never limited by its place | If two of them trade places, each with its claim, every ingredient keeps its range, and a flag neither comes nor goes. Any reordering is a series of those. The rows whose place a flag or a limit blames are all in the main list. Only a color can be absent. | That a color with no claim, an upper limit or `0` may be absent, and is then left out of the bottle. That reordering the text just reorders the rows. The wording of reasons and flags, and that these rows have no rank. |
-| What outweighs the picked ingredient is named | Another row is chosen for the list just if no formula that fits has less of it than of the picked one. Each comes once, in the label's order. If both are in the main list and the line is placed, an earlier row above the line is always chosen, and an earlier one below it only if its least is no less than the picked one's most. | That the page asks about the row that's picked, and draws the chosen rows' names, which is compared with a model over generated edits. That it follows a drag, is hidden when it's empty or there's a flag, and leaves the answer and the bottle in view. |
-| Each row has its own claim and range | There's a row for each ingredient. The claim that's counted for it is the reading of what's in its own field, and its range is the one for its place, given all the rows' claims and the marker. A claim that can't be read isn't counted, and gets a message. | Reading a typed or printed amount, with its "not" or its w/w, and that the two mean the same. Which rows ask for a check. That the handlers and views pass these on, which is compared with a model over generated edits. The pale bars. |
-| Claims and the marker survive an edit | So long as no name is listed twice in one part: A typed claim goes to the ingredient with that name in its part, in any edit of the list, and never to another name. It follows the name to another part just if the name hasn't been in two parts at once. The marker is where it's dropped, within the main list. After any edit it's just under the same ingredient, or if that has gone from the main list, just over the one that was below it. If that has gone too, or is now first, it isn't placed. | Parts that repeat a name. That a claim comes back with a row that was deleted from one of two parts. Dragging the marker, Suggest, telling an edit from another product, and Undo. |
+| Every pasted ingredient reaches the page once, in order and in its own part | Each letter, digit and bracket ends up in a row, a heading or the footnote, once and in order. Only spaces, separating punctuation and the parentheses around an amount can go ([ink.stet](site/src/ink.stet)). A row is an active or a color only under that part's heading. That such a heading has no other words is checked on every call. The footnote and any other heading are kept for the page to quote, unless the heading is judged to say just "Ingredients". A list is refused only if it splits into over 150 pieces. | That each row is one ingredient, and that no active or color is left in the main list. The warnings. That a decimal point or a hyphen inside a name or an amount is kept. |
+| Commas inside parentheses never split an ingredient | No row, part or footnote starts inside `()`, `[]` or `{}`, however they nest or mismatch. The one exception is square brackets that hold all the colors and end the list. | The warning about a bracket that's never closed |
+| Nor do commas inside chemical names | Only that a comma isn't picked for a cut if it's judged to be inside a name | The judging, which is a guess and can be wrong. It's tried on every pair of 31 awkward names with eight separators, and on generated names, amounts and lists. |
+| Unknown names get no invented purpose | A row only gets the job of an entry that lists its name, with the same letters and digits. It may match as it stands, without its brackets, or in every part between slashes. Brackets at an end are only ignored if their words are harmless, but those inside a name, or with only digits, are ignored whatever they say (see "Brackets in a name", and [spelling.stet](site/src/spelling.stet)). A name that's listed as it stands is found. Saving an entry never gives it another's name, and never loses another entry. | What counts as a letter or as the same case. That names with slashes or harmless brackets are found, and which entry is offered for an unknown one. That the form keeps an entry's synonyms. |
+| The ranges are right | No formula that fits is outside a range, and some formula that fits reaches each end. Rounding only widens a range, by under 0.1 of a point at each end. The example formula fits. | The grams, the reason for a limit and the pale bars. That there's an example for each amount between the ends. |
+| An active or a color is never limited by its place | If two of them trade places, each with its claim, every ingredient keeps its range, and no flag comes or goes. No flag or reason blames their place. Only a color can be absent. | That a color with no claim, an upper limit or `0` may be absent. That reordering the text just reorders the rows. |
+| What outweighs the picked ingredient is named | The list has each other row that weighs at least as much in every formula that fits, and no others. Each comes once, in the label's order. Once the line is placed, coming earlier in the main list is enough above the line, and counts for nothing below it. | That it follows a drag, is hidden when it's empty or there's a flag, and leaves the answer and the bottle in view |
+| Each row has its own claim and range | Each ingredient has a row. Its claim is read from its own field, and its range is the one for its place, given all the claims and the line. If its field can't be read, that isn't counted, and gets a message. | That a printed amount gets into its field. One that isn't recognized stays in the name, and gets no message. Which rows ask for a check. |
+| Claims and the line survive an edit | This is proved only while no part lists a name twice, **even for one keystroke,** as it does if a half-typed name matches another. A typed claim stays with its name, and never goes to another. It follows the name to another part unless the name has been in two parts at once. The line stays just under the same ingredient. If that leaves the main list, the line stays just over the one that was below it. If that has gone too, or is now first, the line isn't placed. | Parts that repeat a name, where typing brackets can lose or move a claim or the line (bug 1 in [REVIEWS.md](REVIEWS.md)). That a claim comes back with a row that was deleted from one of two parts. Suggest, Undo, and telling an edit from another product, which clears them. |
 | Ingredients below the line are never assumed to be in order | Any two there can swap amounts, if their own claims allow it, and the formula still fits. Two rows there with the same claim have the same range. | That they're drawn with no rank |
-| Claims that can't fit 100% are flagged | There's a flag, and no ranges, exactly when no formula fits. So there's one whenever the claims add up to over 100%. It always has a reason, which is true of the label. | Wording and showing the flag, which rows it marks, and "Move the line to fit" |
-
-The proofs stop at the rows of [decoded.stet](site/src/decoded.stet), and don't cover the views or
-their handlers. That the bottle's formula, and the list of what there's at least as much of, are for
-the claims and the line on show is checked after each event in the tests.
-
-Only the arithmetic of the ranges and the flag is proved never to panic, given at most 150 claims
-and a marker within their main list, which is checked on every call. The other proofs are about
-calls that return, and take it that those which their claims make, as to the Unicode library, return
-too.
+| Claims that can't fit 100% are flagged | There's a flag, and no ranges, exactly when no formula fits. So there's one whenever the counted claims have to come to over 100%. It always has a reason, which is true of the rows. | Which rows it marks, and "Move the line to fit" |
 
 ## What outweighs the picked ingredient
 
