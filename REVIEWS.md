@@ -79,3 +79,79 @@ none gets a warning unless it says so.
   `Coconut (Hydrogenated) Oil` for coconut oil.
 - **Adding to a name empties its field.** Typing ` (Organic)` after Argan Oil drops its claim, though
   it's still known as the same entry.
+
+## 2027-01-09, at e38f879
+
+This second review looked where the first didn't, in the released page in Chromium. I dragged the
+line by mouse and by touch, with Escape, past the window's edge, on labels in parts and under a flag.
+I made several edits in a row beside the line, and made and took back slips all through two labels
+that have a name in several parts. I tried the glossary's table and dialogs, the pack size, 1,230
+bottles from the slider on 120 generated labels, and about 140 more awkward labels. Nothing crashed,
+and the drags and the bottles' totals were right. This machine has no Thai font, so I didn't see Thai
+drawn either. The bugs are numbered on from the first review's. None of them gets a warning.
+
+### Bugs
+
+**4. A second edit beside the 1% line moves it past an ingredient, or removes it.** There's no Undo.
+No name is repeated at any keystroke, so this is a case that README.md calls proved: the line stays
+just under the same ingredient, or else just over the one that was below it.
+
+- a. In `Aqua, Cetearyl Alcohol, Dimethicon, Phenoxyethanol, Parfum, Citric Acid`, put the line after
+  Dimethicon. Type or paste ` Argan Oil,` after `Dimethicon,`. It's below the line, at trace – 1%.
+  Now add the missing `e` to Dimethicon.
+  - Right: the line stays just over Argan Oil, which is still at most 1%.
+  - Seen: the line jumps to under Argan Oil, which becomes 1% – 25%.
+- b. In `Aqua, Cetearyl Alcohol, Glycerin, Dimethicon, Phenoxyethanl, Argan Oil, Parfum`, put the
+  line after Dimethicon. Correct that, and the line is "After Dimethicone". Then correct
+  Phenoxyethanl.
+  - Right: the line stays under Dimethicone, which that edit didn't touch, and Argan Oil is at most
+    1%.
+  - Seen: the line is gone, and Argan Oil is at most 16.7%. Deleting the row above the line and then
+    the row below it does the same.
+
+**5. A printed limit can be read 10 or 100 times too small.**
+
+- Paste `Active ingredient: Zinc Oxide max. 20%. Inactive ingredients: Water, Glycerin, Argan Oil`.
+- Right: at most 20%, which is what `max 20%` gives, or the same words with a second active.
+  README.md says that a printed amount means what it would if it were typed.
+- Seen: "at most 0.2%", and "That's what's advertised". Its field has `max, 20%`.
+- The same happens with `up to⏎20%` or `ไม่เกิน⏎20%` there, and in a list with full stops. In `Aqua.
+  Glycerin. Salicylic Acid max. 2%. Argan Oil. Parfum.` the acid is at most 0.2%, and Argan Oil is at
+  most 1% where 2% is right.
+- It can hide a flag. `Aqua. Glycerin. Argan Oil min. 40%. Parfum.` can't fit 100%, and is flagged if
+  it has commas. Here it gets 0.4% – 33.4%.
+
+**6. A limit becomes an exact amount if its sign touches the name.** The first review's case was a
+sign that the page doesn't know, and these are signs that it does.
+
+- Paste `Aqua, Glycerin, Argan Oil< 1%, Parfum`.
+- Right: trace – 1%, as with `Argan Oil < 1%`. Failing that, a note to check the amount.
+- Seen: "exactly 1%", which is the one figure that the label rules out. `Argan Oil≤ 5%`, `Argan Oil≥
+  5%` and `Argan Oil < (5%)` are all exactly 5%. `Argan Oil< 40%` is flagged as over 100%, though it
+  fits.
+
+### For the owner to decide
+
+- **A label that gives its list in two languages is counted twice.** `Ingredients: Aqua, Glycerin,
+  Argan Oil, Parfum⏎ส่วนประกอบ: น้ำ, กลีเซอรีน, น้ำมันอาร์แกน, น้ำหอม` has seven rows and no warning.
+  Argan oil is at most 33.4% in English, and at most 16.7% in Thai.
+- **Text on a line after the list is counted,** with no warning unless the list ends in a full stop.
+  `Aqua, Glycerin, Argan Oil, Parfum⏎Free from: Talc, Mineral Oil, SLS` shows Mineral Oil and SLS as
+  ingredients, with jobs and ranges. A footnote that starts with `†` is counted in the same way.
+- **A lone active is split where its line wraps.** `Active ingredient: Benzyl⏎Alcohol 5%. Inactive
+  ingredients: Water, Glycerin, Argan Oil` has the actives "Benzyl" and "Alcohol", with no warning.
+  The second gets ethanol's job.
+- **A limit in words is lost before an amount in brackets.** `น้ำมันอาร์แกน ไม่เกิน (5%)` and `Argan Oil
+  max (5%)` are exactly 5%. The name is unknown, but there's no note to check the amount.
+- **Colors that are given by number alone can vanish.** `Petrolatum, Silica, Argan Oil [+/- 77891,
+  77491]` has three rows, no colors and no warning.
+- **Titanium dioxide's job is "Colorant" even among a sunscreen's actives,** and the bottle counts it
+  under "Scent and color". Only its note mentions sunscreens.
+- **"It's a misspelling of" is offered for other real ingredients,** with no word of doubt:
+  Niacinamide for `Vitamin B5`, Vitamin C for `Vitamin K`, and Yellow 5 for `Yellow 6`. A trainee
+  may take that for the page's answer.
+- **A glossary edit can drop a claim.** In `Aqua, Glycerin, Vegetable, Argan Oil, Parfum`, enter `3`
+  for Glycerin. Add `Glycerin, Vegetable` to its entry, as README.md advises. The field is emptied,
+  and Argan Oil's most goes from 3% to 33.4%.
+- **Ctrl+Z brings back the text alone.** After typing over the whole list by mistake, it restores the
+  list without its claims or its line. Those need the page's own Undo, which lasts ten seconds.
