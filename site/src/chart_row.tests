@@ -1,6 +1,6 @@
 import test_tabs { css, wait }
 import ./page_helpers {
-  advertise, advertise_at, jobs_in, move_line_down, open_with, paste_list, ranges_in,
+  advertise, advertise_at, edit_list, jobs_in, move_line_down, open_with, ranges_in,
 }
 
 with test_tabs
@@ -129,16 +129,16 @@ test "a share by volume isn't counted, and its row says why" {
 test "a claim follows its ingredient through a correction, but not into another product" {
   tab = open_with("Aqua, Cetyl Alcohol, Glycerin")
   advertise(tab, "Glycerin", "5")
-  paste_list(tab, "Aqua, Talc, Cetyl Alcohol, Glycerin")
+  edit_list(tab, "Aqua, Talc, Cetyl Alcohol, Glycerin")
   expect ranges_in(tab)[3] == "5%"
-  paste_list(tab, "Water, Glycerin, Salt")
+  edit_list(tab, "Alcohol, Glycerin, Salt")
   expect tab.value("Advertised amount of Glycerin") == ""
 }
 
 test "deleting the first of two rows with one name doesn't give the second its claim" {
   tab = open_with("Aqua, Glycerin, Cetyl Alcohol, Argan Oil, Glycerin")
   tab.type(css("#row-1 input"), "10")
-  paste_list(tab, "Aqua, Cetyl Alcohol, Argan Oil, Glycerin")
+  edit_list(tab, "Aqua, Cetyl Alcohol, Argan Oil, Glycerin")
   expect tab.value("Advertised amount of Glycerin") == "" and ranges_in(tab)[2] == "trace – 33.4%"
 }
 
@@ -163,7 +163,7 @@ test "a color's claim may be 0, and stays with it when its name leaves the main 
   expect ranges_in(tab)[..2] == ["21.2% – 98%", "trace – 49%"]
 
   tab.click(css("#row-5 .name"))
-  paste_list(tab, "Talc, Argan Oil, Phenoxyethanol. {colors}")
+  edit_list(tab, "Talc, Argan Oil, Phenoxyethanol. {colors}")
   tab.reload()
   expect tab.value("Advertised amount of Mica") == "0" and ranges_in(tab)[4] == "0%"
   expect tab.count(css("#row-4.chosen")) == 1

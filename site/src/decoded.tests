@@ -2,7 +2,7 @@ import test_tabs { BrowserTab, css }
 import ./amount { any_amount, any_or_none, exactly }
 import ./glossary
 import ./page_helpers {
-  advertise, heavier_in, jobs_in, line_in, names_in, open_with, paste_list, ranges_in,
+  advertise, edit_list, heavier_in, jobs_in, line_in, names_in, open_with, ranges_in,
 }
 
 // The proofs stop at the rows. These tests go on through the handlers and the views.
@@ -84,16 +84,16 @@ fn Model.carry_out(edit self, step: Step, tab: BrowserTab) {
   match step {
     :divide(actives, colors) => {
       (@actives, @colors) = (actives, colors)
-      paste_list(tab, @text())
+      edit_list(tab, @text())
     }
     :move(name, place) => {
       @names.retain(other => other != name)
       @names.insert(min(place, @names.size), name)
-      paste_list(tab, @text())
+      edit_list(tab, @text())
     }
     :remove(place) => if @names.size > 1 {
       @names.remove(place % @names.size)
-      paste_list(tab, @text())
+      edit_list(tab, @text())
     }
     :claim_of(place, typed) => {
       name = @names[place % @names.size]
@@ -238,12 +238,12 @@ test "rows with one name keep what's theirs when any row is cut and put back" wi
     tab.click(css("#row-{marked} .name"))
     for cut in places {
       left = places.filter(at => at != cut)
-      paste_list(tab, Model { names: left.map(at => names[at]) }.text())
+      edit_list(tab, Model { names: left.map(at => names[at]) }.text())
       expect_rows(tab, left)
       expect tab.attribute("1% line", "aria-valuenow") == "{left.count(at => at <= marked)}"
       if left.find(marked) is some(at) { expect tab.count(css("#row-{at}.chosen")) == 1 }
 
-      paste_list(tab, Model { names }.text())
+      edit_list(tab, Model { names }.text())
       expect_rows(tab, places)
       expect tab.attribute("1% line", "aria-valuenow") == "{marked + 1}"
     }

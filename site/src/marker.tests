@@ -1,5 +1,7 @@
 import test_tabs { BrowserTab, css, open_blank_tab, open_tab, wait }
-import ./page_helpers { heavier_in, line_in, move_line_down, open_with, paste_list, ranges_in }
+import ./page_helpers {
+  edit_list, heavier_in, line_in, move_line_down, open_with, paste_list, ranges_in,
+}
 
 with test_tabs
 
@@ -100,9 +102,9 @@ test "the suggestion is above the first ingredient that's rarely over 1%, and ca
 test "a correction keeps the marker, and another product clears it until Undo" {
   tab = open_with(list)
   move_line_down(tab, 2)
-  paste_list(tab, "Aqua, Talc, Cetyl Alcohol, Phenoxyethanol, Argan Oil")
+  edit_list(tab, "Aqua, Talc, Cetyl Alcohol, Phenoxyethanol, Argan Oil")
   expect line_in(tab) == "After Cetyl Alcohol"
-  paste_list(tab, "Water, Cetyl Alcohol, Salt")
+  edit_list(tab, "Alcohol, Cetyl Alcohol, Salt")
   expect line_in(tab) == "Not placed"
   tab.click("Undo")
   expect line_in(tab) == "After Cetyl Alcohol" and ranges_in(tab).size == 5
@@ -132,7 +134,7 @@ test "Suggest and the keys keep to the main list" {
   tab.press("down")
   expect line_in(tab) == "After Argan Oil" and ranges_in(tab)[5] == "0% – 95.9%"
 
-  paste_list(tab, "Active ingredient: Retinol. Other ingredients: Aqua, Talc. May contain: Blue 1")
+  edit_list(tab, "Active ingredient: Retinol. Other ingredients: Aqua, Talc. May contain: Blue 1")
   expect line_in(tab) == "Not placed" and not tab.is_visible("Suggest")
 }
 

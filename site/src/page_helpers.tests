@@ -6,6 +6,13 @@ pub fn paste_list(tab: BrowserTab, list: Str) {
   tab.paste("Ingredient list", list)
 }
 
+// Edits the list in one go, by pasting over all of it but its first letter.
+pub fn edit_list(tab: BrowserTab, edited: Str) {
+  expect tab.value("Ingredient list").starts_with(edited[..1])
+  for key in ["ctrl+end", "ctrl+shift+home", "shift+right"] { tab.press_in("Ingredient list", key) }
+  tab.paste("Ingredient list", edited[1..])
+}
+
 pub fn open_with(list: Str) -> BrowserTab {
   tab = open_tab("/")
   paste_list(tab, list)

@@ -1,6 +1,6 @@
 import test_tabs { BrowserTab, css, open_tab, wait }
 import ./page_helpers {
-  advertise, advertise_at, heavier_in, line_in, move_line_down, open_with, paste_list,
+  advertise, advertise_at, edit_list, heavier_in, line_in, move_line_down, open_with, paste_list,
 }
 
 with test_tabs
@@ -159,7 +159,7 @@ test "each row with one name counts on its own, and a color only counts by its a
 
 test "the names follow an edit that leaves every range as it was, and one that shortens the list" {
   tab = open_with("Aqua, Glycerin, Wax, Argan Oil 2%")
-  paste_list(tab, "Aqua, Glycerin, Talc, Argan Oil 2%")
+  edit_list(tab, "Aqua, Glycerin, Talc, Argan Oil 2%")
   expect heavier_in(tab) == ["Aqua", "Glycerin", "Talc"]
   paste_list(tab, "Talc, Argan Oil 2%")
   expect heavier_in(tab) == ["Talc"]
