@@ -1,5 +1,5 @@
 import test_tabs { BrowserTab, open_tab, wait }
-import ./page_helpers { advertise, line_in, move_line_down, paste_list }
+import ./page_helpers { advertise, line_in, move_line_down, open_with, paste_list, ranges_in }
 
 with test_tabs
 
@@ -58,4 +58,27 @@ test "there's nothing to undo in going from one sample to another" {
   tab.click("Clear")
   tab.click("Argan conditioner")
   expect not tab.is_visible("Undo")
+}
+
+const conditioner = "Aqua, Glycerin, Cetearyl Alcohol, Argan Oil, Parfum, Citric Acid"
+const sister = "Aqua, Glycerin, Dimethicone, Argan Oil, Parfum, Citric Acid"
+
+fn argan_in(tab: BrowserTab) -> (Text, Text, Text) {
+  (tab.value("Ingredient list"), tab.value("Advertised amount of Argan Oil"), line_in(tab))
+}
+
+test "a sister product gets no claim or line if it's pasted over the whole list" {
+  tab = open_with(conditioner)
+  advertise(tab, "Argan Oil", "5")
+  move_line_down(tab, 4)
+  paste_list(tab, sister)
+  expect argan_in(tab) == (sister, "", "Not placed") and ranges_in(tab)[3] == "trace – 25%"
+  tab.click("Undo")
+  expect argan_in(tab) == (conditioner, "5", "After Argan Oil")
+
+  tab.press_in("Ingredient list", "ctrl+home")
+  for _ in 0.."Aqua, Glycerin, ".size { tab.press("right") }
+  for _ in 0.."Cetearyl Alcohol".size { tab.press("shift+right") }
+  tab.paste("Ingredient list", "Dimethicone")
+  expect argan_in(tab) == (sister, "5", "After Argan Oil")
 }
