@@ -1,5 +1,7 @@
+import json
 import test_tabs { BrowserTab, open_tab, wait }
 import ./page_helpers { advertise, line_in, move_line_down, open_with, paste_list, ranges_in }
+import ./worksheet { Worksheet }
 
 with test_tabs
 
@@ -81,4 +83,47 @@ test "a sister product gets no claim or line if it's pasted over the whole list"
   for _ in 0.."Cetearyl Alcohol".size { tab.press("shift+right") }
   tab.paste("Ingredient list", "Dimethicone")
   expect argan_in(tab) == (sister, "5", "After Argan Oil")
+}
+
+table Slip | text: Str {
+  nothing  | ""
+  space    | " "
+  line     | "\n"
+  letter   | "e"
+  thai     | "น้ำ"
+  row      | ", Talc,"
+}
+
+data Change { at: u8, added: Slip, drops_a_letter: Bool }
+type Changes = List<Change> where it.size <= 3
+
+// However little differs, and in whichever script.
+test "nothing that was entered outlasts a different text that's pasted over it all" (
+  changes: Changes,
+  is_thai: Bool,
+) {
+  set_time_limit(120s)
+  first = if is_thai { "น้ำ, Argan Oil, น้ำหอม" } else { "Aqua, Argan Oil, Parfum" }
+  var letters = first.char_list().map(letter => "{letter}")
+  for change in changes {
+    at = Int(change.at) % letters.size
+    letters[at] = if change.drops_a_letter {
+      change.added.text
+    } else {
+      letters[at] + change.added.text
+    }
+  }
+
+  second = letters.join("")
+  tab = open_with(first)
+  advertise(tab, "Argan Oil", "5")
+  move_line_down(tab, 2)
+  paste_list(tab, second)
+  if second != first {
+    expect json.decode<Worksheet>(tab.stored(:tab, "worksheet") else "")
+      == Worksheet { text: second }
+    tab.click("Undo")
+  }
+
+  expect argan_in(tab) == (first, "5", "After Argan Oil")
 }
