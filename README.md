@@ -165,9 +165,11 @@ These are the limits of those rules.
 - **A claim goes by its name,** so correcting `Argan Oill` empties its field, and removes the marker
   if that has no other neighbor.
 - **"Rarely over 1%"** is a hint for placing the line, and never narrows a range.
-- **Pasting another product** clears the marker and the claims, with Undo. That's any single edit
+- **Pasting another product** clears the marker and the claims, with Undo. That's any different text
+  that's pasted over the whole of the last, blank space at its ends aside, and any other single edit
   whose changes span more than half of the text. Clear, the samples and Undo itself also offer Undo,
-  for ten seconds, unless all that they replace is an untouched sample.
+  for ten seconds, unless all that they replace is an untouched sample. The pack size is a setting
+  of the page, and stays.
 - **A name that's listed twice** in one part keeps a claim for each row, through edits before,
   between or after them. Two that are side by side and written alike, or that one edit spans, go by
   their turn. The page warns of repeated names.

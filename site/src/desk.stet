@@ -78,6 +78,11 @@ pub fn edit_text(edited: Str) {
   })
 }
 
+// However alike they are, a different text is another product's.
+pub fn paste_over_all(pasted: Str) {
+  if pasted != @text { start_over(pasted) }
+}
+
 pub fn start_over(new_text: Str) { replace_sheet(Worksheet { text: new_text }) }
 
 // Undo replaces the sheet too, so it can be undone in its turn.

@@ -127,3 +127,20 @@ test "nothing that was entered outlasts a different text that's pasted over it a
 
   expect argan_in(tab) == (first, "5", "After Argan Oil")
 }
+
+test "a paste is over the whole list if it leaves only blank space" {
+  (kept, claimed) = each(("\n", ""), (".", "5"))
+  tab = open_with(conditioner + kept)
+  advertise(tab, "Argan Oil", "5")
+  for key in ["ctrl+a", "shift+left"] { tab.press_in("Ingredient list", key) }
+  tab.paste("Ingredient list", sister)
+  expect argan_in(tab) == (sister + kept, claimed, "Not placed")
+}
+
+test "what's typed after a paste over the whole list is an ordinary edit" {
+  tab = open_with(conditioner)
+  advertise(tab, "Argan Oil", "5")
+  tab.press_in("Ingredient list", "ctrl+end")
+  tab.press("s")
+  expect argan_in(tab) == ("{conditioner}s", "5", "Not placed")
+}
