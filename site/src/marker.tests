@@ -151,3 +151,49 @@ test "a drag stops at each end of the main list" {
   marker = tab.bounding_box("1% line")
   expect tab.bounding_box(css("#row-4")).y < marker.y < tab.bounding_boxes(css(".part"))[2].y
 }
+
+// Puts the caret just after the first place that has these words.
+fn go_past(tab: BrowserTab, words: Str) {
+  (_, after) = tab.value("Ingredient list").cut_text(words)
+  for key in ["ctrl+a", "right"] { tab.press_in("Ingredient list", key) }
+  for _ in (after else panic("the words are there")).chars { tab.press("left") }
+}
+
+fn type_after(tab: BrowserTab, words: Str, typed: Str) {
+  go_past(tab, words)
+  for character in typed.chars {
+    tab.press(if character == ' ' { "space" } else { "{character}" })
+  }
+}
+
+fn delete_back_from(tab: BrowserTab, words: Str, count: Int) {
+  go_past(tab, words)
+  for _ in 0..count { tab.press("backspace") }
+}
+
+test "a name that's added under the line stays there when the one over it is corrected" {
+  tab = open_with("Aqua, Cetearyl Alcohol, Dimethicon, Phenoxyethanol, Parfum, Citric Acid")
+  move_line_down(tab, 3)
+  type_after(tab, "Dimethicon,", " Argan Oil,")
+  type_after(tab, "Dimethicon", "e")
+  expect line_in(tab) == "After Dimethicone"
+  expect ranges_in(tab)[2..4] == ["1% – 33.4%", "trace – 1%"]
+}
+
+fn line_and_oil_in(tab: BrowserTab) -> (Text, Text) { (line_in(tab), ranges_in(tab)[5]) }
+
+test "the line outlasts a correction on each side of it, retyping and a slip" {
+  tab = open_with("Aqua, Cetearyl Alcohol, Glycerin, Dimethicon, Phenoxyethanl, Argan Oil, Parfum")
+  move_line_down(tab, 4)
+  type_after(tab, "Dimethicon", "e")
+  type_after(tab, "Phenoxyethan", "o")
+  expect line_and_oil_in(tab) == ("After Dimethicone", "trace – 1%")
+
+  delete_back_from(tab, "Dimethicone", "Dimethicone".size)
+  type_after(tab, "Glycerin, ", "Dimethicone")
+  expect line_and_oil_in(tab) == ("After Dimethicone", "trace – 1%")
+
+  type_after(tab, "Glycerin", "(")
+  tab.press("backspace")
+  expect line_and_oil_in(tab) == ("After Dimethicone", "trace – 1%")
+}
