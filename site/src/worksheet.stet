@@ -259,6 +259,15 @@ fn Worksheet.settle_homes(edit self, before: [Ingredient], after: [Ingredient]) 
   }
 }
 
+spec fn is_new_to(rows: [Ingredient], row: Ingredient) -> Bool {
+  every other in rows { other.name_key != row.name_key }
+}
+
+spec fn differ_just_at(one: [Ingredient], other: [Ingredient], at: Int) -> Bool {
+  one.size == other.size
+    and every place in 0..one.size { (place == at) == not one[place].is_same_as(other[place]) }
+}
+
 // Keeps what's been entered with its own row, where a name is listed more than once.
 pub fn Worksheet.follow_edit(edit self, before: Label, after: Label) {
   spec is_simple = has_no_repeats(before) and has_no_repeats(after)
@@ -283,6 +292,26 @@ pub fn Worksheet.follow_edit(edit self, before: Label, after: Label) {
       == ((old @homes).has(row.name_key)
         or is_in_two_parts(row.name_key, before.ingredients)
         or is_in_two_parts(row.name_key, after.ingredients))
+  }
+
+  // The line goes by the rows that are beside it now, whatever edits came before.
+  spec listed = before.main_rows()
+  spec edited = after.main_rows()
+  claim if is_simple and (old self).line(before) is some(line) {
+    stays_between(@line(after), listed[line - 1], listed.get(line), edited)
+      or (@line(after) is some(under) and is_new_to(listed, edited[under - 1]))
+  }
+
+  // Correcting a name never moves the line past another. It only takes the line away if that name
+  // is its one neighbor.
+  claim every at in 0..listed.size {
+    if is_simple and differ_just_at(listed, edited, at) and (old self).line(before) is some(line) {
+      if @line(after) is some(now) {
+        every other in 0..listed.size { other == at or (other < now) == (other < line) }
+      } else {
+        at + 1 == line == listed.size
+      }
+    }
   }
 
   @settle_homes(before.ingredients, after.ingredients)
