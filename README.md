@@ -54,9 +54,21 @@ Three gaps apply to all the rules below.
 | An active or a color is never limited by its place | If two of them trade places, each with its claim, every ingredient keeps its range, and no flag comes or goes. No flag or reason blames their place. Only a color can be absent. | That a color with no claim, an upper limit or `0` may be absent. That reordering the text just reorders the rows. |
 | What outweighs the picked ingredient is named | The list has each other row that weighs at least as much in every formula that fits, and no others. Each comes once, in the label's order. Once the line is placed, coming earlier in the main list is enough above the line, and counts for nothing below it. | That it follows a drag, is hidden when it's empty or there's a flag, and leaves the answer and the bottle in view |
 | Each row has its own claim and range | Each ingredient has a row. Its claim is read from its own field, and its range is the one for its place, given all the claims and the line. If its field can't be read, that isn't counted, and gets a message. | That a printed amount gets into its field. One that isn't recognized stays in the name, and gets no message. Which rows ask for a check. |
-| Claims and the line survive an edit | This is proved only while no part lists a name twice, **even for one keystroke,** as it does if a half-typed name matches another. A typed claim stays with its name, and never goes to another. It follows the name to another part unless the name has been in two parts at once. The line stays just under the same ingredient. If that leaves the main list, the line stays just over the one that was below it. If that has gone too, or is now first, the line isn't placed. | Parts that repeat a name, where typing brackets can lose or move a claim or the line (bug 1 in [REVIEWS.md](REVIEWS.md)). That a claim comes back with a row that was deleted from one of two parts. Suggest, Undo, and telling an edit from another product, which clears them. |
+| Claims and the line survive an edit | This is proved only while no part lists a name twice, **even for one keystroke,** as it does if a half-typed name matches another. A typed claim stays with its name, and never goes to another. It follows the name to another part unless the name has been in two parts at once. At each edit, the line stays just under the ingredient that's above it then. If that leaves the main list, the line stays just over the one that was below it. If that has gone too, or is now first, the line isn't placed. The one exception is that it may go just under a name that the edit brought in, and then it passes no name that was there before, unless it would otherwise have gone. Correcting one name never moves it past another, and only removes it if that name is its one neighbor. | Parts that repeat a name, where typing brackets can lose or move a claim or the line (bug 1 in [REVIEWS.md](REVIEWS.md)). Which new names go above the line (see "The line through edits"), and where a line that has gone comes back. That a claim comes back with a row that was deleted from one of two parts. Suggest, Undo, and telling an edit from another product, which clears them. |
 | Ingredients below the line are never assumed to be in order | Any two there can swap amounts, if their own claims allow it, and the formula still fits. Two rows there with the same claim have the same range. | That they're drawn with no rank |
 | Claims that can't fit 100% are flagged | There's a flag, and no ranges, exactly when no formula fits. So there's one whenever the counted claims have to come to over 100%. It always has a reason, which is true of the rows. | Which rows it marks, and "Move the line to fit" |
+
+## The line through edits
+
+A name that's added beside the line goes below it, with two exceptions.
+
+- **One that's typed in place of a name just deleted above the line goes above it.** That lasts
+  until an edit changes some other row of the main list.
+- **Taking back a slip brings the line back.** A name that has been just above the line, even half
+  typed, goes above it again if it's put back there, between the same two rows. A line that has gone
+  also comes back when either of its last neighbors does.
+
+Moving the line, or removing it, forgets all of that.
 
 ## What outweighs the picked ingredient
 
@@ -189,7 +201,7 @@ Everything is in site/src, apart from a few saved searches for proofs in proofs/
   verdict and limit.
 - **Reading a label:** plain, brackets, mentions, headings, split, locants, advertised, names,
   end_brackets, glossary, ingredient, alphabet and label.
-- **The rows:** worksheet (what's been entered) and decoded.
+- **The rows:** worksheet (what's been entered), slots (what the line remembers) and decoded.
 - **The state:** desk, chosen and saved_glossary.
 - **The views** start at app.stet, and have their styles beside them.
 

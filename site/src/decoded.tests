@@ -53,6 +53,10 @@ data Model {
   typed: Map<Name, Typed> = Map(),
   upper: Name? = none,
   lower: Name? = none,
+  // Each name that has been just above the line, between those that were around it then.
+  past: List<(Name?, Name, Name?)> = [],
+  // The names around each that has been there since the last edit elsewhere.
+  recent: List<(Name?, Name?)> = [],
 }
 
 fn Model.main(self) -> MainList {
@@ -80,19 +84,61 @@ fn Model.line(self) -> Size? {
   if at > 0 { at } else { none }
 }
 
+fn Model.put_line(edit self, line: Size) {
+  names = @main_names()
+  over = names[..line - 1].last()
+  (@upper, @lower) = (names[line - 1], names.get(line))
+  @past.push((over, names[line - 1], @lower))
+  if @lower is not none { @recent.push((over, @lower)) }
+}
+
+// The line goes by the names that were beside it, unless one is put back just above it, or is added
+// in place of one that's just been deleted from there.
+fn Model.follow(edit self, was: [Name]) {
+  if @upper is none { return }
+  names = @main_names()
+  by_neighbors = @line()
+  commas = joined(names).count(",") - joined(was).count(",")
+  was_placed = was.any(name => name == @upper)
+  is_typed_in = (was_placed or by_neighbors is none)
+    and if commas > 0 { names.size > was.size } else { commas == 0 and names.size < was.size }
+  var line = by_neighbors, latest = -1
+  for at in reverse 0..names.size {
+    passed = names[min(at, by_neighbors else at)..max(at + 1, by_neighbors else 0)]
+    if passed.any(name => was.has(name)) { continue }
+    turn = @past.find_last_where(it => it == (names[..at].last(), names[at], names.get(at + 1)))
+    gap = (names[..at].last_where(name => was.has(name)), names.get(at + 1))
+    if turn is some(found) and found > latest {
+      (line, latest) = (at + 1, found)
+    } else if latest < 0 and is_typed_in and @recent.has(gap) {
+      line = at + 1
+    }
+  }
+
+  place = line else return
+  (upper, lower) = (names[place - 1], names.get(place))
+  if upper != @upper and was.has(upper) { @recent.push((upper, lower)) }
+  if was_placed and upper == @upper and lower == @lower and names != was { @recent.clear() }
+  @put_line(place)
+}
+
 fn Model.carry_out(edit self, step: Step, tab: BrowserTab) {
+  was = @main_names()
   match step {
     :divide(actives, colors) => {
       (@actives, @colors) = (actives, colors)
+      @follow(was)
       edit_list(tab, @text())
     }
     :move(name, place) => {
       @names.retain(other => other != name)
       @names.insert(min(place, @names.size), name)
+      @follow(was)
       edit_list(tab, @text())
     }
     :remove(place) => if @names.size > 1 {
       @names.remove(place % @names.size)
+      @follow(was)
       edit_list(tab, @text())
     }
     :claim_of(place, typed) => {
@@ -101,11 +147,10 @@ fn Model.carry_out(edit self, step: Step, tab: BrowserTab) {
       advertise(tab, name.text, typed.text)
     }
     :mark(place) => {
-      names = @main_names()
-      if names.is_empty() { return }
-      line = min(place, names.size)
-      @upper = names[..line].last()
-      @lower = if line > 0 { names.get(line) } else { none }
+      if was.is_empty() { return }
+      line = min(place, was.size)
+      self = Model { names: @names, actives: @actives, colors: @colors, typed: @typed }
+      if line > 0 { @put_line(line) }
       tab.press_in("1% line", "home")
       page_helpers.move_line_down(tab, line)
     }

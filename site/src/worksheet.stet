@@ -8,9 +8,10 @@ import ./ingredient { Ingredient, ids_go_by_name, know_first_parts }
 import ./label { Label }
 import ./parts { Part }
 import ./samples { Sample }
+import ./slots { Slots }
 
 // The ingredients on each side of the marker. One is enough to find it if the other is retyped.
-pub data Marker { above: Text, below: Text? }
+pub data Marker { above: Text, below: Text?, slots: Slots = Slots {} }
 
 pub data Worksheet {
   text: Text = "",
@@ -172,7 +173,7 @@ pub fn Worksheet.place_marker(edit self, label: Label, line: Size) {
 }
 
 proof fn Worksheet.finds_its_place(self, upper: Ingredient, lower: Ingredient?, edited: Label) {
-  require @marker == Marker { above: upper.id, below: lower?.id }
+  require @marker is some(marker) and marker.above == upper.id and marker.below == lower?.id
   claim stays_between(@line(edited), upper, lower, edited.main_rows())
 
   rows = edited.main_rows()
@@ -182,6 +183,57 @@ proof fn Worksheet.finds_its_place(self, upper: Ingredient, lower: Ingredient?, 
     prove every row in rows { (row.id == next.id) == row.is_same_as(next) }
   }
 }
+
+// Ties the marker to the rows that are beside this line, and keeps what it remembers.
+fn Worksheet.settle_marker(edit self, label: Label, line: Size) {
+  require 1 <= line <= label.main_rows().size and @marker is not none
+  claim identical(self, Worksheet { ..old self, marker: @marker })
+  claim @marker is some(marker)
+    and marker.above == label.main_rows()[line - 1].id
+    and marker.below == label.main_rows().get(line)?.id
+  claim @line(label) == line
+
+  rows = label.main_rows()
+  if edit @marker is some(marker) {
+    (marker.above, marker.below) = (rows[line - 1].id, rows.get(line)?.id)
+    marker.slots.note(rows, line)
+  }
+}
+
+// Finds the line in an edited list. If it's nowhere, the marker keeps its last neighbors in case
+// the edit is taken back.
+fn Worksheet.follow_line(edit self, before: Label, after: Label, was_placed: Bool) {
+  claim identical(self, Worksheet { ..old self, marker: @marker })
+  claim (@marker is none) == (old @marker is none)
+  claim if has_no_repeats(before) and has_no_repeats(after) {
+    is_at_or_past_new_names(
+      @line(after),
+      (old self).line(after),
+      before.main_rows(),
+      after.main_rows(),
+    )
+  }
+
+  (listed, edited) = (before.main_rows(), after.main_rows())
+  by_neighbors = @line(after)
+  edit marker = @marker else return
+
+  // If this edit brings a neighbor back, what comes with it wasn't typed in.
+  is_typed_in = slots.types_a_name(listed, edited) and (was_placed or by_neighbors is none)
+  line =
+    marker.slots.refilled(listed, edited, by_neighbors, is_typed_in) else by_neighbors else return
+  if edited[line - 1].id != marker.above {
+    if not slots.is_new(edited[line - 1], listed, edited) { marker.slots.note_gap(edited, line) }
+  } else if was_placed
+      and edited.get(line)?.id == marker.below
+      and ids_of(listed) != ids_of(edited) {
+    marker.slots.open.clear()
+  }
+
+  @settle_marker(after, line)
+}
+
+fn ids_of(rows: [Ingredient]) -> List<Text> { rows.map(row => row.id) }
 
 // No part lists a name twice.
 spec fn has_no_repeats(label: Label) -> Bool {
@@ -259,8 +311,20 @@ fn Worksheet.settle_homes(edit self, before: [Ingredient], after: [Ingredient]) 
   }
 }
 
-spec fn is_new_to(rows: [Ingredient], row: Ingredient) -> Bool {
-  every other in rows { other.name_key != row.name_key }
+// It's at `line`, or else just under a name that the edit brought in, having passed only such
+// names.
+spec fn is_at_or_past_new_names(
+  place: Size?,
+  line: Size?,
+  before: [Ingredient],
+  after: [Ingredient],
+) -> Bool {
+  place == line
+    or (place is some(under)
+      and 1 <= under <= after.size
+      and every at in min(under - 1, line else under)..max(under, line else under) {
+        at < after.size and every row in before { not row.is_same_as(after[at]) }
+      })
 }
 
 spec fn differ_just_at(one: [Ingredient], other: [Ingredient], at: Int) -> Bool {
@@ -268,11 +332,52 @@ spec fn differ_just_at(one: [Ingredient], other: [Ingredient], at: Int) -> Bool 
     and every place in 0..one.size { (place == at) == not one[place].is_same_as(other[place]) }
 }
 
-// Keeps what's been entered with its own row, where a name is listed more than once.
+// Each row but the one at `at` is on the side of the line that it was. The line has only gone if
+// that row was its one neighbor.
+spec fn leaves_the_others(now: Size?, was: Size, at: Int, count: Int) -> Bool {
+  line = now else return at + 1 == was == count
+  every other in 0..count { other == at or (other < line) == (other < was) }
+}
+
+proof fn a_correction_passes_nothing(
+  before: Label,
+  after: Label,
+  at: Int,
+  was: Size,
+  found: Size?,
+  now: Size?,
+) {
+  spec listed = before.main_rows()
+  spec edited = after.main_rows()
+
+  require 0 <= at < listed.size, 1 <= was <= listed.size, differ_just_at(listed, edited, at)
+  require stays_between(found, listed[was - 1], listed.get(was), edited)
+  require is_at_or_past_new_names(now, found, listed, edited)
+
+  claim leaves_the_others(now, was, at, listed.size)
+
+  prove every one in 0..listed.size {
+    every other in 0..listed.size { one == other or not listed[one].is_same_as(listed[other]) }
+  }
+
+  prove every one in 0..edited.size {
+    every other in 0..edited.size { one == other or not edited[one].is_same_as(edited[other]) }
+  }
+
+  prove found == if at + 1 == was == listed.size { none } else { some(was) }
+  prove now == found or now == at + 1
+}
+
+// Keeps the marker between its neighbors, and what's been entered with its own row where a name is
+// listed more than once.
 pub fn Worksheet.follow_edit(edit self, before: Label, after: Label) {
   spec is_simple = has_no_repeats(before) and has_no_repeats(after)
   claim @text == old @text
-  claim if is_simple { identical(self, Worksheet { ..old self, homes: @homes }) }
+  claim if is_simple {
+    identical(self, Worksheet { ..old self, homes: @homes, marker: @marker })
+  }
+
+  claim (@marker is none) == (old @marker is none)
 
   // A row gets the claim of the one that had its name in its own part. It gets that of one in
   // another part just if that name has never been in two parts at once.
@@ -298,25 +403,44 @@ pub fn Worksheet.follow_edit(edit self, before: Label, after: Label) {
   spec listed = before.main_rows()
   spec edited = after.main_rows()
   claim if is_simple and (old self).line(before) is some(line) {
-    stays_between(@line(after), listed[line - 1], listed.get(line), edited)
-      or (@line(after) is some(under) and is_new_to(listed, edited[under - 1]))
-  }
-
-  // Correcting a name never moves the line past another. It only takes the line away if that name
-  // is its one neighbor.
-  claim every at in 0..listed.size {
-    if is_simple and differ_just_at(listed, edited, at) and (old self).line(before) is some(line) {
-      if @line(after) is some(now) {
-        every other in 0..listed.size { other == at or (other < now) == (other < line) }
-      } else {
-        at + 1 == line == listed.size
-      }
+    any by_neighbors: Size? {
+      stays_between(by_neighbors, listed[line - 1], listed.get(line), edited)
+        and is_at_or_past_new_names(@line(after), by_neighbors, listed, edited)
     }
   }
 
+  // Correcting a name never moves the line past another.
+  claim every at in 0..listed.size {
+    if is_simple and differ_just_at(listed, edited, at) and (old self).line(before) is some(line) {
+      leaves_the_others(@line(after), line, at, listed.size)
+    }
+  }
+
+  was = @line(before)
+  if was is some(line) {
+    @settle_marker(before, line)
+    proof @finds_its_place(listed[line - 1], listed.get(line), after)
+  }
+
+  spec found = @line(after)
   @settle_homes(before.ingredients, after.ingredients)
   rows = renumbered_rows(before.ingredients, after.ingredients)
   if not rows.is_empty() { @renumber(rows) }
+  @follow_line(before, after, was is not none)
+  prove if is_simple and was is some(line) {
+    stays_between(found, listed[line - 1], listed.get(line), edited)
+      and is_at_or_past_new_names(@line(after), found, listed, edited)
+  }
+
+  prove every at in 0..listed.size {
+    if is_simple and differ_just_at(listed, edited, at) and was is some(line) {
+      leaves_the_others(@line(after), line, at, listed.size)
+    }
+  } by {
+    if is_simple and differ_just_at(listed, edited, at) and was is some(line) {
+      a_correction_passes_nothing(before, after, at, line, found, @line(after))
+    }
+  }
 }
 
 fn Worksheet.renumber(edit self, rows: [(Ingredient, Ingredient)]) {

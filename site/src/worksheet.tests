@@ -249,3 +249,42 @@ test "each row stays on its side of the line, whatever is typed" (edits: Edits) 
     expect typist.sheet.line(listed(typist.sheet.text)) == typist.line
   }
 }
+
+// Where the line is once the list has been each of these in turn. It starts under Wax.
+fn line_after(texts: [Text]) -> Size? {
+  var sheet = Worksheet { text: "Aqua, Gum, Tar, Wax, Oil, Scent" }
+  sheet.place_marker(listed(sheet.text), 4)
+  _ = fields_after(edit sheet, texts.map(text => text.replace("@", "Aqua, Gum")))
+  sheet.line(listed(sheet.text))
+}
+
+test "what's typed in place of a name that's just been deleted goes above the line" {
+  gap = "@, Tar, Oil, Scent"
+  expect line_after([gap, "@, Tar, Mud, Oil, Scent"]) == 4
+  expect line_after([gap, "@, Tar, Mud, Salt, Oil, Scent"]) == 5
+  expect line_after(["@, Oil, Scent", "@, Mud, Oil, Scent"]) == 3
+
+  // The next name isn't in its place, and nor is one that's typed after an edit elsewhere.
+  expect line_after([gap, "@, Tar, Mud, Oil, Scent", "@, Tar, Mud, Salt, Oil, Scent"]) == 4
+  expect line_after([gap, "@, Tar, Oil, Musk", "@, Tar, Mud, Oil, Musk"]) == 3
+}
+
+test "a deleted name gets the line back if it's put where it was, and nowhere else" {
+  gap = "@, Tar, Oil, Scent"
+  expect line_after([gap, "@, Tar, Oil, Musk", "@, Tar, Wax, Oil, Musk"]) == 4
+  expect line_after([gap, "@, Tar, Oil, Scent, Wax"]) == 3
+  expect line_after([gap, "@, Tar, Scent", gap, "@, Tar, Wax, Oil, Scent"]) == 4
+}
+
+test "a name that was added under the line stays there when the one over it is deleted" {
+  added = "@, Tar, Wax, Mud, Oil, Scent"
+  expect line_after([added, "@, Tar, Mud, Oil, Scent", "@, Tar, Muds, Oil, Scent"]) == 3
+  expect line_after([added, "@, Tar, WaxMud, Oil, Scent"]) is none
+  expect line_after([added, "@, Tar, WaxMud, Oil, Scent", "@, Tar, Mud, Oil, Scent"]) == 3
+  expect line_after([added, "@, Tar, Oil, Scent"]) is none
+}
+
+test "a line under the last name goes if that's corrected, and comes back with it" {
+  expect line_after(["@, Tar, Wax", "@, Tar, Waxy"]) is none
+  expect line_after(["@, Tar, Wax", "@, Tar, Waxy", "@, Tar, Wax"]) == 4
+}
