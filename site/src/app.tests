@@ -1,5 +1,7 @@
 import test_tabs { css, open_tab }
-import ./page_helpers { jobs_in, names_in, open_with, paste_list, ranges_in, titles_in }
+import ./page_helpers {
+  jobs_in, names_in, open_with, paste_list, ranges_in, ranks_in, titles_in, warnings_in,
+}
 
 with test_tabs
 
@@ -135,4 +137,41 @@ test "jobs can be shown in Thai, which is remembered" {
 test "random use never breaks the page" {
   set_time_limit(120s)
   open_tab("/").run_random_steps(60)
+}
+
+test "text before the line that says Ingredients is quoted, and isn't counted" {
+  tab = open_with(
+    "For dry, damaged hair\nIngredients: Aqua, Cetearyl Alcohol, Glycerin, Argan Oil, Parfum"
+  )
+  expect names_in(tab).size == 5 and ranges_in(tab)[3] == "trace – 25%"
+  [left_out] = warnings_in(tab) else panic("there's one notice")
+  expect left_out.starts_with("“For dry, damaged hair Ingredients” looks like a heading")
+
+  paste_list(tab, "Argan Conditioner, 250 ml\nIngredients: Aqua, Glycerin, Argan Oil 30%")
+  expect tab.count(css(".flag")) == 0 and ranges_in(tab)[0] == "35% – 40%"
+
+  paste_list(tab, "Ingredients | ส่วนประกอบ: Aqua, Glycerin, Argan Oil")
+  expect names_in(tab) == ["Aqua", "Glycerin", "Argan Oil"] and warnings_in(tab).is_empty()
+
+  paste_list(
+    tab,
+    "Active ingredients: Zinc Oxide 10%, Avobenzone 3%. Inactive\ningredients: Water, Glycerin",
+  )
+  expect ranks_in(tab) == ["•", "•", "1", "2"] and ranges_in(tab)[2] == "43.5% – 87%"
+}
+
+test "a row that may hold a heading gets a warning" {
+  list = "Aqua, Glycerin, Argan Oil, Parfum"
+  for (text, count, row) in [
+    ("{list}\nFree from: Talc, Mineral Oil, SLS", 6, "Parfum Free from: Talc"),
+    ("Ingredients: {list}\nส่วนประกอบ: น้ำ, กลีเซอรีน, น้ำมันอาร์แกน, น้ำหอม", 7, "Parfum ส่วนประกอบ: น้ำ"),
+  ] {
+    tab = open_with(text)
+    expect names_in(tab).size == count and names_in(tab)[3] == row
+    expect warnings_in(tab) == ["“{row}” may hold a heading, so the ranges may be wrong."]
+  }
+
+  for last in ["CI 15850:1", "Argan Oil: 5%"] {
+    expect warnings_in(open_with("Aqua, Glycerin, {last}")).is_empty()
+  }
 }
