@@ -1,5 +1,6 @@
 import ./amount { Span, one_percent, smallest, whole }
 import ./glossary { Entry }
+import ./plain
 import ./starter_glossary
 
 fn label_of(text: Str) -> Label {
@@ -557,4 +558,59 @@ test "a bullet or a bare heading before the actives isn't quoted" {
     label = label_of("{start}Active ingredient: Zinc Oxide • Other ingredients: Aqua")
     expect label.left_out().is_empty() and label.main == MainList { start: 1, end: 2 }
   }
+}
+
+table Blurb | text: Str {
+  words     | "For dry hair"
+  figure    | "250 ml"
+  mention   | "ingredients"
+  comma     | ","
+  semicolon | ";"
+  bar       | "|"
+  stop      | "."
+  colon     | "now:"
+  line      | "\nsoft"
+  brackets  | "(new,\nIngredients: rich)"
+}
+
+table Title | text: Str {
+  english   | "Ingredients:"
+  shouted   | "  INGREDIENTS :\n"
+  thai      | "ส่วนผสม："
+  bar       | "Ingredients | ส่วนประกอบ:"
+  commas    | "• Ingrédients, Ingredients, 成分:"
+  brackets  | "Ingredients (INCI):"
+}
+
+test "whatever comes before the line that says Ingredients is quoted, and changes no row" (
+  blurb: List<Blurb>,
+  title: Title,
+  items: Items,
+  layout: Layout,
+) {
+  before = "Silk {blurb.map(scrap => scrap.text).join(" ")}\n"
+  list = "{title.text} {written_out(items, layout, :nowhere)}"
+  expect_to_read(list, items, [])
+  heading = plain.tidy(plain.in_plain_form(before + title.text).cut_last(':').0)
+  expect_to_read(before + list, items, [heading])
+}
+
+table Aside | text: Str {
+  free      | "Free from: Talc, SLS"
+  thai      | "ส่วนประกอบ：น้ำ, กลีเซอรีน"
+  tight     | "Use:daily"
+  figure    | "Lot 7: A1, B2"
+  part      | "Other ingredients: Mica"
+}
+
+test "a list with a heading inside it is never passed in silence, or warned of twice" (
+  aside: Aside,
+  layout: Layout,
+  gap: NoteBreak,
+) {
+  list = ["Aqua", "Glycerin", "Argan Oil", "Parfum"].join(layout.separator)
+  text = "Ingredients: {list}{gap.text}{aside.text}"
+  row = listed(text).first_where(row => row.name.has(':')) else panic("it's in some row")
+  quoted = if aside == :part { "Other ingredients" } else { row.name }
+  expect cautions_for(text).count(caution => caution.starts_with("“{quoted}”")) == 1
 }
