@@ -142,6 +142,14 @@ These are the limits of those rules.
   twice as common as commas. The page warns of a list that mixes them, of an unknown name with a
   sentence break, of a row with no letters, and of a list or a main list that's one unknown row.
   Spaces don't separate, and a numbered list has to have its numbers taken off.
+- **The list starts** at the first line that begins with just "Ingredients" and a colon, in one or
+  several of the languages that the page knows. Whatever comes before is quoted as not counted. Such
+  a line starts nothing if it's in brackets or the footnote, starts with `*`, `†` or `°`, or is the
+  end of a part's heading, or if the label has actives. With no such line, a heading has to be the
+  first line, or end at the first colon after a short product name with no commas.
+- **An unknown row with text on both sides of a colon** gets a warning that it may hold a heading,
+  unless another warning is about that row. A colon in brackets or between digits doesn't count.
+  The row is still counted, as are those after it.
 - **A star that starts a sentence or a line** begins a footnote if an earlier name ends in a star.
   In a list with commas, one that starts a sentence also does if there's any earlier star, or no
   comma after it. So does any star that's followed only by words such as "certified organic".

@@ -190,7 +190,7 @@ const fewest_alphabetical = 6
 
 // Reasons that a list may not mean what the ranges take it to mean.
 pub fn Label.cautions(self, text: Str) -> List<Text> {
-  var found = List<Text>()
+  var found = List<Text>(), warned = Set<Text>()
   if split.has_open_bracket(text) {
     found.push("A bracket is never closed, so everything after it counts as one ingredient.")
   }
@@ -218,19 +218,36 @@ pub fn Label.cautions(self, text: Str) -> List<Text> {
   } else if @ingredients.first_where(row => row.entry is none and split.runs_on(row.name))
       is some(long) {
     found.push("“{long.name}” counts as one ingredient. If it's more, put commas between them.")
+    warned.add(long.name)
   } else if is_one_long_row(@ingredients) {
     found.push("This all counts as one ingredient. If it's more, put commas between them.")
+    warned.add(@ingredients[0].name)
   } else if is_one_long_row(@main_rows()) {
     found.push("The main list counts as one ingredient. If it's more, put commas between them.")
+    warned.add(@main_rows()[0].name)
   }
 
   if @ingredients.first_where(row => not row.name.char_list().any(unicode.is_letter))
       is some(figure) {
     found.push("“{figure.name}” counts as an ingredient. If it isn't one, the ranges are wrong.")
+    warned.add(figure.name)
   }
 
   if @ingredients.first_where(ingredient => ingredient.mention > 1) is some(repeated) {
     found.push("{repeated.name} is listed more than once, and each counts as its own ingredient.")
+    warned.add(repeated.name)
+  }
+
+  for row in @ingredients {
+    if row.entry is not none or not split.may_hold_heading(row.name) { continue }
+    if warned.has(row.name)
+        or split.has_open_bracket(row.name)
+        or @strays.any(((_, words)) => row.name.contains(words)) {
+      continue
+    }
+
+    found.push("“{row.name}” may hold a heading, so the ranges may be wrong.")
+    warned.add(row.name)
   }
 
   found

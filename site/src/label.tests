@@ -614,3 +614,36 @@ test "a list with a heading inside it is never passed in silence, or warned of t
   quoted = if aside == :part { "Other ingredients" } else { row.name }
   expect cautions_for(text).count(caution => caution.starts_with("“{quoted}”")) == 1
 }
+
+test "a line that says Ingredients starts nothing in brackets, a footnote or a part's heading" {
+  (text, rows) = each(
+    ("A, B (from\nIngredients: C, D), E", ["", "A|B (from Ingredients: C, D)|E", ""]),
+    ("A, B\n(Ingredients: C), E", ["", "A|B (Ingredients: C)|E", ""]),
+    ("A, B*. *Certified organic\ningredients: 20%", ["", "A|B", ""]),
+    ("A, B*\n*Ingredients: grown in Fez", ["", "A|B", ""]),
+    ("A, B, C\n†Ingredients: wild", ["", "A|B|C †Ingredients: wild", ""]),
+    ("A, B, C. Other\n  ingredients: D", ["", "A|B|C. Other ingredients: D", ""]),
+    ("Milk, 50 ml. Active\ningredient: A. Inactive\ningredients: B, C", ["A", "B|C", ""]),
+    ("สารสำคัญ A* ส่วนประกอบอื่น B, C,\nINCI: D\n*Grown in Fez", ["A", "B|C|INCI: D", ""]),
+    ("Red, 4 g\nIngredients: A, B. May\ncontain: C", ["", "A|B", "C"]),
+  )
+
+  expect rows_by_part(text) == rows.map(names => Text(names))
+}
+
+test "the text before a list doesn't make a starred name its footnote" {
+  expect rows_by_part("Soft*, shiny\nIngredients: A. B. *C. D")[1] == "A|B|C|D"
+}
+
+test "each unknown row with text on both sides of a colon gets one warning" {
+  expect cautions_for("Aqua, Use: daily, Talc, Lot 7: 12, Mica").size == 2
+  for row in [
+    "Dew (Use: daily)", "Dew 10:1", "Dew ๑๐:๑", "Dew: 5%", "Dew:", ": Dew", "Argan: Oil",
+  ] {
+    expect cautions_for("Aqua, {row}, Mica").is_empty()
+  }
+
+  for text in ["Use: daily", "Aqua, Use: daily (, Mica", "Aqua, 7: 12", "Aqua, Use: A, Use: A"] {
+    expect cautions_for(text).size == 1
+  }
+}

@@ -77,6 +77,14 @@ pub fn find(text: Str) -> List<Mention> {
   found
 }
 
+// Whether the line that starts here has the end of a heading that began on an earlier one.
+pub fn is_wrapped_at(text: Str, line_start: Size) -> Bool {
+  var word_start = text[..line_start].trim_end().size
+  while has_latin_letter(text, word_start - 1) { word_start -= 1 }
+
+  Wording.all.any(wording => wording.mention_at(text, word_start) is some(mention) and mention.end > line_start)
+}
+
 // The first mention of each part in these texts, as it's written.
 pub fn first_of_each(texts: [Str]) -> List<(Part, Text)> {
   var firsts = Map<Part, Text>()

@@ -122,6 +122,25 @@ pub fn runs_on(name: Str) -> Bool {
     > 1
 }
 
+// Whether a name has text on both sides of a colon, as it does if a heading has run into it. One in
+// brackets or between digits, as in "CI 15850:1", doesn't count.
+pub fn may_hold_heading(name: Str) -> Bool {
+  characters = name.char_list()
+  first = characters.find_where(unicode.is_word_char) else return false
+  last = characters.find_last_where(unicode.is_word_char) else return false
+  outside = Set.of(brackets.outside(name))
+  var offset = 0
+  for at, character in characters {
+    if character == ':' and first < at < last and outside.has(offset) {
+      if not (unicode.is_digit(characters[at - 1]) and unicode.is_digit(characters[at + 1])) { return true }
+    }
+
+    offset += character.utf8_size()
+  }
+
+  false
+}
+
 fn has_commas(text: Str) -> Bool { not cuts(text, :comma).is_empty() }
 
 const list_headings: List<Text> = [
@@ -158,8 +177,46 @@ fn is_mid_list(before: Str, after: Str) -> Bool {
     or (cuts(before, :full_stop).size > 1 and not has_commas(after))
 }
 
-// Returns a heading such as "Ingredients", with any product name before it, and then the rest.
+// The colon of the first line that begins with just "Ingredients" and a colon. A line that starts
+// with a note's mark doesn't, nor does the second half of a wrapped "Inactive ingredients:".
+fn list_colon(text: Str) -> Size? {
+  claim if result is some(at) { at < text.size and text[at] == ':' and is_outside(text, at) }
+
+  var start: Size? = 0
+  for at in brackets.outside(text) {
+    if at == text.size { break }
+    if text[at] == '\n' { start = at + 1 }
+    if text[at] != ':' { continue }
+    line_start = start.take() else continue
+    line = text[line_start..at]
+    if is_bare_heading(line)
+        and not ["*", "†", "°"].any(mark => line.trim().starts_with(mark))
+        and not mentions.is_wrapped_at(text, line_start) {
+      return at
+    }
+  }
+
+  none
+}
+
+// Returns a heading such as "Ingredients", with whatever comes before it, and then the rest.
 fn cut_heading(text: Str) -> (Str, Str) {
+  claim ink(result.0) + ink(result.1) == ink(text) and not leaves_open(ink(result.0))
+  claim text.ends_with(result.1)
+
+  first = cut_first_heading(text)
+  at = list_colon(text) else return first
+  if at == first.0.size { return first }
+
+  // That line starts nothing if it's in the footnote, or the label is in parts.
+  end = text.size - cut_footnote(first.1).1.size
+  if at >= end or cut_actives(text[..end]) is not none { return first }
+  proof ink_around(text, at)
+  (text[..at], text[at + 1..])
+}
+
+// A heading that ends at the first colon or is the first line, with any product name before it.
+fn cut_first_heading(text: Str) -> (Str, Str) {
   claim ink(result.0) + ink(result.1) == ink(text) and not leaves_open(ink(result.0))
   claim text.ends_with(result.1)
 
