@@ -1,6 +1,6 @@
 import test_tabs { css, wait }
 import ./page_helpers {
-  advertise, advertise_at, edit_list, jobs_in, move_line_down, open_with, ranges_in,
+  advertise, advertise_at, edit_list, jobs_in, move_line_down, open_with, paste_list, ranges_in,
 }
 
 with test_tabs
@@ -171,4 +171,18 @@ test "a color's claim may be 0, and stays with it when its name leaves the main 
   advertise(tab, "Talc", "0")
   expect tab.has_text(css("#row-0 .problem"), "there has to be more than none")
   expect ranges_in(tab)[0] == "28.3% – 98%"
+}
+
+test "a printed limit keeps its size across a full stop or a line break" {
+  limit = each("max. 20%", "up to\n20%", "ไม่เกิน\n20%")
+  tab = open_with(
+    "Active ingredient: Zinc Oxide {limit}. Inactive ingredients: Water, Glycerin, Argan Oil"
+  )
+  expect ranges_in(tab)[..2] == ["trace – 20%", "26.6% – 100%"]
+
+  paste_list(tab, "Aqua. Glycerin. Salicylic Acid max. 2%. Argan Oil. Parfum.")
+  expect ranges_in(tab)[2..4] == ["trace – 2%", "trace – 2%"]
+
+  paste_list(tab, "Aqua. Glycerin. Argan Oil min. 40%. Parfum.")
+  expect tab.count(css(".flag")) == 1
 }
