@@ -157,7 +157,9 @@ These are the limits of those rules.
   The page quotes a footnote, or a product's name, that it hasn't counted.
 - **A printed amount** is the longest run of words after a name that can be read as one, such as
   `less than 1%` or `2 - 5%`. A number stays in the name if the glossary has it there, as in
-  `Blue 1 - 5%`. It means what it would if it were typed. One that's in front of a name, in square
+  `Blue 1 - 5%`. It means what it would if it were typed, whatever separates the list and wherever its
+  line wraps. So a line or a sentence that's only an amount belongs to the name before it, and the
+  stop in `max. 20%` or the comma in `max, 20%` is neither a break nor a decimal mark. One that's in front of a name, in square
   brackets, or followed by more of the name isn't read.
 - **A word that the page doesn't know,** as in `Retinol moins de 1%`, stays in the name, which is
   then unknown, and the figure is counted without it. So whenever an amount without brackets follows

@@ -26,21 +26,32 @@ const over_signs: List<Text> = [">", "morethan", "over", "above", "มากก�
 const under_signs: List<Text> = ["<", "lessthan", "under", "below", "น้อยกว่า", "ต่ำกว่า"]
 const denials: List<Text> = ["not", "no", "ไม่"]
 
+const limit_signs = at_least_signs + at_most_signs + over_signs + under_signs
+
 // Leaves lower case, and turns Thai and other digits into ASCII. A space is only kept between two
-// digits. The stop in "max. 5" goes, since it isn't a decimal point.
+// digits, or after a stop or a comma that follows none, since that's then no decimal mark. Nor is
+// the stop in "max.5", which goes.
 fn simplified(typed: Str) -> Text {
-  var simple = "", ends_in_digit = false, is_after_space = false
+  var simple = "", ends_in_digit = false, ends_in_stop = false, is_after_space = false
   for character in unicode.lower(typed).replace("max.", "max").replace("min.", "min").chars {
-    if unicode.digit_value(character) is some(digit) {
-      if ends_in_digit and is_after_space { simple.push(' ') }
-      simple.add("{digit}")
-      ends_in_digit = true
-    } else if not character.is_space() {
-      simple.push_char(if character == '–' { '-' } else { character })
-      ends_in_digit = false
+    if character.is_space() {
+      is_after_space = true
+      continue
     }
 
-    is_after_space = character.is_space()
+    digit = unicode.digit_value(character)
+    if is_after_space and (ends_in_stop or (ends_in_digit and digit is not none)) {
+      simple.push(' ')
+    }
+
+    if digit is some(value) {
+      simple.add("{value}")
+    } else {
+      simple.push_char(if character == '–' { '-' } else { character })
+    }
+
+    ends_in_stop = character is '.' | ',' and not ends_in_digit
+    (ends_in_digit, is_after_space) = (digit is not none, false)
   }
 
   simple
@@ -79,7 +90,8 @@ fn between(low: Int, high: Int, part: Part) -> Span fails Problem {
 }
 
 fn after_sign(text: Str, signs: [Text]) -> Str? {
-  text.strip_prefix(try signs.first_where(sign => text.starts_with(sign)))
+  rest = try text.strip_prefix(try signs.first_where(sign => text.starts_with(sign)))
+  rest.trim_prefix(". ").trim_prefix(", ")
 }
 
 // What a figure is a share of.
@@ -151,6 +163,74 @@ fn is_printed_amount(text: Str) -> Bool {
   if not Unit.all.any(unit => figures.trim_suffix("+").ends_with(unit.symbol)) { return false }
   _ = read(text) catch problem { return problem != :unreadable }
   true
+}
+
+// Where an amount could begin, if one ends this text. It can't be all of it.
+fn amount_starts(text: Str) -> List<Size> {
+  var starts = List<Size>()
+  for at in reverse 1..text.size {
+    if starts.size == longest_amount { break }
+    if text[at - 1].is_space() and not text[at].is_space() { starts.push(at) }
+  }
+
+  starts.reversed()
+}
+
+// Where a limit's sign or words begin, if only punctuation comes after them.
+fn limit_start(text: Str) -> Size? {
+  amount_starts(text).first_where(start => {
+    simple = simplified(text[start..])
+    denied = after_sign(simple, denials) else ""
+    rest = after_sign(simple, limit_signs) else after_sign(denied, limit_signs) else return false
+    not rest.char_list().any(unicode.is_word_char)
+  })
+}
+
+// How many bytes are read on each side of a break, so that a long paste isn't copied for each one.
+const reach = 200
+
+fn last_bytes(text: Str) -> Text { text.bytes[max(text.size - reach, 0)..].utf8_lossy() }
+
+pub fn ends_with_limit(text: Str) -> Bool { limit_start(last_bytes(text)) is not none }
+
+const amount_words: Text = (
+  limit_signs
+    + denials
+    + Unit.all.map(unit => Text(unit.symbol))
+    + Basis.all.map(basis => Text(basis.mark))
+).join(" ")
+
+// This only saves time, by ruling out most names at a glance.
+fn may_be_in_amount(text: Str) -> Bool {
+  lower = unicode.lower(text)
+  runs = unicode.split_where(lower, character => not unicode.is_letter(character))
+  runs.all(letters => amount_words.contains(letters))
+}
+
+fn is_break(text: Str, at: Size) -> Bool {
+  (next, _) = text.bytes.decode_char(at + 1) else (' ', 0)
+  text[at] is '\n' | ';' or (text[at] is '.' | ',' and not unicode.is_digit(next))
+}
+
+// Whether what follows a break is an amount or the rest of one, and has no name of its own.
+pub fn goes_on(before: Str, after: Str) -> Bool {
+  rest = after.first_bytes(reach)
+  var start = 0
+  for end in 1..=rest.size {
+    if end < rest.size and not is_break(rest, end) { continue }
+    if not may_be_in_amount(rest[start..end]) { return false }
+    last = tidy(rest[start..end]).bytes.last()
+    start = end
+    if last is none | some('0'..='9') { continue }
+
+    (head, tail) = (last_bytes(before), tidy(rest[..end]))
+    if is_printed_amount(tail)
+        or amount_starts(head).any(at => is_printed_amount("{head[at..]} {tail}")) {
+      return true
+    }
+  }
+
+  false
 }
 
 // Some labels print an amount after a name, as in "Niacinamide (5%)" or "Retinol 300 ppm". This

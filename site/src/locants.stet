@@ -89,7 +89,7 @@ fn is_inside_figure(before: Str, after: Str) -> Bool {
     return false
   }
 
-  rest = after.lower_ascii().replace(" to ", "-")
+  rest = after.lower_ascii().replace("\n", " ").replace(" to ", "-")
   unit = rest[rest.bytes.skip(0, figure_marks)..]
   ["%", "ppm", "ppb"].any(name => unit.starts_with(name))
 }

@@ -65,14 +65,18 @@ fn without_a_mark(name: Str) -> Str? {
   none
 }
 
-// Joins up a wrapped name, and trims the marks around it.
+// Joins up a wrapped name, and trims the marks around it. A dash that stands alone joins nothing.
 pub fn tidy(piece: Str) -> Text {
   claim ink(result) == ink(piece)
 
-  unwrapped = piece.replace("-\n", "-")
+  dashed = piece.replace("\n-\n", " - ")
+  spaced = dashed.replace(" -\n", " - ")
+  unwrapped = spaced.replace("-\n", "-")
   words = unwrapped.words().list()
   joined = words.join(" ")
-  proof utf8_chars_replaced(piece, "-\n", "-", is_ink)
+  proof utf8_chars_replaced(piece, "\n-\n", " - ", is_ink)
+  proof utf8_chars_replaced(dashed, " -\n", " - ", is_ink)
+  proof utf8_chars_replaced(spaced, "-\n", "-", is_ink)
   proof ink_of_words(unwrapped)
   proof ink_of_joined(words, " ")
 

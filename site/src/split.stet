@@ -1,5 +1,6 @@
 // Takes a pasted ingredient list apart.
 import unicode
+import ./advertised
 import ./brackets { ascends, is_left_open, is_outside }
 import ./headings { Headings, Opening, cut_actives, cut_colors, ends_with_colors_heading }
 import ./ink {
@@ -22,11 +23,16 @@ fn separates(text: Str, at: Size, separator: Separator) -> Bool {
 
   match (separator, text[at]) {
     (:comma, ',') => not locants.is_inside_name(text[..at], text[at + 1..])
-    (:comma | :semicolon, ';') | (:line_break, '\n') => true
-    (:full_stop, '.') => text.bytes.get(at + 1) is some(' ' | '\n')
+      and not (is_in_amount(text, at) and advertised.ends_with_limit(text[..at]))
+    (:comma | :semicolon, ';') => true
+    (:line_break, '\n') => not is_in_amount(text, at)
+    (:full_stop, '.') => text.bytes.get(at + 1) is some(' ' | '\n') and not is_in_amount(text, at)
     else => false
   }
 }
+
+// Whether this mark is inside a printed amount, as in "max. 20%", or between one and its name.
+fn is_in_amount(text: Str, at: Size) -> Bool { advertised.goes_on(text[..at], text[at + 1..]) }
 
 // The positions of the separators, which are all those that are outside brackets.
 fn cuts(text: Str, separator: Separator) -> List<Size> {
