@@ -186,3 +186,27 @@ test "a printed limit keeps its size across a full stop or a line break" {
   paste_list(tab, "Aqua. Glycerin. Argan Oil min. 40%. Parfum.")
   expect tab.count(css(".flag")) == 1
 }
+
+test "a limit counts if its sign touches the name, is wide, or comes before parentheses" {
+  (limit, range) = each(
+    ("< 1%", "trace – 1%"),
+    ("<1%", "trace – 1%"),
+    (" ＜ 1%", "trace – 1%"),
+    (" ≦ 1%", "trace – 1%"),
+    (" < (5%)", "trace – 5%"),
+    (" max (5%)", "trace – 5%"),
+    ("≥ 5%", "5% – 33.4%"),
+    ("< 40%", "trace – 33.4%"),
+  )
+
+  tab = open_with("Aqua, Glycerin, Argan Oil{limit}, Parfum")
+  expect ranges_in(tab)[2] == range and tab.has_text(css("#note-2"), "Softens hair")
+  expect tab.count(css(".flag, .doubt, .problem")) == 0
+}
+
+test "an amount that's only about right has a note until she types" {
+  tab = open_with("Aqua, Retinol ~ 1%, Parfum")
+  expect ranges_in(tab)[1] == "1%" and tab.has_text(css("#note-1"), "Check this amount")
+  advertise_at(tab, 1, "≦ 1")
+  expect ranges_in(tab)[1] == "trace – 1%" and tab.count(css(".doubt")) == 0
+}
