@@ -1,7 +1,9 @@
+import unicode
 import ./amount { Span, one_percent, smallest, whole }
 import ./glossary { Entry }
 import ./plain
 import ./starter_glossary
+import ./worksheet { Worksheet }
 
 fn label_of(text: Str) -> Label {
   read(text, Glossary(starter_glossary.entries)) else panic("the list is short")
@@ -338,6 +340,52 @@ test "punctuation after a limit's words is a decimal mark only if it touches the
   for name in ["Talc", "Moon Dust"] {
     row = listed("Aqua, {name} {sign}{figure}, Mica")[1]
     expect row.name == name and advertised.read(row.printed) == advertised.read("<= {meant}")
+  }
+}
+
+test "a limit means the same however it's set against its name and its figure" (lower: Tenths) {
+  glossary = Glossary([Entry { name: "Blue 1", job: :colorant }])
+  figure = amount.percent(lower * one_percent / 10)
+  for (words, span) in wordings(lower, 1) {
+    sign = words.strip_suffix(" {figure}") else continue
+    wide = sign.replace("<", "＜").replace(">", "＞").replace("≤", "≦").replace("≥", "≧")
+    gaps: List<Text> = if unicode.is_letter(sign.char_list()[0]) { [" "] } else { [" ", ""] }
+    for form in ["@ #", "@#", "@ (#)", "@(#)", "@ ( # ) w/w"] {
+      for typed in [sign, wide].map(it => form.replace("@", it).replace("#", figure)) {
+        expect advertised.read(typed) == span
+        for name in ["Blue 1", "Moon Dust (Pearl)", "น้ำหอม"] {
+          for gap in gaps {
+            rows = read("{name}{gap}{typed}", glossary)?.ingredients else panic("it's short")
+            expect rows is [row] and row.name == name and advertised.read(row.printed) == span
+          }
+        }
+      }
+    }
+  }
+}
+
+table Mark | text: Str {
+  space    | " "
+  under    | "<"
+  wide     | "≧"
+  equals   | "="
+  dash     | "-"
+  colon    | ":"
+  about    | "~"
+  nearly   | "≈"
+}
+
+type Marks = List<Mark> where it.size <= 4
+
+test "no sign between a name and its figure is passed over in silence" (marks: Marks) {
+  signs = marks.map(mark => mark.text).join("")
+  for figure in ["5%", " 5%", " (5%)", " 2 - 5%", " (2-5%)"] {
+    row = listed("Aqua, Talc{signs}{figure}")[1]
+    if marks.any(mark => mark is :about | :nearly) { expect Worksheet {}.needs_check(row) }
+
+    // If an amount is counted, its field has every limit that was printed before it.
+    _ = advertised.read(row.printed) catch _ { continue }
+    expect not row.name.char_list().any(character => character is '<' | '≧' | '≥')
   }
 }
 
