@@ -164,8 +164,13 @@ These are the limits of those rules.
 - **A word that the page doesn't know,** as in `Retinol moins de 1%`, stays in the name, which is
   then unknown, and the figure is counted without it. So whenever an amount without brackets follows
   an unknown name, its row asks the reader to check it against the label. That note goes once the
-  name is known or she types in the field. A sign that the page doesn't know, as in `Retinol ~ 1%`,
-  counts as punctuation in the name, so that figure is taken as exact with no note.
+  name is known or she types in the field.
+- **An amount after `~` or `≈`** gets the same note, whatever its name, until she types. It's counted
+  as exact, unless the sign is inside its parentheses or between two figures, and then it isn't
+  counted.
+- **A limit's sign** counts even if it touches the name, as in `Argan Oil< 1%`, and its sign or words
+  count before the amount's parentheses, as in `max (5%)`. Typed or printed, `＜ ＞ ≦ ≧` mean
+  `< > ≤ ≥`. A limit that couldn't be typed, such as `< 2-5%`, goes in the field and isn't counted.
 - **A limit can be denied,** typed or printed. "Not", "no" or "ไม่" before a word or sign for over
   (over, above, more than, มากกว่า) or under (under, below, less than, น้อยกว่า, ต่ำกว่า) gives the
   opposite limit, with the figure itself allowed. So `not over 5%` is 5% at most.

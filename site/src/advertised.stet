@@ -2,7 +2,7 @@
 import unicode
 import ./amount { Span, one_percent, smallest, whole }
 import ./glossary { Glossary }
-import ./ink { comes_apart, ink, ink_of_both, ink_of_joined, ink_of_words, is_ink }
+import ./ink { comes_apart, ink, ink_of_both, is_ink }
 import ./parts { Part }
 import ./plain { in_plain_form, tidy }
 
@@ -82,6 +82,11 @@ fn read_figure(figure: Str, unit: Unit) -> Int fails Problem {
   number * unit.size / scale
 }
 
+// A limit's figure may be in parentheses, as in "max (5%)".
+fn read_limit(figure: Str, unit: Unit) -> Int fails Problem {
+  read_figure(in_parentheses(figure) else figure, unit)
+}
+
 fn between(low: Int, high: Int, part: Part) -> Span fails Problem {
   if low > whole { fail Problem.over_whole }
   if high < smallest and part != :colors { fail Problem.zero }
@@ -136,20 +141,20 @@ fn read_span(text: Str, part: Part) -> Span fails Problem {
   // "Not under" is at least, and "not over" is at most.
   denied = after_sign(text, denials) else ""
   if (after_sign(text, at_least_signs) else after_sign(denied, under_signs)) is some(rest) {
-    return between(read_figure(rest, unit), whole, part)
+    return between(read_limit(rest, unit), whole, part)
   }
 
   if (after_sign(text, at_most_signs) else after_sign(denied, over_signs)) is some(rest) {
-    return between(0, read_figure(rest, unit), part)
+    return between(0, read_limit(rest, unit), part)
   }
 
   if text.strip_suffix("+") is some(rest) { return between(read_figure(rest, unit), whole, part) }
   if after_sign(text, over_signs) is some(rest) {
-    return between(read_figure(rest, unit) + 1, whole, part)
+    return between(read_limit(rest, unit) + 1, whole, part)
   }
 
   if after_sign(text, under_signs) is some(rest) {
-    return between(0, read_figure(rest, unit) - 1, part)
+    return between(0, read_limit(rest, unit) - 1, part)
   }
 
   range = text.replace("to", "-")
@@ -160,9 +165,32 @@ fn read_span(text: Str, part: Part) -> Span fails Problem {
 // A figure that's over 100% or by volume is still a figure, which gets a message.
 fn is_printed_amount(text: Str) -> Bool {
   figures = without_basis(simplified(text))
-  if not Unit.all.any(unit => figures.trim_suffix("+").ends_with(unit.symbol)) { return false }
+  ending = figures.trim_suffix(if figures.has('(') { ")" } else { "+" })
+  if not Unit.all.any(unit => ending.ends_with(unit.symbol)) { return false }
   _ = read(text) catch problem { return problem != :unreadable }
   true
+}
+
+const limit_marks: List<Text> = ["<", ">", "≤", "≥"]
+const rough_marks: List<Text> = ["~", "≈"]
+
+// Whether this has an amount after a sign for "about".
+pub fn is_rough(written: Str) -> Bool {
+  rough_marks.any(mark => {
+    rest = written.cut_text(mark).1 else return false
+    Unit.all.any(unit => rest.lower_ascii().contains(unit.symbol))
+  })
+}
+
+// A sign ends a word as a space does, but not the one in "1~2%", which is a range.
+fn is_word_start(text: [u8], at: Size) -> Bool {
+  (before, after) = (text[..at], text[at..])
+  if after[0].is_space() { return false }
+  before[at - 1].is_space()
+    or limit_marks.any(mark => after.starts_with(mark) or before.ends_with(mark))
+    or rough_marks.any(
+      mark => before.strip_suffix(mark)?.last() is some(byte) and not byte.is_digit()
+    )
 }
 
 // Where an amount could begin, if one ends this text. It can't be all of it.
@@ -170,19 +198,19 @@ fn amount_starts(text: Str) -> List<Size> {
   var starts = List<Size>()
   for at in reverse 1..text.size {
     if starts.size == longest_amount { break }
-    if text[at - 1].is_space() and not text[at].is_space() { starts.push(at) }
+    if is_word_start(text, at) { starts.push(at) }
   }
 
   starts.reversed()
 }
 
-// Where a limit's sign or words begin, if only punctuation comes after them.
+// Where a limit's sign or words begin, if they're outside brackets and only punctuation follows.
 fn limit_start(text: Str) -> Size? {
   amount_starts(text).first_where(start => {
     simple = simplified(text[start..])
     denied = after_sign(simple, denials) else ""
     rest = after_sign(simple, limit_signs) else after_sign(denied, limit_signs) else return false
-    not rest.char_list().any(unicode.is_word_char)
+    not rest.char_list().any(character => unicode.is_word_char(character) or character is ')' | ']')
   })
 }
 
@@ -238,21 +266,28 @@ pub fn goes_on(before: Str, after: Str) -> Bool {
 pub fn take_printed(written: Str, glossary: Glossary) -> (Text, Text) {
   claim comes_apart(written, result.0, result.1)
 
-  if take_bracketed(written) is some(parts) { return parts }
+  (end, name, printed) =
+    take_bracketed(written) else take_bare(written, glossary) else return (written, "")
 
-  // The longest run of words that's an amount is taken, so that a sign or a range isn't cut short.
-  words = written.words().list()
-  proof ink_of_words(written)
-  for start in max(words.size - longest_amount, 1)..words.size {
-    (name, figure) = (words[..start].join(" "), words[start..].join(" "))
-    if not is_printed_amount(figure) or cuts_name_short(words, start, glossary) { continue }
-    proof ink_of_joined(words[..start], " ")
-    proof ink_of_joined(words[start..], " ")
-    prove words == words[..start] + words[start..]
-    return (tidy(name), figure)
+  // Punctuation doesn't count in a name, so a limit that was left there would be lost.
+  start = limit_start(written[..end]) else return (name, printed)
+  proof ink_of_both(written.bytes[..start], written.bytes[start..])
+  (tidy(written[..start]), written[start..])
+}
+
+// This and `take_bracketed` return where the amount starts, the name and the amount. The longest
+// run of words that's an amount is taken, so that a sign or a range isn't cut short.
+fn take_bare(written: Str, glossary: Glossary) -> (Size, Text, Text)? {
+  claim if result is some((_, name, printed)) { comes_apart(written, name, printed) }
+
+  for start in amount_starts(written) {
+    (name, figure) = (written[..start], written[start..])
+    if not is_printed_amount(figure) or cuts_name_short(name, figure, glossary) { continue }
+    proof ink_of_both(name, figure)
+    return (start, tidy(name), figure)
   }
 
-  (written, "")
+  none
 }
 
 // The most words in an amount, as in "1 000 ppm ( w / w ) - 2 000 ppm ( w / w )".
@@ -262,8 +297,8 @@ const longest_amount = 17
 const most_openers = 3
 
 // An amount in parentheses loses them, unless its basis comes after them.
-fn take_bracketed(written: Str) -> (Text, Text)? {
-  claim if result is some((name, printed)) { comes_apart(written, name, printed) }
+fn take_bracketed(written: Str) -> (Size, Text, Text)? {
+  claim if result is some((_, name, printed)) { comes_apart(written, name, printed) }
 
   var at = written.size
   for _ in 0..most_openers {
@@ -272,12 +307,12 @@ fn take_bracketed(written: Str) -> (Text, Text)? {
     if name.is_blank() { return none }
     if in_parentheses(rest) is some(figure) and is_printed_amount(figure) {
       proof ink_of_bracketed(written, name, figure)
-      return (name.trim(), figure.trim())
+      return (at, name.trim(), figure.trim())
     }
 
     proof ink_of_both(name, rest)
     proof utf8_chars_trimmed(name, is_ink)
-    if is_printed_amount(rest) { return (name.trim(), rest) }
+    if is_printed_amount(rest) { return (at, name.trim(), rest) }
   }
 
   none
@@ -287,14 +322,15 @@ const figure_marks = ascii_set("0123456789,.")
 
 fn is_bare_figure(word: Str) -> Bool { simplified(word).bytes.all(byte => figure_marks.has(byte)) }
 
-// Whether the word at `start` is a number that ends the name. Only the glossary can tell "Blue 1 -
+// Whether the figure starts with a number that ends the name. Only the glossary can tell "Blue 1 -
 // 5%" from "Aloe 2 - 5%". If it can't, a range is the safer reading, since that allows for 5% too.
 // But "Polysorbate 80 100 ppm" is likelier than a space between thousands.
-fn cuts_name_short(words: [Str], start: Size, glossary: Glossary) -> Bool {
-  if not is_bare_figure(words[start]) { return false }
-  if glossary.match_loosely(words[..start + 1].join(" ")) is not none { return true }
-  is_before_figure = simplified(words.get(start + 1) else "").bytes.first() is some('0'..='9')
-  is_before_figure and glossary.match_loosely(words[..start].join(" ")) is none
+fn cuts_name_short(name: Str, figure: Str, glossary: Glossary) -> Bool {
+  (first, rest) = figure.cut(' ')
+  if not is_bare_figure(first) { return false }
+  if glossary.match_loosely(name + first) is not none { return true }
+  is_before_figure = simplified(rest else "").bytes.first() is some('0'..='9')
+  is_before_figure and glossary.match_loosely(name) is none
 }
 
 proof fn ink_of_bracketed(written: Str, name: Str, figure: Str) {

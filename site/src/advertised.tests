@@ -95,6 +95,8 @@ test "a printed limit isn't taken for an exact amount" {
   expect taken_apart("Retinol up to 1%") == ("Retinol", "up to 1%")
   expect taken_apart("Argan Oil MIN 300 ppm") == ("Argan Oil", "MIN 300 ppm")
   expect taken_apart("Vitamin 5%") == ("Vitamin", "5%")
+  expect taken_apart("Mint (5%)") == ("Mint", "5%")
+  expect taken_apart("Dew (Hydra Max) (5%)") == ("Dew (Hydra Max)", "5%")
 }
 
 test "other numbers stay in the name" {
@@ -107,6 +109,9 @@ test "other numbers stay in the name" {
     "(5%) w/w",
     "Red 7 w/w",
     "Dew (Aloe 5% (w/w))",
+    "Dew (Aloe <5%)",
+    "Dew (CI 77891 - 5%)",
+    "Dew 1~2%",
   ] {
     expect taken_apart(name) == (name, "")
   }

@@ -22,7 +22,7 @@ spec fn is_punctuation(code: Int) -> Bool {
     | '：' | '‐' | '‑' | '–'
 }
 
-// The same, with wide brackets and curly marks read as the ASCII that they stand for.
+// The same, with wide brackets, wide signs and curly marks read as the plain ones.
 pub spec fn narrow_ink(text: [u8]) -> [Int] { ink(text).map(narrowed) }
 
 pub spec fn narrowed(code: Int) -> Int {
@@ -35,6 +35,10 @@ pub spec fn narrowed(code: Int) -> Int {
     '\u{ff5d}' => '}'
     '’' | '′' => '\''
     '％' => '%'
+    '＜' => '<'
+    '＞' => '>'
+    '≦' => '≤'
+    '≧' => '≥'
     else => code
   }
 }

@@ -15,6 +15,10 @@ table plain_form(character: Char) -> Str? {
   '’' or '′'                                   => "'"
   '‐' or '‑' or '–'                            => "-"
   '％'                                         => "%"
+  '＜'                                         => "<"
+  '＞'                                         => ">"
+  '≦'                                          => "≤"
+  '≧'                                          => "≥"
   '\u{200b}' or '\u{ad}' or '\u{feff}' or '\r' => ""
   '\t' or '\u{a0}' or '\u{1680}' or '\u{2000}'..='\u{200a}' => " "
   '\u{202f}' or '\u{205f}' or '\u{3000}'       => " "

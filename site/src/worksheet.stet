@@ -98,10 +98,10 @@ pub fn Worksheet.problem_with(self, ingredient: Ingredient) -> advertised.Proble
   none
 }
 
-// An unknown name may end in words that belong to its amount, as "Argan Oil moins de 1%" does.
+// An unknown name may end in words that belong to its amount, as "Argan Oil moins de 1%" does. And
+// "Retinol ~ 1%" isn't as exact as it's taken to be.
 pub fn Worksheet.needs_check(self, ingredient: Ingredient) -> Bool {
-  ingredient.entry is none
-    and ingredient.has_bare_amount()
+  ((ingredient.entry is none and ingredient.has_bare_amount()) or advertised.is_rough(ingredient.written))
     and not @typed_claims.has(@key_for(ingredient))
 }
 
