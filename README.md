@@ -34,8 +34,8 @@ Three gaps apply to all the rules below.
 
 - **Reading a label is only tested.** That means telling headings and footnotes from ingredients,
   and finding where each name ends and what its amount means. The ranges and the flag are proved for
-  the rows as they were read, so check those against the label. A product's name that's taken for an
-  ingredient changes the ranges, and may get no warning.
+  the rows as they were read, so check those against the label. "What could mislead" lists the ways
+  that they're known to be wrong.
 - **What's on the screen is only tested.** The proofs stop at the rows of
   [decoded.stet](site/src/decoded.stet). They don't cover wording, drawing, clicks or drags, or that
   the bottle and the list of what outweighs an ingredient are for the one that's picked. Tests
@@ -53,8 +53,8 @@ Three gaps apply to all the rules below.
 | The ranges are right | No formula that fits is outside a range, and some formula that fits reaches each end. Rounding only widens a range, by under 0.1 of a point at each end. The example formula fits. | The grams, the reason for a limit and the pale bars. That there's an example for each amount between the ends. |
 | An active or a color is never limited by its place | If two of them trade places, each with its claim, every ingredient keeps its range, and no flag comes or goes. No flag or reason blames their place. Only a color can be absent. | That a color with no claim, an upper limit or `0` may be absent. That reordering the text just reorders the rows. |
 | What outweighs the picked ingredient is named | The list has each other row that weighs at least as much in every formula that fits, and no others. Each comes once, in the label's order. Once the line is placed, coming earlier in the main list is enough above the line, and counts for nothing below it. | That it follows a drag, is hidden when it's empty or there's a flag, and leaves the answer and the bottle in view |
-| Each row has its own claim and range | Each ingredient has a row. Its claim is read from its own field, and its range is the one for its place, given all the claims and the line. If its field can't be read, that isn't counted, and gets a message. | That a printed amount gets into its field. One that isn't recognized stays in the name, and gets no message. Which rows ask for a check. |
-| Claims and the line survive an edit | This is proved only while no part lists a name twice, **even for one keystroke,** as it does if a half-typed name matches another. A typed claim stays with its name, and never goes to another. It follows the name to another part unless the name has been in two parts at once. At each edit, the line stays just under the ingredient that's above it then. If that leaves the main list, the line stays just over the one that was below it. If that has gone too, or is now first, the line isn't placed. The one exception is that it may go just under a name that the edit brought in, and then it passes no name that was there before, unless it would otherwise have gone. Correcting one name never moves it past another, and only removes it if that name is its one neighbor. | Parts that repeat a name, where typing brackets can lose or move a claim or the line (bug 1 in [REVIEWS.md](REVIEWS.md)). Which new names go above the line (see "The line through edits"), and where a line that has gone comes back. That a claim comes back with a row that was deleted from one of two parts. Suggest, Undo, and telling an edit from another product, which clears them. |
+| Each row has its own claim and range | Each ingredient has a row. Its claim is read from its own field, and its range is the one for its place, given all the claims and the line. If its field can't be read, that isn't counted, and gets a message. | That a printed amount gets into its field, and means what it would if it were typed. One that isn't recognized stays in the name, and gets no message. Which rows ask for a check. |
+| Claims and the line survive an edit | This is proved only while no part lists a name twice, **even for one keystroke,** as it does if a half-typed name matches another. A typed claim stays with its name, and never goes to another. It follows the name to another part unless the name has been in two parts at once. At each edit of the text, the line stays just under the ingredient that's above it then. If that leaves the main list, the line stays just over the one that was below it. If that has gone too, or is now first, the line isn't placed. The one exception is that it may go just under a name that the edit brought in, and then it passes no name that was there before, unless it would otherwise have gone. Correcting one name never moves it past another, and only removes it if that name is its one neighbor. | Parts that repeat a name, where typing brackets can lose or move a claim or the line (bug 1 in [REVIEWS.md](REVIEWS.md)). Which new names go above the line (see "The line through edits"), and where a line that has gone comes back. That a claim comes back with a row that was deleted from one of two parts. Suggest, Undo, and telling an edit from another product, such as one that's pasted over the whole list, which clears them. |
 | Ingredients below the line are never assumed to be in order | Any two there can swap amounts, if their own claims allow it, and the formula still fits. Two rows there with the same claim have the same range. | That they're drawn with no rank |
 | Claims that can't fit 100% are flagged | There's a flag, and no ranges, exactly when no formula fits. So there's one whenever the counted claims have to come to over 100%. It always has a reason, which is true of the rows. | Which rows it marks, and "Move the line to fit" |
 
@@ -136,7 +136,7 @@ These are the limits of those rules.
 - **A comma in a name** is recognized by the numbers and letters around it, as in `1,2-Hexanediol`
   or `N,N-Dimethyl`. Where it could be either, the page guesses and doesn't ask. `Beta-1, 3-Glucan`
   is split, while `Benzophenone-3,4-Methylbenzylidene Camphor` and `Tripeptide-1,1,2-Hexanediol`
-  are each kept as one. A wrong guess only shows as unknown. For any other comma, as in `Glycerin,
+  are each kept as one. A wrong guess shows as unknown, and changes the ranges. For any other comma, as in `Glycerin,
   Vegetable`, add that spelling to the glossary.
 - **The separator** is the comma or semicolon, unless semicolons, line breaks or full stops are over
   twice as common as commas. The page warns of a list that mixes them, of an unknown name with a
@@ -198,10 +198,56 @@ These are the limits of those rules.
   for ten seconds, unless all that they replace is an untouched sample. The pack size is a setting
   of the page, and stays.
 - **A name that's listed twice** in one part keeps a claim for each row, through edits before,
-  between or after them. Two that are side by side and written alike, or that one edit spans, go by
+  between or after them, unless brackets are typed after one. Two that are side by side and written alike, or that one edit spans, go by
   their turn. The page warns of repeated names.
-- **An entry that another tab has changed** can't be saved from a form that was opened before that.
+- **An entry that another tab has changed** can't be saved from a form that was opened before that,
+  unless it was renamed. Then the glossary gets both.
 - A list can have up to 150 ingredients, in all its parts together.
+
+## What could mislead
+
+These are known limits, mostly from [REVIEWS.md](REVIEWS.md). None gets a warning unless it says so.
+
+**Rows that aren't the label's ingredients** change every range.
+
+- A product's name is counted if "Ingredients" is on the next line with no colon.
+- Text after the list is counted, such as "Free from: Talc, SLS", a note that starts with `†`, or the
+  same list in another language. That gets a warning only if it leaves a row with a sentence break,
+  or with text on both sides of a colon.
+- A footnote runs to the end of the text. So one that comes before the "Ingredients:" line can take
+  the list with it, which is then quoted as not counted.
+- A name is split if a space or a line break follows its comma, as in `Diethylhexyl 2,
+  6-Naphthalate`. So is a lone active whose name wraps, and half of `Benzyl Alcohol` then gets
+  ethanol's job.
+- A heading that the page doesn't know leaves everything in one order. That goes for `+ / -`, `+/−`
+  with a minus sign, `May also contain:` and `Active:`. Those with a colon may get its warning.
+- `(±) Menthol` starts the colors, and colors that are only numbers, as in `[+/- 77891, 77491]`, stay
+  in the name before them.
+
+**Amounts** can be missed or misread.
+
+- `Argan Oil [50%]`, `50% Argan Oil` and `Argan Oil 1% max` have no amount, so they raise no flag.
+- `10.000 ppm` is read as 10 ppm, where a European label means 1%.
+- Under `Active ingredients (w/v):`, amounts are counted by weight. Only the first row is warned of.
+- A limit is taken as exact if its sign isn't known, as `⩽` isn't, or has brackets of its own. So it
+  is if the amount is in parentheses, and its words are unknown or run on from the name.
+
+**Jobs** are only what the glossary says of a name.
+
+- Brackets can give the wrong one, as they do for `Coconut (Hydrogenated) Oil`.
+- Titanium dioxide is a colorant even among a sunscreen's actives.
+- "It's a misspelling of" goes by letters alone, so it offers Vitamin C for `Vitamin K`.
+
+**What's been entered** can be lost or moved, with no Undo.
+
+- Typing brackets after a name that's listed twice, even for one keystroke, can lose a claim, or move
+  it or the line to the other row.
+- Adding to a name, even ` (Organic)`, empties its field. So does a glossary edit that joins two rows.
+- Ctrl+Z after another product brings back the text alone. The claims and the line need the page's
+  own Undo.
+
+**"Each of the 7 ingredients before it has to weigh at least as much"** is only true of the picked
+ingredient at its most. "There's at least as much of" is true at any amount, so it may name fewer.
 
 The glossary's notes and the Thai wording haven't been checked by a chemist or a native speaker, and
 the sample labels are made up. The starting glossary is
