@@ -82,7 +82,9 @@ pub fn is_wrapped_at(text: Str, line_start: Size) -> Bool {
   var word_start = text[..line_start].trim_end().size
   while has_latin_letter(text, word_start - 1) { word_start -= 1 }
 
-  Wording.all.any(wording => wording.mention_at(text, word_start) is some(mention) and mention.end > line_start)
+  Wording.all.any(
+    wording => wording.mention_at(text, word_start) is some(mention) and mention.end > line_start
+  )
 }
 
 // The first mention of each part in these texts, as it's written.

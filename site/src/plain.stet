@@ -3,27 +3,27 @@ import ./ink { ink, ink_of_both, ink_of_joined, ink_of_words, is_ink, narrow_ink
 
 // Characters that labels use in place of plain ASCII.
 table plain_form(character: Char) -> Str? {
-  '，' or '、'                                 => ", "
-  '；' or '•' or '·' or '●' or '|'             => "; "
-  '：'                                         => ":"
-  '（'                                         => "("
-  '）'                                         => ")"
-  '［' or '【' or '〔'                         => "["
-  '］' or '】' or '〕'                         => "]"
-  '\u{ff5b}'                                   => "\{"
-  '\u{ff5d}'                                   => "}"
-  '’' or '′'                                   => "'"
-  '‐' or '‑' or '–'                            => "-"
-  '％'                                         => "%"
-  '＜'                                         => "<"
-  '＞'                                         => ">"
-  '≦'                                          => "≤"
-  '≧'                                          => "≥"
+  '，' or '、'                           => ", "
+  '；' or '•' or '·' or '●' or '|'       => "; "
+  '：'                                   => ":"
+  '（'                                   => "("
+  '）'                                   => ")"
+  '［' or '【' or '〔'                   => "["
+  '］' or '】' or '〕'                   => "]"
+  '\u{ff5b}'                             => "\{"
+  '\u{ff5d}'                             => "}"
+  '’' or '′'                             => "'"
+  '‐' or '‑' or '–'                      => "-"
+  '％'                                   => "%"
+  '＜'                                   => "<"
+  '＞'                                   => ">"
+  '≦'                                    => "≤"
+  '≧'                                    => "≥"
   '\u{200b}' or '\u{ad}' or '\u{feff}' or '\r' => ""
   '\t' or '\u{a0}' or '\u{1680}' or '\u{2000}'..='\u{200a}' => " "
-  '\u{202f}' or '\u{205f}' or '\u{3000}'       => " "
+  '\u{202f}' or '\u{205f}' or '\u{3000}' => " "
   '\u{b}' or '\u{c}' or '\u{85}' or '\u{2028}' or '\u{2029}' => "\n"
-  else                                         => none
+  else                                   => none
 }
 
 fn add_plainly(edit plain: Text, character: Char) {

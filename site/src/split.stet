@@ -138,7 +138,9 @@ pub fn may_hold_heading(name: Str) -> Bool {
   var offset = 0
   for at, character in characters {
     if character == ':' and first < at < last and outside.has(offset) {
-      if not (unicode.is_digit(characters[at - 1]) and unicode.is_digit(characters[at + 1])) { return true }
+      if not (unicode.is_digit(characters[at - 1]) and unicode.is_digit(characters[at + 1])) {
+        return true
+      }
     }
 
     offset += character.utf8_size()

@@ -101,7 +101,8 @@ pub fn Worksheet.problem_with(self, ingredient: Ingredient) -> advertised.Proble
 // An unknown name may end in words that belong to its amount, as "Argan Oil moins de 1%" does. And
 // "Retinol ~ 1%" isn't as exact as it's taken to be.
 pub fn Worksheet.needs_check(self, ingredient: Ingredient) -> Bool {
-  ((ingredient.entry is none and ingredient.has_bare_amount()) or advertised.is_rough(ingredient.written))
+  ((ingredient.entry is none and ingredient.has_bare_amount())
+      or advertised.is_rough(ingredient.written))
     and not @typed_claims.has(@key_for(ingredient))
 }
 
@@ -364,6 +365,7 @@ proof fn a_correction_passes_nothing(
     every other in 0..edited.size { one == other or not edited[one].is_same_as(edited[other]) }
   }
 
+  // Its neighbors leave the line where it was, and the corrected name is the only new one.
   prove found == if at + 1 == was == listed.size { none } else { some(was) }
   prove now == found or now == at + 1
 }
@@ -427,10 +429,6 @@ pub fn Worksheet.follow_edit(edit self, before: Label, after: Label) {
   rows = renumbered_rows(before.ingredients, after.ingredients)
   if not rows.is_empty() { @renumber(rows) }
   @follow_line(before, after, was is not none)
-  prove if is_simple and was is some(line) {
-    stays_between(found, listed[line - 1], listed.get(line), edited)
-      and is_at_or_past_new_names(@line(after), found, listed, edited)
-  }
 
   prove every at in 0..listed.size {
     if is_simple and differ_just_at(listed, edited, at) and was is some(line) {
