@@ -216,7 +216,7 @@ These are known limits, mostly from [REVIEWS.md](REVIEWS.md). None gets a warnin
   or with text on both sides of a colon.
 - A footnote runs to the end of the text. So one that comes before the "Ingredients:" line can take
   the list with it, which is then quoted as not counted.
-- A name is split if a space or a line break follows its comma, as in `Diethylhexyl 2,
+- A name can be split if a space or a line break follows its comma, as in `Diethylhexyl 2,
   6-Naphthalate`. So is a lone active whose name wraps, and half of `Benzyl Alcohol` then gets
   ethanol's job.
 - A heading that the page doesn't know leaves everything in one order. That goes for `+ / -`, `+/−`

@@ -240,16 +240,16 @@ fn is_break(text: Str, at: Size) -> Bool {
   text[at] is '\n' | ';' or (text[at] is '.' | ',' and not unicode.is_digit(next))
 }
 
+// The end of an amount has one of these, from its unit, its basis or a closing plus.
+const unit_bytes = ascii_set("%pPwWvV+")
+
 // Whether what follows a break is an amount or the rest of one, and has no name of its own.
 pub fn goes_on(before: Str, after: Str) -> Bool {
   rest = after.first_bytes(reach)
-  var start = 0
-  for end in 1..=rest.size {
+  first_end = rest.bytes.find_in(unit_bytes) else return false
+  for end in first_end + 1..=rest.size {
     if end < rest.size and not is_break(rest, end) { continue }
-    if not may_be_in_amount(rest[start..end]) { return false }
-    last = tidy(rest[start..end]).bytes.last()
-    start = end
-    if last is none | some('0'..='9') { continue }
+    if not may_be_in_amount(rest[..end]) { return false }
 
     (head, tail) = (last_bytes(before), tidy(rest[..end]))
     if is_printed_amount(tail)
