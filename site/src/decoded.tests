@@ -55,7 +55,7 @@ data Model {
   lower: Name? = none,
   // Each name that has been just above the line, between those that were around it then.
   past: List<(Name?, Name, Name?)> = [],
-  // The names around each that has been there since the last edit elsewhere.
+  // The names around each that has been there since the last deletion, or edit elsewhere.
   recent: List<(Name?, Name?)> = [],
 }
 
@@ -117,7 +117,7 @@ fn Model.follow(edit self, was: [Name]) {
 
   place = line else return
   (upper, lower) = (names[place - 1], names.get(place))
-  if upper != @upper and was.has(upper) { @recent.push((upper, lower)) }
+  if upper != @upper and was.has(upper) { @recent = [(upper, lower)] }
   if was_placed and upper == @upper and lower == @lower and names != was { @recent.clear() }
   @put_line(place)
 }

@@ -279,6 +279,12 @@ test "a deleted name gets the line back if it's put where it was, and nowhere el
 test "a name that was added under the line stays there when the one over it is deleted" {
   added = "@, Tar, Wax, Mud, Oil, Scent"
   expect line_after([added, "@, Tar, Mud, Oil, Scent", "@, Tar, Muds, Oil, Scent"]) == 3
+  expect line_after([
+    added,
+    "@, Tar, Mud, Oil, Scent",
+    "@, Tar, Oil, Scent",
+    "@, Tar, Mud, Oil, Scent",
+  ]) == 3
   expect line_after([added, "@, Tar, WaxMud, Oil, Scent"]) is none
   expect line_after([added, "@, Tar, WaxMud, Oil, Scent", "@, Tar, Mud, Oil, Scent"]) == 3
   expect line_after([added, "@, Tar, Oil, Scent"]) is none
