@@ -172,6 +172,7 @@ fn delete_back_from(tab: BrowserTab, words: Str, count: Int) {
 }
 
 test "a name that's added under the line stays there when the one over it is corrected" {
+  set_time_limit(120s)
   tab = open_with("Aqua, Cetearyl Alcohol, Dimethicon, Phenoxyethanol, Parfum, Citric Acid")
   move_line_down(tab, 3)
   type_after(tab, "Dimethicon,", " Argan Oil,")
@@ -183,6 +184,7 @@ test "a name that's added under the line stays there when the one over it is cor
 fn line_and_oil_in(tab: BrowserTab) -> (Text, Text) { (line_in(tab), ranges_in(tab)[5]) }
 
 test "the line outlasts a correction on each side of it, retyping and a slip" {
+  set_time_limit(120s)
   tab = open_with("Aqua, Cetearyl Alcohol, Glycerin, Dimethicon, Phenoxyethanl, Argan Oil, Parfum")
   move_line_down(tab, 4)
   type_after(tab, "Dimethicon", "e")

@@ -31,8 +31,8 @@ pub fn Slots.note(edit self, rows: [Ingredient], line: Size) {
   if line < rows.size { @open.add(tenant.slot) }
 }
 
-// Notes where the rows just above the line were deleted, however many they were. An earlier slot may
-// now hold only rows that are below the line, so those are closed.
+// Notes where the rows just above the line were deleted, however many they were. An earlier slot
+// may now hold only rows that are below the line, so those are closed.
 pub fn Slots.note_gap(edit self, rows: [Ingredient], line: Size) {
   @open = Set.of([slot_of(rows, line, line)])
 }
