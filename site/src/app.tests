@@ -1,6 +1,6 @@
 import test_tabs { css, open_tab }
 import ./page_helpers {
-  jobs_in, names_in, open_with, paste_list, ranges_in, ranks_in, titles_in, warnings_in,
+  jobs_in, names_in, open_with, paste_list, ranges_in, ranks_in, titles_in, warnings_in, warns_of,
 }
 
 with test_tabs
@@ -70,22 +70,22 @@ test "an empty list, a huge one and an open bracket each get a sentence" {
   tab.click("Clear")
   expect tab.is_focused("Ingredient list") and tab.has_text(css(".empty"), "Paste a list above")
   paste_list(tab, "Talc, ".repeat(151))
-  expect tab.has_text(css(".alert"), "more than 150 ingredients")
+  expect warns_of(tab, "more than 150 ingredients")
   tab.type("Ingredient list", "Aqua, Parfum (Citral, Talc")
-  expect tab.has_text(css(".alert"), "A bracket is never closed")
+  expect warns_of(tab, "A bracket is never closed")
 }
 
 test "a starred name is listed, and whatever is left out is quoted" {
   tab = open_with("AQUA. GLYCERIN. *ARGAN OIL. PARFUM. LINALOOL.")
   expect names_in(tab) == ["AQUA", "GLYCERIN", "ARGAN OIL", "PARFUM", "LINALOOL"]
-  expect ranges_in(tab)[4] == "trace – 20%" and tab.count(css(".alert")) == 0
+  expect ranges_in(tab)[4] == "trace – 20%" and warnings_in(tab).is_empty()
 
   paste_list(tab, "Ingredients / ส่วนประกอบ: Aqua, Mica")
-  expect names_in(tab) == ["Aqua", "Mica"] and tab.count(css(".alert")) == 0
+  expect names_in(tab) == ["Aqua", "Mica"] and warnings_in(tab).is_empty()
 
   paste_list(tab, "Talc\nActive ingredient: Zinc Oxide, Mica*. *Argan Oil")
   expect names_in(tab) == ["Zinc Oxide", "Mica"]
-  [heading, footnote, unpaired] = tab.texts(css(".alert")) else panic("there are three warnings")
+  [heading, footnote, unpaired] = warnings_in(tab) else panic("there are three warnings")
   expect heading.starts_with("“Talc Active ingredient” looks like")
   expect footnote.starts_with("“Argan Oil” looks like")
   expect unpaired.starts_with("“Active ingredient” starts no part")
@@ -110,10 +110,11 @@ test "the sunscreen and the lipstick come in parts, with no warning or flag" {
   tab = open_tab("/")
   tab.click("Sunscreen")
   expect titles_in(tab) == ["Active ingredients", "Main list"] and names_in(tab).size == 12
-  expect tab.count(css(".alert, .flag")) == 0
+  expect warnings_in(tab).is_empty() and tab.count(css(".flag")) == 0
   tab.click("Lipstick")
   expect titles_in(tab) == ["Main list", "May contain"] and names_in(tab).size == 12
-  expect tab.count(css(".alert, .flag")) == 0 and tab.is_visible("Some labels come in parts")
+  expect warnings_in(tab).is_empty() and tab.count(css(".flag")) == 0
+  expect tab.is_visible("Some labels come in parts")
 }
 
 test "the longest list is decoded" {

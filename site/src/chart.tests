@@ -1,6 +1,7 @@
 import test_tabs { css, wait }
 import ./page_helpers {
   jobs_in, move_line_down, names_in, open_with, ranges_in, ranks_in, titles_in, warnings_in,
+  warns_of,
 }
 
 with test_tabs
@@ -19,7 +20,7 @@ test "a sunscreen's actives are drawn apart, and its main list counts from 1" {
   expect ranks_in(tab) == ["•", "•", "•", "1", "2", "3", "4"]
   expect ranges_in(tab)
     == ["3%", "10%", "5%", "20.5% – 82%", "trace – 41%", "trace – 27.4%", "trace – 20.5%"]
-  expect tab.count(css(".flag, .alert")) == 0
+  expect warnings_in(tab).is_empty() and tab.count(css(".flag")) == 0
 
   move_line_down(tab, 2)
   expect ranges_in(tab) == ["3%", "10%", "5%", "40% – 81%", "1% – 41%", "trace – 1%", "trace – 1%"]
@@ -48,10 +49,11 @@ test "square brackets around the colors belong to their heading" {
 test "a heading in a name's brackets gets a warning, and a sign in a name doesn't" {
   tab = open_with("Aqua, Parfum (may contain Limonene, Linalool)")
   expect ranks_in(tab) == ["1", "2"] and titles_in(tab).is_empty()
-  expect tab.has_text(css(".alert"), "“may contain” starts no part")
+  expect warns_of(tab, "“may contain” starts no part")
 
   other = open_with("Aqua, (±)-Menthol, Parfum")
-  expect ranks_in(other) == ["1", "2", "3"] and other.count(css(".part, .alert")) == 0
+  expect ranks_in(other) == ["1", "2", "3"] and other.count(css(".part")) == 0
+  expect warnings_in(other).is_empty()
 }
 
 test "actives with no main list after them are the main list" {
@@ -92,7 +94,7 @@ test "a sunscreen's alphabetical main list gets a warning, and still has its ran
   actives = "Active ingredient: Zinc Oxide 20%. Inactive ingredients:"
   sorted = "Allantoin, Dimethicone, Glycerin, Phenoxyethanol, Silica"
   tab = open_with("{actives} {sorted}, Water")
-  expect tab.has_text(css(".alert"), "alphabetical order") and ranges_in(tab)[1] == "13.3% – 80%"
+  expect warns_of(tab, "alphabetical order") and ranges_in(tab)[1] == "13.3% – 80%"
   expect warnings_in(open_with("{actives} Water, {sorted}")).is_empty()
 }
 

@@ -1,6 +1,7 @@
 import test_tabs { css, wait }
 import ./page_helpers {
-  advertise, advertise_at, edit_list, jobs_in, move_line_down, open_with, paste_list, ranges_in,
+  advertise, advertise_at, choose_at, claim_at, edit_list, jobs_in, move_line_down, open_with,
+  paste_list, ranges_in,
 }
 
 with test_tabs
@@ -91,8 +92,7 @@ test "a row asks for a check just when words that aren't known may belong to its
     expect tab.count(note) == if printing.is_bare and unknown.has(name) { 1 } else { 0 }
 
     // Whatever she types settles it, even a blank or what was there.
-    field = css("#row-{at} input")
-    tab.type(field, if at % 2 == 0 { "" } else { tab.value(field) })
+    advertise_at(tab, at, if at % 2 == 0 { "" } else { claim_at(tab, at) })
     expect tab.count(note) == 0
   }
 }
@@ -137,7 +137,7 @@ test "a claim follows its ingredient through a correction, but not into another 
 
 test "deleting the first of two rows with one name doesn't give the second its claim" {
   tab = open_with("Aqua, Glycerin, Cetyl Alcohol, Argan Oil, Glycerin")
-  tab.type(css("#row-1 input"), "10")
+  advertise_at(tab, 1, "10")
   edit_list(tab, "Aqua, Cetyl Alcohol, Argan Oil, Glycerin")
   expect tab.value("Advertised amount of Glycerin") == "" and ranges_in(tab)[2] == "trace – 33.4%"
 }
@@ -162,7 +162,7 @@ test "a color's claim may be 0, and stays with it when its name leaves the main 
   expect ranges_in(tab)[4..] == ["0% – 10%", "0%", "2% – 5%"] and tab.count(css(".problem")) == 0
   expect ranges_in(tab)[..2] == ["21.2% – 98%", "trace – 49%"]
 
-  tab.click(css("#row-5 .name"))
+  choose_at(tab, 5)
   edit_list(tab, "Talc, Argan Oil, Phenoxyethanol. {colors}")
   tab.reload()
   expect tab.value("Advertised amount of Mica") == "0" and ranges_in(tab)[4] == "0%"

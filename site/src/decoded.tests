@@ -2,7 +2,8 @@ import test_tabs { BrowserTab, css }
 import ./amount { any_amount, any_or_none, exactly }
 import ./glossary
 import ./page_helpers {
-  advertise, edit_list, heavier_in, jobs_in, line_in, names_in, open_with, ranges_in,
+  advertise, advertise_at, choose_at, claim_at, edit_list, heavier_in, jobs_in, line_in,
+  move_line_down, names_in, open_with, ranges_in, ranks_in,
 }
 
 // The proofs stop at the rows. These tests go on through the handlers and the views.
@@ -152,9 +153,9 @@ fn Model.carry_out(edit self, step: Step, tab: BrowserTab) {
       self = Model { names: @names, actives: @actives, colors: @colors, typed: @typed }
       if line > 0 { @put_line(line) }
       tab.press_in("1% line", "home")
-      page_helpers.move_line_down(tab, line)
+      move_line_down(tab, line)
     }
-    :choose(place) => tab.click(css("#row-{place % @names.size} .name"))
+    :choose(place) => choose_at(tab, place % @names.size)
     :reload => tab.reload()
   }
 }
@@ -188,7 +189,7 @@ fn Model.expect_on(self, tab: BrowserTab) {
       == if line is some(under) { "After {@main_names()[under - 1].text}" } else { "Not placed" }
   }
 
-  expect tab.texts(css(".rank"))
+  expect ranks_in(tab)
     == List.filled_by(@names.size, at => if 0 <= at - main.start < (line else main.size()) {
       "{at - main.start + 1}"
     } else {
@@ -268,7 +269,7 @@ test "a claim follows its row from part to part, and the marker stays in the mai
 
 // Each row's field has the place where that row started.
 fn expect_rows(tab: BrowserTab, places: [Int]) {
-  for at, place in places { expect tab.value(css("#row-{at} input")) == "<{90 - place}" }
+  for at, place in places { expect claim_at(tab, at) == "<{90 - place}" }
 }
 
 test "rows with one name keep what's theirs when any row is cut and put back" with test_tabs {
@@ -276,11 +277,11 @@ test "rows with one name keep what's theirs when any row is cut and put back" wi
   names: List<Name> = [:talc, :water, :oil, :talc, :water, :blend, :talc]
   places = List.filled_by(names.size, at => at)
   tab = open_with(Model { names }.text())
-  for at in places { tab.type(css("#row-{at} input"), "<{90 - at}") }
+  for at in places { advertise_at(tab, at, "<{90 - at}") }
   for marked in [0, 3, 4] {
     tab.press_in("1% line", "home")
-    page_helpers.move_line_down(tab, marked + 1)
-    tab.click(css("#row-{marked} .name"))
+    move_line_down(tab, marked + 1)
+    choose_at(tab, marked)
     for cut in places {
       left = places.filter(at => at != cut)
       edit_list(tab, Model { names: left.map(at => names[at]) }.text())

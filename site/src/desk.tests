@@ -1,6 +1,8 @@
 import json
 import test_tabs { BrowserTab, open_tab, wait }
-import ./page_helpers { advertise, line_in, move_line_down, open_with, paste_list, ranges_in }
+import ./page_helpers {
+  advertise, line_in, move_line_down, open_with, paste_list, paste_over, ranges_in, type_after,
+}
 import ./worksheet { Worksheet }
 
 with test_tabs
@@ -78,10 +80,7 @@ test "a sister product gets no claim or line if it's pasted over the whole list"
   tab.click("Undo")
   expect argan_in(tab) == (conditioner, "5", "After Argan Oil")
 
-  tab.press_in("Ingredient list", "ctrl+home")
-  for _ in 0.."Aqua, Glycerin, ".size { tab.press("right") }
-  for _ in 0.."Cetearyl Alcohol".size { tab.press("shift+right") }
-  tab.paste("Ingredient list", "Dimethicone")
+  paste_over(tab, "Cetearyl Alcohol", "Dimethicone")
   expect argan_in(tab) == (sister, "5", "After Argan Oil")
 }
 
@@ -132,15 +131,13 @@ test "a paste is over the whole list if it leaves only blank space" {
   (kept, claimed) = each(("\n", ""), (".", "5"))
   tab = open_with(conditioner + kept)
   advertise(tab, "Argan Oil", "5")
-  for key in ["ctrl+a", "shift+left"] { tab.press_in("Ingredient list", key) }
-  tab.paste("Ingredient list", sister)
+  paste_over(tab, conditioner, sister)
   expect argan_in(tab) == (sister + kept, claimed, "Not placed")
 }
 
 test "what's typed after a paste over the whole list is an ordinary edit" {
   tab = open_with(conditioner)
   advertise(tab, "Argan Oil", "5")
-  tab.press_in("Ingredient list", "ctrl+end")
-  tab.press("s")
+  type_after(tab, "Citric Acid", "s")
   expect argan_in(tab) == ("{conditioner}s", "5", "Not placed")
 }

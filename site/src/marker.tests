@@ -1,6 +1,7 @@
 import test_tabs { BrowserTab, css, open_blank_tab, open_tab, wait }
 import ./page_helpers {
-  edit_list, heavier_in, line_in, move_line_down, open_with, paste_list, ranges_in,
+  backspace_over, edit_list, heavier_in, line_in, move_line_down, open_with, paste_list, ranges_in,
+  ranks_in, type_after,
 }
 
 with test_tabs
@@ -25,7 +26,7 @@ test "the ranges follow a drag, and the marker stays where it's dropped" {
   tab.pointer_up()
   tab.reload()
   expect line_in(tab) == "After Cetyl Alcohol" and ranges_in(tab) == after_two
-  expect tab.texts(css(".rank")) == ["1", "2", "•", "•"]
+  expect ranks_in(tab) == ["1", "2", "•", "•"]
 
   marker = tab.bounding_box("1% line")
   expect tab.bounding_box(css("#row-1")).y < marker.y < tab.bounding_box(css("#row-2")).y
@@ -152,25 +153,6 @@ test "a drag stops at each end of the main list" {
   expect tab.bounding_box(css("#row-4")).y < marker.y < tab.bounding_boxes(css(".part"))[2].y
 }
 
-// Puts the caret just after the first place that has these words.
-fn go_past(tab: BrowserTab, words: Str) {
-  (_, after) = tab.value("Ingredient list").cut_text(words)
-  for key in ["ctrl+a", "right"] { tab.press_in("Ingredient list", key) }
-  for _ in (after else panic("the words are there")).chars { tab.press("left") }
-}
-
-fn type_after(tab: BrowserTab, words: Str, typed: Str) {
-  go_past(tab, words)
-  for character in typed.chars {
-    tab.press(if character == ' ' { "space" } else { "{character}" })
-  }
-}
-
-fn delete_back_from(tab: BrowserTab, words: Str, count: Int) {
-  go_past(tab, words)
-  for _ in 0..count { tab.press("backspace") }
-}
-
 test "a name that's added under the line stays there when the one over it is corrected" {
   set_time_limit(120s)
   tab = open_with("Aqua, Cetearyl Alcohol, Dimethicon, Phenoxyethanol, Parfum, Citric Acid")
@@ -191,7 +173,7 @@ test "the line outlasts a correction on each side of it, retyping and a slip" {
   type_after(tab, "Phenoxyethan", "o")
   expect line_and_oil_in(tab) == ("After Dimethicone", "trace – 1%")
 
-  delete_back_from(tab, "Dimethicone", "Dimethicone".size)
+  backspace_over(tab, "Dimethicone")
   type_after(tab, "Glycerin, ", "Dimethicone")
   expect line_and_oil_in(tab) == ("After Dimethicone", "trace – 1%")
 

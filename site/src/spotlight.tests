@@ -1,6 +1,7 @@
 import test_tabs { BrowserTab, css, open_tab, wait }
 import ./page_helpers {
-  advertise, advertise_at, edit_list, heavier_in, line_in, move_line_down, open_with, paste_list,
+  advertise, advertise_at, choose_at, edit_list, heavier_in, line_in, move_line_down, open_with,
+  paste_list,
 }
 
 with test_tabs
@@ -149,7 +150,7 @@ test "each row with one name counts on its own, and a color only counts by its a
   expect_heavier(tab, "Argan Oil", ["Talc", "Mica", "Talc"])
   advertise_at(tab, 4, "2")
   expect_heavier(tab, "Argan Oil", ["Talc", "Mica", "Talc", "Mica"])
-  tab.click(css("#row-4 .name"))
+  choose_at(tab, 4)
   expect heavier_in(tab) == ["Talc", "Mica", "Talc", "Argan Oil"]
 
   expect_heavier(tab, "Red", [])
