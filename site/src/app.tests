@@ -122,7 +122,7 @@ test "the longest list is decoded" {
   expect ranges.size == 150 and ranges[49] == "trace – 2%" and ranges[149] == "trace – 1%"
 }
 
-test "so is the longest list in parts" {
+test "the longest list in parts is decoded" {
   (few, many) = ("Zinc 1%, ".repeat(20), "Talc, ".repeat(110))
   ranges = ranges_in(open_with("Active ingredients: {few} Other ingredients: {many} ± {few}"))
   expect ranges.size == 150 and ranges[49] == "trace – 2%" and ranges[149] == "1%"

@@ -45,7 +45,7 @@ test "whatever replaces a person's work can be undone" {
   }
 }
 
-test "so can Undo, if there's been more work since" {
+test "Undo can be undone, if there's been more work since" {
   tab = open_tab("/")
   enter(tab, :claim_on_sample)
   paste_list(tab, "Water, Niacinamide")

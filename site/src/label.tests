@@ -19,7 +19,7 @@ test "a comma that the glossary has in a name doesn't split it" {
   expect found[1].printed == "5%"
 }
 
-test "nor does it if the name is followed by brackets" {
+test "a comma that the glossary has in a name doesn't split it when brackets follow" {
   expect listed("Aqua, Alcohol, Denat. (SD 40), Talc").map(it => it.short_name())
     == ["Water", "Alcohol, Denat. (SD 40)", "Talc"]
 }

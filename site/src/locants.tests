@@ -39,7 +39,7 @@ test "numbered locants stay together, whatever comes before and after them" (
   }
 }
 
-test "so do locants that are letters" {
+test "locants that are letters stay together" {
   letters = ["N", "O", "N'", "N2", "Nε", "α", "ε", "ψ", "beta", "epsilon"]
   for first in letters {
     for second in letters {

@@ -55,7 +55,7 @@ test "a range has no gaps, with no marker" (given: List<(Place, Claim)>, tenths:
   }
 }
 
-test "nor does one on a label in parts" (given: List<(Place, Claim)>, tenths: Tenths) {
+test "a range has no gaps on a label in parts" (given: List<(Place, Claim)>, tenths: Tenths) {
   claims = seven_claims(given) + [any_or_none]
   possible = Possible.of(claims, MainList { start: 2, end: 6 }, none) else return
   for at, span in possible.ranges() {
