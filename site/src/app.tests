@@ -1,6 +1,7 @@
 import test_tabs { css, open_tab }
 import ./page_helpers {
-  jobs_in, names_in, open_with, paste_list, ranges_in, ranks_in, titles_in, warnings_in, warns_of,
+  advertise, answer_in, jobs_in, line_in, names_in, open_with, paste_list, ranges_in, ranks_in,
+  titles_in, warnings_in, warns_of, weight_in,
 }
 
 with test_tabs
@@ -18,6 +19,19 @@ test "a pasted list is taken apart, with a job and a range for each ingredient" 
   notes = tab.texts(css(".ingredient .note"))
   expect notes[2].starts_with("Not in the glossary, so no job is given.")
   expect notes[3] == "Argan oil. Softens hair and adds shine."
+}
+
+// README.md walks through this one.
+test "the line and then a claim tighten the answer for argan oil" {
+  tab = open_with("Aqua, Cetearyl Alcohol, Glycerin, Argan Oil, Phenoxyethanol, Parfum")
+  expect ranges_in(tab)[3] == "trace – 25%"
+  tab.click("Suggest")
+  expect line_in(tab) == "After Argan Oil" and ranges_in(tab)[3] == "1% – 25%"
+  advertise(tab, "Glycerin", "3")
+  expect ranges_in(tab)[0] == "46% – 93%" and ranges_in(tab)[3] == "1% – 3%"
+  expect answer_in(tab) == ["Argan oil", "at most 3%", "and at least 1%"]
+  expect tab.value("Pack size in grams") == "250"
+  expect weight_in(tab) == "g pack, that's at most 7.5 g"
 }
 
 test "a name in two halves doesn't get the job of one half" {
@@ -175,4 +189,47 @@ test "a row that may hold a heading gets a warning" {
   for last in ["CI 15850:1", "Argan Oil: 5%"] {
     expect warnings_in(open_with("Aqua, Glycerin, {last}")).is_empty()
   }
+}
+
+fn not_counted(words: Str) -> Text {
+  "“{words}” looks like a heading or a footnote, so it isn't counted. "
+    + "If it has an ingredient, move that into the list."
+}
+
+test "a label with many faults gets a notice for each, in order" {
+  tab = open_with(
+    "Silk Mask, 50 g\nIngredients: Aqua, Mica. Talc, 12, Aqua, Use: daily, Argan Oil*, "
+      + "Parfum (may contain Citral). *Organic"
+  )
+  expect names_in(tab).size == 7
+  expect warnings_in(tab) == [
+    not_counted("Silk Mask, 50 g Ingredients"),
+    not_counted("Organic"),
+    "“may contain” starts no part of the label here, so the ranges may be wrong. "
+      + "Colors have to come last, under one heading that isn't in a name's brackets.",
+    "“Mica. Talc” counts as one ingredient. If it's more, put commas between them.",
+    "“12” counts as an ingredient. If it isn't one, the ranges are wrong.",
+    "Aqua is listed more than once, and each counts as its own ingredient.",
+    "“Use: daily” may hold a heading, so the ranges may be wrong.",
+  ]
+}
+
+test "key ingredients above the list and a footnote under it are both left out" {
+  tab = open_with(
+    "Argan Conditioner\nKey ingredients: Argan Oil, Keratin\n"
+      + "Ingredients: Aqua, Glycerin, Argan Oil*, Parfum\n*Organic"
+  )
+  expect names_in(tab) == ["Aqua", "Glycerin", "Argan Oil", "Parfum"]
+  expect ranges_in(tab)[2] == "trace – 33.4%"
+  expect warnings_in(tab) == [
+    not_counted("Argan Conditioner Key ingredients: Argan Oil, Keratin Ingredients"),
+    not_counted("Organic"),
+  ]
+}
+
+test "a list that's too long is still warned of an open bracket" {
+  expect warnings_in(open_with("{"Talc, ".repeat(150)}Parfum (Citral")) == [
+    "That's more than 150 ingredients. Paste just one product's list.",
+    "A bracket is never closed, so everything after it counts as one ingredient.",
+  ]
 }

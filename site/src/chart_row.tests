@@ -1,7 +1,7 @@
 import test_tabs { css, wait }
 import ./page_helpers {
-  advertise, advertise_at, choose_at, claim_at, edit_list, jobs_in, move_line_down, open_with,
-  paste_list, ranges_in,
+  advertise, advertise_at, choose_at, claim_at, edit_list, jobs_in, move_line_down, names_in,
+  open_with, paste_list, ranges_in, warnings_in,
 }
 
 with test_tabs
@@ -209,4 +209,18 @@ test "an amount that's only about right has a note until she types" {
   expect ranges_in(tab)[1] == "1%" and tab.has_text(css("#note-1"), "Check this amount")
   advertise_at(tab, 1, "≦ 1")
   expect ranges_in(tab)[1] == "trace – 1%" and tab.count(css(".doubt")) == 0
+}
+
+test "a line that's only an amount goes to the name before it, and one with a name doesn't" {
+  tab = open_with("Aqua\nGlycerin\n5% Argan Oil\nNiacinamide\n2%\nParfum")
+  expect names_in(tab) == ["Aqua", "Glycerin", "5% Argan Oil", "Niacinamide", "Parfum"]
+  expect warnings_in(tab).is_empty() and claim_at(tab, 1) == "" and jobs_in(tab)[2] == "Unknown"
+  expect ranges_in(tab)[1..4] == ["2% – 48%", "2% – 32.7%", "2%"]
+}
+
+test "a limit with a colon and a rough amount in parentheses aren't counted, and their rows say so" {
+  tab = open_with("Aqua, Glycerin, Argan Oil max: 5%, Retinol (~1%), Parfum")
+  expect ranges_in(tab)[2..4] == ["trace – 33.4%", "trace – 25%"]
+  expect claim_at(tab, 2) == "max: 5%" and tab.has_text(css("#note-2"), "Not counted")
+  expect claim_at(tab, 3) == "" and tab.has_text(css("#note-3"), "Check this amount")
 }

@@ -1,8 +1,6 @@
 import json
 import test_tabs { BrowserTab, open_tab, wait }
-import ./page_helpers {
-  advertise, line_in, move_line_down, open_with, paste_list, paste_over, ranges_in, type_after,
-}
+import ./page_helpers { advertise, answer_in, backspace_over, line_in, move_line_down, names_in, open_with, paste_list, paste_over, ranges_in, type_after, warns_of, weight_in }
 import ./worksheet { Worksheet }
 
 with test_tabs
@@ -140,4 +138,29 @@ test "what's typed after a paste over the whole list is an ordinary edit" {
   advertise(tab, "Argan Oil", "5")
   type_after(tab, "Citric Acid", "s")
   expect argan_in(tab) == ("{conditioner}s", "5", "Not placed")
+}
+
+test "another product keeps the pack's size, but not the claim or the ingredient that was picked" {
+  tab = open_with("Aqua, Glycerin, Argan Oil, Parfum")
+  tab.type("Pack size in grams", "400")
+  advertise(tab, "Argan Oil", "5")
+  tab.click("Glycerin")
+  expect answer_in(tab)[0] == "Glycerin"
+  paste_list(tab, "Aqua, Talc, Glycerin, Argan Oil, Parfum")
+  expect answer_in(tab) == ["Argan oil", "at most 25%", "and at least a trace"]
+  expect tab.value("Pack size in grams") == "400"
+  expect weight_in(tab) == "g pack, that's at most 100 g"
+}
+
+test "a claim and the line outlast a list that's too long for a moment" {
+  set_time_limit(120s)
+  longest = "Aqua, Argan Oil, {"Talc, ".repeat(147)}Mica"
+  tab = open_with(longest)
+  advertise(tab, "Argan Oil", "5")
+  move_line_down(tab, 2)
+  type_after(tab, "Mica", ", Urea")
+  expect warns_of(tab, "more than 150 ingredients") and names_in(tab).is_empty()
+  backspace_over(tab, ", Urea")
+  expect argan_in(tab) == (longest, "5", "After Argan Oil")
+  expect names_in(tab).size == 150 and ranges_in(tab)[0] == "5% – 95%"
 }

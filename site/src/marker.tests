@@ -181,3 +181,29 @@ test "the line outlasts a correction on each side of it, retyping and a slip" {
   tab.press("backspace")
   expect line_and_oil_in(tab) == ("After Dimethicone", "trace – 1%")
 }
+
+// An earlier version of the page saved this, just after Dimethicone was deleted from over the line.
+const saved_sheet = `{"text":"Aqua, Glycerin, Argan Oil, Parfum","typed_claims":{},`
+  + `"marker":{"above":"glycerin-1","below":"arganoil-1","slots":{"tenants":[`
+  + `{"name":"dimethicone","slot":{"over":"glycerin","under":"arganoil"}},`
+  + `{"name":"glycerin","slot":{"over":"aqua","under":"arganoil"}}],`
+  + `"open":[{"over":"glycerin","under":"arganoil"},{"over":"aqua","under":"arganoil"}]}},`
+  + `"homes":{}}`
+
+test "deleting the name over the line saves what it always has" {
+  set_time_limit(120s)
+  tab = open_with("Aqua, Glycerin, Dimethicone, Argan Oil, Parfum")
+  move_line_down(tab, 3)
+  backspace_over(tab, " Dimethicone,")
+  expect tab.stored(:tab, "worksheet") == saved_sheet
+}
+
+test "a saved sheet remembers that the name over the line has just been deleted" {
+  set_time_limit(120s)
+  tab = open_blank_tab()
+  tab.store(:tab, "worksheet", saved_sheet)
+  tab.visit("/")
+  expect line_in(tab) == "After Glycerin"
+  type_after(tab, "Glycerin,", " Squalane,")
+  expect line_in(tab) == "After Squalane" and ranges_in(tab)[2..4] == ["1% – 33.4%", "trace – 1%"]
+}

@@ -93,3 +93,7 @@ pub fn warns_of(tab: BrowserTab, words: Str) -> Bool {
 }
 
 pub fn heavier_in(tab: BrowserTab) -> List<Text> { tab.texts(css(".heavier li")) }
+
+pub fn answer_in(tab: BrowserTab) -> List<Text> { tab.texts(css(".spotlight h2, .answer p")) }
+
+pub fn weight_in(tab: BrowserTab) -> Text { tab.texts(css(".weight")).join("") }

@@ -1,16 +1,12 @@
 import test_tabs { BrowserTab, css, open_tab, wait }
 import ./page_helpers {
-  advertise, advertise_at, choose_at, edit_list, heavier_in, line_in, move_line_down, open_with,
-  paste_list,
+  advertise, advertise_at, answer_in, choose_at, edit_list, heavier_in, line_in, move_line_down,
+  open_with, paste_list, weight_in,
 }
 
 with test_tabs
 
-fn answer_in(tab: BrowserTab) -> List<Text> { tab.texts(css(".spotlight h2, .answer p")) }
-
 fn reason_in(tab: BrowserTab) -> Text { tab.texts(css(".reason")).join("") }
-
-fn weight_in(tab: BrowserTab) -> Text { tab.texts(css(".weight")).join("") }
 
 test "the conditioner's argan oil falls from an eighth to one percent once the line is placed" {
   tab = open_tab("/")
