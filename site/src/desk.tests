@@ -1,6 +1,9 @@
 import json
 import test_tabs { BrowserTab, open_tab, wait }
-import ./page_helpers { advertise, answer_in, backspace_over, line_in, move_line_down, names_in, open_with, paste_list, paste_over, ranges_in, type_after, warns_of, weight_in }
+import ./page_helpers {
+  advertise, answer_in, backspace_over, line_in, move_line_down, names_in, open_with, paste_list,
+  paste_over, ranges_in, type_after, warns_of, weight_in,
+}
 import ./worksheet { Worksheet }
 
 with test_tabs

@@ -52,6 +52,11 @@ pub fn Label.main_rows(self) -> [Ingredient] { @ingredients[@main.start..@main.e
 
 pub fn Label.has_parts(self) -> Bool { @main.size() < @ingredients.size }
 
+// No part lists a name twice.
+pub spec fn has_no_repeats(label: Label) -> Bool {
+  every row in label.ingredients { row.mention == 1 }
+}
+
 spec fn as_written(ingredients: [Ingredient]) -> [Text] {
   ingredients.map(ingredient => ingredient.written)
 }

@@ -4,9 +4,10 @@ import json { Json }
 import unicode
 import ./advertised
 import ./amount { Span, smallest }
-import ./ingredient { Ingredient, ids_go_by_name, know_first_parts }
-import ./label { Label }
-import ./parts { Part }
+import ./homes { Homes, is_in_two_parts, keys_go_by_name }
+import ./ingredient { Ingredient }
+import ./label { Label, has_no_repeats }
+import ./renumbering { Move, id_after }
 import ./samples { Sample }
 import ./slots { Slots }
 
@@ -18,33 +19,13 @@ pub data Worksheet {
   typed_claims: Map<Text, Text> = Map(),
   marker: Marker? = none,
   chosen: Text? = none,
-  // For each name that has been in two parts, the one whose row goes by the name alone. It outlasts
-  // that row, so that the other doesn't inherit its claim.
-  homes: Map<Text, Part> = Map(),
+  homes: Homes = Map(),
 }
 
 pub Worksheet is Json
 
-// What a row's claim is kept under. That's its id, which follows it from one part to another,
-// unless its name has a home in another part.
-pub fn Worksheet.key_for(self, row: Ingredient) -> Text {
-  if row.part == @home_of(row) { row.id } else { "{row.id} {row.part.name}" }
-}
-
-fn Worksheet.home_of(self, row: Ingredient) -> Part { @homes.get(row.name_key) else row.first_part }
-
-// Two rows share a key only if they're the same ingredient, and are in one part or both at home.
-pub proof fn keys_go_by_name(sheet: Worksheet, one: Ingredient, other: Ingredient) {
-  claim (sheet.key_for(one) == sheet.key_for(other))
-    == (one.is_same_as(other)
-      and if one.part == sheet.home_of(one) {
-        other.part == sheet.home_of(other)
-      } else {
-        other.part != sheet.home_of(other) and other.part == one.part
-      })
-
-  ids_go_by_name(one, other)
-}
+// What a row's claim is kept under, and the choice of that row.
+pub fn Worksheet.key_for(self, row: Ingredient) -> Text { homes.key_for(@homes, row) }
 
 // What's in an ingredient's field. Anything typed there, even a blank, overrules the label.
 pub fn Worksheet.claim_text(self, ingredient: Ingredient) -> Text {
@@ -236,82 +217,6 @@ fn Worksheet.follow_line(edit self, before: Label, after: Label, was_placed: Boo
 
 fn ids_of(rows: [Ingredient]) -> List<Text> { rows.map(row => row.id) }
 
-// No part lists a name twice.
-spec fn has_no_repeats(label: Label) -> Bool {
-  every row in label.ingredients { row.mention == 1 }
-}
-
-spec fn is_in_two_parts(name_key: Text, rows: [Ingredient]) -> Bool {
-  any one in rows {
-    any other in rows {
-      one.name_key == name_key and other.name_key == name_key and one.part != other.part
-    }
-  }
-}
-
-// The rows whose ids an edit may change, as it does if it deletes the first of two micas in a part.
-// Each is given as it was, and then as it is.
-fn renumbered_rows(before: [Ingredient], after: [Ingredient]) -> List<(Ingredient, Ingredient)> {
-  claim if (every row in before { row.mention == 1 })
-      and (every row in after { row.mention == 1 }) {
-    result.is_empty()
-  }
-
-  repeats = before.filter(row => row.mention > 1) + after.filter(row => row.mention > 1)
-  shorter = min(before.size, after.size)
-  var start = 0, moves = List<(Ingredient, Ingredient)>()
-  while start < shorter
-      and before[start].written == after[start].written
-      and before[start].part == after[start].part {
-    start += 1
-  }
-
-  for back in 1..=shorter - start {
-    (was, now) = (before[before.size - back], after[after.size - back])
-    if was.written != now.written { break }
-    if repeats.any(row => row.name_key == was.name_key) { moves.push((was, now)) }
-  }
-
-  moves
-}
-
-// A row that has gone may have had an id that another now takes. It gets the one that's left over,
-// so putting it back brings back what was entered for it.
-fn id_after(id: Text, moves: [(Text, Text)]) -> Text {
-  if moves.first_where(move => move.0 == id) is some(move) { return move.1 }
-
-  var spare = id
-  while moves.first_where(move => move.1 == spare) is some(move) { spare = move.0 }
-
-  spare
-}
-
-// Gives a home to each name that's in two parts, on either side of an edit. That's where it was
-// first listed before the edit, so a row that's added ahead of it doesn't take its claim.
-fn Worksheet.settle_homes(edit self, before: [Ingredient], after: [Ingredient]) {
-  proved require know_first_parts(before)
-  claim identical(self, Worksheet { ..old self, homes: @homes })
-  claim every row in before + after { row.part == row.first_part or @homes.has(row.name_key) }
-  claim every was in before { @home_of(was) == (old self).home_of(was) }
-  claim every name, _ in @homes {
-    (old @homes).has(name)
-      or any row in before + after { row.name_key == name and row.part != row.first_part }
-  }
-
-  claim every name, _ in old @homes { @homes.has(name) }
-
-  rows = before + after
-  for done, row in rows {
-    invariant every other in rows[..done] {
-      other.part == other.first_part or @homes.has(other.name_key)
-    }
-
-    if row.part == row.first_part or @homes.has(row.name_key) { continue }
-    was = before.first_where(other => other.name_key == row.name_key) else row
-    @homes[row.name_key] = was.first_part
-  }
-}
-
 // It's at `line`, or else just under a name that the edit brought in, having passed only such
 // names.
 spec fn is_at_or_past_new_names(
@@ -391,7 +296,7 @@ pub fn Worksheet.follow_edit(edit self, before: Label, after: Label) {
       }
     }
   } by {
-    keys_go_by_name(self, now, was)
+    keys_go_by_name(@homes, now, was)
   }
 
   claim every row in before.ingredients + after.ingredients {
@@ -425,9 +330,9 @@ pub fn Worksheet.follow_edit(edit self, before: Label, after: Label) {
   }
 
   spec found = @line(after)
-  @settle_homes(before.ingredients, after.ingredients)
-  rows = renumbered_rows(before.ingredients, after.ingredients)
-  if not rows.is_empty() { @renumber(rows) }
+  homes.settle(edit @homes, before.ingredients, after.ingredients)
+  moves = renumbering.moves_between(before.ingredients, after.ingredients)
+  if not moves.is_empty() { @renumber(moves) }
   @follow_line(before, after, was is not none)
 
   prove every at in 0..listed.size {
@@ -441,17 +346,17 @@ pub fn Worksheet.follow_edit(edit self, before: Label, after: Label) {
   }
 }
 
-fn Worksheet.renumber(edit self, rows: [(Ingredient, Ingredient)]) {
+fn Worksheet.renumber(edit self, moves: [Move]) {
   claim @text == old @text and identical(@homes, old @homes)
 
-  moves = rows.map(((was, now)) => (@key_for(was), @key_for(now)))
+  keys = moves.map(move => (@key_for(move.was), @key_for(move.now)))
   @typed_claims =
-    Map.of(@typed_claims.map((id, typed) => (id_after(id, moves), typed)), pair => pair)
-  @chosen = @chosen.map(id => id_after(id, moves))
+    Map.of(@typed_claims.map((key, typed) => (id_after(key, keys), typed)), pair => pair)
+  @chosen = @chosen.map(key => id_after(key, keys))
   if edit @marker is some(marker) {
-    in_main = rows
-      .filter(((was, now)) => was.part == :main and now.part == :main)
-      .map(((was, now)) => (was.id, now.id))
+    in_main = moves
+      .filter(move => move.was.part == :main and move.now.part == :main)
+      .map(move => (move.was.id, move.now.id))
     marker.above = id_after(marker.above, in_main)
     marker.below = marker.below.map(id => id_after(id, in_main))
   }
