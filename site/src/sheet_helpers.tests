@@ -1,0 +1,17 @@
+// What the tests of a worksheet do to it, with no page.
+import ./glossary { Glossary }
+import ./label { Label }
+import ./worksheet { Worksheet }
+
+// The glossary is empty, so no name is known.
+pub fn bare_label(text: Str) -> Label { label.read(text, Glossary([])) else panic("it's short") }
+
+// Edits the list a step at a time, and returns what's then in each row's field.
+pub fn fields_after(edit sheet: Worksheet, texts: [Text]) -> List<Text> {
+  for text in texts {
+    sheet.follow_edit(bare_label(sheet.text), bare_label(text))
+    sheet.text = text
+  }
+
+  bare_label(sheet.text).ingredients.map(row => sheet.claim_text(row))
+}
