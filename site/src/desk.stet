@@ -8,6 +8,7 @@ import ./label { Label }
 import ./possible { Possible }
 import ./samples { Sample }
 import ./saved_glossary
+import ./text_change { TextChange }
 import ./verdict { Verdict }
 import ./worksheet { Worksheet }
 
@@ -68,19 +69,21 @@ pub fn set_chosen(ingredient: Ingredient) {
   @store.change(sheet => sheet.chosen = sheet.key_for(ingredient))
 }
 
-pub fn edit_text(edited: Str) {
-  if worksheet.is_other_product(@text, edited) { return start_over(edited) }
+pub fn edit_text(edited: Str, is_pasted_over_all: Bool) {
+  match TextChange.of(@text, edited, is_pasted_over_all: is_pasted_over_all) {
+    :nothing => {}
+    :correction => correct_text(edited)
+    :other_product => start_over(edited)
+  }
+}
+
+fn correct_text(edited: Str) {
   before = copy @current
   after = label.read(edited, saved_glossary.current) else Label.blank()
   @store.change(sheet => {
     sheet.text = edited
     sheet.follow_edit(before, after)
   })
-}
-
-// However alike they are, a different text is another product's.
-pub fn paste_over_all(pasted: Str) {
-  if pasted != @text { start_over(pasted) }
 }
 
 pub fn start_over(new_text: Str) { replace_sheet(Worksheet { text: new_text }) }

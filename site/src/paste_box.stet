@@ -2,10 +2,11 @@ import icons { Icon }
 import ./desk
 import ./formula
 import ./samples { Sample }
+import ./text_change { is_all_selected }
 
 pub view PasteBox() {
   // What was selected can't be seen once a paste has replaced it.
-  var pastes_over_all = false
+  var was_all_selected = false
 
   <section class="panel paste-box">
     <div class="heading">
@@ -19,14 +20,8 @@ pub view PasteBox() {
       placeholder="Paste a list here, such as: Aqua, Cetearyl Alcohol, Glycerin, …"
       spellcheck="false"
       value={desk.text}
-      on.paste={@pastes_over_all = is_all_selected(desk.text, event.selection)}
-      on.input={
-        if @pastes_over_all and event.input_type == "insertFromPaste" {
-          desk.paste_over_all(value)
-        } else {
-          desk.edit_text(value)
-        }
-      }
+      on.paste={@was_all_selected = is_all_selected(desk.text, event.selection)}
+      on.input={desk.edit_text(value, @was_all_selected and event.input_type == "insertFromPaste")}
     ></textarea>
     <div class="samples">
       <span class="muted">"Paste your own, or try"</span>
@@ -53,12 +48,6 @@ pub view PasteBox() {
     }
     for caution in desk.cautions { <p class="alert warning">{caution}</p> }
   </section>
-}
-
-// Nobody can see whether the blank space around a list is selected.
-fn is_all_selected(text: Str, selection: (Int, Int)?) -> Bool {
-  (start, end) = selection else return false
-  text[..start].is_blank() and text[end..].is_blank()
 }
 
 fn clear() {

@@ -175,16 +175,3 @@ pub fn Worksheet.has_work(self) -> Bool {
   is_own_list = not @text.is_blank() and not Sample.all.any(sample => sample.text() == @text)
   is_own_list or @marker is not none or @typed_claims.size > 0
 }
-
-// Whether one edit turns the text into another product's list, whose glycerin mustn't inherit the
-// last one's claim. That's when it keeps less than half of the text, at the start and the end.
-pub fn is_other_product(before: [u8], after: [u8]) -> Bool {
-  shorter = min(before.size, after.size)
-  var start = 0, end = 0
-  while start < shorter and before[start] == after[start] { start += 1 }
-  while start + end < shorter and before[before.size - 1 - end] == after[after.size - 1 - end] {
-    end += 1
-  }
-
-  2 * (start + end) < before.size or after.is_empty()
-}

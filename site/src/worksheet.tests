@@ -18,14 +18,6 @@ test "a claim stays with its ingredient, however that's retyped or moved" {
   expect edited.ingredients.map(row => sheet.claim_text(row)) == ["", "5", "", "1%", ""]
 }
 
-test "a correction is the same product, and a replacement isn't" {
-  text = "Aqua, Wax, Argan Oil, Glycerin, Parfum"
-  expect not is_other_product(text, "Aqua, Wax, (Argan Oil, Glycerin, Parfum")
-  expect not is_other_product(text, "Aqua, Wax, Glycerin, Parfum")
-  expect is_other_product(text, "Aqua, Soap, Salt, Argan Oil, Parfum")
-  expect is_other_product(text, "")
-}
-
 // Each row's field has the place where that row starts.
 fn numbered(text: Str) -> Worksheet {
   var sheet = Worksheet { text }
