@@ -1,6 +1,5 @@
 // Turns a pasted list into its ingredients, each with its glossary entry if it has one.
 import unicode
-import ./advertised
 import ./alphabet
 import ./formula { max_ingredients }
 import ./glossary { Glossary }
@@ -9,6 +8,7 @@ import ./ingredient { Ingredient, counts_mentions, have_own_ids, know_first_part
 import ./ink { ink, ink_of_all, ink_of_joined, makes_up, one_more_name, starts_outside_brackets }
 import ./jobs { Family }
 import ./parts { MainList, Part }
+import ./printed { take_printed }
 import ./split
 
 // How many pieces, from the first, make up one name. It's more than one for a name such as
@@ -16,13 +16,12 @@ import ./split
 fn pieces_in_name(pieces: [Text], glossary: Glossary) -> Size {
   require pieces.size > 0
   claim 1 <= result <= pieces.size
-  claim if result > 1
-      and advertised.take_printed(pieces[..result].join(", "), glossary) returns (name, _) {
+  claim if result > 1 and take_printed(pieces[..result].join(", "), glossary) returns (name, _) {
     if glossary.spells(name) returns is_spelled { is_spelled }
   }
 
   for count in reverse 2..=min(4, pieces.size) {
-    (name, _) = advertised.take_printed(pieces[..count].join(", "), glossary)
+    (name, _) = take_printed(pieces[..count].join(", "), glossary)
     if glossary.spells(name) { return count }
   }
 

@@ -1,4 +1,5 @@
 import unicode
+import ./advertised
 import ./amount { Span, one_percent, smallest, whole }
 import ./glossary { Entry }
 import ./plain

@@ -3,12 +3,10 @@
 // Chemists put commas between locants, which are the numbers and letters that say where something
 // is attached to a molecule, as in "1,2-Hexanediol" or "N,N-Dimethyl". The hard cases are names
 // that end in a number, as in "Benzophenone-3, 4-Methylbenzylidene Camphor".
-import unicode
 
 const word_ends = ascii_set(" \n-,;:/*()[]\{}")
 const padding = ascii_set(" \n*")
 const digits = ascii_set("0123456789")
-const figure_marks = ascii_set("0123456789,.- ")
 
 const letter_locants: List<Text> = [
   "n", "o", "s", "p", "m", "d", "l", "r", "e", "z",
@@ -83,46 +81,10 @@ table says_count(stem: Str, count: Int) -> Bool {
   _ | _ => false
 }
 
-// A comma in a printed amount, as in "<0,5%", "7,5-10%" or "1,000 ppm".
-fn is_inside_figure(before: Str, after: Str) -> Bool {
-  if not digits.has(before.bytes.last() else ' ') or after.bytes.skip(0, digits) == 0 {
-    return false
-  }
-
-  rest = after.lower_ascii().replace("\n", " ").replace(" to ", "-")
-  unit = rest[rest.bytes.skip(0, figure_marks)..]
-  ["%", "ppm", "ppb"].any(name => unit.starts_with(name))
-}
-
 fn is_bond_shape(word: Str) -> Bool { word.lower_ascii() is "cis" | "trans" }
 
-// Thai and wide digits, and typeset dashes, mean the same as the ASCII ones.
-fn with_ascii_figures(text: [u8]) -> Text {
-  var plain = ""
-  for character in text.utf8_lossy().chars {
-    if unicode.digit_value(character) is some(digit) {
-      plain.add("{digit}")
-    } else {
-      plain.push_char(if character is '−' | '－' | '—' { '-' } else { character })
-    }
-  }
-
-  plain
-}
-
-// How many bytes are read on each side of a comma, so that a long paste isn't copied for each one.
-const reach = 200
-
-// Takes the text on each side of a comma.
+// Takes the text on each side of a comma, with its figures in ASCII.
 pub fn is_inside_name(before: Str, after: Str) -> Bool {
-  joins(
-    with_ascii_figures(before.bytes[max(before.size - reach, 0)..]),
-    with_ascii_figures(after.first_bytes(reach)),
-  )
-}
-
-fn joins(before: Str, after: Str) -> Bool {
-  if is_inside_figure(before, after) { return true }
   word = last_word(before)
   left = read_locant(word) else return false
 

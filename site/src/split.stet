@@ -1,6 +1,6 @@
 // Takes a pasted ingredient list apart.
 import unicode
-import ./advertised
+import ./amount_breaks { is_in_amount, is_in_limit, is_inside_figure }
 import ./brackets { ascends, is_left_open, is_outside }
 import ./headings { Headings, Opening, cut_actives, cut_colors, ends_with_colors_heading }
 import ./ink {
@@ -9,6 +9,7 @@ import ./ink {
 }
 import ./locants
 import ./mentions
+import ./nearby { with_ascii_figures }
 import ./parts { Part }
 import ./plain { in_plain_form, tidy }
 
@@ -22,8 +23,7 @@ fn separates(text: Str, at: Size, separator: Separator) -> Bool {
   claim if result { text[at] is ',' | ';' | '\n' | '.' }
 
   match (separator, text[at]) {
-    (:comma, ',') => not locants.is_inside_name(text[..at], text[at + 1..])
-      and not (is_in_amount(text, at) and advertised.ends_with_limit(text[..at]))
+    (:comma, ',') => not is_inside_word(text, at) and not is_in_limit(text, at)
     (:comma | :semicolon, ';') => true
     (:line_break, '\n') => not is_in_amount(text, at)
     (:full_stop, '.') => text.bytes.get(at + 1) is some(' ' | '\n') and not is_in_amount(text, at)
@@ -31,8 +31,12 @@ fn separates(text: Str, at: Size, separator: Separator) -> Bool {
   }
 }
 
-// Whether this mark is inside a printed amount, as in "max. 20%", or between one and its name.
-fn is_in_amount(text: Str, at: Size) -> Bool { advertised.goes_on(text[..at], text[at + 1..]) }
+// Whether the comma at this position is part of a figure or of a chemical name.
+fn is_inside_word(text: Str, at: Size) -> Bool {
+  before = with_ascii_figures(nearby.before(text, at))
+  after = with_ascii_figures(nearby.after(text, at))
+  is_inside_figure(before, after) or locants.is_inside_name(before, after)
+}
 
 // The positions of the separators, which are all those that are outside brackets.
 fn cuts(text: Str, separator: Separator) -> List<Size> {

@@ -11,6 +11,7 @@ import ./line { Marker }
 import ./line_proofs {
   finds_its_place, keeps_to_its_neighbors, outlasts_a_correction, stays_between,
 }
+import ./printed
 import ./renumbering { Move, id_after }
 import ./samples { Sample }
 
@@ -83,7 +84,7 @@ pub fn Worksheet.problem_with(self, ingredient: Ingredient) -> advertised.Proble
 // "Retinol ~ 1%" isn't as exact as it's taken to be.
 pub fn Worksheet.needs_check(self, ingredient: Ingredient) -> Bool {
   ((ingredient.entry is none and ingredient.has_bare_amount())
-      or advertised.is_rough(ingredient.written))
+      or printed.is_rough(ingredient.written))
     and not @typed_claims.has(@key_for(ingredient))
 }
 
