@@ -3,7 +3,7 @@ import ./glossary { Entry, Glossary }
 import ./ink { comes_apart }
 import ./names
 import ./parts { Part }
-import ./printed { take_printed }
+import ./printed { NameAndAmount, take_printed }
 import ./spelling { is_one_of, spelling, stands_for }
 
 pub type Ingredient {
@@ -57,7 +57,7 @@ pub fn Ingredient.read(
   claim result.mention == mentions(earlier, result.name_key, part) + 1
   claim if know_first_parts(earlier) { know_first_parts(earlier + [result]) }
 
-  (name, printed) = take_printed(written, glossary)
+  NameAndAmount { name, amount: printed } = take_printed(written, glossary)
   name_key = names.key(name)
   mention = earlier.count(other => other.name_key == name_key and other.part == part) + 1
   first_part = earlier.first_where(other => other.name_key == name_key)?.first_part else part

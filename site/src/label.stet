@@ -16,13 +16,13 @@ import ./split
 fn pieces_in_name(pieces: [Text], glossary: Glossary) -> Size {
   require pieces.size > 0
   claim 1 <= result <= pieces.size
-  claim if result > 1 and take_printed(pieces[..result].join(", "), glossary) returns (name, _) {
-    if glossary.spells(name) returns is_spelled { is_spelled }
+  claim if result > 1 and take_printed(pieces[..result].join(", "), glossary) returns found {
+    if glossary.spells(found.name) returns is_spelled { is_spelled }
   }
 
   for count in reverse 2..=min(4, pieces.size) {
-    (name, _) = take_printed(pieces[..count].join(", "), glossary)
-    if glossary.spells(name) { return count }
+    found = take_printed(pieces[..count].join(", "), glossary)
+    if glossary.spells(found.name) { return count }
   }
 
   1

@@ -8,58 +8,66 @@ import ./notation {
 }
 import ./plain { tidy }
 
-// Some labels print an amount after a name, as in "Niacinamide (5%)" or "Retinol 300 ppm". This
-// returns the name and the amount, which is blank if there's none.
-pub fn take_printed(written: Str, glossary: Glossary) -> (Text, Text) {
-  claim comes_apart(written, result.0, result.1)
+// The amount is blank if there's none.
+pub data NameAndAmount { name: Text, amount: Text = "" }
 
-  (end, name, printed) =
-    take_bracketed(written) else take_bare(written, glossary) else return (written, "")
+// "(2%)" is enclosed, and loses its parentheses. "(2%) w/w" is only partly so, and keeps them.
+type Setting = bare | partly_enclosed | enclosed
 
-  // Punctuation doesn't count in a name, so a limit that was left there would be lost.
-  start = limit_start(written[..end]) else return (name, printed)
-  proof ink_of_both(written.bytes[..start], written.bytes[start..])
-  (tidy(written[..start]), written[start..])
+data Place { start: Size, setting: Setting }
+
+pub fn take_printed(written: Str, glossary: Glossary) -> NameAndAmount {
+  claim comes_apart(written, result.name, result.amount)
+
+  place = find_amount(written, glossary) else return NameAndAmount { name: written }
+  (name, amount) = (written[..place.start], written[place.start..])
+  proof ink_of_both(name, amount)
+  proof utf8_chars_trimmed(name, is_ink)
+  match place.setting {
+    :bare => NameAndAmount { name: tidy(name), amount }
+    :partly_enclosed => NameAndAmount { name: name.trim(), amount }
+    :enclosed => {
+      figure = in_parentheses(amount) else panic("it was found in them")
+      proof ink_of_bracketed(written, name, figure)
+      NameAndAmount { name: name.trim(), amount: figure.trim() }
+    }
+  }
 }
 
-// This and `take_bracketed` return where the amount starts, the name and the amount. The longest
-// run of words that's an amount is taken, so that a sign or a range isn't cut short.
-fn take_bare(written: Str, glossary: Glossary) -> (Size, Text, Text)? {
-  claim if result is some((_, name, printed)) { comes_apart(written, name, printed) }
+// An amount starts at any limit that's before its figure. Punctuation doesn't count in a name, so a
+// sign that was left there would be lost.
+fn find_amount(written: Str, glossary: Glossary) -> Place? {
+  figure = try (find_bracketed(written) else find_bare(written, glossary))
+  start = limit_start(written[..figure.start]) else return figure
+  Place { start, setting: :bare }
+}
 
-  for start in amount_starts(written) {
-    (name, figure) = (written[..start], written[start..])
-    if not is_amount(figure) or cuts_name_short(name, figure, glossary) { continue }
-    proof ink_of_both(name, figure)
-    return (start, tidy(name), figure)
+// The most parentheses that an amount opens, as in "(1% (w/w) - 2% (w/w))".
+const most_openers = 3
+
+fn find_bracketed(written: Str) -> Place? {
+  var start = written.size
+  for _ in 0..most_openers {
+    start = try written.bytes[..start].find_last('(')
+    (name, rest) = (written[..start], written[start..])
+    if name.is_blank() { return none }
+    if in_parentheses(rest) is some(figure) and is_amount(figure) {
+      return Place { start, setting: :enclosed }
+    }
+
+    if is_amount(rest) { return Place { start, setting: :partly_enclosed } }
   }
 
   none
 }
 
-// The most words in an amount, as in "1 000 ppm ( w / w ) - 2 000 ppm ( w / w )".
-const longest_amount = 17
-
-// The most parentheses that an amount opens, as in "(1% (w/w) - 2% (w/w))".
-const most_openers = 3
-
-// An amount in parentheses loses them, unless its basis comes after them.
-fn take_bracketed(written: Str) -> (Size, Text, Text)? {
-  claim if result is some((_, name, printed)) { comes_apart(written, name, printed) }
-
-  var at = written.size
-  for _ in 0..most_openers {
-    at = try written.bytes[..at].find_last('(')
-    (name, rest) = (written[..at], written[at..])
-    if name.is_blank() { return none }
-    if in_parentheses(rest) is some(figure) and is_amount(figure) {
-      proof ink_of_bracketed(written, name, figure)
-      return (at, name.trim(), figure.trim())
+// The longest run of words that's an amount is taken, so that a sign or a range isn't cut short.
+fn find_bare(written: Str, glossary: Glossary) -> Place? {
+  for start in amount_starts(written) {
+    (name, figure) = (written[..start], written[start..])
+    if is_amount(figure) and not cuts_name_short(name, figure, glossary) {
+      return Place { start, setting: :bare }
     }
-
-    proof ink_of_both(name, rest)
-    proof utf8_chars_trimmed(name, is_ink)
-    if is_amount(rest) { return (at, name.trim(), rest) }
   }
 
   none
@@ -100,6 +108,9 @@ fn is_word_start(text: [u8], at: Size) -> Bool {
       mark => before.strip_suffix(mark)?.last() is some(byte) and not byte.is_digit()
     )
 }
+
+// The most words in an amount, as in "1 000 ppm ( w / w ) - 2 000 ppm ( w / w )".
+const longest_amount = 17
 
 // Where an amount could begin, if one ends this text. It can't be all of it.
 pub fn amount_starts(text: Str) -> List<Size> {

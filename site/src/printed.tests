@@ -1,4 +1,7 @@
-fn taken_apart(written: Str) -> (Text, Text) { take_printed(written, Glossary([])) }
+fn taken_apart(written: Str) -> (Text, Text) {
+  found = take_printed(written, Glossary([]))
+  (found.name, found.amount)
+}
 
 test "no text makes the reader panic" (text: Text) {
   _ = taken_apart(text)
