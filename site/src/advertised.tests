@@ -27,6 +27,16 @@ test "a stop or a space in a claim doesn't change it tenfold" {
   for typed in ["0 5", "1 5%", "1.2,5 ppm"] { expect read(typed) fails Problem.unreadable }
 }
 
+test "a sign may have a stop and then a comma before its figure, but no other run of them" {
+  for typed in ["max.5", "max., 5", "up to. 5", "≤, 5", "maximum. , 5", "not, over. 5"] {
+    expect read(typed) == read("<=5")
+  }
+
+  for typed in ["≤, . 5", "≤,. 5", "≤.. 5", "<, =5", ". 5"] {
+    expect read(typed) fails Problem.unreadable
+  }
+}
+
 test "a basis only follows a figure, and never joins two" {
   for typed in ["2 w/w", "20000 ppm w/w", "2% \{w/w}"] { expect read(typed) == read("2") }
   for typed in ["w/w", "w/v", "w/w 5%", "1 w/w 5", "1% w/w 5%", "5% (w/w", "5% w/", "lots w/v"] {
