@@ -3,7 +3,7 @@ import ./amount { Span }
 import ./desk
 import ./ingredient { Ingredient }
 import ./label
-import ./limit { Limit }
+import ./obstacle { Obstacle }
 
 pub live at: Size = desk.ingredients.find_where(row => desk.sheet.key_for(row) == desk.sheet.chosen)
   else label.headliner(desk.ingredients)
@@ -12,8 +12,8 @@ live row = desk.rows.get(@at)
 pub live ingredient: Ingredient? = @row?.ingredient
 pub live range: Span? = @row?.range
 
-pub live limited_by: Limit? =
-  @range.map(span => limit.find(desk.claims, desk.main_list, desk.line, @at, span.high))
+pub live held_back_by: Obstacle? =
+  @range.map(span => obstacle.find(desk.claims, desk.main_list, desk.line, @at, span.high))
 
 // What there's at least as much of, which is nothing while the claims conflict.
 live heavier_rows: List<Size> = desk.possibilities?.outweighing(@at) else []

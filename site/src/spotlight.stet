@@ -49,8 +49,8 @@ view Answer(range: Span) {
       <p class="least">"and at least {wording.least(range)}"</p>
     }
   </div>
-  if chosen.limited_by is some(limit) {
-    <p class="reason">{wording.limit_reason(limit, desk.ingredients, desk.has_parts)}</p>
+  if chosen.held_back_by is some(obstacle) {
+    <p class="reason">{wording.reason_for(obstacle, desk.ingredients, desk.has_parts)}</p>
   }
 }
 

@@ -2,7 +2,7 @@
 import ./amount { Span, percent }
 import ./conflict { Conflict }
 import ./ingredient { Ingredient }
-import ./limit { Limit }
+import ./obstacle { Obstacle }
 import ./parts { MainList }
 
 pub fn conflict_title(found: Conflict) -> Str {
@@ -57,7 +57,7 @@ fn under_text(total: Int) -> Text {
   if shown == amount.whole { "just under 100%" } else { percent(shown) }
 }
 
-pub fn limit_reason(found: Limit, ingredients: [Ingredient], has_parts: Bool) -> Text {
+pub fn reason_for(found: Obstacle, ingredients: [Ingredient], has_parts: Bool) -> Text {
   place = if has_parts { " in the main list" } else { "" }
   match found {
     :own_claim => "That's what's advertised, and the rest of the label allows it."

@@ -2,7 +2,7 @@
 import ./amount { Span, one_percent }
 import ./parts { MainList }
 
-pub type Limit =
+pub type Obstacle =
   | own_claim
   | below_line
   | earlier_claim(at: Size)
@@ -11,7 +11,7 @@ pub type Limit =
   | what_is_left
 
 // `most` is the top of this ingredient's range.
-pub fn find(claims: [Span], main: MainList, marker: Size?, at: Size, most: Int) -> Limit {
+pub fn find(claims: [Span], main: MainList, marker: Size?, at: Size, most: Int) -> Obstacle {
   require at < claims.size
 
   // No reason blames the place of an active or a color, whether that's this ingredient or another.
