@@ -1,4 +1,5 @@
 // Tidies pasted text, and loses none of its ink in doing so.
+import unicode
 import ./ink { ink, ink_of_both, ink_of_joined, ink_of_words, is_ink, narrow_ink, narrowed }
 
 // Characters that labels use in place of plain ASCII.
@@ -88,4 +89,10 @@ pub fn tidy(piece: Str) -> Text {
   while without_a_mark(name) is some(shorter) { name = shorter }
 
   name
+}
+
+pub fn lower_words(text: Str) -> List<Text> {
+  lower = unicode.lower(text)
+  words = unicode.split_where(lower, character => not unicode.is_word_char(character))
+  words.filter(word => not word.is_empty()).map(word => Text(word))
 }
