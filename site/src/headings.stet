@@ -1,9 +1,94 @@
-// Cuts a list at the headings that start its parts.
+// Cuts a label at its headings: first the list's own, and then those that start its parts.
 import ./brackets { is_left_open, is_outside }
-import ./ink { ends_closed, ink, ink_of_enclosed, ink_of_three, leaves_open }
+import ./ink { ends_closed, ink, ink_around, ink_of_enclosed, ink_of_three, leaves_open }
 import ./mentions { Mention, key_ingredients, says_only }
 import ./parts { Part }
-import ./plain { tidy }
+import ./plain { lower_words, tidy }
+import ./separators { cuts, has_commas }
+
+const list_headings: List<Text> = [
+  "ingredient", "ingrédient", "inci", "composition", "ส่วนประกอบ", "ส่วนผสม", "전성분", "成分",
+]
+
+// Whether this says "Ingredients", in one language or several, and nothing else.
+pub fn is_bare_heading(text: Str) -> Bool {
+  words = lower_words(text)
+  not words.is_empty() and words.all(word => list_headings.has(word.strip_suffix("s") else word))
+}
+
+// Thai and Chinese have no spaces, so a heading may be part of a word. But "inci" is also part of
+// "Zinci Oxidum".
+fn mentions_heading(text: Str) -> Bool {
+  lower_words(text).any(word => {
+    list_headings.any(heading => word == heading or (heading != "inci" and word.contains(heading)))
+  })
+}
+
+// Whether a colon between these two comes after the list has begun.
+fn is_mid_list(before: Str, after: Str) -> Bool {
+  claim result or not leaves_open(ink(before))
+
+  is_left_open(before)
+    or has_commas(before)
+    or before.lines().size > 2
+    or (cuts(before, :full_stop).size > 1 and not has_commas(after))
+}
+
+// One guess at where a list starts. The preamble is its own heading, such as "Ingredients", with
+// whatever comes before that.
+pub data Start { preamble: Str, rest: Str }
+
+pub spec fn Start.is_cut_from(self, text: Str) -> Bool {
+  ink(@preamble) + ink(@rest) == ink(text)
+    and not leaves_open(ink(@preamble))
+    and text.ends_with(@rest)
+}
+
+// After a heading that ends at the first colon or is the first line, or else at the very top.
+pub fn start_at_top(text: Str) -> Start {
+  claim result.is_cut_from(text)
+
+  (before, after) = text.cut(':')
+  has_heading = mentions_heading(before.trim().lines().last() else "")
+  if has_heading and after is some(list) and not is_mid_list(before, list) {
+    proof ink_around(text, before.size)
+    return Start { preamble: before, rest: list }
+  }
+
+  (first_line, below) = text.cut('\n')
+  if not is_bare_heading(first_line) or is_left_open(first_line) {
+    return Start { preamble: "", rest: text }
+  }
+
+  prove ink(first_line) + ink(below else "") == ink(text) by {
+    if below is not none { ink_around(text, first_line.size) }
+  }
+
+  Start { preamble: first_line, rest: below else "" }
+}
+
+// On the first line that begins with just "Ingredients" and a colon. A line that starts with a
+// note's mark doesn't, nor does the second half of a wrapped "Inactive ingredients:".
+pub fn start_at_line(text: Str) -> Start? {
+  claim if result is some(start) { start.is_cut_from(text) }
+
+  var fresh_line: Size? = 0
+  for at in brackets.outside(text) {
+    if at == text.size { break }
+    if text[at] == '\n' { fresh_line = at + 1 }
+    if text[at] != ':' { continue }
+    line_start = fresh_line.take() else continue
+    line = text[line_start..at]
+    if is_bare_heading(line)
+        and not ["*", "†", "°"].any(mark => line.trim().starts_with(mark))
+        and not mentions.is_wrapped_at(text, line_start) {
+      proof ink_around(text, at)
+      return Start { preamble: text[..at], rest: text[at + 1..] }
+    }
+  }
+
+  none
+}
 
 // The headings that start a label's parts, which are blank where it has none. If square brackets
 // enclose the colors, `inner` is as much of their heading as is inside those.
@@ -87,7 +172,7 @@ fn cut_at(text: Str, part: Part) -> Cut? {
 
 // A list's text, up to the start of its main list, and then the rest.
 pub data Opening {
-  before: Text = "",
+  preamble: Text = "",
   actives_heading: Str = "",
   actives: Str = "",
   main_heading: Str = "",
@@ -95,12 +180,12 @@ pub data Opening {
 }
 
 pub spec fn Opening.all_ink(self) -> [Int] {
-  ink(@before) + ink(@actives_heading) + ink(@actives) + ink(@main_heading) + ink(@rest)
+  ink(@preamble) + ink(@actives_heading) + ink(@actives) + ink(@main_heading) + ink(@rest)
 }
 
 // It's only cut outside brackets, and only has actives between their two headings.
 pub spec fn Opening.is_sound(self) -> Bool {
-  not leaves_open(ink(@before))
+  not leaves_open(ink(@preamble))
     and if @actives_heading == "" and @main_heading == "" {
       @actives == ""
     } else {
@@ -117,7 +202,7 @@ pub fn cut_actives(text: Str) -> Opening? {
   first = try cut_at(text, :actives)
   second = try cut_at(first.after, :main)
   Opening {
-    before: if is_gap(first.before) { "" } else { first.before },
+    preamble: if is_gap(first.before) { "" } else { first.before },
     actives_heading: first.heading,
     actives: second.before,
     main_heading: second.heading,
@@ -133,13 +218,13 @@ pub fn Opening.unpaired(heading: Str, list: Str) -> Opening {
   if list.contains(key_ingredients)
       and cut_leading_heading(list, :actives) is some((more, rest))
       and more.contains(key_ingredients) {
-    before = "{heading} {more}"
-    prove ink(before) == ink(heading) + ink(more)
+    preamble = "{heading} {more}"
+    prove ink(preamble) == ink(heading) + ink(more)
     proof ends_closed(ink(heading), ink(more))
-    return Opening { before, rest }
+    return Opening { preamble, rest }
   }
 
-  Opening { before: heading, rest: list }
+  Opening { preamble: heading, rest: list }
 }
 
 // If the text ends with square brackets, returns what's before them and what's inside them.

@@ -55,7 +55,7 @@ test "only the first heading for the colors starts them" {
 
 test "the actives' heading only counts if the main list's comes after it" {
   expect cut_actives("Milk. [Active ingredient] A. Other ingredients: B") == Opening {
-    before: "Milk. ",
+    preamble: "Milk. ",
     actives_heading: "[Active ingredient] ",
     actives: "A. ",
     main_heading: "Other ingredients: ",

@@ -3,7 +3,7 @@ import unicode
 import ./alphabet
 import ./formula { max_ingredients }
 import ./glossary { Glossary }
-import ./headings { Headings }
+import ./headings { Headings, is_bare_heading }
 import ./ingredient { Ingredient, counts_mentions, have_own_ids, know_first_parts, mentions_differ }
 import ./ink { ink, ink_of_all, ink_of_joined, makes_up, one_more_name, starts_outside_brackets }
 import ./jobs { Family }
@@ -28,11 +28,11 @@ fn pieces_in_name(pieces: [Text], glossary: Glossary) -> Size {
   1
 }
 
-// The heading and the footnote are text that isn't counted as ingredients, and nor are the parts'
+// The preamble and the footnote are text that isn't counted as ingredients, and nor are the parts'
 // own headings. The ingredients are those of every part.
 pub type Label {
-  pub readonly heading: Text = "",
-  headings: Headings = Headings {},
+  pub readonly preamble: Text = "",
+  part_headings: Headings = Headings {},
   pub readonly ingredients: List<Ingredient> = [],
   pub readonly main: MainList = MainList.of_all(0),
   pub readonly footnote: Text = "",
@@ -63,7 +63,7 @@ spec fn as_written(ingredients: [Ingredient]) -> [Text] {
 // Returns none if the list is too long.
 pub fn read(text: Str, glossary: Glossary) -> Label? {
   claim if result is none and split.take_apart(text) returns found {
-    found.actives.size + found.names.size + found.colors.size > max_ingredients
+    found.actives.size + found.main.size + found.colors.size > max_ingredients
   }
 
   // Nothing that was pasted is lost, repeated or moved to another part, and no row ends inside a
@@ -71,8 +71,8 @@ pub fn read(text: Str, glossary: Glossary) -> Label? {
   claim if result is some(label) {
     makes_up(
       text,
-      label.heading,
-      label.headings,
+      label.preamble,
+      label.part_headings,
       as_written(label.ingredients[..label.main.start]),
       as_written(label.ingredients[label.main.start..label.main.end]),
       as_written(label.ingredients[label.main.end..]),
@@ -84,23 +84,23 @@ pub fn read(text: Str, glossary: Glossary) -> Label? {
     every ingredient in label.ingredients { ingredient.follows(glossary) }
   }
 
-  parts = split.take_apart(text)
+  pieces = split.take_apart(text)
   var ingredients = List<Ingredient>()
-  if not add_rows(edit ingredients, parts.actives, :actives, glossary) { return none }
+  if not add_rows(edit ingredients, pieces.actives, :actives, glossary) { return none }
   start = ingredients.size
-  if not add_rows(edit ingredients, parts.names, :main, glossary) { return none }
+  if not add_rows(edit ingredients, pieces.main, :main, glossary) { return none }
   end = ingredients.size
-  if not add_rows(edit ingredients, parts.colors, :colors, glossary) { return none }
+  if not add_rows(edit ingredients, pieces.colors, :colors, glossary) { return none }
 
   proof mentions_differ(ingredients)
   Label {
-    heading: parts.heading,
-    headings: parts.headings,
+    preamble: pieces.preamble,
+    part_headings: pieces.part_headings,
     ingredients,
     main: MainList { start, end },
-    footnote: parts.footnote,
-    has_mixed_separators: parts.is_mixed,
-    strays: parts.strays,
+    footnote: pieces.footnote,
+    has_mixed_separators: pieces.has_mixed_separators,
+    strays: pieces.strays,
   }
 }
 
@@ -154,11 +154,11 @@ fn add_rows(
 
 // What the page warns that it hasn't counted, in case there's an ingredient in it.
 pub fn Label.left_out(self) -> List<Text> {
-  claim @heading.is_empty() or split.is_bare_heading(@heading) or result.has(@heading)
+  claim @preamble.is_empty() or is_bare_heading(@preamble) or result.has(@preamble)
   claim @footnote.is_empty() or result.has(@footnote)
 
   var found = List<Text>()
-  if not @heading.is_empty() and not split.is_bare_heading(@heading) { found.push(@heading) }
+  if not @preamble.is_empty() and not is_bare_heading(@preamble) { found.push(@preamble) }
   if not @footnote.is_empty() { found.push(@footnote) }
   found
 }

@@ -4,7 +4,7 @@ import ./split
 
 fn is_kept_whole(name: Str) -> Bool {
   [", ", ",", "; ", "\n"].all(separator => {
-    split.take_apart(["Aqua", name, "Mica"].join(separator)).names == ["Aqua", name, "Mica"]
+    split.take_apart(["Aqua", name, "Mica"].join(separator)).main == ["Aqua", name, "Mica"]
   })
 }
 

@@ -1,4 +1,4 @@
-fn ingredients(pasted: Str) -> List<Text> { take_apart(pasted).names }
+fn ingredients(pasted: Str) -> List<Text> { take_apart(pasted).main }
 
 // These all have a comma, or else begin or end in something that looks like a locant.
 const awkward_names: List<Text> = [
@@ -115,11 +115,11 @@ test "a footnote is set aside whole, whichever way the list is written" {
   lists = ["Aqua, Oil*. ", "Aqua, *Oil.\n", "Aqua. Oil*. ", "Aqua\nOil*\n\n"]
   for list in lists {
     expect take_apart("{list}*Organic, fair. **Wild")
-      == Parts { heading: "", names: ["Aqua", "Oil"], footnote: "Organic, fair. **Wild" }
+      == Pieces { main: ["Aqua", "Oil"], footnote: "Organic, fair. **Wild" }
   }
 
   expect take_apart("Aqua, Oil. *Organic").footnote == "Organic"
-  expect take_apart("Dew (A. *B), Oil*. *Organic, fair").names == ["Dew (A. *B)", "Oil"]
+  expect take_apart("Dew (A. *B), Oil*. *Organic, fair").main == ["Dew (A. *B)", "Oil"]
 }
 
 test "a closing note isn't listed as an ingredient, or joined to one" {
@@ -146,12 +146,11 @@ test "an ingredient with a colon isn't taken for a heading" {
 test "a heading may be in any language, and follow the product's name" {
   for heading in ["INCI", "全成分", "Ingredientes", "Mask. 50 g. Ingredients"] {
     expect take_apart("{heading}: Aqua, Mica")
-      == Parts { heading, names: ["Aqua", "Mica"], footnote: "" }
+      == Pieces { preamble: heading, main: ["Aqua", "Mica"] }
   }
 
   heading = "ส่วนประกอบสำคัญ"
-  expect take_apart("{heading}: Aqua, Mica")
-    == Parts { heading, names: ["Aqua", "Mica"], footnote: "" }
+  expect take_apart("{heading}: Aqua, Mica") == Pieces { preamble: heading, main: ["Aqua", "Mica"] }
 }
 
 expect ingredients("ส่วนประกอบ\nIngredients: Aqua, Mica") == ["Aqua", "Mica"]
@@ -166,8 +165,7 @@ test "a list that's separated by anything else keeps the odd comma in its name" 
   var names: List<Text> = ["Aqua", "Talc", "Mica"]
   names.insert(Int(place) % 4, "Castor Oil, Hydrogenated")
   for separator in ["; ", " • ", " | ", "；", "\n", ". "] {
-    expect take_apart(names.join(separator))
-      == Parts { heading: "", names, footnote: "", is_mixed: true }
+    expect take_apart(names.join(separator)) == Pieces { main: names, has_mixed_separators: true }
   }
 }
 
