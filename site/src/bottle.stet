@@ -2,7 +2,7 @@
 import ./amount { Span, approximately, whole }
 import ./chosen
 import ./desk
-import ./label
+import ./highlights { totals_by_family }
 
 pub view Bottle(range: Span) {
   <div class="example">
@@ -10,7 +10,7 @@ pub view Bottle(range: Span) {
     <div class="picture">
       <Layers/>
       <ul class="families">
-        for (family, total) in label.totals_by_family(desk.ingredients, chosen.formula) key family {
+        for (family, total) in totals_by_family(desk.ingredients, chosen.formula) key family {
           <li data-family={family}>
             <span>{family?.label else "Unknown"}</span>
             " "

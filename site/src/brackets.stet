@@ -1,5 +1,6 @@
 // Follows a text's brackets. Each kind is counted apart, so a stray "]" doesn't close a "(".
 import ./ink { ink, ink_of_next, is_ink, leaves_open, opens_more }
+import ./positions { ascends }
 
 // How many of each kind are open.
 data Depths { round: Size = 0, square: Size = 0, curly: Size = 0 }
@@ -26,12 +27,6 @@ fn Depths.after(self, character: Char) -> Depths {
 // Whether the text is outside all brackets at this position.
 pub spec fn is_outside(text: Str, at: Int) -> Bool {
   0 <= at <= text.size and text.is_boundary(at) and not leaves_open(ink(text.bytes[..at]))
-}
-
-pub spec fn ascends(positions: [Size]) -> Bool {
-  every later in 0..positions.size {
-    every earlier in 0..later { positions[earlier] < positions[later] }
-  }
 }
 
 // The positions between characters that are outside all brackets, in order. The end is one of them

@@ -1,12 +1,12 @@
 // The ingredient that's being asked about.
 import ./amount { Span }
 import ./desk
+import ./highlights { headliner }
 import ./ingredient { Ingredient }
-import ./label
 import ./obstacle { Obstacle }
 
 pub live at: Size = desk.ingredients.find_where(row => desk.sheet.key_for(row) == desk.sheet.chosen)
-  else label.headliner(desk.ingredients)
+  else headliner(desk.ingredients)
 
 live row = desk.rows.get(@at)
 pub live ingredient: Ingredient? = @row?.ingredient

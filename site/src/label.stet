@@ -6,7 +6,6 @@ import ./glossary { Glossary }
 import ./headings { Headings, is_bare_heading }
 import ./ingredient { Ingredient, counts_mentions, have_own_ids, know_first_parts, mentions_differ }
 import ./ink { ink, ink_of_all, ink_of_joined, makes_up, one_more_name, starts_outside_brackets }
-import ./jobs { Family }
 import ./parts { MainList, Part }
 import ./printed { take_printed }
 import ./split
@@ -161,28 +160,6 @@ pub fn Label.left_out(self) -> List<Text> {
   if not @preamble.is_empty() and not is_bare_heading(@preamble) { found.push(@preamble) }
   if not @footnote.is_empty() { found.push(@footnote) }
   found
-}
-
-// The first ingredient that's rarely used above one percent. It's only ever offered as a hint.
-pub fn first_clue(ingredients: [Ingredient]) -> Size? {
-  ingredients.find_where(ingredient => ingredient.entry?.is_usually_low else false)
-}
-
-// The ingredient that the product is most likely sold on.
-pub fn headliner(ingredients: [Ingredient]) -> Size {
-  ingredients.find_where(ingredient => ingredient.entry?.job.family == :featured) else 0
-}
-
-// How much of a formula each family of jobs makes up, from the largest. Unknown names have no
-// family, and what's absent has no share.
-pub fn totals_by_family(ingredients: [Ingredient], formula: [Int]) -> List<(Family?, Int)> {
-  var totals = Map<Family?, Int>()
-  for at, amount in formula {
-    if amount == 0 { continue }
-    totals.get_or_insert(ingredients[at].entry?.job.family, 0) += amount
-  }
-
-  totals.map((family, total) => (family, total)).sorted_by(((_, total)) => -total)
 }
 
 fn is_one_long_row(rows: [Ingredient]) -> Bool {

@@ -2,6 +2,7 @@ import unicode
 import ./advertised
 import ./amount { Span, one_percent, smallest, whole }
 import ./glossary { Entry }
+import ./highlights { first_clue, headliner }
 import ./plain
 import ./starter_glossary
 import ./worksheet { Worksheet }

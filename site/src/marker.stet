@@ -7,7 +7,7 @@ import icons { Icon }
 import page
 import extra/sortable/dragging
 import ./desk
-import ./label
+import ./highlights { first_clue }
 
 pub view Marker() {
   var handle: HTMLElement? = none
@@ -77,7 +77,7 @@ view MarkerButton(is_placed: Bool) {
     <button class="ghost small" aria-label="Remove the 1% line" on.click={jump_to(0)}>
       "Remove"
     </button>
-  } else if label.first_clue(desk.main_rows) is some(at) and at > 0 {
+  } else if first_clue(desk.main_rows) is some(at) and at > 0 {
     <button
       class="ghost small"
       data-tip="{desk.main_rows[at].name} is rarely used above 1%, so the line is probably no lower than that."

@@ -1,9 +1,9 @@
 // All the formulas that a label allows. Until the marker is placed, the one percent line could be
 // anywhere, so a range has to cover each place where it could fall.
 import ./amount { Span }
-import ./brackets { ascends }
 import ./formula { fits, is_never_less, is_possible, is_range, max_ingredients }
 import ./parts { MainList }
+import ./positions { ascends }
 import ./room { Room, has_room }
 
 // It has a room for each place where the line can fall.

@@ -5,9 +5,9 @@
 // ahead of it, and can only sink as far as the ceilings can make up the difference. An active
 // or a color has nothing ahead of it, and its own claim is its floor and its ceiling.
 import ./amount { Amount, Span, one_percent, whole }
-import ./brackets { ascends }
 import ./formula { descends, fits, follows_label, max_ingredients, smaller_total }
 import ./parts { MainList }
+import ./positions { ascends }
 
 pub type Room {
   pub readonly claims: List<Span>,

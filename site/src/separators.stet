@@ -1,10 +1,11 @@
 // Splits one part of a list into names, by whichever separator it uses.
 import ./amount_breaks { is_in_amount, is_in_limit, is_inside_figure }
-import ./brackets { ascends, is_outside }
+import ./brackets { is_outside }
 import ./ink { ink, ink_around, ink_of_all, ink_of_both, leaves_open, starts_outside_brackets }
 import ./locants
 import ./nearby { with_ascii_figures }
 import ./plain { tidy }
+import ./positions { ascends }
 
 // A list with commas may have some semicolons too.
 pub type Separator = comma | semicolon | line_break | full_stop
