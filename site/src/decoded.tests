@@ -297,7 +297,7 @@ test "rows with one name keep what's theirs when any row is cut and put back" wi
 }
 
 test "ranges that were worked out for other claims aren't used" {
-  listed = label.read("Aqua, Oil (5%)", glossary.Glossary([])) else panic("it's short")
+  listed = label.read("Aqua, Oil (5%)", glossary.Glossary([]))
   stale = Verdict.of([any_amount, any_amount], MainList.of_all(2), none)
   rows = Decoded.of(listed, Worksheet {}, none, stale).rows
   expect rows.map(row => row.range?.describe() else "?") == ["95%", "5%"]

@@ -4,7 +4,7 @@ import widgets/toasts
 import ./amount { Span }
 import ./decoded { Decoded, Question }
 import ./ingredient { Ingredient }
-import ./label { Label }
+import ./label
 import ./possible { Possible }
 import ./samples { Sample }
 import ./saved_glossary
@@ -17,14 +17,13 @@ live store = storage.slot("worksheet", Worksheet { text: Sample.conditioner.text
 pub live sheet = @store.value
 pub live text = @sheet.text
 
-live reading = label.read(@text, saved_glossary.current)
-pub live is_too_long = @reading is none
-live current = @reading else Label.blank()
+live current = label.read(@text, saved_glossary.current)
+pub live is_too_long = @current.is_too_long
 pub live ingredients = @current.ingredients
 pub live left_out = @current.left_out()
 pub live main_rows: List<Ingredient> = @current.main_rows()
 pub live has_parts = @current.has_parts()
-pub live cautions = @current.cautions(@text)
+pub live cautions = @current.cautions()
 
 // Where the marker is being held. It isn't saved until it's dropped, so a drag can be called off.
 var held_line: Size? = none
@@ -79,7 +78,7 @@ pub fn edit_text(edited: Str, is_pasted_over_all: Bool) {
 
 fn correct_text(edited: Str) {
   before = copy @current
-  after = label.read(edited, saved_glossary.current) else Label.blank()
+  after = label.read(edited, saved_glossary.current)
   @store.change(sheet => {
     sheet.text = edited
     sheet.follow_edit(before, after)

@@ -1,6 +1,7 @@
 // Turns a pasted list into its ingredients, each with its glossary entry if it has one.
 import unicode
 import ./alphabet
+import ./brackets
 import ./formula { max_ingredients }
 import ./glossary { Glossary }
 import ./headings { Headings, is_bare_heading }
@@ -35,16 +36,18 @@ pub type Label {
   pub readonly ingredients: List<Ingredient> = [],
   pub readonly main: MainList = MainList.of_all(0),
   pub readonly footnote: Text = "",
+  // One that's too long to be read has no rows.
+  pub readonly is_too_long: Bool = false,
+  has_open_bracket: Bool = false,
   has_mixed_separators: Bool = false,
   strays: List<(Part, Text)> = [],
 }
   claim @main.end <= @ingredients.size <= max_ingredients
+  claim if @is_too_long { @ingredients.is_empty() }
   claim every at, row in @ingredients { row.part == @main.part_at(at) }
   claim counts_mentions(@ingredients)
     and have_own_ids(@ingredients)
     and know_first_parts(@ingredients)
-
-pub fn Label.blank() -> Label { Label {} }
 
 pub fn Label.main_rows(self) -> [Ingredient] { @ingredients[@main.start..@main.end] }
 
@@ -59,37 +62,35 @@ spec fn as_written(ingredients: [Ingredient]) -> [Text] {
   ingredients.map(ingredient => ingredient.written)
 }
 
-// Returns none if the list is too long.
-pub fn read(text: Str, glossary: Glossary) -> Label? {
-  claim if result is none and split.take_apart(text) returns found {
+pub fn read(text: Str, glossary: Glossary) -> Label {
+  claim if result.is_too_long and split.take_apart(text) returns found {
     found.actives.size + found.main.size + found.colors.size > max_ingredients
   }
 
   // Nothing that was pasted is lost, repeated or moved to another part, and no row ends inside a
   // bracket.
-  claim if result is some(label) {
+  claim if not result.is_too_long {
     makes_up(
       text,
-      label.preamble,
-      label.part_headings,
-      as_written(label.ingredients[..label.main.start]),
-      as_written(label.ingredients[label.main.start..label.main.end]),
-      as_written(label.ingredients[label.main.end..]),
-      label.footnote,
+      result.preamble,
+      result.part_headings,
+      as_written(result.ingredients[..result.main.start]),
+      as_written(result.ingredients[result.main.start..result.main.end]),
+      as_written(result.ingredients[result.main.end..]),
+      result.footnote,
     )
   }
 
-  claim if result is some(label) {
-    every ingredient in label.ingredients { ingredient.follows(glossary) }
-  }
+  claim every ingredient in result.ingredients { ingredient.follows(glossary) }
 
   pieces = split.take_apart(text)
+  too_long = Label { is_too_long: true, has_open_bracket: pieces.has_open_bracket }
   var ingredients = List<Ingredient>()
-  if not add_rows(edit ingredients, pieces.actives, :actives, glossary) { return none }
+  if not add_rows(edit ingredients, pieces.actives, :actives, glossary) { return too_long }
   start = ingredients.size
-  if not add_rows(edit ingredients, pieces.main, :main, glossary) { return none }
+  if not add_rows(edit ingredients, pieces.main, :main, glossary) { return too_long }
   end = ingredients.size
-  if not add_rows(edit ingredients, pieces.colors, :colors, glossary) { return none }
+  if not add_rows(edit ingredients, pieces.colors, :colors, glossary) { return too_long }
 
   proof mentions_differ(ingredients)
   Label {
@@ -98,6 +99,7 @@ pub fn read(text: Str, glossary: Glossary) -> Label? {
     ingredients,
     main: MainList { start, end },
     footnote: pieces.footnote,
+    has_open_bracket: pieces.has_open_bracket,
     has_mixed_separators: pieces.has_mixed_separators,
     strays: pieces.strays,
   }
@@ -170,9 +172,9 @@ fn is_one_long_row(rows: [Ingredient]) -> Bool {
 const fewest_alphabetical = 6
 
 // Reasons that a list may not mean what the ranges take it to mean.
-pub fn Label.cautions(self, text: Str) -> List<Text> {
+pub fn Label.cautions(self) -> List<Text> {
   var found = List<Text>(), warned = Set<Text>()
-  if split.has_open_bracket(text) {
+  if @has_open_bracket {
     found.push("A bracket is never closed, so everything after it counts as one ingredient.")
   }
 
@@ -222,7 +224,7 @@ pub fn Label.cautions(self, text: Str) -> List<Text> {
   for row in @ingredients {
     if row.entry is not none or not split.may_hold_heading(row.name) { continue }
     if warned.has(row.name)
-        or split.has_open_bracket(row.name)
+        or brackets.is_left_open(row.name)
         or @strays.any(((_, words)) => row.name.contains(words)) {
       continue
     }

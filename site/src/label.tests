@@ -8,12 +8,14 @@ import ./starter_glossary
 import ./worksheet { Worksheet }
 
 fn label_of(text: Str) -> Label {
-  read(text, Glossary(starter_glossary.entries)) else panic("the list is short")
+  label = read(text, Glossary(starter_glossary.entries))
+  expect not label.is_too_long
+  label
 }
 
 fn listed(text: Str) -> List<Ingredient> { label_of(text).ingredients }
 
-fn cautions_for(text: Str) -> List<Text> { label_of(text).cautions(text) }
+fn cautions_for(text: Str) -> List<Text> { label_of(text).cautions() }
 
 test "a comma that the glossary has in a name doesn't split it" {
   found = listed("Aqua, Alcohol, Denat. (5%), Alcohol, Glycerin")
@@ -33,7 +35,7 @@ test "a name with a comma is kept whole, and found in any form that one without 
   for (forms, found) in [(known[..], "Wax, White"), (unknown[..], "")] {
     for form in forms {
       for name in ["White Wax", "Wax, White"] {
-        label = read("Aqua, {form.replace("@", name)}, Talc", glossary) else panic("it's short")
+        label = read("Aqua, {form.replace("@", name)}, Talc", glossary)
         expect label.ingredients.map(row => row.entry?.name else "") == ["", found, ""]
       }
     }
@@ -121,7 +123,7 @@ test "the clue and the headliner come only from the glossary" {
 
 test "a list can have 150 ingredients, and no more" {
   expect listed("a, ".repeat(150)).size == 150
-  expect read("a, ".repeat(151), Glossary([])) is none
+  expect read("a, ".repeat(151), Glossary([])).is_too_long
 }
 
 // Which separator a list uses, and where its heading and footnote end, is guessed. The proofs hold
@@ -327,7 +329,7 @@ test "a printed amount means what it says in every layout, wherever its line wra
       }
 
       for (text, names) in texts {
-        rows = read(text, glossary)?.ingredients else panic("it's short")
+        rows = read(text, glossary).ingredients
         expect rows.map(it => it.name) == names
         expect rows.all(it => it.name != name or advertised.read(it.printed) == span)
       }
@@ -357,7 +359,7 @@ test "a limit means the same however it's set against its name and its figure" (
         expect advertised.read(typed) == span
         for name in ["Blue 1", "Moon Dust (Pearl)", "น้ำหอม"] {
           for gap in gaps {
-            rows = read("{name}{gap}{typed}", glossary)?.ingredients else panic("it's short")
+            rows = read("{name}{gap}{typed}", glossary).ingredients
             expect rows is [row] and row.name == name and advertised.read(row.printed) == span
           }
         }
@@ -634,7 +636,7 @@ test "the limit of 150 counts all the parts" {
   fifty = "a, ".repeat(50)
   for extra in [["", "", ""], ["a", "", ""], ["", "a", ""], ["", "", "a"]] {
     text = "Active ingredients: {fifty}{extra[0]} Other ingredients: {fifty}{extra[1]} ± {fifty}{extra[2]}"
-    expect (read(text, Glossary([])) is none) == extra.has("a")
+    expect read(text, Glossary([])).is_too_long == extra.has("a")
   }
 }
 
@@ -658,7 +660,8 @@ table Scrap  | text: Str {
 
 test "no jumble of headings and brackets loses a name" (scraps: List<Scrap>) {
   text = scraps.map(scrap => scrap.text).join(" ")
-  label = read(text, Glossary([])) else return
+  label = read(text, Glossary([]))
+  if label.is_too_long { return }
   shown = label.ingredients.map(row => row.name) + label.left_out()
   expect shown.join("").count("Q") == text.count("Q")
 }

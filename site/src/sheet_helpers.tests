@@ -4,7 +4,7 @@ import ./label { Label }
 import ./worksheet { Worksheet }
 
 // The glossary is empty, so no name is known.
-pub fn bare_label(text: Str) -> Label { label.read(text, Glossary([])) else panic("it's short") }
+pub fn bare_label(text: Str) -> Label { label.read(text, Glossary([])) }
 
 // Edits the list a step at a time, and returns what's then in each row's field.
 pub fn fields_after(edit sheet: Worksheet, texts: [Text]) -> List<Text> {

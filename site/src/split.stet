@@ -12,8 +12,6 @@ import ./parts { Part }
 import ./plain { in_plain_form, tidy }
 import ./separators { names_between, read_part }
 
-pub fn has_open_bracket(text: Str) -> Bool { is_left_open(in_plain_form(text)) }
-
 // Whether a sentence ends inside this name, as it does where a comma was scanned as a full stop.
 pub fn runs_on(name: Str) -> Bool {
   names_between(name, :full_stop)
@@ -51,6 +49,7 @@ pub data Pieces {
   main: List<Text> = [],
   colors: List<Text> = [],
   footnote: Text = "",
+  has_open_bracket: Bool = false,
   has_mixed_separators: Bool = false,
   // The words of a part's heading, where they start nothing.
   strays: List<(Part, Text)> = [],
@@ -82,6 +81,7 @@ pub fn take_apart(pasted: Str) -> Pieces {
     main,
     colors,
     footnote: tidy(outline.footnote),
+    has_open_bracket: is_left_open(whole),
     has_mixed_separators: are_actives_mixed or is_main_mixed or are_colors_mixed,
     strays: mentions.first_of_each(
       doubtful_start(opening) + [opening.actives, closing.main, closing.colors, outline.footnote]

@@ -1,5 +1,7 @@
 fn ingredients(pasted: Str) -> List<Text> { take_apart(pasted).main }
 
+fn has_open_bracket(pasted: Str) -> Bool { take_apart(pasted).has_open_bracket }
+
 // These all have a comma, or else begin or end in something that looks like a locant.
 const awkward_names: List<Text> = [
   "Aqua",
