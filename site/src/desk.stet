@@ -2,6 +2,7 @@
 import storage
 import widgets/toasts
 import ./amount { Span }
+import ./cautions
 import ./decoded { Decoded, Question }
 import ./ingredient { Ingredient }
 import ./label
@@ -23,7 +24,7 @@ pub live ingredients = @current.ingredients
 pub live left_out = @current.left_out()
 pub live main_rows: List<Ingredient> = @current.main_rows()
 pub live has_parts = @current.has_parts()
-pub live cautions = @current.cautions()
+pub live warnings = cautions.find(@current).map(caution => caution.message())
 
 // Where the marker is being held. It isn't saved until it's dropped, so a drag can be called off.
 var held_line: Size? = none

@@ -1,7 +1,4 @@
 // Turns a pasted list into its ingredients, each with its glossary entry if it has one.
-import unicode
-import ./alphabet
-import ./brackets
 import ./formula { max_ingredients }
 import ./glossary { Glossary }
 import ./headings { Headings, is_bare_heading }
@@ -38,9 +35,9 @@ pub type Label {
   pub readonly footnote: Text = "",
   // One that's too long to be read has no rows.
   pub readonly is_too_long: Bool = false,
-  has_open_bracket: Bool = false,
-  has_mixed_separators: Bool = false,
-  strays: List<(Part, Text)> = [],
+  pub readonly has_open_bracket: Bool = false,
+  pub readonly has_mixed_separators: Bool = false,
+  pub readonly strays: List<(Part, Text)> = [],
 }
   claim @main.end <= @ingredients.size <= max_ingredients
   claim if @is_too_long { @ingredients.is_empty() }
@@ -161,77 +158,5 @@ pub fn Label.left_out(self) -> List<Text> {
   var found = List<Text>()
   if not @preamble.is_empty() and not is_bare_heading(@preamble) { found.push(@preamble) }
   if not @footnote.is_empty() { found.push(@footnote) }
-  found
-}
-
-fn is_one_long_row(rows: [Ingredient]) -> Bool {
-  rows is [only] and only.entry is none and only.name.has(' ')
-}
-
-// A shorter list could well be alphabetical by chance.
-const fewest_alphabetical = 6
-
-// Reasons that a list may not mean what the ranges take it to mean.
-pub fn Label.cautions(self) -> List<Text> {
-  var found = List<Text>(), warned = Set<Text>()
-  if @has_open_bracket {
-    found.push("A bracket is never closed, so everything after it counts as one ingredient.")
-  }
-
-  for (part, words) in @strays {
-    rule = if part == :colors {
-      "Colors have to come last, under one heading that isn't in a name's brackets."
-    } else {
-      "Actives have to come first, under one heading, and then the main list under “Inactive ingredients”."
-    }
-
-    found.push("“{words}” starts no part of the label here, so the ranges may be wrong. {rule}")
-  }
-
-  if @main.start > 0
-      and @main.size() >= fewest_alphabetical
-      and alphabet.is_in_order(@main_rows().map(row => row.name)) {
-    found.push(
-      "The main list is in alphabetical order, so its order may say nothing about amounts. The ranges assume that it does."
-    )
-  }
-
-  if @has_mixed_separators {
-    found.push("This list has both commas and other breaks. Check that each row is one ingredient.")
-  } else if @ingredients.first_where(row => row.entry is none and split.runs_on(row.name))
-      is some(long) {
-    found.push("“{long.name}” counts as one ingredient. If it's more, put commas between them.")
-    warned.add(long.name)
-  } else if is_one_long_row(@ingredients) {
-    found.push("This all counts as one ingredient. If it's more, put commas between them.")
-    warned.add(@ingredients[0].name)
-  } else if is_one_long_row(@main_rows()) {
-    found.push("The main list counts as one ingredient. If it's more, put commas between them.")
-    warned.add(@main_rows()[0].name)
-  }
-
-  if @ingredients.first_where(row => not row.name.char_list().any(unicode.is_letter))
-      is some(figure) {
-    found.push("“{figure.name}” counts as an ingredient. If it isn't one, the ranges are wrong.")
-    warned.add(figure.name)
-  }
-
-  if @ingredients.first_where(ingredient => ingredient.mention > 1) is some(repeated) {
-    found.push("{repeated.name} is listed more than once, and each counts as its own ingredient.")
-    warned.add(repeated.name)
-  }
-
-  for row in @ingredients {
-    if row.entry is not none or not split.may_hold_heading(row.name) { continue }
-    if warned.has(row.name)
-        or brackets.is_left_open(row.name)
-        or @strays.any(((_, words)) => row.name.contains(words)) {
-      continue
-    }
-
-    found.push("“{row.name}” may hold a heading, so the ranges may be wrong.")
-    warned.add(row.name)
-  }
-
   found
 }

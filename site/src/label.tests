@@ -1,6 +1,7 @@
 import unicode
 import ./advertised
 import ./amount { Span, one_percent, smallest, whole }
+import ./cautions
 import ./glossary { Entry }
 import ./highlights { first_clue, headliner }
 import ./plain
@@ -15,7 +16,9 @@ fn label_of(text: Str) -> Label {
 
 fn listed(text: Str) -> List<Ingredient> { label_of(text).ingredients }
 
-fn cautions_for(text: Str) -> List<Text> { label_of(text).cautions() }
+fn cautions_for(text: Str) -> List<Text> {
+  cautions.find(label_of(text)).map(caution => caution.message())
+}
 
 test "a comma that the glossary has in a name doesn't split it" {
   found = listed("Aqua, Alcohol, Denat. (5%), Alcohol, Glycerin")

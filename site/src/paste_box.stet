@@ -46,7 +46,7 @@ pub view PasteBox() {
         "If it has an ingredient, move that into the list."
       </p>
     }
-    for caution in desk.cautions { <p class="alert warning">{caution}</p> }
+    for message in desk.warnings { <p class="alert warning">{message}</p> }
   </section>
 }
 

@@ -1,5 +1,4 @@
 // Takes a pasted ingredient list apart.
-import unicode
 import ./brackets { is_left_open, is_outside }
 import ./footnote { cut_footnote }
 import ./headings {
@@ -10,35 +9,7 @@ import ./ink { ends_closed, ink, ink_of_both, is_ink, leaves_open, makes_up }
 import ./mentions
 import ./parts { Part }
 import ./plain { in_plain_form, tidy }
-import ./separators { names_between, read_part }
-
-// Whether a sentence ends inside this name, as it does where a comma was scanned as a full stop.
-pub fn runs_on(name: Str) -> Bool {
-  names_between(name, :full_stop)
-      .count(part => part.size > 3 and unicode.is_letter(part.char_list()[0]))
-    > 1
-}
-
-// Whether a name has text on both sides of a colon, as it does if a heading has run into it. One in
-// brackets or between digits, as in "CI 15850:1", doesn't count.
-pub fn may_hold_heading(name: Str) -> Bool {
-  characters = name.char_list()
-  first = characters.find_where(unicode.is_word_char) else return false
-  last = characters.find_last_where(unicode.is_word_char) else return false
-  outside = Set.of(brackets.outside(name))
-  var offset = 0
-  for at, character in characters {
-    if character == ':' and first < at < last and outside.has(offset) {
-      if not (unicode.is_digit(characters[at - 1]) and unicode.is_digit(characters[at + 1])) {
-        return true
-      }
-    }
-
-    offset += character.utf8_size()
-  }
-
-  false
-}
+import ./separators { read_part }
 
 // A label's pieces of text, in its order. The preamble and the footnote are kept, so that the page
 // can say what it has left out.
