@@ -1,6 +1,6 @@
 import test_tabs { BrowserTab, css }
 import ./amount { any_amount, any_or_none, exactly }
-import ./glossary
+import ./label_helpers { bare_label }
 import ./page_helpers {
   advertise, advertise_at, choose_at, claim_at, edit_list, heavier_in, jobs_in, line_in,
   move_line_down, names_in, open_with, ranges_in, ranks_in,
@@ -297,7 +297,7 @@ test "rows with one name keep what's theirs when any row is cut and put back" wi
 }
 
 test "ranges that were worked out for other claims aren't used" {
-  listed = label.read("Aqua, Oil (5%)", glossary.Glossary([]))
+  listed = bare_label("Aqua, Oil (5%)")
   stale = Verdict.of([any_amount, any_amount], MainList.of_all(2), none)
   rows = Decoded.of(listed, Worksheet {}, none, stale).rows
   expect rows.map(row => row.range?.describe() else "?") == ["95%", "5%"]

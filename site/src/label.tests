@@ -1,33 +1,20 @@
 import unicode
 import ./advertised
 import ./amount { Span, one_percent, smallest, whole }
-import ./cautions
 import ./glossary { Entry }
 import ./highlights { first_clue, headliner }
+import ./label_helpers { cautions_for, label_of, names_by_part, no_entries, only_blue, rows_of }
 import ./plain
-import ./starter_glossary
 import ./worksheet { Worksheet }
 
-fn label_of(text: Str) -> Label {
-  label = read(text, Glossary(starter_glossary.entries))
-  expect not label.is_too_long
-  label
-}
-
-fn listed(text: Str) -> List<Ingredient> { label_of(text).ingredients }
-
-fn cautions_for(text: Str) -> List<Text> {
-  cautions.find(label_of(text)).map(caution => caution.message())
-}
-
 test "a comma that the glossary has in a name doesn't split it" {
-  found = listed("Aqua, Alcohol, Denat. (5%), Alcohol, Glycerin")
+  found = rows_of("Aqua, Alcohol, Denat. (5%), Alcohol, Glycerin")
   expect found.map(it => it.name) == ["Aqua", "Alcohol, Denat.", "Alcohol", "Glycerin"]
   expect found[1].printed == "5%"
 }
 
 test "a comma that the glossary has in a name doesn't split it when brackets follow" {
-  expect listed("Aqua, Alcohol, Denat. (SD 40), Talc").map(it => it.short_name())
+  expect rows_of("Aqua, Alcohol, Denat. (SD 40), Talc").map(it => it.short_name())
     == ["Water", "Alcohol, Denat. (SD 40)", "Talc"]
 }
 
@@ -38,17 +25,19 @@ test "a name with a comma is kept whole, and found in any form that one without 
   for (forms, found) in [(known[..], "Wax, White"), (unknown[..], "")] {
     for form in forms {
       for name in ["White Wax", "Wax, White"] {
-        label = read("Aqua, {form.replace("@", name)}, Talc", glossary)
-        expect label.ingredients.map(row => row.entry?.name else "") == ["", found, ""]
+        rows = rows_of("Aqua, {form.replace("@", name)}, Talc", glossary: glossary)
+        expect rows.map(row => row.entry?.name else "") == ["", found, ""]
       }
     }
   }
 }
 
-test "two names that would spell a third are left apart" { expect listed("Mineral, Oil").size == 2 }
+test "two names that would spell a third are left apart" {
+  expect rows_of("Mineral, Oil").size == 2
+}
 
 test "a printed range or limit isn't taken for an exact amount" {
-  rows = listed("Aloe Vera 2 - 5%, Argan Oil less than 1%, Retinol max. 1%, Blue 1 - 5%")
+  rows = rows_of("Aloe Vera 2 - 5%, Argan Oil less than 1%, Retinol max. 1%, Blue 1 - 5%")
   expect rows.map(row => (row.name[..], row.printed[..])) == [
     ("Aloe Vera", "2 - 5%"),
     ("Argan Oil", "less than 1%"),
@@ -58,21 +47,21 @@ test "a printed range or limit isn't taken for an exact amount" {
 }
 
 test "the glossary says whether a number is part of a name or of its amount" {
-  rows = listed("Centella Asiatica Extract 1 500 ppm, Polysorbate 20 500 ppm, Moon Dust 2 - 5%")
+  rows = rows_of("Centella Asiatica Extract 1 500 ppm, Polysorbate 20 500 ppm, Moon Dust 2 - 5%")
   expect rows.map(row => row.printed) == ["1 500 ppm", "500 ppm", "2 - 5%"]
 
   // It does so even where brackets leave the name unknown.
-  expect listed("(Acid) Blue 1 - 5%, Talc (Fez) 1 500 ppm").map(row => row.printed)
+  expect rows_of("(Acid) Blue 1 - 5%, Talc (Fez) 1 500 ppm").map(row => row.printed)
     == ["5%", "1 500 ppm"]
 }
 
 test "an amount that a comma has cut off goes to the known name before it" {
-  expect listed("Aqua, Niacinamide, 5%, Talc").map(row => row.printed) == ["", "5%", ""]
+  expect rows_of("Aqua, Niacinamide, 5%, Talc").map(row => row.printed) == ["", "5%", ""]
 }
 
 test "a repeated name gets its own id, and a caution" {
   text = "Aqua, Mica, MICA"
-  expect listed(text).map(it => it.id) == ["aqua-1", "mica-1", "mica-2"]
+  expect rows_of(text).map(it => it.id) == ["aqua-1", "mica-1", "mica-2"]
   expect cautions_for(text)
     == ["MICA is listed more than once, and each counts as its own ingredient."]
 }
@@ -119,14 +108,14 @@ test "a list that's miscounted, or has its actives out of place, isn't passed in
 }
 
 test "the clue and the headliner come only from the glossary" {
-  found = listed("Aqua, Dragon Oil, Argan Oil, Phenoxyethanol, BHT")
+  found = rows_of("Aqua, Dragon Oil, Argan Oil, Phenoxyethanol, BHT")
   expect first_clue(found) == 3 and headliner(found) == 2
   expect first_clue(found[..3]) is none
 }
 
 test "a list can have 150 ingredients, and no more" {
-  expect listed("a, ".repeat(150)).size == 150
-  expect read("a, ".repeat(151), Glossary([])).is_too_long
+  expect rows_of("a, ".repeat(150)).size == 150
+  expect read("a, ".repeat(151), no_entries).is_too_long
 }
 
 // Which separator a list uses, and where its heading and footnote end, is guessed. The proofs hold
@@ -232,7 +221,7 @@ test "a list in a layout that isn't known has the right count, or a caution" (it
   }
 
   for text in texts {
-    expect listed(text).size == names.size or not cautions_for(text).is_empty()
+    expect rows_of(text).size == names.size or not cautions_for(text).is_empty()
   }
 }
 
@@ -278,12 +267,11 @@ fn wordings(lower: Tenths, gap: Tenths) -> List<(Text, Span)> {
 }
 
 test "an amount means what it says, and leaves its name whole" (lower: Tenths, gap: Tenths) {
-  glossary = Glossary([Entry { name: "Blue 1", job: :colorant }])
   for (words, span) in wordings(lower, gap) {
     expect advertised.read(words) == span
     for name in ["Moon Dust", "Blue 1", "PEG-8"] {
       for written in ["{name} {words}", "{name} - {words}", "{name} ({words})"] {
-        row = Ingredient.read(written, [], glossary)
+        row = Ingredient.read(written, [], only_blue)
         expect row.name == name and advertised.read(row.printed) == span
       }
     }
@@ -315,7 +303,6 @@ test "a printed amount means what it says in every layout, wherever its line wra
   setting: Setting,
   has_decimal_comma: Bool,
 ) {
-  glossary = Glossary([Entry { name: "Blue 1", job: :colorant }])
   all = wordings(lower, gap)
   (words, span) = all[Int(choice) % all.size]
   figures = if has_decimal_comma { words.replace("0.", "0,") } else { words }
@@ -332,7 +319,7 @@ test "a printed amount means what it says in every layout, wherever its line wra
       }
 
       for (text, names) in texts {
-        rows = read(text, glossary).ingredients
+        rows = rows_of(text, glossary: only_blue)
         expect rows.map(it => it.name) == names
         expect rows.all(it => it.name != name or advertised.read(it.printed) == span)
       }
@@ -345,13 +332,12 @@ test "punctuation after a limit's words is a decimal mark only if it touches the
   (figure, meant) = each((", 20%", "20"), (". 20%", "20"), (" , .5%", "0.5"), (" ,5%", "0.5"))
   expect advertised.read(sign + figure) == advertised.read("<= {meant}")
   for name in ["Talc", "Moon Dust"] {
-    row = listed("Aqua, {name} {sign}{figure}, Mica")[1]
+    row = rows_of("Aqua, {name} {sign}{figure}, Mica")[1]
     expect row.name == name and advertised.read(row.printed) == advertised.read("<= {meant}")
   }
 }
 
 test "a limit means the same however it's set against its name and its figure" (lower: Tenths) {
-  glossary = Glossary([Entry { name: "Blue 1", job: :colorant }])
   figure = amount.percent(lower * one_percent / 10)
   for (words, span) in wordings(lower, 1) {
     sign = words.strip_suffix(" {figure}") else continue
@@ -362,7 +348,7 @@ test "a limit means the same however it's set against its name and its figure" (
         expect advertised.read(typed) == span
         for name in ["Blue 1", "Moon Dust (Pearl)", "น้ำหอม"] {
           for gap in gaps {
-            rows = read("{name}{gap}{typed}", glossary).ingredients
+            rows = rows_of("{name}{gap}{typed}", glossary: only_blue)
             expect rows is [row] and row.name == name and advertised.read(row.printed) == span
           }
         }
@@ -387,7 +373,7 @@ type Marks = List<Mark> where it.size <= 4
 test "no sign between a name and its figure is passed over in silence" (marks: Marks) {
   signs = marks.map(mark => mark.text).join("")
   for figure in ["5%", " 5%", " (5%)", " 2 - 5%", " (2-5%)"] {
-    row = listed("Aqua, Talc{signs}{figure}")[1]
+    row = rows_of("Aqua, Talc{signs}{figure}")[1]
     if marks.any(mark => mark is :about | :nearly) { expect Worksheet {}.needs_check(row) }
 
     // If an amount is counted, its field has every limit that was printed before it.
@@ -424,14 +410,13 @@ fn expect_to_count(field: Str, span: Span, basis: Basis) {
 test "w/w changes nothing, and an amount by volume only comes off its name" {
   (basis, dress) = (each(Basis.all), each(Dress.all))
   mark = dress.form.replace("@", basis.text)
-  glossary = Glossary([Entry { name: "Blue 1", job: :colorant }])
   for (words, span) in wordings(5, 20) {
     for marked in ["{words}{mark}", words.replace("%", " %{mark}")] {
       expect_to_count(marked, span, basis)
       endings = [" {marked}", " ({marked})", "({marked})", " ({words}){mark}", "({words}){mark}"]
       for name in ["Moon Dust (Pearl)", "Blue 1"] {
         for at, ending in endings {
-          row = Ingredient.read("{name}{ending}", [], glossary)
+          row = Ingredient.read("{name}{ending}", [], only_blue)
           expect row.name == name and row.has_bare_amount() == (at == 0)
           expect_to_count(row.printed, span, basis)
         }
@@ -455,7 +440,7 @@ test "an amount means the same in a field as in a list, however it's typeset" {
     for text in [words, "{words} (w/w)"].map(text => text.replace(plain, typeset)) {
       expect advertised.read(text) == span
       for list in ["Aqua, Talc {text}, Mica", "Aqua, Talc ({text}), Mica"] {
-        row = listed(list)[1]
+        row = rows_of(list)[1]
         expect row.name == "Talc" and advertised.read(row.printed) == span
       }
     }
@@ -466,7 +451,7 @@ test "two figures with a space between them are never run together" (first: Tent
   expect advertised.read("{first} {last}%") fails advertised.Problem.unreadable
   for unit in ["%", " ppm"] {
     for gap in [" ", ", "] {
-      row = Ingredient.read("Moon {first}{gap}{last}{unit}", [], Glossary([]))
+      row = Ingredient.read("Moon {first}{gap}{last}{unit}", [], no_entries)
       expect row.name == "Moon {first}" and row.printed == "{last}{unit}"
     }
   }
@@ -484,11 +469,6 @@ test "an alphabetical main list gets a caution only with actives, and six names 
   ] {
     expect cautions_for(text).is_empty()
   }
-}
-
-fn rows_by_part(text: Str) -> List<Text> {
-  rows = listed(text)
-  Part.all.map(part => rows.filter(row => row.part == part).map(row => row.name).join("|"))
 }
 
 type Few = List<Item> where it.size <= 4
@@ -580,7 +560,7 @@ test "a heading that starts nothing gets a warning that quotes it" {
     ("A, May contains: B", ["", "A|May contains: B", ""], "May contain"),
   )
 
-  expect rows_by_part(text) == rows.map(names => Text(names))
+  expect names_by_part(text) == rows.map(names => Text(names))
   warnings = cautions_for(text).filter(caution => caution.contains("starts no part"))
   expect warnings.map(warning => Text(warning.cut_text(" starts").0)) == ["“{stray}”"]
 }
@@ -605,23 +585,23 @@ test "ส่วนประกอบสำคัญ over a whole list is quoted 
     ("A. May contain: C", ["", "A", "C"]),
   ] {
     text = start.replace("@", heading) + list
-    expect rows_by_part(text) == rows.map(names => Text(names))
+    expect names_by_part(text) == rows.map(names => Text(names))
     expect label_of(text).left_out() == [quoted.replace("@", heading)]
     expect cautions_for(text).is_empty()
   }
 }
 
 test "a name that runs on from a Thai heading keeps its first letter" {
-  expect rows_by_part("Active ingredients/สารสำคัญSulfur ส่วนประกอบอื่นSilica, Talc")
+  expect names_by_part("Active ingredients/สารสำคัญSulfur ส่วนประกอบอื่นSilica, Talc")
     == ["Sulfur", "Silica|Talc", ""]
 }
 
 test "the colors' colon isn't taken for the list's own" {
-  expect rows_by_part("Ingredients Talc. May contain: Mica") == ["", "Ingredients Talc", "Mica"]
+  expect names_by_part("Ingredients Talc. May contain: Mica") == ["", "Ingredients Talc", "Mica"]
 }
 
 test "a name with a comma isn't joined across two parts" {
-  expect rows_by_part("Talc, Alcohol, May contain Denat., Mica")
+  expect names_by_part("Talc, Alcohol, May contain Denat., Mica")
     == ["", "Talc|Alcohol", "Denat|Mica"]
 }
 
@@ -639,7 +619,7 @@ test "the limit of 150 counts all the parts" {
   fifty = "a, ".repeat(50)
   for extra in [["", "", ""], ["a", "", ""], ["", "a", ""], ["", "", "a"]] {
     text = "Active ingredients: {fifty}{extra[0]} Other ingredients: {fifty}{extra[1]} ± {fifty}{extra[2]}"
-    expect read(text, Glossary([])).is_too_long == extra.has("a")
+    expect read(text, no_entries).is_too_long == extra.has("a")
   }
 }
 
@@ -663,7 +643,7 @@ table Scrap  | text: Str {
 
 test "no jumble of headings and brackets loses a name" (scraps: List<Scrap>) {
   text = scraps.map(scrap => scrap.text).join(" ")
-  label = read(text, Glossary([]))
+  label = read(text, no_entries)
   if label.is_too_long { return }
   shown = label.ingredients.map(row => row.name) + label.left_out()
   expect shown.join("").count("Q") == text.count("Q")
@@ -726,7 +706,7 @@ test "a list with a heading inside it is never passed in silence, or warned of t
 ) {
   list = ["Aqua", "Glycerin", "Argan Oil", "Parfum"].join(layout.separator)
   text = "Ingredients: {list}{gap.text}{aside.text}"
-  row = listed(text).first_where(row => row.name.has(':')) else panic("it's in some row")
+  row = rows_of(text).first_where(row => row.name.has(':')) else panic("it's in some row")
   quoted = if aside == :part { "Other ingredients" } else { row.name }
   expect cautions_for(text).count(caution => caution.starts_with("“{quoted}”")) == 1
 }
@@ -744,11 +724,11 @@ test "a line that says Ingredients starts nothing in brackets, a footnote or a p
     ("Red, 4 g\nIngredients: A, B. May\ncontain: C", ["", "A|B", "C"]),
   )
 
-  expect rows_by_part(text) == rows.map(names => Text(names))
+  expect names_by_part(text) == rows.map(names => Text(names))
 }
 
 test "the text before a list doesn't make a starred name its footnote" {
-  expect rows_by_part("Soft*, shiny\nIngredients: A. B. *C. D")[1] == "A|B|C|D"
+  expect names_by_part("Soft*, shiny\nIngredients: A. B. *C. D")[1] == "A|B|C|D"
 }
 
 test "each unknown row with text on both sides of a colon gets one warning" {

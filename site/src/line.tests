@@ -1,4 +1,5 @@
-import ./sheet_helpers { bare_label, fields_after }
+import ./label_helpers { bare_label }
+import ./sheet_helpers { fields_after }
 import ./worksheet { Worksheet }
 
 test "the marker stays between its neighbors as the list is corrected" {

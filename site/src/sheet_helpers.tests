@@ -1,10 +1,6 @@
 // What the tests of a worksheet do to it, with no page.
-import ./glossary { Glossary }
-import ./label { Label }
+import ./label_helpers { bare_label }
 import ./worksheet { Worksheet }
-
-// The glossary is empty, so no name is known.
-pub fn bare_label(text: Str) -> Label { label.read(text, Glossary([])) }
 
 // Edits the list a step at a time, and returns what's then in each row's field.
 pub fn fields_after(edit sheet: Worksheet, texts: [Text]) -> List<Text> {

@@ -1,5 +1,6 @@
 import ./amount { any_amount, exactly, one_percent }
-import ./sheet_helpers { bare_label, fields_after }
+import ./label_helpers { bare_label }
+import ./sheet_helpers { fields_after }
 
 test "a typed claim overrules a printed one, even if it's blank" {
   oil = bare_label("Oil (5%)").ingredients[0]
