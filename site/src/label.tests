@@ -1,11 +1,8 @@
-import unicode
-import ./advertised
-import ./amount { Span, one_percent, smallest, whole }
+import ./drawn_lists { Item, Items, Layout, NoteBreak, Stars, expect_to_read, written_out }
 import ./glossary { Entry }
 import ./highlights { first_clue, headliner }
-import ./label_helpers { cautions_for, label_of, names_by_part, no_entries, only_blue, rows_of }
+import ./label_helpers { cautions_for, label_of, names_by_part, no_entries, rows_of }
 import ./plain
-import ./worksheet { Worksheet }
 
 test "a comma that the glossary has in a name doesn't split it" {
   found = rows_of("Aqua, Alcohol, Denat. (5%), Alcohol, Glycerin")
@@ -34,25 +31,6 @@ test "a name with a comma is kept whole, and found in any form that one without 
 
 test "two names that would spell a third are left apart" {
   expect rows_of("Mineral, Oil").size == 2
-}
-
-test "a printed range or limit isn't taken for an exact amount" {
-  rows = rows_of("Aloe Vera 2 - 5%, Argan Oil less than 1%, Retinol max. 1%, Blue 1 - 5%")
-  expect rows.map(row => (row.name[..], row.printed[..])) == [
-    ("Aloe Vera", "2 - 5%"),
-    ("Argan Oil", "less than 1%"),
-    ("Retinol", "max. 1%"),
-    ("Blue 1", "5%"),
-  ]
-}
-
-test "the glossary says whether a number is part of a name or of its amount" {
-  rows = rows_of("Centella Asiatica Extract 1 500 ppm, Polysorbate 20 500 ppm, Moon Dust 2 - 5%")
-  expect rows.map(row => row.printed) == ["1 500 ppm", "500 ppm", "2 - 5%"]
-
-  // It does so even where brackets leave the name unknown.
-  expect rows_of("(Acid) Blue 1 - 5%, Talc (Fez) 1 500 ppm").map(row => row.printed)
-    == ["5%", "1 500 ppm"]
 }
 
 test "an amount that a comma has cut off goes to the known name before it" {
@@ -118,67 +96,6 @@ test "a list can have 150 ingredients, and no more" {
   expect read("a, ".repeat(151), no_entries).is_too_long
 }
 
-// Which separator a list uses, and where its heading and footnote end, is guessed. The proofs hold
-// for any guess, so this checks that the guesses are right.
-table Layout | separator: Str {
-  commas     | ", "
-  wrapped    | ",\n"
-  semicolons | "; "
-  bullets    | " • "
-  lines      | "\n"
-  paragraphs | "\n\n"
-  sentences  | ". "
-}
-
-table Name       | text: Str {
-  plain          | "Aqua"
-  two_words      | "Argan Oil"
-  thai           | "น้ำมันอาร์แกน"
-  locants        | "1,2-Hexanediol"
-  numbered       | "Polysorbate 20"
-  bracketed      | "Parfum (Citral, Rose. *Iris [A; B])"
-  like_a_heading | "Zinci Oxidum: Fine"
-}
-
-table Printed | text: Str | amount: Str {
-  nothing     | ""        | ""
-  bracketed   | " (2,5%)" | "2,5%"
-  spaced      | " 0.5 %"  | "0.5 %"
-  signed      | " < 1%"   | "< 1%"
-}
-
-type Stars = nowhere | in_front | behind
-data Item { name: Name, printed: Printed, is_starred: Bool }
-type Items = List<Item> where 1 <= it.size <= 12
-
-table NoteBreak | text: Str {
-  stop          | ". "
-  stop_and_line | ".\n"
-  line          | "\n"
-  paragraph     | "\n\n"
-  space         | " "
-}
-
-fn written_out(items: [Item], layout: Layout, stars: Stars) -> Text {
-  items
-    .map(item => {
-      text = "{item.name.text}{item.printed.text}"
-      match (stars, item.is_starred) {
-        (:in_front, true) => "*{text}"
-        (:behind, true) => "{text}*"
-        else => text
-      }
-    })
-    .join(layout.separator)
-}
-
-fn expect_to_read(pasted: Str, items: [Item], left_out: [Text]) {
-  label = label_of(pasted)
-  expect label.ingredients.map(row => (row.name, row.printed))
-    == items.map(item => (Text(item.name.text), Text(item.printed.amount)))
-  expect label.left_out() == left_out
-}
-
 test "a list is read back row for row, however it's laid out" (
   items: Items,
   layout: Layout,
@@ -222,238 +139,6 @@ test "a list in a layout that isn't known has the right count, or a caution" (it
 
   for text in texts {
     expect rows_of(text).size == names.size or not cautions_for(text).is_empty()
-  }
-}
-
-// A figure is in tenths of a percent.
-type Tenths = Int where 1 <= it <= 400
-
-// Each way of wording a claim about one or two figures, with what it means.
-fn wordings(lower: Tenths, gap: Tenths) -> List<(Text, Span)> {
-  (low, high) = (lower * one_percent / 10, (lower + gap) * one_percent / 10)
-  (from, to) = (amount.percent(low), amount.percent(high))
-  var found: List<(Text, Span)> = [(from, Span { low, high: low })]
-  found.push(("{from}+", Span { low, high: whole }))
-  for sign in ["≥", ">=", "at least", "min", "Min.", "minimum", "not less than", "อย่างน้อย"] {
-    found.push(("{sign} {from}", Span { low, high: whole }))
-  }
-
-  for sign in ["≤", "<=", "up to", "max", "MAX.", "maximum", "no more than", "ไม่เกิน"] {
-    found.push(("{sign} {from}", Span { low: smallest, high: low }))
-  }
-
-  // A denial allows just what the limit rules out.
-  denials = ["not ", "No ", "ไม่", "ไม่ "]
-  for sign in [">", "more than", "over", "above", "มากกว่า"] {
-    found.push(("{sign} {from}", Span { low: low + 1, high: whole }))
-    for denial in denials {
-      found.push(("{denial}{sign} {from}", Span { low: smallest, high: low }))
-    }
-  }
-
-  for sign in ["<", "less than", "under", "below", "น้อยกว่า", "ต่ำกว่า"] {
-    found.push(("{sign} {from}", Span { low: smallest, high: low - 1 }))
-    for denial in denials {
-      found.push(("{denial}{sign} {from}", Span { low, high: whole }))
-    }
-  }
-
-  for link in ["-", " - ", " – ", " to "] {
-    found.push(("{from}{link}{to}", Span { low, high }))
-    found.push(("{from.trim_suffix("%")}{link}{to}", Span { low, high }))
-  }
-
-  found
-}
-
-test "an amount means what it says, and leaves its name whole" (lower: Tenths, gap: Tenths) {
-  for (words, span) in wordings(lower, gap) {
-    expect advertised.read(words) == span
-    for name in ["Moon Dust", "Blue 1", "PEG-8"] {
-      for written in ["{name} {words}", "{name} - {words}", "{name} ({words})"] {
-        row = Ingredient.read(written, [], only_blue)
-        expect row.name == name and advertised.read(row.printed) == span
-      }
-    }
-  }
-}
-
-// The text as it is, with a line break for each of its spaces in turn, and with one for them all.
-fn wrappings(text: Str) -> List<Text> {
-  var found: List<Text> = [text, text.replace(" ", "\n")]
-  for at in 0..text.size {
-    if text[at] == ' ' { found.push("{text[..at]}\n{text[at + 1..]}") }
-  }
-
-  found
-}
-
-// The @ is where the amount goes.
-table Setting | form: Str {
-  bare        | " @"
-  dashed      | " - @"
-  bracketed   | " (@)"
-  by_weight   | " @ w/w"
-}
-
-test "a printed amount means what it says in every layout, wherever its line wraps" (
-  lower: Tenths,
-  gap: Tenths,
-  choice: u8,
-  setting: Setting,
-  has_decimal_comma: Bool,
-) {
-  all = wordings(lower, gap)
-  (words, span) = all[Int(choice) % all.size]
-  figures = if has_decimal_comma { words.replace("0.", "0,") } else { words }
-  for printed in wrappings(setting.form.replace("@", figures)) {
-    for name in ["Blue 1", "Moon Dust"] {
-      row = "{name}{printed}"
-      var texts: List<(Text, List<Text>)> = [
-        ("Active ingredient: {row}. Other ingredients: Aqua", [name, "Aqua"]),
-      ]
-      for layout in Layout.all {
-        texts.push(
-          (["Aqua", row, "Talc", row].join(layout.separator), ["Aqua", name, "Talc", name])
-        )
-      }
-
-      for (text, names) in texts {
-        rows = rows_of(text, glossary: only_blue)
-        expect rows.map(it => it.name) == names
-        expect rows.all(it => it.name != name or advertised.read(it.printed) == span)
-      }
-    }
-  }
-}
-
-test "punctuation after a limit's words is a decimal mark only if it touches the figure" {
-  sign = each("max", "maximum", "up to", "≤", "ไม่เกิน")
-  (figure, meant) = each((", 20%", "20"), (". 20%", "20"), (" , .5%", "0.5"), (" ,5%", "0.5"))
-  expect advertised.read(sign + figure) == advertised.read("<= {meant}")
-  for name in ["Talc", "Moon Dust"] {
-    row = rows_of("Aqua, {name} {sign}{figure}, Mica")[1]
-    expect row.name == name and advertised.read(row.printed) == advertised.read("<= {meant}")
-  }
-}
-
-test "a limit means the same however it's set against its name and its figure" (lower: Tenths) {
-  figure = amount.percent(lower * one_percent / 10)
-  for (words, span) in wordings(lower, 1) {
-    sign = words.strip_suffix(" {figure}") else continue
-    wide = sign.replace("<", "＜").replace(">", "＞").replace("≤", "≦").replace("≥", "≧")
-    gaps: List<Text> = if unicode.is_letter(sign.char_list()[0]) { [" "] } else { [" ", ""] }
-    for form in ["@ #", "@#", "@ (#)", "@(#)", "@ ( # ) w/w"] {
-      for typed in [sign, wide].map(it => form.replace("@", it).replace("#", figure)) {
-        expect advertised.read(typed) == span
-        for name in ["Blue 1", "Moon Dust (Pearl)", "น้ำหอม"] {
-          for gap in gaps {
-            rows = rows_of("{name}{gap}{typed}", glossary: only_blue)
-            expect rows is [row] and row.name == name and advertised.read(row.printed) == span
-          }
-        }
-      }
-    }
-  }
-}
-
-table Mark | text: Str {
-  space    | " "
-  under    | "<"
-  wide     | "≧"
-  equals   | "="
-  dash     | "-"
-  colon    | ":"
-  about    | "~"
-  nearly   | "≈"
-}
-
-type Marks = List<Mark> where it.size <= 4
-
-test "no sign between a name and its figure is passed over in silence" (marks: Marks) {
-  signs = marks.map(mark => mark.text).join("")
-  for figure in ["5%", " 5%", " (5%)", " 2 - 5%", " (2-5%)"] {
-    row = rows_of("Aqua, Talc{signs}{figure}")[1]
-    if marks.any(mark => mark is :about | :nearly) { expect Worksheet {}.needs_check(row) }
-
-    // If an amount is counted, its field has every limit that was printed before it.
-    _ = advertised.read(row.printed) catch _ { continue }
-    expect not row.name.char_list().any(character => character is '<' | '≧' | '≥')
-  }
-}
-
-table Basis | text: Str | is_by_weight: Bool {
-  weight    | "w/w"     | true
-  capitals  | "W/W"     | true
-  spaced    | "w / w"   | true
-  mixed     | "W/v"     | false
-  volume    | "v / v"   | false
-}
-
-// The @ is where the basis goes.
-table Dress | form: Str {
-  spaced    | " @"
-  tight     | "@"
-  round     | "(@)"
-  roomy     | " ( @ )"
-  square    | " [@]"
-}
-
-fn expect_to_count(field: Str, span: Span, basis: Basis) {
-  if basis.is_by_weight {
-    expect advertised.read(field) == span
-  } else {
-    expect advertised.read(field) fails advertised.Problem.by_volume
-  }
-}
-
-test "w/w changes nothing, and an amount by volume only comes off its name" {
-  (basis, dress) = (each(Basis.all), each(Dress.all))
-  mark = dress.form.replace("@", basis.text)
-  for (words, span) in wordings(5, 20) {
-    for marked in ["{words}{mark}", words.replace("%", " %{mark}")] {
-      expect_to_count(marked, span, basis)
-      endings = [" {marked}", " ({marked})", "({marked})", " ({words}){mark}", "({words}){mark}"]
-      for name in ["Moon Dust (Pearl)", "Blue 1"] {
-        for at, ending in endings {
-          row = Ingredient.read("{name}{ending}", [], only_blue)
-          expect row.name == name and row.has_bare_amount() == (at == 0)
-          expect_to_count(row.printed, span, basis)
-        }
-      }
-    }
-  }
-}
-
-test "an amount means the same in a field as in a list, however it's typeset" {
-  (plain, typeset) = each(
-    (" ", " "),
-    (" ", "\u{a0}"),
-    (" ", " \u{200b}"),
-    ("%", "％"),
-    ("-", "‐"),
-    ("(", "（"),
-    ("5", "๕"),
-  )
-
-  for (words, span) in wordings(5, 20) {
-    for text in [words, "{words} (w/w)"].map(text => text.replace(plain, typeset)) {
-      expect advertised.read(text) == span
-      for list in ["Aqua, Talc {text}, Mica", "Aqua, Talc ({text}), Mica"] {
-        row = rows_of(list)[1]
-        expect row.name == "Talc" and advertised.read(row.printed) == span
-      }
-    }
-  }
-}
-
-test "two figures with a space between them are never run together" (first: Tenths, last: Tenths) {
-  expect advertised.read("{first} {last}%") fails advertised.Problem.unreadable
-  for unit in ["%", " ppm"] {
-    for gap in [" ", ", "] {
-      row = Ingredient.read("Moon {first}{gap}{last}{unit}", [], no_entries)
-      expect row.name == "Moon {first}" and row.printed == "{last}{unit}"
-    }
   }
 }
 
