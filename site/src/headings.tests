@@ -1,3 +1,6 @@
+import ./drawn_lists { Item, Layout, written_out }
+import ./label_helpers { label_of, names_by_part }
+
 fn main_and_colors(text: Str) -> (Text, Text) {
   closing = cut_colors(text)
   (tidy(closing.main), tidy(closing.colors))
@@ -94,4 +97,69 @@ test "a run ends at a name, at another part's heading, or at brackets that hold 
 
   opening = cut_actives(text) else panic("the headings are paired")
   expect (opening.actives, opening.rest) == (actives, rest)
+}
+
+test "a name that runs on from a Thai heading keeps its first letter" {
+  expect names_by_part("Active ingredients/สารสำคัญSulfur ส่วนประกอบอื่นSilica, Talc")
+    == ["Sulfur", "Silica|Talc", ""]
+}
+
+type Few = List<Item> where it.size <= 4
+data Written { items: Few, layout: Layout }
+
+table Pair | actives: Str                    | main: Str {
+  colons   | "Active Ingredients:"           | "INACTIVE INGREDIENTS :"
+  bare     | "active ingredient"             | "Other ingredient"
+  thai     | "สารสำคัญ"                       | "ส่วนประกอบอื่น ๆ:"
+  wide     | "【ส่วนประกอบสำคัญ】"             | "ส่วนประกอบอื่น："
+  runs     | "Active ingredients (สารสำคัญ):" | "ส่วนประกอบอื่นๆ / Other ingredients"
+}
+
+// The @ is where the colors go.
+table Ending | form: Str {
+  words      | "May contain: @"
+  run        | "Peut Contenir/May Contain (±) : @"
+  inside     | "[+/-: @]"
+  before     | "MAY CONTAIN [@]"
+}
+
+test "each ingredient is read once and in its own part, however each part is laid out" (
+  parts: (Written, Written, Written),
+  pair: Pair?,
+  ending: Ending?,
+  has_note: Bool,
+) {
+  [actives, main, colors] = [parts.0, parts.1, parts.2].map(
+    part => written_out(part.items, part.layout, :nowhere)
+  ) else panic("there are three")
+  var expected = List<(Part, Item)>()
+  if pair is not none {
+    expected.append(parts.0.items.map(item => (Part.actives, item)))
+  }
+
+  expected.append(parts.1.items.map(item => (Part.main, item)))
+  if ending is not none {
+    expected.append(parts.2.items.map(item => (Part.colors, item)))
+  }
+
+  for gap in [". ", ", ", "\n", " "] {
+    var text = if pair is some(heads) {
+      "Sun Milk{gap}{heads.actives} {actives}{gap}{heads.main} "
+    } else {
+      "Ingredients: "
+    }
+
+    text.add(main)
+    if ending is some(last) { text.add("{gap}{last.form.replace("@", colors)}") }
+    if has_note { text.add(". *Organic") }
+
+    label = label_of(text)
+    expect label.ingredients.map(row => (row.part, row.name, row.printed))
+      == expected.map(((part, item)) => (part, Text(item.name.text), Text(item.printed.amount)))
+    expect label.left_out().join("|")
+      == [if pair is none { "" } else { "Sun Milk" }, if has_note { "Organic" } else { "" }]
+        .filter(words => words != "")
+        .join("|")
+    expect label.strays.is_empty()
+  }
 }

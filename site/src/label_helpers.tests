@@ -4,6 +4,7 @@ import ./glossary { Entry, Glossary }
 import ./ingredient { Ingredient }
 import ./label { Label }
 import ./parts { Part }
+import ./split
 import ./starter_glossary
 
 const starter = Glossary(starter_glossary.entries)
@@ -35,3 +36,6 @@ pub fn names_by_part(text: Str) -> List<Text> {
 pub fn cautions_for(text: Str) -> List<Text> {
   cautions.find(label_of(text)).map(caution => caution.message())
 }
+
+// The main list as it's split, before the glossary joins any pieces.
+pub fn main_pieces(pasted: Str) -> List<Text> { split.take_apart(pasted).main }

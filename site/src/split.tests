@@ -1,147 +1,61 @@
-fn ingredients(pasted: Str) -> List<Text> { take_apart(pasted).main }
+import ./drawn_lists { Items, Layout, expect_to_read, written_out }
+import ./label
+import ./label_helpers { cautions_for, label_of, main_pieces, names_by_part, no_entries }
+import ./parts { MainList }
 
-fn has_open_bracket(pasted: Str) -> Bool { take_apart(pasted).has_open_bracket }
-
-// These all have a comma, or else begin or end in something that looks like a locant.
-const awkward_names: List<Text> = [
-  "Aqua",
-  "1,2-Hexanediol",
-  "1, 2-Hexanediol",
-  "1,2 Hexanediol",
-  "2-Bromo-2-Nitropropane-1,3-Diol",
-  "2-Methyl-1, 3-Propanediol",
-  "Toluene-2,5-Diamine Sulfate",
-  "Propane-1,2,3-Triol",
-  "Propane-3,1-Diyl Ester",
-  "N,N-Bis(2-Hydroxyethyl)-p-Phenylenediamine",
-  "Sodium N,N'-Ethylenebisglycinate",
-  "N,2,3-Trimethyl-2-Isopropylbutanamide",
-  "5,7,3',4'-Tetrahydroxyflavone",
-  "D,L-Panthenol",
-  "α,α-Trehalose",
-  "1R,2S-Menthol",
-  "2H,3H-Decafluoropentane",
-  "trans-2,cis-6-Nonadienal",
-  "Parfum (Limonene, Linalool (Natural, Pure), Citral)",
-  "[CI 77491, CI 77492]",
-  "(+/- CI 77491, CI 77492)",
-  "Niacinamide 2,5%",
-  "Centella Extract 1,000 ppm",
-  "PEG-40",
-  "Polysorbate 20",
-  "Polyquaternium-7",
-  "CI 77891",
-  "Vitamin E",
-  "L-Ascorbic Acid",
-  "p-Phenylenediamine",
-  "4-Terpineol",
-  "น้ำมันอาร์แกน",
-]
-
-test "any two names come apart, and neither is split" {
-  for first in awkward_names {
-    for second in awkward_names {
-      for separator in [", ", ",", " , ", ",\n", "; ", " • ", "，", "\n"] {
-        expect ingredients("{first}{separator}{second}") == [first, second]
-      }
-    }
-  }
-}
-
-test "a whole list comes back as it was written" (picks: List<u8>, is_tight: Bool) {
-  names = picks.map(pick => awkward_names[Int(pick) % awkward_names.size])
-  expect ingredients(names.join(if is_tight { "," } else { ", " })) == names
-}
-
-test "a mark in front of a name doesn't hide its locants" {
-  for name in awkward_names {
-    for mark in ["*", "**", "†", "°"] {
-      expect ingredients("Aqua, {mark}{name}, Mica") == ["Aqua", name, "Mica"]
-    }
-  }
-}
-
-test "a comma doesn't split a name whose locants are unusual, or a printed limit" {
-  names = [
-    "Beta-1,3/1,6-Glucan",
-    "Isoindole-1,3(2H)-Dione",
-    "Propanediol-1,3",
-    "N2,N6-Diacetyl Lysine",
-    "β,ε-Carotene",
-    "๑,๒-เฮกเซนไดออล",
-    "Retinol <0,5%",
-    "Urea 7,5-10%",
-  ]
-
-  for name in names {
-    expect ingredients("Aqua, {name}, Mica") == ["Aqua", name, "Mica"]
-  }
-
-  expect ingredients("水、１，２－ヘキサンジオール、グリセリン").size == 3
-}
-
-test "in a list with semicolons, a comma is part of a name" {
-  expect ingredients("Aqua; Castor Oil, Hydrogenated; Mica; Talc")
-    == ["Aqua", "Castor Oil, Hydrogenated", "Mica", "Talc"]
-}
-
-test "a number at the end of a name isn't joined to the next name" {
-  expect ingredients("Benzophenone-3, 4-Methylbenzylidene Camphor").size == 2
-  expect ingredients("Trideceth-2, 3-Aminopyridine").size == 2
-  expect ingredients("Huile d'Argan,4-Terpineol").size == 2
-  expect ingredients("Blue 1, 1,2-Hexanediol") == ["Blue 1", "1,2-Hexanediol"]
-}
+// These are about a label as a whole.
 
 test "headings, wrapped lines, stars and footnotes are tidied away" {
-  label = "Silk Mask\nINGREDIENTS: Aqua, Cetearyl\r\nAlcohol, PEG-\n40,, Argan Oil*. *Organic, fair"
-  expect ingredients(label) == ["Aqua", "Cetearyl Alcohol", "PEG-40", "Argan Oil"]
-  expect ingredients("ส่วนประกอบ: น้ำ, กลีเซอรีน") == ["น้ำ", "กลีเซอรีน"]
-  expect ingredients("Ingredients\n- Aqua\n- Glycerin\n") == ["Aqua", "Glycerin"]
+  pasted =
+    "Silk Mask\nINGREDIENTS: Aqua, Cetearyl\r\nAlcohol, PEG-\n40,, Argan Oil*. *Organic, fair"
+  expect main_pieces(pasted) == ["Aqua", "Cetearyl Alcohol", "PEG-40", "Argan Oil"]
+  expect main_pieces("ส่วนประกอบ: น้ำ, กลีเซอรีน") == ["น้ำ", "กลีเซอรีน"]
+  expect main_pieces("Ingredients\n- Aqua\n- Glycerin\n") == ["Aqua", "Glycerin"]
 }
+
+test "any text can be split" (text: Text) {
+  expect main_pieces(text).all(name => not name.is_empty())
+}
+
+expect main_pieces(" , ,\n").is_empty()
+
+table Scrap  | text: Str {
+  actives    | "Active ingredients"
+  thai       | "ส่วนประกอบสำคัญ"
+  main       | "ส่วนประกอบอื่นๆ"
+  colors     | "may contain"
+  sign       | "±"
+  heading    | "Ingredients"
+  name       | "Q"
+  colon      | ":"
+  comma      | ","
+  line       | "\n"
+  note       | "*. *"
+  opener     | "("
+  closer     | ")"
+  square     | "["
+  square_end | "]"
+}
+
+test "no jumble of headings and brackets loses a name" (scraps: List<Scrap>) {
+  text = scraps.map(scrap => scrap.text).join(" ")
+  found = label.read(text, no_entries)
+  if found.is_too_long { return }
+  shown = found.ingredients.map(row => row.name) + found.left_out()
+  expect shown.join("").count("Q") == text.count("Q")
+}
+
+// The rest are about where its list starts.
 
 test "what looks like a heading in the middle of a list drops nothing" {
-  expect ingredients("Blend (ingredients: A, B), Mica") == ["Blend (ingredients: A, B)", "Mica"]
-  expect ingredients("Aqua; Other ingredients: Mica") == ["Aqua", "Other ingredients: Mica"]
-}
-
-test "a star in front of a name doesn't start a footnote" {
-  names: List<Text> = ["AQUA", "GLYCERIN", "ARGAN OIL", "PARFUM", "LINALOOL"]
-  expect ingredients("AQUA. GLYCERIN. *ARGAN OIL. PARFUM. LINALOOL.") == names
-  expect ingredients("AQUA. *GLYCERIN. *ARGAN OIL. PARFUM.\n*LINALOOL.") == names
-  expect ingredients("AQUA\n\nGLYCERIN\n\n*ARGAN OIL\n\nPARFUM\n\nLINALOOL") == names
-  expect ingredients("* AQUA\n\n* GLYCERIN\n\n* ARGAN OIL\n\n* PARFUM\n\n* LINALOOL") == names
-  expect ingredients("Aqua, Alcohol Denat. *Argan Oil, Parfum").last() == "Parfum"
-}
-
-test "a footnote is set aside whole, whichever way the list is written" {
-  lists = ["Aqua, Oil*. ", "Aqua, *Oil.\n", "Aqua. Oil*. ", "Aqua\nOil*\n\n"]
-  for list in lists {
-    expect take_apart("{list}*Organic, fair. **Wild")
-      == Pieces { main: ["Aqua", "Oil"], footnote: "Organic, fair. **Wild" }
-  }
-
-  expect take_apart("Aqua, Oil. *Organic").footnote == "Organic"
-  expect take_apart("Dew (A. *B), Oil*. *Organic, fair").main == ["Dew (A. *B)", "Oil"]
-}
-
-test "a closing note isn't listed as an ingredient, or joined to one" {
-  expect ingredients("AQUA. *ARGAN OIL. PARFUM. *Organic") == ["AQUA", "ARGAN OIL", "PARFUM"]
-  expect ingredients("Aqua, Argan Oil*\n*Cold pressed, in Morocco") == ["Aqua", "Argan Oil"]
-  expect ingredients("Aqua, Oil*, Parfum *from organic farming") == ["Aqua", "Oil", "Parfum"]
-}
-
-test "a star that starts a line may be a bullet, or be on a name" {
-  for list in ["* Aqua\n* Oil*\n* Mica", "* Aqua*\n* Oil\n* Mica", "Aqua*,\n*Oil, Mica"] {
-    expect ingredients(list) == ["Aqua", "Oil", "Mica"]
-  }
-
-  expect ingredients("AQUA. *ORGANIC ARGAN OIL.") == ["AQUA", "ORGANIC ARGAN OIL"]
+  expect main_pieces("Blend (ingredients: A, B), Mica") == ["Blend (ingredients: A, B)", "Mica"]
+  expect main_pieces("Aqua; Other ingredients: Mica") == ["Aqua", "Other ingredients: Mica"]
 }
 
 test "an ingredient with a colon isn't taken for a heading" {
-  expect ingredients("Zinci Oxidum: 5%, Mica") == ["Zinci Oxidum: 5%", "Mica"]
-  expect ingredients("Ingredients\nAqua: 90%\nMica") == ["Aqua: 90%", "Mica"]
-  expect ingredients("AQUA. TALC. OTHER INGREDIENTS: MICA. SILICA")
+  expect main_pieces("Zinci Oxidum: 5%, Mica") == ["Zinci Oxidum: 5%", "Mica"]
+  expect main_pieces("Ingredients\nAqua: 90%\nMica") == ["Aqua: 90%", "Mica"]
+  expect main_pieces("AQUA. TALC. OTHER INGREDIENTS: MICA. SILICA")
     == ["AQUA", "TALC", "OTHER INGREDIENTS: MICA", "SILICA"]
 }
 
@@ -155,46 +69,94 @@ test "a heading may be in any language, and follow the product's name" {
   expect take_apart("{heading}: Aqua, Mica") == Pieces { preamble: heading, main: ["Aqua", "Mica"] }
 }
 
-expect ingredients("ส่วนประกอบ\nIngredients: Aqua, Mica") == ["Aqua", "Mica"]
+expect main_pieces("ส่วนประกอบ\nIngredients: Aqua, Mica") == ["Aqua", "Mica"]
 
-expect ingredients("(Ingredients\nAqua, Mica), Talc") == ["(Ingredients Aqua, Mica)", "Talc"]
+expect main_pieces("(Ingredients\nAqua, Mica), Talc") == ["(Ingredients Aqua, Mica)", "Talc"]
 
-test "a list may use full stops" {
-  expect ingredients("AQUA. MINERAL\nOIL. ZINC 0.5%.") == ["AQUA", "MINERAL OIL", "ZINC 0.5%"]
+test "the colors' colon isn't taken for the list's own" {
+  expect names_by_part("Ingredients Talc. May contain: Mica") == ["", "Ingredients Talc", "Mica"]
 }
 
-test "a list that's separated by anything else keeps the odd comma in its name" (place: u8) {
-  var names: List<Text> = ["Aqua", "Talc", "Mica"]
-  names.insert(Int(place) % 4, "Castor Oil, Hydrogenated")
-  for separator in ["; ", " • ", " | ", "；", "\n", ". "] {
-    expect take_apart(names.join(separator)) == Pieces { main: names, has_mixed_separators: true }
+test "ส่วนประกอบสำคัญ over a whole list is quoted as not counted, and gets no other warning" {
+  (start, quoted) = each(
+    ("@: ", "@"),
+    ("@ ", "@"),
+    ("@\n", "@"),
+    ("@", "@"),
+    ("【@】", "[@]"),
+    ("• @: ", "@:"),
+    ("Silk Mask\n@ : ", "Silk Mask @"),
+    ("@ / Ingredients: ", "@ / Ingredients"),
+    ("Ingredients: @: ", "Ingredients @:"),
+  )
+
+  heading = "ส่วนประกอบสำคัญ"
+  for (list, rows) in [
+    ("Silica, B", ["", "Silica|B", ""]),
+    ("A, B +/- C", ["", "A|B", "C"]),
+    ("A. May contain: C", ["", "A", "C"]),
+  ] {
+    text = start.replace("@", heading) + list
+    expect names_by_part(text) == rows.map(names => Text(names))
+    expect label_of(text).left_out() == [quoted.replace("@", heading)]
+    expect cautions_for(text).is_empty()
   }
 }
 
-test "one comma doesn't join up a list of lines or sentences" {
-  for text in ["Aqua\nTalc\nAlcohol, Denat.\nMica", "Aqua. Talc. Alcohol, Denat. Mica."] {
-    expect ingredients(text) == ["Aqua", "Talc", "Alcohol, Denat", "Mica"]
+test "a bullet or a bare heading before the actives isn't quoted" {
+  for start in ["• ", "- ", "Ingredients:\n"] {
+    found = label_of("{start}Active ingredient: Zinc Oxide • Other ingredients: Aqua")
+    expect found.left_out().is_empty() and found.main == MainList { start: 1, end: 2 }
   }
-
-  expect ingredients("Cocos\nNucifera\nOil, Mica") == ["Cocos Nucifera Oil", "Mica"]
 }
 
-test "a bracket that's left open keeps the rest together, and a stray closer is harmless" {
-  expect ingredients("Aqua, Parfum (Citral, Mica") == ["Aqua", "Parfum (Citral, Mica"]
-  expect has_open_bracket("Parfum (Citral") and not has_open_bracket("Parfum (Citral))")
-  expect ingredients("Aqua), Parfum (A, B), Mica") == ["Aqua)", "Parfum (A, B)", "Mica"]
+table Blurb | text: Str {
+  words     | "For dry hair"
+  figure    | "250 ml"
+  mention   | "ingredients"
+  comma     | ","
+  semicolon | ";"
+  bar       | "|"
+  stop      | "."
+  colon     | "now:"
+  line      | "\nsoft"
+  brackets  | "(new,\nIngredients: rich)"
 }
 
-test "a bracket is only closed by its own kind, in any width" {
-  expect ingredients("Parfum (A], B), Mica") == ["Parfum (A], B)", "Mica"]
-  expect ingredients("Parfum [A), B], Mica") == ["Parfum [A), B]", "Mica"]
-  expect ingredients("Parfum〔A，B〕，Mica") == ["Parfum[A, B]", "Mica"]
-  expect ingredients("Parfum\u{ff5b}A，B\u{ff5d}，Mica") == ["Parfum\{A, B}", "Mica"]
-  expect has_open_bracket("Parfum (Citral], Mica")
+table Title | text: Str {
+  english   | "Ingredients:"
+  shouted   | "  INGREDIENTS :\n"
+  thai      | "ส่วนผสม："
+  bar       | "Ingredients | ส่วนประกอบ:"
+  commas    | "• Ingrédients, Ingredients, 成分:"
+  brackets  | "Ingredients (INCI):"
 }
 
-test "any text can be split" (text: Text) {
-  expect ingredients(text).all(name => not name.is_empty())
+test "whatever comes before the line that says Ingredients is quoted, and changes no row" (
+  blurb: List<Blurb>,
+  title: Title,
+  items: Items,
+  layout: Layout,
+) {
+  before = "Silk {blurb.map(scrap => scrap.text).join(" ")}\n"
+  list = "{title.text} {written_out(items, layout, :nowhere)}"
+  expect_to_read(list, items, [])
+  heading = plain.tidy(plain.in_plain_form(before + title.text).cut_last(':').0)
+  expect_to_read(before + list, items, [heading])
 }
 
-expect ingredients(" , ,\n").is_empty()
+test "a line that says Ingredients starts nothing in brackets, a footnote or a part's heading" {
+  (text, rows) = each(
+    ("A, B (from\nIngredients: C, D), E", ["", "A|B (from Ingredients: C, D)|E", ""]),
+    ("A, B\n(Ingredients: C), E", ["", "A|B (Ingredients: C)|E", ""]),
+    ("A, B*. *Certified organic\ningredients: 20%", ["", "A|B", ""]),
+    ("A, B*\n*Ingredients: grown in Fez", ["", "A|B", ""]),
+    ("A, B, C\n†Ingredients: wild", ["", "A|B|C †Ingredients: wild", ""]),
+    ("A, B, C. Other\n  ingredients: D", ["", "A|B|C. Other ingredients: D", ""]),
+    ("Milk, 50 ml. Active\ningredient: A. Inactive\ningredients: B, C", ["A", "B|C", ""]),
+    ("สารสำคัญ A* ส่วนประกอบอื่น B, C,\nINCI: D\n*Grown in Fez", ["A", "B|C|INCI: D", ""]),
+    ("Red, 4 g\nIngredients: A, B. May\ncontain: C", ["", "A|B", "C"]),
+  )
+
+  expect names_by_part(text) == rows.map(names => Text(names))
+}
