@@ -2,7 +2,7 @@
 import ./amount { Span, smallest, whole }
 import ./notation {
   Basis, Unit, after_sign, at_least_signs, at_most_signs, denials, in_parentheses, over_signs,
-  simplified, under_signs, without_basis,
+  under_signs, without_basis, without_stops,
 }
 import ./parts { Part }
 import ./plain { in_plain_form }
@@ -55,7 +55,7 @@ fn between(low: Int, high: Int, part: Part) -> Span fails Problem {
 pub fn read(typed: Str, part: Part = :main) -> Span fails Problem {
   claim if succeeds and part != :colors { result.low >= smallest }
 
-  text = simplified(in_plain_form(typed))
+  text = without_stops(in_plain_form(typed))
   span = read_span(without_basis(text), part)
   if Basis.all.any(basis => basis != :weight and text.contains(basis.mark)) {
     fail Problem.by_volume

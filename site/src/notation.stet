@@ -29,18 +29,11 @@ pub const limit_signs = at_least_signs + at_most_signs + over_signs + under_sign
 pub const figure_marks = ascii_set("0123456789,.")
 pub const range_marks = ascii_set_where(byte => figure_marks.has(byte) or byte is '-' | ' ')
 
-// Punctuation that may come between a sign and its figure, and what's left of it in simple form.
-const pause_forms: List<Text> = [". , ", ". ", ", "]
-const pause = "\n"
-
-// Leaves lower case, turns Thai and other digits into ASCII, and only keeps a space that's between
-// two digits.
-//
-// It also settles which stops and commas are no decimal marks. The one in "max.5" only shortens a
-// word, and goes. One with no digit before it and a space after it is a pause, as in "up to, 5".
+// Leaves lower case, and turns Thai and other digits into ASCII. A space is only kept between two
+// digits, or after a stop or a comma that follows none.
 pub fn simplified(typed: Str) -> Text {
   var simple = "", ends_in_digit = false, ends_in_stop = false, is_after_space = false
-  for character in unicode.lower(typed).replace("max.", "max").replace("min.", "min").chars {
+  for character in unicode.lower(typed).chars {
     if character.is_space() {
       is_after_space = true
       continue
@@ -61,8 +54,19 @@ pub fn simplified(typed: Str) -> Text {
     (ends_in_digit, is_after_space) = (digit is not none, false)
   }
 
-  if simple.has(' ') {
-    for form in pause_forms { simple = simple.replace(form, pause) }
+  simple
+}
+
+// Punctuation that may come between a sign and its figure, and what stands for it.
+const pause_forms: List<Text> = [". , ", ". ", ", "]
+const pause = "\n"
+
+// Simplifies text that may start with a sign, and takes out each stop or comma that's no decimal
+// mark. The one in "max.5" only shortens a word. One before a space is a pause, as in "up to, 5".
+pub fn without_stops(typed: Str) -> Text {
+  var simple = simplified(typed.lower_ascii().replace("max.", "max").replace("min.", "min"))
+  for form in pause_forms {
+    if simple.contains(form) { simple = simple.replace(form, pause) }
   }
 
   simple

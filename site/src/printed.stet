@@ -5,6 +5,7 @@ import ./glossary { Glossary }
 import ./ink { comes_apart, ink, ink_of_both, is_ink }
 import ./notation {
   Unit, after_sign, denials, figure_marks, in_parentheses, limit_signs, simplified, without_basis,
+  without_stops,
 }
 import ./plain { tidy }
 
@@ -126,7 +127,7 @@ pub fn amount_starts(text: Str) -> List<Size> {
 // Where a limit's sign or words begin, if they're outside brackets and only punctuation follows.
 pub fn limit_start(text: Str) -> Size? {
   amount_starts(text).first_where(start => {
-    simple = simplified(text[start..])
+    simple = without_stops(text[start..])
     denied = after_sign(simple, denials) else ""
     rest = after_sign(simple, limit_signs) else after_sign(denied, limit_signs) else return false
     not rest.char_list().any(character => unicode.is_word_char(character) or character is ')' | ']')
