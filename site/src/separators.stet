@@ -93,14 +93,20 @@ proof fn ink_up_to_cut(text: Str, start: Int, end: Int) {
   ink_of_both(text.bytes[..end], [text[end]])
 }
 
+// A part's names, by each separator that it might use.
+data Splits {
+  by_commas: List<Text>,
+  by_semicolons: List<Text>,
+  by_lines: List<Text>,
+  by_stops: List<Text>,
+}
+
 // In a list that has commas, a line break is only where the label wrapped. Other lists use a line,
 // a sentence or a semicolon for each ingredient, and have only the odd comma, as in "Alcohol,
 // Denat.".
-fn best_separator(text: Str) -> Separator {
-  commas = names_between(text, :comma).size - 1
-  semicolons = names_between(text, :semicolon).size - 1
-  lines = names_between(text, :line_break).size - 1
-  stops = names_between(text, :full_stop).size - 1
+fn Splits.best_separator(self) -> Separator {
+  (commas, semicolons) = (@by_commas.size - 1, @by_semicolons.size - 1)
+  (lines, stops) = (@by_lines.size - 1, @by_stops.size - 1)
   if max(lines, stops) <= 2 * commas {
     if semicolons > 2 * (commas - semicolons) { :semicolon } else { :comma }
   } else if stops > lines {
@@ -110,19 +116,34 @@ fn best_separator(text: Str) -> Separator {
   }
 }
 
+fn Splits.names(self, separator: Separator) -> [Text] {
+  match separator {
+    :comma => @by_commas
+    :semicolon => @by_semicolons
+    :line_break => @by_lines
+    :full_stop => @by_stops
+  }
+}
+
 // Whether the separators that were passed over may well have stood between ingredients.
-fn has_mixed_separators(text: Str, used: Separator) -> Bool {
-  by_commas = names_between(text, :comma).size
-  if used is :line_break | :full_stop { return by_commas > 1 }
-  max(by_commas, names_between(text, :line_break).size) > names_between(text, used).size
+fn Splits.are_mixed(self, used: Separator) -> Bool {
+  if used is :line_break | :full_stop { return @by_commas.size > 1 }
+  max(@by_commas.size, @by_lines.size) > @names(used).size
 }
 
 // One part's names, by its own separator, and whether it may have others too.
 pub fn read_part(text: Str) -> (List<Text>, Bool) {
   claim ink_of_all(result.0) == ink(text) and starts_outside_brackets(result.0)
 
-  separator = best_separator(text)
-  (names_between(text, separator), has_mixed_separators(text, separator))
+  splits = Splits {
+    by_commas: names_between(text, :comma),
+    by_semicolons: names_between(text, :semicolon),
+    by_lines: names_between(text, :line_break),
+    by_stops: names_between(text, :full_stop),
+  }
+
+  separator = splits.best_separator()
+  (splits.names(separator), splits.are_mixed(separator))
 }
 
 pub fn has_commas(text: Str) -> Bool { not cuts(text, :comma).is_empty() }
