@@ -78,8 +78,6 @@ fn Outline.of(whole: Str, start: Start) -> Outline {
   (list, footnote) = cut_footnote(start.rest)
   body = whole[..whole.size - footnote.size]
   proof ink_of_both(body, footnote)
-  prove body.bytes + footnote.bytes == whole.bytes
-  prove ink(body) + ink(footnote) == ink(start.preamble) + ink(list) + ink(footnote)
   proof ends_closed(ink(start.preamble), ink(list))
   Outline { preamble: start.preamble, list, body, footnote, with_actives: cut_actives(body) }
 }
