@@ -1,5 +1,5 @@
 // Cuts a label at its headings: first the list's own, and then those that start its parts.
-import ./brackets { is_left_open, is_outside }
+import ./brackets { is_left_open }
 import ./ink { ends_closed, ink, ink_around, ink_of_enclosed, ink_of_three, leaves_open }
 import ./mentions { Mention, key_ingredients, says_only }
 import ./parts { Part }

@@ -1,5 +1,5 @@
 // Takes a pasted ingredient list apart.
-import ./brackets { is_left_open, is_outside }
+import ./brackets { is_left_open }
 import ./footnote { cut_footnote }
 import ./headings {
   Headings, Opening, Start, cut_actives, cut_colors, ends_with_colors_heading, start_at_line,
